@@ -1,0 +1,185 @@
+// Finds three records for which a tree gives some chosen answers, or shows that there are none.
+//
+// The search follows each call down the tree, and keeps, for each field, the ways of ordering the
+// three records that agree with the branches taken so far. A test reads just one field, so the
+// branches can all be taken as long as every field has an ordering left. That covers every
+// combination of orderings without listing them.
+import ./trees { Answer, Record, Test, Tree, Value, answer }
+
+pub type Who = a | b | c
+pub data Records { a: Record, b: Record, c: Record }
+
+pub type Wanted = negative | zero | positive | nonzero | panic
+
+// A call of the function on two of the records, and what it should answer.
+pub data Call { left: Who, right: Who, wanted: Wanted }
+
+// The values that a field may have. Those that come first are preferred in what's found.
+pub type Domain = List<Value> where it.size > 0
+
+// The three records' values of one field.
+data Ordering { a: Value, b: Value, c: Value }
+type Orderings = Frozen<List<Ordering>>
+
+pub spec fn record_of(records: Records, who: Who) -> [Value] {
+  match who {
+    :a => records.a
+    :b => records.b
+    :c => records.c
+  }
+}
+
+pub spec fn is_record(record: [Value], domains: [Domain]) -> Bool {
+  record.size == domains.size
+    and every field in 0..domains.size { domains[field].has(record[field]) }
+}
+
+pub spec fn are_records(records: Records, domains: [Domain]) -> Bool {
+  is_record(records.a, domains) and is_record(records.b, domains) and is_record(records.c, domains)
+}
+
+pub spec fn gives(tree: Tree, call: Call, records: Records) -> Bool {
+  call.wanted.accepts(answer(tree, record_of(records, call.left), record_of(records, call.right)))
+}
+
+pub spec fn gives_all(tree: Tree, calls: [Call], records: Records) -> Bool {
+  every call in calls { gives(tree, call, records) }
+}
+
+pub fn Wanted.accepts(self, given: Answer) -> Bool {
+  :returns(number) = given else return self is :panic
+  match self {
+    :negative => number < 0
+    :zero => number == 0
+    :positive => number > 0
+    :nonzero => number != 0
+    :panic => false
+  }
+}
+
+pub fn find(tree: Tree, domains: [Domain], calls: [Call]) -> Records? {
+  claim if result is some(found) {
+    are_records(found, domains) and gives_all(tree, calls, found)
+  }
+
+  claim if result is none {
+    every records: Records {
+      not (are_records(records, domains) and gives_all(tree, calls, records))
+    }
+  }
+
+  open = domains.map(domain => Frozen.of(all_orderings(domain)))
+  meet_calls(tree, calls, open)
+}
+
+fn all_orderings(domain: [Value]) -> List<Ordering> {
+  claim every each: Ordering {
+    result.has(each) == (domain.has(each.a) and domain.has(each.b) and domain.has(each.c))
+  }
+
+  domain.flat_map(a => orderings_with_a(a, domain))
+}
+
+fn orderings_with_a(a: Value, domain: [Value]) -> List<Ordering> {
+  claim every each: Ordering {
+    result.has(each) == (each.a == a and domain.has(each.b) and domain.has(each.c))
+  }
+
+  domain.flat_map(b => domain.map(c => Ordering { a, b, c }))
+}
+
+spec fn ordering_at(records: Records, field: Int) -> Ordering {
+  Ordering {
+    a: trees.value_of(records.a, field),
+    b: trees.value_of(records.b, field),
+    c: trees.value_of(records.c, field),
+  }
+}
+
+// Whether each of the records' fields is ordered in one of the ways that are still open.
+spec fn is_open(records: Records, open: [Orderings]) -> Bool {
+  records.a.size == open.size
+    and records.b.size == open.size
+    and records.c.size == open.size
+    and every field in 0..open.size { open[field].value.has(ordering_at(records, field)) }
+}
+
+fn meet_calls(tree: Tree, calls: [Call], open: [Orderings]) -> Records? {
+  claim if result is some(found) { is_open(found, open) and gives_all(tree, calls, found) }
+  claim if result is none {
+    every records: Records {
+      not (is_open(records, open) and gives_all(tree, calls, records))
+    }
+  }
+
+  [call, ..] = calls else return first_records(open)
+  follow(tree, tree, call, calls[1..], open)
+}
+
+// Follows `call` from `node` down, and then meets the `later` calls.
+fn follow(tree: Tree, node: Tree, call: Call, later: [Call], open: [Orderings]) -> Records? {
+  claim if result is some(found) {
+    is_open(found, open) and gives(node, call, found) and gives_all(tree, later, found)
+  }
+
+  claim if result is none {
+    every records: Records {
+      not (is_open(records, open)
+        and gives(node, call, records)
+        and gives_all(tree, later, records))
+    }
+  }
+
+  match node {
+    :leaf(given) => if call.wanted.accepts(given) { meet_calls(tree, later, open) } else { none }
+    :branch(test, yes, no) => {
+      if narrow(open, test, call, true) is some(narrowed) {
+        if follow(tree, yes, call, later, narrowed) is some(found) { return found }
+      }
+
+      follow(tree, no, call, later, try narrow(open, test, call, false))
+    }
+  }
+}
+
+spec fn passes(records: Records, test: Test, call: Call) -> Bool {
+  test.holds(
+    trees.value_of(record_of(records, call.left), test.field),
+    trees.value_of(record_of(records, call.right), test.field),
+  )
+}
+
+// Keeps the orderings in which the test has this outcome. Returns none if there aren't any.
+fn narrow(open: [Orderings], test: Test, call: Call, outcome: Bool) -> List<Orderings>? {
+  claim every records: Records {
+    (result is some(narrowed) and is_open(records, narrowed))
+      == (is_open(records, open) and passes(records, test, call) == outcome)
+  }
+
+  kept = open[test.field].value.filter(
+    ordering => test.holds(ordering.of(call.left), ordering.of(call.right)) == outcome
+  )
+
+  if kept.is_empty() { return none }
+  var narrowed = copy open
+  narrowed[test.field] = Frozen.of(kept)
+  narrowed
+}
+
+fn Ordering.of(self, who: Who) -> Value {
+  match who {
+    :a => @a
+    :b => @b
+    :c => @c
+  }
+}
+
+fn first_records(open: [Orderings]) -> Records {
+  claim is_open(result, open)
+
+  Records {
+    a: open.map(orderings => orderings.value[0].a),
+    b: open.map(orderings => orderings.value[0].b),
+    c: open.map(orderings => orderings.value[0].c),
+  }
+}
