@@ -14,6 +14,8 @@ pub type Wanted = negative | zero | positive | nonzero | panic
 // A call of the function on two of the records, and what it should answer.
 pub data Call { left: Who, right: Who, wanted: Wanted }
 
+pub fn Call.new(left: Who, right: Who, wanted: Wanted) -> Call { Call { left, right, wanted } }
+
 // The values that a field may have. Those that come first are preferred in what's found.
 pub type Domain = List<Value> where it.size > 0
 
