@@ -1,0 +1,3 @@
+module sortprover
+
+go 1.23

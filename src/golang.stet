@@ -1,0 +1,17 @@
+// Asks go/parser and go/types for the comparison functions in some Go files. golang.go answers.
+
+// A Go file, or a go.mod, which gives the import paths of the packages below it.
+pub data File { name: Text, contents: List<u8> }
+
+pub data Comparison { file: Text, line: Int, name: Text, returns_bool: Bool }
+
+pub data Findings {
+  comparisons: List<Comparison>,
+
+  // A message for each file that couldn't be parsed.
+  errors: List<Text>,
+}
+
+pub port Go {
+  find(files: [File]) readonly -> Findings
+}

@@ -1,0 +1,52 @@
+fn file(name: Str, text: Str) -> File { File { name, contents: copy text.bytes } }
+
+fn names_in(source: Str) -> List<Text> {
+  Go.find([file("rows.go", "package rows\n{source}")]).comparisons.map(found => found.name)
+}
+
+test "functions, methods and literals that take two records are found" {
+  source = `
+    type Row struct{ ID int }
+    type byID []Row
+    func lessRows(a, b Row) bool { return false }
+    func (s byID) Less(i, j int) bool { return false }
+    func (r *Row) Compare(other Row) int { return 0 }
+    func (r Row) Less(than any) bool { return false }
+    func run() { less := func(a, b *Row) bool { return false }; _ = less }
+
+    func lessThanID(a Row, id int) bool { return false }
+    func compareToText(a, b Row) string { return "" }
+    `
+  expect names_in(source)
+    == ["lessRows", "byID.Less", "Row.Compare", "Row.Less", "func literal in run"]
+}
+
+test "a syntax error is reported, and the other files are still read" {
+  findings = Go.find([
+    file("a.go", "package p\nfunc ("),
+    file("./b.go", "package p\n\n//line other.go:99\nfunc less(a, b int) bool \{ return a < b }"),
+  ])
+
+  expect findings.errors.size == 1 and findings.errors[0].starts_with("a.go:2:")
+  expect findings.comparisons.map(found => (found.file, found.line)) == [("b.go", 4)]
+}
+
+test "a result's type may come from another package of the module" {
+  files = [
+    file("db/go.mod", "module example.com/db\n"),
+    file("db/order/order.go", "package order\ntype Result int8"),
+    file(
+      "db/rows.go",
+      `package db; import "example.com/db/order"; func compare(a, b int) order.Result { return 0 }`,
+    ),
+  ]
+
+  expect Go.find(files).comparisons.map(found => (found.name, found.returns_bool))
+    == [("compare", false)]
+}
+
+test "separate programs in one folder, and files for other systems, are all read" {
+  source = "package main\nfunc less(a, b int) bool \{ return a < b }"
+  files = [file("one.go", source), file("two.go", source), file("two_plan9.go", source)]
+  expect Go.find(files).comparisons.map(found => found.file) == ["one.go", "two.go", "two_plan9.go"]
+}

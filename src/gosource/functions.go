@@ -1,0 +1,106 @@
+package gosource
+
+import (
+	"go/ast"
+	"go/types"
+)
+
+// A Function is a declared function, a method or a function literal.
+type Function struct {
+	Name      string
+	Package   *Package
+	Node      ast.Node
+	Body      *ast.BlockStmt
+	Signature *types.Signature
+
+	// Object is nil for a literal.
+	Object *types.Func
+}
+
+// Functions lists the functions that have a body.
+func (p *Program) Functions() (all []*Function) {
+	for _, pkg := range p.packages {
+		for _, file := range pkg.files {
+			for _, decl := range file.Decls {
+				all = append(all, pkg.functionsIn(decl)...)
+			}
+		}
+	}
+	return all
+}
+
+func (pkg *Package) functionsIn(decl ast.Decl) (all []*Function) {
+	literalName := "func literal"
+	if decl, ok := decl.(*ast.FuncDecl); ok && decl.Body != nil {
+		name := declaredName(decl)
+		literalName += " in " + name
+		if object, ok := pkg.Info.Defs[decl.Name].(*types.Func); ok {
+			all = append(all, &Function{name, pkg, decl, decl.Body, object.Signature(), object})
+		}
+	}
+	ast.Inspect(decl, func(node ast.Node) bool {
+		if literal, ok := node.(*ast.FuncLit); ok {
+			if signature, ok := pkg.Info.TypeOf(literal).(*types.Signature); ok {
+				all = append(all, &Function{literalName, pkg, literal, literal.Body, signature, nil})
+			}
+		}
+		return true
+	})
+	return all
+}
+
+func declaredName(decl *ast.FuncDecl) string {
+	if decl.Recv == nil || len(decl.Recv.List) == 0 {
+		return decl.Name.Name
+	}
+	receiver := decl.Recv.List[0].Type
+	if pointer, ok := receiver.(*ast.StarExpr); ok {
+		receiver = pointer.X
+	}
+	return types.ExprString(receiver) + "." + decl.Name.Name
+}
+
+// ReturnsBool tells a "less" function from one that returns a number.
+func (f *Function) ReturnsBool() bool { return f.resultIs(types.IsBoolean) }
+
+func (f *Function) resultIs(kind types.BasicInfo) bool {
+	if f.Signature.Results().Len() != 1 {
+		return false
+	}
+	basic, ok := f.Signature.Results().At(0).Type().Underlying().(*types.Basic)
+	return ok && basic.Info()&kind != 0
+}
+
+// Operands returns the two parameters that are compared, of which the first may be the receiver.
+// It returns nil if the function doesn't have a comparison's parameters and result.
+func (f *Function) Operands() []*types.Var {
+	isSigned := f.resultIs(types.IsInteger) && !f.resultIs(types.IsUnsigned)
+	if f.Signature.Variadic() || !(f.ReturnsBool() || isSigned) {
+		return nil
+	}
+	receiver, params := f.Signature.Recv(), f.Signature.Params()
+	switch {
+	case params.Len() == 2 && types.Identical(params.At(0).Type(), params.At(1).Type()):
+		return []*types.Var{params.At(0), params.At(1)}
+	case params.Len() == 1 && receiver != nil && isPeer(receiver.Type(), params.At(0).Type()):
+		return []*types.Var{receiver, params.At(0)}
+	}
+	return nil
+}
+
+// isPeer says whether a parameter may hold another value like the receiver. An interface may, as
+// in Less(than btree.Item), and so may a type that isn't known.
+func isPeer(receiver, param types.Type) bool {
+	return types.Identical(Pointee(receiver), Pointee(param)) || types.IsInterface(param) || !IsKnown(param)
+}
+
+// Pointee returns what a pointer points to. It returns any other type as it is.
+func Pointee(t types.Type) types.Type {
+	if pointer, ok := t.Underlying().(*types.Pointer); ok {
+		return pointer.Elem()
+	}
+	return t
+}
+
+// IsKnown is false of a type that go/types couldn't work out.
+func IsKnown(t types.Type) bool { return t != nil && t.Underlying() != types.Typ[types.Invalid] }

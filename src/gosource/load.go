@@ -1,0 +1,186 @@
+// Package gosource parses and type-checks Go files, and finds their comparison functions.
+package gosource
+
+import (
+	"bytes"
+	"errors"
+	"go/ast"
+	"go/build"
+	"go/parser"
+	"go/token"
+	"go/types"
+	"io"
+	"maps"
+	"path"
+	"regexp"
+	"slices"
+)
+
+// A Program is all the files that were given.
+type Program struct {
+	Positions    *token.FileSet
+	SyntaxErrors []error
+
+	packages     []*Package
+	byImportPath map[string]*Package
+}
+
+// A Package is a set of files that are type-checked together. Type errors are expected, since the
+// packages that weren't given can't be imported.
+type Package struct {
+	Types      *types.Package
+	Info       *types.Info
+	TypeErrors []types.Error
+
+	importPath string
+	files      []*ast.File
+}
+
+// Load takes the contents of Go files and go.mod files, by their names.
+func Load(contents map[string][]byte) *Program {
+	p := &Program{Positions: token.NewFileSet(), byImportPath: map[string]*Package{}}
+	p.addStandardPackages()
+
+	type key struct{ folder, packageName, lonelyFile string }
+	groups := map[key][]*ast.File{}
+	var keys []key
+	for _, name := range slices.Sorted(maps.Keys(contents)) {
+		if path.Base(name) == "go.mod" {
+			continue
+		}
+		file, err := parser.ParseFile(p.Positions, name, contents[name], parser.SkipObjectResolution)
+		if err != nil {
+			p.SyntaxErrors = append(p.SyntaxErrors, err)
+			continue
+		}
+		k := key{folder: path.Dir(name), packageName: file.Name.Name}
+		if !isBuiltHere(name, contents[name]) {
+			k.lonelyFile = name
+		}
+		if groups[k] == nil {
+			keys = append(keys, k)
+		}
+		groups[k] = append(groups[k], file)
+	}
+
+	for _, k := range keys {
+		// In a folder of separate programs, a name has to mean what its own file declares.
+		if k.lonelyFile != "" || declareANameTwice(groups[k]) {
+			for _, file := range groups[k] {
+				p.packages = append(p.packages, &Package{importPath: k.folder, files: []*ast.File{file}})
+			}
+			continue
+		}
+		pkg := &Package{importPath: k.folder, files: groups[k]}
+		p.packages = append(p.packages, pkg)
+		if importPath, ok := importPathOf(k.folder, contents); ok && !notImportable.MatchString(k.packageName) {
+			pkg.importPath = importPath
+			if p.byImportPath[importPath] == nil {
+				p.byImportPath[importPath] = pkg
+			}
+		}
+	}
+	for _, pkg := range p.packages {
+		p.check(pkg)
+	}
+	return p
+}
+
+// isBuiltHere says whether the file's name and build constraints suit this machine.
+func isBuiltHere(name string, contents []byte) bool {
+	context := build.Default
+	context.CgoEnabled = true
+	context.OpenFile = func(string) (io.ReadCloser, error) {
+		return io.NopCloser(bytes.NewReader(contents)), nil
+	}
+	matches, err := context.MatchFile(path.Split(name))
+	return matches && err == nil
+}
+
+func declareANameTwice(files []*ast.File) bool {
+	declaredIn := map[string]*ast.File{}
+	for _, file := range files {
+		for _, name := range topLevelNames(file) {
+			if other := declaredIn[name.Name]; other != nil && other != file && name.Name != "_" {
+				return true
+			}
+			declaredIn[name.Name] = file
+		}
+	}
+	return false
+}
+
+func topLevelNames(file *ast.File) (names []*ast.Ident) {
+	for _, decl := range file.Decls {
+		switch decl := decl.(type) {
+		case *ast.FuncDecl:
+			if decl.Recv == nil && decl.Name.Name != "init" {
+				names = append(names, decl.Name)
+			}
+		case *ast.GenDecl:
+			for _, spec := range decl.Specs {
+				switch spec := spec.(type) {
+				case *ast.TypeSpec:
+					names = append(names, spec.Name)
+				case *ast.ValueSpec:
+					names = append(names, spec.Names...)
+				}
+			}
+		}
+	}
+	return names
+}
+
+var (
+	moduleLine    = regexp.MustCompile(`(?m)^\s*module\s+"?([^\s"]+)`)
+	notImportable = regexp.MustCompile(`^main$|_test$`)
+)
+
+// importPathOf works out a folder's import path from the nearest go.mod that was given.
+func importPathOf(folder string, contents map[string][]byte) (string, bool) {
+	below := ""
+	for {
+		if match := moduleLine.FindSubmatch(contents[path.Join(folder, "go.mod")]); match != nil {
+			return path.Join(string(match[1]), below), true
+		}
+		name := path.Base(folder)
+		if name == "." || name == ".." || name == "/" {
+			return "", false
+		}
+		folder, below = path.Dir(folder), path.Join(name, below)
+	}
+}
+
+func (p *Program) check(pkg *Package) {
+	if pkg.Types != nil {
+		return
+	}
+	pkg.Types = types.NewPackage(pkg.importPath, pkg.files[0].Name.Name)
+	pkg.Info = &types.Info{
+		Types:      map[ast.Expr]types.TypeAndValue{},
+		Defs:       map[*ast.Ident]types.Object{},
+		Uses:       map[*ast.Ident]types.Object{},
+		Selections: map[*ast.SelectorExpr]*types.Selection{},
+	}
+	config := &types.Config{
+		Importer:    p,
+		FakeImportC: true,
+		Sizes:       types.SizesFor("gc", "amd64"),
+		Error:       func(err error) { pkg.TypeErrors = append(pkg.TypeErrors, err.(types.Error)) },
+	}
+	// This returns the first of the errors that config.Error has collected.
+	_ = types.NewChecker(config, p.Positions, pkg.Types, pkg.Info).Files(pkg.files)
+}
+
+// Import makes a Program a types.Importer.
+func (p *Program) Import(importPath string) (*types.Package, error) {
+	pkg := p.byImportPath[importPath]
+	if pkg == nil {
+		return nil, errors.New("it isn't among the files that were given")
+	}
+	p.check(pkg)
+	if !pkg.Types.Complete() {
+		return nil, errors.New("import cycle")
+	}
+	return pkg.Types, nil
+}
