@@ -8,7 +8,7 @@ import (
 	"sortprover/src/gosource"
 )
 
-func Find(files []File) Findings {
+func Find(files []File, takeLookalikes bool) Findings {
 	contents := map[string][]byte{}
 	for _, file := range files {
 		contents[path.Clean(file.Name)] = file.Contents
@@ -19,8 +19,9 @@ func Find(files []File) Findings {
 	for _, err := range program.SyntaxErrors {
 		findings.Errors = append(findings.Errors, validText(err.Error()))
 	}
-	for _, function := range program.Functions() {
-		if function.Operands() == nil {
+	for _, function := range program.Candidates() {
+		if !function.IsComparison && !takeLookalikes {
+			findings.Lookalikes++
 			continue
 		}
 		position := program.Positions.PositionFor(function.Node.Pos(), false)

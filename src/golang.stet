@@ -8,10 +8,14 @@ pub data Comparison { file: Text, line: Int, name: Text, returns_bool: Bool }
 pub data Findings {
   comparisons: List<Comparison>,
 
+  // How many more functions have a comparison's parameters and result, but no other sign of one.
+  lookalikes: Size,
+
   // A message for each file that couldn't be parsed.
   errors: List<Text>,
 }
 
 pub port Go {
-  find(files: [File]) readonly -> Findings
+  // With `take_lookalikes`, those count as comparisons too.
+  find(files: [File], take_lookalikes: Bool) readonly -> Findings
 }

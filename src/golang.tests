@@ -1,7 +1,7 @@
 fn file(name: Str, text: Str) -> File { File { name, contents: copy text.bytes } }
 
 fn names_in(source: Str) -> List<Text> {
-  Go.find([file("rows.go", "package rows\n{source}")]).comparisons.map(found => found.name)
+  Go.find([file("rows.go", "package rows\n{source}")], false).comparisons.map(found => found.name)
 }
 
 test "functions, methods and literals that take two records are found" {
@@ -21,11 +21,61 @@ test "functions, methods and literals that take two records are found" {
     == ["lessRows", "byID.Less", "Row.Compare", "Row.Less", "func literal in run"]
 }
 
+test "a function is a comparison if it reaches a sort, whatever its name" {
+  source = `
+    import ("slices"; order "sort")
+    func direct(a, b int) int { return 0 }
+    func passedOn(a, b int) int { return 0 }
+    func unused(a, b int) int { return 0 }
+    func arrange(xs []int, f func(a, b int) int) { slices.SortStableFunc(xs, f) }
+    func factory() func(a, b int) int { return func(a, b int) int { return 0 } }
+    func run(xs []int) {
+      slices.SortFunc(xs, direct)
+      arrange(xs, passedOn)
+      slices.SortFunc(xs, factory())
+    }
+    func inline(xs []int) { order.Slice(xs, func(i, j int) bool { return false }) }
+    func stored(xs []int) { f := func(i, j int) bool { return false }; order.Slice(xs, f) }
+    `
+  expect names_in(source) == [
+    "direct",
+    "passedOn",
+    "func literal in factory",
+    "func literal in inline",
+    "func literal in stored",
+  ]
+}
+
+test "equality tests and other lookalikes are only counted, unless they're asked for" {
+  files = [
+    file(
+      "rows.go",
+      `
+        package rows
+        func lessOrEqual(a, b int) bool { return a <= b }
+        func compareIDs(a, b int) bool { return a == b }
+        func unless(a, b bool) bool { return a && !b }
+        func larger(a, b int) int { return max(a, b) }
+        func compareAges(a, b int) bool { return a < b }
+        func byName(a, b string) int { return 0 }
+        `,
+    ),
+  ]
+
+  findings = Go.find(files, false)
+  expect findings.comparisons.map(found => found.name) == ["compareAges", "byName"]
+  expect findings.lookalikes == 4
+  expect Go.find(files, true).comparisons.size == 6
+}
+
 test "a syntax error is reported, and the other files are still read" {
-  findings = Go.find([
-    file("a.go", "package p\nfunc ("),
-    file("./b.go", "package p\n\n//line other.go:99\nfunc less(a, b int) bool \{ return a < b }"),
-  ])
+  findings = Go.find(
+    [
+      file("a.go", "package p\nfunc ("),
+      file("./b.go", "package p\n\n//line other.go:99\nfunc less(a, b int) bool \{ return a < b }"),
+    ],
+    false,
+  )
 
   expect findings.errors.size == 1 and findings.errors[0].starts_with("a.go:2:")
   expect findings.comparisons.map(found => (found.file, found.line)) == [("b.go", 4)]
@@ -41,12 +91,13 @@ test "a result's type may come from another package of the module" {
     ),
   ]
 
-  expect Go.find(files).comparisons.map(found => (found.name, found.returns_bool))
+  expect Go.find(files, false).comparisons.map(found => (found.name, found.returns_bool))
     == [("compare", false)]
 }
 
 test "separate programs in one folder, and files for other systems, are all read" {
   source = "package main\nfunc less(a, b int) bool \{ return a < b }"
   files = [file("one.go", source), file("two.go", source), file("two_plan9.go", source)]
-  expect Go.find(files).comparisons.map(found => found.file) == ["one.go", "two.go", "two_plan9.go"]
+  expect Go.find(files, false).comparisons.map(found => found.file)
+    == ["one.go", "two.go", "two_plan9.go"]
 }

@@ -1,0 +1,215 @@
+package gosource
+
+import (
+	"go/ast"
+	"go/token"
+	"go/types"
+	"regexp"
+	"slices"
+	"strings"
+)
+
+// A Candidate is a function with a comparison's parameters and result. So is an equality test, or
+// max, and the ordering laws don't apply to those.
+type Candidate struct {
+	*Function
+
+	// IsComparison says that it's passed to a sort, or is named as a comparison would be.
+	IsComparison bool
+}
+
+// Candidates returns them in the order of their files and lines.
+func (p *Program) Candidates() (all []Candidate) {
+	flows := flows{holders: map[any][]types.Object{}, sorts: map[any]bool{}}
+	functions := p.Functions()
+	for _, pkg := range p.packages {
+		for _, file := range pkg.files {
+			flows.addAssignmentsAndCalls(pkg.Info, file)
+		}
+	}
+	for _, f := range functions {
+		flows.addResults(f)
+	}
+	for _, f := range functions {
+		if f.Operands() == nil {
+			continue
+		}
+		var value any = f.Node
+		if f.Object != nil {
+			value = f.Object
+		}
+		all = append(all, Candidate{f, flows.showComparison(f, value, map[any]bool{})})
+	}
+	slices.SortStableFunc(all, func(a, b Candidate) int { return int(a.Node.Pos() - b.Node.Pos()) })
+	return all
+}
+
+// flows records where function values go. A value is a *ast.FuncLit or a types.Object.
+type flows struct {
+	// The variables, fields and parameters that a value is put in, and the functions that return it.
+	holders map[any][]types.Object
+
+	// The values that are passed to a sort.
+	sorts map[any]bool
+}
+
+var sortFunctions = map[string][]string{
+	"sort":                    {"Slice", "SliceStable", "SliceIsSorted"},
+	"slices":                  slicesSortFunctions,
+	"golang.org/x/exp/slices": slicesSortFunctions,
+}
+
+var slicesSortFunctions = []string{
+	"SortFunc", "SortStableFunc", "IsSortedFunc", "SortedFunc", "SortedStableFunc", "MinFunc", "MaxFunc",
+}
+
+func isSort(info *types.Info, call *ast.CallExpr) bool {
+	selector, ok := WithoutTypeArguments(info, call.Fun).(*ast.SelectorExpr)
+	if !ok {
+		return false
+	}
+	qualifier, _ := selector.X.(*ast.Ident)
+	imported, ok := info.Uses[qualifier].(*types.PkgName)
+	return ok && slices.Contains(sortFunctions[imported.Imported().Path()], selector.Sel.Name)
+}
+
+// WithoutTypeArguments turns f[int] into f, and removes parentheses.
+func WithoutTypeArguments(info *types.Info, expr ast.Expr) ast.Expr {
+	switch index := ast.Unparen(expr).(type) {
+	case *ast.IndexListExpr:
+		return ast.Unparen(index.X)
+	case *ast.IndexExpr:
+		if info.Types[index.Index].IsType() {
+			return ast.Unparen(index.X)
+		}
+	}
+	return ast.Unparen(expr)
+}
+
+// ObjectOf returns what a name, such as f, f[int] or row.ID, was declared as, or else nil.
+func ObjectOf(info *types.Info, expr ast.Expr) types.Object {
+	var object types.Object
+	switch expr := WithoutTypeArguments(info, expr).(type) {
+	case *ast.Ident:
+		object = info.ObjectOf(expr)
+	case *ast.SelectorExpr:
+		object = info.ObjectOf(expr.Sel)
+	}
+	switch object := object.(type) {
+	case *types.Func:
+		return object.Origin()
+	case *types.Var:
+		return object.Origin()
+	}
+	return object
+}
+
+// valueOf returns the function value in an expression, or else nil. A call's result stands for
+// whatever the function returns.
+func valueOf(info *types.Info, expr ast.Expr) any {
+	if t := info.TypeOf(expr); IsKnown(t) {
+		if _, isFunction := t.Underlying().(*types.Signature); !isFunction {
+			return nil
+		}
+	}
+	switch expr := ast.Unparen(expr).(type) {
+	case *ast.FuncLit:
+		return expr
+	case *ast.CallExpr:
+		if info.Types[expr.Fun].IsType() && len(expr.Args) == 1 {
+			return valueOf(info, expr.Args[0])
+		}
+		return valueOf(info, expr.Fun)
+	}
+	return ObjectOf(info, expr)
+}
+
+func (f flows) add(info *types.Info, expr ast.Expr, holder types.Object) {
+	if value := valueOf(info, expr); value != nil && holder != nil {
+		f.holders[value] = append(f.holders[value], holder)
+	}
+}
+
+func (f flows) addAssignmentsAndCalls(info *types.Info, file *ast.File) {
+	ast.Inspect(file, func(node ast.Node) bool {
+		switch node := node.(type) {
+		case *ast.AssignStmt:
+			for i, value := range node.Rhs[:min(len(node.Rhs), len(node.Lhs))] {
+				f.add(info, value, ObjectOf(info, node.Lhs[i]))
+			}
+		case *ast.ValueSpec:
+			for i, value := range node.Values[:min(len(node.Values), len(node.Names))] {
+				f.add(info, value, info.Defs[node.Names[i]])
+			}
+		case *ast.KeyValueExpr:
+			f.add(info, node.Value, ObjectOf(info, node.Key))
+		case *ast.CallExpr:
+			if isSort(info, node) && len(node.Args) == 2 {
+				f.sorts[valueOf(info, node.Args[1])] = true
+			} else if callee, ok := ObjectOf(info, node.Fun).(*types.Func); ok {
+				params := callee.Signature().Params()
+				for i, argument := range node.Args[:min(len(node.Args), params.Len())] {
+					f.add(info, argument, params.At(i))
+				}
+			}
+		}
+		return true
+	})
+}
+
+func (f flows) addResults(function *Function) {
+	if function.Object == nil {
+		return
+	}
+	ast.Inspect(function.Body, func(node ast.Node) bool {
+		if statement, ok := node.(*ast.ReturnStmt); ok && len(statement.Results) == 1 {
+			f.add(function.Package.Info, statement.Results[0], function.Object)
+		}
+		_, isLiteral := node.(*ast.FuncLit)
+		return !isLiteral
+	})
+}
+
+// showComparison follows a function from holder to holder, looking for a sort or a telling name.
+func (f flows) showComparison(function *Function, value any, seen map[any]bool) bool {
+	if seen[value] {
+		return false
+	}
+	seen[value] = true
+	if object, ok := value.(types.Object); f.sorts[value] || ok && namesComparison(object.Name(), function) {
+		return true
+	}
+	return slices.ContainsFunc(f.holders[value], func(holder types.Object) bool {
+		return f.showComparison(function, holder, seen)
+	})
+}
+
+var wordInName = regexp.MustCompile(`[A-Z]?[a-z]+|[A-Z]+\b`)
+
+func namesComparison(name string, function *Function) bool {
+	words := strings.Fields(strings.ToLower(strings.Join(wordInName.FindAllString(name, -1), " ")))
+	has := func(choices ...string) bool {
+		return slices.ContainsFunc(words, func(word string) bool { return slices.Contains(choices, word) })
+	}
+	compares := has("compare", "cmp", "comparator", "comparison") || len(words) > 1 && words[0] == "by"
+	if !function.ReturnsBool() {
+		return compares
+	}
+	// lessOrEqual isn't meant to be strict, and a "compare" that returns a bool often tests equality.
+	if has("equal", "equals", "eq", "same", "not") {
+		return false
+	}
+	return has("less", "greater", "before", "after", "precedes") || compares && usesOrder(function.Body)
+}
+
+func usesOrder(body *ast.BlockStmt) bool {
+	for node := range ast.Preorder(body) {
+		if binary, ok := node.(*ast.BinaryExpr); ok {
+			switch binary.Op {
+			case token.LSS, token.LEQ, token.GTR, token.GEQ:
+				return true
+			}
+		}
+	}
+	return false
+}
