@@ -2,7 +2,14 @@
 package main
 
 import (
+	"fmt"
+	"go/ast"
+	"go/constant"
+	"go/token"
+	"go/types"
+	"math/big"
 	"path"
+	"slices"
 	"strings"
 
 	"sortprover/src/gosource"
@@ -30,9 +37,504 @@ func Find(files []File, takeLookalikes bool) Findings {
 			Line:        position.Line,
 			Name:        function.Name,
 			ReturnsBool: function.ReturnsBool(),
+			Code:        translate(program, function.Function),
 		})
 	}
 	return findings
 }
 
 func validText(text string) string { return strings.ToValidUTF8(text, "\uFFFD") }
+
+// maxDepth keeps the recursion over a function's syntax within the stack, here and in Stet.
+const maxDepth = 500
+
+// A translator turns one comparison into the Program of syntax.stet. It accepts only what it knows,
+// and panics with a CodeUnsupported at anything else.
+type translator struct {
+	source     *gosource.Program
+	comparison *gosource.Function
+	functions  []Function
+	types      []types.Type
+	fieldNames map[string]bool
+	depth      int
+
+	// The element type of the first slice that's indexed.
+	elementType types.Type
+}
+
+// A scope translates one function's body.
+type scope struct {
+	*translator
+	function      *gosource.Function
+	info          *types.Info
+	variables     map[types.Object]int
+	variableCount int
+}
+
+func translate(source *gosource.Program, comparison *gosource.Function) (code Code) {
+	defer func() {
+		if stopped := recover(); stopped != nil {
+			unsupported, ok := stopped.(CodeUnsupported)
+			if !ok {
+				panic(stopped)
+			}
+			code = unsupported
+		}
+	}()
+	t := &translator{source: source, comparison: comparison, fieldNames: map[string]bool{}}
+	t.addFunction(comparison)
+	recordType, arguments := t.arguments()
+	program := Program{RecordType: t.typeID(recordType), Functions: t.functions, Arguments: arguments}
+	program.Types = t.describeTypes()
+	return CodeTranslated{program}
+}
+
+func (t *translator) refuse(at token.Pos, format string, values ...any) CodeUnsupported {
+	position := t.source.Positions.PositionFor(at, false)
+	reason := fmt.Sprintf(format, values...)
+	return CodeUnsupported{validText(fmt.Sprintf("%s (%s:%d)", reason, position.Filename, position.Line))}
+}
+
+// enter counts one level of nesting, until the function that it returns is called.
+func (t *translator) enter(node ast.Node) func() {
+	if t.depth++; t.depth > maxDepth {
+		panic(t.refuse(node.Pos(), "it is nested too deeply"))
+	}
+	return func() { t.depth-- }
+}
+
+// arguments says how the comparison is called on two records.
+func (t *translator) arguments() (recordType types.Type, arguments []Expr) {
+	operands, receiver := t.comparison.Operands(), t.comparison.Signature.Recv()
+	if receiver != nil && receiver != operands[0] {
+		arguments = append(arguments, outside(receiver))
+	}
+	left, right := operands[0].Type(), operands[1].Type()
+	switch {
+	case t.elementType != nil && isBasic(left, types.IsInteger):
+		return t.elementType, append(arguments, ExprPosition{SideLeft}, ExprPosition{SideRight})
+	case types.Identical(left, right):
+		return left, append(arguments, ExprRecord{SideLeft}, ExprRecord{SideRight})
+	}
+	panic(t.refuse(t.comparison.Node.Pos(), "its two records have different types"))
+}
+
+func outside(variable types.Object) Expr { return ExprOutside{variable.Name(), int(variable.Pos())} }
+
+func (t *translator) addFunction(function *gosource.Function) int {
+	index := len(t.functions)
+	t.functions = append(t.functions, Function{})
+	s := &scope{translator: t, function: function, info: function.Package.Info, variables: map[types.Object]int{}}
+	if receiver := function.Signature.Recv(); receiver != nil {
+		s.declare(receiver)
+	}
+	for _, param := range variablesOf(function.Signature.Params()) {
+		s.declare(param)
+	}
+	var body []Statement
+	for _, result := range variablesOf(function.Signature.Results()) {
+		if result.Name() != "" {
+			body = append(body, s.declareZero(result))
+		}
+	}
+	body = append(body, s.statements(function.Body.List)...)
+
+	// This comes last, since a call that isn't supported is often a type error too.
+	for _, err := range function.Package.TypeErrors {
+		if function.Node.Pos() <= err.Pos && err.Pos < function.Node.End() {
+			panic(t.refuse(err.Pos, "it has a type error: %s", err.Msg))
+		}
+	}
+	t.functions[index] = Function{VariableCount: s.variableCount, Body: body}
+	return index
+}
+
+func variablesOf(tuple *types.Tuple) (all []*types.Var) {
+	for i := range tuple.Len() {
+		all = append(all, tuple.At(i))
+	}
+	return all
+}
+
+// Types
+
+func isBasic(t types.Type, kind types.BasicInfo) bool {
+	basic, ok := t.Underlying().(*types.Basic)
+	return ok && basic.Info()&kind != 0
+}
+
+// A type parameter isn't one, though its constraint is.
+func isInterface(t types.Type) bool {
+	_, isParameter := types.Unalias(t).(*types.TypeParam)
+	return types.IsInterface(t) && !isParameter
+}
+
+func (t *translator) typeID(wanted types.Type) int {
+	id := slices.IndexFunc(t.types, func(known types.Type) bool { return types.Identical(known, wanted) })
+	if id < 0 {
+		id = len(t.types)
+		t.types = append(t.types, wanted)
+	}
+	return id
+}
+
+// describeTypes describes each type that has an id, and gives ids to their parts as it goes.
+func (t *translator) describeTypes() (all []Type) {
+	qualifier := func(pkg *types.Package) string {
+		if pkg == t.comparison.Package.Types {
+			return ""
+		}
+		return pkg.Name()
+	}
+	for id := 0; id < len(t.types); id++ {
+		all = append(all, Type{validText(types.TypeString(t.types[id], qualifier)), t.kindOf(t.types[id])})
+	}
+	return all
+}
+
+func (t *translator) kindOf(described types.Type) Kind {
+	switch shape := described.Underlying().(type) {
+	case *types.Basic:
+		return basicKind(shape)
+	case *types.Struct:
+		var fields []Field
+		for i := range shape.NumFields() {
+			if field := shape.Field(i); t.fieldNames[field.Name()] {
+				fields = append(fields, Field{field.Name(), t.typeID(field.Type())})
+			}
+		}
+		return KindStruct{fields}
+	}
+	return KindOther{}
+}
+
+func basicKind(basic *types.Basic) Kind {
+	switch {
+	case isBasic(basic, types.IsBoolean):
+		return KindBool{}
+	case isBasic(basic, types.IsString):
+		return KindString{}
+	case basic.Kind() == types.Float32:
+		return KindFloat32{}
+	case basic.Kind() == types.Float64:
+		return KindFloat64{}
+	case isBasic(basic, types.IsInteger) && !isBasic(basic, types.IsUntyped):
+		unusedBits := 64 - 8*gosource.Sizes.Sizeof(basic)
+		if isBasic(basic, types.IsUnsigned) {
+			return KindInteger{I128{}, I128{Low: ^uint64(0) >> unusedBits}}
+		}
+		return KindInteger{I128FromInt(-1 << 63 >> unusedBits), I128FromInt((1<<63 - 1) >> unusedBits)}
+	}
+	return KindOther{}
+}
+
+// Statements
+
+// declare makes a variable. For a temporary one, pass nil.
+func (s *scope) declare(variable types.Object) int {
+	if variable != nil {
+		s.variables[variable] = s.variableCount
+	}
+	s.variableCount++
+	return s.variableCount - 1
+}
+
+func (s *scope) declareZero(variable types.Object) Statement {
+	var zero Expr
+	switch t := variable.Type(); {
+	case isBasic(t, types.IsBoolean|types.IsInteger):
+		zero = integer(0)
+	case isBasic(t, types.IsFloat):
+		zero = ExprConstant{SampleFloat{0}}
+	case isBasic(t, types.IsString):
+		zero = ExprConstant{SampleText{}}
+	default:
+		panic(s.refuse(variable.Pos(), "it declares %s without a value", variable.Name()))
+	}
+	return StatementAssign{[]int{s.declare(variable)}, zero}
+}
+
+func (s *scope) statements(list []ast.Stmt) (all []Statement) {
+	for _, statement := range list {
+		all = append(all, s.statement(statement)...)
+	}
+	return all
+}
+
+func (s *scope) statement(node ast.Stmt) []Statement {
+	if node == nil {
+		return nil
+	}
+	defer s.enter(node)()
+	switch node := node.(type) {
+	case *ast.EmptyStmt:
+		return nil
+	case *ast.BlockStmt:
+		return s.statements(node.List)
+	case *ast.ReturnStmt:
+		return []Statement{StatementGive{s.results(node)}}
+	case *ast.IfStmt:
+		return append(s.statement(node.Init), StatementBranch{s.expr(node.Cond), s.statement(node.Body), s.statement(node.Else)})
+	case *ast.SwitchStmt:
+		return s.switchStatement(node)
+	case *ast.DeclStmt:
+		return s.declaration(node.Decl.(*ast.GenDecl))
+	case *ast.AssignStmt:
+		if node.Tok == token.DEFINE || node.Tok == token.ASSIGN {
+			return []Statement{s.assignment(node.Lhs, s.tuple(node.Rhs))}
+		}
+		panic(s.refuse(node.Pos(), "it uses %s", node.Tok))
+	case *ast.IncDecStmt:
+		panic(s.refuse(node.Pos(), "it uses %s", node.Tok))
+	case *ast.BranchStmt:
+		panic(s.refuse(node.Pos(), "it uses %s", node.Tok))
+	case *ast.ExprStmt:
+		panic(s.refuse(node.Pos(), "it runs %s", types.ExprString(node.X)))
+	case *ast.ForStmt, *ast.RangeStmt:
+		panic(s.refuse(node.Pos(), "it has a loop"))
+	}
+	panic(s.refuse(node.Pos(), "it has a kind of statement that isn't supported"))
+}
+
+func (s *scope) results(node *ast.ReturnStmt) Expr {
+	if len(node.Results) > 0 {
+		return s.tuple(node.Results)
+	}
+	var named []Expr
+	for _, result := range variablesOf(s.function.Signature.Results()) {
+		named = append(named, ExprVariable{s.variables[result]})
+	}
+	return tupleOf(named)
+}
+
+func (s *scope) declaration(decl *ast.GenDecl) (all []Statement) {
+	if decl.Tok != token.VAR {
+		return nil // go/types has already resolved each use of a constant or a type.
+	}
+	for _, spec := range decl.Specs {
+		spec := spec.(*ast.ValueSpec)
+		var names []ast.Expr
+		for _, name := range spec.Names {
+			names = append(names, name)
+			if variable := s.info.Defs[name]; variable != nil && len(spec.Values) == 0 {
+				all = append(all, s.declareZero(variable))
+			}
+		}
+		if len(spec.Values) > 0 {
+			all = append(all, s.assignment(names, s.tuple(spec.Values)))
+		}
+	}
+	return all
+}
+
+func (s *scope) assignment(targets []ast.Expr, value Expr) Statement {
+	var variables []int
+	for _, target := range targets {
+		name, isName := ast.Unparen(target).(*ast.Ident)
+		variable, isLocal := s.variables[s.info.Uses[name]]
+		if isName && (name.Name == "_" || s.info.Defs[name] != nil) {
+			variable = s.declare(s.info.Defs[name])
+		} else if !isLocal {
+			panic(s.refuse(target.Pos(), "it changes %s", types.ExprString(target)))
+		}
+		variables = append(variables, variable)
+	}
+	return StatementAssign{variables, value}
+}
+
+// A switch becomes a chain of branches, with its default at the end.
+func (s *scope) switchStatement(node *ast.SwitchStmt) []Statement {
+	all := s.statement(node.Init)
+	tag := integer(1)
+	if node.Tag != nil {
+		variable := s.declare(nil)
+		all = append(all, StatementAssign{[]int{variable}, s.expr(node.Tag)})
+		tag = ExprVariable{variable}
+	}
+	var cases []StatementBranch
+	var rest []Statement
+	for _, clause := range node.Body.List {
+		clause := clause.(*ast.CaseClause)
+		matches := integer(0)
+		for _, choice := range clause.List {
+			defer s.enter(choice)()
+			matches = or(matches, ExprOperate{OperatorEqual, tag, s.expr(choice)})
+		}
+		if clause.List == nil {
+			rest = s.statements(clause.Body)
+		} else {
+			cases = append(cases, StatementBranch{Condition: matches, Yes: s.statements(clause.Body)})
+		}
+	}
+	for _, branch := range slices.Backward(cases) {
+		branch.No = rest
+		rest = []Statement{branch}
+	}
+	return append(all, rest...)
+}
+
+// Expressions
+
+func integer(n int64) Expr { return ExprConstant{SampleInteger{I128FromInt(n)}} }
+func and(x, y Expr) Expr   { return ExprChoose{x, y, integer(0)} }
+func or(x, y Expr) Expr    { return ExprChoose{x, integer(1), y} }
+func not(x Expr) Expr      { return ExprChoose{x, integer(0), integer(1)} }
+
+func tupleOf(items []Expr) Expr {
+	if len(items) == 1 {
+		return items[0]
+	}
+	return ExprTuple{items}
+}
+
+func (s *scope) tuple(nodes []ast.Expr) Expr { return tupleOf(s.exprs(nodes)) }
+
+func (s *scope) exprs(nodes []ast.Expr) (all []Expr) {
+	for _, node := range nodes {
+		all = append(all, s.expr(node))
+	}
+	return all
+}
+
+func (s *scope) expr(node ast.Expr) Expr {
+	defer s.enter(node)()
+	translated := s.knownExpr(node)
+	switch t := s.info.TypeOf(node); {
+	case !gosource.IsKnown(t):
+		panic(s.refuse(node.Pos(), "the type of %s isn't known from the files given", types.ExprString(node)))
+	case isInterface(t):
+		panic(s.refuse(node.Pos(), "%s is an interface", types.ExprString(node)))
+	case translated == nil:
+		panic(s.refuse(node.Pos(), "it uses %s", types.ExprString(node)))
+	}
+	return translated
+}
+
+// knownExpr returns nil if the expression isn't supported.
+func (s *scope) knownExpr(node ast.Expr) Expr {
+	if known := s.info.Types[node]; known.Value != nil {
+		return constantExpr(known)
+	}
+	switch node := node.(type) {
+	case *ast.ParenExpr:
+		return s.expr(node.X)
+	case *ast.Ident:
+		return s.variable(s.info.Uses[node])
+	case *ast.SelectorExpr:
+		return s.selector(node)
+	case *ast.IndexExpr:
+		return s.element(node)
+	case *ast.UnaryExpr:
+		return s.unary(node)
+	case *ast.BinaryExpr:
+		return s.binary(node)
+	case *ast.CallExpr:
+		panic(s.refuse(node.Pos(), "it calls %s", types.ExprString(node.Fun)))
+	}
+	return nil
+}
+
+func constantExpr(known types.TypeAndValue) Expr {
+	switch {
+	case known.Value.Kind() == constant.Unknown:
+		return nil
+	case isBasic(known.Type, types.IsBoolean):
+		if constant.BoolVal(known.Value) {
+			return integer(1)
+		}
+		return integer(0)
+	case isBasic(known.Type, types.IsString):
+		return ExprConstant{SampleText{[]byte(constant.StringVal(known.Value))}}
+	case isBasic(known.Type, types.IsFloat):
+		// go/types has already rounded it to its type.
+		number, _ := constant.Float64Val(constant.ToFloat(known.Value))
+		return ExprConstant{SampleFloat{number}}
+	case isBasic(known.Type, types.IsInteger):
+		if number, ok := new(big.Int).SetString(constant.ToInt(known.Value).ExactString(), 10); ok && number.BitLen() <= 64 {
+			wide, _ := I128FromBig(number)
+			return ExprConstant{SampleInteger{wide}}
+		}
+	}
+	return nil
+}
+
+func (s *scope) variable(object types.Object) Expr {
+	if variable, ok := s.variables[object]; ok {
+		return ExprVariable{variable}
+	}
+	if _, ok := object.(*types.Var); ok {
+		return outside(object)
+	}
+	return nil
+}
+
+func (s *scope) selector(node *ast.SelectorExpr) Expr {
+	selection := s.info.Selections[node]
+	if selection == nil {
+		return s.variable(s.info.Uses[node.Sel])
+	}
+	if selection.Kind() != types.FieldVal {
+		return nil
+	}
+	selected, _ := s.followFields(node.X, selection.Index())
+	return selected
+}
+
+// followFields selects one field after another, as Go does to reach into embedded structs.
+func (s *scope) followFields(base ast.Expr, indexes []int) (Expr, types.Type) {
+	selected, t := s.expr(base), s.info.TypeOf(base)
+	for _, index := range indexes {
+		field := gosource.Pointee(t).Underlying().(*types.Struct).Field(index)
+		selected, t = s.field(selected, field), field.Type()
+	}
+	return selected, t
+}
+
+func (s *scope) field(base Expr, field *types.Var) Expr {
+	s.fieldNames[field.Name()] = true
+	return ExprField{base, field.Name()}
+}
+
+func (s *scope) element(node *ast.IndexExpr) Expr {
+	element := ExprElement{s.expr(node.X), s.expr(node.Index)}
+	slice, ok := s.info.TypeOf(node.X).Underlying().(*types.Slice)
+	if !ok {
+		return nil
+	}
+	if s.elementType == nil {
+		s.elementType = slice.Elem()
+	}
+	return element
+}
+
+func (s *scope) unary(node *ast.UnaryExpr) Expr {
+	x := s.expr(node.X)
+	switch node.Op {
+	case token.NOT:
+		return not(x)
+	}
+	return nil
+}
+
+func (s *scope) binary(node *ast.BinaryExpr) Expr {
+	x, y := s.expr(node.X), s.expr(node.Y)
+	switch node.Op {
+	case token.LAND:
+		return and(x, y)
+	case token.LOR:
+		return or(x, y)
+	case token.EQL:
+		return ExprOperate{OperatorEqual, x, y}
+	case token.NEQ:
+		return not(ExprOperate{OperatorEqual, x, y})
+	case token.LSS:
+		return ExprOperate{OperatorLess, x, y}
+	case token.GTR:
+		return ExprOperate{OperatorLess, y, x}
+	case token.LEQ:
+		return ExprOperate{OperatorLessOrEqual, x, y}
+	case token.GEQ:
+		return ExprOperate{OperatorLessOrEqual, y, x}
+	}
+	return nil
+}

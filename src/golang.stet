@@ -1,9 +1,12 @@
 // Asks go/parser and go/types for the comparison functions in some Go files. golang.go answers.
+import ./syntax { Program }
 
 // A Go file, or a go.mod, which gives the import paths of the packages below it.
 pub data File { name: Text, contents: List<u8> }
 
-pub data Comparison { file: Text, line: Int, name: Text, returns_bool: Bool }
+pub data Comparison { file: Text, line: Int, name: Text, returns_bool: Bool, code: Code }
+
+pub type Code = translated(Program) | unsupported(reason: Text)
 
 pub data Findings {
   comparisons: List<Comparison>,

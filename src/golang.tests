@@ -101,3 +101,48 @@ test "separate programs in one folder, and files for other systems, are all read
   expect Go.find(files, false).comparisons.map(found => found.file)
     == ["one.go", "two.go", "two_plan9.go"]
 }
+
+fn code_of(body: Str) -> Code {
+  source = """
+    package rows
+    import "example.com/uuid"
+    type Row struct \{ ID uint8; Tags []string; Any any; Key uuid.UUID }
+    var calls int
+    func less(a, b Row) bool \{ {body} }
+    """
+  Go.find([file("rows.go", source)], false).comparisons[0].code
+}
+
+test "a comparison is translated with just the types that it needs" {
+  :translated(program) = code_of("return a.ID > b.ID") else panic("it's supported")
+  expect program.functions[0].body
+    == [:give(:operate(:less, :field(:variable(1), "ID"), :field(:variable(0), "ID")))]
+  expect program.types == [
+    syntax.Type { name: "Row", kind: :struct([syntax.Field { name: "ID", type_id: 1 }]) },
+    syntax.Type { name: "uint8", kind: :integer(0, 255) },
+  ]
+}
+
+test "what isn't supported is refused with its reason and its line" {
+  (body, reason) = each(
+    (`for range a.Tags { return true }; return false`, "it has a loop"),
+    (`return len(a.Tags) < len(b.Tags)`, "it calls len"),
+    (`return a.ID%2 < b.ID%2`, "it uses a.ID % 2"),
+    (`calls++; return a.ID < b.ID`, "it uses ++"),
+    (`calls = 1; return a.ID < b.ID`, "it changes calls"),
+    (`a.ID = 1; return a.ID < b.ID`, "it changes a.ID"),
+    (`if false { println() }; return a.ID < b.ID`, "it runs println()"),
+    (`switch { case a.ID < b.ID: fallthrough; default: return true }`, "it uses fallthrough"),
+    (`defer recover(); return false`, "it has a kind of statement that isn't supported"),
+    (`return a.Any == b.Any`, "a.Any is an interface"),
+    (`return a.Key < b.Key`, "the type of a.Key isn't known from the files given"),
+    (`if a.ID < b.ID { return true }`, "it has a type error: missing return"),
+  )
+
+  expect code_of(body) == :unsupported("{reason} (rows.go:5)")
+}
+
+test "a function that's nested very deeply is refused" {
+  expect code_of("return {"!".repeat(5000)}(a.ID < b.ID)")
+    == :unsupported("it is nested too deeply (rows.go:5)")
+}

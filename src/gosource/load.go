@@ -16,6 +16,9 @@ import (
 	"slices"
 )
 
+// Sizes makes an int 64 bits wide.
+var Sizes = types.SizesFor("gc", "amd64")
+
 // A Program is all the files that were given.
 type Program struct {
 	Positions    *token.FileSet
@@ -165,7 +168,7 @@ func (p *Program) check(pkg *Package) {
 	config := &types.Config{
 		Importer:    p,
 		FakeImportC: true,
-		Sizes:       types.SizesFor("gc", "amd64"),
+		Sizes:       Sizes,
 		Error:       func(err error) { pkg.TypeErrors = append(pkg.TypeErrors, err.(types.Error)) },
 	}
 	// This returns the first of the errors that config.Error has collected.

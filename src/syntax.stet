@@ -1,0 +1,52 @@
+// The part of Go that can be checked, with names and types resolved. Nothing in it can change a
+// record, and every function returns.
+import ./samples { Sample }
+
+// An index into a Program's types.
+pub type TypeId = Size
+
+// `name` is the type as the comparison's own package would write it.
+pub data Type { name: Text, kind: Kind }
+
+pub type Kind =
+  | bool
+  | integer(low: i128, high: i128)
+  | float32
+  | float64
+  | string
+  | struct(fields: List<Field>)  // Only the fields whose names the program mentions are listed.
+  | other
+
+pub data Field { name: Text, type_id: TypeId }
+
+pub type Side = left | right
+
+pub type Operator = less | less_or_equal | equal
+
+pub type Expr =
+  | constant(Sample)  // A bool is the integer 0 or 1.
+  | variable(index: Size)
+  | record(side: Side)
+  | position(side: Side)          // Where a record is in a slice, as for sort.Slice.
+  | outside(name: Text, id: Int)  // A global, a captured variable or a sorter's receiver.
+  | element(slice: Expr, index: Expr)
+  | field(base: Expr, name: Text)
+  | choose(condition: Expr, yes: Expr, no: Expr)  // This stands for &&, || and !.
+  | operate(operator: Operator, first: Expr, second: Expr)
+  | tuple(items: List<Expr>)
+
+pub type Statement =
+  | assign(variables: List<Size>, value: Expr)  // Several variables take a tuple.
+  | branch(condition: Expr, yes: List<Statement>, no: List<Statement>)
+  | give(result: Expr)
+
+// The receiver and the parameters are the first variables.
+pub data Function { variable_count: Size, body: List<Statement> }
+
+// The comparison is the first function, called with `arguments`.
+pub data Program {
+  types: List<Type>,
+  record_type: TypeId,
+  functions: List<Function>,
+  arguments: List<Expr>,
+}
