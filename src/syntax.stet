@@ -21,7 +21,8 @@ pub data Field { name: Text, type_id: TypeId }
 
 pub type Side = left | right
 
-pub type Operator = less | less_or_equal | equal
+// `compare` gives -1, 0 or 1, as cmp.Compare does.
+pub type Operator = less | less_or_equal | equal | compare
 
 pub type Expr =
   | constant(Sample)  // A bool is the integer 0 or 1.
@@ -33,6 +34,7 @@ pub type Expr =
   | field(base: Expr, name: Text)
   | choose(condition: Expr, yes: Expr, no: Expr)  // This stands for &&, || and !.
   | operate(operator: Operator, first: Expr, second: Expr)
+  | call(function: Size, arguments: List<Expr>)
   | tuple(items: List<Expr>)
 
 pub type Statement =

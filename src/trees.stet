@@ -47,6 +47,24 @@ pub fn Test.holds(self, left: Value, right: Value) -> Bool {
   @relation.holds(@first.value(left, right), @second.value(left, right))
 }
 
+// Whether `other` has to fail whenever this test holds, as a > b and a == b do when a < b.
+pub fn Test.excludes(self, other: Test) -> Bool {
+  claim every left: Value, right: Value {
+    if result {
+      @field == other.field and not (@holds(left, right) and other.holds(left, right))
+    }
+  }
+
+  if @field != other.field { return false }
+  is_same = @first == other.first and @second == other.second
+  is_swapped = @first == other.second and @second == other.first
+  match (@relation is :equal, other.relation is :equal) {
+    (true, true) => false
+    (false, false) => is_swapped
+    else => is_same or is_swapped
+  }
+}
+
 // A spec needs a value for every input. The search panics at a field that the records lack.
 pub spec fn value_of(record: [Value], field: Int) -> Value { record.get(field) else Value.nan }
 

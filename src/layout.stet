@@ -1,0 +1,102 @@
+// The parts of a record that a comparison reaches, and the columns that it compares.
+import ./samples { Sample, Scale }
+import ./syntax { Kind, Type, TypeId }
+
+pub data Unsupported { reason: Text }
+
+pub const max_fields = 8
+
+// The search lists every ordering of a column's samples, which at this size is a million.
+pub const max_samples = 100
+
+pub type PlaceId = Size
+pub type ColumnId = Size
+pub const record_place: PlaceId = 0
+
+// The record, or something inside it. Its label is a path such as ".Owner.Name".
+pub data Place {
+  type_id: TypeId,
+  label: Text,
+  parts: Map<Text, PlaceId> = Map(),
+  column: ColumnId? = none,
+}
+
+// One value that the decision tree tests, and the constants that it's compared with.
+pub data Column { label: Text, scale: Scale, constants: List<Sample> = [] }
+
+pub type Layout {
+  types: List<Type>,
+  pub readonly places: List<Place>,
+  pub readonly columns: List<Column> = [],
+}
+
+pub fn Layout.new(take types: List<Type>, record_type: TypeId) -> Layout {
+  Layout { types, places: [Place { type_id: record_type, label: "" }] }
+}
+
+pub fn Layout.type_of(self, place: PlaceId) -> read Type { @types[@places[place].type_id] }
+
+// Names a place in a message.
+pub fn describe(label: Str) -> Text { label.strip_prefix(".") else "the record" }
+
+pub fn Layout.field(edit self, place: PlaceId, name: Str) -> PlaceId {
+  if @places[place].parts.get(name) is some(known) { return known }
+  :struct(fields) = @type_of(place).kind else fail @unsupported_type(place)
+  field = fields.first_where(each => each.name == name) else fail @unsupported_type(place)
+  @add_part(place, name, Place { type_id: field.type_id, label: "{@places[place].label}.{name}" })
+}
+
+fn Layout.add_part(edit self, place: PlaceId, name: Str, take part: Place) -> PlaceId {
+  id = @places.size
+  @places.push(part)
+  @places[place].parts[name] = id
+  id
+}
+
+pub fn Layout.unsupported_type(self, place: PlaceId) -> Unsupported {
+  Unsupported { reason: "{describe(@places[place].label)} has the type {@type_of(place).name}" }
+}
+
+pub fn scale_of(kind: Kind) -> Scale? {
+  match kind {
+    :bool => :integers(0, 1)
+    :integer(low, high) => :integers(low, high)
+    :float32 => :float32
+    :float64 => :float64
+    :string => :texts
+    :struct(_) | :other => none
+  }
+}
+
+// The column that holds a place's value.
+pub fn Layout.column(edit self, place: PlaceId) -> ColumnId {
+  if @places[place].column is some(known) { return known }
+  scale = scale_of(@type_of(place).kind) else fail @unsupported_type(place)
+  id = @add_column(Column { label: @places[place].label, scale })
+  @places[place].column = id
+  id
+}
+
+fn Layout.add_column(edit self, take column: Column) -> ColumnId {
+  @columns.push(column)
+  if @fields().size > max_fields {
+    fail Unsupported { reason: "it compares more than {max_fields} fields" }
+  }
+
+  @columns.size - 1
+}
+
+// The fields that are compared, as a user would count them.
+pub fn Layout.fields(self) -> List<Text> { @columns.map(column => describe(column.label)) }
+
+// Returns the constant's index in its column.
+pub fn Layout.constant(edit self, column: ColumnId, constant: Sample) -> Size {
+  edit compared = @columns[column]
+  if compared.constants.find(constant) is some(known) { return known }
+  compared.constants.push(constant)
+  if samples.choose(compared.scale, compared.constants).size > max_samples {
+    fail Unsupported { reason: "it compares {describe(compared.label)} with too many constants" }
+  }
+
+  compared.constants.size - 1
+}

@@ -1,0 +1,221 @@
+// Reduces a comparison to a decision tree, by running it on two records whose values aren't known.
+//
+// A run stops at the first test that it can't decide. That test becomes a branch of the tree, and
+// the function is run again from the start, once with each outcome taken as a fact.
+import ./layout { ColumnId, Layout, PlaceId, Unsupported, describe, record_place }
+import ./samples { Sample }
+import ./syntax { Expr, Function, Operator, Program, Side, Statement }
+import ./trees { Operand, Relation, Test, Tree }
+
+// This bounds the tree's size and the time spent on it, at a few seconds.
+const max_steps = 50_000_000
+
+// A test's field is a column of the layout, and its constants are indexes into that column's.
+// `slice` is set if the function takes two positions in it, and not two records.
+pub data Reduced { layout: Layout, tree: Tree, slice: Text? }
+
+// What an expression gives.
+type Value =
+  | unset
+  | constant(Sample)
+  | place(Side, PlaceId)
+  | cell(Side, ColumnId)  // A place's value, once it's been read.
+  | position(Side)
+  | outside(Outside)
+  | tuple(List<Value>)
+
+data Outside { name: Text, id: Int }
+
+// What an expression gives, for each outcome of the tests that it makes.
+type Outcomes = gives(Value) | depends(Test, Outcomes, Outcomes)
+
+// This ends a run.
+data Undecided { test: Test }
+
+type Runner {
+  functions: List<Frozen<Function>>,
+  layout: Layout,
+  facts: List<(Test, Bool)> = [],
+  slice: Outside? = none,
+  steps: Int = 0,
+}
+
+pub fn reduce(program: Program) -> Reduced {
+  layout = Layout(program.types, program.record_type)
+  var runner = Runner { functions: program.functions.map(function => Frozen.of(function)), layout }
+
+  // Comparing with 0 leaves a bool as it is, and gives a number's sign.
+  sign = Expr.operate(:compare, :call(0, program.arguments), :constant(:integer(0)))
+  outcomes = runner.explore(sign, [])
+  Reduced { layout: runner.layout, tree: outcomes.to_tree(), slice: runner.slice?.name }
+}
+
+fn Outcomes.to_tree(self) -> Tree {
+  match self {
+    :gives(:constant(:integer(sign))) => :leaf(:returns(Int(sign)))
+    :gives(_) => panic("`compare` gives a constant")
+    :depends(test, yes, no) => :branch(test, yes.to_tree(), no.to_tree())
+  }
+}
+
+fn Runner.explore(edit self, expr: Expr, variables: [Value]) -> Outcomes {
+  value = @evaluate(expr, variables) catch Undecided { test } {
+    @facts.push((test, true))
+    yes = @explore(expr, variables)
+    @facts[@facts.size - 1] = (test, false)
+    no = @explore(expr, variables)
+    _ = @facts.pop()
+    return if yes == no { yes } else { :depends(test, yes, no) }
+  }
+
+  :gives(value)
+}
+
+// This needn't see all that follows from the facts, as the search skips impossible branches.
+fn Runner.decide(self, test: Test) -> Bool {
+  for (fact, outcome) in @facts {
+    if fact == test { return outcome }
+    if outcome and fact.excludes(test) { return false }
+  }
+
+  fail Undecided { test }
+}
+
+fn integer(number: i128) -> Value { :constant(:integer(number)) }
+
+fn boolean(is_true: Bool) -> Value {
+  integer(if is_true { 1 } else { 0 })
+}
+
+fn Runner.evaluate(edit self, expr: Expr, variables: [Value]) -> Value {
+  @steps += 1
+  if @steps > max_steps {
+    fail Unsupported { reason: "its decision tree is too large" }
+  }
+
+  match expr {
+    :constant(sample) => :constant(sample)
+    :variable(index) => variables[index]
+    :record(side) => :place(side, record_place)
+    :position(side) => :position(side)
+    :outside(name, id) => :outside(Outside { name, id })
+    :element(slice, index) => @element(@evaluate(slice, variables), @evaluate(index, variables))
+    :field(base, name) => @field(@evaluate(base, variables), name)
+    :choose(condition, yes, no) => {
+      if @is_true(condition, variables) {
+        @evaluate(yes, variables)
+      } else {
+        @evaluate(no, variables)
+      }
+    }
+    :operate(operator, first, second) => {
+      @operate(operator, @evaluate(first, variables), @evaluate(second, variables))
+    }
+    :call(function, arguments) => @call(function, @evaluate_all(arguments, variables))
+    :tuple(items) => :tuple(@evaluate_all(items, variables))
+  }
+}
+
+fn Runner.evaluate_all(edit self, exprs: [Expr], variables: [Value]) -> List<Value> {
+  exprs.map(expr => @evaluate(expr, variables))
+}
+
+fn Runner.is_true(edit self, condition: Expr, variables: [Value]) -> Bool {
+  @holds(@evaluate(condition, variables), :equal, boolean(true))
+}
+
+fn Runner.call(edit self, index: Size, take arguments: List<Value>) -> Value {
+  function = copy @functions[index]  // This shares the function, so that its body is never copied.
+  var variables = arguments
+  variables.grow_to(function.variable_count, :unset)
+  @execute(function.body, edit variables) else panic("go/types checks that a function returns")
+}
+
+// Returns the function's result, if these statements give one.
+fn Runner.execute(edit self, statements: [Statement], edit variables: [Value]) -> Value? {
+  for statement in statements {
+    match statement {
+      :assign([variable], expr) => variables[variable] = @evaluate(expr, variables)
+      :assign(targets, expr) => {
+        :tuple(items) = @evaluate(expr, variables) else panic("go/types counts the values")
+        for at, target in targets { variables[target] = items[at] }
+      }
+      :branch(condition, yes, no) => {
+        chosen = if @is_true(condition, variables) { yes[..] } else { no[..] }
+        if @execute(chosen, edit variables) is some(given) { return given }
+      }
+      :give(expr) => return @evaluate(expr, variables)
+    }
+  }
+
+  none
+}
+
+fn Runner.element(edit self, slice: Value, index: Value) -> Value {
+  (:outside(indexed), :position(side)) = (slice, index)
+    else fail Unsupported { reason: "it looks something up by an index" }
+
+  if @slice is some(known) and known != indexed {
+    fail Unsupported { reason: "it reads both {known.name} and {indexed.name}" }
+  }
+
+  @slice = indexed
+  :place(side, record_place)
+}
+
+fn Runner.field(edit self, base: Value, name: Str) -> Value {
+  match base {
+    :place(side, place) => :place(side, @layout.field(place, name))
+    :outside(outside) => :outside(Outside { name: "{outside.name}.{name}", id: outside.id })
+    else => panic("only a record or a variable from outside has fields")
+  }
+}
+
+// Returns a constant or a cell.
+fn Runner.scalar(edit self, value: Value) -> Value {
+  match value {
+    :constant(_) | :cell(_, _) => value
+    :place(side, place) => :cell(side, @layout.column(place))
+    :position(_) => fail Unsupported { reason: "it compares positions, and not only records" }
+    :outside(outside) => {
+      fail Unsupported { reason: "it depends on {outside.name}, which isn't part of the records" }
+    }
+    :unset | :tuple(_) => panic("go/types only allows a single value here, which has been set")
+  }
+}
+
+fn Runner.operate(edit self, operator: Operator, first: Value, second: Value) -> Value {
+  match operator {
+    :less => boolean(@holds(first, :less, second))
+    :less_or_equal => boolean(@holds(first, :less, second) or @holds(first, :equal, second))
+    :equal => boolean(@holds(first, :equal, second))
+    :compare => {
+      if @holds(first, :less_nan_first, second) { return integer(-1) }
+      boolean(@holds(second, :less_nan_first, first))
+    }
+  }
+}
+
+fn Runner.holds(edit self, first: Value, relation: Relation, second: Value) -> Bool {
+  (x, y) = (@scalar(first), @scalar(second))
+  field = match (x, y) {
+    (:constant(a), :constant(b)) => return if relation is :equal { a == b } else { a.is_below(b) }
+    (:cell(_, one), :cell(_, other)) if one != other => {
+      names = [one, other].map(column => describe(@layout.columns[column].label))
+      fail Unsupported { reason: "it compares {names[0]} with {names[1]}, a different field" }
+    }
+    (:cell(_, column), _) | (_, :cell(_, column)) => column
+    else => panic("a scalar is a constant or a cell")
+  }
+
+  @decide(Test { field, first: @operand(x, field), relation, second: @operand(y, field) })
+}
+
+fn Runner.operand(edit self, scalar: Value, column: ColumnId) -> Operand {
+  match scalar {
+    :cell(:left, _) => :left
+    :cell(:right, _) => :right
+    :constant(sample) => :constant(@layout.constant(column, sample))
+    else => panic("a scalar is a constant or a cell")
+  }
+}

@@ -1,0 +1,67 @@
+import ./fixtures { compare, comparison_in, less }
+import ./golang { Comparison }
+
+fn reduced(comparison: Comparison) -> Reduced {
+  :translated(program) = comparison.code else panic("the test's function is translated")
+  reduce(program)
+}
+
+const by_first_field: Tree = :branch(
+  Test { field: 0, first: :left, relation: :less, second: :right },
+  :leaf(:returns(1)),
+  :leaf(:returns(0)),
+)
+
+test "different ways to write one comparison give one tree" {
+  body = each(
+    `return a.Age < b.Age`,
+    `return b.Age > a.Age`,
+    `x, y := b, a; x, y = y, x; return x.Age < y.Age`,
+    `var before bool; if a.Age < b.Age { before = true }; return before`,
+    `switch { default: return false; case a.Age < b.Age: return a.Age != b.Age }`,
+  )
+
+  expect reduced(less(body)).tree == by_first_field
+}
+
+test "a number's sign is all that's kept" {
+  expect reduced(compare(`return -7`)).tree == :leaf(:returns(-1))
+}
+
+test "positions in a slice stand for its records" {
+  found = reduced(comparison_in(`
+    type sorter struct{ rows []Row }
+    func (s *sorter) Less(i, j int) bool { return s.rows[i].Table < s.rows[j].Key.Table }
+    `))
+
+  expect found.tree == by_first_field and found.slice == "s.rows"
+  expect found.layout.fields() == ["Key.Table"]
+}
+
+test "a function that looks beyond matching fields isn't reduced" {
+  (source, reason) = each(
+    (
+      `func less(a, b Row) bool { return a.ID < b.Age }`,
+      "it compares ID with Age, a different field",
+    ),
+    (
+      `var desc bool; func less(a, b Row) bool { return desc != (a.ID < b.ID) }`,
+      "it depends on desc, which isn't part of the records",
+    ),
+    (
+      `var xs, ys []int; func less(i, j int) bool { return xs[i] < ys[j] }`,
+      "it reads both xs and ys",
+    ),
+    (
+      `var xs []int; func less(i, j int) bool { return xs[i] < xs[j] || i < j }`,
+      "it compares positions, and not only records",
+    ),
+    (
+      `var xs []int; func less(a, b Row) bool { return xs[a.ID] < xs[b.ID] }`,
+      "it looks something up by an index",
+    ),
+    (`func less[T cmp.Ordered](a, b T) bool { return a < b }`, "the record has the type T"),
+  )
+
+  expect reduced(comparison_in(source)) fails Unsupported { reason }
+}
