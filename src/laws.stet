@@ -121,7 +121,7 @@ spec fn obeys_laws(style: Style, tree: Tree, x: [Value], y: [Value], z: [Value])
   answers and irreflexive and mirrored and transitive and ties_are_transitive
 }
 
-spec fn is_order(style: Style, tree: Tree, domains: [Domain]) -> Bool {
+pub spec fn is_order(style: Style, tree: Tree, domains: [Domain]) -> Bool {
   every records: Records {
     if are_records(records, domains) { obeys_laws(style, tree, records.a, records.b, records.c) }
   }
@@ -152,7 +152,7 @@ spec fn shows(style: Style, tree: Tree, flaw: Flaw, records: Records) -> Bool {
   }
 }
 
-spec fn is_genuine(style: Style, tree: Tree, domains: [Domain], found: Counterexample) -> Bool {
+pub spec fn is_genuine(style: Style, tree: Tree, domains: [Domain], found: Counterexample) -> Bool {
   are_records(found.records, domains)
     and gives_all(tree, found.calls, found.records)
     and shows(style, tree, found.flaw, found.records)

@@ -1,0 +1,57 @@
+// Decides whether one comparison passes.
+import ./golang { Comparison }
+import ./laws { Counterexample, Style, is_genuine, is_order }
+import ./layout { Unsupported }
+import ./model { Model }
+import ./search { Domain, is_record }
+import ./trees { Record }
+
+pub type Verdict =
+  | passed(Model)
+  | broken(Model, examples: List<Counterexample>, only_by_nan: Bool)
+  | unchecked(reason: Text)
+
+pub fn style_of(comparison: Comparison) -> Style {
+  if comparison.returns_bool { :less } else { :compare }
+}
+
+pub fn judge(comparison: Comparison) -> Verdict {
+  claim if comparison.code is :unsupported(_) { result is :unchecked(_) }
+  claim if result is :passed(model) { is_order(style_of(comparison), model.tree, model.domains) }
+  claim if result is :broken(model, examples, _) {
+    not is_order(style_of(comparison), model.tree, model.domains) and not examples.is_empty()
+  }
+
+  claim if result is :broken(model, examples, _) {
+    every found in examples {
+      is_genuine(style_of(comparison), model.tree, model.domains, found)
+    }
+  }
+
+  model = match comparison.code {
+    :translated(program) => Model(program) catch Unsupported { reason } {
+      return :unchecked(reason)
+    }
+    :unsupported(reason) => return :unchecked(reason)
+  }
+
+  style = style_of(comparison)
+  examples = laws.find_counterexamples(style, model.tree, model.domains)
+  if examples.is_empty() { return :passed(model) }
+
+  // An example that needs no NaN is more likely to be met in real data.
+  without_nan = laws.find_counterexamples(style, model.tree, without_nans(model.domains))
+  if without_nan.is_empty() {
+    :broken(model, examples, true)
+  } else {
+    :broken(model, without_nan, false)
+  }
+}
+
+fn without_nans(domains: [Domain]) -> List<Domain> {
+  claim every record: Record {
+    if is_record(record, result) { is_record(record, domains) }
+  }
+
+  domains.map(domain => domain.filter(value => value is not :nan))
+}
