@@ -1,0 +1,69 @@
+import ./fixtures { compare, comparison_in, less }
+
+// The report, from its verdict on.
+fn report_on(comparison: Comparison) -> Text {
+  text = describe(comparison, verdicts.judge(comparison))
+  text.strip_prefix("rows.go:{comparison.line}: {comparison.name}: ") else panic("it has a heading")
+}
+
+test "a pass names the fields, and an unchecked function has its reason" {
+  expect report_on(less(`return a.Table < b.Table || a.Table == b.Table && a.ID < b.ID`))
+    == "passed (Key.Table, ID)\n"
+  expect report_on(less(`return a.ID < b.Age`))
+    == "unchecked: it compares ID with Age, a different field\n"
+}
+
+test "each flaw has its records and the calls that show it" {
+  expect report_on(compare(`if a.Name < b.Name && a.Done { return -1 }; return 1`)) == """
+    broken
+      A record precedes or follows itself:
+        a := Row\{Name: "a", Done: true}
+        compare(a, a) > 0
+      The order is circular:
+        a := Row\{Name: "a", Done: false}
+        b := Row\{Name: "b", Done: true}
+        compare(a, b) > 0
+        compare(b, a) > 0
+
+    """
+}
+
+test "a NaN is written in its field's type" {
+  expect report_on(comparison_in(`func less(a, b Row) bool { return a.Weight < b.Weight }`)) == """
+    broken, but only by a NaN
+      The ties are inconsistent:
+        a := Row\{Weight: 1}
+        b := Row\{Weight: float32(math.NaN())}
+        c := Row\{Weight: 2}
+        less(a, b) == false
+        less(b, a) == false
+        less(b, c) == false
+        less(c, b) == false
+        less(a, c) == true
+
+    """
+}
+
+test "records that aren't structs are given their type, and a slice is named" {
+  source =
+    `type kinds []Kind; func (s kinds) Less(i, j int) bool { return s[i] == 200 && s[j] >= 200 }`
+  expect report_on(comparison_in(source)).starts_with("""
+    broken
+      A record precedes itself, for these elements of s:
+        a := Kind(200)
+        less(a, a) == true
+    """)
+}
+
+test "extreme values are written exactly" {
+  (condition, record) = each(
+    (`a.Score > math.MaxFloat64`, `Row{Score: math.Inf(1)}`),
+    (`a.Weight == (0.1)`, `Row{Weight: 0.1}`),
+    (`a.ID < math.MinInt64 + 1`, `Row{ID: -9223372036854775808}`),
+    (`a.Name > "x" && a.Name < "x\x00\x00"`, `Row{Name: "x\x00"}`),
+    (`a.Index == 7`, `Row{Key: Key{Index: 7}}`),
+    (`true`, `Row{}`),
+  )
+
+  expect report_on(less("return {condition}")).lines()[2] == "    a := {record}"
+}
