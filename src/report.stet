@@ -63,3 +63,25 @@ fn call_line(style: Style, call: Call) -> Text {
 
   "{style.name}({call.left.name}, {call.right.name}) {outcome}"
 }
+
+pub data Tally { passed: Size = 0, broken: Size = 0, unchecked: Size = 0 }
+
+pub fn Tally.count(edit self, verdict: Verdict) {
+  match verdict {
+    :passed(_) => @passed += 1
+    :broken(_, _, _) => @broken += 1
+    :unchecked(_) => @unchecked += 1
+  }
+}
+
+pub fn Tally.summary(self, lookalikes: Size) -> Text {
+  total = @passed + @broken + @unchecked
+  var text = "{total.with_noun("comparison", "comparisons")}: "
+  text.add("{@passed} passed, {@broken} broken, {@unchecked} unchecked\n")
+  if lookalikes > 0 {
+    others = lookalikes.with_noun("other function has", "other functions have")
+    text.add("{others} a comparison's parameters and result. To check those too, add --all.\n")
+  }
+
+  text
+}
