@@ -69,6 +69,9 @@ type scope struct {
 	info          *types.Info
 	variables     map[types.Object]int
 	variableCount int
+
+	// An address is kept as the value that it points to, so that value mustn't change.
+	addressed, reassigned map[int]bool
 }
 
 func translate(source *gosource.Program, comparison *gosource.Function) (code Code) {
@@ -115,6 +118,10 @@ func (t *translator) arguments() (recordType types.Type, arguments []Expr) {
 		return t.elementType, append(arguments, ExprPosition{SideLeft}, ExprPosition{SideRight})
 	case types.Identical(left, right):
 		return left, append(arguments, ExprRecord{SideLeft}, ExprRecord{SideRight})
+	case types.Identical(left, types.NewPointer(right)):
+		return right, append(arguments, ExprAddress{ExprRecord{SideLeft}}, ExprRecord{SideRight})
+	case types.Identical(types.NewPointer(left), right):
+		return left, append(arguments, ExprRecord{SideLeft}, ExprAddress{ExprRecord{SideRight}})
 	}
 	panic(t.refuse(t.comparison.Node.Pos(), "its two records have different types"))
 }
@@ -124,7 +131,14 @@ func outside(variable types.Object) Expr { return ExprOutside{variable.Name(), i
 func (t *translator) addFunction(function *gosource.Function) int {
 	index := len(t.functions)
 	t.functions = append(t.functions, Function{})
-	s := &scope{translator: t, function: function, info: function.Package.Info, variables: map[types.Object]int{}}
+	s := &scope{
+		translator: t,
+		function:   function,
+		info:       function.Package.Info,
+		variables:  map[types.Object]int{},
+		addressed:  map[int]bool{},
+		reassigned: map[int]bool{},
+	}
 	if receiver := function.Signature.Recv(); receiver != nil {
 		s.declare(receiver)
 	}
@@ -135,9 +149,15 @@ func (t *translator) addFunction(function *gosource.Function) int {
 	for _, result := range variablesOf(function.Signature.Results()) {
 		if result.Name() != "" {
 			body = append(body, s.declareZero(result))
+			s.reassigned[s.variables[result]] = true // Each return assigns to it.
 		}
 	}
 	body = append(body, s.statements(function.Body.List)...)
+	for variable := range s.addressed {
+		if s.reassigned[variable] {
+			panic(t.refuse(function.Node.Pos(), "it takes the address of a variable that it changes"))
+		}
+	}
 
 	// This comes last, since a call that isn't supported is often a type error too.
 	for _, err := range function.Package.TypeErrors {
@@ -161,6 +181,11 @@ func variablesOf(tuple *types.Tuple) (all []*types.Var) {
 func isBasic(t types.Type, kind types.BasicInfo) bool {
 	basic, ok := t.Underlying().(*types.Basic)
 	return ok && basic.Info()&kind != 0
+}
+
+func isPointer(t types.Type) bool {
+	_, ok := t.Underlying().(*types.Pointer)
+	return ok
 }
 
 // A type parameter isn't one, though its constraint is.
@@ -196,6 +221,10 @@ func (t *translator) kindOf(described types.Type) Kind {
 	switch shape := described.Underlying().(type) {
 	case *types.Basic:
 		return basicKind(shape)
+	case *types.Pointer:
+		if gosource.IsKnown(shape.Elem()) {
+			return KindPointer{t.typeID(shape.Elem())}
+		}
 	case *types.Struct:
 		var fields []Field
 		for i := range shape.NumFields() {
@@ -248,6 +277,8 @@ func (s *scope) declareZero(variable types.Object) Statement {
 		zero = ExprConstant{SampleFloat{0}}
 	case isBasic(t, types.IsString):
 		zero = ExprConstant{SampleText{}}
+	case isPointer(t):
+		zero = ExprNil{}
 	default:
 		panic(s.refuse(variable.Pos(), "it declares %s without a value", variable.Name()))
 	}
@@ -334,7 +365,9 @@ func (s *scope) assignment(targets []ast.Expr, value Expr) Statement {
 		variable, isLocal := s.variables[s.info.Uses[name]]
 		if isName && (name.Name == "_" || s.info.Defs[name] != nil) {
 			variable = s.declare(s.info.Defs[name])
-		} else if !isLocal {
+		} else if isLocal {
+			s.reassigned[variable] = true
+		} else {
 			panic(s.refuse(target.Pos(), "it changes %s", types.ExprString(target)))
 		}
 		variables = append(variables, variable)
@@ -414,6 +447,8 @@ func (s *scope) expr(node ast.Expr) Expr {
 func (s *scope) knownExpr(node ast.Expr) Expr {
 	if known := s.info.Types[node]; known.Value != nil {
 		return constantExpr(known)
+	} else if known.IsNil() {
+		return ExprNil{}
 	}
 	switch node := node.(type) {
 	case *ast.ParenExpr:
@@ -424,6 +459,8 @@ func (s *scope) knownExpr(node ast.Expr) Expr {
 		return s.selector(node)
 	case *ast.IndexExpr:
 		return s.element(node)
+	case *ast.StarExpr:
+		return ExprDereference{s.expr(node.X)}
 	case *ast.UnaryExpr:
 		return s.unary(node)
 	case *ast.BinaryExpr:
@@ -484,6 +521,9 @@ func (s *scope) selector(node *ast.SelectorExpr) Expr {
 func (s *scope) followFields(base ast.Expr, indexes []int) (Expr, types.Type) {
 	selected, t := s.expr(base), s.info.TypeOf(base)
 	for _, index := range indexes {
+		if isPointer(t) {
+			selected = ExprDereference{selected}
+		}
 		field := gosource.Pointee(t).Underlying().(*types.Struct).Field(index)
 		selected, t = s.field(selected, field), field.Type()
 	}
@@ -512,8 +552,21 @@ func (s *scope) unary(node *ast.UnaryExpr) Expr {
 	switch node.Op {
 	case token.NOT:
 		return not(x)
+	case token.AND:
+		return s.address(x)
 	}
 	return nil
+}
+
+func (s *scope) address(target Expr) Expr {
+	root := target
+	for field, ok := root.(ExprField); ok; field, ok = root.(ExprField) {
+		root = field.Base
+	}
+	if variable, ok := root.(ExprVariable); ok {
+		s.addressed[variable.Index] = true
+	}
+	return ExprAddress{target}
 }
 
 func (s *scope) binary(node *ast.BinaryExpr) Expr {

@@ -13,12 +13,19 @@ pub type PlaceId = Size
 pub type ColumnId = Size
 pub const record_place: PlaceId = 0
 
+// The name of a pointer's one part.
+pub const pointee = "*"
+
 // The record, or something inside it. Its label is a path such as ".Owner.Name".
 pub data Place {
   type_id: TypeId,
   label: Text,
   parts: Map<Text, PlaceId> = Map(),
   column: ColumnId? = none,
+
+  // A column that's 0 if this is nil, and 1 if it's set. Only a place that the comparison tests
+  // against nil has one, and any other is taken to be set.
+  presence: ColumnId? = none,
 }
 
 // One value that the decision tree tests, and the constants that it's compared with.
@@ -46,6 +53,12 @@ pub fn Layout.field(edit self, place: PlaceId, name: Str) -> PlaceId {
   @add_part(place, name, Place { type_id: field.type_id, label: "{@places[place].label}.{name}" })
 }
 
+pub fn Layout.dereference(edit self, place: PlaceId) -> PlaceId {
+  if @places[place].parts.get(pointee) is some(known) { return known }
+  :pointer(type_id) = @type_of(place).kind else fail @unsupported_type(place)
+  @add_part(place, pointee, Place { type_id, label: @places[place].label })
+}
+
 fn Layout.add_part(edit self, place: PlaceId, name: Str, take part: Place) -> PlaceId {
   id = @places.size
   @places.push(part)
@@ -64,7 +77,7 @@ pub fn scale_of(kind: Kind) -> Scale? {
     :float32 => :float32
     :float64 => :float64
     :string => :texts
-    :struct(_) | :other => none
+    :pointer(_) | :struct(_) | :other => none
   }
 }
 
@@ -77,6 +90,25 @@ pub fn Layout.column(edit self, place: PlaceId) -> ColumnId {
   id
 }
 
+// Lets a place be nil from now on.
+pub fn Layout.presence(edit self, place: PlaceId) -> ColumnId {
+  if @places[place].presence is some(known) { return known }
+  if @type_of(place).kind is not :pointer(_) { fail @unsupported_type(place) }
+  _ = @dereference(place)
+  id = @add_column(Column { label: @places[place].label, scale: :integers(0, 1) })
+  @places[place].presence = id
+  id
+}
+
+pub fn Layout.optional_count(self) -> Size { @places.count(place => place.presence is not none) }
+
+// The pointers that are followed, and never tested against nil.
+pub fn Layout.assumed_set(self) -> List<Text> {
+  @places
+    .filter(place => place.parts.has(pointee) and place.presence is none)
+    .map(place => describe(place.label))
+}
+
 fn Layout.add_column(edit self, take column: Column) -> ColumnId {
   @columns.push(column)
   if @fields().size > max_fields {
@@ -86,8 +118,19 @@ fn Layout.add_column(edit self, take column: Column) -> ColumnId {
   @columns.size - 1
 }
 
-// The fields that are compared, as a user would count them.
-pub fn Layout.fields(self) -> List<Text> { @columns.map(column => describe(column.label)) }
+// The fields that are compared, as a user would count them. A nil test or a Valid flag, as in
+// sql.NullInt64, counts together with the value that it guards.
+pub fn Layout.fields(self) -> List<Text> {
+  var labels = List<Text>()
+  for column in @columns {
+    guarded = column.label.trim_suffix(".Valid")
+    is_guard =
+      @columns.any(other => other.label != column.label and other.label.starts_with("{guarded}."))
+    if not is_guard { labels.push_unique(describe(column.label)) }
+  }
+
+  labels
+}
 
 // Returns the constant's index in its column.
 pub fn Layout.constant(edit self, column: ColumnId, constant: Sample) -> Size {

@@ -1,5 +1,5 @@
 // Writes a record as a Go expression. It sets only the fields that the comparison reaches.
-import ./layout { PlaceId, record_place }
+import ./layout { PlaceId, pointee, record_place }
 import ./model { Model }
 import ./samples { Sample }
 import ./syntax { Field, Type }
@@ -11,6 +11,7 @@ pub fn write(model: Model, record: [Value]) -> Text {
   literal = write_place(model, record, record_place) else return "*new({record_type.name})"
   match literal {
     :typed(text) => text
+    :untyped("nil") => "({record_type.name})(nil)"
     :untyped(text) => "{record_type.name}({text})"
   }
 }
@@ -27,6 +28,14 @@ fn Literal.text(self) -> Str {
 // Returns none if the zero value will do.
 fn write_place(model: Model, record: [Value], place: PlaceId) -> Literal? {
   place_type = model.layout.type_of(place)
+  if model.layout.places[place].presence is some(presence) {
+    if model.sample(presence, record[presence]) == :integer(0) { return :untyped("nil") }
+  }
+
+  if model.layout.places[place].parts.get(pointee) is some(target) {
+    return write_pointer(model, record, target)
+  }
+
   if place_type.kind is :struct(fields) {
     parts = fields.filter_map(field => write_field(model, record, place, field))
     if parts.is_empty() and place != record_place { return none }
@@ -35,6 +44,15 @@ fn write_place(model: Model, record: [Value], place: PlaceId) -> Literal? {
 
   column = try model.layout.places[place].column
   write_value(place_type, model.sample(column, record[column]))
+}
+
+fn write_pointer(model: Model, record: [Value], target: PlaceId) -> Literal {
+  target_type = model.layout.type_of(target)
+  literal = write_place(model, record, target) else return :typed("new({target_type.name})")
+
+  // Before Go 1.26, an element of a slice is the only way to point to a number in one expression.
+  if target_type.kind is :struct(_) { return :typed("&{literal.text()}") }
+  :typed("&[]{target_type.name}\{{literal.text()}}[0]")
 }
 
 fn write_field(model: Model, record: [Value], parent: PlaceId, field: Field) -> Text? {

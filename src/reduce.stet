@@ -18,6 +18,8 @@ pub data Reduced { layout: Layout, tree: Tree, slice: Text? }
 type Value =
   | unset
   | constant(Sample)
+  | nil
+  | address(Value)
   | place(Side, PlaceId)
   | cell(Side, ColumnId)  // A place's value, once it's been read.
   | position(Side)
@@ -27,10 +29,10 @@ type Value =
 data Outside { name: Text, id: Int }
 
 // What an expression gives, for each outcome of the tests that it makes.
-type Outcomes = gives(Value) | depends(Test, Outcomes, Outcomes)
+type Outcomes = gives(Value) | panics | depends(Test, Outcomes, Outcomes)
 
-// This ends a run.
-data Undecided { test: Test }
+// These end a run.
+type Stop = undecided(Test) | nil_dereference
 
 type Runner {
   functions: List<Frozen<Function>>,
@@ -46,20 +48,28 @@ pub fn reduce(program: Program) -> Reduced {
 
   // Comparing with 0 leaves a bool as it is, and gives a number's sign.
   sign = Expr.operate(:compare, :call(0, program.arguments), :constant(:integer(0)))
-  outcomes = runner.explore(sign, [])
-  Reduced { layout: runner.layout, tree: outcomes.to_tree(), slice: runner.slice?.name }
+  loop {
+    optional_count = runner.layout.optional_count()
+    outcomes = runner.explore(sign, [])
+
+    // If a nil test turned up, an earlier run may have taken that pointer to be set.
+    if runner.layout.optional_count() > optional_count { continue }
+    return Reduced { layout: runner.layout, tree: outcomes.to_tree(), slice: runner.slice?.name }
+  }
 }
 
 fn Outcomes.to_tree(self) -> Tree {
   match self {
     :gives(:constant(:integer(sign))) => :leaf(:returns(Int(sign)))
     :gives(_) => panic("`compare` gives a constant")
+    :panics => :leaf(:panics)
     :depends(test, yes, no) => :branch(test, yes.to_tree(), no.to_tree())
   }
 }
 
 fn Runner.explore(edit self, expr: Expr, variables: [Value]) -> Outcomes {
-  value = @evaluate(expr, variables) catch Undecided { test } {
+  value = @evaluate(expr, variables) catch Stop(stop) {
+    :undecided(test) = stop else return :panics
     @facts.push((test, true))
     yes = @explore(expr, variables)
     @facts[@facts.size - 1] = (test, false)
@@ -78,7 +88,7 @@ fn Runner.decide(self, test: Test) -> Bool {
     if outcome and fact.excludes(test) { return false }
   }
 
-  fail Undecided { test }
+  fail Stop.undecided(test)
 }
 
 fn integer(number: i128) -> Value { :constant(:integer(number)) }
@@ -95,12 +105,15 @@ fn Runner.evaluate(edit self, expr: Expr, variables: [Value]) -> Value {
 
   match expr {
     :constant(sample) => :constant(sample)
+    :nil => :nil
     :variable(index) => variables[index]
     :record(side) => :place(side, record_place)
     :position(side) => :position(side)
     :outside(name, id) => :outside(Outside { name, id })
     :element(slice, index) => @element(@evaluate(slice, variables), @evaluate(index, variables))
     :field(base, name) => @field(@evaluate(base, variables), name)
+    :dereference(pointer) => @dereference(@evaluate(pointer, variables))
+    :address(target) => :address(@evaluate(target, variables))
     :choose(condition, yes, no) => {
       if @is_true(condition, variables) {
         @evaluate(yes, variables)
@@ -171,15 +184,63 @@ fn Runner.field(edit self, base: Value, name: Str) -> Value {
   }
 }
 
+fn Runner.dereference(edit self, pointer: Value) -> Value {
+  match pointer {
+    :nil => fail Stop.nil_dereference
+    :address(target) => target
+    :outside(_) => pointer
+    :place(side, place) => {
+      if @is_missing(side, place) { fail Stop.nil_dereference }
+      :place(side, @layout.dereference(place))
+    }
+    else => panic("go/types only allows a pointer here")
+  }
+}
+
+// A place that's never tested against nil is never missing.
+fn Runner.is_missing(edit self, side: Side, place: PlaceId) -> Bool {
+  presence = @layout.places[place].presence else return false
+  @holds(:cell(side, presence), :equal, boolean(false))
+}
+
+// The function's own test against nil.
+fn Runner.is_nil(edit self, value: Value) -> Bool {
+  match value {
+    :nil => true
+    :address(_) => false
+    :place(side, place) => {
+      _ = @layout.presence(place)
+      @is_missing(side, place)
+    }
+    :outside(outside) => fail outside.dependence()
+    else => fail Unsupported { reason: "it compares a converted value with nil" }
+  }
+}
+
+fn Runner.is_pointer(self, value: Value) -> Bool {
+  if value is :place(_, place) { return @layout.type_of(place).kind is :pointer(_) }
+  value is :nil | :address(_)
+}
+
+fn Runner.are_equal(edit self, first: Value, second: Value) -> Bool {
+  if not @is_pointer(first) and not @is_pointer(second) { return @holds(first, :equal, second) }
+  if @is_nil(first) { return @is_nil(second) }
+  if @is_nil(second) { return false }
+  fail Unsupported { reason: "it compares pointers by their addresses" }
+}
+
+fn Outside.dependence(self) -> Unsupported {
+  Unsupported { reason: "it depends on {@name}, which isn't part of the records" }
+}
+
 // Returns a constant or a cell.
 fn Runner.scalar(edit self, value: Value) -> Value {
   match value {
     :constant(_) | :cell(_, _) => value
     :place(side, place) => :cell(side, @layout.column(place))
     :position(_) => fail Unsupported { reason: "it compares positions, and not only records" }
-    :outside(outside) => {
-      fail Unsupported { reason: "it depends on {outside.name}, which isn't part of the records" }
-    }
+    :outside(outside) => fail outside.dependence()
+    :nil | :address(_) => fail Unsupported { reason: "it uses a pointer as a value" }
     :unset | :tuple(_) => panic("go/types only allows a single value here, which has been set")
   }
 }
@@ -188,7 +249,7 @@ fn Runner.operate(edit self, operator: Operator, first: Value, second: Value) ->
   match operator {
     :less => boolean(@holds(first, :less, second))
     :less_or_equal => boolean(@holds(first, :less, second) or @holds(first, :equal, second))
-    :equal => boolean(@holds(first, :equal, second))
+    :equal => boolean(@are_equal(first, second))
     :compare => {
       if @holds(first, :less_nan_first, second) { return integer(-1) }
       boolean(@holds(second, :less_nan_first, first))

@@ -26,7 +26,12 @@ pub fn describe(comparison: Comparison, verdict: Verdict) -> Text {
 
 fn coverage(model: Model) -> Text {
   fields = model.layout.fields()
-  if fields.is_empty() { "(no fields)" } else { "({fields.join(", ")})" }
+  covered = if fields.is_empty() { "(no fields)" } else { "({fields.join(", ")})" }
+  match model.layout.assumed_set()[..] {
+    [] => covered
+    [pointer] => "{covered}, if {pointer} is never nil"
+    pointers => "{covered}, if {pointers.join(" and ")} are never nil"
+  }
 }
 
 table title(flaw: Flaw, style: Style) -> Str {

@@ -67,3 +67,24 @@ test "extreme values are written exactly" {
 
   expect report_on(less("return {condition}")).lines()[2] == "    a := {record}"
 }
+
+test "a pass says which pointers were taken to be set, and counts a guard with its value" {
+  expect report_on(
+    comparison_in(`func less(a, b *Row) bool { return a.Owner.Name < b.Owner.Name }`)
+  ) == "passed (Owner.Name), if the record and Owner are never nil\n"
+  expect report_on(
+    less(`return a.Count.Valid && (!b.Count.Valid || a.Count.Int64 < b.Count.Int64)`)
+  ) == "passed (Count.Int64)\n"
+}
+
+test "pointers are written as nil, or with all that the function reaches through them" {
+  source = `func less(a, b *Row) bool { _ = a.Owner.Name; return b != nil && *a.Rank < *b.Rank }`
+  expect report_on(comparison_in(source)) == """
+    broken
+      The comparison panics:
+        a := (*Row)(nil)
+        b := &Row\{Rank: &[]int\{1}[0], Owner: new(Owner)}
+        less(a, b) panics
+
+    """
+}

@@ -14,6 +14,7 @@ pub type Kind =
   | float32
   | float64
   | string
+  | pointer(target: TypeId)
   | struct(fields: List<Field>)  // Only the fields whose names the program mentions are listed.
   | other
 
@@ -26,12 +27,15 @@ pub type Operator = less | less_or_equal | equal | compare
 
 pub type Expr =
   | constant(Sample)  // A bool is the integer 0 or 1.
+  | nil
   | variable(index: Size)
   | record(side: Side)
   | position(side: Side)          // Where a record is in a slice, as for sort.Slice.
   | outside(name: Text, id: Int)  // A global, a captured variable or a sorter's receiver.
   | element(slice: Expr, index: Expr)
   | field(base: Expr, name: Text)
+  | dereference(pointer: Expr)
+  | address(target: Expr)
   | choose(condition: Expr, yes: Expr, no: Expr)  // This stands for &&, || and !.
   | operate(operator: Operator, first: Expr, second: Expr)
   | call(function: Size, arguments: List<Expr>)

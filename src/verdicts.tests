@@ -86,3 +86,44 @@ test "a field with too many constants is unchecked" {
 test "an unsupported operation is unchecked, even if the order is right" {
   expect outcome(less(`return len(a.Name) < len(b.Name)`)).starts_with("unchecked: it calls len")
 }
+
+test "correct comparisons of values that may be missing pass" {
+  body = each(
+    `if a.Rank == nil || b.Rank == nil { return a.Rank == nil && b.Rank != nil }; return *a.Rank < *b.Rank`,
+    `if a.Rank == nil || b.Rank == nil { return a.Rank != b.Rank && b.Rank == nil }; return *a.Rank < *b.Rank`,
+    `x, y := 0, 0; if a.Rank != nil { x = *a.Rank }; if b.Rank != nil { y = *b.Rank }; return x < y`,
+    `if a.Count.Valid != b.Count.Valid { return b.Count.Valid }; return a.Count.Valid && a.Count.Int64 < b.Count.Int64`,
+    `x, y := &a, &b; return x.Owner.Boss.Name < y.Owner.Boss.Name`,
+  )
+
+  expect outcome(less(body)) == "passed"
+}
+
+test "mistakes with missing values are named" {
+  (body, flaws) = each(
+    (`return a.Rank == nil || b.Rank != nil && *a.Rank < *b.Rank`, "not_equal_to_itself, circular"),
+    (`return a.Rank != nil && b.Rank != nil && *a.Rank < *b.Rank`, "inconsistent_ties"),
+    (`return a.Count.Valid && b.Count.Valid && a.Count.Int64 < b.Count.Int64`, "inconsistent_ties"),
+    (`return a.Rank != nil && *a.Rank < *b.Rank`, "panics"),
+    (`x := *b.Rank; return a.Rank != nil && *a.Rank < x`, "panics"),
+    (`var p *int; return *p < a.ID`, "panics"),
+  )
+
+  expect outcome(less(body)) == flaws
+}
+
+test "what depends on an address is unchecked" {
+  expect outcome(less(`return a.Rank != b.Rank && *a.Rank < *b.Rank`))
+    == "unchecked: it compares pointers by their addresses"
+  expect outcome(less(`x := a; p := &x.ID; x = b; return *p < b.ID`))
+    .starts_with("unchecked: it takes the address of a variable that it changes")
+}
+
+test "a method may take one of its records by pointer" {
+  source = each(
+    `func (a *Row) Less(b Row) bool { return a.ID < b.ID }`,
+    `func (a Row) Less(b *Row) bool { return a.ID < b.ID }`,
+  )
+
+  expect outcome(comparison_in(source)) == "passed"
+}
