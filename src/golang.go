@@ -58,9 +58,14 @@ type translator struct {
 	fieldNames map[string]bool
 	depth      int
 
-	// The element type of the first slice that's indexed.
+	// The index of each function that's been reached, or `unfinished`.
+	indexes map[*gosource.Function]int
+
+	// The element type of the slice that's indexed, if any.
 	elementType types.Type
 }
+
+const unfinished = -1
 
 // A scope translates one function's body.
 type scope struct {
@@ -84,7 +89,12 @@ func translate(source *gosource.Program, comparison *gosource.Function) (code Co
 			code = unsupported
 		}
 	}()
-	t := &translator{source: source, comparison: comparison, fieldNames: map[string]bool{}}
+	t := &translator{
+		source:     source,
+		comparison: comparison,
+		fieldNames: map[string]bool{},
+		indexes:    map[*gosource.Function]int{},
+	}
 	t.addFunction(comparison)
 	recordType, arguments := t.arguments()
 	program := Program{RecordType: t.typeID(recordType), Functions: t.functions, Arguments: arguments}
@@ -129,6 +139,12 @@ func (t *translator) arguments() (recordType types.Type, arguments []Expr) {
 func outside(variable types.Object) Expr { return ExprOutside{variable.Name(), int(variable.Pos())} }
 
 func (t *translator) addFunction(function *gosource.Function) int {
+	if index, ok := t.indexes[function]; index == unfinished {
+		panic(t.refuse(function.Node.Pos(), "%s is recursive", function.Name))
+	} else if ok {
+		return index
+	}
+	t.indexes[function] = unfinished
 	index := len(t.functions)
 	t.functions = append(t.functions, Function{})
 	s := &scope{
@@ -165,7 +181,9 @@ func (t *translator) addFunction(function *gosource.Function) int {
 			panic(t.refuse(err.Pos, "it has a type error: %s", err.Msg))
 		}
 	}
-	t.functions[index] = Function{VariableCount: s.variableCount, Body: body}
+	isGetter := function.Signature.Recv() != nil && function.Signature.Params().Len() == 0
+	t.functions[index] = Function{VariableCount: s.variableCount, IsGetter: isGetter, Body: body}
+	t.indexes[function] = index
 	return index
 }
 
@@ -466,7 +484,7 @@ func (s *scope) knownExpr(node ast.Expr) Expr {
 	case *ast.BinaryExpr:
 		return s.binary(node)
 	case *ast.CallExpr:
-		panic(s.refuse(node.Pos(), "it calls %s", types.ExprString(node.Fun)))
+		return s.call(node)
 	}
 	return nil
 }
@@ -513,13 +531,19 @@ func (s *scope) selector(node *ast.SelectorExpr) Expr {
 	if selection.Kind() != types.FieldVal {
 		return nil
 	}
-	selected, _ := s.followFields(node.X, selection.Index())
+	selected, _ := s.followFields(node, selection)
 	return selected
 }
 
-// followFields selects one field after another, as Go does to reach into embedded structs.
-func (s *scope) followFields(base ast.Expr, indexes []int) (Expr, types.Type) {
-	selected, t := s.expr(base), s.info.TypeOf(base)
+// followFields goes through any embedded structs, to the selected field or a method's receiver.
+func (s *scope) followFields(node *ast.SelectorExpr, selection *types.Selection) (Expr, types.Type) {
+	selected, t, indexes := s.expr(node.X), s.info.TypeOf(node.X), selection.Index()
+	if embedsUnknown(t, len(indexes)-1) {
+		panic(s.refuse(node.Pos(), "%s may belong to an embedded type that isn't known", types.ExprString(node)))
+	}
+	if selection.Kind() == types.MethodVal {
+		indexes = indexes[:len(indexes)-1]
+	}
 	for _, index := range indexes {
 		if isPointer(t) {
 			selected = ExprDereference{selected}
@@ -528,6 +552,18 @@ func (s *scope) followFields(base ast.Expr, indexes []int) (Expr, types.Type) {
 		selected, t = s.field(selected, field), field.Type()
 	}
 	return selected, t
+}
+
+// embedsUnknown looks this many levels down for a type that could hide a deeper field or method.
+func embedsUnknown(t types.Type, levels int) bool {
+	fields, ok := gosource.Pointee(t).Underlying().(*types.Struct)
+	for i := 0; ok && levels > 0 && i < fields.NumFields(); i++ {
+		field := fields.Field(i)
+		if field.Embedded() && (!gosource.IsKnown(gosource.Pointee(field.Type())) || embedsUnknown(field.Type(), levels-1)) {
+			return true
+		}
+	}
+	return false
 }
 
 func (s *scope) field(base Expr, field *types.Var) Expr {
@@ -543,6 +579,8 @@ func (s *scope) element(node *ast.IndexExpr) Expr {
 	}
 	if s.elementType == nil {
 		s.elementType = slice.Elem()
+	} else if !types.Identical(s.elementType, slice.Elem()) {
+		panic(s.refuse(node.Pos(), "it indexes slices of different types"))
 	}
 	return element
 }
@@ -590,4 +628,49 @@ func (s *scope) binary(node *ast.BinaryExpr) Expr {
 		return ExprOperate{OperatorLessOrEqual, y, x}
 	}
 	return nil
+}
+
+// Calls
+
+func (s *scope) call(node *ast.CallExpr) Expr {
+	helper := s.source.Declaration(gosource.ObjectOf(s.info, node.Fun))
+	if helper == nil || helper.Signature.Variadic() {
+		panic(s.refuse(node.Pos(), "it calls %s", types.ExprString(node.Fun)))
+	}
+	arguments := s.callArguments(node)
+	return ExprCall{s.addFunction(helper), arguments}
+}
+
+// callArguments returns any receiver, and then the arguments.
+func (s *scope) callArguments(node *ast.CallExpr) (all []Expr) {
+	if selector, ok := ast.Unparen(node.Fun).(*ast.SelectorExpr); ok && s.info.Selections[selector] != nil {
+		all = append(all, s.receiver(selector))
+	}
+	all = append(all, s.exprs(node.Args)...)
+
+	signature, ok := s.info.TypeOf(node.Fun).(*types.Signature)
+	if !ok || node.Ellipsis.IsValid() || signature.Params().Len() > len(node.Args) {
+		panic(s.refuse(node.Pos(), "it uses %s", types.ExprString(node)))
+	}
+	// A generic helper's own body doesn't show that its values are in interfaces.
+	if slices.ContainsFunc(variablesOf(signature.Params()), func(param *types.Var) bool { return isInterface(param.Type()) }) {
+		panic(s.refuse(node.Pos(), "%s takes an interface", types.ExprString(node.Fun)))
+	}
+	return all
+}
+
+// receiver adds the & or * that Go lets a method call leave out.
+func (s *scope) receiver(node *ast.SelectorExpr) Expr {
+	selection := s.info.Selections[node]
+	if selection.Kind() != types.MethodVal {
+		panic(s.refuse(node.Pos(), "it calls the method expression %s", types.ExprString(node)))
+	}
+	receiver, t := s.followFields(node, selection)
+	switch wantsPointer := isPointer(selection.Obj().(*types.Func).Signature().Recv().Type()); {
+	case wantsPointer && !isPointer(t):
+		return s.address(receiver)
+	case !wantsPointer && isPointer(t):
+		return ExprDereference{receiver}
+	}
+	return receiver
 }

@@ -40,6 +40,7 @@ type Runner {
   facts: List<(Test, Bool)> = [],
   slice: Outside? = none,
   steps: Int = 0,
+  is_in_getter: Bool = false,
 }
 
 pub fn reduce(program: Program) -> Reduced {
@@ -50,7 +51,9 @@ pub fn reduce(program: Program) -> Reduced {
   sign = Expr.operate(:compare, :call(0, program.arguments), :constant(:integer(0)))
   loop {
     optional_count = runner.layout.optional_count()
-    outcomes = runner.explore(sign, [])
+    outcomes = runner.explore(sign, []) catch TooDeep(_) {
+      fail Unsupported { reason: "its helpers are nested too deeply" }
+    }
 
     // If a nil test turned up, an earlier run may have taken that pointer to be set.
     if runner.layout.optional_count() > optional_count { continue }
@@ -68,7 +71,9 @@ fn Outcomes.to_tree(self) -> Tree {
 }
 
 fn Runner.explore(edit self, expr: Expr, variables: [Value]) -> Outcomes {
+  is_in_getter = @is_in_getter
   value = @evaluate(expr, variables) catch Stop(stop) {
+    @is_in_getter = is_in_getter
     :undecided(test) = stop else return :panics
     @facts.push((test, true))
     yes = @explore(expr, variables)
@@ -98,6 +103,8 @@ fn boolean(is_true: Bool) -> Value {
 }
 
 fn Runner.evaluate(edit self, expr: Expr, variables: [Value]) -> Value {
+  max_depth 1000  // golang.go limits one function's nesting, but helpers add up.
+
   @steps += 1
   if @steps > max_steps {
     fail Unsupported { reason: "its decision tree is too large" }
@@ -141,7 +148,10 @@ fn Runner.call(edit self, index: Size, take arguments: List<Value>) -> Value {
   function = copy @functions[index]  // This shares the function, so that its body is never copied.
   var variables = arguments
   variables.grow_to(function.variable_count, :unset)
-  @execute(function.body, edit variables) else panic("go/types checks that a function returns")
+  was_in_getter = replace(edit @is_in_getter, function.is_getter)
+  given = @execute(function.body, edit variables)
+  @is_in_getter = was_in_getter
+  given else panic("go/types checks that a function returns")
 }
 
 // Returns the function's result, if these statements give one.
@@ -209,7 +219,9 @@ fn Runner.is_nil(edit self, value: Value) -> Bool {
     :nil => true
     :address(_) => false
     :place(side, place) => {
-      _ = @layout.presence(place)
+      // Generated getters, such as protobuf's, all allow a nil record, whether or not one is
+      // sorted.
+      if not (@is_in_getter and place == record_place) { _ = @layout.presence(place) }
       @is_missing(side, place)
     }
     :outside(outside) => fail outside.dependence()

@@ -47,7 +47,8 @@ pub type Statement =
   | give(result: Expr)
 
 // The receiver and the parameters are the first variables.
-pub data Function { variable_count: Size, body: List<Statement> }
+// A getter is a method with no parameters.
+pub data Function { variable_count: Size, is_getter: Bool, body: List<Statement> }
 
 // The comparison is the first function, called with `arguments`.
 pub data Program {

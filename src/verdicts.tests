@@ -127,3 +127,82 @@ test "a method may take one of its records by pointer" {
 
   expect outcome(comparison_in(source)) == "passed"
 }
+
+const helpers = `
+  func nullsFirst[T cmp.Ordered](x, y *T) bool {
+    if x == nil || y == nil { return x == nil && y != nil }
+    return *x < *y
+  }
+  func missing(x, y *int) (answer, settled bool) {
+    if x == nil { return y != nil, true }
+    settled = y == nil
+    return
+  }
+  func (k *Key) table() int { return k.Table }
+  func (o Owner) name() string { return o.Name }
+  func (r *Row) GetName() string { if r != nil { return r.Name }; return "" }
+  func (o *Owner) depth() int { if o == nil { return 0 }; return o.Boss.depth() }
+  func same[T comparable](x, y T) bool { return x == y }
+  `
+
+fn less_with_helpers(body: Str) -> Text {
+  outcome(comparison_in("func less(a, b *Row) bool \{ {body} }\n{helpers}"))
+}
+
+test "helpers and methods are followed" {
+  (body, expected) = each(
+    (`return nullsFirst(a.Rank, b.Rank)`, "passed"),
+    (`return nullsFirst[int](&a.ID, &b.ID)`, "passed"),
+    (`return nullsFirst(&a.Score, &b.Score)`, "broken by NaN"),
+    (
+      `if answer, ok := missing(a.Rank, b.Rank); ok { return answer }; return *a.Rank < *b.Rank`,
+      "passed",
+    ),
+    (`return a.table() < b.Key.table()`, "passed"),
+    (`return a.Owner != nil && a.Owner.name() < b.Owner.name()`, "panics"),
+    (
+      `if a.GetName() != b.GetName() { return a.GetName() < b.GetName() }; return a.ID < b.ID`,
+      "passed",
+    ),
+  )
+
+  expect less_with_helpers(body) == expected
+}
+
+test "a helper that can't be followed leaves its caller unchecked" {
+  (body, reason) = each(
+    (`return a.Owner.depth() < b.Owner.depth()`, "Owner.depth is recursive"),
+    (`return same[any](a.Kind, 1)`, "same[any] takes an interface"),
+    (`return same(missing(a.Rank, b.Rank))`, "it uses same(missing(a.Rank, b.Rank))"),
+    (`return (*Row).GetName(a) < b.Name`, "it calls the method expression (*Row).GetName"),
+    (`return strings.ToLower(a.Name) < strings.ToLower(b.Name)`, "it calls strings.ToLower"),
+  )
+
+  expect less_with_helpers(body).starts_with("unchecked: {reason} (")
+}
+
+test "a field that an unknown embedded type may hide isn't guessed at" {
+  source =
+    `type Wrapped struct { Row; sort.Unknown }; func less(a, b Wrapped) bool { return a.ID < b.ID }`
+  expect outcome(comparison_in(source))
+    .starts_with("unchecked: a.ID may belong to an embedded type")
+}
+
+test "a slice in code that never runs isn't taken for the records" {
+  source = `var ids []int; var scores []float64; func less(i, j int) bool { return false && ids[i] < 0 || scores[i] < scores[j] }`
+  expect outcome(comparison_in(source))
+    .starts_with("unchecked: it indexes slices of different types")
+}
+
+test "a chain of helpers that's too long is unchecked" {
+  helpers_in_chain = List.filled_by(1100, at => "func f{at + 1}(x int) int \{ return f{at}(x) }")
+
+  // Each is first reached from `less`, so golang.go never sees the whole chain at once.
+  calls = List.filled_by(1100, at => "_ = f{at + 1}(0)")
+  expect outcome(comparison_in("""
+    func less(a, b Row) bool \{ if false \{ {calls.join("; ")} }; return f1100(a.ID) < b.ID }
+    func f0(x int) int \{ return x }
+    {helpers_in_chain.join("\n")}
+    """))
+    == "unchecked: its helpers are nested too deeply"
+}

@@ -21,16 +21,15 @@ type Candidate struct {
 // Candidates returns them in the order of their files and lines.
 func (p *Program) Candidates() (all []Candidate) {
 	flows := flows{holders: map[any][]types.Object{}, sorts: map[any]bool{}}
-	functions := p.Functions()
 	for _, pkg := range p.packages {
 		for _, file := range pkg.files {
 			flows.addAssignmentsAndCalls(pkg.Info, file)
 		}
 	}
-	for _, f := range functions {
+	for _, f := range p.functions {
 		flows.addResults(f)
 	}
-	for _, f := range functions {
+	for _, f := range p.functions {
 		if f.Operands() == nil {
 			continue
 		}

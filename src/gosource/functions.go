@@ -17,16 +17,23 @@ type Function struct {
 	Object *types.Func
 }
 
-// Functions lists the functions that have a body.
-func (p *Program) Functions() (all []*Function) {
+// Declaration returns nil unless the object is a function whose body was given.
+func (p *Program) Declaration(object types.Object) *Function { return p.declarations[object] }
+
+func (p *Program) collectFunctions() {
 	for _, pkg := range p.packages {
 		for _, file := range pkg.files {
 			for _, decl := range file.Decls {
-				all = append(all, pkg.functionsIn(decl)...)
+				p.functions = append(p.functions, pkg.functionsIn(decl)...)
 			}
 		}
 	}
-	return all
+	p.declarations = map[types.Object]*Function{}
+	for _, function := range p.functions {
+		if function.Object != nil {
+			p.declarations[function.Object] = function
+		}
+	}
 }
 
 func (pkg *Package) functionsIn(decl ast.Decl) (all []*Function) {

@@ -26,6 +26,8 @@ type Program struct {
 
 	packages     []*Package
 	byImportPath map[string]*Package
+	functions    []*Function
+	declarations map[types.Object]*Function
 }
 
 // A Package is a set of files that are type-checked together. Type errors are expected, since the
@@ -86,6 +88,7 @@ func Load(contents map[string][]byte) *Program {
 	for _, pkg := range p.packages {
 		p.check(pkg)
 	}
+	p.collectFunctions()
 	return p
 }
 
