@@ -11,6 +11,7 @@ import (
 	"path"
 	"slices"
 	"strings"
+	"time"
 
 	"sortprover/src/gosource"
 )
@@ -236,12 +237,19 @@ func (t *translator) describeTypes() (all []Type) {
 }
 
 func (t *translator) kindOf(described types.Type) Kind {
+	if named, ok := types.Unalias(described).(*types.Named); ok && t.source.StandardName(named.Obj()) == "time.Time" {
+		return KindTime{}
+	}
 	switch shape := described.Underlying().(type) {
 	case *types.Basic:
 		return basicKind(shape)
 	case *types.Pointer:
 		if gosource.IsKnown(shape.Elem()) {
 			return KindPointer{t.typeID(shape.Elem())}
+		}
+	case *types.Slice:
+		if types.Identical(shape.Elem(), types.Typ[types.Byte]) {
+			return KindBytes{}
 		}
 	case *types.Struct:
 		var fields []Field
@@ -632,8 +640,41 @@ func (s *scope) binary(node *ast.BinaryExpr) Expr {
 
 // Calls
 
+func compare(x []Expr) Expr    { return ExprOperate{OperatorCompare, x[0], x[1]} }
+func isBefore(x []Expr) Expr   { return ExprOperate{OperatorLess, compare(x), integer(0)} }
+func isAfter(x []Expr) Expr    { return ExprOperate{OperatorLess, integer(0), compare(x)} }
+func isTied(x []Expr) Expr     { return ExprOperate{OperatorEqual, compare(x), integer(0)} }
+func isNaN(x []Expr) Expr      { return not(ExprOperate{OperatorEqual, x[0], x[0]}) }
+func isZeroTime(x []Expr) Expr { return isTied([]Expr{x[0], integer(time.Time{}.Unix())}) }
+
+// Each of these is declared in gosource/standard.go.
+var standardFunctions = map[string]func(arguments []Expr) Expr{
+	"cmp.Compare":         compare,
+	"cmp.Less":            isBefore,
+	"strings.Compare":     compare,
+	"bytes.Compare":       compare,
+	"bytes.Equal":         isTied,
+	"math.IsNaN":          isNaN,
+	"(time.Time).Compare": compare,
+	"(time.Time).Before":  isBefore,
+	"(time.Time).After":   isAfter,
+	"(time.Time).Equal":   isTied,
+	"(time.Time).IsZero":  isZeroTime,
+}
+
 func (s *scope) call(node *ast.CallExpr) Expr {
-	helper := s.source.Declaration(gosource.ObjectOf(s.info, node.Fun))
+	callee := gosource.ObjectOf(s.info, node.Fun)
+	if standard, ok := standardFunctions[s.source.StandardName(callee)]; ok {
+		return standard(s.callArguments(node))
+	}
+	if s.source.StandardName(callee) == "cmp.Or" {
+		arguments := s.callArguments(node)
+		if t := s.info.TypeOf(node); gosource.IsKnown(t) && isBasic(t, types.IsInteger|types.IsBoolean) {
+			return ExprFirstNonzero{arguments}
+		}
+		return nil
+	}
+	helper := s.source.Declaration(callee)
 	if helper == nil || helper.Signature.Variadic() {
 		panic(s.refuse(node.Pos(), "it calls %s", types.ExprString(node.Fun)))
 	}
@@ -649,7 +690,11 @@ func (s *scope) callArguments(node *ast.CallExpr) (all []Expr) {
 	all = append(all, s.exprs(node.Args)...)
 
 	signature, ok := s.info.TypeOf(node.Fun).(*types.Signature)
-	if !ok || node.Ellipsis.IsValid() || signature.Params().Len() > len(node.Args) {
+	spreads := node.Ellipsis.IsValid() || slices.ContainsFunc(node.Args, func(argument ast.Expr) bool {
+		_, isTuple := s.info.TypeOf(argument).(*types.Tuple)
+		return isTuple
+	})
+	if !ok || spreads || signature.Params().Len() > len(node.Args) {
 		panic(s.refuse(node.Pos(), "it uses %s", types.ExprString(node)))
 	}
 	// A generic helper's own body doesn't show that its values are in interfaces.

@@ -13,6 +13,10 @@ pub type PlaceId = Size
 pub type ColumnId = Size
 pub const record_place: PlaceId = 0
 
+// A time is in seconds since 1970. Any range will do that has room around Go's zero time.
+const earliest_second: i128 = -100_000_000_000
+const latest_second: i128 = 100_000_000_000
+
 // The name of a pointer's one part.
 pub const pointee = "*"
 
@@ -76,7 +80,8 @@ pub fn scale_of(kind: Kind) -> Scale? {
     :integer(low, high) => :integers(low, high)
     :float32 => :float32
     :float64 => :float64
-    :string => :texts
+    :string | :bytes => :texts
+    :time => :integers(earliest_second, latest_second)
     :pointer(_) | :struct(_) | :other => none
   }
 }
@@ -93,8 +98,7 @@ pub fn Layout.column(edit self, place: PlaceId) -> ColumnId {
 // Lets a place be nil from now on.
 pub fn Layout.presence(edit self, place: PlaceId) -> ColumnId {
   if @places[place].presence is some(known) { return known }
-  if @type_of(place).kind is not :pointer(_) { fail @unsupported_type(place) }
-  _ = @dereference(place)
+  if @type_of(place).kind is :bytes { _ = @column(place) } else { _ = @dereference(place) }
   id = @add_column(Column { label: @places[place].label, scale: :integers(0, 1) })
   @places[place].presence = id
   id

@@ -5,6 +5,9 @@ import ./samples { Sample }
 import ./syntax { Field, Type }
 import ./trees { Value }
 
+// Go's zero time, in seconds since 1970.
+const zero_time: i128 = -62_135_596_800
+
 // The result has the record's type, so it can follow `:=`.
 pub fn write(model: Model, record: [Value]) -> Text {
   record_type = model.layout.type_of(record_place)
@@ -67,6 +70,10 @@ fn write_value(value_type: Type, sample: Sample?) -> Literal {
     (_, some(:float(x))) if not x.is_finite() => from_float64(value_type, "math.Inf({x.sign()})")
     (:float32, some(:float(x))) => :untyped("{F32(x)}")
     (_, some(:float(x))) => :untyped("{x}")
+    (:time, some(:integer(seconds))) => {
+      :typed(if seconds == zero_time { "time.Time\{}" } else { "time.Unix({seconds}, 0)" })
+    }
+    (:bytes, some(:text(bytes))) => :typed("{value_type.name}({quote(bytes)})")
     (:bool, some(:integer(n))) => :untyped("{n == 1}")
     (_, some(:integer(n))) => :untyped("{n}")
     (_, some(:text(bytes))) => :untyped(quote(bytes))

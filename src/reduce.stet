@@ -131,6 +131,7 @@ fn Runner.evaluate(edit self, expr: Expr, variables: [Value]) -> Value {
     :operate(operator, first, second) => {
       @operate(operator, @evaluate(first, variables), @evaluate(second, variables))
     }
+    :first_nonzero(items) => @first_nonzero(@evaluate_all(items, variables))
     :call(function, arguments) => @call(function, @evaluate_all(arguments, variables))
     :tuple(items) => :tuple(@evaluate_all(items, variables))
   }
@@ -235,6 +236,10 @@ fn Runner.is_pointer(self, value: Value) -> Bool {
 }
 
 fn Runner.are_equal(edit self, first: Value, second: Value) -> Bool {
+  if first is :place(_, place) and @layout.type_of(place).kind is :time {
+    fail Unsupported { reason: "it compares times with ==, which also looks at their zones" }
+  }
+
   if not @is_pointer(first) and not @is_pointer(second) { return @holds(first, :equal, second) }
   if @is_nil(first) { return @is_nil(second) }
   if @is_nil(second) { return false }
@@ -249,12 +254,24 @@ fn Outside.dependence(self) -> Unsupported {
 fn Runner.scalar(edit self, value: Value) -> Value {
   match value {
     :constant(_) | :cell(_, _) => value
-    :place(side, place) => :cell(side, @layout.column(place))
+    // Only a byte slice can be nil here, and then it reads as empty.
+    :nil => :constant(:text([]))
+    :place(side, place) => {
+      column = @layout.column(place)
+      if @is_missing(side, place) { :constant(:text([])) } else { :cell(side, column) }
+    }
     :position(_) => fail Unsupported { reason: "it compares positions, and not only records" }
     :outside(outside) => fail outside.dependence()
-    :nil | :address(_) => fail Unsupported { reason: "it uses a pointer as a value" }
-    :unset | :tuple(_) => panic("go/types only allows a single value here, which has been set")
+    :unset | :address(_) | :tuple(_) => panic("go/types doesn't allow this to be ordered")
   }
+}
+
+fn Runner.first_nonzero(edit self, items: [Value]) -> Value {
+  for item in items {
+    if not @holds(item, :equal, integer(0)) { return item }
+  }
+
+  integer(0)
 }
 
 fn Runner.operate(edit self, operator: Operator, first: Value, second: Value) -> Value {

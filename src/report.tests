@@ -62,6 +62,8 @@ test "extreme values are written exactly" {
     (`a.ID < math.MinInt64 + 1`, `Row{ID: -9223372036854775808}`),
     (`a.Name > "x" && a.Name < "x\x00\x00"`, `Row{Name: "x\x00"}`),
     (`a.Index == 7`, `Row{Key: Key{Index: 7}}`),
+    (`a.At.IsZero()`, `Row{At: time.Time{}}`),
+    (`a.Data != nil && bytes.Equal(a.Data, nil)`, `Row{Data: []byte("")}`),
     (`true`, `Row{}`),
   )
 

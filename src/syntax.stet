@@ -14,6 +14,8 @@ pub type Kind =
   | float32
   | float64
   | string
+  | bytes
+  | time
   | pointer(target: TypeId)
   | struct(fields: List<Field>)  // Only the fields whose names the program mentions are listed.
   | other
@@ -22,7 +24,7 @@ pub data Field { name: Text, type_id: TypeId }
 
 pub type Side = left | right
 
-// `compare` gives -1, 0 or 1, as cmp.Compare does.
+// `compare` gives -1, 0 or 1, as cmp.Compare does. It also orders byte slices and times.
 pub type Operator = less | less_or_equal | equal | compare
 
 pub type Expr =
@@ -38,6 +40,7 @@ pub type Expr =
   | address(target: Expr)
   | choose(condition: Expr, yes: Expr, no: Expr)  // This stands for &&, || and !.
   | operate(operator: Operator, first: Expr, second: Expr)
+  | first_nonzero(items: List<Expr>)  // cmp.Or
   | call(function: Size, arguments: List<Expr>)
   | tuple(items: List<Expr>)
 

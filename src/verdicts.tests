@@ -174,6 +174,7 @@ test "a helper that can't be followed leaves its caller unchecked" {
     (`return a.Owner.depth() < b.Owner.depth()`, "Owner.depth is recursive"),
     (`return same[any](a.Kind, 1)`, "same[any] takes an interface"),
     (`return same(missing(a.Rank, b.Rank))`, "it uses same(missing(a.Rank, b.Rank))"),
+    (`return cmp.Or(missing(a.Rank, b.Rank))`, "it uses cmp.Or(missing(a.Rank, b.Rank))"),
     (`return (*Row).GetName(a) < b.Name`, "it calls the method expression (*Row).GetName"),
     (`return strings.ToLower(a.Name) < strings.ToLower(b.Name)`, "it calls strings.ToLower"),
   )
@@ -205,4 +206,48 @@ test "a chain of helpers that's too long is unchecked" {
     {helpers_in_chain.join("\n")}
     """))
     == "unchecked: its helpers are nested too deeply"
+}
+
+test "the standard library's comparisons are understood" {
+  (body, expected) = each(
+    (
+      `return cmp.Or(strings.Compare(a.Name, b.Name), cmp.Compare(b.Score, a.Score), a.At.Compare(b.At))`,
+      "passed",
+    ),
+    (
+      `if c := bytes.Compare(a.Data, b.Data); c != 0 { return c }; return cmp.Compare(a.ID, b.ID)`,
+      "passed",
+    ),
+    (
+      `if cmp.Less(a.Score, b.Score) { return -1 }; if cmp.Less(b.Score, a.Score) { return 1 }; return 0`,
+      "passed",
+    ),
+    (`if a.At.Equal(b.At) { return 0 }; if a.At.After(b.At) { return -1 }; return 1`, "passed"),
+    (
+      `if a.Score == b.Score { return 0 }; if a.Score < b.Score { return -1 }; return 1`,
+      "broken by NaN",
+    ),
+    (`if math.IsNaN(a.Score) { return 1 }; return cmp.Compare(a.Score, b.Score)`, "broken by NaN"),
+    (
+      `if a.At.IsZero() || b.At.IsZero() { return 0 }; return a.At.Compare(b.At)`,
+      "inconsistent_ties",
+    ),
+    (
+      `if a.At == b.At { return 0 }; return 1`,
+      "unchecked: it compares times with ==, which also looks at their zones",
+    ),
+  )
+
+  expect outcome(compare(body)) == expected
+}
+
+test "a nil byte slice is missing, and also equal to an empty one" {
+  expect outcome(
+    less(
+      `if a.Data == nil || b.Data == nil { return b.Data != nil }; return bytes.Compare(a.Data, b.Data) < 0`
+    )
+  ) == "passed"
+  expect outcome(less(`return a.Data == nil && !bytes.Equal(a.Data, nil)`)) == "passed"
+  expect outcome(less(`return a.Data != nil && bytes.Equal(a.Data, nil)`))
+    .starts_with("not_equal_to_itself")
 }

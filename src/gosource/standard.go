@@ -3,6 +3,7 @@ package gosource
 import (
 	"go/ast"
 	"go/parser"
+	"go/types"
 )
 
 // The parts of Go's standard library that a comparison may use. Declaring them here means that
@@ -78,4 +79,20 @@ func (p *Program) addStandardPackages() {
 		}
 		p.byImportPath[importPath] = &Package{importPath: importPath, files: []*ast.File{file}}
 	}
+}
+
+// StandardName returns a name such as "cmp.Compare" or "(time.Time).Before" for one of the
+// functions or types above, and "" for anything else.
+func (p *Program) StandardName(object types.Object) string {
+	if object == nil || object.Pkg() == nil {
+		return ""
+	}
+	importPath := object.Pkg().Path()
+	if standardPackages[importPath] == "" || p.byImportPath[importPath].Types != object.Pkg() {
+		return ""
+	}
+	if function, ok := object.(*types.Func); ok {
+		return function.FullName()
+	}
+	return importPath + "." + object.Name()
 }
