@@ -598,6 +598,8 @@ func (s *scope) unary(node *ast.UnaryExpr) Expr {
 	switch node.Op {
 	case token.NOT:
 		return not(x)
+	case token.SUB:
+		return s.calculate(node, ArithmeticSubtract, integer(0), x)
 	case token.AND:
 		return s.address(x)
 	}
@@ -623,9 +625,9 @@ func (s *scope) binary(node *ast.BinaryExpr) Expr {
 	case token.LOR:
 		return or(x, y)
 	case token.EQL:
-		return ExprOperate{OperatorEqual, x, y}
+		return s.equal(x, y, s.info.TypeOf(node.X))
 	case token.NEQ:
-		return not(ExprOperate{OperatorEqual, x, y})
+		return not(s.equal(x, y, s.info.TypeOf(node.X)))
 	case token.LSS:
 		return ExprOperate{OperatorLess, x, y}
 	case token.GTR:
@@ -634,8 +636,48 @@ func (s *scope) binary(node *ast.BinaryExpr) Expr {
 		return ExprOperate{OperatorLessOrEqual, x, y}
 	case token.GEQ:
 		return ExprOperate{OperatorLessOrEqual, y, x}
+	case token.ADD:
+		return s.calculate(node, ArithmeticAdd, x, y)
+	case token.SUB:
+		return s.calculate(node, ArithmeticSubtract, x, y)
+	case token.MUL:
+		return s.calculate(node, ArithmeticMultiply, x, y)
 	}
 	return nil
+}
+
+// equal compares a struct of plain fields one field at a time.
+func (s *scope) equal(x, y Expr, t types.Type) Expr {
+	whole := ExprOperate{OperatorEqual, x, y}
+	fields, ok := t.Underlying().(*types.Struct)
+	if !ok || fields.NumFields() == 0 {
+		return whole
+	}
+	all := integer(1)
+	for i := fields.NumFields() - 1; i >= 0; i-- {
+		field := fields.Field(i)
+		if field.Name() == "_" || !isBasic(field.Type(), types.IsOrdered|types.IsBoolean) {
+			return whole
+		}
+		all = and(ExprOperate{OperatorEqual, s.field(x, field), s.field(y, field)}, all)
+	}
+	return all
+}
+
+func (s *scope) calculate(node ast.Expr, arithmetic Arithmetic, x, y Expr) Expr {
+	t := s.info.TypeOf(node)
+	if !gosource.IsKnown(t) || !isBasic(t, types.IsInteger) {
+		return nil
+	}
+	return ExprCalculate{arithmetic, x, y, s.typeID(t)}
+}
+
+func (s *scope) conversion(node *ast.CallExpr) Expr {
+	value, from, to := s.expr(node.Args[0]), s.info.TypeOf(node.Args[0]), s.info.TypeOf(node.Fun)
+	if types.Identical(from.Underlying(), to.Underlying()) {
+		return value
+	}
+	return ExprConvert{value, s.typeID(to)}
 }
 
 // Calls
@@ -663,6 +705,9 @@ var standardFunctions = map[string]func(arguments []Expr) Expr{
 }
 
 func (s *scope) call(node *ast.CallExpr) Expr {
+	if s.info.Types[node.Fun].IsType() && len(node.Args) == 1 {
+		return s.conversion(node)
+	}
 	callee := gosource.ObjectOf(s.info, node.Fun)
 	if standard, ok := standardFunctions[s.source.StandardName(callee)]; ok {
 		return standard(s.callArguments(node))

@@ -45,6 +45,7 @@ pub fn Layout.new(take types: List<Type>, record_type: TypeId) -> Layout {
   Layout { types, places: [Place { type_id: record_type, label: "" }] }
 }
 
+pub fn Layout.type_by_id(self, id: TypeId) -> read Type { @types[id] }
 pub fn Layout.type_of(self, place: PlaceId) -> read Type { @types[@places[place].type_id] }
 
 // Names a place in a message.

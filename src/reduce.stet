@@ -2,9 +2,9 @@
 //
 // A run stops at the first test that it can't decide. That test becomes a branch of the tree, and
 // the function is run again from the start, once with each outcome taken as a fact.
-import ./layout { ColumnId, Layout, PlaceId, Unsupported, describe, record_place }
+import ./layout { ColumnId, Layout, PlaceId, Unsupported, describe, record_place, scale_of }
 import ./samples { Sample }
-import ./syntax { Expr, Function, Operator, Program, Side, Statement }
+import ./syntax { Arithmetic, Expr, Function, Operator, Program, Side, Statement, TypeId }
 import ./trees { Operand, Relation, Test, Tree }
 
 // This bounds the tree's size and the time spent on it, at a few seconds.
@@ -131,6 +131,10 @@ fn Runner.evaluate(edit self, expr: Expr, variables: [Value]) -> Value {
     :operate(operator, first, second) => {
       @operate(operator, @evaluate(first, variables), @evaluate(second, variables))
     }
+    :calculate(arithmetic, first, second, type_id) => {
+      @calculate(arithmetic, @evaluate(first, variables), @evaluate(second, variables), type_id)
+    }
+    :convert(value, type_id) => @convert(@evaluate(value, variables), type_id)
     :first_nonzero(items) => @first_nonzero(@evaluate_all(items, variables))
     :call(function, arguments) => @call(function, @evaluate_all(arguments, variables))
     :tuple(items) => :tuple(@evaluate_all(items, variables))
@@ -264,6 +268,40 @@ fn Runner.scalar(edit self, value: Value) -> Value {
     :outside(outside) => fail outside.dependence()
     :unset | :address(_) | :tuple(_) => panic("go/types doesn't allow this to be ordered")
   }
+}
+
+// Only constants take part, such as the results of other comparisons.
+fn Runner.calculate(
+  edit self,
+  arithmetic: Arithmetic,
+  first: Value,
+  second: Value,
+  type_id: TypeId,
+) -> Value {
+  (:constant(:integer(x)), :constant(:integer(y))) = (@scalar(first), @scalar(second))
+    else fail Unsupported { reason: "it does arithmetic on a field, which may overflow" }
+
+  exact = match arithmetic {
+    :add => x.checked_add(y)
+    :subtract => x.checked_sub(y)
+    :multiply => x.checked_mul(y)
+  }
+
+  @convert(integer(exact else fail Unsupported { reason: "its arithmetic overflows" }), type_id)
+}
+
+// A conversion is followed only if it can't change the value.
+fn Runner.convert(edit self, value: Value, type_id: TypeId) -> Value {
+  if scale_of(@layout.type_by_id(type_id).kind) is some(scale) {
+    scalar = @scalar(value)
+    if scalar is :constant(sample) and scale.has(sample) { return scalar }
+    if scalar is :cell(_, column) and scale.includes(@layout.columns[column].scale) {
+      return scalar
+    }
+  }
+
+  name = @layout.type_by_id(type_id).name
+  fail Unsupported { reason: "it makes a value into {name}, which may change it" }
 }
 
 fn Runner.first_nonzero(edit self, items: [Value]) -> Value {

@@ -61,6 +61,16 @@ pub fn Scale.has(self, sample: Sample) -> Bool {
   }
 }
 
+// Whether converting from `other` to this scale leaves every value as it is.
+pub fn Scale.includes(self, other: Scale) -> Bool {
+  match (self, other) {
+    (:integers(low, high), :integers(inner_low, inner_high)) =>
+      low <= inner_low and inner_high <= high
+    (:float64, :float32) => true
+    else => self == other
+  }
+}
+
 fn Scale.readable_values(self) -> List<Sample> {
   match self {
     :integers(_, _) => [:integer(1), :integer(2), :integer(3), :integer(0)]

@@ -27,6 +27,8 @@ pub type Side = left | right
 // `compare` gives -1, 0 or 1, as cmp.Compare does. It also orders byte slices and times.
 pub type Operator = less | less_or_equal | equal | compare
 
+pub type Arithmetic = add | subtract | multiply
+
 pub type Expr =
   | constant(Sample)  // A bool is the integer 0 or 1.
   | nil
@@ -40,6 +42,8 @@ pub type Expr =
   | address(target: Expr)
   | choose(condition: Expr, yes: Expr, no: Expr)  // This stands for &&, || and !.
   | operate(operator: Operator, first: Expr, second: Expr)
+  | calculate(arithmetic: Arithmetic, first: Expr, second: Expr, type_id: TypeId)
+  | convert(value: Expr, type_id: TypeId)
   | first_nonzero(items: List<Expr>)  // cmp.Or
   | call(function: Size, arguments: List<Expr>)
   | tuple(items: List<Expr>)

@@ -251,3 +251,56 @@ test "a nil byte slice is missing, and also equal to an empty one" {
   expect outcome(less(`return a.Data != nil && bytes.Equal(a.Data, nil)`))
     .starts_with("not_equal_to_itself")
 }
+
+test "arithmetic on constants, and conversions that keep every value, are followed" {
+  body = each(
+    `return -cmp.Compare(a.ID, b.ID)`,
+    `const descending = -1; return descending * strings.Compare(a.Name, b.Name)`,
+    `x, y := 0, 0; if a.Done { x = 1 }; if b.Done { y = 1 }; return x - y`,
+    `return cmp.Compare(int(a.Kind), int(b.Kind))`,
+    `if int(a.Kind) > 300 { return 1 }; return 0`,
+    `if float64(a.Weight) == 0.1 { return 1 }; return cmp.Compare(float64(a.Weight), float64(b.Weight))`,
+    `return strings.Compare(string(a.Data), string(b.Data))`,
+  )
+
+  expect outcome(compare(body)) == "passed"
+}
+
+test "what may overflow or round is unchecked" {
+  (body, reason) = each(
+    (`return a.ID - b.ID`, "it does arithmetic on a field, which may overflow"),
+    (
+      `return cmp.Compare(int8(a.Kind), int8(b.Kind))`,
+      "it makes a value into int8, which may change it",
+    ),
+    (
+      `return cmp.Compare(float64(a.ID), float64(b.ID))`,
+      "it makes a value into float64, which may change it",
+    ),
+    (
+      `return cmp.Compare(float32(a.Score), 1)`,
+      "it makes a value into float32, which may change it",
+    ),
+    (
+      `return int(uint(cmp.Compare(a.ID, b.ID)))`,
+      "it makes a value into uint, which may change it",
+    ),
+    (
+      `return cmp.Compare(a.ID, b.ID) * math.MinInt`,
+      "it makes a value into int, which may change it",
+    ),
+    (`x := uint(math.MaxUint); return int(x * x)`, "its arithmetic overflows"),
+  )
+
+  expect outcome(compare(body)) == "unchecked: {reason}"
+}
+
+test "structs of plain fields are equal when all their fields are" {
+  expect outcome(
+    less(
+      `if a.Key == b.Key { return a.ID < b.ID }; return a.Table < b.Table || a.Table == b.Table && a.Index < b.Index`
+    )
+  ) == "passed"
+  expect outcome(less(`if a.Key != b.Key { return a.Table < b.Table }; return a.ID < b.ID`))
+    == "inconsistent_ties"
+}

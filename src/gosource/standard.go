@@ -51,7 +51,7 @@ var standardPackages = map[string]string{
 		)
 		type Month int
 		type Weekday int
-		type Time struct{ wall uint64 }
+		type Time struct{ wall uint64; loc *struct{} }
 		func (Time) Before(Time) bool
 		func (Time) After(Time) bool
 		func (Time) Equal(Time) bool
