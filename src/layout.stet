@@ -4,10 +4,11 @@ import ./syntax { Kind, Type, TypeId }
 
 pub data Unsupported { reason: Text }
 
-pub const max_fields = 8
+// A field that may be missing can tie in several ways, and those multiply from field to field.
+pub const max_fields = 6
 
-// The search lists every ordering of a column's samples, which at this size is a million.
-pub const max_samples = 100
+// The search lists every ordering of a column's samples, and 64 samples have 262,144.
+pub const max_samples = 64
 
 pub type PlaceId = Size
 pub type ColumnId = Size
@@ -142,7 +143,8 @@ pub fn Layout.constant(edit self, column: ColumnId, constant: Sample) -> Size {
   edit compared = @columns[column]
   if compared.constants.find(constant) is some(known) { return known }
   compared.constants.push(constant)
-  if samples.choose(compared.scale, compared.constants).size > max_samples {
+  if max(compared.constants.size, samples.choose(compared.scale, compared.constants).size)
+      > max_samples {
     fail Unsupported { reason: "it compares {describe(compared.label)} with too many constants" }
   }
 

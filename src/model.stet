@@ -4,7 +4,7 @@ import ./reduce
 import ./samples { Sample }
 import ./search { Domain }
 import ./syntax { Program }
-import ./trees { Operand, Test, Tree, Value }
+import ./trees { Operand, Rank, Test, Tree, Value }
 
 pub type Model {
   pub readonly layout: Layout,
@@ -41,8 +41,8 @@ fn Ladder.new(column: Column) -> Ladder {
 }
 
 // A constant that the column can't hold isn't among the samples, but needs a rank of its own.
-fn Ladder.rank(self, sample: Sample) -> Int {
-  sample.rank_in(@samples) + sample.rank_in(@constants)
+fn Ladder.rank(self, sample: Sample) -> Rank {
+  u8(sample.rank_in(@samples) + sample.rank_in(@constants))
 }
 
 fn Ladder.domain(self) -> Domain {

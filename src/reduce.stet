@@ -25,39 +25,51 @@ type Value =
   | position(Side)
   | outside(Outside)
   | tuple(List<Value>)
+  | pending(Size)  // An explored call. `evaluate` never gives this.
 
 data Outside { name: Text, id: Int }
 
-// What an expression gives, for each outcome of the tests that it makes.
+// What a call gives, for each outcome of the tests that it makes.
 type Outcomes = gives(Value) | panics | depends(Test, Outcomes, Outcomes)
+
+data Explored { function: Size, arguments: List<Value>, outcomes: Outcomes, may_panic: Bool }
 
 // These end a run.
 type Stop = undecided(Test) | nil_dereference
 
+// The call that's being explored.
+data Run { facts: List<(Test, Bool)> = [], is_getter: Bool = false }
+
 type Runner {
   functions: List<Frozen<Function>>,
   layout: Layout,
-  facts: List<(Test, Bool)> = [],
+  run: Run = Run {},
   slice: Outside? = none,
   steps: Int = 0,
-  is_in_getter: Bool = false,
+
+  // Each function is explored once for each list of arguments.
+  explored: List<Explored> = [],
 }
 
 pub fn reduce(program: Program) -> Reduced {
-  layout = Layout(program.types, program.record_type)
-  var runner = Runner { functions: program.functions.map(function => Frozen.of(function)), layout }
-
   // Comparing with 0 leaves a bool as it is, and gives a number's sign.
   sign = Expr.operate(:compare, :call(0, program.arguments), :constant(:integer(0)))
+  entry = Function { variable_count: 0, is_getter: false, body: [:give(sign)] }
+  functions = (program.functions + [entry]).map(function => Frozen.of(function))
+
+  var layout = Layout(program.types, program.record_type)
   loop {
-    optional_count = runner.layout.optional_count()
-    outcomes = runner.explore(sign, []) catch TooDeep(_) {
+    optional_count = layout.optional_count()
+    var runner = Runner { functions, layout }
+    outcomes = runner.explore(entry, []) catch TooDeep(_) {
       fail Unsupported { reason: "its helpers are nested too deeply" }
     }
 
     // If a nil test turned up, an earlier run may have taken that pointer to be set.
-    if runner.layout.optional_count() > optional_count { continue }
-    return Reduced { layout: runner.layout, tree: outcomes.to_tree(), slice: runner.slice?.name }
+    layout = runner.layout
+    if layout.optional_count() == optional_count {
+      return Reduced { layout, tree: outcomes.to_tree(), slice: runner.slice?.name }
+    }
   }
 }
 
@@ -70,30 +82,42 @@ fn Outcomes.to_tree(self) -> Tree {
   }
 }
 
-fn Runner.explore(edit self, expr: Expr, variables: [Value]) -> Outcomes {
-  is_in_getter = @is_in_getter
-  value = @evaluate(expr, variables) catch Stop(stop) {
-    @is_in_getter = is_in_getter
+fn Outcomes.may_panic(self) -> Bool {
+  if self is :depends(_, yes, no) { yes.may_panic() or no.may_panic() } else { self is :panics }
+}
+
+fn Runner.explore(edit self, function: Function, arguments: [Value]) -> Outcomes {
+  var variables = copy arguments
+  variables.grow_to(function.variable_count, :unset)
+  given = @execute(function.body, edit variables) catch Stop(stop) {
     :undecided(test) = stop else return :panics
-    @facts.push((test, true))
-    yes = @explore(expr, variables)
-    @facts[@facts.size - 1] = (test, false)
-    no = @explore(expr, variables)
-    _ = @facts.pop()
+    @run.facts.push((test, true))
+    yes = @explore(function, arguments)
+    @run.facts[@run.facts.size - 1] = (test, false)
+    no = @explore(function, arguments)
+    _ = @run.facts.pop()
     return if yes == no { yes } else { :depends(test, yes, no) }
   }
 
-  :gives(value)
+  :gives(given else panic("go/types checks that a function returns"))
 }
 
 // This needn't see all that follows from the facts, as the search skips impossible branches.
-fn Runner.decide(self, test: Test) -> Bool {
+fn Run.decide(self, test: Test) -> Bool {
   for (fact, outcome) in @facts {
     if fact == test { return outcome }
     if outcome and fact.excludes(test) { return false }
   }
 
   fail Stop.undecided(test)
+}
+
+fn Run.follow(self, outcomes: Outcomes) -> Value {
+  match outcomes {
+    :gives(value) => value
+    :panics => fail Stop.nil_dereference
+    :depends(test, yes, no) => if @decide(test) { @follow(yes) } else { @follow(no) }
+  }
 }
 
 fn integer(number: i128) -> Value { :constant(:integer(number)) }
@@ -113,7 +137,7 @@ fn Runner.evaluate(edit self, expr: Expr, variables: [Value]) -> Value {
   match expr {
     :constant(sample) => :constant(sample)
     :nil => :nil
-    :variable(index) => variables[index]
+    :variable(index) => @force(variables[index])
     :record(side) => :place(side, record_place)
     :position(side) => :position(side)
     :outside(name, id) => :outside(Outside { name, id })
@@ -135,8 +159,11 @@ fn Runner.evaluate(edit self, expr: Expr, variables: [Value]) -> Value {
       @calculate(arithmetic, @evaluate(first, variables), @evaluate(second, variables), type_id)
     }
     :convert(value, type_id) => @convert(@evaluate(value, variables), type_id)
-    :first_nonzero(items) => @first_nonzero(@evaluate_all(items, variables))
-    :call(function, arguments) => @call(function, @evaluate_all(arguments, variables))
+    :first_nonzero(items) => @first_nonzero(items.map(item => @evaluate_lazily(item, variables)))
+    :call(_, _) => {
+      lazy = @evaluate_lazily(expr, variables)
+      @force(lazy)
+    }
     :tuple(items) => :tuple(@evaluate_all(items, variables))
   }
 }
@@ -149,21 +176,37 @@ fn Runner.is_true(edit self, condition: Expr, variables: [Value]) -> Bool {
   @holds(@evaluate(condition, variables), :equal, boolean(true))
 }
 
-fn Runner.call(edit self, index: Size, take arguments: List<Value>) -> Value {
+// A call's tests are put off until its result is used. Otherwise cmp.Or(f(a, b), g(a, b)) would
+// repeat g's tests below every outcome of f, and not only below its ties.
+fn Runner.evaluate_lazily(edit self, expr: Expr, variables: [Value]) -> Value {
+  :call(function, arguments) = expr else return @evaluate(expr, variables)
+  index = @explore_call(function, @evaluate_all(arguments, variables))
+  if @explored[index].may_panic { @force(:pending(index)) } else { :pending(index) }
+}
+
+fn Runner.force(self, value: Value) -> Value {
+  if value is :pending(index) { @run.follow(@explored[index].outcomes) } else { value }
+}
+
+// Returns an index into `explored`.
+fn Runner.explore_call(edit self, index: Size, take arguments: List<Value>) -> Size {
+  found = @explored.find_where(call => call.function == index and call.arguments == arguments)
+  @steps += (found else @explored.size)
+  if found is some(known) { return known }
+
   function = copy @functions[index]  // This shares the function, so that its body is never copied.
-  var variables = arguments
-  variables.grow_to(function.variable_count, :unset)
-  was_in_getter = replace(edit @is_in_getter, function.is_getter)
-  given = @execute(function.body, edit variables)
-  @is_in_getter = was_in_getter
-  given else panic("go/types checks that a function returns")
+  caller = replace(edit @run, Run { is_getter: function.is_getter })
+  outcomes = @explore(function.value, arguments)
+  @run = caller
+  @explored.push(Explored { function: index, arguments, may_panic: outcomes.may_panic(), outcomes })
+  @explored.size - 1
 }
 
 // Returns the function's result, if these statements give one.
 fn Runner.execute(edit self, statements: [Statement], edit variables: [Value]) -> Value? {
   for statement in statements {
     match statement {
-      :assign([variable], expr) => variables[variable] = @evaluate(expr, variables)
+      :assign([variable], expr) => variables[variable] = @evaluate_lazily(expr, variables)
       :assign(targets, expr) => {
         :tuple(items) = @evaluate(expr, variables) else panic("go/types counts the values")
         for at, target in targets { variables[target] = items[at] }
@@ -226,7 +269,7 @@ fn Runner.is_nil(edit self, value: Value) -> Bool {
     :place(side, place) => {
       // Generated getters, such as protobuf's, all allow a nil record, whether or not one is
       // sorted.
-      if not (@is_in_getter and place == record_place) { _ = @layout.presence(place) }
+      if not (@run.is_getter and place == record_place) { _ = @layout.presence(place) }
       @is_missing(side, place)
     }
     :outside(outside) => fail outside.dependence()
@@ -266,7 +309,8 @@ fn Runner.scalar(edit self, value: Value) -> Value {
     }
     :position(_) => fail Unsupported { reason: "it compares positions, and not only records" }
     :outside(outside) => fail outside.dependence()
-    :unset | :address(_) | :tuple(_) => panic("go/types doesn't allow this to be ordered")
+    :unset | :address(_) | :tuple(_) | :pending(_) =>
+      panic("go/types doesn't allow this to be ordered")
   }
 }
 
@@ -306,7 +350,8 @@ fn Runner.convert(edit self, value: Value, type_id: TypeId) -> Value {
 
 fn Runner.first_nonzero(edit self, items: [Value]) -> Value {
   for item in items {
-    if not @holds(item, :equal, integer(0)) { return item }
+    value = @force(item)
+    if not @holds(value, :equal, integer(0)) { return value }
   }
 
   integer(0)
@@ -336,14 +381,15 @@ fn Runner.holds(edit self, first: Value, relation: Relation, second: Value) -> B
     else => panic("a scalar is a constant or a cell")
   }
 
-  @decide(Test { field, first: @operand(x, field), relation, second: @operand(y, field) })
+  test = Test { field, first: @operand(x, field), relation, second: @operand(y, field) }
+  @run.decide(test)
 }
 
 fn Runner.operand(edit self, scalar: Value, column: ColumnId) -> Operand {
   match scalar {
     :cell(:left, _) => :left
     :cell(:right, _) => :right
-    :constant(sample) => :constant(@layout.constant(column, sample))
+    :constant(sample) => :constant(u8(@layout.constant(column, sample)))
     else => panic("a scalar is a constant or a cell")
   }
 }

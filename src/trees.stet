@@ -1,12 +1,15 @@
 // A comparison function as a decision tree. Each test looks at one field of the two records.
 
 // A field's value, as its rank among the values that are tried for that field. A NaN has no rank.
-pub type Value = rank(Int) | nan
+pub type Value = rank(Rank) | nan
+
+// This is narrow because the search keeps many of them.
+pub type Rank = u8
 
 // A record has one value for each field.
 pub type Record = List<Value>
 
-pub type Operand = left | right | constant(Int)
+pub type Operand = left | right | constant(Rank)
 
 // `less` and `equal` are Go's < and ==. `less_nan_first` is its cmp.Less.
 pub type Relation = less | equal | less_nan_first

@@ -72,9 +72,9 @@ fn wide(count: Size) -> Comparison {
     """)
 }
 
-test "eight fields are checked, and nine aren't" {
-  expect outcome(wide(8)) == "passed"
-  expect outcome(wide(9)) == "unchecked: it compares more than 8 fields"
+test "six fields are checked, and seven aren't" {
+  expect outcome(wide(6)) == "passed"
+  expect outcome(wide(7)) == "unchecked: it compares more than 6 fields"
 }
 
 test "a field with too many constants is unchecked" {
@@ -303,4 +303,10 @@ test "structs of plain fields are equal when all their fields are" {
   ) == "passed"
   expect outcome(less(`if a.Key != b.Key { return a.Table < b.Table }; return a.ID < b.ID`))
     == "inconsistent_ties"
+}
+
+test "a call whose result isn't needed may still panic" {
+  helper = `func byRank(a, b Row) int { if a.Rank == nil { return 0 }; return cmp.Compare(*a.Rank, *b.Rank) }`
+  body = each(`return cmp.Or(1, byRank(a, b)) - 1`, `c := byRank(a, b); c = 0; return c`)
+  expect outcome(comparison_in("func compare(a, b Row) int \{ {body} }\n{helper}")) == "panics"
 }
