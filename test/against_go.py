@@ -1,0 +1,254 @@
+#!/usr/bin/env python3
+"""Has Go itself judge the built program's verdicts on generated comparison functions.
+
+Each counterexample is compiled as it's printed, and put through its function. Each function that
+passed is tried on every three of many records. Those that were generated to be correct must pass.
+Takes a seed as an optional argument.
+"""
+import os
+import random
+import re
+import subprocess
+import sys
+
+FUNCTION_COUNT = 900
+rng = random.Random(int(sys.argv[1]) if len(sys.argv) > 1 else 1)
+
+PREAMBLE = """package main
+import ("bytes"; "cmp"; "database/sql"; "math"; "strings"; "time")
+var _, _, _, _ = bytes.Equal, strings.Compare, math.IsNaN, time.Now
+type Kind uint8
+type Owner struct{ Name string }
+type Row struct {
+    ID int; Kind Kind; Name string; Done bool; Score float64; Weight float32
+    Data []byte; At time.Time; Rank *int; Owner *Owner; Count sql.NullInt64
+}
+func nullsLast[T cmp.Ordered](x, y *T) int {
+    switch { case x == nil && y == nil: return 0; case x == nil: return 1; case y == nil: return -1 }
+    return cmp.Compare(*x, *y)
+}
+func (o *Owner) GetName() string { if o != nil { return o.Name }; return "" }
+func (k Kind) rank() int { switch k { case 2: return 0; case 0, 255: return 1 }; return 2 }
+func number(b bool) int { if b { return 1 }; return 0 }
+"""
+
+
+def plain(field):
+    return [
+        f"if a.{field} != b.{field} {{ if a.{field} < b.{field} {{ return -1 }}; return 1 }}",
+        f"switch {{ case a.{field} > b.{field}: return -1; case a.{field} < b.{field}: return 1 }}",
+    ]
+
+
+def by(call):
+    return [f"if c := {call}; c != 0 {{ return c }}", f"if c := cmp.Or(0, {call}); c != 0 {{ return -c }}"]
+
+
+def special_first(test):
+    a, b = test.replace("$", "a"), test.replace("$", "b")
+    return f"if {a} && !({b}) {{ return -1 }}; if !({a}) && {b} {{ return 1 }}; "
+
+
+def floats(field):
+    nan_first = special_first(f"math.IsNaN(float64($.{field}))")
+    return by(f"cmp.Compare(a.{field}, b.{field})") + [nan_first + plain(field)[1]]
+
+
+# For each field: correct ways to compare it, conditions on it, and values to try.
+FIELDS = {
+    "ID": (
+        plain("ID") + by("cmp.Compare(a.ID, b.ID)") + [special_first("$.ID == 0") + plain("ID")[0]],
+        ["$.ID < $.ID", "$.ID == $.ID", "$.ID > 0", "$.ID <= 2", "$.ID < math.MaxInt"],
+        ["-2", "-1", "0", "1", "2", "3", "4", "math.MaxInt"],
+    ),
+    "Kind": (
+        plain("Kind") + by("a.Kind.rank() - b.Kind.rank()"),
+        ["$.Kind < $.Kind", "$.Kind >= 0", "$.Kind > 253", "$.Kind.rank() < $.Kind.rank()", "int($.Kind) < 300"],
+        ["0", "1", "2", "3", "4", "254", "255"],
+    ),
+    "Name": (
+        plain("Name") + by("strings.Compare(a.Name, b.Name)") + [special_first('$.Name != ""') + plain("Name")[0]],
+        ["$.Name < $.Name", "$.Name != $.Name", '$.Name <= ""', '$.Name < "\\x00"', '$.Name > "m"'],
+        ['""', '"\\x00"', '"a"', '"b"', '"m"', '"x"', '"y"'],
+    ),
+    "Done": (
+        [special_first("$.Done")] + by("number(a.Done) - number(b.Done)"),
+        ["$.Done", "$.Done != $.Done"],
+        ["false", "true"],
+    ),
+    "Score": (
+        floats("Score"),
+        ["$.Score < $.Score", "$.Score >= $.Score", "$.Score != $.Score", "$.Score == 0", "cmp.Less($.Score, $.Score)"],
+        ["math.NaN()", "-1", "math.Copysign(0, -1)", "0", "1", "2", "math.Inf(1)"],
+    ),
+    "Weight": (
+        floats("Weight"),
+        ["$.Weight < $.Weight", "$.Weight == 0.1", "float64($.Weight) == 0.1", "$.Weight > math.MaxFloat32"],
+        ["float32(math.NaN())", "0", "0.1", "1", "2", "float32(math.Inf(1))"],
+    ),
+    "Data": (
+        by("bytes.Compare(a.Data, b.Data)") + [special_first("$.Data == nil") + plain("Data")[0].replace("a.Data", "string(a.Data)").replace("b.Data", "string(b.Data)")],
+        ["$.Data == nil", "bytes.Equal($.Data, $.Data)", "bytes.Compare($.Data, $.Data) < 0", 'string($.Data) == ""'],
+        ["nil", "[]byte{}", "[]byte{0}", "[]byte{1}", "[]byte{255}"],
+    ),
+    "At": (
+        by("a.At.Compare(b.At)") + ["if !a.At.Equal(b.At) { if a.At.Before(b.At) { return -1 }; return 1 }"],
+        ["$.At.IsZero()", "$.At.After($.At)", "$.At.Equal($.At)"],
+        ["time.Time{}.Add(-1)", "time.Time{}", "time.Unix(0, 0)", "time.Unix(0, 1)", "time.Unix(0, 1).UTC()", "time.Unix(9, 0)"],
+    ),
+    "Rank": (
+        by("nullsLast(a.Rank, b.Rank)") + [special_first("$.Rank == nil") + "if a.Rank != nil && *a.Rank != *b.Rank { return cmp.Compare(*a.Rank, *b.Rank) }"],
+        ["$.Rank == nil", "*$.Rank < *$.Rank", "nullsLast($.Rank, $.Rank) < 0"],
+        ["nil", "&[]int{0}[0]", "&[]int{0}[0]", "&[]int{1}[0]", "&[]int{2}[0]"],
+    ),
+    "Owner": (
+        by("strings.Compare(a.Owner.GetName(), b.Owner.GetName())") + plain("Owner.Name"),
+        ["$.Owner != nil", "$.Owner.Name < $.Owner.Name", "$.Owner.GetName() == $.Owner.GetName()"],
+        ["nil", "&Owner{}", '&Owner{"a"}', '&Owner{"b"}', '&Owner{"c"}'],
+    ),
+    "Count": (
+        [special_first("$.Count.Valid") + "if a.Count.Valid { " + step + " }" for step in plain("Count.Int64")],
+        ["$.Count.Valid", "$.Count == $.Count", "$.Count.Int64 < $.Count.Int64"],
+        [f"sql.NullInt64{{Int64: {n}, Valid: {valid}}}" for n in range(3) for valid in ("false", "true")],
+    ),
+}
+
+MISTAKES = [
+    (" < ", " <= "), (" > ", " >= "), (" < ", " > "), (" && ", " || "), (" == ", " != "), (" != ", " == "),
+    ("return -1", "return 0"), ("return 1", "return -1"), ("return 0", "return 1"), ("!", ""),
+    ("(a.", "(b."), (" b.", " a."),
+]
+
+
+def with_mistake(body):
+    spots = [
+        (found.start(), old, new)
+        for old, new in MISTAKES
+        for found in re.finditer(re.escape(old) + "(?!=)", body)
+    ]
+    at, old, new = rng.choice(spots)
+    return body[:at] + new + body[at + len(old):]
+
+
+def condition(fields, depth):
+    if depth == 0:
+        test = rng.choice(FIELDS[rng.choice(fields)][1])
+        sides = iter(rng.choice(["ab", "ab", "ba", "ba", "aa"]))
+        return rng.choice(["", "", "!"]) + "(" + re.sub(r"\$", lambda _: next(sides), test) + ")"
+    return f"({condition(fields, depth - 1)} {rng.choice(['&&', '||'])} {condition(fields, rng.randrange(depth))})"
+
+
+def generate(name):
+    """Returns a function's source, its fields, and whether it's sure to be correct."""
+    fields = rng.sample(list(FIELDS), rng.randint(1, 3))
+    kind = rng.choice(["correct", "mistaken", "mistaken", "random"])
+    if kind == "random":
+        return f"func {name}(a, b Row) bool {{ return {condition(fields[:2], rng.randint(0, 2))} }}", fields[:2], False
+    body = "\n".join(rng.choice(FIELDS[field][0]) for field in fields) + "\nreturn 0"
+    if kind == "mistaken":
+        body = with_mistake(body)
+    if rng.random() < 0.5:
+        return f"func {name}(a, b Row) int {{ {body} }}", fields, kind == "correct"
+    source = f"func {name}(a, b Row) bool {{ return steps{name}(a, b, 0) < 0 }}\nfunc steps{name}(a, b Row, _ int) int {{ {body} }}"
+    return source, fields, kind == "correct"
+
+
+HARNESS = """package main
+import ("database/sql"; "fmt"; "math"; "os"; "time")
+var _, _, _ = math.NaN, time.Now, sql.ErrNoRows
+
+// An order gives a negative number if its first record precedes its second.
+type order struct { call func(a, b Row) int; isThreeWay bool }
+func orderOf(f any) order {
+    if less, ok := f.(func(a, b Row) bool); ok { return order{func(a, b Row) int { return -number(less(a, b)) }, false} }
+    return order{f.(func(a, b Row) int), true}
+}
+func check(name string, holds bool) { if !holds { fmt.Println("Go disagrees about", name); os.Exit(1) } }
+func panics(f func()) (did bool) { defer func() { did = recover() != nil }(); f(); return }
+
+func (o order) tied(a, b Row) bool { return o.call(a, b) == 0 && o.call(b, a) == 0 }
+func (o order) before(a, b Row) bool { return o.call(a, b) < 0 }
+func (o order) breaks(law string, r ...Row) bool {
+    switch fmt.Sprint(law, len(r)) {
+    case "panics2": return panics(func() { o.call(r[0], r[1]) })
+    case "itself1": return o.call(r[0], r[0]) != 0
+    case "circular2": return o.call(r[0], r[1]) * o.call(r[1], r[0]) > 0
+    case "circular3": return o.before(r[0], r[1]) && o.before(r[1], r[2]) && o.before(r[2], r[0])
+    case "inconsistent2": return o.isThreeWay && o.call(r[0], r[1]) == 0 && o.call(r[1], r[0]) != 0
+    case "inconsistent3":
+        if o.before(r[0], r[1]) { return o.before(r[1], r[2]) && o.tied(r[0], r[2]) }
+        return o.tied(r[0], r[1]) && o.tied(r[1], r[2]) && !o.tied(r[0], r[2])
+    }
+    return false
+}
+
+// Records are in a strict weak order exactly when they compare as the counts of those before them do.
+func (o order) sorts(rows []Row) bool {
+    ranks := make([]int, len(rows))
+    for i, a := range rows { for _, b := range rows { ranks[i] += number(o.before(b, a)) } }
+    for i, a := range rows {
+        for j, b := range rows {
+            if o.before(a, b) != (ranks[i] < ranks[j]) { return false }
+            if o.isThreeWay && (o.call(a, b) > 0) != (ranks[i] > ranks[j]) { return false }
+        }
+    }
+    return true
+}
+func with[T any](rows []Row, set func(*Row, T), values ...T) (all []Row) {
+    for _, row := range rows { for _, value := range values { set(&row, value); all = append(all, row) } }
+    return all
+}
+"""
+TYPES = dict(ID="int", Kind="Kind", Name="string", Done="bool", Score="float64", Weight="float32",
+             Data="[]byte", At="time.Time", Rank="*int", Owner="*Owner", Count="sql.NullInt64")
+
+
+def check_pass(name, fields, heading):
+    lines = ["rows := []Row{{}}"]
+    assumed = heading.partition(", if ")[2]
+    for field in fields:
+        values = [value for value in FIELDS[field][2] if value != "nil" or field not in assumed]
+        lines.append(f"rows = with(rows, func(r *Row, v {TYPES[field]}) {{ r.{field} = v }}, {', '.join(values)})")
+    return "\n".join(lines + [f'check("{name}", orderOf({name}).sorts(rows))'])
+
+
+def check_example(name, example):
+    title, *lines = example.strip().splitlines()
+    law = re.search("panics|itself|circular|inconsistent", title)[0]
+    records = [line.strip() for line in lines if ":=" in line]
+    calls = [re.sub(r"^\s*\w+", name, line) for line in lines if ":=" not in line]
+    calls = [re.sub(r"(.*) panics$", r"panics(func() { \1 })", call) for call in calls]
+    names = ", ".join(record[0] for record in records)
+    checks = calls + [f'orderOf({name}).breaks("{law}", {names})']
+    return "{\n" + "\n".join(records + [f'check("{name}", {each})' for each in checks]) + "\n}"
+
+
+functions = {f"byCase{at}": generate(f"byCase{at}") for at in range(FUNCTION_COUNT)}
+with open("rows.go", "w") as file:
+    file.write(PREAMBLE + "\n".join(source for source, _, _ in functions.values()) + "\n")
+
+run = subprocess.run([os.environ["PROGRAM"], "--all", "rows.go"], capture_output=True, text=True)
+assert run.returncode == 1 and run.stderr == "", run.stderr
+reports = re.findall(r"^rows.go:\d+: (byCase\d+): (.*)\n((?:  .*\n)*)", run.stdout, re.MULTILINE)
+assert [name for name, _, _ in reports] == list(functions)
+
+checks = []
+for name, heading, details in reports:
+    source, fields, is_correct = functions[name]
+    if heading.startswith("passed"):
+        checks.append(check_pass(name, fields, heading))
+        continue
+    assert heading.startswith("broken") and not is_correct, f"{heading}\n{details}{source}"
+    examples = re.findall(r"^  \S.*\n(?:    .*\n)+", details, re.MULTILINE)
+    assert examples, name
+    checks.append("\n".join(check_example(name, example) for example in examples))
+
+for title in ("panics", "itself", "circular", "inconsistent", "only by a NaN"):
+    assert title in run.stdout, f"no function was generated for: {title}"
+
+with open("harness.go", "w") as file:
+    file.write(HARNESS + "".join(f"func init() {{\n{each}\n}}\n" for each in checks) + "func main() {}\n")
+
+environment = dict(os.environ, GOCACHE=os.path.abspath("go-cache"), GOFLAGS="", CGO_ENABLED="0")
+subprocess.run(["go", "run", "rows.go", "harness.go"], env=environment, check=True)
+print(re.search(r"^\d+ comparisons.*", run.stdout, re.MULTILINE)[0])
