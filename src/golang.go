@@ -76,6 +76,9 @@ type scope struct {
 	variables     map[types.Object]int
 	variableCount int
 
+	// Each use of a variable so far.
+	reads []int
+
 	// An address is kept as the value that it points to, so that value mustn't change.
 	addressed, reassigned map[int]bool
 }
@@ -457,6 +460,7 @@ func (s *scope) exprs(nodes []ast.Expr) (all []Expr) {
 
 func (s *scope) expr(node ast.Expr) Expr {
 	defer s.enter(node)()
+	readsBefore := len(s.reads)
 	translated := s.knownExpr(node)
 	switch t := s.info.TypeOf(node); {
 	case !gosource.IsKnown(t):
@@ -465,8 +469,27 @@ func (s *scope) expr(node ast.Expr) Expr {
 		panic(s.refuse(node.Pos(), "%s is an interface", types.ExprString(node)))
 	case translated == nil:
 		panic(s.refuse(node.Pos(), "it uses %s", types.ExprString(node)))
+	case isThreeWay(translated):
+		return s.asCall(translated, s.reads[readsBefore:])
 	}
 	return translated
+}
+
+func isThreeWay(expr Expr) bool {
+	operation, _ := expr.(ExprOperate)
+	_, isCalculation := expr.(ExprCalculate)
+	return isCalculation || operation.Operator == OperatorCompare
+}
+
+// asCall moves an expression into a function of its own, because reduce.stet puts off a call's
+// tests until its result is needed. The variables keep their indexes.
+func (s *scope) asCall(expr Expr, reads []int) Expr {
+	arguments := slices.Repeat([]Expr{ExprNil{}}, s.variableCount)
+	for _, variable := range reads {
+		arguments[variable] = ExprVariable{variable}
+	}
+	s.functions = append(s.functions, Function{VariableCount: s.variableCount, Body: []Statement{StatementGive{expr}}})
+	return ExprCall{len(s.functions) - 1, arguments}
 }
 
 // knownExpr returns nil if the expression isn't supported.
@@ -523,6 +546,7 @@ func constantExpr(known types.TypeAndValue) Expr {
 
 func (s *scope) variable(object types.Object) Expr {
 	if variable, ok := s.variables[object]; ok {
+		s.reads = append(s.reads, variable)
 		return ExprVariable{variable}
 	}
 	if _, ok := object.(*types.Var); ok {

@@ -164,12 +164,8 @@ fn Runner.evaluate(edit self, expr: Expr, variables: [Value]) -> Value {
       lazy = @evaluate_lazily(expr, variables)
       @force(lazy)
     }
-    :tuple(items) => :tuple(@evaluate_all(items, variables))
+    :tuple(items) => :tuple(items.map(item => @evaluate(item, variables)))
   }
-}
-
-fn Runner.evaluate_all(edit self, exprs: [Expr], variables: [Value]) -> List<Value> {
-  exprs.map(expr => @evaluate(expr, variables))
 }
 
 fn Runner.is_true(edit self, condition: Expr, variables: [Value]) -> Bool {
@@ -179,8 +175,10 @@ fn Runner.is_true(edit self, condition: Expr, variables: [Value]) -> Bool {
 // A call's tests are put off until its result is used. Otherwise cmp.Or(f(a, b), g(a, b)) would
 // repeat g's tests below every outcome of f, and not only below its ties.
 fn Runner.evaluate_lazily(edit self, expr: Expr, variables: [Value]) -> Value {
+  if expr is :variable(variable) { return variables[variable] }
   :call(function, arguments) = expr else return @evaluate(expr, variables)
-  index = @explore_call(function, @evaluate_all(arguments, variables))
+  values = arguments.map(argument => @evaluate_lazily(argument, variables))
+  index = @explore_call(function, values)
   if @explored[index].may_panic { @force(:pending(index)) } else { :pending(index) }
 }
 
@@ -204,6 +202,8 @@ fn Runner.explore_call(edit self, index: Size, take arguments: List<Value>) -> S
 
 // Returns the function's result, if these statements give one.
 fn Runner.execute(edit self, statements: [Statement], edit variables: [Value]) -> Value? {
+  max_depth 1000
+
   for statement in statements {
     match statement {
       :assign([variable], expr) => variables[variable] = @evaluate_lazily(expr, variables)

@@ -65,3 +65,15 @@ test "a function that looks beyond matching fields isn't reduced" {
 
   expect reduced(comparison_in(source)) fails Unsupported { reason }
 }
+
+test "results that are worked out before they're needed don't multiply" {
+  names = List.filled_by(6, at => "F{at}")
+  steps = names.map(name => "{name} := -cmp.Compare(rank(a.{name}), rank(b.{name}))")
+  source = """
+    type Wide struct \{ {names.join(", ")} int }
+    func compare(a, b Wide) int \{ {steps.join("; ")}; return cmp.Or({names.join(", ")}) }
+    func rank(n int) int \{ switch n \{ case 7: return 0; case 5: return 1 }; return 2 }
+    """
+
+  expect reduced(comparison_in(source)).layout.fields() == names
+}

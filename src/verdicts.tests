@@ -196,7 +196,8 @@ test "a slice in code that never runs isn't taken for the records" {
 }
 
 test "a chain of helpers that's too long is unchecked" {
-  helpers_in_chain = List.filled_by(1100, at => "func f{at + 1}(x int) int \{ return f{at}(x) }")
+  helpers_in_chain =
+    List.filled_by(1100, at => "func f{at + 1}(x int) int \{ y := f{at}(x); return y }")
 
   // Each is first reached from `less`, so golang.go never sees the whole chain at once.
   calls = List.filled_by(1100, at => "_ = f{at + 1}(0)")
