@@ -18,6 +18,9 @@ type Paths = List<cli.File> where it.size > 0
 
 Options is cli.Cli { paths as "PATH" }
 
+// This is for each function. The slowest in test/largest.py takes about 20 seconds.
+const time_limit = 2m
+
 const exit_all_passed: u8 = 0
 const exit_some_broken: u8 = 1
 const exit_trouble: u8 = 2
@@ -59,7 +62,7 @@ fn run(options: Options) -> u8 {
 
   var tally = Tally {}
   for comparison in findings.comparisons {
-    verdict = verdicts.judge(comparison)
+    verdict = verdicts.judge_within(time_limit, comparison)
     tally.count(verdict)
     io.write_stdout(report.describe(comparison, verdict))
   }

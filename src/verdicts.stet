@@ -1,4 +1,6 @@
 // Decides whether one comparison passes.
+import cores
+import tasks
 import ./golang { Comparison }
 import ./laws { Counterexample, Style, is_genuine, is_order }
 import ./layout { Unsupported }
@@ -13,6 +15,17 @@ pub type Verdict =
 
 pub fn style_of(comparison: Comparison) -> Style {
   if comparison.returns_bool { :less } else { :compare }
+}
+
+// A tree of modest size can still take hours to search, if several fields have many constants.
+pub fn judge_within(time_limit: Duration, comparison: Comparison) -> Verdict {
+  limits = tasks.Limits { cpu: :total(time_limit) }
+  verdict = tasks.isolated(limits, () => cores.compute(() => judge(comparison))) catch stop {
+    if stop.reason is not :cpu { panic("the check of {comparison.name} was stopped: {stop}") }
+    return :unchecked("checking it takes more than {time_limit}")
+  }
+
+  verdict else panic("nothing cancels a check")
 }
 
 pub fn judge(comparison: Comparison) -> Verdict {

@@ -1,3 +1,4 @@
+import sim
 import ./fixtures { compare, comparison_in, less }
 
 // A verdict in a few words.
@@ -310,4 +311,17 @@ test "a call whose result isn't needed may still panic" {
   helper = `func byRank(a, b Row) int { if a.Rank == nil { return 0 }; return cmp.Compare(*a.Rank, *b.Rank) }`
   body = each(`return cmp.Or(1, byRank(a, b)) - 1`, `c := byRank(a, b); c = 0; return c`)
   expect outcome(comparison_in("func compare(a, b Row) int \{ {body} }\n{helper}")) == "panics"
+}
+
+test "a search that takes too long is unchecked" {
+  sim.allow_panics(2)  // The limit stops the helper thread, and then its caller.
+  names = List.filled_by(15, at => "\"name {at}.\"").join(", ")
+  slow = comparison_in("""
+    func rank(name string) int \{ switch name \{ case {names}: return 0 }; return 1 }
+    func compare(a, b Row) int \{
+      return cmp.Or(rank(a.Name) - rank(b.Name), rank(a.Owner.Name) - rank(b.Owner.Name))
+    }
+    """)
+
+  expect judge_within(100ms, slow) is :unchecked("checking it takes more than 100ms")
 }

@@ -1,0 +1,44 @@
+#!/usr/bin/env python3
+"""Runs the built program on the largest correct comparisons that its limits allow."""
+import os
+import subprocess
+
+FIELDS = [f"F{at}" for at in range(6)]
+
+
+def each_field(call):
+    return "cmp.Or(" + ", ".join(call.replace("$", field) for field in FIELDS) + ")"
+
+
+def cases(constants):
+    return "; ".join(f"case {constant}: return {rank}" for rank, constant in enumerate(constants))
+
+
+with open("largest.go", "w") as file:
+    file.write(f"""package rows
+import ("cmp"; "math")
+type Row struct {{ {", ".join(FIELDS)} *float64; Kind int; Name string }}
+
+func missingLast(x, y *float64) int {{
+    switch {{
+    case x == nil && y == nil: return 0
+    case x == nil: return 1
+    case y == nil: return -1
+    case math.IsNaN(*x) && math.IsNaN(*y): return 0
+    case math.IsNaN(*x) || *x > *y: return 1
+    case math.IsNaN(*y) || *x < *y: return -1
+    }}
+    return 0
+}}
+func orZero(x *float64) float64 {{ if x == nil {{ return 0 }}; return *x }}
+func kindRank(kind int) int {{ switch kind {{ {cases(range(58))} }}; return -1 }}
+func nameRank(name string) int {{ switch name {{ {cases(f'"name {at}."' for at in range(15))} }}; return -1 }}
+
+func byMissingLast(a, b Row) int {{ return {each_field("missingLast(a.$, b.$)")} }}
+func byNilAsZero(a, b Row) int {{ return {each_field("cmp.Compare(orZero(a.$), orZero(b.$))")} }}
+func byKind(a, b Row) int {{ return cmp.Or(kindRank(a.Kind) - kindRank(b.Kind), missingLast(a.F0, b.F0)) }}
+func byName(a, b Row) int {{ return cmp.Or(nameRank(a.Name) - nameRank(b.Name), cmp.Compare(a.Name, b.Name)) }}
+""")
+
+run = subprocess.run([os.environ["PROGRAM"], "largest.go"], capture_output=True, text=True)
+assert run.returncode == 0 and "4 comparisons: 4 passed" in run.stdout, run.stdout + run.stderr
