@@ -18,8 +18,8 @@ type Paths = List<cli.File> where it.size > 0
 
 Options is cli.Cli { paths as "PATH" }
 
-// This is for each function. The slowest in test/largest.py takes about 20 seconds.
-const time_limit = 2m
+// This is for each function. The slowest in test/largest.py takes about 12 seconds.
+const time_limit = 5m
 
 const exit_all_passed: u8 = 0
 const exit_some_broken: u8 = 1

@@ -23,6 +23,9 @@ pub type Domain = List<Value> where it.size > 0
 data Ordering { a: Value, b: Value, c: Value }
 type Orderings = Frozen<List<Ordering>>
 
+// For each field, the orderings that are still possible.
+type Open = Frozen<List<Orderings>>
+
 pub spec fn record_of(records: Records, who: Who) -> [Value] {
   match who {
     :a => records.a
@@ -71,7 +74,7 @@ pub fn find(tree: Tree, domains: [Domain], calls: [Call]) -> Records? {
   }
 
   open = domains.map(domain => Frozen.of(all_orderings(domain)))
-  meet_calls(tree, calls, open)
+  meet_calls(tree, calls, Frozen.of(open))
 }
 
 fn all_orderings(domain: [Value]) -> List<Ordering> {
@@ -99,14 +102,16 @@ spec fn ordering_at(records: Records, field: Int) -> Ordering {
 }
 
 // Whether each of the records' fields is ordered in one of the ways that are still open.
-spec fn is_open(records: Records, open: [Orderings]) -> Bool {
-  records.a.size == open.size
-    and records.b.size == open.size
-    and records.c.size == open.size
-    and every field in 0..open.size { open[field].value.has(ordering_at(records, field)) }
+spec fn is_open(records: Records, open: Open) -> Bool {
+  records.a.size == open.value.size
+    and records.b.size == open.value.size
+    and records.c.size == open.value.size
+    and every field in 0..open.value.size {
+      open.value[field].value.has(ordering_at(records, field))
+    }
 }
 
-fn meet_calls(tree: Tree, calls: [Call], open: [Orderings]) -> Records? {
+fn meet_calls(tree: Tree, calls: [Call], open: Open) -> Records? {
   claim if result is some(found) { is_open(found, open) and gives_all(tree, calls, found) }
   claim if result is none {
     every records: Records {
@@ -119,7 +124,7 @@ fn meet_calls(tree: Tree, calls: [Call], open: [Orderings]) -> Records? {
 }
 
 // Follows `call` from `node` down, and then meets the `later` calls.
-fn follow(tree: Tree, node: Tree, call: Call, later: [Call], open: [Orderings]) -> Records? {
+fn follow(tree: Tree, node: Tree, call: Call, later: [Call], open: Open) -> Records? {
   claim if result is some(found) {
     is_open(found, open) and gives(node, call, found) and gives_all(tree, later, found)
   }
@@ -152,20 +157,25 @@ spec fn passes(records: Records, test: Test, call: Call) -> Bool {
 }
 
 // Keeps the orderings in which the test has this outcome. Returns none if there aren't any.
-fn narrow(open: [Orderings], test: Test, call: Call, outcome: Bool) -> List<Orderings>? {
+fn narrow(open: Open, test: Test, call: Call, outcome: Bool) -> Open? {
   claim every records: Records {
     (result is some(narrowed) and is_open(records, narrowed))
       == (is_open(records, open) and passes(records, test, call) == outcome)
   }
 
-  kept = open[test.field].value.filter(
-    ordering => test.holds(ordering.of(call.left), ordering.of(call.right)) == outcome
-  )
+  orderings = open.value[test.field].value
 
+  // Most tests are settled by the earlier calls, and then nothing has to be copied.
+  if orderings.all(ordering => ordering.passes(test, call) == outcome) { return open }
+  kept = orderings.filter(ordering => ordering.passes(test, call) == outcome)
   if kept.is_empty() { return none }
-  var narrowed = copy open
+  var narrowed = copy open.value
   narrowed[test.field] = Frozen.of(kept)
-  narrowed
+  Frozen.of(narrowed)
+}
+
+fn Ordering.passes(self, test: Test, call: Call) -> Bool {
+  test.holds(@of(call.left), @of(call.right))
 }
 
 fn Ordering.of(self, who: Who) -> Value {
@@ -176,12 +186,12 @@ fn Ordering.of(self, who: Who) -> Value {
   }
 }
 
-fn first_records(open: [Orderings]) -> Records {
+fn first_records(open: Open) -> Records {
   claim is_open(result, open)
 
   Records {
-    a: open.map(orderings => orderings.value[0].a),
-    b: open.map(orderings => orderings.value[0].b),
-    c: open.map(orderings => orderings.value[0].c),
+    a: open.value.map(orderings => orderings.value[0].a),
+    b: open.value.map(orderings => orderings.value[0].b),
+    c: open.value.map(orderings => orderings.value[0].c),
   }
 }
