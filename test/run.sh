@@ -34,3 +34,10 @@ expect_text err 'no such file or folder'
 
 expect_exit 0 "$PROGRAM" --help
 expect_text out usage
+
+# The example prints what README.md shows.
+project=$(dirname "$0")/..
+mkdir example
+cp "$project/example/rows.go" example
+expect_exit 1 "$PROGRAM" example
+sed -n '/^```text$/,/^```$/p' "$project/README.md" | grep -v '^```' | diff - out
