@@ -179,7 +179,6 @@ proof fn flawless_is_order(style: Style, tree: Tree, domains: [Domain]) {
   prove every records: Records {
     if are_records(records, domains) { obeys_laws(style, tree, records.a, records.b, records.c) }
   } by {
-    prove is_flawless(style, tree, records.a, records.b, records.c)
     prove is_flawless(style, tree, records.a, records.c, records.b)
     prove is_flawless(style, tree, records.b, records.a, records.c)
     prove is_flawless(style, tree, records.b, records.c, records.a)
@@ -204,7 +203,6 @@ proof fn flawed_is_no_order(
 
   if is_order(style, tree, domains) {
     Records { a, b, c } = records
-    prove obeys_at(style, tree, Records { a, b, c })
     prove obeys_at(style, tree, Records { a, b: a, c: a })
     prove obeys_at(style, tree, Records { a, b, c: a })
     prove obeys_at(style, tree, Records { a: b, b: a, c })
