@@ -210,11 +210,13 @@ func isPointer(t types.Type) bool {
 	return ok
 }
 
-// A type parameter isn't one, though its constraint is.
-func isInterface(t types.Type) bool {
-	_, isParameter := types.Unalias(t).(*types.TypeParam)
-	return types.IsInterface(t) && !isParameter
+func isTypeParameter(t types.Type) bool {
+	_, ok := types.Unalias(t).(*types.TypeParam)
+	return ok
 }
+
+// A type parameter isn't one, though its constraint is.
+func isInterface(t types.Type) bool { return types.IsInterface(t) && !isTypeParameter(t) }
 
 func (t *translator) typeID(wanted types.Type) int {
 	id := slices.IndexFunc(t.types, func(known types.Type) bool { return types.Identical(known, wanted) })
@@ -698,7 +700,8 @@ func (s *scope) calculate(node ast.Expr, arithmetic Arithmetic, x, y Expr) Expr 
 
 func (s *scope) conversion(node *ast.CallExpr) Expr {
 	value, from, to := s.expr(node.Args[0]), s.info.TypeOf(node.Args[0]), s.info.TypeOf(node.Fun)
-	if types.Identical(from.Underlying(), to.Underlying()) {
+	// A type parameter's underlying type is its constraint, which unlike types can share.
+	if types.Identical(from, to) || !isTypeParameter(to) && types.Identical(from.Underlying(), to.Underlying()) {
 		return value
 	}
 	return ExprConvert{value, s.typeID(to)}

@@ -297,6 +297,16 @@ test "what may overflow or round is unchecked" {
   expect outcome(compare(body)) == "unchecked: {reason}"
 }
 
+test "a conversion between type parameters is unchecked, even if they have one constraint" {
+  helper = `
+    type Number interface{ ~int | ~int8 | ~float64 }
+    func to[B, A Number](x A) B { return B(x) }
+    `
+  condition = each(`to[int8](a.ID) < 0 && a.ID > 0`, `to[float64](a.ID) < 0.5`)
+  expect outcome(comparison_in("func less(a, b Row) bool \{ return {condition} }\n{helper}"))
+    == "unchecked: it makes a value into B, which may change it"
+}
+
 test "structs of plain fields are equal when all their fields are" {
   expect outcome(
     less(
