@@ -16,7 +16,7 @@
 ## Other rules
 - A broken function gets one counterexample for each law that it breaks. Those that need a NaN are shown only if there are no others.
 - A field may hold any value of its type, even one that the program never stores. An `int` has 64 bits.
-- A getter's test of its own receiver, as in protobuf's code, doesn't mean that a whole record may be nil.
+- A getter's test of its own pointer receiver, as in protobuf's code, doesn't mean that a whole record may be nil.
 - Times are ordered by their instants, with no monotonic clock readings. `==` on times, or on two pointers that are both set, is unsupported.
 - A construct that can't be translated makes a function unchecked wherever it is. A mismatch of fields, arithmetic on one, or a use of outside state doesn't count in code that can never run.
 - A name marks a function that returns a bool if it has the word less, greater, before, after or precedes, and not equal, equals, eq, same or not. It marks one that returns a number if it has compare, cmp, comparator or comparison, or starts with by. Those also mark a bool function that uses `<`, `<=`, `>` or `>=`. The name of a variable, field or parameter that holds the function counts too, as does that of a function that returns it.

@@ -268,8 +268,13 @@ fn Runner.is_nil(edit self, value: Value) -> Bool {
     :address(_) => false
     :place(side, place) => {
       // Generated getters, such as protobuf's, all allow a nil record, whether or not one is
-      // sorted.
-      if not (@run.is_getter and place == record_place) { _ = @layout.presence(place) }
+      // sorted. Following the pointer makes a pass say that it was taken to be set.
+      if @run.is_getter and place == record_place and @is_pointer(value) {
+        _ = @layout.dereference(place)
+      } else {
+        _ = @layout.presence(place)
+      }
+
       @is_missing(side, place)
     }
     :outside(outside) => fail outside.dependence()

@@ -79,6 +79,20 @@ test "a pass says which pointers were taken to be set, and counts a guard with i
   ) == "passed (Count.Int64)\n"
 }
 
+test "a record that only a getter tests for nil is tried as nil, or else the pass says so" {
+  expect report_on(comparison_in(`
+    func less(a, b *Row) bool { return a.isNull() }
+    func (r *Row) isNull() bool { return r == nil }
+    `))
+    == "passed (no fields), if the record is never nil\n"
+  expect report_on(comparison_in(`
+    type Blob []byte
+    func less(a, b Blob) bool { return a.isNull() }
+    func (b Blob) isNull() bool { return b == nil }
+    `))
+    .starts_with("broken\n  A record precedes itself:\n    a := (Blob)(nil)\n")
+}
+
 test "pointers are written as nil, or with all that the function reaches through them" {
   source = `func less(a, b *Row) bool { _ = a.Owner.Name; return b != nil && *a.Rank < *b.Rank }`
   expect report_on(comparison_in(source)) == """
