@@ -3,7 +3,7 @@
 ## Open questions about the spec
 - **Is a plain `<` on a float field "correct"?** A NaN ties with every number, so such a function really has inconsistent ties. It's reported as broken, and the report says when only a NaN breaks it.
 - **Which pointers can be missing?** Go's types don't say. A pointer may be nil if the function tests it against nil. Any other is taken to be set, and a pass names it.
-- **How many fields are too many?** More than 6. A nil test or a `Valid` flag counts together with the value that it guards.
+- **How many fields are too many?** More than 6. A nil test or a `Valid` flag counts together with the value that it guards. A bool named `Valid` guards another field of its struct if that's an `sql.Null…`, or if the function never looks at that field while both records' flags are false. Any other `Valid` is a field of its own.
 - **How small is a small decision tree?** A function is also unchecked, even if it's correct, when it compares one field with too many constants (about 15 scattered ones, or 58 in a row), when its tree takes over 50 million steps to build, when it's nested hundreds of levels deep, or when its check takes over 5 minutes.
 
 ## Rules that must always hold

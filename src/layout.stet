@@ -21,10 +21,12 @@ const latest_second: i128 = 100_000_000_000
 // The name of a pointer's one part.
 pub const pointee = "*"
 
-// The record, or something inside it. Its label is a path such as ".Owner.Name".
+// The record, or something inside it. The path of a.Owner.Name is ["Owner", "*", "Name"].
+pub data Location { path: List<Text>, type_id: TypeId }
+
+// A location that the comparison reaches.
 pub data Place {
-  type_id: TypeId,
-  label: Text,
+  location: Location,
   parts: Map<Text, PlaceId> = Map(),
   column: ColumnId? = none,
 
@@ -34,7 +36,10 @@ pub data Place {
 }
 
 // One value that the decision tree tests, and the constants that it's compared with.
-pub data Column { label: Text, scale: Scale, constants: List<Sample> = [] }
+pub data Column { location: Location, role: Role, scale: Scale, constants: List<Sample> = [] }
+
+// A flag is a bool named Valid, and an SQL flag is the one in a type such as sql.NullInt64.
+pub type Role = value | nil_test | flag | sql_flag
 
 pub type Layout {
   types: List<Type>,
@@ -43,37 +48,62 @@ pub type Layout {
 }
 
 pub fn Layout.new(take types: List<Type>, record_type: TypeId) -> Layout {
-  Layout { types, places: [Place { type_id: record_type, label: "" }] }
+  Layout { types, places: [Place { location: Location { path: [], type_id: record_type } }] }
 }
 
 pub fn Layout.type_by_id(self, id: TypeId) -> read Type { @types[id] }
-pub fn Layout.type_of(self, place: PlaceId) -> read Type { @types[@places[place].type_id] }
+pub fn Layout.type_of(self, place: PlaceId) -> read Type { @types[@places[place].location.type_id] }
 
-// Names a place in a message.
-pub fn describe(label: Str) -> Text { label.strip_prefix(".") else "the record" }
+// Names a location in a message.
+pub fn Location.label(self) -> Text {
+  names = @path.filter(name => name != pointee)
+  if names.is_empty() { "the record" } else { names.join(".") }
+}
+
+// Whether this says if the other column's value, or a pointer on the way to it, is nil.
+pub fn Column.is_nil_test_of(self, other: Column) -> Bool {
+  @role is :nil_test
+    and other.location.is_within(@location.path)
+    and (other.role is not :nil_test or other.location.path.size > @location.path.size)
+}
+
+// Whether this is a flag, and the other column is in another field of the same struct.
+pub fn Column.is_flag_beside(self, other: Column) -> Bool {
+  path = @location.path
+  @role is :flag | :sql_flag
+    and not path.is_empty()
+    and other.location.is_within(path[..path.size - 1])
+    and not other.location.is_within(path)
+}
+
+fn Location.is_within(self, path: [Text]) -> Bool {
+  path.size <= @path.size and @path[..path.size] == path
+}
 
 pub fn Layout.field(edit self, place: PlaceId, name: Str) -> PlaceId {
   if @places[place].parts.get(name) is some(known) { return known }
   :struct(fields) = @type_of(place).kind else fail @unsupported_type(place)
   field = fields.first_where(each => each.name == name) else fail @unsupported_type(place)
-  @add_part(place, name, Place { type_id: field.type_id, label: "{@places[place].label}.{name}" })
+  @add_part(place, name, field.type_id)
 }
 
 pub fn Layout.dereference(edit self, place: PlaceId) -> PlaceId {
   if @places[place].parts.get(pointee) is some(known) { return known }
   :pointer(type_id) = @type_of(place).kind else fail @unsupported_type(place)
-  @add_part(place, pointee, Place { type_id, label: @places[place].label })
+  @add_part(place, pointee, type_id)
 }
 
-fn Layout.add_part(edit self, place: PlaceId, name: Str, take part: Place) -> PlaceId {
+fn Layout.add_part(edit self, place: PlaceId, name: Str, type_id: TypeId) -> PlaceId {
   id = @places.size
-  @places.push(part)
+  var path = copy @places[place].location.path
+  path.push(name)
+  @places.push(Place { location: Location { path, type_id } })
   @places[place].parts[name] = id
   id
 }
 
 pub fn Layout.unsupported_type(self, place: PlaceId) -> Unsupported {
-  Unsupported { reason: "{describe(@places[place].label)} has the type {@type_of(place).name}" }
+  Unsupported { reason: "{@places[place].location.label()} has the type {@type_of(place).name}" }
 }
 
 pub fn scale_of(kind: Kind) -> Scale? {
@@ -92,16 +122,23 @@ pub fn scale_of(kind: Kind) -> Scale? {
 pub fn Layout.column(edit self, place: PlaceId) -> ColumnId {
   if @places[place].column is some(known) { return known }
   scale = scale_of(@type_of(place).kind) else fail @unsupported_type(place)
-  id = @add_column(Column { label: @places[place].label, scale })
+  id = @add_column(Column { location: @places[place].location, role: @role_of(place), scale })
   @places[place].column = id
   id
+}
+
+fn Layout.role_of(self, place: PlaceId) -> Role {
+  owner = @places.find_where(each => each.parts.get("Valid") == place) else return :value
+  if @type_of(place).kind is not :bool { return :value }
+  if @type_of(owner).name.starts_with("sql.Null") { :sql_flag } else { :flag }
 }
 
 // Lets a place be nil from now on.
 pub fn Layout.presence(edit self, place: PlaceId) -> ColumnId {
   if @places[place].presence is some(known) { return known }
   if @type_of(place).kind is :bytes { _ = @column(place) } else { _ = @dereference(place) }
-  id = @add_column(Column { label: @places[place].label, scale: :integers(0, 1) })
+  location = @places[place].location
+  id = @add_column(Column { location, role: :nil_test, scale: :integers(0, 1) })
   @places[place].presence = id
   id
 }
@@ -112,30 +149,22 @@ pub fn Layout.optional_count(self) -> Size { @places.count(place => place.presen
 pub fn Layout.assumed_set(self) -> List<Text> {
   @places
     .filter(place => place.parts.has(pointee) and place.presence is none)
-    .map(place => describe(place.label))
+    .map(place => place.location.label())
 }
 
+pub fn too_many_fields() -> Unsupported {
+  Unsupported { reason: "it compares more than {max_fields} fields" }
+}
+
+// Stops a wide function before its tree is built. fields.stet makes the full count from that tree.
 fn Layout.add_column(edit self, take column: Column) -> ColumnId {
   @columns.push(column)
-  if @fields().size > max_fields {
-    fail Unsupported { reason: "it compares more than {max_fields} fields" }
-  }
+  sure_fields = @columns.count(each => {
+    each.role is :value | :nil_test and not @columns.any(other => each.is_nil_test_of(other))
+  })
 
+  if sure_fields > max_fields { fail too_many_fields() }
   @columns.size - 1
-}
-
-// The fields that are compared, as a user would count them. A nil test or a Valid flag, as in
-// sql.NullInt64, counts together with the value that it guards.
-pub fn Layout.fields(self) -> List<Text> {
-  var labels = List<Text>()
-  for column in @columns {
-    guarded = column.label.trim_suffix(".Valid")
-    is_guard =
-      @columns.any(other => other.label != column.label and other.label.starts_with("{guarded}."))
-    if not is_guard { labels.push_unique(describe(column.label)) }
-  }
-
-  labels
 }
 
 // Returns the constant's index in its column.
@@ -145,7 +174,7 @@ pub fn Layout.constant(edit self, column: ColumnId, constant: Sample) -> Size {
   compared.constants.push(constant)
   if max(compared.constants.size, samples.choose(compared.scale, compared.constants).size)
       > max_samples {
-    fail Unsupported { reason: "it compares {describe(compared.label)} with too many constants" }
+    fail Unsupported { reason: "it compares {compared.location.label()} with too many constants" }
   }
 
   compared.constants.size - 1

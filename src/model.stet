@@ -1,5 +1,6 @@
 // A comparison as the search sees it, with ranks in place of Go's values.
-import ./layout { Column, ColumnId, Layout }
+import ./fields
+import ./layout { Column, ColumnId, Layout, max_fields, too_many_fields }
 import ./reduce
 import ./samples { Sample }
 import ./search { Domain }
@@ -11,8 +12,12 @@ pub type Model {
   pub readonly slice: Text?,
   pub readonly tree: Tree,
   pub readonly domains: List<Domain>,
+  pub readonly fields: List<ColumnId>,
   ladders: List<Ladder>,
 }
+  // A function with too many fields has no model, and so no verdict but unchecked. The limit is the
+  // one in NOTES.md.
+  claim @fields.size <= 6 and fields.are_all_fields(@fields, @layout.columns, @tree)
 
 // The values that are tried for a column, and the constants that they're compared with.
 data Ladder { samples: List<Sample>, constants: List<Sample>, has_nan: Bool }
@@ -21,7 +26,16 @@ pub fn Model.new(program: Program) -> Model {
   reduce.Reduced { layout, tree, slice } = reduce.reduce(program)
   ladders = layout.columns.map(column => Ladder(column))
   domains = ladders.map(ladder => ladder.domain())
-  Model { layout, slice, tree: with_ranks(tree, ladders), domains, ladders }
+  ranked = with_ranks(tree, ladders)
+  counted = fields.counted(layout.columns, ranked)
+  if counted.size > max_fields { fail too_many_fields() }
+  Model { layout, slice, tree: ranked, domains, fields: counted, ladders }
+}
+
+// A pointer's name comes where it's first tested, even if its value is compared later.
+pub fn Model.field_names(self) -> List<Text> {
+  labels = @layout.columns.map(column => column.location.label())
+  @fields.map(id => labels[id]).sorted_by(label => labels.find(label) else panic("it's from there"))
 }
 
 // Returns the Go value that has this rank, or none for a NaN.

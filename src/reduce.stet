@@ -2,7 +2,7 @@
 //
 // A run stops at the first test that it can't decide. That test becomes a branch of the tree, and
 // the function is run again from the start, once with each outcome taken as a fact.
-import ./layout { ColumnId, Layout, PlaceId, Unsupported, describe, record_place, scale_of }
+import ./layout { ColumnId, Layout, PlaceId, Unsupported, record_place, scale_of }
 import ./samples { Sample }
 import ./syntax { Arithmetic, Expr, Function, Operator, Program, Side, Statement, TypeId }
 import ./trees { Operand, Relation, Test, Tree }
@@ -379,7 +379,7 @@ fn Runner.holds(edit self, first: Value, relation: Relation, second: Value) -> B
   field = match (x, y) {
     (:constant(a), :constant(b)) => return if relation is :equal { a == b } else { a.is_below(b) }
     (:cell(_, one), :cell(_, other)) if one != other => {
-      names = [one, other].map(column => describe(@layout.columns[column].label))
+      names = [one, other].map(column => @layout.columns[column].location.label())
       fail Unsupported { reason: "it compares {names[0]} with {names[1]}, a different field" }
     }
     (:cell(_, column), _) | (_, :cell(_, column)) => column

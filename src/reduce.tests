@@ -6,6 +6,8 @@ fn reduced(comparison: Comparison) -> Reduced {
   reduce(program)
 }
 
+fn labels(found: Reduced) -> List<Text> { found.layout.columns.map(each => each.location.label()) }
+
 const by_first_field: Tree = :branch(
   Test { field: 0, first: :left, relation: :less, second: :right },
   :leaf(:returns(1)),
@@ -35,7 +37,7 @@ test "positions in a slice stand for its records" {
     `))
 
   expect found.tree == by_first_field and found.slice == "s.rows"
-  expect found.layout.fields() == ["Key.Table"]
+  expect labels(found) == ["Key.Table"]
 }
 
 test "a function that looks beyond matching fields isn't reduced" {
@@ -75,5 +77,5 @@ test "results that are worked out before they're needed don't multiply" {
     func rank(n int) int \{ switch n \{ case 7: return 0; case 5: return 1 }; return 2 }
     """
 
-  expect reduced(comparison_in(source)).layout.fields() == names
+  expect labels(reduced(comparison_in(source))) == names
 }

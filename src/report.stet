@@ -25,7 +25,7 @@ pub fn describe(comparison: Comparison, verdict: Verdict) -> Text {
 }
 
 fn coverage(model: Model) -> Text {
-  fields = model.layout.fields()
+  fields = model.field_names()
   covered = if fields.is_empty() { "(no fields)" } else { "({fields.join(", ")})" }
   match model.layout.assumed_set()[..] {
     [] => covered

@@ -1,0 +1,80 @@
+// Counts a comparison's fields as a user would. A nil test or a Valid flag counts together with the
+// value that it guards.
+import ./layout { Column, ColumnId }
+import ./trees { Record, Tree, Value, answer, value_of }
+
+// No bool ranks below false.
+const unset: Value = :rank(0)
+
+// The columns that are fields in their own right. The tree has to have ranks.
+pub fn counted(columns: [Column], tree: Tree) -> List<ColumnId> {
+  claim are_all_fields(result, columns, tree)
+
+  var ids = List<ColumnId>()
+  for id in 0..columns.size {
+    invariant every done in 0..id { ids.has(done) or is_guard(columns, tree, done) }
+
+    if find_guarded(columns, tree, id) is none { ids.push(id) }
+  }
+
+  ids
+}
+
+fn find_guarded(columns: [Column], tree: Tree, guard: ColumnId) -> ColumnId? {
+  claim if result is some(id) { id < columns.size and guards(columns, tree, guard, id) }
+
+  column = columns[guard]
+  for id, other in columns {
+    if column.is_nil_test_of(other) { return id }
+    if column.is_flag_beside(other) {
+      if column.role is :sql_flag or not is_read_when_unset(tree, guard, id) { return id }
+    }
+  }
+
+  none
+}
+
+fn is_read_when_unset(tree: Tree, flag: ColumnId, column: ColumnId) -> Bool {
+  claim result or is_ignored_when_unset(tree, flag, column)
+
+  :branch(test, yes, no) = tree else return false
+  if test.field == column { return true }
+  if test.field == flag and test.holds(unset, unset) {
+    return is_read_when_unset(yes, flag, column)
+  }
+
+  if test.field == flag { return is_read_when_unset(no, flag, column) }
+  is_read_when_unset(yes, flag, column) or is_read_when_unset(no, flag, column)
+}
+
+// Whether each column is among `ids`, or else guards another.
+pub spec fn are_all_fields(ids: [ColumnId], columns: [Column], tree: Tree) -> Bool {
+  every id in 0..columns.size { ids.has(id) or is_guard(columns, tree, id) }
+}
+
+spec fn is_guard(columns: [Column], tree: Tree, guard: Int) -> Bool {
+  any id in 0..columns.size { guards(columns, tree, guard, id) }
+}
+
+spec fn guards(columns: [Column], tree: Tree, guard: Int, id: Int) -> Bool {
+  column = columns.get(guard) else return false
+  other = columns.get(id) else return false
+  column.is_nil_test_of(other)
+    or (column.is_flag_beside(other)
+      and (column.role is :sql_flag or is_ignored_when_unset(tree, guard, id)))
+}
+
+// Whether no change to `column` alters the answer, while `flag` is false in both records.
+spec fn is_ignored_when_unset(tree: Tree, flag: Int, column: Int) -> Bool {
+  every a: Record, b: Record, changed_a: Record, changed_b: Record {
+    if is_unset_change(a, changed_a, flag, column) and is_unset_change(b, changed_b, flag, column) {
+      answer(tree, a, b) == answer(tree, changed_a, changed_b)
+    }
+  }
+}
+
+spec fn is_unset_change(record: Record, changed: Record, flag: Int, column: Int) -> Bool {
+  value_of(record, flag) == unset and every id: ColumnId {
+    id == column or value_of(changed, id) == value_of(record, id)
+  }
+}
