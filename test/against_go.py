@@ -10,8 +10,9 @@ import random
 import re
 import subprocess
 import sys
+from typing import NamedTuple
 
-FUNCTION_COUNT = 900
+FUNCTION_COUNT = 2000
 rng = random.Random(int(sys.argv[1]) if len(sys.argv) > 1 else 1)
 
 PREAMBLE = """package main
@@ -23,6 +24,8 @@ type Row struct {
     ID int; Kind Kind; Name string; Done bool; Score float64; Weight float32
     Data []byte; At time.Time; Rank *int; Owner *Owner; Count sql.NullInt64
 }
+type list []Row
+type sorter struct{ rows []*Row }
 func nullsLast[T cmp.Ordered](x, y *T) int {
     switch { case x == nil && y == nil: return 0; case x == nil: return 1; case y == nil: return -1 }
     return cmp.Compare(*x, *y)
@@ -138,19 +141,59 @@ def condition(fields, depth):
     return f"({condition(fields, depth - 1)} {rng.choice(['&&', '||'])} {condition(fields, rng.randrange(depth))})"
 
 
+class Form(NamedTuple):
+    """A way to declare a comparison, and how to call it on the records a and b."""
+    record_type: str
+    records: str  # The types that a and b have in the body.
+    declaration: str
+    call: str
+    element: str = ""  # What the body says in place of a or b, with $ for the position.
+
+
+FORMS = [
+    Form("Row", "a, b Row", "func NAME(a, b Row) RESULT { BODY }", "NAME(a, b)"),
+    Form("*Row", "a, b *Row", "func NAME(a, b *Row) RESULT { BODY }", "NAME(a, b)"),
+    Form("Row", "a, b Row", "func (a Row) NAME(b Row) RESULT { BODY }", "a.NAME(b)"),
+    Form("Row", "a *Row, b Row", "func (a *Row) NAME(b Row) RESULT { BODY }", "a.NAME(b)"),
+    Form("Row", "a Row, b *Row", "func (a Row) NAME(b *Row) RESULT { BODY }", "a.NAME(&b)"),
+    Form("*Row", "a, b *Row", "func (a *Row) NAME(b *Row) RESULT { BODY }", "a.NAME(b)"),
+    Form("Row", "a, b Row", "func (s list) NAME(i, j int) RESULT { BODY }", "list{a, b}.NAME(0, 1)", "s[$]"),
+    Form("Row", "a, b *Row", "func (s list) NAME(i, j int) RESULT { a, b := &s[i], &s[j]; _, _ = a, b; BODY }", "list{b, a}.NAME(1, 0)"),
+    Form("*Row", "a, b *Row", "func (s *sorter) NAME(i, j int) RESULT { BODY }", "(&sorter{[]*Row{a, b}}).NAME(0, 1)", "s.rows[$]"),
+    Form("Row", "a, b Row", "func NAME(s []Row) func(int, int) RESULT { return func(i, j int) RESULT { BODY } }", "NAME([]Row{a, b})(0, 1)", "s[$]"),
+]
+NIL_RECORDS_FIRST = special_first("$ == nil") + "if a == nil { return 0 }"
+
+
+class Case(NamedTuple):
+    kind: str
+    form: Form
+    result: str
+    fields: list
+    source: str
+
+
 def generate(name):
-    """Returns a function's source, its fields, and whether it's sure to be correct."""
-    fields = rng.sample(list(FIELDS), rng.randint(1, 3))
     kind = rng.choice(["correct", "mistaken", "mistaken", "random"])
+    form = rng.choice(FORMS)
+    fields = rng.sample(list(FIELDS), rng.randint(1, 2 if kind == "random" else 3))
+    helper = ""
     if kind == "random":
-        return f"func {name}(a, b Row) bool {{ return {condition(fields[:2], rng.randint(0, 2))} }}", fields[:2], False
-    body = "\n".join(rng.choice(FIELDS[field][0]) for field in fields) + "\nreturn 0"
-    if kind == "mistaken":
-        body = with_mistake(body)
-    if rng.random() < 0.5:
-        return f"func {name}(a, b Row) int {{ {body} }}", fields, kind == "correct"
-    source = f"func {name}(a, b Row) bool {{ return steps{name}(a, b, 0) < 0 }}\nfunc steps{name}(a, b Row, _ int) int {{ {body} }}"
-    return source, fields, kind == "correct"
+        result, body = "bool", f"return {condition(fields, rng.randint(0, 2))}"
+    else:
+        steps = [rng.choice(FIELDS[field][0]) for field in fields]
+        if form.record_type == "*Row" and rng.random() < 0.5:
+            steps.insert(0, NIL_RECORDS_FIRST)
+        result, body = rng.choice(["int", "bool"]), "\n".join(steps) + "\nreturn 0"
+        if kind == "mistaken":
+            body = with_mistake(body)
+        if result == "bool":
+            helper = f"\nfunc steps{name}({form.records}, _ int) int {{ {body} }}"
+            body = f"return steps{name}(a, b, 0) < 0"
+    if form.element:
+        body = re.sub(r"\b[ab]\b", lambda found: form.element.replace("$", "i" if found[0] == "a" else "j"), body)
+    source = form.declaration.replace("NAME", name).replace("RESULT", result).replace("BODY", body)
+    return Case(kind, form, result, fields, source + helper)
 
 
 HARNESS = """package main
@@ -158,17 +201,17 @@ import ("database/sql"; "fmt"; "math"; "os"; "time")
 var _, _, _ = math.NaN, time.Now, sql.ErrNoRows
 
 // An order gives a negative number if its first record precedes its second.
-type order struct { call func(a, b Row) int; isThreeWay bool }
-func orderOf(f any) order {
-    if less, ok := f.(func(a, b Row) bool); ok { return order{func(a, b Row) int { return -number(less(a, b)) }, false} }
-    return order{f.(func(a, b Row) int), true}
+type order[R any] struct { call func(a, b R) int; isThreeWay bool }
+func orderOf[R any](f any) order[R] {
+    if less, ok := f.(func(a, b R) bool); ok { return order[R]{func(a, b R) int { return -number(less(a, b)) }, false} }
+    return order[R]{f.(func(a, b R) int), true}
 }
 func check(name string, holds bool) { if !holds { fmt.Println("Go disagrees about", name); os.Exit(1) } }
 func panics(f func()) (did bool) { defer func() { did = recover() != nil }(); f(); return }
 
-func (o order) tied(a, b Row) bool { return o.call(a, b) == 0 && o.call(b, a) == 0 }
-func (o order) before(a, b Row) bool { return o.call(a, b) < 0 }
-func (o order) breaks(law string, r ...Row) bool {
+func (o order[R]) tied(a, b R) bool { return o.call(a, b) == 0 && o.call(b, a) == 0 }
+func (o order[R]) before(a, b R) bool { return o.call(a, b) < 0 }
+func (o order[R]) breaks(law string, r ...R) bool {
     switch fmt.Sprint(law, len(r)) {
     case "panics2": return panics(func() { o.call(r[0], r[1]) })
     case "itself1": return o.call(r[0], r[0]) != 0
@@ -183,7 +226,7 @@ func (o order) breaks(law string, r ...Row) bool {
 }
 
 // Records are in a strict weak order exactly when they compare as the counts of those before them do.
-func (o order) sorts(rows []Row) bool {
+func (o order[R]) sorts(rows []R) bool {
     ranks := make([]int, len(rows))
     for i, a := range rows { for _, b := range rows { ranks[i] += number(o.before(b, a)) } }
     for i, a := range rows {
@@ -194,6 +237,7 @@ func (o order) sorts(rows []Row) bool {
     }
     return true
 }
+func pointersTo(rows []Row) (all []*Row) { for i := range rows { all = append(all, &rows[i]) }; return }
 func with[T any](rows []Row, set func(*Row, T), values ...T) (all []Row) {
     for _, row := range rows { for _, value := range values { set(&row, value); all = append(all, row) } }
     return all
@@ -203,47 +247,56 @@ TYPES = dict(ID="int", Kind="Kind", Name="string", Done="bool", Score="float64",
              Data="[]byte", At="time.Time", Rank="*int", Owner="*Owner", Count="sql.NullInt64")
 
 
-def check_pass(name, fields, heading):
+def declare(name, case):
+    """Makes f the function, whatever its form, and o its order."""
+    record_type, call = case.form.record_type, case.form.call.replace("NAME", name)
+    return f"f := func(a, b {record_type}) {case.result} {{ return {call} }}; o := orderOf[{record_type}](f)\n"
+
+
+def check_pass(name, case, heading):
     lines = ["rows := []Row{{}}"]
     assumed = heading.partition(", if ")[2]
-    for field in fields:
+    for field in case.fields:
         values = [value for value in FIELDS[field][2] if value != "nil" or field not in assumed]
         lines.append(f"rows = with(rows, func(r *Row, v {TYPES[field]}) {{ r.{field} = v }}, {', '.join(values)})")
-    return "\n".join(lines + [f'check("{name}", orderOf({name}).sorts(rows))'])
+    rows = "rows"
+    if case.form.record_type == "*Row":
+        rows = "pointersTo(rows)" if "the record" in assumed else "append(pointersTo(rows), nil)"
+    return "\n".join(lines + [f'check("{name}", o.sorts({rows}))'])
 
 
 def check_example(name, example):
     title, *lines = example.strip().splitlines()
     law = re.search("panics|itself|circular|inconsistent", title)[0]
     records = [line.strip() for line in lines if ":=" in line]
-    calls = [re.sub(r"^\s*\w+", name, line) for line in lines if ":=" not in line]
+    calls = [re.sub(r"^\s*\w+", "f", line) for line in lines if ":=" not in line]
     calls = [re.sub(r"(.*) panics$", r"panics(func() { \1 })", call) for call in calls]
     names = ", ".join(record[0] for record in records)
-    checks = calls + [f'orderOf({name}).breaks("{law}", {names})']
+    checks = calls + [f'o.breaks("{law}", {names})']
     return "{\n" + "\n".join(records + [f'check("{name}", {each})' for each in checks]) + "\n}"
 
 
 functions = {f"byCase{at}": generate(f"byCase{at}") for at in range(FUNCTION_COUNT)}
 with open("rows.go", "w") as file:
-    file.write(PREAMBLE + "\n".join(source for source, _, _ in functions.values()) + "\n")
+    file.write(PREAMBLE + "\n".join(case.source for case in functions.values()) + "\n")
 
 run = subprocess.run([os.environ["PROGRAM"], "--all", "rows.go"], capture_output=True, text=True)
 assert run.returncode == 1 and run.stderr == "", run.stderr
-reports = re.findall(r"^rows.go:\d+: (byCase\d+): (.*)\n((?:  .*\n)*)", run.stdout, re.MULTILINE)
+reports = re.findall(r"^rows.go:\d+: (?:\w+\.|func literal in )?(byCase\d+): (.*)\n((?:  .*\n)*)", run.stdout, re.MULTILINE)
 assert [name for name, _, _ in reports] == list(functions)
 
 checks = []
 for name, heading, details in reports:
-    source, fields, is_correct = functions[name]
+    case = functions[name]
     if heading.startswith("passed"):
-        checks.append(check_pass(name, fields, heading))
+        checks.append(declare(name, case) + check_pass(name, case, heading))
         continue
-    assert heading.startswith("broken") and not is_correct, f"{heading}\n{details}{source}"
+    assert heading.startswith("broken") and case.kind != "correct", f"{heading}\n{details}{case.source}"
     examples = re.findall(r"^  \S.*\n(?:    .*\n)+", details, re.MULTILINE)
     assert examples, name
-    checks.append("\n".join(check_example(name, example) for example in examples))
+    checks.append(declare(name, case) + "\n".join(check_example(name, example) for example in examples))
 
-for title in ("panics", "itself", "circular", "inconsistent", "only by a NaN"):
+for title in ("panics", "itself", "circular", "inconsistent", "only by a NaN", "(*Row)(nil)", "of s.rows"):
     assert title in run.stdout, f"no function was generated for: {title}"
 
 with open("harness.go", "w") as file:
@@ -251,4 +304,4 @@ with open("harness.go", "w") as file:
 
 environment = dict(os.environ, GOCACHE=os.path.abspath("go-cache"), GOFLAGS="", CGO_ENABLED="0")
 subprocess.run(["go", "run", "rows.go", "harness.go"], env=environment, check=True)
-print(re.search(r"^\d+ comparisons.*", run.stdout, re.MULTILINE)[0])
+print(re.search(r"^[\d,]+ comparisons.*", run.stdout, re.MULTILINE)[0])
