@@ -18,6 +18,7 @@
 - A field may hold any value of its type, even one that the program never stores. An `int` has 64 bits.
 - A getter's test of its own pointer receiver, as in protobuf's code, doesn't mean that a whole record may be nil.
 - Times are ordered by their instants, with no monotonic clock readings. `==` on times, or on two pointers that are both set, is unsupported.
+- Taking the address of a variable that the function reassigns is unsupported, and so is calling a pointer method on it.
 - A construct that can't be translated makes a function unchecked wherever it is. A mismatch of fields, arithmetic on one, or a use of outside state doesn't count in code that can never run.
 - A name marks a function that returns a bool if it has the word less, greater, before, after or precedes, and not equal, equals, eq, same or not. It marks one that returns a number if it has compare, cmp, comparator or comparison, or starts with by. Those also mark a bool function that uses `<`, `<=`, `>` or `>=`. The name of a variable, field or parameter that holds the function counts too, as does that of a function that returns it.
 - Folders named vendor or testdata, and names that start with `.` or `_`, are skipped unless they're named on the command line. Test files are read.

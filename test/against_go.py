@@ -20,7 +20,10 @@ import ("bytes"; "cmp"; "database/sql"; "math"; "strings"; "time")
 var _, _, _, _ = bytes.Equal, strings.Compare, math.IsNaN, time.Now
 type Kind uint8
 type Owner struct{ Name string }
+type Key struct{ Table, ID int } // Row's own ID hides this one.
+type Meta struct{ Version int8 }
 type Row struct {
+    Key; *Meta
     ID int; Kind Kind; Name string; Done bool; Score float64; Weight float32
     Data []byte; At time.Time; Rank *int; Owner *Owner; Count sql.NullInt64
 }
@@ -32,6 +35,8 @@ func nullsLast[T cmp.Ordered](x, y *T) int {
 }
 func (o *Owner) GetName() string { if o != nil { return o.Name }; return "" }
 func (k Kind) rank() int { switch k { case 2: return 0; case 0, 255: return 1 }; return 2 }
+func (k *Key) table() int { return k.Table }
+func (m Meta) version() int8 { return m.Version }
 func number(b bool) int { if b { return 1 }; return 0 }
 """
 
@@ -114,7 +119,29 @@ FIELDS = {
         ["$.Count.Valid", "$.Count == $.Count", "$.Count.Int64 < $.Count.Int64"],
         [f"sql.NullInt64{{Int64: {n}, Valid: {valid}}}" for n in range(3) for valid in ("false", "true")],
     ),
+    "Key": (
+        plain("Table") + by("cmp.Or(cmp.Compare(a.table(), b.Key.Table), cmp.Compare(a.Key.ID, b.Key.ID))"),
+        ["$.Table < $.table()", "$.Key == $.Key", "$.Key.ID < $.Key.ID", "$.Key.ID > 0 && $.ID == 0"],
+        [f"Key{{{table}, {id}}}" for table in range(3) for id in range(3)],
+    ),
+    "Meta": (
+        plain("Version") + [special_first("$.Meta == nil") + "if a.Meta != nil { " + step + " }" for step in plain("version()")],
+        ["$.Meta == nil", "$.Version < $.Meta.Version", "$.version() == $.version()", "$.Version > 126"],
+        ["nil"] + [f"&Meta{{{version}}}" for version in (-128, 0, 126, 127)],
+    ),
 }
+
+# Each of these leaves a correct STEP correct, though it may reverse it.
+REBINDINGS = [
+    "a, b = b, a; STEP",
+    "a, b = b, a; STEP; b, a = a, b",
+    "{ a, b := b, a; _, _ = a, b; STEP }",
+    "{ first := a; a = b; b = first; STEP }",
+    "{ var a, b = a, b; STEP; a = b; _ = a }",
+    "{ a := b; a, b := a, a; _, _ = a, b }; STEP",
+    "if a, b := b, a; false { _, _ = a, b } else { STEP }",
+    "switch b, a := a, b; { default: STEP; case false: _, _ = a, b }",
+]
 
 MISTAKES = [
     (" < ", " <= "), (" > ", " >= "), (" < ", " > "), (" && ", " || "), (" == ", " != "), (" != ", " == "),
@@ -141,6 +168,26 @@ def condition(fields, depth):
     return f"({condition(fields, depth - 1)} {rng.choice(['&&', '||'])} {condition(fields, rng.randrange(depth))})"
 
 
+def statements(fields, depth):
+    """Changes and shadows the bools p and q, and sometimes returns."""
+    def value():
+        return rng.choice(["", "", "p && ", "q || ", "p != ", "!q == "]) + condition(fields, 0)
+
+    def statement():
+        choices = ["p = VALUE", "q = VALUE", "p, q = q, p", "q, p = VALUE, q", "if VALUE { return p }"]
+        if depth > 0:
+            choices += [
+                "if VALUE { BLOCK } else { BLOCK }",
+                "if p := VALUE; p { BLOCK } else if q { q = p }",
+                "switch q := VALUE; p { default: BLOCK; case q: BLOCK }",
+                "{ var p bool; BLOCK; q = q != p }",
+                "{ p := !p; p, r := VALUE, p; q = p && r }",
+            ]
+        return re.sub("VALUE|BLOCK", lambda found: value() if found[0] == "VALUE" else statements(fields, depth - 1), rng.choice(choices))
+
+    return "; ".join(statement() for _ in range(rng.randint(1, 3)))
+
+
 class Form(NamedTuple):
     """A way to declare a comparison, and how to call it on the records a and b."""
     record_type: str
@@ -148,6 +195,12 @@ class Form(NamedTuple):
     declaration: str
     call: str
     element: str = ""  # What the body says in place of a or b, with $ for the position.
+
+    def can_swap_records(self, steps):
+        # table() takes its receiver's address, which is unsupported for a variable that changes.
+        if self.records == "a, b Row" and any("table()" in step for step in steps):
+            return False
+        return self.records.startswith("a, b ") and not self.element
 
 
 FORMS = [
@@ -174,14 +227,18 @@ class Case(NamedTuple):
 
 
 def generate(name):
-    kind = rng.choice(["correct", "mistaken", "mistaken", "random"])
+    kind = rng.choice(["correct", "mistaken", "mistaken", "random", "variables"])
     form = rng.choice(FORMS)
-    fields = rng.sample(list(FIELDS), rng.randint(1, 2 if kind == "random" else 3))
+    fields = rng.sample(list(FIELDS), rng.randint(1, 2 if kind in ("random", "variables") else 3))
     helper = ""
     if kind == "random":
         result, body = "bool", f"return {condition(fields, rng.randint(0, 2))}"
+    elif kind == "variables":
+        result, body = "bool", f"p, q := {condition(fields, 0)}, false; {statements(fields, 2)}; return p != q"
     else:
         steps = [rng.choice(FIELDS[field][0]) for field in fields]
+        if form.can_swap_records(steps) and rng.random() < 0.5:
+            steps = [rng.choice(REBINDINGS).replace("STEP", step) for step in steps]
         if form.record_type == "*Row" and rng.random() < 0.5:
             steps.insert(0, NIL_RECORDS_FIRST)
         result, body = rng.choice(["int", "bool"]), "\n".join(steps) + "\nreturn 0"
@@ -244,7 +301,8 @@ func with[T any](rows []Row, set func(*Row, T), values ...T) (all []Row) {
 }
 """
 TYPES = dict(ID="int", Kind="Kind", Name="string", Done="bool", Score="float64", Weight="float32",
-             Data="[]byte", At="time.Time", Rank="*int", Owner="*Owner", Count="sql.NullInt64")
+             Data="[]byte", At="time.Time", Rank="*int", Owner="*Owner", Count="sql.NullInt64",
+             Key="Key", Meta="*Meta")
 
 
 def declare(name, case):
