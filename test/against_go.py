@@ -2,9 +2,11 @@
 """Has Go itself judge the built program's verdicts on generated comparison functions.
 
 Each counterexample is compiled as it's printed, and put through its function. Each function that
-passed is tried on every three of many records. Those that were generated to be correct must pass.
+passed is tried on every three of many records. Those that were generated to be correct must pass,
+and those with an unsupported operation or too many fields must be unchecked.
 Takes a seed as an optional argument.
 """
+import itertools
 import os
 import random
 import re
@@ -37,6 +39,11 @@ func (o *Owner) GetName() string { if o != nil { return o.Name }; return "" }
 func (k Kind) rank() int { switch k { case 2: return 0; case 0, 255: return 1 }; return 2 }
 func (k *Key) table() int { return k.Table }
 func (m Meta) version() int8 { return m.Version }
+var descending bool
+var weights = []int{2, 1}
+type Integer interface{ ~int | ~int8 }
+func to[B, A Integer](n A) B { return B(n) }
+func down(n int) int { if n > 0 { return down(0) }; return 0 }
 func number(b bool) int { if b { return 1 }; return 0 }
 """
 
@@ -143,6 +150,27 @@ REBINDINGS = [
     "switch b, a := a, b; { default: STEP; case false: _, _ = a, b }",
 ]
 
+# Some of these spoil an order and some don't, but none may be guessed at.
+UNSUPPORTED = [
+    f"if c := cmp.Compare({key.replace('$', 'a')}, {key.replace('$', 'b')}); c != 0 {{ return c }}"
+    for key in [
+        "len($.Name)", "$.ID % 2", "$.ID + 1", "-$.ID", "^$.ID", "$.ID >> 1", "$.Kind & 1", "-$.Score", '$.Name + "x"',
+        "$.Name[0]", "$.Name[1:]", "$.Data[0]", "weights[$.Kind]", "map[int]int{}[$.ID]", "max($.ID, 0)", "down($.ID)",
+        "int8($.ID)", "uint($.ID)", "float64($.ID)", "int($.Score)", "float32($.Score)", "string(rune($.Kind))", "to[int8]($.ID)",
+        "strings.ToLower($.Name)", "math.Abs($.Score)", "$.At.Unix()", "any($.ID).(int)", "func() int { return $.ID }()",
+    ]
+] + [
+    f"if {test} {{ return 0 }}"
+    for test in [
+        "a.ID < b.Table", "a.ID == int(a.Kind)", "a.ID - b.ID == 0", "a.At == b.At", "&a.ID == &b.ID", "a.Key == (Key{})",
+        "any(a.ID) == any(b.ID)", "descending", 'cmp.Or(a.Name, "x") == ""',
+    ]
+] + [
+    "for range 1 {}", "descending = true", "a.ID = 0", "_ = <-make(chan int)", "defer func() {}()", "println()", "panic(0)",
+    "{ n := 0; n++ }", "{ n := 0; n += 1 }", "switch { case true: break }", "switch { case true: fallthrough; default: }",
+    "goto next; next: {}", "{ n := 0; p := &n; *p = 1 }", "{ key := a.Key; key = b.Key; _ = key.table() }",
+]
+
 MISTAKES = [
     (" < ", " <= "), (" > ", " >= "), (" < ", " > "), (" && ", " || "), (" == ", " != "), (" != ", " == "),
     ("return -1", "return 0"), ("return 1", "return -1"), ("return 0", "return 1"), ("!", ""),
@@ -226,10 +254,14 @@ class Case(NamedTuple):
     source: str
 
 
+unsupported_steps = itertools.cycle(UNSUPPORTED)
+
+
 def generate(name):
-    kind = rng.choice(["correct", "mistaken", "mistaken", "random", "variables"])
+    kind = rng.choice(["correct", "mistaken", "mistaken", "random", "variables"] * 3 + ["unsupported"] * 4 + ["wide"])
     form = rng.choice(FORMS)
-    fields = rng.sample(list(FIELDS), rng.randint(1, 2 if kind in ("random", "variables") else 3))
+    counts = dict(random=(1, 2), variables=(1, 2), wide=(7, 9)).get(kind, (1, 3))
+    fields = rng.sample(list(FIELDS), rng.randint(*counts))
     helper = ""
     if kind == "random":
         result, body = "bool", f"return {condition(fields, rng.randint(0, 2))}"
@@ -239,6 +271,9 @@ def generate(name):
         steps = [rng.choice(FIELDS[field][0]) for field in fields]
         if form.can_swap_records(steps) and rng.random() < 0.5:
             steps = [rng.choice(REBINDINGS).replace("STEP", step) for step in steps]
+        if kind == "unsupported":
+            # Records that are equal get past every step, so this one can run.
+            steps.insert(rng.randint(0, len(steps)), next(unsupported_steps))
         if form.record_type == "*Row" and rng.random() < 0.5:
             steps.insert(0, NIL_RECORDS_FIRST)
         result, body = rng.choice(["int", "bool"]), "\n".join(steps) + "\nreturn 0"
@@ -346,6 +381,10 @@ assert [name for name, _, _ in reports] == list(functions)
 checks = []
 for name, heading, details in reports:
     case = functions[name]
+    if case.kind in ("unsupported", "wide"):
+        is_too_wide = heading == "unchecked: it compares more than 6 fields"
+        assert heading.startswith("unchecked: ") and is_too_wide == (case.kind == "wide"), f"{heading}\n{case.source}"
+        continue
     if heading.startswith("passed"):
         checks.append(declare(name, case) + check_pass(name, case, heading))
         continue
