@@ -1,0 +1,136 @@
+// Gives a column's samples and constants ranks, which the search compares in their place.
+import ./layout { Column }
+import ./rows { Pair, cell }
+import ./samples { Sample, below, count_below, covers }
+import ./search { Domain }
+import ./trees { Operand, Rank, Record, Test, Tree, Value, answer, value_of }
+
+part proofs/ladders
+
+// A column, and the values that are tried for it.
+pub type Ladder { pub readonly column: Column, samples: List<Sample> }
+  claim covers(@samples, @column.scale, @column.constants)
+
+pub fn Ladder.new(column: Column) -> Ladder {
+  claim identical(result.column, column)
+
+  Ladder { column, samples: samples.choose(column.scale, column.constants) }
+}
+
+pub fn Ladder.domain(self) -> Domain {
+  claim @is_domain(result)
+
+  var values = @samples.map(sample => Value.rank(@rank(sample)))
+  if @column.scale is :float32 | :float64 { values.push(:nan) }
+  values
+}
+
+// Returns the Go value that has this rank, or none for a NaN.
+pub fn Ladder.sample(self, value: Value) -> Sample? {
+  claim @ranks(result, value)
+
+  :rank(rank) = value else return none
+  for sample in @samples {
+    if @rank(sample) == rank { return sample }
+  }
+
+  panic("a record's values are from its domains")
+}
+
+// A constant that the column can't hold isn't among the samples, but needs a rank of its own.
+fn Ladder.rank(self, sample: Sample) -> Rank {
+  claim result == @height(sample)
+
+  u8(sample.rank_in(@samples) + sample.rank_in(@column.constants))
+}
+
+fn Ladder.with_rank(self, operand: Operand) -> Operand {
+  if operand is :constant(index) { :constant(@rank(@column.constants[index])) } else { operand }
+}
+
+pub fn with_ranks(tree: Tree, ladders: [Ladder]) -> Tree {
+  claim is_ranked(result, tree, ladders)
+
+  :branch(test, yes, no) = tree else return tree
+  ladder = ladders[test.field]
+  ranked = Test {
+    ..test,
+    first: ladder.with_rank(test.first),
+    second: ladder.with_rank(test.second),
+  }
+
+  prove every pair: Pair, left: Record, right: Record {
+    if mirror(ladders, pair, left, right) {
+      pair.passes(test) == ranked.holds(value_of(left, test.field), value_of(right, test.field))
+    }
+  }
+
+  :branch(ranked, with_ranks(yes, ladders), with_ranks(no, ladders))
+}
+
+// Whether `ranked` gives the same answers for ranks as `tree` does for the values that they mirror.
+pub spec fn is_ranked(ranked: Tree, tree: Tree, ladders: [Ladder]) -> Bool {
+  every pair: Pair, left: Record, right: Record {
+    if mirror(ladders, pair, left, right) { answer(ranked, left, right) == pair.answer(tree) }
+  }
+}
+
+pub spec fn are_ladders_of(ladders: [Ladder], columns: [Column]) -> Bool {
+  ladders.size == columns.size
+    and every id in 0..columns.size { identical(ladders[id].column, columns[id]) }
+}
+
+// Whether the ranks are in the same order as the pair's values, against each other and the
+// constants.
+spec fn mirror(ladders: [Ladder], pair: Pair, left: [Value], right: [Value]) -> Bool {
+  are_ladders_of(ladders, pair.columns) and every id in 0..ladders.size {
+    ladders[id].places_alike(cell(pair.left, id), value_of(left, id))
+      and ladders[id].places_alike(cell(pair.right, id), value_of(right, id))
+      and orders_alike(
+        cell(pair.left, id),
+        cell(pair.right, id),
+        value_of(left, id),
+        value_of(right, id),
+      )
+  }
+}
+
+spec fn Ladder.places_alike(self, real: Sample?, value: Value) -> Bool {
+  sample = real else return value is :nan
+  :rank(rank) = value else return false
+  every constant in @column.constants {
+    below(constant, sample) == (@height(constant) < rank)
+      and below(sample, constant) == (rank < @height(constant))
+  }
+}
+
+spec fn orders_alike(one: Sample?, other: Sample?, first: Value, second: Value) -> Bool {
+  (some(x), some(y), :rank(m), :rank(n)) = (one, other, first, second) else return true
+  below(x, y) == (m < n) and below(y, x) == (n < m)
+}
+
+// Whether the row has the samples whose ranks the record has.
+pub spec fn spells(row: [Sample?], record: [Value], ladders: [Ladder]) -> Bool {
+  every id in 0..ladders.size { ladders[id].ranks(cell(row, id), value_of(record, id)) }
+}
+
+spec fn Ladder.height(self, sample: Sample) -> Int {
+  count_below(sample, @samples) + count_below(sample, @column.constants)
+}
+
+// Whether `value` is what the search has for one of the samples, or for a NaN.
+pub spec fn Ladder.ranks(self, real: Sample?, value: Value) -> Bool {
+  sample = real else return value is :nan
+  @samples.has(sample) and value is :rank(rank) and rank == @height(sample)
+}
+
+// Whether the domain has each sample, and a NaN if the column can hold one, and nothing else.
+pub spec fn Ladder.is_domain(self, domain: [Value]) -> Bool {
+  domain.has(:nan) == (@column.scale is :float32 | :float64)
+    and (every sample in @samples {
+      any value in domain { @ranks(sample, value) }
+    })
+    and every value in domain {
+      value is :nan or any sample in @samples { @ranks(sample, value) }
+    }
+}

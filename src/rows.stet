@@ -1,0 +1,49 @@
+// What a tree answers for Go's own values, before they're given ranks. Only claims use this.
+import ./layout { Column }
+import ./samples { Sample, Scale, below }
+import ./trees { Answer, Operand, Relation, Test, Tree }
+
+// A record's value in each column, or none for a NaN.
+pub type Row = List<Sample?>
+
+pub spec fn can_hold(scale: Scale, value: Sample?) -> Bool {
+  if value is some(sample) { scale.has(sample) } else { scale is :float32 | :float64 }
+}
+
+pub spec fn is_row(row: [Sample?], columns: [Column]) -> Bool {
+  every id in 0..columns.size { can_hold(columns[id].scale, cell(row, id)) }
+}
+
+pub spec fn cell(row: [Sample?], column: Int) -> Sample? {
+  if 0 <= column < row.size { row[column] } else { none }
+}
+
+pub spec fn relates(first: Sample?, relation: Relation, second: Sample?) -> Bool {
+  match (first, second) {
+    (some(x), some(y)) => if relation is :equal { x == y } else { below(x, y) }
+    (none, some(_)) => relation is :less_nan_first
+    (_, none) => false
+  }
+}
+
+// Two records that are being compared.
+pub spec data Pair { columns: List<Column>, left: List<Sample?>, right: List<Sample?> }
+
+pub spec fn Pair.answer(self, tree: Tree) -> Answer {
+  match tree {
+    :leaf(given) => given
+    :branch(test, yes, no) => if @passes(test) { @answer(yes) } else { @answer(no) }
+  }
+}
+
+pub spec fn Pair.passes(self, test: Test) -> Bool {
+  relates(@operand(test.first, test.field), test.relation, @operand(test.second, test.field))
+}
+
+pub spec fn Pair.operand(self, operand: Operand, column: Int) -> Sample? {
+  match operand {
+    :left => cell(@left, column)
+    :right => cell(@right, column)
+    :constant(index) => (try @columns.get(column)).constants.get(index)
+  }
+}
