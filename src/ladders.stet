@@ -1,8 +1,8 @@
 // Gives a column's samples and constants ranks, which the search compares in their place.
 import ./layout { Column }
-import ./rows { Pair, cell }
-import ./samples { Sample, below, count_below, covers }
-import ./search { Domain }
+import ./rows { Pair, Rows, can_hold, cell, is_row, relates }
+import ./samples { Sample, below, count_below, covers, fill_gap, share_gap }
+import ./search { Domain, is_record }
 import ./trees { Operand, Rank, Record, Test, Tree, Value, answer, value_of }
 
 part proofs/ladders
@@ -80,19 +80,28 @@ pub spec fn are_ladders_of(ladders: [Ladder], columns: [Column]) -> Bool {
     and every id in 0..columns.size { identical(ladders[id].column, columns[id]) }
 }
 
+pub spec fn are_domains_of(domains: [Domain], ladders: [Ladder]) -> Bool {
+  domains.size == ladders.size
+    and every id in 0..ladders.size { ladders[id].is_domain(domains[id]) }
+}
+
 // Whether the ranks are in the same order as the pair's values, against each other and the
 // constants.
 spec fn mirror(ladders: [Ladder], pair: Pair, left: [Value], right: [Value]) -> Bool {
   are_ladders_of(ladders, pair.columns) and every id in 0..ladders.size {
-    ladders[id].places_alike(cell(pair.left, id), value_of(left, id))
-      and ladders[id].places_alike(cell(pair.right, id), value_of(right, id))
-      and orders_alike(
-        cell(pair.left, id),
-        cell(pair.right, id),
-        value_of(left, id),
-        value_of(right, id),
-      )
+    ladders[id].mirrors(
+      cell(pair.left, id),
+      cell(pair.right, id),
+      value_of(left, id),
+      value_of(right, id),
+    )
   }
+}
+
+spec fn Ladder.mirrors(self, one: Sample?, other: Sample?, first: Value, second: Value) -> Bool {
+  @places_alike(one, first)
+    and @places_alike(other, second)
+    and orders_alike(one, other, first, second)
 }
 
 spec fn Ladder.places_alike(self, real: Sample?, value: Value) -> Bool {

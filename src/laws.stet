@@ -1,6 +1,6 @@
 // The laws that an order has to obey, and the search for records that break them.
-import ./search { Call, Domain, Records, are_records, gives_all }
-import ./trees { Record, Tree, Value, answer }
+import ./search { Call, Domain, Records, Who, are_records, gives_all, record_of }
+import ./trees { Answer, Record, Tree, Value, answer }
 
 // `less` returns a bool. `compare` returns a negative number, zero or a positive number.
 pub type Style = less | compare
@@ -127,6 +127,32 @@ pub spec fn is_order(style: Style, tree: Tree, domains: [Domain]) -> Bool {
   }
 }
 
+// Whether three records can be lined up so that every call on two of them agrees with the line.
+// This is what a sort needs, said without the laws.
+pub spec fn can_be_sorted(style: Style, ask: fn(Who, Who) -> Answer) -> Bool {
+  every x: Who, y: Who { agrees_with_line(style, x, y, ask) }
+}
+
+spec fn agrees_with_line(style: Style, x: Who, y: Who, ask: fn(Who, Who) -> Answer) -> Bool {
+  ask(x, y) is :returns(number)
+    and says_before(style, ask(x, y)) == (place(style, x, ask) < place(style, y, ask))
+    and (style is :less or (number == 0) == (place(style, x, ask) == place(style, y, ask)))
+}
+
+spec fn place(style: Style, who: Who, ask: fn(Who, Who) -> Answer) -> Int {
+  Int(says_before(style, ask(:a, who)))
+    + Int(says_before(style, ask(:b, who)))
+    + Int(says_before(style, ask(:c, who)))
+}
+
+spec fn says_before(style: Style, given: Answer) -> Bool {
+  given is :returns(number) and if style is :less { number != 0 } else { number < 0 }
+}
+
+pub spec fn answer_for(tree: Tree, records: Records, x: Who, y: Who) -> Answer {
+  answer(tree, record_of(records, x), record_of(records, y))
+}
+
 spec fn tied(tree: Tree, x: [Value], y: [Value]) -> Bool {
   answer(tree, x, y) == :returns(0) and answer(tree, y, x) == :returns(0)
 }
@@ -208,4 +234,44 @@ proof fn flawed_is_no_order(
     prove obeys_at(style, tree, Records { a: b, b: a, c })
     prove obeys_at(style, tree, Records { a, b: c, c: a })
   }
+}
+
+pub proof fn order_can_be_sorted(style: Style, tree: Tree, domains: [Domain], records: Records) {
+  require is_order(style, tree, domains), are_records(records, domains)
+  claim can_be_sorted(style, (x, y) => answer_for(tree, records, x, y))
+
+  prove every x: Who, y: Who {
+    agrees_with_line(style, x, y, (left, right) => answer_for(tree, records, left, right))
+  } by {
+    (a, b) = (record_of(records, x), record_of(records, y))
+    prove search.is_record(a, domains) and search.is_record(b, domains)
+    third_agrees(style, tree, domains, Records { a, b, c: records.a })
+    third_agrees(style, tree, domains, Records { a, b, c: records.b })
+    third_agrees(style, tree, domains, Records { a, b, c: records.c })
+  }
+}
+
+// Whatever precedes one record also precedes any that isn't before it.
+proof fn third_agrees(style: Style, tree: Tree, domains: [Domain], records: Records) {
+  require is_order(style, tree, domains), are_records(records, domains)
+
+  spec (a, b, c) = (records.a, records.b, records.c)
+  claim answer(tree, a, b) is not :panics and not precedes(style, tree, c, c)
+  claim style is :less or precedes(style, tree, b, a) == follows(style, tree, a, b)
+  claim if precedes(style, tree, c, a) {
+    precedes(style, tree, c, b) or precedes(style, tree, b, a)
+  }
+
+  claim if precedes(style, tree, c, b) {
+    precedes(style, tree, c, a) or precedes(style, tree, a, b)
+  }
+
+  claim not (precedes(style, tree, a, b) and precedes(style, tree, b, a))
+
+  prove obeys_at(style, tree, Records { a, b, c: a })
+  prove obeys_at(style, tree, Records { a, b: c, c: b })
+  prove obeys_at(style, tree, Records { a: b, b: a, c })
+  prove obeys_at(style, tree, Records { a: b, b: c, c: a })
+  prove obeys_at(style, tree, Records { a: c, b: a, c: b })
+  prove obeys_at(style, tree, Records { a: c, b, c: a })
 }

@@ -1,10 +1,12 @@
 // A comparison as the search sees it, with ranks in place of Go's values.
 import ./fields
-import ./ladders { Ladder, are_ladders_of, is_ranked, with_ranks }
+import ./ladders { Ladder, are_domains_of, are_ladders_of, is_ranked, stand_in, with_ranks }
+import ./laws { Style, answer_for, can_be_sorted, is_order }
 import ./layout { ColumnId, Layout, max_fields, too_many_fields }
 import ./reduce
+import ./rows { Rows, is_row }
 import ./samples { Sample }
-import ./search { Domain }
+import ./search { Domain, Records, Who }
 import ./syntax { Program }
 import ./trees { Tree, Value }
 
@@ -17,7 +19,8 @@ pub type Model {
   pub readonly ladders: List<Ladder>,
   pub readonly unranked: ProofOnly<Tree>,
 }
-  claim are_ladders_of(@ladders, @layout.columns) and is_ranked(@tree, @unranked, @ladders)
+  claim are_ladders_of(@ladders, @layout.columns) and are_domains_of(@domains, @ladders)
+  claim is_ranked(@tree, @unranked, @ladders)
   // A function with too many fields has no model, and so no verdict but unchecked. The limit is the
   // one in NOTES.md.
   claim @fields.size <= 6 and fields.are_all_fields(@fields, @layout.columns, @tree)
@@ -49,4 +52,38 @@ pub fn Model.field_names(self) -> List<Text> {
 // Returns the Go value that has this rank, or none for a NaN.
 pub fn Model.sample(self, column: ColumnId, value: Value) -> Sample? {
   @ladders[column].sample(value)
+}
+
+// A tree that orders the samples sorts any three rows of Go's values.
+pub proof fn sorts_all_rows(model: Model, style: Style, three: Rows) {
+  spec columns = model.layout.columns
+
+  require is_order(style, model.tree, model.domains)
+  require is_row(three.a, columns), is_row(three.b, columns), is_row(three.c, columns)
+
+  claim can_be_sorted(style, (x, y) => three.pair(columns, x, y).answer(model.unranked))
+
+  records = Records {
+    a: stand_in(model.ladders, model.domains, three, three.a),
+    b: stand_in(model.ladders, model.domains, three, three.b),
+    c: stand_in(model.ladders, model.domains, three, three.c),
+  }
+
+  prove every x: Who, y: Who {
+    answer_for(model.tree, records, x, y) == three.pair(columns, x, y).answer(model.unranked)
+  } by {
+    ladders.stand_ins_answer_alike(
+      model.tree,
+      model.unranked,
+      model.ladders,
+      model.domains,
+      three,
+      three.pair(columns, x, y),
+    )
+  }
+
+  ladders.stand_in_is_record(model.ladders, model.domains, columns, three, three.a)
+  ladders.stand_in_is_record(model.ladders, model.domains, columns, three, three.b)
+  ladders.stand_in_is_record(model.ladders, model.domains, columns, three, three.c)
+  laws.order_can_be_sorted(style, model.tree, model.domains, records)
 }

@@ -1,10 +1,9 @@
 // What a tree answers for Go's own values, before they're given ranks. Only claims use this.
+// A row has a record's value in each column, or none for a NaN.
 import ./layout { Column }
 import ./samples { Sample, Scale, below }
+import ./search { Who }
 import ./trees { Answer, Operand, Relation, Test, Tree }
-
-// A record's value in each column, or none for a NaN.
-pub type Row = List<Sample?>
 
 pub spec fn can_hold(scale: Scale, value: Sample?) -> Bool {
   if value is some(sample) { scale.has(sample) } else { scale is :float32 | :float64 }
@@ -46,4 +45,22 @@ pub spec fn Pair.operand(self, operand: Operand, column: Int) -> Sample? {
     :right => cell(@right, column)
     :constant(index) => (try @columns.get(column)).constants.get(index)
   }
+}
+
+pub spec data Rows { a: List<Sample?>, b: List<Sample?>, c: List<Sample?> }
+
+pub spec fn Rows.has(self, row: [Sample?]) -> Bool {
+  identical(row, @a) or identical(row, @b) or identical(row, @c)
+}
+
+pub spec fn Rows.row(self, who: Who) -> [Sample?] {
+  match who {
+    :a => @a
+    :b => @b
+    :c => @c
+  }
+}
+
+pub spec fn Rows.pair(self, columns: [Column], left: Who, right: Who) -> Pair {
+  Pair { columns, left: @row(left), right: @row(right) }
 }
