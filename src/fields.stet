@@ -26,12 +26,20 @@ fn find_guarded(columns: [Column], tree: Tree, guard: ColumnId) -> ColumnId? {
   column = columns[guard]
   for id, other in columns {
     if column.is_nil_test_of(other) { return id }
-    if column.is_flag_beside(other) {
+    if is_flag_beside(column, other) {
       if column.role is :sql_flag or not is_read_when_unset(tree, guard, id) { return id }
     }
   }
 
   none
+}
+
+// Whether the other column is in another field of the flag's struct.
+fn is_flag_beside(flag: Column, other: Column) -> Bool {
+  flag.role is :flag | :sql_flag
+    and flag.location.route is :part(owner, _)
+    and other.location.route.is_within(owner)
+    and not other.location.route.is_within(flag.location.route)
 }
 
 fn is_read_when_unset(tree: Tree, flag: ColumnId, column: ColumnId) -> Bool {
@@ -59,9 +67,16 @@ spec fn is_guard(columns: [Column], tree: Tree, guard: Int) -> Bool {
 spec fn guards(columns: [Column], tree: Tree, guard: Int, id: Int) -> Bool {
   column = columns.get(guard) else return false
   other = columns.get(id) else return false
-  column.is_nil_test_of(other)
-    or (column.is_flag_beside(other)
-      and (column.role is :sql_flag or is_ignored_when_unset(tree, guard, id)))
+  route = other.location.route
+  is_beside = column.location.route is :part(owner, _)
+    and route.passes(owner)
+    and not route.passes(column.location.route)
+  match column.role {
+    :value => false
+    :nil_test => column.is_nil_test_on_way_to(other)
+    :sql_flag => is_beside
+    :flag => is_beside and is_ignored_when_unset(tree, guard, id)
+  }
 }
 
 // Whether no change to `column` alters the answer, while `flag` is false in both records.

@@ -1,4 +1,5 @@
 // The parts of a record that a comparison reaches, and the columns that it compares.
+import ./locations { Location, Route, pointee }
 import ./samples { Sample, Scale }
 import ./syntax { Kind, Type, TypeId }
 
@@ -18,12 +19,6 @@ pub const record_place: PlaceId = 0
 const earliest_second: i128 = -100_000_000_000
 const latest_second: i128 = 100_000_000_000
 
-// The name of a pointer's one part.
-pub const pointee = "*"
-
-// The record, or something inside it. The path of a.Owner.Name is ["Owner", "*", "Name"].
-pub data Location { path: List<Text>, type_id: TypeId }
-
 // A location that the comparison reaches.
 pub data Place {
   location: Location,
@@ -42,62 +37,66 @@ pub data Column { location: Location, role: Role, scale: Scale, constants: List<
 pub type Role = value | nil_test | flag | sql_flag
 
 pub type Layout {
-  types: List<Type>,
+  pub readonly types: List<Type>,
+  pub readonly record_type: TypeId,
   pub readonly places: List<Place>,
   pub readonly columns: List<Column> = [],
 }
+  claim @places.first()?.location == Location { route: :whole, type_id: @record_type }
+  claim every place in @places { has_its_parts(place, @places, @types) }
+  claim every place in @places { has_its_columns(place, @columns) }
+  // A column ranges over every value of its Go type.
+  claim every column in @columns { has_its_scale(column, @types) }
+  claim every method {
+    identical(@types, old @types) and @record_type == old @record_type
+  }
+  claim every method except [presence] { (old self).grows_into(self) }
 
 pub fn Layout.new(take types: List<Type>, record_type: TypeId) -> Layout {
-  Layout { types, places: [Place { location: Location { path: [], type_id: record_type } }] }
+  claim identical(result.types, old types) and result.record_type == record_type
+
+  record = Place { location: Location { route: :whole, type_id: record_type } }
+  Layout { types, record_type, places: [record] }
 }
 
 pub fn Layout.type_by_id(self, id: TypeId) -> read Type { @types[id] }
 pub fn Layout.type_of(self, place: PlaceId) -> read Type { @types[@places[place].location.type_id] }
 
-// Names a location in a message.
-pub fn Location.label(self) -> Text {
-  names = @path.filter(name => name != pointee)
-  if names.is_empty() { "the record" } else { names.join(".") }
-}
-
 // Whether this says if the other column's value, or a pointer on the way to it, is nil.
 pub fn Column.is_nil_test_of(self, other: Column) -> Bool {
+  claim result == @is_nil_test_on_way_to(other)
+
   @role is :nil_test
-    and other.location.is_within(@location.path)
-    and (other.role is not :nil_test or other.location.path.size > @location.path.size)
+    and other.location.route.is_within(@location.route)
+    and (other.role is not :nil_test or other.location.route != @location.route)
 }
 
-// Whether this is a flag, and the other column is in another field of the same struct.
-pub fn Column.is_flag_beside(self, other: Column) -> Bool {
-  path = @location.path
-  @role is :flag | :sql_flag
-    and not path.is_empty()
-    and other.location.is_within(path[..path.size - 1])
-    and not other.location.is_within(path)
+pub spec fn Column.is_nil_test_on_way_to(self, other: Column) -> Bool {
+  route = @location.route
+  @role is :nil_test
+    and other.location.route.passes(route)
+    and not (other.role is :nil_test and other.location.route == route)
 }
 
-fn Location.is_within(self, path: [Text]) -> Bool {
-  path.size <= @path.size and @path[..path.size] == path
-}
+// A struct's field, or what a pointer points to.
+pub fn Layout.part(edit self, place: PlaceId, name: Str) -> PlaceId {
+  claim if succeeds {
+    place < old @places.size
+      and result < @places.size
+      and @places[place].location.part(name, @types) == @places[result].location
+  }
 
-pub fn Layout.field(edit self, place: PlaceId, name: Str) -> PlaceId {
   if @places[place].parts.get(name) is some(known) { return known }
-  :struct(fields) = @type_of(place).kind else fail @unsupported_type(place)
-  field = fields.first_where(each => each.name == name) else fail @unsupported_type(place)
-  @add_part(place, name, field.type_id)
-}
+  type_id = match @type_of(place).kind {
+    :pointer(target) if name == pointee => target
+    :struct(fields) =>
+      fields.first_where(field => field.name == name)?.type_id else fail @unsupported_type(place)
+    else => fail @unsupported_type(place)
+  }
 
-pub fn Layout.dereference(edit self, place: PlaceId) -> PlaceId {
-  if @places[place].parts.get(pointee) is some(known) { return known }
-  :pointer(type_id) = @type_of(place).kind else fail @unsupported_type(place)
-  @add_part(place, pointee, type_id)
-}
-
-fn Layout.add_part(edit self, place: PlaceId, name: Str, type_id: TypeId) -> PlaceId {
   id = @places.size
-  var path = copy @places[place].location.path
-  path.push(name)
-  @places.push(Place { location: Location { path, type_id } })
+  route = Route.part(@places[place].location.route, name)
+  @places.push(Place { location: Location { route, type_id } })
   @places[place].parts[name] = id
   id
 }
@@ -120,6 +119,8 @@ pub fn scale_of(kind: Kind) -> Scale? {
 
 // The column that holds a place's value.
 pub fn Layout.column(edit self, place: PlaceId) -> ColumnId {
+  claim if succeeds { place < old @places.size and @places[place].column == result }
+
   if @places[place].column is some(known) { return known }
   scale = scale_of(@type_of(place).kind) else fail @unsupported_type(place)
   id = @add_column(Column { location: @places[place].location, role: @role_of(place), scale })
@@ -136,7 +137,7 @@ fn Layout.role_of(self, place: PlaceId) -> Role {
 // Lets a place be nil from now on.
 pub fn Layout.presence(edit self, place: PlaceId) -> ColumnId {
   if @places[place].presence is some(known) { return known }
-  if @type_of(place).kind is :bytes { _ = @column(place) } else { _ = @dereference(place) }
+  if @type_of(place).kind is :bytes { _ = @column(place) } else { _ = @part(place, pointee) }
   location = @places[place].location
   id = @add_column(Column { location, role: :nil_test, scale: :integers(0, 1) })
   @places[place].presence = id
@@ -158,6 +159,8 @@ pub fn too_many_fields() -> Unsupported {
 
 // Stops a wide function before its tree is built. fields.stet makes the full count from that tree.
 fn Layout.add_column(edit self, take column: Column) -> ColumnId {
+  proved require has_its_scale(column, @types)
+
   @columns.push(column)
   sure_fields = @columns.count(each => {
     each.role is :value | :nil_test and not @columns.any(other => each.is_nil_test_of(other))
@@ -169,6 +172,10 @@ fn Layout.add_column(edit self, take column: Column) -> ColumnId {
 
 // Returns the constant's index in its column.
 pub fn Layout.constant(edit self, column: ColumnId, constant: Sample) -> Size {
+  claim if succeeds {
+    @columns.get(column) is some(compared) and compared.constants.get(result) == constant
+  }
+
   edit compared = @columns[column]
   if compared.constants.find(constant) is some(known) { return known }
   compared.constants.push(constant)
@@ -178,4 +185,55 @@ pub fn Layout.constant(edit self, column: ColumnId, constant: Sample) -> Size {
   }
 
   compared.constants.size - 1
+}
+
+// Whether every id means the same in the later layout, and no more places may be nil there.
+pub spec fn Layout.grows_into(self, later: Layout) -> Bool {
+  @places.size <= later.places.size
+    and @columns.size <= later.columns.size
+    and (every id in 0..@places.size { later.places[id].location == @places[id].location })
+    and (every id in 0..@columns.size { @columns[id].grows_into(later.columns[id]) })
+    and every id in 0..later.places.size {
+      later.places[id].presence is none or (id < @places.size and @places[id].presence is not none)
+    }
+}
+
+spec fn Column.grows_into(self, later: Column) -> Bool {
+  later.location == @location
+    and later.role == @role
+    and later.scale == @scale
+    and @constants.size <= later.constants.size
+    and every at in 0..@constants.size { identical(later.constants[at], @constants[at]) }
+}
+
+spec fn has_its_parts(place: Place, places: [Place], types: [Type]) -> Bool {
+  every name, id in place.parts {
+    id < places.size and place.location.part(name, types) == places[id].location
+  }
+}
+
+spec fn has_its_columns(place: Place, columns: [Column]) -> Bool {
+  is_column_at(place.column, place.location, false, columns)
+    and is_column_at(place.presence, place.location, true, columns)
+}
+
+spec fn is_column_at(
+  column: ColumnId?,
+  location: Location,
+  is_nil_test: Bool,
+  columns: [Column],
+) -> Bool {
+  id = column else return true
+  id < columns.size
+    and columns[id].location == location
+    and (columns[id].role is :nil_test) == is_nil_test
+}
+
+spec fn has_its_scale(column: Column, types: [Type]) -> Bool {
+  column.scale
+    == if column.role is :nil_test {
+      scale_of(:bool)
+    } else {
+      scale_of(column.location.kind(types))
+    }
 }

@@ -1,5 +1,6 @@
 // Writes a record as a Go expression. It sets only the fields that the comparison reaches.
-import ./layout { PlaceId, pointee, record_place }
+import ./layout { PlaceId, record_place }
+import ./locations { pointee }
 import ./model { Model }
 import ./samples { Sample }
 import ./syntax { Field, Type }

@@ -3,6 +3,7 @@ import ./fields
 import ./ladders { Ladder, are_domains_of, are_ladders_of, is_ranked, stand_in, with_ranks }
 import ./laws { Style, answer_for, can_be_sorted, is_order }
 import ./layout { ColumnId, Layout, max_fields, too_many_fields }
+import ./locations { Outside }
 import ./reduce
 import ./rows { Rows, is_row }
 import ./samples { Sample }
@@ -12,7 +13,7 @@ import ./trees { Tree, Value }
 
 pub type Model {
   pub readonly layout: Layout,
-  pub readonly slice: Text?,
+  pub readonly slice: Outside?,
   pub readonly tree: Tree,
   pub readonly domains: List<Domain>,
   pub readonly fields: List<ColumnId>,

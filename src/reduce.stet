@@ -3,6 +3,7 @@
 // A run stops at the first test that it can't decide. That test becomes a branch of the tree, and
 // the function is run again from the start, once with each outcome taken as a fact.
 import ./layout { ColumnId, Layout, PlaceId, Unsupported, record_place, scale_of }
+import ./locations { Outside, pointee }
 import ./samples { Sample }
 import ./syntax { Arithmetic, Expr, Function, Operator, Program, Side, Statement, TypeId }
 import ./trees { Operand, Relation, Test, Tree }
@@ -12,7 +13,7 @@ const max_steps = 50_000_000
 
 // A test's field is a column of the layout, and its constants are indexes into that column's.
 // `slice` is set if the function takes two positions in it, and not two records.
-pub data Reduced { layout: Layout, tree: Tree, slice: Text? }
+pub data Reduced { layout: Layout, tree: Tree, slice: Outside? }
 
 // What an expression gives.
 type Value =
@@ -26,8 +27,6 @@ type Value =
   | outside(Outside)
   | tuple(List<Value>)
   | pending(Size)  // An explored call. `evaluate` never gives this.
-
-data Outside { name: Text, id: Int }
 
 // What a call gives, for each outcome of the tests that it makes.
 type Outcomes = gives(Value) | panics | depends(Test, Outcomes, Outcomes)
@@ -68,7 +67,7 @@ pub fn reduce(program: Program) -> Reduced {
     // If a nil test turned up, an earlier run may have taken that pointer to be set.
     layout = runner.layout
     if layout.optional_count() == optional_count {
-      return Reduced { layout, tree: outcomes.to_tree(), slice: runner.slice?.name }
+      return Reduced { layout, tree: outcomes.to_tree(), slice: runner.slice }
     }
   }
 }
@@ -140,7 +139,7 @@ fn Runner.evaluate(edit self, expr: Expr, variables: [Value]) -> Value {
     :variable(index) => @force(variables[index])
     :record(side) => :place(side, record_place)
     :position(side) => :position(side)
-    :outside(name, id) => :outside(Outside { name, id })
+    :outside(variable, id) => :outside(Outside { variable, id })
     :element(slice, index) => @element(@evaluate(slice, variables), @evaluate(index, variables))
     :field(base, name) => @field(@evaluate(base, variables), name)
     :dereference(pointer) => @dereference(@evaluate(pointer, variables))
@@ -227,7 +226,7 @@ fn Runner.element(edit self, slice: Value, index: Value) -> Value {
     else fail Unsupported { reason: "it looks something up by an index" }
 
   if @slice is some(known) and known != indexed {
-    fail Unsupported { reason: "it reads both {known.name} and {indexed.name}" }
+    fail Unsupported { reason: "it reads both {known.label()} and {indexed.label()}" }
   }
 
   @slice = indexed
@@ -236,8 +235,8 @@ fn Runner.element(edit self, slice: Value, index: Value) -> Value {
 
 fn Runner.field(edit self, base: Value, name: Str) -> Value {
   match base {
-    :place(side, place) => :place(side, @layout.field(place, name))
-    :outside(outside) => :outside(Outside { name: "{outside.name}.{name}", id: outside.id })
+    :place(side, place) => :place(side, @layout.part(place, name))
+    :outside(outside) => :outside(Outside { ..outside, route: :part(outside.route, name) })
     else => panic("only a record or a variable from outside has fields")
   }
 }
@@ -249,7 +248,7 @@ fn Runner.dereference(edit self, pointer: Value) -> Value {
     :outside(_) => pointer
     :place(side, place) => {
       if @is_missing(side, place) { fail Stop.nil_dereference }
-      :place(side, @layout.dereference(place))
+      :place(side, @layout.part(place, pointee))
     }
     else => panic("go/types only allows a pointer here")
   }
@@ -270,14 +269,14 @@ fn Runner.is_nil(edit self, value: Value) -> Bool {
       // Generated getters, such as protobuf's, all allow a nil record, whether or not one is
       // sorted. Following the pointer makes a pass say that it was taken to be set.
       if @run.is_getter and place == record_place and @is_pointer(value) {
-        _ = @layout.dereference(place)
+        _ = @layout.part(place, pointee)
       } else {
         _ = @layout.presence(place)
       }
 
       @is_missing(side, place)
     }
-    :outside(outside) => fail outside.dependence()
+    :outside(outside) => fail dependence(outside)
     else => fail Unsupported { reason: "it compares a converted value with nil" }
   }
 }
@@ -298,8 +297,8 @@ fn Runner.are_equal(edit self, first: Value, second: Value) -> Bool {
   fail Unsupported { reason: "it compares pointers by their addresses" }
 }
 
-fn Outside.dependence(self) -> Unsupported {
-  Unsupported { reason: "it depends on {@name}, which isn't part of the records" }
+fn dependence(outside: Outside) -> Unsupported {
+  Unsupported { reason: "it depends on {outside.label()}, which isn't part of the records" }
 }
 
 // Returns a constant or a cell.
@@ -313,7 +312,7 @@ fn Runner.scalar(edit self, value: Value) -> Value {
       if @is_missing(side, place) { :constant(:text([])) } else { :cell(side, column) }
     }
     :position(_) => fail Unsupported { reason: "it compares positions, and not only records" }
-    :outside(outside) => fail outside.dependence()
+    :outside(outside) => fail dependence(outside)
     :unset | :address(_) | :tuple(_) | :pending(_) =>
       panic("go/types doesn't allow this to be ordered")
   }

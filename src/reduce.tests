@@ -36,7 +36,7 @@ test "positions in a slice stand for its records" {
     func (s *sorter) Less(i, j int) bool { return s.rows[i].Table < s.rows[j].Key.Table }
     `))
 
-  expect found.tree == by_first_field and found.slice == "s.rows"
+  expect found.tree == by_first_field and found.slice?.label() == "s.rows"
   expect labels(found) == ["Key.Table"]
 }
 

@@ -43,7 +43,7 @@ table title(flaw: Flaw, style: Style) -> Str {
 }
 
 fn example_lines(model: Model, style: Style, found: Counterexample) -> List<Text> {
-  place = if model.slice is some(slice) { ", for these elements of {slice}" } else { "" }
+  place = if model.slice is some(slice) { ", for these elements of {slice.label()}" } else { "" }
   var lines: List<Text> = ["  {title(found.flaw, style)}{place}:"]
   records = found.records
   for (who, record) in [(Who.a, records.a), (Who.b, records.b), (Who.c, records.c)] {
