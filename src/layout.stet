@@ -50,7 +50,7 @@ pub type Layout {
   claim every method {
     identical(@types, old @types) and @record_type == old @record_type
   }
-  claim every method except [presence] { (old self).grows_into(self) }
+  claim every method except [allow_nil] { (old self).grows_into(self) }
 
 pub fn Layout.new(take types: List<Type>, record_type: TypeId) -> Layout {
   claim identical(result.types, old types) and result.record_type == record_type
@@ -135,16 +135,14 @@ fn Layout.role_of(self, place: PlaceId) -> Role {
 }
 
 // Lets a place be nil from now on.
-pub fn Layout.presence(edit self, place: PlaceId) -> ColumnId {
-  if @places[place].presence is some(known) { return known }
+pub fn Layout.allow_nil(edit self, place: PlaceId) {
+  require @places[place].presence is none
+
   if @type_of(place).kind is :bytes { _ = @column(place) } else { _ = @part(place, pointee) }
   location = @places[place].location
   id = @add_column(Column { location, role: :nil_test, scale: :integers(0, 1) })
   @places[place].presence = id
-  id
 }
-
-pub fn Layout.optional_count(self) -> Size { @places.count(place => place.presence is not none) }
 
 // The pointers that are followed, and never tested against nil.
 pub fn Layout.assumed_set(self) -> List<Text> {

@@ -29,8 +29,11 @@ pub type Operator = less | less_or_equal | equal | compare
 
 pub type Arithmetic = add | subtract | multiply
 
+// Go has no constant -0.
+pub type Constant = Sample where not (it is :float(x) and x.bits() == 1 << 63)
+
 pub type Expr =
-  | constant(Sample)  // A bool is the integer 0 or 1.
+  | constant(Constant)  // A bool is the integer 0 or 1.
   | nil
   | variable(index: Size)
   | record(side: Side)

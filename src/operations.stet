@@ -1,0 +1,243 @@
+// Go's operations, on the parts of two records whose values aren't known.
+import ./layout { ColumnId, Layout, PlaceId, Unsupported, record_place, scale_of }
+import ./locations { Outside, pointee }
+import ./syntax { Arithmetic, Constant, Operator, Side, TypeId }
+import ./trees { Operand, Relation, Test }
+
+// What an expression gives.
+pub type Value =
+  | unset
+  | constant(Constant)
+  | nil
+  | address(Value)
+  | place(Side, PlaceId)
+  | cell(Side, ColumnId)  // A place's value, once it's been read.
+  | position(Side)
+  | outside(Outside)
+  | tuple(List<Value>)
+
+// These end a run.
+pub data Undecided { test: Test }
+pub data NilDereference {}
+
+// One run of a function, and the outcomes of the tests that it may make.
+pub data Run { facts: List<(Test, Bool)> = [], is_getter: Bool = false }
+
+// What the runs have found out about the records so far.
+pub type Machine {
+  pub readonly layout: Layout,
+  pub readonly slice: Outside? = none,
+
+  // Set if a new nil test turned up, as an earlier run may have taken that pointer to be set.
+  pub readonly is_stale: Bool = false,
+}
+
+pub fn Machine.new(take layout: Layout) -> Machine { Machine { layout } }
+
+// This needn't see all that follows from the facts, as the search skips impossible branches.
+pub fn Run.decide(self, test: Test) -> Bool {
+  for (fact, outcome) in @facts {
+    if fact == test { return outcome }
+    if outcome and fact.excludes(test) { return false }
+  }
+
+  fail Undecided { test }
+}
+
+pub fn Run.assuming(self, test: Test, outcome: Bool) -> Run {
+  Run { ..self, facts: @facts + [(test, outcome)] }
+}
+
+pub fn integer(number: i128) -> Value { :constant(:integer(number)) }
+
+pub fn boolean(is_true: Bool) -> Value {
+  integer(if is_true { 1 } else { 0 })
+}
+
+pub fn Machine.element(edit self, slice: Value, index: Value) -> Value {
+  (:outside(indexed), :position(side)) = (slice, index)
+    else fail Unsupported { reason: "it looks something up by an index" }
+
+  if @slice is some(known) and known != indexed {
+    fail Unsupported { reason: "it reads both {known.label()} and {indexed.label()}" }
+  }
+
+  @slice = indexed
+  :place(side, record_place)
+}
+
+pub fn Machine.field(edit self, base: Value, name: Str) -> Value {
+  match base {
+    :place(side, place) => :place(side, @layout.part(place, name))
+    :outside(outside) => :outside(Outside { ..outside, route: :part(outside.route, name) })
+    else => panic("only a record or a variable from outside has fields")
+  }
+}
+
+pub fn Machine.dereference(edit self, run: Run, pointer: Value) -> Value {
+  match pointer {
+    :nil => fail NilDereference {}
+    :address(target) => target
+    :outside(_) => pointer
+    :place(side, place) => {
+      if @is_missing(run, side, place) { fail NilDereference {} }
+      :place(side, @layout.part(place, pointee))
+    }
+    else => panic("go/types only allows a pointer here")
+  }
+}
+
+// A place that's never tested against nil is never missing.
+fn Machine.is_missing(edit self, run: Run, side: Side, place: PlaceId) -> Bool {
+  presence = @layout.places[place].presence else return false
+  @holds(run, :cell(side, presence), :equal, boolean(false))
+}
+
+// The function's own test against nil.
+fn Machine.is_nil(edit self, run: Run, value: Value) -> Bool {
+  match value {
+    :nil => true
+    :address(_) => false
+    :place(side, place) => {
+      // Generated getters, such as protobuf's, all allow a nil record, whether or not one is
+      // sorted. Following the pointer makes a pass say that it was taken to be set.
+      if run.is_getter and place == record_place and @is_pointer(value) {
+        _ = @layout.part(place, pointee)
+      } else {
+        @allow_nil(place)
+      }
+
+      @is_missing(run, side, place)
+    }
+    :outside(outside) => fail dependence(outside)
+    else => fail Unsupported { reason: "it compares a converted value with nil" }
+  }
+}
+
+fn Machine.allow_nil(edit self, place: PlaceId) {
+  if @layout.places[place].presence is not none { return }
+  @is_stale = true
+  @layout.allow_nil(place)
+}
+
+fn Machine.is_pointer(self, value: Value) -> Bool {
+  if value is :place(_, place) { return @layout.type_of(place).kind is :pointer(_) }
+  value is :nil | :address(_)
+}
+
+fn Machine.are_equal(edit self, run: Run, first: Value, second: Value) -> Bool {
+  if first is :place(_, place) and @layout.type_of(place).kind is :time {
+    fail Unsupported { reason: "it compares times with ==, which also looks at their zones" }
+  }
+
+  if not @is_pointer(first) and not @is_pointer(second) {
+    return @holds(run, first, :equal, second)
+  }
+
+  if @is_nil(run, first) { return @is_nil(run, second) }
+  if @is_nil(run, second) { return false }
+  fail Unsupported { reason: "it compares pointers by their addresses" }
+}
+
+fn dependence(outside: Outside) -> Unsupported {
+  Unsupported { reason: "it depends on {outside.label()}, which isn't part of the records" }
+}
+
+// Returns a constant or a cell.
+fn Machine.scalar(edit self, run: Run, value: Value) -> Value {
+  match value {
+    :constant(_) | :cell(_, _) => value
+    // Only a byte slice can be nil here, and then it reads as empty.
+    :nil => :constant(:text([]))
+    :place(side, place) => {
+      column = @layout.column(place)
+      if @is_missing(run, side, place) { :constant(:text([])) } else { :cell(side, column) }
+    }
+    :position(_) => fail Unsupported { reason: "it compares positions, and not only records" }
+    :outside(outside) => fail dependence(outside)
+    :unset | :address(_) | :tuple(_) => panic("go/types doesn't allow this to be ordered")
+  }
+}
+
+// Only constants take part, such as the results of other comparisons.
+pub fn Machine.calculate(
+  edit self,
+  run: Run,
+  arithmetic: Arithmetic,
+  first: Value,
+  second: Value,
+  type_id: TypeId,
+) -> Value {
+  (:constant(:integer(x)), :constant(:integer(y))) = (@scalar(run, first), @scalar(run, second))
+    else fail Unsupported { reason: "it does arithmetic on a field, which may overflow" }
+
+  exact = match arithmetic {
+    :add => x.checked_add(y)
+    :subtract => x.checked_sub(y)
+    :multiply => x.checked_mul(y)
+  }
+
+  @convert(
+    run,
+    integer(exact else fail Unsupported { reason: "its arithmetic overflows" }),
+    type_id,
+  )
+}
+
+// A conversion is followed only if it can't change the value.
+pub fn Machine.convert(edit self, run: Run, value: Value, type_id: TypeId) -> Value {
+  if scale_of(@layout.type_by_id(type_id).kind) is some(scale) {
+    scalar = @scalar(run, value)
+    if scalar is :constant(sample) and scale.has(sample) { return scalar }
+    if scalar is :cell(_, column) and scale.includes(@layout.columns[column].scale) {
+      return scalar
+    }
+  }
+
+  name = @layout.type_by_id(type_id).name
+  fail Unsupported { reason: "it makes a value into {name}, which may change it" }
+}
+
+pub fn Machine.operate(
+  edit self,
+  run: Run,
+  operator: Operator,
+  first: Value,
+  second: Value,
+) -> Value {
+  match operator {
+    :less => boolean(@holds(run, first, :less, second))
+    :less_or_equal =>
+      boolean(@holds(run, first, :less, second) or @holds(run, first, :equal, second))
+    :equal => boolean(@are_equal(run, first, second))
+    :compare => {
+      if @holds(run, first, :less_nan_first, second) { return integer(-1) }
+      boolean(@holds(run, second, :less_nan_first, first))
+    }
+  }
+}
+
+pub fn Machine.holds(edit self, run: Run, first: Value, relation: Relation, second: Value) -> Bool {
+  (x, y) = (@scalar(run, first), @scalar(run, second))
+  field = match (x, y) {
+    (:constant(a), :constant(b)) => return if relation is :equal { a == b } else { a.is_below(b) }
+    (:cell(_, one), :cell(_, other)) if one != other => {
+      names = [one, other].map(column => @layout.columns[column].location.label())
+      fail Unsupported { reason: "it compares {names[0]} with {names[1]}, a different field" }
+    }
+    (:cell(_, column), _) | (_, :cell(_, column)) => column
+    else => panic("a scalar is a constant or a cell")
+  }
+
+  test = Test { field, first: @operand(x, field), relation, second: @operand(y, field) }
+  run.decide(test)
+}
+
+fn Machine.operand(edit self, scalar: Value, column: ColumnId) -> Operand {
+  match scalar {
+    :cell(:left, _) => :left
+    :cell(:right, _) => :right
+    :constant(sample) => :constant(u8(@layout.constant(column, sample)))
+    else => panic("a scalar is a constant or a cell")
+  }
+}
