@@ -1,8 +1,11 @@
 // Go's operations, on the parts of two records whose values aren't known.
 import ./layout { ColumnId, Layout, PlaceId, Unsupported, record_place, scale_of }
 import ./locations { Outside, pointee }
+import ./meaning { GoValue }
+import ./rows { cell, relates }
 import ./syntax { Arithmetic, Constant, Operator, Side, TypeId }
 import ./trees { Operand, Relation, Test }
+import ./trials { Trial, is_layout_for, row_of }
 
 // What an expression gives.
 pub type Value =
@@ -31,11 +34,20 @@ pub type Machine {
   // Set if a new nil test turned up, as an earlier run may have taken that pointer to be set.
   pub readonly is_stale: Bool = false,
 }
+  claim every method { @follows(old self) }
 
-pub fn Machine.new(take layout: Layout) -> Machine { Machine { layout } }
+pub fn Machine.new(take layout: Layout) -> Machine {
+  claim identical(result.layout, old layout)
+
+  Machine { layout }
+}
 
 // This needn't see all that follows from the facts, as the search skips impossible branches.
 pub fn Run.decide(self, test: Test) -> Bool {
+  claim every trial: Trial {
+    if succeeds and @fits(trial) { result == trial.pair().passes(test) }
+  }
+
   for (fact, outcome) in @facts {
     if fact == test { return outcome }
     if outcome and fact.excludes(test) { return false }
@@ -55,6 +67,15 @@ pub fn boolean(is_true: Bool) -> Value {
 }
 
 pub fn Machine.element(edit self, slice: Value, index: Value) -> Value {
+  claim every trial: Trial {
+    if succeeds and @leads_to(trial) {
+      identical(
+        trial.scene.element(slice.meaning(trial), index.meaning(trial)),
+        result.meaning(trial),
+      )
+    }
+  }
+
   (:outside(indexed), :position(side)) = (slice, index)
     else fail Unsupported { reason: "it looks something up by an index" }
 
@@ -67,6 +88,12 @@ pub fn Machine.element(edit self, slice: Value, index: Value) -> Value {
 }
 
 pub fn Machine.field(edit self, base: Value, name: Str) -> Value {
+  claim every trial: Trial {
+    if succeeds and @leads_to(trial) {
+      identical(trial.scene.field(base.meaning(trial), name), result.meaning(trial))
+    }
+  }
+
   match base {
     :place(side, place) => :place(side, @layout.part(place, name))
     :outside(outside) => :outside(Outside { ..outside, route: :part(outside.route, name) })
@@ -75,6 +102,18 @@ pub fn Machine.field(edit self, base: Value, name: Str) -> Value {
 }
 
 pub fn Machine.dereference(edit self, run: Run, pointer: Value) -> Value {
+  claim every trial: Trial {
+    if succeeds and @leads_to(trial) and run.fits(trial) {
+      identical(trial.scene.dereference(pointer.meaning(trial)), result.meaning(trial))
+    }
+  }
+
+  claim every trial: Trial {
+    if fails NilDereference and @leads_to(trial) and run.fits(trial) {
+      trial.scene.dereference(pointer.meaning(trial)) fails :panics
+    }
+  }
+
   match pointer {
     :nil => fail NilDereference {}
     :address(target) => target
@@ -89,12 +128,24 @@ pub fn Machine.dereference(edit self, run: Run, pointer: Value) -> Value {
 
 // A place that's never tested against nil is never missing.
 fn Machine.is_missing(edit self, run: Run, side: Side, place: PlaceId) -> Bool {
+  claim every trial: Trial {
+    if succeeds and @leads_to(trial) and run.fits(trial) {
+      result == trial.scene.is_nil(Value.place(side, place).meaning(trial))
+    }
+  }
+
   presence = @layout.places[place].presence else return false
   @holds(run, :cell(side, presence), :equal, boolean(false))
 }
 
 // The function's own test against nil.
 fn Machine.is_nil(edit self, run: Run, value: Value) -> Bool {
+  claim every trial: Trial {
+    if succeeds and @leads_to(trial) and run.fits(trial) {
+      result == trial.scene.is_nil(value.meaning(trial))
+    }
+  }
+
   match value {
     :nil => true
     :address(_) => false
@@ -121,11 +172,21 @@ fn Machine.allow_nil(edit self, place: PlaceId) {
 }
 
 fn Machine.is_pointer(self, value: Value) -> Bool {
+  claim every trial: Trial {
+    if @leads_to(trial) { result == trial.scene.is_pointer(value.meaning(trial)) }
+  }
+
   if value is :place(_, place) { return @layout.type_of(place).kind is :pointer(_) }
   value is :nil | :address(_)
 }
 
 fn Machine.are_equal(edit self, run: Run, first: Value, second: Value) -> Bool {
+  claim every trial: Trial {
+    if succeeds and @leads_to(trial) and run.fits(trial) {
+      result == trial.scene.are_equal(first.meaning(trial), second.meaning(trial))
+    }
+  }
+
   if first is :place(_, place) and @layout.type_of(place).kind is :time {
     fail Unsupported { reason: "it compares times with ==, which also looks at their zones" }
   }
@@ -145,6 +206,12 @@ fn dependence(outside: Outside) -> Unsupported {
 
 // Returns a constant or a cell.
 fn Machine.scalar(edit self, run: Run, value: Value) -> Value {
+  claim every trial: Trial {
+    if succeeds and @leads_to(trial) and run.fits(trial) {
+      identical(GoValue.scalar(trial.scene.scalar(value.meaning(trial))), result.meaning(trial))
+    }
+  }
+
   match value {
     :constant(_) | :cell(_, _) => value
     // Only a byte slice can be nil here, and then it reads as empty.
@@ -168,6 +235,15 @@ pub fn Machine.calculate(
   second: Value,
   type_id: TypeId,
 ) -> Value {
+  claim every trial: Trial {
+    if succeeds and @leads_to(trial) and run.fits(trial) {
+      identical(
+        trial.scene.calculate(arithmetic, first.meaning(trial), second.meaning(trial), type_id),
+        result.meaning(trial),
+      )
+    }
+  }
+
   (:constant(:integer(x)), :constant(:integer(y))) = (@scalar(run, first), @scalar(run, second))
     else fail Unsupported { reason: "it does arithmetic on a field, which may overflow" }
 
@@ -186,6 +262,12 @@ pub fn Machine.calculate(
 
 // A conversion is followed only if it can't change the value.
 pub fn Machine.convert(edit self, run: Run, value: Value, type_id: TypeId) -> Value {
+  claim every trial: Trial {
+    if succeeds and @leads_to(trial) and run.fits(trial) {
+      identical(trial.scene.convert(value.meaning(trial), type_id), result.meaning(trial))
+    }
+  }
+
   if scale_of(@layout.type_by_id(type_id).kind) is some(scale) {
     scalar = @scalar(run, value)
     if scalar is :constant(sample) and scale.has(sample) { return scalar }
@@ -205,6 +287,15 @@ pub fn Machine.operate(
   first: Value,
   second: Value,
 ) -> Value {
+  claim every trial: Trial {
+    if succeeds and @leads_to(trial) and run.fits(trial) {
+      identical(
+        trial.scene.operate(operator, first.meaning(trial), second.meaning(trial)),
+        result.meaning(trial),
+      )
+    }
+  }
+
   match operator {
     :less => boolean(@holds(run, first, :less, second))
     :less_or_equal =>
@@ -218,6 +309,13 @@ pub fn Machine.operate(
 }
 
 pub fn Machine.holds(edit self, run: Run, first: Value, relation: Relation, second: Value) -> Bool {
+  claim every trial: Trial {
+    if succeeds and @leads_to(trial) and run.fits(trial) {
+      (x, y) = (trial.scene.scalar(first.meaning(trial)), trial.scene.scalar(second.meaning(trial)))
+      result == relates(x, relation, y)
+    }
+  }
+
   (x, y) = (@scalar(run, first), @scalar(run, second))
   field = match (x, y) {
     (:constant(a), :constant(b)) => return if relation is :equal { a == b } else { a.is_below(b) }
@@ -234,10 +332,59 @@ pub fn Machine.holds(edit self, run: Run, first: Value, relation: Relation, seco
 }
 
 fn Machine.operand(edit self, scalar: Value, column: ColumnId) -> Operand {
+  proved require if scalar is :cell(_, id) { id == column }
+
+  claim every trial: Trial {
+    if succeeds and @leads_to(trial) {
+      trial.pair().operand(result, column) == trial.scene.scalar(scalar.meaning(trial))
+    }
+  }
+
   match scalar {
     :cell(:left, _) => :left
     :cell(:right, _) => :right
     :constant(sample) => :constant(u8(@layout.constant(column, sample)))
     else => panic("a scalar is a constant or a cell")
   }
+}
+
+pub spec fn Value.meaning(self, trial: Trial) -> GoValue {
+  match self {
+    :unset => :unset
+    :constant(sample) => :scalar(sample)
+    :nil => :nil
+    :address(target) => :address(target.meaning(trial))
+    :place(side, id) => if trial.layout.places.get(id) is some(place) {
+      :place(side, place.location)
+    } else {
+      :unset
+    }
+    :cell(side, id) => :scalar(cell(row_of(trial.scene.contents(side), trial.layout.columns), id))
+    :position(side) => :position(side)
+    :outside(outside) => :outside(outside)
+    :tuple(items) => :tuple(items.map(item => item.meaning(trial)))
+  }
+}
+
+// Whether the facts are true of the trial's records.
+pub spec fn Run.fits(self, trial: Trial) -> Bool {
+  every fact in @facts { trial.pair().passes(fact.0) == fact.1 }
+}
+
+// Whether the reduction may yet end with the trial's layout and slice.
+pub spec fn Machine.leads_to(self, trial: Trial) -> Bool {
+  opaque
+  not @is_stale
+    and trial.is_fair()
+    and is_layout_for(@layout, trial.scene.program)
+    and @layout.grows_into(trial.layout)
+    and (@slice is none or @slice == trial.scene.slice)
+}
+
+pub spec fn Machine.follows(self, earlier: Machine) -> Bool {
+  identical(@layout.types, earlier.layout.types)
+    and @layout.record_type == earlier.layout.record_type
+    and every trial: Trial {
+      if @leads_to(trial) { earlier.leads_to(trial) }
+    }
 }

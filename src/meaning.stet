@@ -1,0 +1,144 @@
+// What a translated function does when it's run on two real records. Only claims use this, so it's
+// as plain as it can be: it has no tree, cache or samples, and puts nothing off.
+import ./layout { scale_of }
+import ./locations { Location, Outside, pointee }
+import ./rows { can_hold }
+import ./samples { Sample, below }
+import ./syntax { Arithmetic, Operator, Program, Side, TypeId }
+
+// A Go record. A float that isn't among its values is a NaN.
+pub spec data Contents { values: SpecMap<Location, Sample>, nils: SpecSet<Location> }
+
+// One call of a comparison. If it takes positions, the records are in `slice`.
+pub spec data Scene { program: Program, slice: Outside?, left: Contents, right: Contents }
+
+pub spec type GoValue =
+  | unset
+  | scalar(Sample?)  // This is none for a NaN.
+  | nil
+  | address(GoValue)
+  | place(Side, Location)
+  | position(Side)
+  | outside(Outside)
+  | tuple(List<GoValue>)
+
+// A step is unsupported if it overflows, rounds, or depends on more than the records' values.
+pub type Halt = panics | unsupported | too_deep
+
+pub spec fn Scene.contents(self, side: Side) -> Contents {
+  if side is :left { @left } else { @right }
+}
+
+pub spec fn Scene.element(self, slice: GoValue, index: GoValue) -> GoValue fails Halt {
+  (:outside(indexed), :position(side)) = (slice, index) else fail :unsupported
+  if @slice != indexed { fail :unsupported }
+  @record(side)
+}
+
+pub spec fn Scene.record(self, side: Side) -> GoValue {
+  :place(side, Location { route: :whole, type_id: @program.record_type })
+}
+
+pub spec fn Scene.field(self, base: GoValue, name: Text) -> GoValue fails Halt {
+  match base {
+    :place(side, location) =>
+      :place(side, location.part(name, @program.types) else fail :unsupported)
+    :outside(outside) => :outside(Outside { ..outside, route: :part(outside.route, name) })
+    else => fail :unsupported
+  }
+}
+
+pub spec fn Scene.dereference(self, pointer: GoValue) -> GoValue fails Halt {
+  if pointer is :outside(_) { return pointer }
+  if @is_nil(pointer) { fail :panics }
+  if pointer is :address(target) { target } else { @field(pointer, pointee) }
+}
+
+pub spec fn Scene.is_nil(self, value: GoValue) -> Bool fails Halt {
+  match value {
+    :nil => true
+    :address(_) => false
+    :place(side, location) => @contents(side).nils.has(location)
+    else => fail :unsupported
+  }
+}
+
+pub spec fn Scene.is_pointer(self, value: GoValue) -> Bool {
+  value is :nil | :address(_)
+    or (value is :place(_, location) and location.kind(@program.types) is :pointer(_))
+}
+
+// A nil byte slice reads as empty.
+pub spec fn Scene.scalar(self, value: GoValue) -> Sample? fails Halt {
+  if value is :scalar(scalar) { return scalar }
+  if @is_nil(value) { return Sample.text([]) }
+  :place(side, location) = value else fail :unsupported
+  @contents(side).values.get(location)
+}
+
+pub spec fn Scene.operate(self, operator: Operator, first: GoValue, second: GoValue) -> GoValue
+    fails Halt {
+  if operator is :equal { return truth(@are_equal(first, second)) }
+  (x, y) = (@scalar(first), @scalar(second))
+  match operator {
+    :less => truth(is_less(x, y))
+    :less_or_equal => truth(is_less(x, y) or is_equal(x, y))
+    else => number(three_way(x, y))
+  }
+}
+
+pub spec fn Scene.are_equal(self, first: GoValue, second: GoValue) -> Bool fails Halt {
+  if not @is_pointer(first) and not @is_pointer(second) {
+    return is_equal(@scalar(first), @scalar(second))
+  }
+
+  if not @is_nil(first) and not @is_nil(second) { fail :unsupported }
+  @is_nil(first) and @is_nil(second)
+}
+
+pub spec fn Scene.calculate(
+  self,
+  arithmetic: Arithmetic,
+  first: GoValue,
+  second: GoValue,
+  type_id: TypeId,
+) -> GoValue fails Halt {
+  (some(:integer(x)), some(:integer(y))) = (@scalar(first), @scalar(second)) else fail :unsupported
+  exact = match arithmetic {
+    :add => x + y
+    :subtract => x - y
+    :multiply => x * y
+  }
+
+  if not (i128.min_value() <= exact <= i128.max_value()) { fail :unsupported }
+  @convert(number(exact), type_id)
+}
+
+pub spec fn Scene.convert(self, value: GoValue, type_id: TypeId) -> GoValue fails Halt {
+  target = @program.types.get(type_id) else fail :unsupported
+  scale = scale_of(target.kind) else fail :unsupported
+  if not can_hold(scale, @scalar(value)) { fail :unsupported }
+  :scalar(@scalar(value))
+}
+
+spec fn number(n: i128) -> GoValue { :scalar(Sample.integer(n)) }
+
+spec fn truth(is_true: Bool) -> GoValue {
+  number(if is_true { 1 } else { 0 })
+}
+
+spec fn is_less(first: Sample?, second: Sample?) -> Bool {
+  (first, second) is (some(x), some(y)) and below(x, y)
+}
+
+spec fn is_equal(first: Sample?, second: Sample?) -> Bool { first is not none and first == second }
+
+// cmp.Compare
+spec fn three_way(x: Sample?, y: Sample?) -> Int {
+  if x is none {
+    return if y is none { 0 } else { -1 }
+  }
+
+  if y is none { return 1 }
+  if is_less(x, y) { -1 } else if is_less(y, x) { 1 } else { 0 }
+}
