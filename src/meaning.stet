@@ -4,7 +4,8 @@ import ./layout { scale_of }
 import ./locations { Location, Outside, pointee }
 import ./rows { can_hold }
 import ./samples { Sample, below }
-import ./syntax { Arithmetic, Operator, Program, Side, TypeId }
+import ./syntax { Arithmetic, Expr, Function, Operator, Program, Side, Statement, TypeId }
+import ./trees { Answer }
 
 // A Go record. A float that isn't among its values is a NaN.
 pub spec data Contents { values: SpecMap<Location, Sample>, nils: SpecSet<Location> }
@@ -24,6 +25,123 @@ pub spec type GoValue =
 
 // A step is unsupported if it overflows, rounds, or depends on more than the records' values.
 pub type Halt = panics | unsupported | too_deep
+
+// How some statements end.
+pub spec type Flow = returns(GoValue) | continues(variables: List<GoValue>)
+
+// The sign of the comparison's result. `depth` limits the nesting, only so that these definitions
+// end. golang.go refuses recursion, so some depth is always enough.
+pub spec fn Scene.answer(self, depth: Int) -> Answer fails Halt {
+  given = @evaluate(:call(0, @program.arguments), [], depth) catch :panics { return :panics }
+  :returns(three_way(@scalar(given), Sample.integer(0)))
+}
+
+pub spec fn Scene.gives(self, expected: Answer, depth: Int) -> Bool {
+  @answer(depth) fails :too_deep or (@answer(depth) returns given and given == expected)
+}
+
+pub spec fn Scene.call(self, function: Function, arguments: [GoValue], depth: Int) -> GoValue
+    fails Halt {
+  decreases (max(depth, 0), 2, 0)
+
+  unset = range_list(arguments.size, function.variable_count).map(_ => GoValue.unset)
+  :returns(given) = @execute(function.body, arguments + unset, depth) else fail :unsupported
+  given
+}
+
+pub spec fn Scene.execute(self, statements: [Statement], variables: [GoValue], depth: Int) -> Flow
+    fails Halt {
+  decreases (max(depth, 0), 1, statements.size)
+
+  first = statements.first() else return :continues(variables)
+  match @step(first, variables, depth) {
+    :returns(given) => :returns(given)
+    :continues(changed) => @execute(statements[1..], changed, depth)
+  }
+}
+
+pub spec fn Scene.step(self, statement: Statement, variables: [GoValue], depth: Int) -> Flow
+    fails Halt {
+  decreases (max(depth, 0), 0, 0)
+
+  if depth <= 0 { fail :too_deep }
+  match statement {
+    :assign([target], expr) =>
+      :continues(assign(variables, [target], [@evaluate(expr, variables, depth - 1)]))
+    :assign(targets, expr) => {
+      :tuple(items) = @evaluate(expr, variables, depth - 1) else fail :unsupported
+      :continues(assign(variables, targets, items))
+    }
+    :branch(condition, yes, no) => {
+      is_true = @is_number(@evaluate(condition, variables, depth - 1), 1)
+      @execute(if is_true { yes } else { no }, variables, depth - 1)
+    }
+    :give(expr) => :returns(@evaluate(expr, variables, depth - 1))
+  }
+}
+
+pub spec fn assign(variables: [GoValue], targets: [Size], values: [GoValue]) -> [GoValue]
+    fails Halt {
+  target = targets.last() else return variables
+  earlier = assign(variables, targets[..targets.size - 1], values)
+  if target >= earlier.size { fail :unsupported }
+  earlier.with_item_at(target, values.get(targets.size - 1) else fail :unsupported)
+}
+
+pub spec fn Scene.evaluate(self, expr: Expr, variables: [GoValue], depth: Int) -> GoValue
+    fails Halt {
+  decreases (max(depth, 0), 0, 0)
+
+  if depth <= 0 { fail :too_deep }
+  inner = depth - 1
+  match expr {
+    :constant(sample) => :scalar(sample)
+    :nil => :nil
+    :variable(index) => variables.get(index) else fail :unsupported
+    :record(side) => @record(side)
+    :position(side) => :position(side)
+    :outside(variable, id) => :outside(Outside { variable, id })
+    :element(slice, index) =>
+      @element(@evaluate(slice, variables, inner), @evaluate(index, variables, inner))
+    :field(base, name) => @field(@evaluate(base, variables, inner), name)
+    :dereference(pointer) => @dereference(@evaluate(pointer, variables, inner))
+    :address(target) => :address(@evaluate(target, variables, inner))
+    :choose(condition, yes, no) => {
+      is_true = @is_number(@evaluate(condition, variables, inner), 1)
+      @evaluate(if is_true { yes } else { no }, variables, inner)
+    }
+    :operate(operator, first, second) =>
+      @operate(operator, @evaluate(first, variables, inner), @evaluate(second, variables, inner))
+    :calculate(arithmetic, first, second, type_id) => {
+      (x, y) = (@evaluate(first, variables, inner), @evaluate(second, variables, inner))
+      @calculate(arithmetic, x, y, type_id)
+    }
+    :convert(value, type_id) => @convert(@evaluate(value, variables, inner), type_id)
+    :first_nonzero(items) => @first_nonzero(@evaluate_all(items, variables, inner))
+    :call(index, arguments) => {
+      values = @evaluate_all(arguments, variables, inner)
+      @call(@program.functions.get(index) else fail :unsupported, values, inner)
+    }
+    :tuple(items) => :tuple(@evaluate_all(items, variables, inner))
+  }
+}
+
+pub spec fn Scene.evaluate_all(self, exprs: [Expr], variables: [GoValue], depth: Int) -> [GoValue]
+    fails Halt {
+  decreases (max(depth, 0), 1, exprs.size)
+
+  last = exprs.last() else return []
+  @evaluate_all(exprs[..exprs.size - 1], variables, depth) + [@evaluate(last, variables, depth)]
+}
+
+pub spec fn Scene.first_nonzero(self, values: [GoValue]) -> GoValue fails Halt {
+  first = values.first() else return number(0)
+  if @is_number(first, 0) { @first_nonzero(values[1..]) } else { first }
+}
+
+pub spec fn Scene.is_number(self, value: GoValue, n: i128) -> Bool fails Halt {
+  @scalar(value) == Sample.integer(n)
+}
 
 pub spec fn Scene.contents(self, side: Side) -> Contents {
   if side is :left { @left } else { @right }
