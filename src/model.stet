@@ -10,6 +10,7 @@ import ./samples { Sample }
 import ./search { Domain, Records, Who }
 import ./syntax { Program }
 import ./trees { Tree, Value }
+import ./trials { is_layout_for }
 
 pub type Model {
   pub readonly layout: Layout,
@@ -27,6 +28,8 @@ pub type Model {
   claim @fields.size <= 6 and fields.are_all_fields(@fields, @layout.columns, @tree)
 
 pub fn Model.new(program: Program) -> Model {
+  claim if succeeds { result.is_of(program) }
+
   reduce.Reduced { layout, tree, slice } = reduce.reduce(program)
   ladders = layout.columns.map(column => Ladder(column))
   domains = ladders.map(ladder => ladder.domain())
@@ -52,7 +55,13 @@ pub fn Model.field_names(self) -> List<Text> {
 
 // Returns the Go value that has this rank, or none for a NaN.
 pub fn Model.sample(self, column: ColumnId, value: Value) -> Sample? {
+  claim @ladders.get(column) is some(ladder) and ladder.ranks(result, value)
+
   @ladders[column].sample(value)
+}
+
+pub spec fn Model.is_of(self, program: Program) -> Bool {
+  is_layout_for(@layout, program) and reduce.is_tree_of(@unranked, program, @layout, @slice)
 }
 
 // A tree that orders the samples sorts any three rows of Go's values.

@@ -140,6 +140,13 @@ fn Machine.is_missing(edit self, run: Run, side: Side, place: PlaceId) -> Bool {
 
 // The function's own test against nil.
 fn Machine.is_nil(edit self, run: Run, value: Value) -> Bool {
+  // Whatever is tested for nil is tried as nil, except by a getter's test of the whole record.
+  claim if succeeds
+      and value is :place(_, place)
+      and not (run.is_getter and place == record_place) {
+    @layout.places.get(place)?.presence is not none
+  }
+
   claim every trial: Trial {
     if succeeds and @leads_to(trial) and run.fits(trial) {
       result == trial.scene.is_nil(value.meaning(trial))

@@ -5,6 +5,7 @@ import ./golang { Comparison }
 import ./laws { Counterexample, Style, is_genuine, is_order }
 import ./layout { Unsupported }
 import ./model { Model }
+import ./promises { replays, sorts_any_three }
 import ./search { Domain, is_record }
 import ./trees { Record }
 
@@ -19,6 +20,8 @@ pub fn style_of(comparison: Comparison) -> Style {
 
 // A tree of modest size can still take hours to search, if several fields have many constants.
 pub fn judge_within(time_limit: Duration, comparison: Comparison) -> Verdict {
+  claim result is :unchecked(_) or identical(result, judge(comparison))
+
   limits = tasks.Limits { cpu: :total(time_limit) }
   verdict = tasks.isolated(limits, () => cores.compute(() => judge(comparison))) catch stop {
     if stop.reason is not :cpu { panic("the check of {comparison.name} was stopped: {stop}") }
@@ -41,16 +44,35 @@ pub fn judge(comparison: Comparison) -> Verdict {
     }
   }
 
-  model = match comparison.code {
-    :translated(program) => Model(program) catch Unsupported { reason } {
-      return :unchecked(reason)
-    }
+  // The verdict is true of the function itself, and not only of its tree.
+  claim if result is :passed(model) {
+    comparison.code is :translated(program)
+      and sorts_any_three(program, style_of(comparison), model)
+  }
+
+  claim if result is :broken(model, examples, _) {
+    comparison.code is :translated(program)
+      and every found in examples { replays(program, model, found.records) }
+  }
+
+  claim if result is :broken(model, _, only_by_nan) {
+    only_by_nan == is_order(style_of(comparison), model.tree, without_nans(model.domains))
+  }
+
+  program = match comparison.code {
+    :translated(translated) => translated
     :unsupported(reason) => return :unchecked(reason)
   }
 
+  model = Model(program) catch Unsupported { reason } { return :unchecked(reason) }
   style = style_of(comparison)
   examples = laws.find_counterexamples(style, model.tree, model.domains)
-  if examples.is_empty() { return :passed(model) }
+  if examples.is_empty() {
+    proof promises.order_sorts_any_three(program, style, model)
+    return :passed(model)
+  }
+
+  proof promises.any_records_replay(program, model)
 
   // An example that needs no NaN is more likely to be met in real data.
   without_nan = laws.find_counterexamples(style, model.tree, without_nans(model.domains))
@@ -63,7 +85,11 @@ pub fn judge(comparison: Comparison) -> Verdict {
 
 fn without_nans(domains: [Domain]) -> List<Domain> {
   claim every record: Record {
-    if is_record(record, result) { is_record(record, domains) }
+    if is_record(record, result) { is_record(record, domains) and not record.has(:nan) }
+  }
+
+  claim every record: Record {
+    if is_record(record, domains) and not record.has(:nan) { is_record(record, result) }
   }
 
   domains.map(domain => domain.filter(value => value is not :nan))
