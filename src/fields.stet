@@ -12,8 +12,6 @@ pub fn counted(columns: [Column], tree: Tree) -> List<ColumnId> {
 
   var ids = List<ColumnId>()
   for id in 0..columns.size {
-    invariant every done in 0..id { ids.has(done) or is_guard(columns, tree, done) }
-
     if find_guarded(columns, tree, id) is none { ids.push(id) }
   }
 

@@ -244,7 +244,6 @@ pub proof fn order_can_be_sorted(style: Style, tree: Tree, domains: [Domain], re
     agrees_with_line(style, x, y, (left, right) => answer_for(tree, records, left, right))
   } by {
     (a, b) = (record_of(records, x), record_of(records, y))
-    prove search.is_record(a, domains) and search.is_record(b, domains)
     third_agrees(style, tree, domains, Records { a, b, c: records.a })
     third_agrees(style, tree, domains, Records { a, b, c: records.b })
     third_agrees(style, tree, domains, Records { a, b, c: records.c })

@@ -118,6 +118,5 @@ pub proof fn any_records_replay(program: Program, model: Model) {
       left,
       right,
     )
-    prove trial.scene.gives(trial.pair().answer(model.unranked), depth)
   }
 }

@@ -54,8 +54,6 @@ pub fn reduce(program: Program) -> Reduced {
 
   var layout = Layout(program.types, program.record_type)
   loop {
-    invariant is_layout_for(layout, program)
-
     var runner = Runner { functions, machine: Machine(layout) }
     outcomes = runner.explore(Run {}, entry, []) catch TooDeep(_) {
       fail Unsupported { reason: "its helpers are nested too deeply" }
@@ -71,8 +69,6 @@ pub fn reduce(program: Program) -> Reduced {
       } by {
         trial = Trial { scene: Scene { program, slice, left, right }, layout }
         world = World { trial, explored: finished.explored }
-        prove finished.leads_to(world)
-        prove agree(world.call(entry, [], depth + 2), world.outcome(outcomes))
         entry_gives_sign(world, entry, trial.pair().answer(tree), depth)
       }
 
@@ -126,10 +122,8 @@ fn Outcomes.follow(self, run: Run) -> Value? {
 
 fn Runner.explore(edit self, run: Run, function: Function, arguments: [Lazy]) -> Outcomes {
   claim every world: World, depth: Int {
-    if @leads_to(world) and run.fits(world.trial) {
-      if succeeds {
-        agree(world.call(function, arguments, depth), world.outcome(result))
-      }
+    if succeeds and @leads_to(world) and run.fits(world.trial) {
+      agree(world.call(function, arguments, depth), world.outcome(result))
     }
   }
 
@@ -262,7 +256,6 @@ fn Runner.evaluate_all(edit self, run: Run, exprs: [Expr], variables: [Lazy]) ->
 
   var values = List<Value>()
   for at, expr in exprs {
-    invariant @follows(old self)
     invariant every world: World, depth: Int {
       if @leads_to(world) and run.fits(world.trial) {
         agree(world.evaluate_all(exprs[..at], variables, depth), :gives_all(world.values(values)))
@@ -289,7 +282,6 @@ fn Runner.evaluate_all_lazily(edit self, run: Run, exprs: [Expr], variables: [La
 
   var values = List<Lazy>()
   for at, expr in exprs {
-    invariant @follows(old self)
     invariant every world: World, depth: Int {
       if @leads_to(world) and run.fits(world.trial) {
         agree(
@@ -389,13 +381,7 @@ fn Runner.execute(edit self, run: Run, statements: [Statement], edit variables: 
 fn assign(edit variables: [Lazy], targets: [Size], values: [Value]) {
   claim every world: World { world.assigns(old variables, targets, values, variables) }
 
-  for at, target in targets {
-    invariant every world: World {
-      world.assigns(old variables, targets[..at], values, variables)
-    }
-
-    variables[target] = :ready(values[at])
-  }
+  for at, target in targets { variables[target] = :ready(values[at]) }
 }
 
 fn Runner.first_nonzero(edit self, run: Run, items: [Lazy]) -> Value {

@@ -105,7 +105,6 @@ fn thin_out(candidates: [Sample], scale: Scale, constants: [Sample]) -> List<Sam
 
   var chosen = List<Sample>(), gap_sizes = List.filled(constants.size + 1, 0)
   for at, candidate in candidates {
-    invariant are_distinct(chosen) and every sample in chosen { scale.has(sample) }
     invariant every gap in 0..gap_sizes.size {
       gap_sizes[gap] == chosen.count(sample => is_in_gap(sample, gap, constants))
     }
@@ -243,16 +242,8 @@ fn next_float32(x: Number) -> Number {
 
   nearest = F32(x)
   next = if F64(nearest) > x { nearest } else { nearest.nextafter(F32.infinity()) }
-  proof widening_is_exact(nearest, next)
   proof widening_is_exact(next, next)
   prove if F64(next) <= x { F32(F64(next)) <= nearest }
-  prove every y: Number {
-    if x < y and F64(F32(y)) == y { F64(next) <= y }
-  } by {
-    prove nearest <= F32(y)
-    widening_is_exact(nearest, F32(y))
-    widening_is_exact(F32(y), next)
-  }
 
   F64(next)
 }

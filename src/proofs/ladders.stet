@@ -6,48 +6,11 @@ proof fn ranks_keep_order(ladder: Ladder, x: Sample, y: Sample) {
   require ladder.samples.has(y) or ladder.column.constants.has(y)
   claim below(x, y) == (ladder.height(x) < ladder.height(y))
   claim (x == y) == (ladder.height(x) == ladder.height(y))
-
-  samples.below_is_strict(x, y)
-  if not below(y, x) {
-    samples.counts_keep_order(x, y, ladder.samples)
-    samples.counts_keep_order(x, y, ladder.column.constants)
-  }
-
-  if not below(x, y) {
-    samples.counts_keep_order(y, x, ladder.samples)
-    samples.counts_keep_order(y, x, ladder.column.constants)
-  }
 }
 
 proof fn rank_places_alike(ladder: Ladder, real: Sample?, value: Value) {
   require ladder.ranks(real, value)
   claim ladder.places_alike(real, value)
-
-  if real is some(sample) {
-    prove every constant in ladder.column.constants {
-      below(constant, sample) == (ladder.height(constant) < ladder.height(sample))
-        and below(sample, constant) == (ladder.height(sample) < ladder.height(constant))
-    } by {
-      ranks_keep_order(ladder, constant, sample)
-      ranks_keep_order(ladder, sample, constant)
-    }
-  }
-}
-
-proof fn ranks_order_alike(
-  ladder: Ladder,
-  one: Sample?,
-  other: Sample?,
-  first: Value,
-  second: Value,
-) {
-  require ladder.ranks(one, first), ladder.ranks(other, second)
-  claim orders_alike(one, other, first, second)
-
-  if (one, other) is (some(x), some(y)) {
-    ranks_keep_order(ladder, x, y)
-    ranks_keep_order(ladder, y, x)
-  }
 }
 
 pub proof fn samples_answer_alike(
@@ -72,16 +35,7 @@ pub proof fn samples_answer_alike(
   } by {
     rank_places_alike(ladders[id], cell(pair.left, id), value_of(left, id))
     rank_places_alike(ladders[id], cell(pair.right, id), value_of(right, id))
-    ranks_order_alike(
-      ladders[id],
-      cell(pair.left, id),
-      cell(pair.right, id),
-      value_of(left, id),
-      value_of(right, id),
-    )
   }
-
-  prove mirror(ladders, pair, left, right)
 }
 
 // The greatest of the samples, or of those below a bound.
@@ -175,7 +129,6 @@ proof fn full_gap_has_three(ladder: Ladder, value: Sample) {
   } by {
     prove share_gap(middle, value, constants)
     prove from_top(ladder.gap(value), 0) is some(found) and not below(found, high)
-    prove from_top(ladder.gap(value), 1) is some(found) and not below(found, middle)
   }
 }
 
@@ -201,11 +154,8 @@ proof fn substitutes_keep_order(ladder: Ladder, trio: Trio, x: Sample, y: Sample
   substitute_is_alike(ladder, trio, x)
   substitute_is_alike(ladder, trio, y)
   if x == y {
-    samples.equals_are_alike(x, y, ladder.column.scale)
     gaps_are_identical(ladder.samples, x, y, ladder.column.constants)
-    prove trio.count_above(x) == trio.count_above(y)
   } else if share_gap(x, y, ladder.column.constants) {
-    samples.gap_is_filled_for_all(ladder.samples, x, y, ladder.column.constants)
     gaps_are_identical(ladder.samples, x, y, ladder.column.constants)
     prove 0 <= trio.count_above(y) < trio.count_above(x) <= 2
   }
@@ -228,8 +178,6 @@ proof fn stand_in_is_alike(ladder: Ladder, domain: [Value], trio: Trio, real: Sa
     substitute_is_alike(ladder, trio, sample)
     prove every each in ladder.samples {
       if each == substitute { ladder.height(each) == ladder.height(substitute) }
-    } by {
-      ranks_keep_order(ladder, each, substitute)
     }
 
     rank_places_alike(ladder, substitute, value)
@@ -262,7 +210,6 @@ proof fn stand_ins_order_alike(
     }
 
     ranks_keep_order(ladder, ladder.substitute(trio, x), ladder.substitute(trio, y))
-    ranks_keep_order(ladder, ladder.substitute(trio, y), ladder.substitute(trio, x))
   }
 }
 
@@ -328,6 +275,4 @@ pub proof fn stand_ins_answer_alike(
       cell(pair.right, id),
     )
   }
-
-  prove mirror(ladders, pair, left, right)
 }

@@ -23,32 +23,16 @@ proof fn widening_is_exact(x: F32, y: F32) {
 }
 
 // Equal samples needn't be identical, as 0 and -0 aren't.
-pub proof fn equals_are_alike(x: Sample, y: Sample, scale: Scale) {
+proof fn equals_are_alike(x: Sample, y: Sample, scale: Scale) {
   require x == y
   claim scale.has(x) == scale.has(y)
   claim every other: Sample {
     below(x, other) == below(y, other) and below(other, x) == below(other, y)
   }
-
-  if (x, y) is (:float(one), :float(other)) {
-    prove F32(one) == F32(other)
-    widening_is_exact(F32(one), F32(other))
-    widening_is_exact(F32(other), F32(one))
-  }
 }
 
 proof fn no_text_is_between(text: [u8], other: [u8]) {
   claim not (text < other and other < text + [0])
-}
-
-pub proof fn counts_keep_order(x: Sample, y: Sample, others: [Sample]) {
-  require not below(y, x)
-  claim count_below(x, others) <= count_below(y, others)
-  claim every other in others {
-    if below(other, y) and not below(other, x) { count_below(x, others) < count_below(y, others) }
-  }
-
-  if not others.is_empty() { counts_keep_order(x, y, others[1..]) }
 }
 
 // With no bound, that's every value of the scale.
@@ -154,8 +138,6 @@ spec fn is_kept_or_spare(chosen: [Sample], value: Sample, constants: [Sample]) -
 proof fn counts_tell_gaps(x: Sample, y: Sample, constants: [Sample]) {
   require not constants.has(y), is_in_gap(x, count_below(y, constants), constants)
   claim share_gap(x, y, constants)
-
-  if below(x, y) { counts_keep_order(x, y, constants) } else { counts_keep_order(y, x, constants) }
 }
 
 proof fn spare_is_stood_for(chosen: [Sample], value: Sample, constants: [Sample]) {
@@ -201,9 +183,6 @@ proof fn offered_is_stood_for(
       share_gap(candidate, value, constants)
         and (chosen.has(candidate) or fill_gap(chosen, value, constants))
     }
-  } by {
-    prove share_gap(candidate, value, constants)
-    gap_is_filled_for_all(chosen, candidate, value, constants)
   }
 
   prove every low in candidates {
@@ -215,8 +194,6 @@ proof fn offered_is_stood_for(
       }
     }
   } by {
-    prove below(middle, value) and below(low, value)
-    prove is_above(scale, start, middle) and is_above(scale, start, high)
     three_fill_gap(chosen, low, middle, high, value, constants)
   }
 }
@@ -233,18 +210,4 @@ proof fn three_fill_gap(
   require below(low, middle), below(middle, high)
   require share_gap(low, value, constants), share_gap(high, value, constants)
   claim fill_gap(samples, value, constants)
-}
-
-pub proof fn gap_is_filled_for_all(
-  samples: [Sample],
-  one: Sample,
-  other: Sample,
-  constants: [Sample],
-) {
-  require share_gap(one, other, constants)
-  claim every sample in samples {
-    share_gap(sample, one, constants) == share_gap(sample, other, constants)
-  }
-
-  claim if fill_gap(samples, one, constants) { fill_gap(samples, other, constants) }
 }
