@@ -260,3 +260,24 @@ spec fn three_way(x: Sample?, y: Sample?) -> Int {
   if y is none { return 1 }
   if is_less(x, y) { -1 } else if is_less(y, x) { 1 } else { 0 }
 }
+
+// The claims leave out a depth that's too small, so they'd say nothing if every depth were. This
+// works out `func less(a, b int) bool { return a < b }`.
+pub proof fn less_has_an_answer(scene: Scene, x: i128, y: i128) {
+  spec whole = Location { route: :whole, type_id: scene.program.record_type }
+  spec less = Expr.operate(:less, :variable(0), :variable(1))
+
+  require scene.program.functions.first() is some(function)
+    and function.variable_count == 2
+    and identical(function.body, [:give(less)])
+  require identical(scene.program.arguments, [:record(:left), :record(:right)])
+  require scene.left.values.get(whole) == Sample.integer(x), not scene.left.nils.has(whole)
+  require scene.right.values.get(whole) == Sample.integer(y), not scene.right.nils.has(whole)
+
+  claim scene.answer(4) == :returns(Int(x < y))
+
+  records = [scene.record(:left), scene.record(:right)]
+  prove identical(scene.evaluate_all(scene.program.arguments, [], 3), records)
+  prove identical(scene.evaluate(less, records, 2), truth(x < y))
+  prove identical(scene.call(scene.program.functions[0], records, 3), truth(x < y))
+}

@@ -62,6 +62,14 @@ test "a function that looks beyond matching fields isn't reduced" {
       `var xs []int; func less(a, b Row) bool { return xs[a.ID] < xs[b.ID] }`,
       "it looks something up by an index",
     ),
+    (
+      `var pin *Row; func less(a, b Row) bool { return pin == nil && a.ID < b.ID }`,
+      "it depends on pin, which isn't part of the records",
+    ),
+    (
+      `func less(a, b Row) bool { return []byte(a.Name) == nil }`,
+      "it compares a converted value with nil",
+    ),
     (`func less[T cmp.Ordered](a, b T) bool { return a < b }`, "the record has the type T"),
   )
 

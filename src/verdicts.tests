@@ -257,6 +257,8 @@ test "a nil byte slice is missing, and also equal to an empty one" {
 test "arithmetic on constants, and conversions that keep every value, are followed" {
   body = each(
     `return -cmp.Compare(a.ID, b.ID)`,
+    `return 2*cmp.Compare(a.ID, b.ID) + cmp.Compare(a.Age, b.Age)`,
+    `if a.Score == -1e-400 && a.Score != -0.0 { return 1 }; return 0`,
     `const descending = -1; return descending * strings.Compare(a.Name, b.Name)`,
     `x, y := 0, 0; if a.Done { x = 1 }; if b.Done { y = 1 }; return x - y`,
     `return cmp.Compare(int(a.Kind), int(b.Kind))`,

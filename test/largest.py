@@ -1,5 +1,5 @@
 #!/usr/bin/env python3
-"""Runs the built program on the largest correct comparisons that its limits allow."""
+"""Runs the built program on the largest correct comparisons that its limits allow, and one that's larger."""
 import os
 import subprocess
 
@@ -42,3 +42,14 @@ func byName(a, b Row) int {{ return cmp.Or(nameRank(a.Name) - nameRank(b.Name), 
 
 run = subprocess.run([os.environ["PROGRAM"], "largest.go"], capture_output=True, text=True)
 assert run.returncode == 0 and "4 comparisons: 4 passed" in run.stdout, run.stdout + run.stderr
+
+# This is correct too, but its tree would have 2^36 paths.
+flips = "; ".join(f"if {side}.{field} < {n} {{ {side}Odd = !{side}Odd }}" for side in "ab" for field in FIELDS for n in range(3))
+with open("larger.go", "w") as file:
+    file.write(f"""package rows
+type Row struct {{ {", ".join(FIELDS)} int }}
+func less(a, b Row) bool {{ var aOdd, bOdd bool; {flips}; return aOdd && !bOdd }}
+""")
+
+run = subprocess.run([os.environ["PROGRAM"], "larger.go"], capture_output=True, text=True)
+assert run.returncode == 3 and "unchecked: its decision tree is too large" in run.stdout, run.stdout + run.stderr
