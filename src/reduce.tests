@@ -30,6 +30,17 @@ test "a number's sign is all that's kept" {
   expect reduced(compare(`return -7`)).tree == :leaf(:returns(-1))
 }
 
+test "variables start at zero, and arithmetic on them is exact" {
+  body = each(
+    `var x float64; return x == 0`,
+    `var x string; return x == ""`,
+    `var x *int; return x == nil`,
+    `x, y := 5, 3; return x+y == 8 && x-y == 2 && x*y == 15 && -x == -5`,
+  )
+
+  expect reduced(less(body)).tree == :leaf(:returns(1))
+}
+
 test "positions in a slice stand for its records" {
   found = reduced(comparison_in(`
     type sorter struct{ rows []Row }

@@ -70,6 +70,24 @@ test "extreme values are written exactly" {
   expect report_on(less("return {condition}")).lines()[2] == "    a := {record}"
 }
 
+test "each integer type is tried up to its limits, and no further" {
+  (name, low, high) = each(
+    ("int8", "-128", "127"),
+    ("int16", "-32768", "32767"),
+    ("int32", "-2147483648", "2147483647"),
+    ("uint8", "0", "255"),
+    ("uint16", "0", "65535"),
+    ("uint32", "0", "4294967295"),
+  )
+
+  limit = each(low, high)
+  expect report_on(comparison_in("func less(a, b {name}) bool \{ return a == {limit} }")).lines()[2]
+    == "    a := {name}({limit})"
+  expect report_on(
+    comparison_in("func less(a, b {name}) bool \{ return int(a) < {low} || int(a) > {high} }")
+  ) == "passed (the record)\n"
+}
+
 test "a pass says which pointers were taken to be set, and counts a guard with its value" {
   expect report_on(
     comparison_in(`func less(a, b *Row) bool { return a.Owner.Name < b.Owner.Name }`)

@@ -120,6 +120,15 @@ test "what depends on an address is unchecked" {
     .starts_with("unchecked: it takes the address of a variable that it changes")
 }
 
+test "the address of a named result is unchecked, since a return changes it" {
+  source = `
+    func less(a, b Row) bool { _, p := id(a); return *p < b.ID }
+    func id(r Row) (n int, p *int) { return r.ID, &n }
+    `
+  expect outcome(comparison_in(source))
+    .starts_with("unchecked: it takes the address of a variable that it changes")
+}
+
 test "a method may take one of its records by pointer" {
   source = each(
     `func (a *Row) Less(b Row) bool { return a.ID < b.ID }`,
