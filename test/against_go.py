@@ -163,7 +163,7 @@ UNSUPPORTED = [
     f"if {test} {{ return 0 }}"
     for test in [
         "a.ID < b.Table", "a.ID == int(a.Kind)", "a.ID - b.ID == 0", "a.At == b.At", "&a.ID == &b.ID", "a.Key == (Key{})",
-        "any(a.ID) == any(b.ID)", "descending", 'cmp.Or(a.Name, "x") == ""',
+        "any(a.ID) == any(b.ID)", "a.Done != b.Count.Valid", "descending", 'cmp.Or(a.Name, "x") == ""',
     ]
 ] + [
     "for range 1 {}", "descending = true", "a.ID = 0", "_ = <-make(chan int)", "defer func() {}()", "println()", "panic(0)",
@@ -197,9 +197,12 @@ def condition(fields, depth):
 
 
 def statements(fields, depth):
-    """Changes and shadows the bools p and q, and sometimes returns."""
+    """Changes and shadows the bools p and q, and sometimes returns.
+
+    One side of each == is negated, or it could compare two different fields, which is unsupported.
+    """
     def value():
-        return rng.choice(["", "", "p && ", "q || ", "p != ", "!q == "]) + condition(fields, 0)
+        return rng.choice(["", "", "p && ", "q || ", "!p != ", "!q == "]) + condition(fields, 0)
 
     def statement():
         choices = ["p = VALUE", "q = VALUE", "p, q = q, p", "q, p = VALUE, q", "if VALUE { return p }"]
@@ -207,8 +210,8 @@ def statements(fields, depth):
             choices += [
                 "if VALUE { BLOCK } else { BLOCK }",
                 "if p := VALUE; p { BLOCK } else if q { q = p }",
-                "switch q := VALUE; p { default: BLOCK; case q: BLOCK }",
-                "{ var p bool; BLOCK; q = q != p }",
+                "switch q := VALUE; !p { default: BLOCK; case q: BLOCK }",
+                "{ var p bool; BLOCK; q = !q == p }",
                 "{ p := !p; p, r := VALUE, p; q = p && r }",
             ]
         return re.sub("VALUE|BLOCK", lambda found: value() if found[0] == "VALUE" else statements(fields, depth - 1), rng.choice(choices))
@@ -266,7 +269,7 @@ def generate(name):
     if kind == "random":
         result, body = "bool", f"return {condition(fields, rng.randint(0, 2))}"
     elif kind == "variables":
-        result, body = "bool", f"p, q := {condition(fields, 0)}, false; {statements(fields, 2)}; return p != q"
+        result, body = "bool", f"p, q := {condition(fields, 0)}, false; {statements(fields, 2)}; return !p == q"
     else:
         steps = [rng.choice(FIELDS[field][0]) for field in fields]
         if form.can_swap_records(steps) and rng.random() < 0.5:
