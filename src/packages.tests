@@ -14,22 +14,35 @@ fn headings(files: [File], prefix: Str = "") -> List<Text> {
     .map(found => copy report.describe(found, verdicts.judge(found)).lines()[0])
 }
 
+const caller =
+  `package db; import "example.com/db/ids"; func less(a, b int) bool { return ids.Ahead(a, b) }`
+
 // A module whose comparison leaves the work to another of its packages.
 fn module(folder: Str, operator: Str) -> List<File> {
+  helper = "package ids; func Ahead(a, b int) bool \{ return a {operator} b }"
   [
     file("{folder}/go.mod", "module example.com/db"),
-    file(
-      "{folder}/sort.go",
-      `package db; import "example.com/db/ids"; func less(a, b int) bool { return ids.Ahead(a, b) }`,
-    ),
-    file(
-      "{folder}/ids/ids.go",
-      "package ids; func Ahead(a, b int) bool \{ return a {operator} b }",
-    ),
+    file("{folder}/sort.go", caller),
+    file("{folder}/ids/ids.go", helper),
   ]
 }
 
 test "each of two copies of a module uses its own packages" {
   expect headings(module("new", "<") + module("old", "<="))
     == ["new/sort.go:1: less: passed (the record)", "old/sort.go:1: less: broken"]
+}
+
+test "a module's verdicts are the same with a copy of it anywhere, even if parts are left out" {
+  (own_operator, other_operator) = each(("<", "<="), ("<=", "<"))
+  own = module("src/db", own_operator).first_items(each(2, 3))
+  other = module(each("a", "z", "src", "src/db/a", "src/db/z"), other_operator)
+  expect headings(own + other.first_items(each(1, 3)), "src/db/sort.go") == headings(own)
+}
+
+test "another module's package is used only if just one was given by that path" {
+  app = [file("app/go.mod", "module example.com/app"), file("app/sort.go", caller)]
+
+  expect headings(app + module("db", "<="), "app/") == ["app/sort.go:1: less: broken"]
+  expect headings(app + module("db", "<=") + module(each("a", "z"), "<"), "app/")
+    == ["app/sort.go:1: less: unchecked: it calls ids.Ahead (app/sort.go:1)"]
 }
