@@ -3,7 +3,6 @@ package gosource
 
 import (
 	"bytes"
-	"errors"
 	"go/ast"
 	"go/build"
 	"go/parser"
@@ -12,7 +11,6 @@ import (
 	"io"
 	"maps"
 	"path"
-	"regexp"
 	"slices"
 )
 
@@ -25,7 +23,8 @@ type Program struct {
 	SyntaxErrors []error
 
 	packages     []*Package
-	byImportPath map[string]*Package
+	standard     map[string]*Package
+	byImportPath map[string][]*Package
 	functions    []*Function
 	declarations map[types.Object]*Function
 }
@@ -37,13 +36,14 @@ type Package struct {
 	Info       *types.Info
 	TypeErrors []types.Error
 
+	module     module
 	importPath string
 	files      []*ast.File
 }
 
 // Load takes the contents of Go files and go.mod files, by their names.
 func Load(contents map[string][]byte) *Program {
-	p := &Program{Positions: token.NewFileSet(), byImportPath: map[string]*Package{}}
+	p := &Program{Positions: token.NewFileSet(), byImportPath: map[string][]*Package{}}
 	p.addStandardPackages()
 
 	type key struct{ folder, packageName, lonelyFile string }
@@ -69,20 +69,20 @@ func Load(contents map[string][]byte) *Program {
 	}
 
 	for _, k := range keys {
+		module, importPath := moduleOf(k.folder, contents)
+
 		// In a folder of separate programs, a name has to mean what its own file declares.
 		if k.lonelyFile != "" || declareANameTwice(groups[k]) {
 			for _, file := range groups[k] {
-				p.packages = append(p.packages, &Package{importPath: k.folder, files: []*ast.File{file}})
+				p.packages = append(p.packages, &Package{module: module, importPath: k.folder, files: []*ast.File{file}})
 			}
 			continue
 		}
-		pkg := &Package{importPath: k.folder, files: groups[k]}
+		pkg := &Package{module: module, importPath: k.folder, files: groups[k]}
 		p.packages = append(p.packages, pkg)
-		if importPath, ok := importPathOf(k.folder, contents); ok && !notImportable.MatchString(k.packageName) {
+		if importPath != "" && !notImportable.MatchString(k.packageName) {
 			pkg.importPath = importPath
-			if p.byImportPath[importPath] == nil {
-				p.byImportPath[importPath] = pkg
-			}
+			p.byImportPath[importPath] = append(p.byImportPath[importPath], pkg)
 		}
 	}
 	for _, pkg := range p.packages {
@@ -137,26 +137,6 @@ func topLevelNames(file *ast.File) (names []*ast.Ident) {
 	return names
 }
 
-var (
-	moduleLine    = regexp.MustCompile(`(?m)^\s*module\s+"?([^\s"]+)`)
-	notImportable = regexp.MustCompile(`^main$|_test$`)
-)
-
-// importPathOf works out a folder's import path from the nearest go.mod that was given.
-func importPathOf(folder string, contents map[string][]byte) (string, bool) {
-	below := ""
-	for {
-		if match := moduleLine.FindSubmatch(contents[path.Join(folder, "go.mod")]); match != nil {
-			return path.Join(string(match[1]), below), true
-		}
-		name := path.Base(folder)
-		if name == "." || name == ".." || name == "/" {
-			return "", false
-		}
-		folder, below = path.Dir(folder), path.Join(name, below)
-	}
-}
-
 func (p *Program) check(pkg *Package) {
 	if pkg.Types != nil {
 		return
@@ -169,24 +149,11 @@ func (p *Program) check(pkg *Package) {
 		Selections: map[*ast.SelectorExpr]*types.Selection{},
 	}
 	config := &types.Config{
-		Importer:    p,
+		Importer:    importer{p, pkg.module},
 		FakeImportC: true,
 		Sizes:       Sizes,
 		Error:       func(err error) { pkg.TypeErrors = append(pkg.TypeErrors, err.(types.Error)) },
 	}
 	// This returns the first of the errors that config.Error has collected.
 	_ = types.NewChecker(config, p.Positions, pkg.Types, pkg.Info).Files(pkg.files)
-}
-
-// Import makes a Program a types.Importer.
-func (p *Program) Import(importPath string) (*types.Package, error) {
-	pkg := p.byImportPath[importPath]
-	if pkg == nil {
-		return nil, errors.New("it isn't among the files that were given")
-	}
-	p.check(pkg)
-	if !pkg.Types.Complete() {
-		return nil, errors.New("import cycle")
-	}
-	return pkg.Types, nil
 }

@@ -72,12 +72,13 @@ var standardPackages = map[string]string{
 }
 
 func (p *Program) addStandardPackages() {
+	p.standard = map[string]*Package{}
 	for importPath, source := range standardPackages {
 		file, err := parser.ParseFile(p.Positions, importPath, source, parser.SkipObjectResolution)
 		if err != nil {
 			panic(err)
 		}
-		p.byImportPath[importPath] = &Package{importPath: importPath, files: []*ast.File{file}}
+		p.standard[importPath] = &Package{importPath: importPath, files: []*ast.File{file}}
 	}
 }
 
@@ -88,7 +89,7 @@ func (p *Program) StandardName(object types.Object) string {
 		return ""
 	}
 	importPath := object.Pkg().Path()
-	if standardPackages[importPath] == "" || p.byImportPath[importPath].Types != object.Pkg() {
+	if standard := p.standard[importPath]; standard == nil || standard.Types != object.Pkg() {
 		return ""
 	}
 	if function, ok := object.(*types.Func); ok {

@@ -1,0 +1,73 @@
+package gosource
+
+import (
+	"errors"
+	"go/types"
+	"path"
+	"regexp"
+)
+
+// A module is the folder of a go.mod that was given, and the import path that it declares.
+type module struct{ folder, importPath string }
+
+var (
+	moduleLine    = regexp.MustCompile(`(?m)^\s*module\s+"?([^\s"]+)`)
+	notImportable = regexp.MustCompile(`^main$|_test$`)
+)
+
+// moduleOf finds the nearest go.mod, and works out the folder's import path from it. If none was
+// given, both results are empty.
+func moduleOf(folder string, contents map[string][]byte) (module, string) {
+	below := ""
+	for {
+		if match := moduleLine.FindSubmatch(contents[path.Join(folder, "go.mod")]); match != nil {
+			return module{folder, string(match[1])}, path.Join(string(match[1]), below)
+		}
+		name := path.Base(folder)
+		if name == "." || name == ".." || name == "/" {
+			return module{}, ""
+		}
+		folder, below = path.Dir(folder), path.Join(name, below)
+	}
+}
+
+// resolve returns the package that an import path means in a module, or nil if that isn't sure.
+// Several modules may declare one path, as two checkouts of a project do.
+func (p *Program) resolve(importPath string, from module) *Package {
+	if standard := p.standard[importPath]; standard != nil {
+		return standard
+	}
+	var own, others []*Package
+	for _, pkg := range p.byImportPath[importPath] {
+		if pkg.module == from {
+			own = append(own, pkg)
+		} else if pkg.module.importPath != from.importPath {
+			others = append(others, pkg)
+		}
+	}
+	switch {
+	case len(own) == 1:
+		return own[0]
+	case len(own) == 0 && len(others) == 1:
+		return others[0]
+	}
+	return nil
+}
+
+// An importer is the types.Importer of a module's packages.
+type importer struct {
+	program *Program
+	from    module
+}
+
+func (i importer) Import(importPath string) (*types.Package, error) {
+	pkg := i.program.resolve(importPath, i.from)
+	if pkg == nil {
+		return nil, errors.New("it isn't among the files that were given")
+	}
+	i.program.check(pkg)
+	if !pkg.Types.Complete() {
+		return nil, errors.New("import cycle")
+	}
+	return pkg.Types, nil
+}
