@@ -46,3 +46,18 @@ test "another module's package is used only if just one was given by that path" 
   expect headings(app + module("db", "<=") + module(each("a", "z"), "<"), "app/")
     == ["app/sort.go:1: less: unchecked: it calls ids.Ahead (app/sort.go:1)"]
 }
+
+const tagged = "//go:build integration\n\n"
+
+test "a method in another file with a build tag hides an embedded one" {
+  rows = `
+    package db
+    type Base struct{ ID int }
+    type Row struct{ Base }
+    func (b Base) ahead(other Row) bool { return b.ID < other.ID }
+    func less(a, b Row) bool { return a.ahead(b) }
+    `
+  hider = `package db; func (r Row) ahead(other Row) bool { return true }`
+  expect headings([file("rows.go", tagged + rows), file("hider.go", tagged + hider)])
+    == ["rows.go:7: less: unchecked: a.ahead may be a method that isn't known here (rows.go:7)"]
+}
