@@ -61,3 +61,56 @@ test "a method in another file with a build tag hides an embedded one" {
   expect headings([file("rows.go", tagged + rows), file("hider.go", tagged + hider)])
     == ["rows.go:7: less: unchecked: a.ahead may be a method that isn't known here (rows.go:7)"]
 }
+
+// The first word of the verdict on a comparison of something that's two levels below the record.
+fn rank_verdict(declarations: Str, call: Str, beside: [File]) -> Text {
+  source = """
+    {tagged}package db
+    import ("database/sql"; "time")
+    type Middle struct\{ Base }
+    {declarations}
+    func less(a, b Row) bool \{ return a.{call} < b.{call} }
+    """
+  headings([file("rows.go", source)] + beside)[0].split(' ').list()[2]
+}
+
+test "an embedded field or method is used unless a method that wasn't read could hide it" {
+  (base, call) = each(
+    ("type Base struct\{ Rank int }", "Rank"),
+    ("type Base struct\{ n int }; func (b Base) Rank() int \{ return b.n }", "Rank()"),
+  )
+
+  (receiver, name, hides) = each(
+    ("Row", "Rank", true),
+    ("*Row", "Rank", true),
+    ("Middle", "Rank", true),
+    ("Extra[T]", "Rank", true),
+    ("(*Extra[T])", "Rank", true),
+    ("Row", "Other", false),
+    ("Unrelated", "Rank", false),
+  )
+
+  types = "type Extra[T any] int; type Row struct\{ *Middle; Extra[int] }; {base}"
+  method = "package db; func (_ {receiver}) {name}() int \{ return 0 }"
+  expect rank_verdict(types, call, [file("other.go", each("", tagged) + method)])
+    == if hides { "unchecked:" } else { "passed" }
+}
+
+test "so can a method of an embedded standard type, even one that isn't supported" {
+  (embedded, name, hides) = each(
+    ("time.Time", "Day", true),
+    ("*time.Time", "UnmarshalText", true),
+    ("time.Duration", "Hours", true),
+    ("time.Month", "String", true),
+    ("sql.NullInt64", "Value", true),
+    ("sql.Null[int]", "Scan", true),
+    ("time.Time", "Rank", false),
+    ("sql.NullInt64", "Rank", false),
+  )
+
+  types = """
+    type Base struct\{ n int }; func (b Base) {name}() int \{ return b.n }
+    type Row struct\{ Middle; {embedded} }
+    """
+  expect rank_verdict(types, "{name}()", []) == if hides { "unchecked:" } else { "passed" }
+}
