@@ -24,5 +24,6 @@
 - Folders named vendor or testdata, and names that start with `.` or `_`, are skipped unless they're named on the command line. Test files are read.
 - An import means a package of the importer's own module, and never one from another copy of that module. Failing that, it means the one other package that was given with that path. If there are several, it's unknown.
 - A file that isn't built on this machine is type-checked alone, and so is each file of a package in which two files declare the same name.
+- An embedded type's field or method is unsupported if a method of the same name could hide it, in any file of its package that was given.
 - Of the standard library, only the functions in README.md, `time`'s Duration, Month and Weekday, and `math`'s limits are known. A field of any other imported type is unknown, unless its package was given.
 - After a syntax error, the other files are still checked, and the exit code is 2. A file that can't be read stops the run.

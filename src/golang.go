@@ -572,9 +572,7 @@ func (s *scope) selector(node *ast.SelectorExpr) Expr {
 // followFields goes through any embedded structs, to the selected field or a method's receiver.
 func (s *scope) followFields(node *ast.SelectorExpr, selection *types.Selection) (Expr, types.Type) {
 	selected, t, indexes := s.expr(node.X), s.info.TypeOf(node.X), selection.Index()
-	if embedsUnknown(t, len(indexes)-1) {
-		panic(s.refuse(node.Pos(), "%s may belong to an embedded type that isn't known", types.ExprString(node)))
-	}
+	s.refuseIfHidden(node, t, len(indexes)-1)
 	if selection.Kind() == types.MethodVal {
 		indexes = indexes[:len(indexes)-1]
 	}
@@ -588,16 +586,24 @@ func (s *scope) followFields(node *ast.SelectorExpr, selection *types.Selection)
 	return selected, t
 }
 
-// embedsUnknown looks this many levels down for a type that could hide a deeper field or method.
-func embedsUnknown(t types.Type, levels int) bool {
+// refuseIfHidden looks this many levels down for something that go/types couldn't see, and that
+// would hide a deeper field or method.
+func (s *scope) refuseIfHidden(node *ast.SelectorExpr, t types.Type, levels int) {
+	if levels == 0 {
+		return
+	}
+	if s.source.MayHaveMethod(gosource.Pointee(t), node.Sel.Name) {
+		panic(s.refuse(node.Pos(), "%s may be a method that isn't known here", types.ExprString(node)))
+	}
 	fields, ok := gosource.Pointee(t).Underlying().(*types.Struct)
-	for i := 0; ok && levels > 0 && i < fields.NumFields(); i++ {
-		field := fields.Field(i)
-		if field.Embedded() && (!gosource.IsKnown(gosource.Pointee(field.Type())) || embedsUnknown(field.Type(), levels-1)) {
-			return true
+	for i := 0; ok && i < fields.NumFields(); i++ {
+		if field := fields.Field(i); field.Embedded() {
+			if !gosource.IsKnown(gosource.Pointee(field.Type())) {
+				panic(s.refuse(node.Pos(), "%s may belong to an embedded type that isn't known", types.ExprString(node)))
+			}
+			s.refuseIfHidden(node, field.Type(), levels-1)
 		}
 	}
-	return false
 }
 
 func (s *scope) field(base Expr, field *types.Var) Expr {

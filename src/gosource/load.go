@@ -27,6 +27,9 @@ type Program struct {
 	byImportPath map[string][]*Package
 	functions    []*Function
 	declarations map[types.Object]*Function
+
+	// The methods in all of a package's files, even those that aren't type-checked with it.
+	methods map[*types.Package]map[method]bool
 }
 
 // A Package is a set of files that are type-checked together. Type errors are expected, since the
@@ -36,6 +39,7 @@ type Package struct {
 	Info       *types.Info
 	TypeErrors []types.Error
 
+	folder     string
 	module     module
 	importPath string
 	files      []*ast.File
@@ -74,11 +78,11 @@ func Load(contents map[string][]byte) *Program {
 		// In a folder of separate programs, a name has to mean what its own file declares.
 		if k.lonelyFile != "" || declareANameTwice(groups[k]) {
 			for _, file := range groups[k] {
-				p.packages = append(p.packages, &Package{module: module, importPath: k.folder, files: []*ast.File{file}})
+				p.packages = append(p.packages, &Package{folder: k.folder, module: module, importPath: k.folder, files: []*ast.File{file}})
 			}
 			continue
 		}
-		pkg := &Package{module: module, importPath: k.folder, files: groups[k]}
+		pkg := &Package{folder: k.folder, module: module, importPath: k.folder, files: groups[k]}
 		p.packages = append(p.packages, pkg)
 		if importPath != "" && !notImportable.MatchString(k.packageName) {
 			pkg.importPath = importPath
@@ -89,6 +93,7 @@ func Load(contents map[string][]byte) *Program {
 		p.check(pkg)
 	}
 	p.collectFunctions()
+	p.collectMethods()
 	return p
 }
 
