@@ -114,3 +114,16 @@ test "so can a method of an embedded standard type, even one that isn't supporte
     """
   expect rank_verdict(types, "{name}()", []) == if hides { "unchecked:" } else { "passed" }
 }
+
+test "what test files import doesn't hide a package from the code that uses it" {
+  files = [
+    file("go.mod", "module db"),
+    file("a/a.go", `package a; type Row struct{ ID int }`),
+    file("a/a_test.go", `package a; import _ "db/b"`),
+    file("b/b.go", `package b`),
+    file("b/b_test.go", `package b; import _ "db/c"`),
+    file("c/c.go", `package c; import "db/a"; func less(x, y a.Row) bool { return x.ID < y.ID }`),
+  ]
+
+  expect headings(files) == ["c/c.go:1: less: passed (ID)"]
+}
