@@ -127,3 +127,34 @@ test "what test files import doesn't hide a package from the code that uses it" 
 
   expect headings(files) == ["c/c.go:1: less: passed (ID)"]
 }
+
+// Each package's record is defined from the one in the package before it.
+fn chain(names: [Str], test_imports: [Str]) -> List<File> {
+  var files: List<File> = [file("go.mod", "module db")]
+  for at, name in names {
+    row = if at == 0 {
+      "type Row struct\{ ID int }"
+    } else {
+      "import below \"db/{names[at - 1]}\"; type Row below.Row"
+    }
+
+    less = `func less(x, y Row) bool { return x.ID < y.ID }`
+    files.push(file("{name}/rows.go", "package {name}; {row}; {less}"))
+    files.push(file("{name}/rows_test.go", "package {name}; import _ \"db/{test_imports[at]}\""))
+  }
+
+  files
+}
+
+test "a chain of packages is read in full, whatever their order and whatever their tests import" {
+  names = each("a b c", "a c b", "b a c", "b c a", "c a b", "c b a").words().list()
+  test_imports = [each("a", "b", "c"), each("a", "b", "c"), each("a", "b", "c")]
+  expect headings(chain(names, test_imports))
+    == ["a", "b", "c"].map(name => "{name}/rows.go:1: less: passed (ID)")
+}
+
+test "a test file's comparison may use a package that only the tests import" {
+  source = `package a; import "db/b"; func less(x, y b.Row) bool { return x.ID < y.ID }`
+  files = [file("a/a.go", "package a"), file("a/a_test.go", source)] + chain(["b", "c"], ["c", "c"])
+  expect headings(files, "a/") == ["a/a_test.go:1: less: passed (ID)"]
+}
