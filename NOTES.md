@@ -23,6 +23,7 @@
 - A name marks a function that returns a bool if it has the word less, greater, before, after or precedes, and not equal, equals, eq, same or not. It marks one that returns a number if it has compare, cmp, comparator or comparison, or starts with by. Those also mark a bool function that uses `<`, `<=`, `>` or `>=`. The name of a variable, field or parameter that holds the function counts too, as does that of a function that returns it.
 - Folders named vendor or testdata, and names that start with `.` or `_`, are skipped unless they're named on the command line. Test files are read.
 - An import means a package of the importer's own module, and never one from another copy of that module. Failing that, it means the one other package that was given with that path. If there are several, it's unknown.
+- Where test files import each other's packages in a ring, one test file's import is unknown.
 - A file that isn't built on this machine is type-checked alone, and so is each file of a package in which two files declare the same name.
 - An embedded type's field or method is unsupported if a method of the same name could hide it, in any file of its package that was given.
 - Of the standard library, only the functions in README.md, `time`'s Duration, Month and Weekday, and `math`'s limits are known. A field of any other imported type is unknown, unless its package was given.

@@ -5,6 +5,7 @@ import (
 	"go/types"
 	"path"
 	"regexp"
+	"strings"
 )
 
 // A module is the folder of a go.mod that was given, and the import path that it declares.
@@ -65,9 +66,34 @@ func (i importer) Import(importPath string) (*types.Package, error) {
 	if pkg == nil {
 		return nil, errors.New("it isn't among the files that were given")
 	}
-	i.program.check(pkg)
-	if !pkg.Types.Complete() {
+	if i.program.needsUnfinished(pkg, map[*Package]bool{}) {
 		return nil, errors.New("import cycle")
 	}
+	i.program.check(pkg)
 	return pkg.Types, nil
+}
+
+// needsUnfinished says whether a package, apart from its tests, rests on one that's being checked.
+// Go lets test files import each other's packages in a ring. Looking ahead like this breaks the
+// ring at a test file's import, so that no other file loses one.
+func (p *Program) needsUnfinished(pkg *Package, seen map[*Package]bool) bool {
+	if pkg == nil || seen[pkg] {
+		return false
+	}
+	seen[pkg] = true
+	if pkg.Types != nil {
+		return !pkg.Types.Complete()
+	}
+	for _, file := range pkg.files {
+		if strings.HasSuffix(p.Positions.File(file.Pos()).Name(), "_test.go") {
+			continue
+		}
+		for _, spec := range file.Imports {
+			importPath := strings.Trim(spec.Path.Value, "\"`")
+			if p.needsUnfinished(p.resolve(importPath, pkg.module), seen) {
+				return true
+			}
+		}
+	}
+	return false
 }
