@@ -146,3 +146,14 @@ test "a function that's nested very deeply is refused" {
   expect code_of("return {"!".repeat(5000)}(a.ID < b.ID)")
     == :unsupported("it is nested too deeply (rows.go:5)")
 }
+
+test "a comparison isn't left out because a type near it is unknown" {
+  source = `
+    import ("sort"; "example.com/kinds")
+    var sorts = map[kinds.Kind]func([]int){
+      kinds.Int: func(xs []int) { sort.Slice(xs, func(i, j int) bool { return xs[i] <= xs[j] }) },
+    }
+    func compare(a, b int) kinds.Order { return 1 }
+    `
+  expect names_in(source) == ["func literal", "compare"]
+}
