@@ -157,3 +157,55 @@ test "a comparison isn't left out because a type near it is unknown" {
     `
   expect names_in(source) == ["func literal", "compare"]
 }
+
+test "leaving out a package can make a comparison unchecked, but never missing" {
+  comparison = each(
+    `sort.Slice(xs, func(i, j int) bool { return xs[i] <= xs[j] })`,
+    `slices.SortFunc(xs, func(a int, b int) (order int) { return 1 })`,
+    `less := func(a, b kinds.Kind) bool { return a <= b }; _ = less`,
+    `compare := func(a, b int) kinds.Order { return 1 }; _ = compare`,
+    `less := func(a, b int) kinds.Truth { return true }; _ = less`,
+    `_ = struct{ less func(a, b int) bool }{less: func(a, b int) bool { return true }}`,
+    `_ = kinds.Options{Less: func(a, b int) bool { return true }}`,
+    `new(kinds.Options).Less = func(a, b int) bool { return true }`,
+  )
+
+  place = each(
+    `$`,
+    `_ = map[kinds.Kind]func(){kinds.Int: func() { $ }}`,
+    `_ = map[kinds.Kind]struct{ run func() }{kinds.Int: {func() { $ }}}`,
+    `_ = []func(){kinds.Int: func() { $ }}`,
+    `each()(func() { $ })`,
+    `kinds.Each(func() { $ })(nil)`,
+    `switch kinds.Kind(0) { case kinds.Int: $ }`,
+  )
+
+  source = """
+    package db
+    import ("slices"; "sort"; "db/kinds")
+    func each() kinds.Each \{ return nil }
+    func run(xs []int) \{ {place.replace("$", comparison)}; _ = func(a int, b string) bool \{} }
+    """
+
+  kinds = `
+    package kinds
+    type (Kind int; Order int; Truth bool; Each func(func()))
+    type Options struct{ Less func(a, b int) bool }
+    const Int = 0
+    `
+
+  files = [file("go.mod", "module db"), file("rows.go", source), file("kinds/kinds.go", kinds)]
+  findings = Go.find(files.first_items(each(3, 2)), false)
+  expect findings.comparisons.size == 1 and findings.lookalikes == 0
+}
+
+test "a function whose types aren't known is never translated" {
+  source = each(
+    `var _ = map[kinds.Kind]any{kinds.Int: func(a, b int) bool { return false }}`,
+    `func compare(a, b int) kinds.Order { return 0 }`,
+  )
+
+  found = Go.find([file("rows.go", "package db; import \"db/kinds\"; {source}")], true).comparisons
+  expect found.map(comparison => comparison.code)
+    == [:unsupported("its types aren't known from the files given (rows.go:1)")]
+}
