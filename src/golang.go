@@ -99,6 +99,9 @@ func translate(source *gosource.Program, comparison *gosource.Function) (code Co
 		fieldNames: map[string]bool{},
 		indexes:    map[*gosource.Function]int{},
 	}
+	if !comparison.IsTyped() {
+		return t.refuse(comparison.Node.Pos(), "its types aren't known from the files given")
+	}
 	t.addFunction(comparison)
 	recordType, arguments := t.arguments()
 	program := Program{RecordType: t.typeID(recordType), Functions: t.functions, Arguments: arguments}

@@ -37,7 +37,10 @@ func (p *Program) Candidates() (all []Candidate) {
 		if f.Object != nil {
 			value = f.Object
 		}
-		all = append(all, Candidate{f, flows.showComparison(f, value, map[any]bool{})})
+		isComparison := flows.showComparison(f, value, map[any]bool{})
+		if isComparison || !f.hasUnknownResult() {
+			all = append(all, Candidate{f, isComparison})
+		}
 	}
 	slices.SortStableFunc(all, func(a, b Candidate) int { return int(a.Node.Pos() - b.Node.Pos()) })
 	return all
@@ -67,9 +70,18 @@ func isSort(info *types.Info, call *ast.CallExpr) bool {
 	if !ok {
 		return false
 	}
-	qualifier, _ := selector.X.(*ast.Ident)
-	imported, ok := info.Uses[qualifier].(*types.PkgName)
-	return ok && slices.Contains(sortFunctions[imported.Imported().Path()], selector.Sel.Name)
+	qualifier, ok := selector.X.(*ast.Ident)
+	if !ok {
+		return false
+	}
+	var importPath string
+	switch object := info.Uses[qualifier].(type) {
+	case *types.PkgName:
+		importPath = object.Imported().Path()
+	case nil: // go/types skipped this call.
+		importPath = qualifier.Name
+	}
+	return slices.Contains(sortFunctions[importPath], selector.Sel.Name)
 }
 
 // WithoutTypeArguments turns f[int] into f, and removes parentheses.
@@ -103,6 +115,20 @@ func ObjectOf(info *types.Info, expr ast.Expr) types.Object {
 	return object
 }
 
+// holderOf is ObjectOf, but keeps a name that go/types didn't resolve, such as an unknown type's field.
+func holderOf(info *types.Info, expr ast.Expr) types.Object {
+	if object := ObjectOf(info, expr); object != nil {
+		return object
+	}
+	if selector, ok := expr.(*ast.SelectorExpr); ok {
+		expr = selector.Sel
+	}
+	if name, ok := expr.(*ast.Ident); ok {
+		return types.NewVar(name.Pos(), nil, name.Name, types.Typ[types.Invalid])
+	}
+	return nil
+}
+
 // valueOf returns the function value in an expression, or else nil. A call's result stands for
 // whatever the function returns.
 func valueOf(info *types.Info, expr ast.Expr) any {
@@ -134,14 +160,14 @@ func (f flows) addAssignmentsAndCalls(info *types.Info, file *ast.File) {
 		switch node := node.(type) {
 		case *ast.AssignStmt:
 			for i, value := range node.Rhs[:min(len(node.Rhs), len(node.Lhs))] {
-				f.add(info, value, ObjectOf(info, node.Lhs[i]))
+				f.add(info, value, holderOf(info, node.Lhs[i]))
 			}
 		case *ast.ValueSpec:
 			for i, value := range node.Values[:min(len(node.Values), len(node.Names))] {
-				f.add(info, value, info.Defs[node.Names[i]])
+				f.add(info, value, holderOf(info, node.Names[i]))
 			}
 		case *ast.KeyValueExpr:
-			f.add(info, node.Value, ObjectOf(info, node.Key))
+			f.add(info, node.Value, holderOf(info, node.Key))
 		case *ast.CallExpr:
 			if isSort(info, node) && len(node.Args) == 2 {
 				f.sorts[valueOf(info, node.Args[1])] = true
@@ -191,7 +217,7 @@ func namesComparison(name string, function *Function) bool {
 		return slices.ContainsFunc(words, func(word string) bool { return slices.Contains(choices, word) })
 	}
 	compares := has("compare", "cmp", "comparator", "comparison") || len(words) > 1 && words[0] == "by"
-	if !function.ReturnsBool() {
+	if !function.ReturnsBool() && (compares || !function.hasUnknownResult()) {
 		return compares
 	}
 	// lessOrEqual isn't meant to be strict, and a "compare" that returns a bool often tests equality.

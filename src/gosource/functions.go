@@ -2,6 +2,7 @@ package gosource
 
 import (
 	"go/ast"
+	"go/token"
 	"go/types"
 )
 
@@ -15,6 +16,18 @@ type Function struct {
 
 	// Object is nil for a literal.
 	Object *types.Func
+}
+
+// IsTyped is false if go/types skipped the function, or couldn't work out its result's type.
+func (f *Function) IsTyped() bool {
+	if literal, ok := f.Node.(*ast.FuncLit); ok && f.Package.Info.TypeOf(literal) == nil {
+		return false
+	}
+	return !f.hasUnknownResult()
+}
+
+func (f *Function) hasUnknownResult() bool {
+	return f.Signature.Results().Len() == 1 && !IsKnown(f.Signature.Results().At(0).Type())
 }
 
 // Declaration returns nil unless the object is a function whose body was given.
@@ -47,13 +60,43 @@ func (pkg *Package) functionsIn(decl ast.Decl) (all []*Function) {
 	}
 	ast.Inspect(decl, func(node ast.Node) bool {
 		if literal, ok := node.(*ast.FuncLit); ok {
-			if signature, ok := pkg.Info.TypeOf(literal).(*types.Signature); ok {
-				all = append(all, &Function{literalName, pkg, literal, literal.Body, signature, nil})
+			signature, ok := pkg.Info.TypeOf(literal).(*types.Signature)
+			if !ok {
+				signature = writtenSignature(literal.Type)
 			}
+			all = append(all, &Function{literalName, pkg, literal, literal.Body, signature, nil})
 		}
 		return true
 	})
 	return all
+}
+
+// writtenSignature goes by how the types are spelled. It's for the code that go/types skips, such
+// as a map's entry whose key is unknown.
+func writtenSignature(written *ast.FuncType) *types.Signature {
+	unknown := map[string]types.Type{}
+	typeNamed := func(name string) types.Type {
+		if builtIn, ok := types.Universe.Lookup(name).(*types.TypeName); ok {
+			return builtIn.Type()
+		}
+		if unknown[name] == nil {
+			unknown[name] = types.NewNamed(types.NewTypeName(token.NoPos, nil, name, nil), types.Typ[types.Invalid], nil)
+		}
+		return unknown[name]
+	}
+	tuple := func(fields *ast.FieldList) *types.Tuple {
+		if fields == nil {
+			return nil
+		}
+		var all []*types.Var
+		for _, field := range fields.List {
+			for range max(len(field.Names), 1) {
+				all = append(all, types.NewParam(field.Pos(), nil, "", typeNamed(types.ExprString(field.Type))))
+			}
+		}
+		return types.NewTuple(all...)
+	}
+	return types.NewSignatureType(nil, nil, nil, tuple(written.Params), tuple(written.Results), false)
 }
 
 func declaredName(decl *ast.FuncDecl) string {
@@ -79,10 +122,10 @@ func (f *Function) resultIs(kind types.BasicInfo) bool {
 }
 
 // Operands returns the two parameters that are compared, of which the first may be the receiver.
-// It returns nil if the function doesn't have a comparison's parameters and result.
+// It returns nil if the function can't have a comparison's parameters and result.
 func (f *Function) Operands() []*types.Var {
 	isSigned := f.resultIs(types.IsInteger) && !f.resultIs(types.IsUnsigned)
-	if f.Signature.Variadic() || !(f.ReturnsBool() || isSigned) {
+	if f.Signature.Variadic() || !(f.ReturnsBool() || isSigned || f.hasUnknownResult()) {
 		return nil
 	}
 	receiver, params := f.Signature.Recv(), f.Signature.Params()
