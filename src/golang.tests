@@ -209,3 +209,13 @@ test "a function whose types aren't known is never translated" {
   expect found.map(comparison => comparison.code)
     == [:unsupported("its types aren't known from the files given (rows.go:1)")]
 }
+
+test "every function that's given for a parameter named less is found" {
+  source = `
+    func orderedBy(less ...func(a, b int) bool) {}
+    func rising(a, b int) bool { return a < b }
+    func falling(a, b int) bool { return a >= b }
+    func run() { orderedBy(rising, falling) }
+    `
+  expect names_in(source) == ["rising", "falling"]
+}
