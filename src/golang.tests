@@ -219,3 +219,38 @@ test "every function that's given for a parameter named less is found" {
     `
   expect names_in(source) == ["rising", "falling"]
 }
+
+test "a function counts by the name of whatever holds or returns it, or by reaching a sort from there" {
+  // NAME holds `target`, and THEN may sort with it.
+  route = each(
+    `func run() { NAME := target; THEN(NAME) }`,
+    `var NAME F = target; func run() { THEN(NAME) }`,
+    `type S struct{ n int; NAME F }; func run() { s := S{NAME: target}; THEN(s.NAME) }`,
+    `type S struct{ n int; NAME F }; func run() { s := S{1, target}; THEN(s.NAME) }`,
+    `type S[T any] struct{ NAME T }; func run() { s := []*S[F]{{target}}; THEN(s[0].NAME) }`,
+    `type S struct{ NAME F }; func run(s S) { s.NAME = target; THEN(s.NAME) }`,
+    `func use(n int, NAME F) { THEN(NAME) }; func run() { use(1, target) }`,
+    `func use[T any](NAME func(a, b T) bool) { THEN(NAME) }; func run() { use(target) }`,
+    `type S int; func (S) use(NAME F) { THEN(NAME) }; func run() { S(0).use(target) }`,
+    `func run() { use := func(NAME F) { THEN(NAME) }; use(target) }`,
+    `func NAME() F { return target }; func run() { THEN(NAME()) }`,
+    `func NAME() (F, error) { return target, nil }; func run() { f, _ := NAME(); THEN(f) }`,
+    `func run() { NAME := func() F { return target }; THEN(NAME()) }`,
+  )
+
+  (name, then, is_found) = each(
+    ("less", "keep(nil, ", true),
+    ("other", "sort.Slice(nil, ", true),
+    ("other", "keep(nil, ", false),
+  )
+
+  source = """
+    import "sort"
+    type F = func(a, b int) bool
+    func target(a, b int) bool \{ return false }
+    func keep(_, _ any) \{}
+    {route.replace("NAME", name).replace("THEN(", then)}
+    """
+
+  expect names_in(source).has("target") == is_found
+}
