@@ -20,7 +20,7 @@ type Candidate struct {
 
 // Candidates returns them in the order of their files and lines.
 func (p *Program) Candidates() (all []Candidate) {
-	flows := flows{holders: map[any][]types.Object{}, sorts: map[any]bool{}}
+	flows := flows{holders: map[any][]any{}, sorts: map[any]bool{}}
 	for _, pkg := range p.packages {
 		for _, file := range pkg.files {
 			flows.addAssignmentsAndCalls(pkg.Info, file)
@@ -33,11 +33,7 @@ func (p *Program) Candidates() (all []Candidate) {
 		if f.Operands() == nil {
 			continue
 		}
-		var value any = f.Node
-		if f.Object != nil {
-			value = f.Object
-		}
-		isComparison := flows.showComparison(f, value, map[any]bool{})
+		isComparison := flows.showComparison(f, f.value(), map[any]bool{})
 		if isComparison || !f.hasUnknownResult() {
 			all = append(all, Candidate{f, isComparison})
 		}
@@ -49,10 +45,17 @@ func (p *Program) Candidates() (all []Candidate) {
 // flows records where function values go. A value is a *ast.FuncLit or a types.Object.
 type flows struct {
 	// The variables, fields and parameters that a value is put in, and the functions that return it.
-	holders map[any][]types.Object
+	holders map[any][]any
 
 	// The values that are passed to a sort.
 	sorts map[any]bool
+}
+
+func (f *Function) value() any {
+	if f.Object == nil {
+		return f.Node
+	}
+	return f.Object
 }
 
 var sortFunctions = map[string][]string{
@@ -130,9 +133,13 @@ func holderOf(info *types.Info, expr ast.Expr) types.Object {
 }
 
 // valueOf returns the function value in an expression, or else nil. A call's result stands for
-// whatever the function returns.
+// whatever the function returns first.
 func valueOf(info *types.Info, expr ast.Expr) any {
-	if t := info.TypeOf(expr); IsKnown(t) {
+	t := info.TypeOf(expr)
+	if results, ok := t.(*types.Tuple); ok && results.Len() > 0 {
+		t = results.At(0).Type()
+	}
+	if IsKnown(t) {
 		if _, isFunction := t.Underlying().(*types.Signature); !isFunction {
 			return nil
 		}
@@ -149,7 +156,7 @@ func valueOf(info *types.Info, expr ast.Expr) any {
 	return ObjectOf(info, expr)
 }
 
-func (f flows) add(info *types.Info, expr ast.Expr, holder types.Object) {
+func (f flows) add(info *types.Info, expr ast.Expr, holder any) {
 	if value := valueOf(info, expr); value != nil && holder != nil {
 		f.holders[value] = append(f.holders[value], holder)
 	}
@@ -168,27 +175,49 @@ func (f flows) addAssignmentsAndCalls(info *types.Info, file *ast.File) {
 			}
 		case *ast.KeyValueExpr:
 			f.add(info, node.Value, holderOf(info, node.Key))
+		case *ast.CompositeLit:
+			f.addFieldsByPosition(info, node)
 		case *ast.CallExpr:
 			if isSort(info, node) && len(node.Args) == 2 {
 				f.sorts[valueOf(info, node.Args[1])] = true
-			} else if callee, ok := ObjectOf(info, node.Fun).(*types.Func); ok {
-				params := callee.Signature().Params()
-				for i, argument := range node.Args[:min(len(node.Args), params.Len())] {
-					f.add(info, argument, params.At(i))
-				}
+			} else {
+				f.addArguments(info, node)
 			}
 		}
 		return true
 	})
 }
 
-func (f flows) addResults(function *Function) {
-	if function.Object == nil {
+func (f flows) addFieldsByPosition(info *types.Info, literal *ast.CompositeLit) {
+	t := info.TypeOf(literal)
+	if !IsKnown(t) {
 		return
 	}
+	fields, ok := Pointee(t).Underlying().(*types.Struct)
+	for i := 0; ok && i < min(len(literal.Elts), fields.NumFields()); i++ {
+		f.add(info, literal.Elts[i], fields.Field(i).Origin())
+	}
+}
+
+func (f flows) addArguments(info *types.Info, call *ast.CallExpr) {
+	callee := ObjectOf(info, call.Fun)
+	if _, isConversion := callee.(*types.TypeName); isConversion || callee == nil || !IsKnown(callee.Type()) {
+		return
+	}
+	signature, ok := callee.Type().Underlying().(*types.Signature)
+	if !ok || signature.Params().Len() == 0 {
+		return
+	}
+	// Any arguments that are left over are for a variadic parameter.
+	for i, argument := range call.Args {
+		f.add(info, argument, signature.Params().At(min(i, signature.Params().Len()-1)))
+	}
+}
+
+func (f flows) addResults(function *Function) {
 	ast.Inspect(function.Body, func(node ast.Node) bool {
-		if statement, ok := node.(*ast.ReturnStmt); ok && len(statement.Results) == 1 {
-			f.add(function.Package.Info, statement.Results[0], function.Object)
+		if statement, ok := node.(*ast.ReturnStmt); ok && len(statement.Results) > 0 {
+			f.add(function.Package.Info, statement.Results[0], function.value())
 		}
 		_, isLiteral := node.(*ast.FuncLit)
 		return !isLiteral
@@ -204,7 +233,7 @@ func (f flows) showComparison(function *Function, value any, seen map[any]bool) 
 	if object, ok := value.(types.Object); f.sorts[value] || ok && namesComparison(object.Name(), function) {
 		return true
 	}
-	return slices.ContainsFunc(f.holders[value], func(holder types.Object) bool {
+	return slices.ContainsFunc(f.holders[value], func(holder any) bool {
 		return f.showComparison(function, holder, seen)
 	})
 }
