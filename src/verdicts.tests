@@ -346,3 +346,15 @@ test "a search that takes too long is unchecked" {
 
   expect judge_within(100ms, slow) is :unchecked("checking it takes more than 100ms")
 }
+
+const time_helpers = `
+  func plain[T time.Time](t T) time.Time { return time.Time(t) }
+  func same[T comparable](x, y T) bool { return x == y }
+  `
+
+const zones = "unchecked: it compares times with ==, which also looks at their zones"
+
+test "== on times is unchecked even after a conversion" {
+  body = `if plain(a.At) == plain(b.At) { return 0 }; if a.At.Before(b.At) { return -1 }; return 1`
+  expect outcome(comparison_in("func compare(a, b Row) int \{ {body} }\n{time_helpers}")) == zones
+}
