@@ -358,3 +358,16 @@ test "== on times is unchecked even after a conversion" {
   body = `if plain(a.At) == plain(b.At) { return 0 }; if a.At.Before(b.At) { return -1 }; return 1`
   expect outcome(comparison_in("func compare(a, b Row) int \{ {body} }\n{time_helpers}")) == zones
 }
+
+test "a field's time is never compared by ==, however either side is reached" {
+  ways = ["$.At", "*&$.At", "time.Time($.At)", "plain($.At)", "plain(plain($.At))"]
+  (x, y) = (ways[each(0..ways.size)].replace("$", "a"), ways[each(0..ways.size)].replace("$", "b"))
+  body = each(
+    "return {x} == {y}",
+    "return {x} != {y}",
+    "return same({x}, {y})",
+    "switch {x} \{ case {y}: return true }; return false",
+  )
+
+  expect outcome(comparison_in("func less(a, b Row) bool \{ {body} }\n{time_helpers}")) == zones
+}
