@@ -187,6 +187,17 @@ fn Machine.is_pointer(self, value: Value) -> Bool {
   value is :nil | :address(_)
 }
 
+// Whether this is a time from one of the records.
+fn Machine.is_time(self, value: Value) -> Bool {
+  location = match value {
+    :place(_, place) => @layout.places[place].location
+    :cell(_, column) => @layout.columns[column].location
+    else => return false
+  }
+
+  @layout.type_by_id(location.type_id).kind is :time
+}
+
 fn Machine.are_equal(edit self, run: Run, first: Value, second: Value) -> Bool {
   claim every trial: Trial {
     if succeeds and @leads_to(trial) and run.fits(trial) {
@@ -194,7 +205,7 @@ fn Machine.are_equal(edit self, run: Run, first: Value, second: Value) -> Bool {
     }
   }
 
-  if first is :place(_, place) and @layout.type_of(place).kind is :time {
+  if @is_time(first) or @is_time(second) {
     fail Unsupported { reason: "it compares times with ==, which also looks at their zones" }
   }
 
