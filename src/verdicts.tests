@@ -371,3 +371,21 @@ test "a field's time is never compared by ==, however either side is reached" {
 
   expect outcome(comparison_in("func less(a, b Row) bool \{ {body} }\n{time_helpers}")) == zones
 }
+
+test "correct comparisons pass with zero values, defined times, nested structs and named constants" {
+  body = each(
+    `var x, y time.Time; if a.Due != nil { x = *a.Due }; if b.Due != nil { y = *b.Due }; return x.Before(y)`,
+    `var x, y []byte; if a.Done { x = a.Data }; if b.Done { y = b.Data }; return bytes.Compare(x, y) < 0`,
+    `return time.Time(a.Made).Before(time.Time(b.Made))`,
+    `if a.Slot == b.Slot { return false }; return a.Slot.Table < b.Slot.Table`,
+    `switch a.Key { case b.Key: return false }; return a.Table < b.Table`,
+    `return a.Day != time.Sunday && (b.Day == time.Sunday || a.Day < b.Day)`,
+  )
+
+  expect outcome(comparison_in("""
+    type Stamp time.Time
+    type Task struct \{ Row; Due *time.Time; Made Stamp; Slot struct\{ Key }; Day time.Weekday }
+    func less(a, b Task) bool \{ {body} }
+    """))
+    == "passed"
+}
