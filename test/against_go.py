@@ -6,6 +6,7 @@ passed is tried on every three of many records. Those that were generated to be 
 and those with an unsupported operation or too many fields must be unchecked.
 Takes a seed as an optional argument.
 """
+import calendar
 import itertools
 import os
 import random
@@ -24,10 +25,13 @@ type Kind uint8
 type Owner struct{ Name string }
 type Key struct{ Table, ID int } // Row's own ID hides this one.
 type Meta struct{ Version int8 }
+type Stamp time.Time
+type Span struct{ From Key; Open bool }
 type Row struct {
     Key; *Meta
     ID int; Kind Kind; Name string; Done bool; Score float64; Weight float32
     Data []byte; At time.Time; Rank *int; Owner *Owner; Count sql.NullInt64
+    Due *time.Time; Made Stamp; Span Span; Day time.Weekday; Month time.Month
 }
 type list []Row
 type sorter struct{ rows []*Row }
@@ -44,6 +48,7 @@ var weights = []int{2, 1}
 type Integer interface{ ~int | ~int8 }
 func to[B, A Integer](n A) B { return B(n) }
 func down(n int) int { if n > 0 { return down(0) }; return 0 }
+func orZero(t *time.Time) (at time.Time) { if t != nil { at = *t }; return }
 func number(b bool) int { if b { return 1 }; return 0 }
 """
 
@@ -69,6 +74,8 @@ def floats(field):
     return by(f"cmp.Compare(a.{field}, b.{field})") + [nan_first + plain(field)[1]]
 
 
+TIMES = ["time.Time{}.Add(-1)", "time.Time{}", "time.Unix(0, 0)", "time.Unix(0, 1)", "time.Unix(0, 1).UTC()", "time.Unix(9, 0)"]
+
 # For each field: correct ways to compare it, conditions on it, and values to try.
 FIELDS = {
     "ID": (
@@ -93,12 +100,14 @@ FIELDS = {
     ),
     "Score": (
         floats("Score"),
-        ["$.Score < $.Score", "$.Score >= $.Score", "$.Score != $.Score", "$.Score == 0", "cmp.Less($.Score, $.Score)"],
+        ["$.Score < $.Score", "$.Score >= $.Score", "$.Score != $.Score", "$.Score == 0", "cmp.Less($.Score, $.Score)",
+         "$.Score == math.SmallestNonzeroFloat64"],
         ["math.NaN()", "-1", "math.Copysign(0, -1)", "0", "1", "2", "math.Inf(1)"],
     ),
     "Weight": (
         floats("Weight"),
-        ["$.Weight < $.Weight", "$.Weight == 0.1", "float64($.Weight) == 0.1", "$.Weight > math.MaxFloat32"],
+        ["$.Weight < $.Weight", "$.Weight == 0.1", "float64($.Weight) == 0.1", "$.Weight > math.MaxFloat32",
+         "$.Weight == math.SmallestNonzeroFloat32"],
         ["float32(math.NaN())", "0", "0.1", "1", "2", "float32(math.Inf(1))"],
     ),
     "Data": (
@@ -109,7 +118,7 @@ FIELDS = {
     "At": (
         by("a.At.Compare(b.At)") + ["if !a.At.Equal(b.At) { if a.At.Before(b.At) { return -1 }; return 1 }"],
         ["$.At.IsZero()", "$.At.After($.At)", "$.At.Equal($.At)"],
-        ["time.Time{}.Add(-1)", "time.Time{}", "time.Unix(0, 0)", "time.Unix(0, 1)", "time.Unix(0, 1).UTC()", "time.Unix(9, 0)"],
+        TIMES,
     ),
     "Rank": (
         by("nullsLast(a.Rank, b.Rank)") + [special_first("$.Rank == nil") + "if a.Rank != nil && *a.Rank != *b.Rank { return cmp.Compare(*a.Rank, *b.Rank) }"],
@@ -136,7 +145,50 @@ FIELDS = {
         ["$.Meta == nil", "$.Version < $.Meta.Version", "$.version() == $.version()", "$.Version > 126"],
         ["nil"] + [f"&Meta{{{version}}}" for version in (-128, 0, 126, 127)],
     ),
+    "Due": (
+        by("orZero(a.Due).Compare(orZero(b.Due))"),
+        ["$.Due == nil", "orZero($.Due).IsZero()", "orZero($.Due).Before(orZero($.Due))"],
+        ["nil"] + [f"&[]time.Time{{{time}}}[0]" for time in TIMES],
+    ),
+    "Made": (
+        by("time.Time(a.Made).Compare(time.Time(b.Made))"),
+        ["time.Time($.Made).IsZero()", "time.Time($.Made).After(time.Time($.Made))"],
+        [f"Stamp({time})" for time in TIMES],
+    ),
+    "Span": (
+        [
+            guard.replace("STEP", step)
+            for guard in ("if a.Span != b.Span { STEP }", "switch a.Span { case b.Span: ; default: STEP }")
+            for step in plain("Span.From.ID")
+        ],
+        ["$.Span == $.Span", "$.Span.From.ID < $.Span.From.ID", "$.Span.Open"],
+        [f"Span{{Key{{{table}, {id}}}, {is_open}}}" for table, is_open in ((0, "false"), (1, "false"), (0, "true")) for id in range(3)],
+    ),
+    "Day": (
+        [special_first(f"$.Day == time.{day}") + plain("Day")[0] for day in calendar.day_name],
+        [f"$.Day < time.{day}" for day in calendar.day_name] + ["$.Day < $.Day"],
+        [str(day) for day in range(-1, 8)],
+    ),
+    "Month": (
+        [special_first(f"$.Month > time.{month}") + plain("Month")[1] for month in calendar.month_name[1:]],
+        [f"$.Month == time.{month}" for month in calendar.month_name[1:]] + ["$.Month < $.Month"],
+        [str(month) for month in range(14)],
+    ),
 }
+
+# A field may also be read into variables that otherwise keep their zero value.
+for field, go_type, is_read, call in [
+    ("ID", "int", "$.ID > 2", "cmp.Compare(x, y)"),
+    ("Name", "string", '$.Name > "m"', "cmp.Compare(x, y)"),
+    ("Done", "bool", "$.Done", "number(x) - number(y)"),
+    ("Score", "float64", "$.Score != 0", "cmp.Compare(x, y)"),
+    ("Data", "[]byte", "$.Data != nil", "bytes.Compare(x, y)"),
+    ("At", "time.Time", "!$.At.IsZero()", "x.Compare(y)"),
+    ("Made", "Stamp", "!time.Time($.Made).IsZero()", "time.Time(x).Compare(time.Time(y))"),
+    ("Rank", "*int", "$.Rank != nil", "nullsLast(x, y)"),
+]:
+    reads = "; ".join(f"if {is_read} {{ {variable} = $.{field} }}".replace("$", side) for side, variable in ("ax", "by"))
+    FIELDS[field][0].append(f"{{ var x, y {go_type}; {reads}; {by(call)[0]} }}")
 
 # Each of these leaves a correct STEP correct, though it may reverse it.
 REBINDINGS = [
@@ -162,7 +214,7 @@ UNSUPPORTED = [
 ] + [
     f"if {test} {{ return 0 }}"
     for test in [
-        "a.ID < b.Table", "a.ID == int(a.Kind)", "a.ID - b.ID == 0", "a.At == b.At", "&a.ID == &b.ID", "a.Key == (Key{})",
+        "a.ID < b.Table", "a.ID == int(a.Kind)", "a.ID - b.ID == 0", "a.At == b.At", "a.Made == b.Made", "orZero(nil) == a.At", "&a.ID == &b.ID", "a.Key == (Key{})",
         "any(a.ID) == any(b.ID)", "a.Done != b.Count.Valid", "descending", 'cmp.Or(a.Name, "x") == ""',
     ]
 ] + [
@@ -340,7 +392,7 @@ func with[T any](rows []Row, set func(*Row, T), values ...T) (all []Row) {
 """
 TYPES = dict(ID="int", Kind="Kind", Name="string", Done="bool", Score="float64", Weight="float32",
              Data="[]byte", At="time.Time", Rank="*int", Owner="*Owner", Count="sql.NullInt64",
-             Key="Key", Meta="*Meta")
+             Key="Key", Meta="*Meta", Due="*time.Time", Made="Stamp", Span="Span", Day="time.Weekday", Month="time.Month")
 
 
 def declare(name, case):
