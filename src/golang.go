@@ -213,6 +213,10 @@ func isPointer(t types.Type) bool {
 	return ok
 }
 
+func isBytes(t types.Type) bool {
+	return types.Identical(t.Underlying(), types.NewSlice(types.Typ[types.Byte]))
+}
+
 func isTypeParameter(t types.Type) bool {
 	_, ok := types.Unalias(t).(*types.TypeParam)
 	return ok
@@ -245,7 +249,7 @@ func (t *translator) describeTypes() (all []Type) {
 }
 
 func (t *translator) kindOf(described types.Type) Kind {
-	if named, ok := types.Unalias(described).(*types.Named); ok && t.source.StandardName(named.Obj()) == "time.Time" {
+	if t.source.IsTime(described) {
 		return KindTime{}
 	}
 	switch shape := described.Underlying().(type) {
@@ -256,7 +260,7 @@ func (t *translator) kindOf(described types.Type) Kind {
 			return KindPointer{t.typeID(shape.Elem())}
 		}
 	case *types.Slice:
-		if types.Identical(shape.Elem(), types.Typ[types.Byte]) {
+		if isBytes(shape) {
 			return KindBytes{}
 		}
 	case *types.Struct:
@@ -311,8 +315,10 @@ func (s *scope) declareZero(variable types.Object) Statement {
 		zero = ExprConstant{SampleFloat{0}}
 	case isBasic(t, types.IsString):
 		zero = ExprConstant{SampleText{}}
-	case isPointer(t):
+	case isPointer(t) || isBytes(t):
 		zero = ExprNil{}
+	case s.source.IsTime(t):
+		zero = zeroTime
 	default:
 		panic(s.refuse(variable.Pos(), "it declares %s without a value", variable.Name()))
 	}
@@ -425,7 +431,7 @@ func (s *scope) switchStatement(node *ast.SwitchStmt) []Statement {
 		matches := integer(0)
 		for _, choice := range clause.List {
 			defer s.enter(choice)()
-			matches = or(matches, ExprOperate{OperatorEqual, tag, s.expr(choice)})
+			matches = or(matches, s.equal(tag, s.expr(choice), s.info.TypeOf(choice)))
 		}
 		if clause.List == nil {
 			rest = s.statements(clause.Body)
@@ -446,6 +452,8 @@ func integer(n int64) Expr { return ExprConstant{SampleInteger{I128FromInt(n)}} 
 func and(x, y Expr) Expr   { return ExprChoose{x, y, integer(0)} }
 func or(x, y Expr) Expr    { return ExprChoose{x, integer(1), y} }
 func not(x Expr) Expr      { return ExprChoose{x, integer(0), integer(1)} }
+
+var zeroTime = integer(time.Time{}.Unix())
 
 func tupleOf(items []Expr) Expr {
 	if len(items) == 1 {
@@ -681,7 +689,7 @@ func (s *scope) binary(node *ast.BinaryExpr) Expr {
 	return nil
 }
 
-// equal compares a struct of plain fields one field at a time.
+// equal compares a struct of plain fields, or of such structs, one field at a time.
 func (s *scope) equal(x, y Expr, t types.Type) Expr {
 	whole := ExprOperate{OperatorEqual, x, y}
 	fields, ok := t.Underlying().(*types.Struct)
@@ -691,10 +699,11 @@ func (s *scope) equal(x, y Expr, t types.Type) Expr {
 	all := integer(1)
 	for i := fields.NumFields() - 1; i >= 0; i-- {
 		field := fields.Field(i)
-		if field.Name() == "_" || !isBasic(field.Type(), types.IsOrdered|types.IsBoolean) {
+		_, isStruct := field.Type().Underlying().(*types.Struct)
+		if field.Name() == "_" || !isStruct && !isBasic(field.Type(), types.IsOrdered|types.IsBoolean) {
 			return whole
 		}
-		all = and(ExprOperate{OperatorEqual, s.field(x, field), s.field(y, field)}, all)
+		all = and(s.equal(s.field(x, field), s.field(y, field), field.Type()), all)
 	}
 	return all
 }
@@ -723,7 +732,7 @@ func isBefore(x []Expr) Expr   { return ExprOperate{OperatorLess, compare(x), in
 func isAfter(x []Expr) Expr    { return ExprOperate{OperatorLess, integer(0), compare(x)} }
 func isTied(x []Expr) Expr     { return ExprOperate{OperatorEqual, compare(x), integer(0)} }
 func isNaN(x []Expr) Expr      { return not(ExprOperate{OperatorEqual, x[0], x[0]}) }
-func isZeroTime(x []Expr) Expr { return isTied([]Expr{x[0], integer(time.Time{}.Unix())}) }
+func isZeroTime(x []Expr) Expr { return isTied([]Expr{x[0], zeroTime}) }
 
 // Each of these is declared in gosource/standard.go.
 var standardFunctions = map[string]func(arguments []Expr) Expr{

@@ -67,12 +67,14 @@ fn write_field(model: Model, record: [Value], parent: PlaceId, field: Field) -> 
 
 fn write_value(value_type: Type, sample: Sample?) -> Literal {
   match (value_type.kind, sample) {
-    (_, none) => from_float64(value_type, "math.NaN()")
-    (_, some(:float(x))) if not x.is_finite() => from_float64(value_type, "math.Inf({x.sign()})")
+    (_, none) => converted(value_type, "float64", "math.NaN()")
+    (_, some(:float(x))) if not x.is_finite() =>
+      converted(value_type, "float64", "math.Inf({x.sign()})")
     (:float32, some(:float(x))) => :untyped("{F32(x)}")
     (_, some(:float(x))) => :untyped("{x}")
     (:time, some(:integer(seconds))) => {
-      :typed(if seconds == zero_time { "time.Time\{}" } else { "time.Unix({seconds}, 0)" })
+      time = if seconds == zero_time { "time.Time\{}" } else { "time.Unix({seconds}, 0)" }
+      converted(value_type, "time.Time", time)
     }
     (:bytes, some(:text(bytes))) => :typed("{value_type.name}({quote(bytes)})")
     (:bool, some(:integer(n))) => :untyped("{n == 1}")
@@ -81,8 +83,9 @@ fn write_value(value_type: Type, sample: Sample?) -> Literal {
   }
 }
 
-fn from_float64(value_type: Type, call: Str) -> Literal {
-  :typed(if value_type.name == "float64" { call } else { "{value_type.name}({call})" })
+// `expression` has the type `from`.
+fn converted(to: Type, from: Str, expression: Str) -> Literal {
+  :typed(if to.name == from { expression } else { "{to.name}({expression})" })
 }
 
 // A Go string may hold any bytes.

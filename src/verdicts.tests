@@ -348,6 +348,7 @@ test "a search that takes too long is unchecked" {
 }
 
 const time_helpers = `
+  func zero() (t time.Time) { return }
   func plain[T time.Time](t T) time.Time { return time.Time(t) }
   func same[T comparable](x, y T) bool { return x == y }
   `
@@ -360,8 +361,9 @@ test "== on times is unchecked even after a conversion" {
 }
 
 test "a field's time is never compared by ==, however either side is reached" {
-  ways = ["$.At", "*&$.At", "time.Time($.At)", "plain($.At)", "plain(plain($.At))"]
+  ways = ["$.At", "*&$.At", "time.Time($.At)", "plain($.At)", "plain(plain($.At))", "zero()"]
   (x, y) = (ways[each(0..ways.size)].replace("$", "a"), ways[each(0..ways.size)].replace("$", "b"))
+  if x == y { return }  // Neither is a field's.
   body = each(
     "return {x} == {y}",
     "return {x} != {y}",

@@ -36,6 +36,8 @@ var standardPackages = map[string]string{
 			MaxUint32, MaxUint64 = 1<<32 - 1, 1<<64 - 1
 			MaxFloat32 = 0x1p127 * (1 + (1 - 0x1p-23))
 			MaxFloat64 = 0x1p1023 * (1 + (1 - 0x1p-52))
+			SmallestNonzeroFloat32 = 0x1p-126 * 0x1p-23
+			SmallestNonzeroFloat64 = 0x1p-1022 * 0x1p-52
 		)
 		func IsNaN(f float64) bool`,
 
@@ -50,7 +52,15 @@ var standardPackages = map[string]string{
 			Hour = 60 * Minute
 		)
 		type Month int
+		const (
+			January Month = 1 + iota
+			February; March; April; May; June; July; August; September; October; November; December
+		)
 		type Weekday int
+		const (
+			Sunday Weekday = iota
+			Monday; Tuesday; Wednesday; Thursday; Friday; Saturday
+		)
 		type Time struct{ wall uint64; loc *struct{} }
 		func (Time) Before(Time) bool
 		func (Time) After(Time) bool
@@ -96,4 +106,10 @@ func (p *Program) StandardName(object types.Object) string {
 		return function.FullName()
 	}
 	return importPath + "." + object.Name()
+}
+
+// IsTime is true of time.Time, and of a type that's defined from it.
+func (p *Program) IsTime(t types.Type) bool {
+	pkg := p.standard["time"].Types
+	return pkg != nil && types.Identical(t.Underlying(), pkg.Scope().Lookup("Time").Type().Underlying())
 }
