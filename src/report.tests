@@ -122,3 +122,11 @@ test "pointers are written as nil, or with all that the function reaches through
 
     """
 }
+
+test "a pass tells a pointer that was tested from the one behind it" {
+  source = `
+    type Cell struct{ Ref **int }
+    func less(a, b Cell) bool { return b.Ref != nil && (a.Ref == nil || **a.Ref < **b.Ref) }
+    `
+  expect report_on(comparison_in(source)) == "passed (Ref), if what Ref points to is never nil\n"
+}
