@@ -130,3 +130,32 @@ test "a pass tells a pointer that was tested from the one behind it" {
     `
   expect report_on(comparison_in(source)) == "passed (Ref), if what Ref points to is never nil\n"
 }
+
+test "a pass names just the pointers that weren't tested, each in its own way" {
+  pointers = [
+    ("$", "the record"),
+    ("*$", "what the record points to"),
+    ("(*$).Ref", "Ref"),
+    ("*(*$).Ref", "what Ref points to"),
+    ("**(*$).Ref", "what what Ref points to points to"),
+  ]
+
+  var tests = "", untested = List<Str>()
+  for (pointer, name) in pointers {
+    if each(true, false) {
+      tests.add("if {pointer} == nil \{ return 0 };")
+    } else {
+      untested.push(name)
+    }
+  }
+
+  report = report_on(comparison_in("""
+    type Cell struct\{ Ref ***int }
+    func less(a, b **Cell) bool \{ return key(a) < key(b) }
+    func key(c **Cell) int \{ {tests.replace("$", "c")} return ***(*c).Ref }
+    """))
+
+  named = report.cut_text(", if ").1 else ""
+  expect named.trim_suffix(" is never nil\n").trim_suffix(" are never nil\n")
+    == untested.join(" and ")
+}
