@@ -148,7 +148,7 @@ pub fn Layout.allow_nil(edit self, place: PlaceId) {
 pub fn Layout.assumed_set(self) -> List<Text> {
   @places
     .filter(place => place.parts.has(pointee) and place.presence is none)
-    .map(place => place.location.label())
+    .map(place => place.location.route.exact_label())
 }
 
 pub fn too_many_fields() -> Unsupported {

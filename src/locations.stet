@@ -13,8 +13,19 @@ pub data Location { route: Route, type_id: TypeId }
 // A global, a captured variable or a sorter's receiver, or something inside one.
 pub data Outside { variable: Text, id: Int, route: Route = :whole }
 
-pub fn Location.label(self) -> Text { @route.selectors().strip_prefix(".") else "the record" }
+pub fn Location.label(self) -> Text { @route.label() }
 pub fn Outside.label(self) -> Text { @variable + @route.selectors() }
+
+// A label is the same for a pointer and for what it points to. This tells them apart.
+pub fn Route.exact_label(self) -> Text {
+  if self is :part(owner, name) and name == pointee {
+    return "what {owner.exact_label()} points to"
+  }
+
+  @label()
+}
+
+fn Route.label(self) -> Text { @selectors().strip_prefix(".") else "the record" }
 
 fn Route.selectors(self) -> Text {
   :part(owner, name) = self else return ""
