@@ -41,3 +41,13 @@ mkdir example
 cp "$project/example/rows.go" example
 expect_exit 1 "$PROGRAM" example
 sed -n '/^```text$/,/^```$/p' "$project/README.md" | grep -v '^```' | diff - out
+
+# Go rejects a generic type that grows without end, but that mustn't hold up the run.
+grows() {
+  echo "package p; type T[P any] struct { Next $1; N int }
+    func less(a, b T[int]) bool { _ = a.Next; return a.N < b.N }" > grows.go
+  expect_exit 3 timeout 30 "$PROGRAM" grows.go
+  expect_text out 'unchecked: its types are too large'
+}
+
+grows '*T[[]P]'
