@@ -51,3 +51,7 @@ grows() {
 }
 
 grows '*T[[]P]'
+grows '*T[*P]'
+grows '*T[T[P]]'
+grows '*T[struct{ A, B, C P }]'
+grows '*struct{ Next, N *T[func(P) P] }'
