@@ -234,6 +234,10 @@ func (t *translator) typeID(wanted types.Type) int {
 	return id
 }
 
+// maxTypeNameBytes stops a generic type whose parts grow without end, such as a T[P] that points to
+// a T[[]P]. Go rejects those, but go/types still gives them out.
+const maxTypeNameBytes = 250_000
+
 // describeTypes describes each type that has an id, and gives ids to their parts as it goes.
 func (t *translator) describeTypes() (all []Type) {
 	qualifier := func(pkg *types.Package) string {
@@ -242,8 +246,13 @@ func (t *translator) describeTypes() (all []Type) {
 		}
 		return pkg.Name()
 	}
+	size := 0
 	for id := 0; id < len(t.types); id++ {
-		all = append(all, Type{validText(types.TypeString(t.types[id], qualifier)), t.kindOf(t.types[id])})
+		name := validText(types.TypeString(t.types[id], qualifier))
+		if size += len(name); size > maxTypeNameBytes {
+			panic(t.refuse(t.comparison.Node.Pos(), "its types are too large"))
+		}
+		all = append(all, Type{name, t.kindOf(t.types[id])})
 	}
 	return all
 }
