@@ -3,29 +3,31 @@
 ## Open questions about the spec
 - **Is a plain `<` on a float field "correct"?** A NaN ties with every number, so such a function really has inconsistent ties. It's reported as broken, and the report says when only a NaN breaks it.
 - **Which pointers can be missing?** Go's types don't say. A pointer may be nil if the function tests it against nil. Any other is taken to be set, and a pass names it.
-- **How many fields are too many?** More than 6. A nil test or a `Valid` flag counts together with the value that it guards. A bool named `Valid` guards another field of its struct if that's an `sql.Null…`, or if the function never looks at that field while both records' flags are false. Any other `Valid` is a field of its own.
-- **How small is a small decision tree?** A function is also unchecked, even if it's correct, when it compares one field with too many constants (about 15 scattered ones, or 58 in a row), when its tree takes over 50 million steps to build, when it's nested hundreds of levels deep, or when its check takes over 5 minutes.
+- **Should `a.IsNull()` mean that a whole record may be nil?** Today it doesn't. Any method with no parameters counts as a getter, whose test of its own pointer receiver is passed over, because protobuf's getters all have one. So `if a.IsNull() { return true }` passes "if the record is never nil", and exits with 0, though a nil record precedes itself. If only `Get…` and `Has…` were getters, that would be reported, but so would a panic on a nil record that's never sorted.
+- **How many fields are too many?** More than 6. A nil test or a `Valid` flag counts together with the value that it guards. A bool named `Valid` guards another field of its struct if that's an `sql.Null…`, or if the function never looks at that field while both records' flags are false. Any other `Valid` is a field of its own. An `sql.Null…` is known by its name, so an alias or a type defined from one has to meet the second test.
+- **How small is a small decision tree?** A function is also unchecked, even if it's correct, when it compares one field with too many constants (about 15 scattered ones, or 58 in a row), when its tree takes over 50 million steps to build, when it's nested hundreds of levels deep, or when its check takes over 5 minutes. Ordinary code can meet those limits: a rank for each of 20 strings does, and so do six fields that are each behind two optional pointers, or four behind three. Six `*int` fields that are all read before any is compared take over 2 minutes. Lifting the limits needs a tree whose branches can be shared, and new proofs.
+- **Should the rest of a package be read?** Only what's named is read, and a file that isn't built on this machine, such as one tagged `integration`, is type-checked alone. So a correct function is unchecked if its record is declared in another file. And a verdict can be wrong if a file that wasn't named has a method that hides an embedded one, or if a file that isn't checked with it redefines a built-in name such as `int`. The alternative is to read each named file's whole folder, and to take build tags as an option.
+- **Which other operations should be supported?** These can be correct, but are unchecked: `int(a.Byte) - int(b.Byte)`, `float64(a.Int32)`, `c *= -1`, `var key Key` for a struct, and a constant or a zero value of a type parameter's type.
 
 ## Rules that must always hold
 1. Every counterexample really breaks the law that it names, when I put it through my function.
 2. A function that passes has no contradiction, for any three records.
 3. My correct field-by-field comparison always passes.
 4. A function with an unsupported operation, or too many fields, is marked unchecked and never passed.
-5. I can paste a counterexample's records into a Go test in the function's package, and they compile. They need editing only if they set another package's private fields, or their type mentions a type parameter, is local to a function, or is an unnamed type with unknown parts.
+5. I can paste a counterexample's records into a Go test in the function's package, and they compile. They need editing only if they name another package's private fields or types, or their type mentions a type parameter, is local to a function, or is an unnamed type with unknown parts.
 
 ## Other rules
 - A broken function gets one counterexample for each law that it breaks. Those that need a NaN are shown only if there are no others.
 - A field may hold any value of its type, even one that the program never stores. An `int` has 64 bits.
-- A getter's test of its own pointer receiver, as in protobuf's code, doesn't mean that a whole record may be nil.
-- Times are ordered by their instants, with no monotonic clock readings. `==` on times, or on two pointers that are both set, is unsupported.
+- Times are ordered by their instants, with no monotonic clock readings. A type defined from `time.Time` is a time too. `==` on a record's times, or on two pointers that are both set, is unsupported.
 - Taking the address of a variable that the function reassigns is unsupported, and so is calling a pointer method on it.
 - A construct that can't be translated makes a function unchecked wherever it is. A mismatch of fields, arithmetic on one, or a use of outside state doesn't count in code that can never run.
 - A name marks a function that returns a bool if it has the word less, greater, before, after or precedes, and not equal, equals, eq, same or not. It marks one that returns a number if it has compare, cmp, comparator or comparison, or starts with by. Those also mark a bool function that uses `<`, `<=`, `>` or `>=`. The name of a variable, field or parameter that holds the function counts too, as does that of a function that returns it as its first result. A function isn't followed into or out of a slice or a map.
 - A function whose result's type is unknown counts only if it's passed to a sort or has either kind of name, even with `--all`. It's unchecked, and so is one in code that go/types skips, such as a map's entry whose key is unknown.
-- Folders named vendor or testdata, and names that start with `.` or `_`, are skipped unless they're named on the command line. Test files are read.
+- Folders named vendor or testdata, and names that start with `.` or `_`, are skipped unless they're named on the command line. Test files are read. A link to a folder is followed only if it's named.
 - An import means a package of the importer's own module, and never one from another copy of that module. Failing that, it means the one other package that was given with that path. If there are several, it's unknown.
 - Where test files import each other's packages in a ring, one test file's import is unknown.
-- A file that isn't built on this machine is type-checked alone, and so is each file of a package in which two files declare the same name.
+- Each file of a package is type-checked alone if two of them declare the same name.
 - An embedded type's field or method is unsupported if a method of the same name could hide it, in any file of its package that was given.
-- Of the standard library, only the functions in README.md, `time`'s Duration, Month and Weekday, and `math`'s limits are known. A field of any other imported type is unknown, unless its package was given.
-- After a syntax error, the other files are still checked, and the exit code is 2. A file that can't be read stops the run.
+- Of the standard library, only the functions in README.md, `time`'s Duration, Month and Weekday with their constants, and `math`'s limits are known. A field of any other imported type is unknown, unless its package was given.
+- After a syntax error, the other files are still checked, and the exit code is 2. A file that can't be read stops the run, and so does a link that leads out of the folder being searched.
