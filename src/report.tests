@@ -159,3 +159,40 @@ test "a pass names just the pointers that weren't tested, each in its own way" {
   expect named.trim_suffix(" is never nil\n").trim_suffix(" are never nil\n")
     == untested.join(" and ")
 }
+
+test "a method's nil test counts as the comparison's own, unless the method is a getter" {
+  getters = "Get get GET GetX getX GETNote GET_X get_x Get2 Has has HAS HasX hasID HASNote _hasX"
+  others = "IsNull null Hash hashed HASH HASHED Getaway Hasé Target forget IDHas isGet X_get 空Has"
+  names = getters.words().list() + others.words().list()
+  name = names[each(0..names.size)]
+
+  (result, body, use, returns_bool) = each(
+    ("bool", "return r == nil", "return a.$()", true),
+    ("(is bool)", "is = nil != r; return", "return !a.$()", true),
+    ("Truth", "switch r \{ case nil: return true }; return false", "return bool(a.$())", true),
+    ("int", "if r == nil \{ return 1 }; return 0", "return a.$() == 1", false),
+    ("(bool, int)", "return r == nil, 0", "is, _ := a.$(); return is", false),
+  )
+
+  report = report_on(comparison_in("""
+    func less(a, b *Row) bool \{ {use.replace("$", name)} }
+    func (r *Row) {name}() {result} \{ {body} }
+    type Truth bool
+    """))
+
+  if returns_bool and others.words().has(name) {
+    expect report == report_on(comparison_in(`func less(a, b *Row) bool { return a == nil }`))
+  } else {
+    expect report == "passed (no fields), if the record is never nil\n"
+  }
+}
+
+test "a nil test counts by the method that makes it, and not by the one that calls that" {
+  (outer, inner, verdict) = each(("HasNone", "isNull", "broken"), ("isNull", "HasNone", "passed"))
+  expect report_on(comparison_in("""
+    func less(a, b *Row) bool \{ return a.{outer}() }
+    func (r *Row) {outer}() bool \{ return r.{inner}() }
+    func (r *Row) {inner}() bool \{ return r == nil }
+    """))
+    .starts_with(verdict)
+}
