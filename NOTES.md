@@ -2,8 +2,6 @@
 
 ## Open questions about the spec
 - **Is a plain `<` on a float field "correct"?** A NaN ties with every number, so such a function really has inconsistent ties. It's reported as broken, and the report says when only a NaN breaks it.
-- **Which pointers can be missing?** Go's types don't say. A pointer may be nil if the function tests it against nil. Any other is taken to be set, and a pass names it.
-- **Should `a.IsNull()` mean that a whole record may be nil?** Today it doesn't. Any method with no parameters counts as a getter, whose test of its own pointer receiver is passed over, because protobuf's getters all have one. So `if a.IsNull() { return true }` passes "if the record is never nil", and exits with 0, though a nil record precedes itself. If only `Get…` and `Has…` were getters, that would be reported, but so would a panic on a nil record that's never sorted.
 - **How many fields are too many?** More than 6. A nil test or a `Valid` flag counts together with the value that it guards. A bool named `Valid` guards another field of its struct if that's an `sql.Null…`, or if the function never looks at that field while both records' flags are false. Any other `Valid` is a field of its own. An `sql.Null…` is known by its name, so an alias or a type defined from one has to meet the second test.
 - **How small is a small decision tree?** A function is also unchecked, even if it's correct, when it compares one field with too many constants (about 15 scattered ones, or 58 in a row), when its tree takes over 50 million steps to build, when it's nested hundreds of levels deep, or when its check takes over 5 minutes. Ordinary code can meet those limits: a rank for each of 20 strings does, and so do six fields that are each behind two optional pointers, or four behind three. Six `*int` fields that are all read before any is compared take over 2 minutes. Lifting the limits needs a tree whose branches can be shared, and new proofs.
 - **Should the rest of a package be read?** Only what's named is read, and a file that isn't built on this machine, such as one tagged `integration`, is type-checked alone. So a correct function is unchecked if its record is declared in another file. And a verdict can be wrong if a file that wasn't named has a method that hides an embedded one, or if a file that isn't checked with it redefines a built-in name such as `int`. The alternative is to read each named file's whole folder, and to take build tags as an option.
@@ -19,6 +17,8 @@
 ## Other rules
 - A broken function gets one counterexample for each law that it breaks. Those that need a NaN are shown only if there are no others.
 - A field may hold any value of its type, even one that the program never stores. An `int` has 64 bits.
+- A pointer may be nil only if the function, or a helper or method that it calls, tests it against nil. Any other is taken to be set, and a pass names it.
+- A getter's own test of the whole record doesn't count, since protobuf's getters all have one. A getter is a method with no parameters. If it returns a bool, its name's first word also has to be Get or Has, in upper or lower case, so `IsNull` and `Hashed` aren't getters.
 - Times are ordered by their instants, with no monotonic clock readings. A type defined from `time.Time` is a time too. `==` on a record's times, or on two pointers that are both set, is unsupported.
 - Taking the address of a variable that the function reassigns is unsupported, and so is calling a pointer method on it.
 - A construct that can't be translated makes a function unchecked wherever it is. A mismatch of fields, arithmetic on one, or a use of outside state doesn't count in code that can never run.

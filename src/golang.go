@@ -188,8 +188,7 @@ func (t *translator) addFunction(function *gosource.Function) int {
 			panic(t.refuse(err.Pos, "it has a type error: %s", err.Msg))
 		}
 	}
-	isGetter := function.Signature.Recv() != nil && function.Signature.Params().Len() == 0
-	t.functions[index] = Function{VariableCount: s.variableCount, IsGetter: isGetter, Body: body}
+	t.functions[index] = Function{VariableCount: s.variableCount, IsGetter: function.IsGetter(), Body: body}
 	t.indexes[function] = index
 	return index
 }

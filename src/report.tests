@@ -99,14 +99,14 @@ test "a pass says which pointers were taken to be set, and counts a guard with i
 
 test "a record that only a getter tests for nil is tried as nil, or else the pass says so" {
   expect report_on(comparison_in(`
-    func less(a, b *Row) bool { return a.isNull() }
-    func (r *Row) isNull() bool { return r == nil }
+    func less(a, b *Row) bool { return a.hasNone() }
+    func (r *Row) hasNone() bool { return r == nil }
     `))
     == "passed (no fields), if the record is never nil\n"
   expect report_on(comparison_in(`
     type Blob []byte
-    func less(a, b Blob) bool { return a.isNull() }
-    func (b Blob) isNull() bool { return b == nil }
+    func less(a, b Blob) bool { return a.hasNone() }
+    func (b Blob) hasNone() bool { return b == nil }
     `))
     .starts_with("broken\n  A record precedes itself:\n    a := (Blob)(nil)\n")
 }

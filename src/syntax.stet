@@ -57,7 +57,7 @@ pub type Statement =
   | give(result: Expr)
 
 // The receiver and the parameters are the first variables.
-// A getter is a method with no parameters.
+// A getter's test of the whole record isn't a sign that nil records are sorted.
 pub data Function { variable_count: Size, is_getter: Bool, body: List<Statement> }
 
 // The comparison is the first function, called with `arguments`.

@@ -4,6 +4,7 @@ import (
 	"go/ast"
 	"go/token"
 	"go/types"
+	"regexp"
 )
 
 // A Function is a declared function, a method or a function literal.
@@ -112,6 +113,17 @@ func declaredName(decl *ast.FuncDecl) string {
 
 // ReturnsBool tells a "less" function from one that returns a number.
 func (f *Function) ReturnsBool() bool { return f.resultIs(types.IsBoolean) }
+
+// The first word of GetID, has_id and HASNote is Get or Has, but that of Hash and HASH isn't.
+var startsWithGetOrHas = regexp.MustCompile(`^_*(([Gg]et|[Hh]as)($|\P{Ll})|(GET|HAS)($|\PL|\p{Lu}\p{Ll}))`)
+
+// IsGetter is true of a method with no parameters, unless it's a test such as IsNull.
+func (f *Function) IsGetter() bool {
+	if f.Signature.Recv() == nil || f.Signature.Params().Len() > 0 {
+		return false
+	}
+	return !f.ReturnsBool() || startsWithGetOrHas.MatchString(f.Object.Name())
+}
 
 func (f *Function) resultIs(kind types.BasicInfo) bool {
 	if f.Signature.Results().Len() != 1 {
