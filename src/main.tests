@@ -173,3 +173,43 @@ test "a getter's nil test is passed over, and another bool method's isn't" with 
     `
   expect_run("rows", [("rows/cells.go", cells)], 0, printed)
 }
+
+test "an embedded method is unchecked if only its file was named" with scenarios {
+  rows = `
+    package rows
+
+    type Base struct{ ID int }
+
+    func (b Base) Before(o Base) bool { return b.ID < o.ID }
+
+    type Row struct{ Base }
+
+    func lessRows(a, b Row) bool { return a.Before(b.Base) }
+
+    func lessByID(a, b Row) bool { return a.ID < b.ID }
+
+    func lessByBase(a, b Row) bool { return a.Base.Before(b.Base) }
+    `
+  more = `
+    package rows
+
+    func (r Row) Before(o Base) bool { return r.ID <= o.ID }
+    `
+  printed = `
+    rows/rows.go:5: Base.Before: passed (ID)
+    rows/rows.go:9: lessRows: unchecked: another file may declare Row.Before, so name the whole folder (rows/rows.go:9)
+    rows/rows.go:11: lessByID: passed (Base.ID)
+    rows/rows.go:13: lessByBase: passed (Base.ID)
+    4 comparisons: 3 passed, 0 broken, 1 unchecked
+    `
+  expect_run("rows/rows.go", [("rows/rows.go", rows), ("rows/more.go", more)], 3, printed)
+
+  in_folder = `
+    rows/rows.go:5: Base.Before: passed (ID)
+    rows/rows.go:9: lessRows: passed (Base.ID)
+    rows/rows.go:11: lessByID: passed (Base.ID)
+    rows/rows.go:13: lessByBase: passed (Base.ID)
+    4 comparisons: 4 passed, 0 broken, 0 unchecked
+    `
+  expect_run("rows", [("rows/rows.go", rows)], 0, in_folder)
+}
