@@ -4,12 +4,12 @@
 - **Is a plain `<` on a float field "correct"?** A NaN ties with every number, so such a function really has inconsistent ties. It's reported as broken, and the report says when only a NaN breaks it.
 - **How many fields are too many?** More than 6. A nil test or a `Valid` flag counts together with the value that it guards. A bool named `Valid` guards another field of its struct if that's an `sql.Null…`, or if the function never looks at that field while both records' flags are false. Any other `Valid` is a field of its own. An `sql.Null…` is known by its name, so an alias or a type defined from one has to meet the second test.
 - **How small is a small decision tree?** A function is also unchecked, even if it's correct, when it compares one field with too many constants (about 15 scattered ones, or 58 in a row), when its tree takes over 50 million steps to build, when it's nested hundreds of levels deep, or when its check takes over 5 minutes. Ordinary code can meet those limits: a rank for each of 20 strings does, and so do six fields that are each behind two optional pointers, or four behind three. Six `*int` fields that are all read before any is compared take over 2 minutes. Lifting the limits needs a tree whose branches can be shared, and new proofs.
-- **Should the rest of a package be read?** Only what's named is read, and a file that isn't built on this machine, such as one tagged `integration`, is type-checked alone. So a correct function is unchecked if its record is declared in another file. And a verdict can be wrong if a file that wasn't named has a method that hides an embedded one, or if a file that isn't checked with it redefines a built-in name such as `int`. The alternative is to read each named file's whole folder, and to take build tags as an option.
+- **Should the rest of a package be read?** Only what's named is read, and a file that isn't built on this machine, such as one tagged `integration`, is type-checked alone. So a correct function is unchecked if its record is declared in another file. And a verdict can be wrong if a file that isn't checked with it redefines a built-in name such as `int`. The alternative is to read each named file's whole folder, and to take build tags as an option.
 - **Which other operations should be supported?** These can be correct, but are unchecked: `int(a.Byte) - int(b.Byte)`, `float64(a.Int32)`, `c *= -1`, `var key Key` for a struct, and a constant or a zero value of a type parameter's type.
 
 ## Rules that must always hold
 1. Every counterexample really breaks the law that it names, when I put it through my function.
-2. A function that passes has no contradiction, for any three records.
+2. A function that passes has no contradiction, for any three records, whether I name its file or its folder.
 3. My correct field-by-field comparison always passes.
 4. A function with an unsupported operation, or too many fields, is marked unchecked and never passed.
 5. I can paste a counterexample's records into a Go test in the function's package, and they compile. They need editing only if they name another package's private fields or types, or their type mentions a type parameter, is local to a function, or is an unnamed type with unknown parts.
@@ -29,5 +29,6 @@
 - Where test files import each other's packages in a ring, one test file's import is unknown.
 - Each file of a package is type-checked alone if two of them declare the same name.
 - An embedded type's field or method is unsupported if a method of the same name could hide it, in any file of its package that was given.
+- A call to a method that a type gets by embedding is unchecked if that type's file was named and its folder wasn't searched, even if all of the folder's files were named. So is one that such a type could take over from beside the embedded one. Embedded fields, calls that spell out the embedded type, and types that are local to a function aren't affected.
 - Of the standard library, only the functions in README.md, `time`'s Duration, Month and Weekday with their constants, and `math`'s limits are known. A field of any other imported type is unknown, unless its package was given.
 - After a syntax error, the other files are still checked, and the exit code is 2. A file that can't be read stops the run, and so does a link that leads out of the folder being searched.

@@ -17,11 +17,14 @@ import (
 )
 
 func Find(files []File, takeLookalikes bool) Findings {
-	contents := map[string][]byte{}
+	contents, searched := map[string][]byte{}, map[string]bool{}
 	for _, file := range files {
 		contents[path.Clean(file.Name)] = file.Contents
+		if !file.IsNamed {
+			searched[path.Dir(file.Name)] = true
+		}
 	}
-	program := gosource.Load(contents)
+	program := gosource.Load(contents, searched)
 
 	var findings Findings
 	for _, err := range program.SyntaxErrors {
@@ -610,6 +613,10 @@ func (s *scope) followFields(node *ast.SelectorExpr, selection *types.Selection)
 func (s *scope) refuseIfHidden(node *ast.SelectorExpr, t types.Type, levels int) {
 	if levels == 0 {
 		return
+	}
+	isCall := s.info.Selections[node].Kind() == types.MethodVal
+	if owner := s.source.PartlyRead(gosource.Pointee(t)); isCall && owner != nil {
+		panic(s.refuse(node.Pos(), "another file may declare %s.%s, so name the whole folder", owner.Name(), node.Sel.Name))
 	}
 	if s.source.MayHaveMethod(gosource.Pointee(t), node.Sel.Name) {
 		panic(s.refuse(node.Pos(), "%s may be a method that isn't known here", types.ExprString(node)))

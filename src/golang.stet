@@ -2,7 +2,8 @@
 import ./syntax { Program }
 
 // A Go file, or a go.mod, which gives the import paths of the packages below it.
-pub data File { name: Text, contents: List<u8> }
+// One that `is_named` didn't come from a search of its folder, which may have other files.
+pub data File { name: Text, contents: List<u8>, is_named: Bool = false }
 
 pub data Comparison { file: Text, line: Int, name: Text, returns_bool: Bool, code: Code }
 

@@ -47,7 +47,7 @@ fn is_source(file: Str) -> Bool {
 fn read_sources(operand: cli.File) -> List<File> {
   path = operand.path()
   if io.stat(path)?.kind != :folder {
-    return [File { name: operand.text(), contents: io.read(path) }]
+    return [File { name: operand.text(), contents: io.read(path), is_named: true }]
   }
 
   io.walk(path, should_enter)

@@ -428,7 +428,7 @@ functions = {f"byCase{at}": generate(f"byCase{at}") for at in range(FUNCTION_COU
 with open("rows.go", "w") as file:
     file.write(PREAMBLE + "\n".join(case.source for case in functions.values()) + "\n")
 
-run = subprocess.run([os.environ["PROGRAM"], "--all", "rows.go"], capture_output=True, text=True)
+run = subprocess.run([os.environ["PROGRAM"], "--all", "."], capture_output=True, text=True)
 assert run.returncode == 1 and run.stderr == "", run.stderr
 reports = re.findall(r"^rows.go:\d+: (?:\w+\.|func literal in )?(byCase\d+): (.*)\n((?:  .*\n)*)", run.stdout, re.MULTILINE)
 assert [name for name, _, _ in reports] == list(functions)

@@ -22,6 +22,7 @@ type Program struct {
 	Positions    *token.FileSet
 	SyntaxErrors []error
 
+	searched     map[string]bool
 	packages     []*Package
 	standard     map[string]*Package
 	byImportPath map[string][]*Package
@@ -45,9 +46,10 @@ type Package struct {
 	files      []*ast.File
 }
 
-// Load takes the contents of Go files and go.mod files, by their names.
-func Load(contents map[string][]byte) *Program {
-	p := &Program{Positions: token.NewFileSet(), byImportPath: map[string][]*Package{}}
+// Load takes the contents of Go files and go.mod files, by their names, and the set of folders
+// whose files are all among them.
+func Load(contents map[string][]byte, searched map[string]bool) *Program {
+	p := &Program{Positions: token.NewFileSet(), searched: searched, byImportPath: map[string][]*Package{}}
 	p.addStandardPackages()
 
 	type key struct{ folder, packageName, lonelyFile string }

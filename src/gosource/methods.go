@@ -3,6 +3,7 @@ package gosource
 import (
 	"go/ast"
 	"go/types"
+	"path"
 	"reflect"
 	"strings"
 	"time"
@@ -59,4 +60,21 @@ func (p *Program) MayHaveMethod(t types.Type, name string) bool {
 		return name == "Scan" || name == "Value"
 	}
 	return p.methods[named.Obj().Pkg()][method{named.Obj().Name(), name}]
+}
+
+// PartlyRead returns a type's name if a file that wasn't given may declare methods for it, and
+// otherwise nil. None can for a type that's local to a function.
+func (p *Program) PartlyRead(t types.Type) *types.TypeName {
+	named, ok := types.Unalias(t).(*types.Named)
+	if !ok {
+		return nil
+	}
+	name := named.Obj()
+	if name.Pkg() == nil || name.Parent() != name.Pkg().Scope() || p.StandardName(name) != "" {
+		return nil
+	}
+	if p.searched[path.Dir(p.Positions.File(name.Pos()).Name())] {
+		return nil
+	}
+	return name
 }
