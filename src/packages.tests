@@ -158,3 +158,13 @@ test "a test file's comparison may use a package that only the tests import" {
   files = [file("a/a.go", "package a"), file("a/a_test.go", source)] + chain(["b", "c"], ["c", "c"])
   expect headings(files, "a/") == ["a/a_test.go:1: less: passed (ID)"]
 }
+
+test "a comparison of a constant whose value wasn't given is unchecked" {
+  source = `
+    package db
+    const mode int = defaultMode
+    func less(a, b int) bool { if mode == 1 { return a <= b }; return a < b }
+    `
+  expect headings([file("rows.go", source)])
+    == ["rows.go:3: less: unchecked: it uses mode == 1 (rows.go:3)"]
+}
