@@ -168,3 +168,51 @@ test "a comparison of a constant whose value wasn't given is unchecked" {
   expect headings([file("rows.go", source)])
     == ["rows.go:3: less: unchecked: it uses mode == 1 (rows.go:3)"]
 }
+
+test "leaving out a constant's file makes whatever is worked out from it unchecked" {
+  // Each condition is true, and so the function is broken.
+  (declarations, condition) = each(
+    (`const n int = one`, `n == 1`),
+    (`const n int = one`, `!(n + 1 < 2) && n > 0`),
+    (`const n int = one`, `max(0, n) != 0`),
+    (`const s string = word`, `len(s) > 0`),
+    (`const s string = word`, `s + "!" > "a"`),
+    (`const c = b; const b = n == 1; const n int = one`, `c`),
+    (`const (_, m int = 0, one + iota; _, n)`, `n == 2`),
+    (`const (b = n > iota; c; n int = 2 * one)`, `c`),
+    (`const s string = word; type T [len(s)]int; var t *T`, `len(t) > 0`),
+    (`var names = [...]string{one: "a"}; const n = len(names)`, `n == 2`),
+    (`const n int = one; var names = [...]string{n: "a"}`, `cap(names) == 2`),
+  )
+
+  (package, uses) = each(("db", ""), ("modes", "; import \"db/modes\""))
+  less = "func less(x, y int) bool \{ if Is \{ return x <= y }; return x < y }"
+  (beside, test) = if package == "db" {
+    (
+      "",
+      each(less.replace("Is", condition), less.replace("if Is", "const is = {condition}; if is")),
+    )
+  } else {
+    ("const Is = {condition}", less.replace("Is", "modes.Is"))
+  }
+
+  files = [
+    file("go.mod", "module db"),
+    file("db/less.go", "package db{uses}; {test}"),
+    file("{package}/derived.go", "package {package}; {declarations}; {beside}"),
+    file("{package}/given.go", "package {package}; const one, word = 1, \"word\""),
+  ]
+
+  expect headings(files) == ["db/less.go:1: less: broken"]
+  expect headings(files[..3])[0].starts_with("db/less.go:1: less: unchecked: ")
+}
+
+test "a constant that isn't known doesn't spoil those beside it" {
+  source = `
+    package db
+    const (lost, kept int = missing, 1; next = kept + 1)
+    var names = [...]string{next: missing}
+    func less(a, b int) bool { return len(names) == 3 && a < b || kept != 1 }
+    `
+  expect headings([file("rows.go", source)]) == ["rows.go:4: less: passed (the record)"]
+}
