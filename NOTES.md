@@ -31,4 +31,5 @@
 - An embedded type's field or method is unsupported if a method of the same name could hide it, in any file of its package that was given.
 - A call to a method that a type gets by embedding is unchecked if that type's file was named and its folder wasn't searched, even if all of the folder's files were named. So is one that such a type could take over from beside the embedded one. Embedded fields, calls that spell out the embedded type, and types that are local to a function aren't affected.
 - Of the standard library, only the functions in README.md, `time`'s Duration, Month and Weekday with their constants, and `math`'s limits are known. A field of any other imported type is unknown, unless its package was given.
+- A constant that's worked out from something unknown is unsupported, even if its own type is known.
 - After a syntax error, the other files are still checked, and the exit code is 2. A file that can't be read stops the run, and so does a link that leads out of the folder being searched.

@@ -519,6 +519,9 @@ func (s *scope) asCall(expr Expr, reads []int) Expr {
 // knownExpr returns nil if the expression isn't supported.
 func (s *scope) knownExpr(node ast.Expr) Expr {
 	if known := s.info.Types[node]; known.Value != nil {
+		if s.source.IsGuess(s.info, node) {
+			return nil
+		}
 		return constantExpr(known)
 	} else if known.IsNil() {
 		return ExprNil{}

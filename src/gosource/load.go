@@ -31,6 +31,9 @@ type Program struct {
 
 	// The methods in all of a package's files, even those that aren't type-checked with it.
 	methods map[*types.Package]map[method]bool
+
+	// The constants and array types that IsGuess looks for.
+	guesses map[any]bool
 }
 
 // A Package is a set of files that are type-checked together. Type errors are expected, since the
@@ -49,7 +52,12 @@ type Package struct {
 // Load takes the contents of Go files and go.mod files, by their names, and the set of folders
 // whose files are all among them.
 func Load(contents map[string][]byte, searched map[string]bool) *Program {
-	p := &Program{Positions: token.NewFileSet(), searched: searched, byImportPath: map[string][]*Package{}}
+	p := &Program{
+		Positions:    token.NewFileSet(),
+		searched:     searched,
+		byImportPath: map[string][]*Package{},
+		guesses:      map[any]bool{},
+	}
 	p.addStandardPackages()
 
 	type key struct{ folder, packageName, lonelyFile string }
@@ -163,4 +171,5 @@ func (p *Program) check(pkg *Package) {
 	}
 	// This returns the first of the errors that config.Error has collected.
 	_ = types.NewChecker(config, p.Positions, pkg.Types, pkg.Info).Files(pkg.files)
+	p.findGuesses(pkg)
 }
