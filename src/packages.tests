@@ -216,3 +216,9 @@ test "a constant that isn't known doesn't spoil those beside it" {
     `
   expect headings([file("rows.go", source)]) == ["rows.go:4: less: passed (the record)"]
 }
+
+test "a method that's declared on an alias hides an embedded one too" {
+  types = `type Base struct{ Rank int }; type Row struct{ Base }; type Same = Row`
+  method = file("other.go", tagged + `package db; func (Same) Rank() int { return 0 }`)
+  expect rank_verdict(types, "Rank", [method]) == "unchecked:"
+}
