@@ -86,14 +86,19 @@ test "an embedded field or method is used unless a method that wasn't read could
     ("Middle", "Rank", true),
     ("Extra[T]", "Rank", true),
     ("(*Extra[T])", "Rank", true),
+    ("Same", "Rank", true),
+    ("*Again", "Rank", true),
+    ("Pointer", "Rank", true),
+    ("Copy", "Rank", false),
     ("Row", "Other", false),
     ("Unrelated", "Rank", false),
   )
 
   types = "type Extra[T any] int; type Row struct\{ *Middle; Extra[int] }; {base}"
   method = "package db; func (_ {receiver}) {name}() int \{ return 0 }"
-  expect rank_verdict(types, call, [file("other.go", each("", tagged) + method)])
-    == if hides { "unchecked:" } else { "passed" }
+  names = "package db; type (Again = Same; Same = (Middle); Pointer = *Row; Copy Row)"
+  beside = [file("other.go", each("", tagged) + method), file("names.go", tagged + names)]
+  expect rank_verdict(types, call, beside) == if hides { "unchecked:" } else { "passed" }
 }
 
 test "so can a method of an embedded standard type, even one that isn't supported" {
