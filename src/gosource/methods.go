@@ -14,28 +14,65 @@ type method struct{ typeName, name string }
 
 func (p *Program) collectMethods() {
 	type key struct{ folder, packageName string }
-	shared := map[key]map[method]bool{}
-	p.methods = map[*types.Package]map[method]bool{}
+	groups := map[key][]*Package{}
 	for _, pkg := range p.packages {
 		k := key{pkg.folder, pkg.Types.Name()}
-		if shared[k] == nil {
-			shared[k] = map[method]bool{}
+		groups[k] = append(groups[k], pkg)
+	}
+	p.methods = map[*types.Package]map[method]bool{}
+	for _, group := range groups {
+		var files []*ast.File
+		for _, pkg := range group {
+			files = append(files, pkg.files...)
 		}
-		p.methods[pkg.Types] = shared[k]
-		for _, file := range pkg.files {
-			addMethods(shared[k], file)
+		methods := methodsIn(files)
+		for _, pkg := range group {
+			p.methods[pkg.Types] = methods
 		}
 	}
 }
 
-func addMethods(methods map[method]bool, file *ast.File) {
-	for _, decl := range file.Decls {
-		if decl, ok := decl.(*ast.FuncDecl); ok && decl.Recv != nil && len(decl.Recv.List) > 0 {
-			receiver := strings.Trim(types.ExprString(decl.Recv.List[0].Type), "(*)")
-			typeName, _, _ := strings.Cut(receiver, "[")
-			methods[method{typeName, decl.Name.Name}] = true
+// methodsIn lists a method of an alias under each type that the alias may stand for, too.
+func methodsIn(files []*ast.File) map[method]bool {
+	methods, aliases := map[method]bool{}, aliasesIn(files)
+	var add func(found method)
+	add = func(found method) {
+		if !methods[found] {
+			methods[found] = true
+			for _, target := range aliases[found.typeName] {
+				add(method{target, found.name})
+			}
 		}
 	}
+	for _, file := range files {
+		for _, decl := range file.Decls {
+			if decl, ok := decl.(*ast.FuncDecl); ok && decl.Recv != nil && len(decl.Recv.List) > 0 {
+				add(method{baseName(decl.Recv.List[0].Type), decl.Name.Name})
+			}
+		}
+	}
+	return methods
+}
+
+func aliasesIn(files []*ast.File) map[string][]string {
+	aliases := map[string][]string{}
+	for _, file := range files {
+		for _, decl := range file.Decls {
+			decl, ok := decl.(*ast.GenDecl)
+			for i := 0; ok && i < len(decl.Specs); i++ {
+				if spec, ok := decl.Specs[i].(*ast.TypeSpec); ok && spec.Assign.IsValid() {
+					aliases[spec.Name.Name] = append(aliases[spec.Name.Name], baseName(spec.Type))
+				}
+			}
+		}
+	}
+	return aliases
+}
+
+// baseName turns *Row or (*Row[T]) into Row.
+func baseName(written ast.Expr) string {
+	name, _, _ := strings.Cut(strings.Trim(types.ExprString(written), "(*)"), "[")
+	return name
 }
 
 var timeTypes = map[string]reflect.Type{
