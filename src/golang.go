@@ -30,10 +30,10 @@ func Find(files []File, takeLookalikes bool) Findings {
 	for _, err := range program.SyntaxErrors {
 		findings.Errors = append(findings.Errors, validText(err.Error()))
 	}
-	for _, function := range program.Candidates() {
+	program.VisitCandidates(func(function gosource.Candidate) {
 		if !function.IsComparison && !takeLookalikes {
 			findings.Lookalikes++
-			continue
+			return
 		}
 		position := program.Positions.PositionFor(function.Node.Pos(), false)
 		findings.Comparisons = append(findings.Comparisons, Comparison{
@@ -43,7 +43,8 @@ func Find(files []File, takeLookalikes bool) Findings {
 			ReturnsBool: function.ReturnsBool(),
 			Code:        translate(program, function.Function),
 		})
-	}
+	})
+	slices.SortStableFunc(findings.Comparisons, func(a, b Comparison) int { return strings.Compare(a.File, b.File) })
 	return findings
 }
 

@@ -48,6 +48,7 @@ test "another module's package is used only if just one was given by that path" 
 }
 
 const tagged = "//go:build integration\n\n"
+const default_only = "//go:build !integration\n\n"
 
 test "a method in another file with a build tag hides an embedded one" {
   rows = `
@@ -97,11 +98,23 @@ test "an embedded field or method is used unless a method that wasn't read could
   types = "type Extra[T any] int; type Row struct\{ *Middle; Extra[int] }; {base}"
   method = "package db; func (_ {receiver}) {name}() int \{ return 0 }"
   names = "package db; type (Again = Same; Same = (Middle); Pointer = *Row; Copy Row)"
-  beside = [file("other.go", each("", tagged) + method), file("names.go", tagged + names)]
+  beside = [file("other.go", each(default_only, tagged) + method), file("names.go", tagged + names)]
   expect rank_verdict(types, call, beside) == if hides { "unchecked:" } else { "passed" }
 }
 
-test "so can a method of an embedded standard type, even one that isn't supported" {
+test "a tagged file calls the method that an ordinary file puts in an embedded one's place" {
+  rows = `
+    package db
+    type Base struct{ ID int }; type Row struct{ Base }
+    func (b Base) Rank() int { return b.ID }
+    func less(a, b Row) bool { return a.Rank() < b.Rank() }
+    `
+  hider = file("other.go", `package db; func (Row) Rank() int { return 0 }`)
+  expect headings([file("rows.go", tagged + rows), hider])
+    == ["rows.go:6: less: passed (no fields)"]
+}
+
+test "a method of an embedded standard type can hide one too, even if it isn't supported" {
   (embedded, name, hides) = each(
     ("time.Time", "Day", true),
     ("*time.Time", "UnmarshalText", true),
@@ -295,7 +308,7 @@ test "a tagged file is checked alone if a name is declared twice" {
     file("a.go", "{tagged}package main; {less}; {own}"),
     file("b.go", "package main; {ordinary}"),
     file("c.go", "package main; type Row int"),
-    file("d.go", "//go:build !integration\n\npackage main; func lessInts() \{}"),
+    file("d.go", "{default_only}package main; func lessInts() \{}"),
     file("e.go", "package other; func less() \{}"),
   ])
 
@@ -320,7 +333,7 @@ test "tagged files add their own comparisons, in order, and change nothing in th
     func run() { arrange(func(i, j int) bool { return i < j }) }
     func other(i, j int) bool { sort.Slice(nil, rising); sort.Slice(nil, falling); return true }
     `
-  plain = "//go:build !integration\n\npackage db; {ahead}"
+  plain = "{default_only}package db; {ahead}"
   built: List<File> = [file("rows.go", rows), file("plain.go", plain)]
   files = built + [file("a_test.go", tagged + own), file("z_test.go", tagged + own)]
   added = [

@@ -18,44 +18,74 @@ type Candidate struct {
 	IsComparison bool
 }
 
-// Candidates returns them in the order of their files and lines.
-func (p *Program) Candidates() (all []Candidate) {
-	flows := flows{holders: map[any][]any{}, sorts: map[any]bool{}}
+// VisitCandidates goes through each file's candidates in order. Each has to be translated before
+// `visit` returns.
+func (p *Program) VisitCandidates(visit func(Candidate)) {
+	flows := flows{holders: map[any]map[any]bool{}, sorts: map[any]bool{}}
 	for _, pkg := range p.packages {
-		for _, file := range pkg.files {
-			flows.addAssignmentsAndCalls(pkg.Info, file)
-		}
+		flows.addPackage(pkg)
 	}
-	for _, f := range p.functions {
-		flows.addResults(f)
-	}
-	for _, f := range p.functions {
+	consider := func(f *Function) {
 		if f.Operands() == nil {
-			continue
+			return
 		}
 		isComparison := flows.showComparison(f, f.value(), map[any]bool{})
 		if isComparison || !f.hasUnknownResult() {
-			all = append(all, Candidate{f, isComparison})
+			visit(Candidate{f, isComparison})
 		}
 	}
-	slices.SortStableFunc(all, func(a, b Candidate) int { return int(a.Node.Pos() - b.Node.Pos()) })
-	return all
+
+	// These come first, so that what's learned below can't change which of them count.
+	for _, pkg := range p.packages {
+		for _, f := range pkg.functions {
+			if pkg.isBuiltHere {
+				consider(f)
+			}
+		}
+	}
+	for _, alone := range p.packages {
+		if alone.isBuiltHere || !slices.ContainsFunc(alone.functions, (*Function).mayCompare) {
+			continue
+		}
+		p.withAlwaysBuilt(alone, func(together *Package) {
+			flows.addPackage(together)
+			for _, f := range together.functions {
+				if file := alone.files[0]; file.Pos() <= f.Node.Pos() && f.Node.End() <= file.End() {
+					consider(f)
+				}
+			}
+		})
+	}
 }
 
-// flows records where function values go. A value is a *ast.FuncLit or a types.Object.
+// flows records where function values go. A value is a *ast.FuncLit or a declaration.
 type flows struct {
 	// The variables, fields and parameters that a value is put in, and the functions that return it.
-	holders map[any][]any
+	holders map[any]map[any]bool
 
 	// The values that are passed to a sort.
 	sorts map[any]bool
+}
+
+// Unlike a types.Object, a declaration is the same each time that its file is type-checked.
+type declaration struct {
+	name string
+	at   token.Pos
+}
+
+// declarationOf returns nil for nil.
+func declarationOf(object types.Object) any {
+	if object == nil {
+		return nil
+	}
+	return declaration{object.Name(), object.Pos()}
 }
 
 func (f *Function) value() any {
 	if f.Object == nil {
 		return f.Node
 	}
-	return f.Object
+	return declarationOf(f.Object)
 }
 
 var sortFunctions = map[string][]string{
@@ -118,16 +148,16 @@ func ObjectOf(info *types.Info, expr ast.Expr) types.Object {
 	return object
 }
 
-// holderOf is ObjectOf, but keeps a name that go/types didn't resolve, such as an unknown type's field.
-func holderOf(info *types.Info, expr ast.Expr) types.Object {
+// holderOf returns a declaration, even for a name that go/types didn't resolve, such as an unknown type's field.
+func holderOf(info *types.Info, expr ast.Expr) any {
 	if object := ObjectOf(info, expr); object != nil {
-		return object
+		return declarationOf(object)
 	}
 	if selector, ok := expr.(*ast.SelectorExpr); ok {
 		expr = selector.Sel
 	}
 	if name, ok := expr.(*ast.Ident); ok {
-		return types.NewVar(name.Pos(), nil, name.Name, types.Typ[types.Invalid])
+		return declaration{name.Name, name.Pos()}
 	}
 	return nil
 }
@@ -153,12 +183,24 @@ func valueOf(info *types.Info, expr ast.Expr) any {
 		}
 		return valueOf(info, expr.Fun)
 	}
-	return ObjectOf(info, expr)
+	return declarationOf(ObjectOf(info, expr))
 }
 
 func (f flows) add(info *types.Info, expr ast.Expr, holder any) {
 	if value := valueOf(info, expr); value != nil && holder != nil {
-		f.holders[value] = append(f.holders[value], holder)
+		if f.holders[value] == nil {
+			f.holders[value] = map[any]bool{}
+		}
+		f.holders[value][holder] = true
+	}
+}
+
+func (f flows) addPackage(pkg *Package) {
+	for _, file := range pkg.files {
+		f.addAssignmentsAndCalls(pkg.Info, file)
+	}
+	for _, function := range pkg.functions {
+		f.addResults(function)
 	}
 }
 
@@ -195,7 +237,7 @@ func (f flows) addFieldsByPosition(info *types.Info, literal *ast.CompositeLit) 
 	}
 	fields, ok := Pointee(t).Underlying().(*types.Struct)
 	for i := 0; ok && i < min(len(literal.Elts), fields.NumFields()); i++ {
-		f.add(info, literal.Elts[i], fields.Field(i).Origin())
+		f.add(info, literal.Elts[i], declarationOf(fields.Field(i)))
 	}
 }
 
@@ -210,7 +252,7 @@ func (f flows) addArguments(info *types.Info, call *ast.CallExpr) {
 	}
 	// Any arguments that are left over are for a variadic parameter.
 	for i, argument := range call.Args {
-		f.add(info, argument, signature.Params().At(min(i, signature.Params().Len()-1)))
+		f.add(info, argument, declarationOf(signature.Params().At(min(i, signature.Params().Len()-1))))
 	}
 }
 
@@ -230,12 +272,15 @@ func (f flows) showComparison(function *Function, value any, seen map[any]bool) 
 		return false
 	}
 	seen[value] = true
-	if object, ok := value.(types.Object); f.sorts[value] || ok && namesComparison(object.Name(), function) {
+	if declared, ok := value.(declaration); f.sorts[value] || ok && namesComparison(declared.name, function) {
 		return true
 	}
-	return slices.ContainsFunc(f.holders[value], func(holder any) bool {
-		return f.showComparison(function, holder, seen)
-	})
+	for holder := range f.holders[value] {
+		if f.showComparison(function, holder, seen) {
+			return true
+		}
+	}
+	return false
 }
 
 var wordInName = regexp.MustCompile(`[A-Z]?[a-z]+|[A-Z]+\b`)

@@ -32,20 +32,23 @@ func (f *Function) hasUnknownResult() bool {
 }
 
 // Declaration returns nil unless the object is a function whose body was given.
-func (p *Program) Declaration(object types.Object) *Function { return p.declarations[object] }
+func (p *Program) Declaration(object types.Object) *Function {
+	if object == nil || p.checked[object.Pkg()] == nil {
+		return nil
+	}
+	return p.checked[object.Pkg()].declarations[object]
+}
 
-func (p *Program) collectFunctions() {
-	for _, pkg := range p.packages {
-		for _, file := range pkg.files {
-			for _, decl := range file.Decls {
-				p.functions = append(p.functions, pkg.functionsIn(decl)...)
-			}
+func (pkg *Package) collectFunctions() {
+	for _, file := range pkg.files {
+		for _, decl := range file.Decls {
+			pkg.functions = append(pkg.functions, pkg.functionsIn(decl)...)
 		}
 	}
-	p.declarations = map[types.Object]*Function{}
-	for _, function := range p.functions {
+	pkg.declarations = map[types.Object]*Function{}
+	for _, function := range pkg.functions {
 		if function.Object != nil {
-			p.declarations[function.Object] = function
+			pkg.declarations[function.Object] = function
 		}
 	}
 }
@@ -133,18 +136,25 @@ func (f *Function) resultIs(kind types.BasicInfo) bool {
 	return ok && basic.Info()&kind != 0
 }
 
+// mayCompare is false of a function that isn't a comparison, whatever its unknown types are.
+func (f *Function) mayCompare() bool {
+	isSigned := f.resultIs(types.IsInteger) && !f.resultIs(types.IsUnsigned)
+	count := f.Signature.Params().Len()
+	return (f.ReturnsBool() || isSigned || f.hasUnknownResult()) &&
+		(count == 2 || count == 1 && f.Signature.Recv() != nil) && !f.Signature.Variadic()
+}
+
 // Operands returns the two parameters that are compared, of which the first may be the receiver.
 // It returns nil if the function can't have a comparison's parameters and result.
 func (f *Function) Operands() []*types.Var {
-	isSigned := f.resultIs(types.IsInteger) && !f.resultIs(types.IsUnsigned)
-	if f.Signature.Variadic() || !(f.ReturnsBool() || isSigned || f.hasUnknownResult()) {
+	if !f.mayCompare() {
 		return nil
 	}
 	receiver, params := f.Signature.Recv(), f.Signature.Params()
 	switch {
 	case params.Len() == 2 && types.Identical(params.At(0).Type(), params.At(1).Type()):
 		return []*types.Var{params.At(0), params.At(1)}
-	case params.Len() == 1 && receiver != nil && isPeer(receiver.Type(), params.At(0).Type()):
+	case params.Len() == 1 && isPeer(receiver.Type(), params.At(0).Type()):
 		return []*types.Var{receiver, params.At(0)}
 	}
 	return nil

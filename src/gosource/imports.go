@@ -40,9 +40,9 @@ func (p *Program) resolve(importPath string, from module) *Package {
 	}
 	var own, others []*Package
 	for _, pkg := range p.byImportPath[importPath] {
-		if pkg.module == from {
+		if pkg.group.module == from {
 			own = append(own, pkg)
-		} else if pkg.module.importPath != from.importPath {
+		} else if pkg.group.module.importPath != from.importPath {
 			others = append(others, pkg)
 		}
 	}
@@ -90,7 +90,7 @@ func (p *Program) needsUnfinished(pkg *Package, seen map[*Package]bool) bool {
 		}
 		for _, spec := range file.Imports {
 			importPath := strings.Trim(spec.Path.Value, "\"`")
-			if p.needsUnfinished(p.resolve(importPath, pkg.module), seen) {
+			if p.needsUnfinished(p.resolve(importPath, pkg.group.module), seen) {
 				return true
 			}
 		}

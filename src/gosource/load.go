@@ -2,13 +2,10 @@
 package gosource
 
 import (
-	"bytes"
 	"go/ast"
-	"go/build"
 	"go/parser"
 	"go/token"
 	"go/types"
-	"io"
 	"maps"
 	"path"
 	"slices"
@@ -26,14 +23,20 @@ type Program struct {
 	packages     []*Package
 	standard     map[string]*Package
 	byImportPath map[string][]*Package
-	functions    []*Function
-	declarations map[types.Object]*Function
-
-	// The methods in all of a package's files, even those that aren't type-checked with it.
-	methods map[*types.Package]map[method]bool
+	checked      map[*types.Package]*Package
 
 	// The constants and array types that IsGuess looks for.
 	guesses map[any]bool
+}
+
+// A group is the files of one Go package, whatever they're built for.
+type group struct {
+	folder, name, importPath             string
+	module                               module
+	builtHere, notBuiltHere, alwaysBuilt []*ast.File
+
+	// The methods in all of those, even the files that aren't type-checked together.
+	methods map[method]bool
 }
 
 // A Package is a set of files that are type-checked together. Type errors are expected, since the
@@ -43,10 +46,12 @@ type Package struct {
 	Info       *types.Info
 	TypeErrors []types.Error
 
-	folder     string
-	module     module
-	importPath string
-	files      []*ast.File
+	group        *group
+	importPath   string
+	files        []*ast.File
+	isBuiltHere  bool
+	functions    []*Function
+	declarations map[types.Object]*Function
 }
 
 // Load takes the contents of Go files and go.mod files, by their names, and the set of folders
@@ -56,13 +61,22 @@ func Load(contents map[string][]byte, searched map[string]bool) *Program {
 		Positions:    token.NewFileSet(),
 		searched:     searched,
 		byImportPath: map[string][]*Package{},
+		checked:      map[*types.Package]*Package{},
 		guesses:      map[any]bool{},
 	}
 	p.addStandardPackages()
+	for _, g := range p.parse(contents) {
+		p.addPackages(g)
+	}
+	for _, pkg := range p.packages {
+		p.check(pkg)
+	}
+	return p
+}
 
-	type key struct{ folder, packageName, lonelyFile string }
-	groups := map[key][]*ast.File{}
-	var keys []key
+func (p *Program) parse(contents map[string][]byte) (groups []*group) {
+	type key struct{ folder, packageName string }
+	byKey := map[key]*group{}
 	for _, name := range slices.Sorted(maps.Keys(contents)) {
 		if path.Base(name) == "go.mod" {
 			continue
@@ -72,50 +86,48 @@ func Load(contents map[string][]byte, searched map[string]bool) *Program {
 			p.SyntaxErrors = append(p.SyntaxErrors, err)
 			continue
 		}
-		k := key{folder: path.Dir(name), packageName: file.Name.Name}
+		k := key{path.Dir(name), file.Name.Name}
+		g := byKey[k]
+		if g == nil {
+			g = &group{folder: k.folder, name: k.packageName}
+			g.module, g.importPath = moduleOf(g.folder, contents)
+			byKey[k], groups = g, append(groups, g)
+		}
 		if !isBuiltHere(name, contents[name]) {
-			k.lonelyFile = name
-		}
-		if groups[k] == nil {
-			keys = append(keys, k)
-		}
-		groups[k] = append(groups[k], file)
-	}
-
-	for _, k := range keys {
-		module, importPath := moduleOf(k.folder, contents)
-
-		// In a folder of separate programs, a name has to mean what its own file declares.
-		if k.lonelyFile != "" || declareANameTwice(groups[k]) {
-			for _, file := range groups[k] {
-				p.packages = append(p.packages, &Package{folder: k.folder, module: module, importPath: k.folder, files: []*ast.File{file}})
-			}
+			g.notBuiltHere = append(g.notBuiltHere, file)
 			continue
 		}
-		pkg := &Package{folder: k.folder, module: module, importPath: k.folder, files: groups[k]}
-		p.packages = append(p.packages, pkg)
-		if importPath != "" && !notImportable.MatchString(k.packageName) {
-			pkg.importPath = importPath
-			p.byImportPath[importPath] = append(p.byImportPath[importPath], pkg)
+		g.builtHere = append(g.builtHere, file)
+		if isAlwaysBuilt(name, contents[name]) {
+			g.alwaysBuilt = append(g.alwaysBuilt, file)
 		}
 	}
-	for _, pkg := range p.packages {
-		p.check(pkg)
-	}
-	p.collectFunctions()
-	p.collectMethods()
-	return p
+	return groups
 }
 
-// isBuiltHere says whether the file's name and build constraints suit this machine.
-func isBuiltHere(name string, contents []byte) bool {
-	context := build.Default
-	context.CgoEnabled = true
-	context.OpenFile = func(string) (io.ReadCloser, error) {
-		return io.NopCloser(bytes.NewReader(contents)), nil
+func (p *Program) addPackages(g *group) {
+	g.methods = methodsIn(slices.Concat(g.builtHere, g.notBuiltHere))
+	add := func(isBuiltHere bool, files ...*ast.File) *Package {
+		pkg := &Package{group: g, importPath: g.folder, files: files, isBuiltHere: isBuiltHere}
+		p.packages = append(p.packages, pkg)
+		return pkg
 	}
-	matches, err := context.MatchFile(path.Split(name))
-	return matches && err == nil
+
+	// In a folder of separate programs, a name has to mean what its own file declares.
+	if declareANameTwice(g.builtHere) {
+		for _, file := range g.builtHere {
+			add(true, file)
+		}
+	} else if len(g.builtHere) > 0 {
+		pkg := add(true, g.builtHere...)
+		if g.importPath != "" && !notImportable.MatchString(g.name) {
+			pkg.importPath = g.importPath
+			p.byImportPath[g.importPath] = append(p.byImportPath[g.importPath], pkg)
+		}
+	}
+	for _, file := range g.notBuiltHere {
+		add(false, file)
+	}
 }
 
 func declareANameTwice(files []*ast.File) bool {
@@ -164,12 +176,14 @@ func (p *Program) check(pkg *Package) {
 		Selections: map[*ast.SelectorExpr]*types.Selection{},
 	}
 	config := &types.Config{
-		Importer:    importer{p, pkg.module},
+		Importer:    importer{p, pkg.group.module},
 		FakeImportC: true,
 		Sizes:       Sizes,
 		Error:       func(err error) { pkg.TypeErrors = append(pkg.TypeErrors, err.(types.Error)) },
 	}
 	// This returns the first of the errors that config.Error has collected.
 	_ = types.NewChecker(config, p.Positions, pkg.Types, pkg.Info).Files(pkg.files)
+	p.checked[pkg.Types] = pkg
 	p.findGuesses(pkg)
+	pkg.collectFunctions()
 }

@@ -3,7 +3,6 @@ package gosource
 import (
 	"go/ast"
 	"go/types"
-	"path"
 	"reflect"
 	"strings"
 	"time"
@@ -11,26 +10,6 @@ import (
 
 // A method is known by the names of its type and itself.
 type method struct{ typeName, name string }
-
-func (p *Program) collectMethods() {
-	type key struct{ folder, packageName string }
-	groups := map[key][]*Package{}
-	for _, pkg := range p.packages {
-		k := key{pkg.folder, pkg.Types.Name()}
-		groups[k] = append(groups[k], pkg)
-	}
-	p.methods = map[*types.Package]map[method]bool{}
-	for _, group := range groups {
-		var files []*ast.File
-		for _, pkg := range group {
-			files = append(files, pkg.files...)
-		}
-		methods := methodsIn(files)
-		for _, pkg := range group {
-			p.methods[pkg.Types] = methods
-		}
-	}
-}
 
 // methodsIn lists a method of an alias under each type that the alias may stand for, too.
 func methodsIn(files []*ast.File) map[method]bool {
@@ -96,7 +75,8 @@ func (p *Program) MayHaveMethod(t types.Type, name string) bool {
 	case strings.HasPrefix(standard, "database/sql."):
 		return name == "Scan" || name == "Value"
 	}
-	return p.methods[named.Obj().Pkg()][method{named.Obj().Name(), name}]
+	pkg := p.checked[named.Obj().Pkg()]
+	return pkg != nil && pkg.group.methods[method{named.Obj().Name(), name}]
 }
 
 // PartlyRead returns a type's name if a file that wasn't given may declare methods for it, and
@@ -110,7 +90,7 @@ func (p *Program) PartlyRead(t types.Type) *types.TypeName {
 	if name.Pkg() == nil || name.Parent() != name.Pkg().Scope() || p.StandardName(name) != "" {
 		return nil
 	}
-	if p.searched[path.Dir(p.Positions.File(name.Pos()).Name())] {
+	if p.searched[p.checked[name.Pkg()].group.folder] {
 		return nil
 	}
 	return name

@@ -88,7 +88,7 @@ func (p *Program) addStandardPackages() {
 		if err != nil {
 			panic(err)
 		}
-		p.standard[importPath] = &Package{importPath: importPath, files: []*ast.File{file}}
+		p.standard[importPath] = &Package{group: &group{}, importPath: importPath, files: []*ast.File{file}}
 	}
 }
 
