@@ -346,3 +346,16 @@ test "tagged files add their own comparisons, in order, and change nothing in th
     == added.map(rest => "a_test.go{rest}") + headings(built) + added.map(rest => "z_test.go{rest}")
   expect Go.find(files, false).lookalikes == Go.find(built, false).lookalikes + 2
 }
+
+test "an external integration test doesn't pass by a helper that its build leaves out" {
+  source = `package db_test; import "db"; func less(a, b int) bool { return db.Ahead(a, b) }`
+  files = [
+    file("go.mod", "module db"),
+    file("db.go", "package db"),
+    file("db_test.go", tagged + source),
+    file("plain.go", default_only + `package db; func Ahead(x, y int) bool { return x < y }`),
+    file("live.go", tagged + `package db; func Ahead(x, y int) bool { return x <= y }`),
+  ]
+
+  expect headings(files) == ["db_test.go:3: less: unchecked: it calls db.Ahead (db_test.go:3)"]
+}
