@@ -359,3 +359,51 @@ test "an external integration test doesn't pass by a helper that its build leave
 
   expect headings(files) == ["db_test.go:3: less: unchecked: it calls db.Ahead (db_test.go:3)"]
 }
+
+test "a tagged file knows just the always-built files of what it imports, however indirectly" {
+  // What `far` declares, what `near` makes of it, and how the comparison uses that.
+  (declared, passed_on, body) = each(
+    (
+      `func F(x, y int) bool { return x < y }`,
+      `func F(x, y int) bool { return far.F(x, y) }`,
+      `return near.F(a, b)`,
+    ),
+    (`const N = 1`, `const N int = far.N`, `return near.N == 1 && a < b`),
+    (`type T = int`, `type T far.T`, `return near.T(a) < near.T(b)`),
+  )
+
+  (name, top, is_always_built) = each(
+    ("far/it.go", "", true),
+    ("far/it.go", default_only, false),
+    ("far/it_linux.go", "", false),
+  )
+
+  less = "import \"db/near\"; func less(a, b int) bool \{ {body} }"
+  found = headings([
+    file("go.mod", "module db"),
+    file("a.go", "package db; {each("", "func less() \{}")}"),
+    file("a_test.go", "{tagged}package db; {less}"),
+    file("near/near.go", "package near; import \"db/far\"; {passed_on}"),
+    file(name, "{top}package far; {declared}"),
+    file("far/far.go", "package {each("far", "far_test")}"),
+  ])
+
+  expect found.size == 1
+  expect found[0].contains(if is_always_built { ": passed" } else { ": unchecked: " })
+}
+
+test "a tagged file's sorts still reach into the packages that it imports" {
+  order = `
+    package order; import "sort"
+    func Rising(i, j int) bool { return i < j }
+    func Arrange(f func(i, j int) bool) { sort.Slice(nil, f) }
+    `
+  source = `
+    package db; import ("sort"; "db/order")
+    func falling(i, j int) bool { return i > j }
+    func run() { sort.Slice(nil, order.Rising); order.Arrange(falling) }
+    `
+  files = [file("go.mod", "module db"), file("a.go", tagged + source), file("order/b.go", order)]
+  expect headings(files)
+    == ["a.go:4: falling: passed (the record)", "order/b.go:2: Rising: passed (the record)"]
+}
