@@ -5,6 +5,7 @@
 - **How many fields are too many?** More than 6. A nil test or a `Valid` flag counts together with the value that it guards. A bool named `Valid` guards another field of its struct if that's an `sql.Null…`, or if the function never looks at that field while both records' flags are false. Any other `Valid` is a field of its own. An `sql.Null…` is known by its name, so an alias or a type defined from one has to meet the second test.
 - **How small is a small decision tree?** A function is also unchecked, even if it's correct, when it compares one field with too many constants (about 15 scattered ones, or 58 in a row), when its tree takes over 50 million steps to build, when it's nested hundreds of levels deep, or when its check takes over 5 minutes. Ordinary code can meet those limits: a rank for each of 20 strings does, and so do six fields that are each behind two optional pointers, or four behind three. Six `*int` fields that are all read before any is compared take over 2 minutes. Lifting the limits needs a tree whose branches can be shared, and new proofs.
 - **Should a sort in a tagged file mark a function in an ordinary one?** It doesn't, so that verdicts in the files that are built here stay as they were. If only an integration test sorts with `order`, and that's in an ordinary file of the same package, it's checked only with `--all`.
+- **May a tagged file import what another package's tagged files declare?** It may not, since the ticket says that what other tagged files declare is unknown to it. So an integration test is unchecked if its record is in another package's `rows_linux.go`. Taking the files that are built here would pass a test in `package rows_test` by a `!integration` helper that it's never built with.
 - **Which other operations should be supported?** These can be correct, but are unchecked: `int(a.Byte) - int(b.Byte)`, `float64(a.Int32)`, `c *= -1`, `var key Key` for a struct, and a constant or a zero value of a type parameter's type.
 
 ## Rules that must always hold
@@ -28,7 +29,7 @@
 - An import means a package of the importer's own module, and never one from another copy of that module. Failing that, it means the one other package that was given with that path. If there are several, it's unknown.
 - Where test files import each other's packages in a ring, one test file's import is unknown.
 - Only what's named is read. The files of a package that are built on this machine are type-checked together, or each alone if two of them declare the same name. Their verdicts are for this machine's build.
-- A file that isn't built on this machine is checked with the given files of its package that are always built: those with no build tag, and no system or processor in their names. What other files declare is unknown to it. It's checked alone if it declares a name or a method that an always-built file declares too, or if two of those declare the same name.
+- A file that isn't built on this machine is checked with the given files of its package that are always built: those with no build tag, and no system or processor in their names. What any tagged file declares, other than itself, is unknown to it, even in a package that it imports. It's checked alone if it declares a name or a method that an always-built file declares too, or if two of those declare the same name.
 - An embedded type's field or method is unsupported if a method of the same name could hide it, in any file of its package that was given.
 - A call to a method that a type gets by embedding is unchecked if that type's file was named and its folder wasn't searched, even if all of the folder's files were named. So is one that such a type could take over from beside the embedded one. Embedded fields, calls that spell out the embedded type, and types that are local to a function aren't affected.
 - Of the standard library, only the functions in README.md, `time`'s Duration, Month and Weekday with their constants, and `math`'s limits are known. A field of any other imported type is unknown, unless its package was given.

@@ -32,12 +32,20 @@ func moduleOf(folder string, contents map[string][]byte) (module, string) {
 	}
 }
 
-// resolve returns the package that an import path means in a module, or nil if that isn't sure.
-// Several modules may declare one path, as two checkouts of a project do.
-func (p *Program) resolve(importPath string, from module) *Package {
+// resolve returns the package that an import path means in a package, or nil if that isn't sure.
+func (p *Program) resolve(importPath string, from *Package) *Package {
 	if standard := p.standard[importPath]; standard != nil {
 		return standard
 	}
+	pkg := p.builtHere(importPath, from.group.module)
+	if pkg != nil && from.isForAnyBuild {
+		return pkg.forAnyBuild
+	}
+	return pkg
+}
+
+// Several modules may declare one path, as two checkouts of a project do.
+func (p *Program) builtHere(importPath string, from module) *Package {
 	var own, others []*Package
 	for _, pkg := range p.byImportPath[importPath] {
 		if pkg.group.module == from {
@@ -55,10 +63,10 @@ func (p *Program) resolve(importPath string, from module) *Package {
 	return nil
 }
 
-// An importer is the types.Importer of a module's packages.
+// An importer is the types.Importer of one package.
 type importer struct {
 	program *Program
-	from    module
+	from    *Package
 }
 
 func (i importer) Import(importPath string) (*types.Package, error) {
@@ -90,7 +98,7 @@ func (p *Program) needsUnfinished(pkg *Package, seen map[*Package]bool) bool {
 		}
 		for _, spec := range file.Imports {
 			importPath := strings.Trim(spec.Path.Value, "\"`")
-			if p.needsUnfinished(p.resolve(importPath, pkg.group.module), seen) {
+			if p.needsUnfinished(p.resolve(importPath, pkg), seen) {
 				return true
 			}
 		}

@@ -52,6 +52,11 @@ type Package struct {
 	isBuiltHere  bool
 	functions    []*Function
 	declarations map[types.Object]*Function
+
+	// A package that's for any build imports only the always-built files of others. Those make up
+	// their forAnyBuild, which is nil if they have none.
+	isForAnyBuild bool
+	forAnyBuild   *Package
 }
 
 // Load takes the contents of Go files and go.mod files, by their names, and the set of folders
@@ -123,6 +128,9 @@ func (p *Program) addPackages(g *group) {
 		if g.importPath != "" && !notImportable.MatchString(g.name) {
 			pkg.importPath = g.importPath
 			p.byImportPath[g.importPath] = append(p.byImportPath[g.importPath], pkg)
+			if len(g.alwaysBuilt) > 0 {
+				pkg.forAnyBuild = &Package{group: g, importPath: g.importPath, files: g.alwaysBuilt, isForAnyBuild: true}
+			}
 		}
 	}
 	for _, file := range g.notBuiltHere {
@@ -176,7 +184,7 @@ func (p *Program) check(pkg *Package) {
 		Selections: map[*ast.SelectorExpr]*types.Selection{},
 	}
 	config := &types.Config{
-		Importer:    importer{p, pkg.group.module},
+		Importer:    importer{p, pkg},
 		FakeImportC: true,
 		Sizes:       Sizes,
 		Error:       func(err error) { pkg.TypeErrors = append(pkg.TypeErrors, err.(types.Error)) },

@@ -46,7 +46,7 @@ func matches(context build.Context, name string, contents []byte) bool {
 // withAlwaysBuilt checks a file that isn't built here again, together with its package's files that
 // always are. Each such file makes a copy of the package, so that's dropped once `use` returns.
 func (p *Program) withAlwaysBuilt(alone *Package, use func(together *Package)) {
-	together := &Package{group: alone.group, importPath: alone.importPath, files: alone.files}
+	together := &Package{group: alone.group, importPath: alone.importPath, files: alone.files, isForAnyBuild: true}
 	all := slices.Concat(alone.group.alwaysBuilt, alone.files)
 	if !declareANameTwice(all) && !shareAMethod(alone.group.alwaysBuilt, alone.files) {
 		together.files = all
