@@ -364,3 +364,54 @@ test "what another tagged file declares is unknown to an integration test" with 
     printed,
   )
 }
+
+test "six columns pass whose types are aliases of sql.NullInt64 or defined from it" with scenarios {
+  rows = `
+    package rows
+
+    import (
+      "cmp"
+      "database/sql"
+    )
+
+    type Alias = sql.NullInt64
+    type Defined sql.NullInt64
+
+    type Row struct {
+      A, B, C Alias
+      D, E, F Defined
+    }
+
+    func compareRows(a, b Row) int {
+      return cmp.Or(
+        alias(a.A, b.A, 1), alias(a.B, b.B, 1), alias(a.C, b.C, 1),
+        defined(a.D, b.D, -1), defined(a.E, b.E, -1), defined(a.F, b.F, -1),
+      )
+    }
+
+    func alias(x, y Alias, sign int) int {
+      if x.Valid != y.Valid {
+        if x.Valid {
+          return sign
+        }
+        return -sign
+      }
+      return cmp.Compare(x.Int64, y.Int64)
+    }
+
+    func defined(x, y Defined, sign int) int {
+      if x.Valid != y.Valid {
+        if x.Valid {
+          return sign
+        }
+        return -sign
+      }
+      return cmp.Compare(x.Int64, y.Int64)
+    }
+    `
+  printed = `
+    rows/rows.go:16: compareRows: passed (A.Int64, B.Int64, C.Int64, D.Int64, E.Int64, F.Int64)
+    1 comparison: 1 passed, 0 broken, 0 unchecked
+    `
+  expect_run("rows", [("rows/rows.go", rows)], 0, printed)
+}
