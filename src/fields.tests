@@ -11,11 +11,12 @@ const helpers = `
   `
 
 // The sorted fields of a function that passes, or else why it's unchecked.
-fn fields_of(declared: Str, body: Str) -> Text {
+fn fields_of(declared: Str, body: Str, types: Str = "") -> Text {
   source = """
     type Wide struct \{ {declared} }
     func compare(a, b Wide) int \{ {body}; return 0 }
     {helpers}
+    {types}
     """
 
   match verdicts.judge(comparison_in(source)) {
@@ -95,4 +96,38 @@ test "any two kinds of field pass in a record of six, and are unchecked in one o
 
   expect fields_of(declared, body) == names.sorted().join(" ")
   expect fields_of(declared, body + by_ints("E")) == too_many
+}
+
+test "an sql.Null… is one field by any name, and a struct that only looks like one is two" {
+  (base, value) = each(
+    ("sql.NullByte", "Byte"),
+    ("sql.NullInt16", "Int16"),
+    ("sql.NullInt32", "Int32"),
+    ("sql.NullInt64", "Int64"),
+    ("sql.NullFloat64", "Float64"),
+    ("sql.NullString", "String"),
+    ("sql.Null[int]", "V"),
+    ("sql.NullBool", "Bool"),
+    ("sql.NullTime", "Time"),
+    ("struct\{ Int64 int64; Valid bool }", "Int64"),
+  )
+
+  names = each(
+    "type Column = {base}",
+    "type Column {base}",
+    "type Column = Other; type Other {base}",
+    "type Column Other; type Other = {base}",
+    "type Column = Other[int]; type Other[T any] {base}",
+  )
+
+  step = by_flag("X.Valid") + match value {
+    "Bool" => by_flag("X.Bool")
+    "Time" => "if c := a.X.Time.Compare(b.X.Time); c != 0 \{ return c };"
+    else => by_ints("X.{value}")
+  }
+
+  declared = "X Column; A, B, C, D, E, F int"
+  expect fields_of(declared, step + by_ints("A B C D E"), names)
+    == if base.starts_with("sql.") { "A B C D E X.{value}" } else { too_many }
+  expect fields_of(declared, step + by_ints("A B C D E F"), names) == too_many
 }
