@@ -2,7 +2,6 @@
 
 ## Open questions about the spec
 - **Is a plain `<` on a float field "correct"?** A NaN ties with every number, so such a function really has inconsistent ties. It's reported as broken, and the report says when only a NaN breaks it.
-- **How many fields are too many?** More than 6. A nil test or a `Valid` flag counts together with the value that it guards. A bool named `Valid` guards another field of its struct if that's an `sql.Null…`, or if the function never looks at that field while both records' flags are false. Any other `Valid` is a field of its own. An `sql.Null…` is known by its name, so an alias or a type defined from one has to meet the second test.
 - **How small is a small decision tree?** A function is also unchecked, even if it's correct, when it compares one field with too many constants (about 15 scattered ones, or 58 in a row), when its tree takes over 50 million steps to build, when it's nested hundreds of levels deep, or when its check takes over 5 minutes. Ordinary code can meet those limits: a rank for each of 20 strings does, and so do six fields that are each behind two optional pointers, or four behind three. Six `*int` fields that are all read before any is compared take over 2 minutes. Lifting the limits needs a tree whose branches can be shared, and new proofs.
 - **Should a sort in a tagged file mark a function in an ordinary one?** It doesn't, so that verdicts in the files that are built here stay as they were. If only an integration test sorts with `order`, and that's in an ordinary file of the same package, it's checked only with `--all`.
 - **May a tagged file import what another package's tagged files declare?** It may not, since the ticket says that what other tagged files declare is unknown to it. So an integration test is unchecked if its record is in another package's `rows_linux.go`. Taking the files that are built here would pass a test in `package rows_test` by a `!integration` helper that it's never built with.
@@ -17,6 +16,8 @@
 
 ## Other rules
 - A broken function gets one counterexample for each law that it breaks. Those that need a NaN are shown only if there are no others.
+- The limit is 6 fields. A nil test or a `Valid` flag counts together with the value that it guards. A bool named `Valid` guards another field of its struct if that's an `sql.Null…`, or if the function never looks at that field while both records' flags are false. Any other `Valid` is a field of its own.
+- An alias of an `sql.Null…`, or a type defined from one, counts as that type does. So does a type that's written `sql.Null…` and comes from a project's own package `sql`.
 - A field may hold any value of its type, even one that the program never stores. An `int` has 64 bits.
 - A pointer may be nil only if the function, or a helper or method that it calls, tests it against nil. Any other is taken to be set, and a pass names it.
 - A getter's own test of the whole record doesn't count, since protobuf's getters all have one. A getter is a method with no parameters. If it returns a bool, its name's first word also has to be Get or Has, in upper or lower case, so `IsNull` and `Hashed` aren't getters.

@@ -255,7 +255,12 @@ func (t *translator) describeTypes() (all []Type) {
 		if size += len(name); size > maxTypeNameBytes {
 			panic(t.refuse(t.comparison.Node.Pos(), "its types are too large"))
 		}
-		all = append(all, Type{name, t.kindOf(t.types[id])})
+		all = append(all, Type{
+			Name: name,
+			Kind: t.kindOf(t.types[id]),
+			// A project may have a package sql of its own.
+			IsSQLNull: t.source.IsSQLNull(t.types[id]) || strings.HasPrefix(name, "sql.Null"),
+		})
 	}
 	return all
 }

@@ -131,7 +131,7 @@ pub fn Layout.column(edit self, place: PlaceId) -> ColumnId {
 fn Layout.role_of(self, place: PlaceId) -> Role {
   owner = @places.find_where(each => each.parts.get("Valid") == place) else return :value
   if @type_of(place).kind is not :bool { return :value }
-  if @type_of(owner).name.starts_with("sql.Null") { :sql_flag } else { :flag }
+  if @type_of(owner).is_sql_null { :sql_flag } else { :flag }
 }
 
 // Lets a place be nil from now on.

@@ -5,8 +5,11 @@ import ./samples { Sample }
 // An index into a Program's types.
 pub type TypeId = Size
 
-// `name` is the type as the comparison's own package would write it.
-pub data Type { name: Text, kind: Kind }
+pub data Type {
+  name: Text,  // This is the type as the comparison's own package would write it.
+  kind: Kind,
+  is_sql_null: Bool = false,
+}
 
 pub type Kind =
   | bool

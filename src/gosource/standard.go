@@ -113,3 +113,10 @@ func (p *Program) IsTime(t types.Type) bool {
 	pkg := p.standard["time"].Types
 	return pkg != nil && types.Identical(t.Underlying(), pkg.Scope().Lookup("Time").Type().Underlying())
 }
+
+// IsSQLNull is true of each sql.Null…, and of an alias of one or a type that's defined from one.
+// Those all share its fields.
+func (p *Program) IsSQLNull(t types.Type) bool {
+	fields, ok := t.Underlying().(*types.Struct)
+	return ok && fields.NumFields() > 0 && fields.Field(0).Pkg() == p.standard["database/sql"].Types
+}
