@@ -407,3 +407,56 @@ test "a tagged file's sorts still reach into the packages that it imports" {
   expect headings(files)
     == ["a.go:4: falling: passed (the record)", "order/b.go:2: Rising: passed (the record)"]
 }
+
+// The lines that make the first record of a counterexample.
+fn record_lines(types: Str, condition: Str) -> List<Text> {
+  query = "package db; import \"db/store\"; func less(a, b store.Row) bool \{ return {condition} }"
+  store = "package store; type meta struct\{ Seq int }; {types}"
+  files = [file("go.mod", "module db"), file("query.go", query), file("store/store.go", store)]
+  found = Go.find(files, false).comparisons[0]
+  lines = report.describe(found, verdicts.judge(found)).lines().map(line => copy line.trim())
+  copy lines[2..lines.find("less(a, a) == true") else panic("it precedes itself")]
+}
+
+test "a private struct's values come after the literal, in the order that they're declared" {
+  types = `
+    type Owner struct{ Name string; Meta meta }
+    type inner struct{ Rank *int; Owner *Owner; Key struct{ ID int } }
+    type Row struct{ Meta meta; ID int; Inner inner }
+    `
+  condition = """
+    a.Inner.Key.ID == 1 && a.Inner.Owner.Meta.Seq == 2 && a.Inner.Owner.Name == "x" &&
+    a.Inner.Rank == nil && a.ID == 3 && a.Meta.Seq == 4
+    """
+  expect record_lines(types, condition) == [
+    `a := store.Row{ID: 3}`,
+    `a.Meta.Seq = 4`,
+    `a.Inner.Rank = nil`,
+    `a.Inner.Owner = &store.Owner{Name: "x"}`,
+    `a.Inner.Owner.Meta.Seq = 2`,
+    `a.Inner.Key.ID = 1`,
+  ]
+}
+
+test "any other record is one literal, even if that has to name something private" {
+  (types, condition, literal) = each(
+    (`type Row struct{ Meta *meta }`, `a.Meta == nil`, `Meta: nil`),
+    (`type Row struct{ Meta *meta }`, `a.Meta.Seq == 1`, `Meta: &store.meta{Seq: 1}`),
+    (`type Row struct{ meta }`, `a.Seq == 1`, `meta: store.meta{Seq: 1}`),
+    (`type Meta = meta; type Row struct{ M Meta }`, `a.M.Seq == 1`, `M: store.Meta{Seq: 1}`),
+    (`type kind int; type Row struct{ Kind kind }`, `a.Kind == 1`, `Kind: 1`),
+    (`type Row struct{ M struct{ N int } }`, `a.M.N == 1`, `M: struct{N int}{N: 1}`),
+  )
+
+  expect record_lines(types, condition) == ["a := store.Row\{{literal}}"]
+}
+
+test "a private struct of the function's own package stays in the literal" {
+  source = `
+    package db; type meta struct{ Seq int }; type Row struct{ Meta meta }
+    func less(a, b Row) bool { return a.Meta.Seq == 1 }
+    `
+  found = Go.find([file("rows.go", source)], false).comparisons[0]
+  expect report.describe(found, verdicts.judge(found)).lines()[2]
+    == "    a := Row\{Meta: meta\{Seq: 1}}"
+}
