@@ -228,8 +228,12 @@ func isTypeParameter(t types.Type) bool {
 // A type parameter isn't one, though its constraint is.
 func isInterface(t types.Type) bool { return types.IsInterface(t) && !isTypeParameter(t) }
 
+// typeID keeps a private type apart from a public alias of it, since they're printed differently.
 func (t *translator) typeID(wanted types.Type) int {
-	id := slices.IndexFunc(t.types, func(known types.Type) bool { return types.Identical(known, wanted) })
+	own := t.comparison.Package
+	id := slices.IndexFunc(t.types, func(known types.Type) bool {
+		return types.Identical(known, wanted) && own.CanWrite(known) == own.CanWrite(wanted)
+	})
 	if id < 0 {
 		id = len(t.types)
 		t.types = append(t.types, wanted)
@@ -243,21 +247,23 @@ const maxTypeNameBytes = 250_000
 
 // describeTypes describes each type that has an id, and gives ids to their parts as it goes.
 func (t *translator) describeTypes() (all []Type) {
+	own := t.comparison.Package
 	qualifier := func(pkg *types.Package) string {
-		if pkg == t.comparison.Package.Types {
+		if pkg == own.Types {
 			return ""
 		}
 		return pkg.Name()
 	}
 	size := 0
 	for id := 0; id < len(t.types); id++ {
-		name := validText(types.TypeString(t.types[id], qualifier))
+		name := validText(types.TypeString(own.WithoutPrivateAliases(t.types[id]), qualifier))
 		if size += len(name); size > maxTypeNameBytes {
 			panic(t.refuse(t.comparison.Node.Pos(), "its types are too large"))
 		}
 		all = append(all, Type{
-			Name: name,
-			Kind: t.kindOf(t.types[id]),
+			Name:      name,
+			Kind:      t.kindOf(t.types[id]),
+			IsPrivate: !own.CanWrite(t.types[id]),
 			// A project may have a package sql of its own.
 			IsSQLNull: t.source.IsSQLNull(t.types[id]) || strings.HasPrefix(name, "sql.Null"),
 		})
@@ -284,7 +290,7 @@ func (t *translator) kindOf(described types.Type) Kind {
 		var fields []Field
 		for i := range shape.NumFields() {
 			if field := shape.Field(i); t.fieldNames[field.Name()] {
-				fields = append(fields, Field{field.Name(), t.typeID(field.Type())})
+				fields = append(fields, Field{field.Name(), t.typeID(field.Type()), !t.comparison.Package.CanUse(field)})
 			}
 		}
 		return KindStruct{fields}

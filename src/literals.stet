@@ -1,16 +1,22 @@
-// Writes a record as a Go expression. It sets only the fields that the comparison reaches.
+// Writes a record as Go statements. It sets only the fields that the comparison reaches.
 import ./layout { PlaceId, record_place }
 import ./locations { pointee }
 import ./model { Model }
 import ./samples { Sample }
-import ./syntax { Field, Type }
+import ./syntax { Type }
 import ./trees { Value }
 
 // Go's zero time, in seconds since 1970.
 const zero_time: i128 = -62_135_596_800
 
-// The result has the record's type, so it can follow `:=`.
-pub fn write(model: Model, record: [Value]) -> Text {
+// The first line declares the variable, and the others set what its literal has to leave out.
+pub fn write(model: Model, record: [Value], variable: Str) -> List<Text> {
+  ["{variable} := {write_record(model, record)}"]
+    + set_left_out(model, record, record_place, variable)
+}
+
+// The result can follow `:=`.
+fn write_record(model: Model, record: [Value]) -> Text {
   record_type = model.layout.type_of(record_place)
   literal = write_place(model, record, record_place) else return "*new({record_type.name})"
   match literal {
@@ -32,16 +38,13 @@ fn Literal.text(self) -> Str {
 // Returns none if the zero value will do.
 fn write_place(model: Model, record: [Value], place: PlaceId) -> Literal? {
   place_type = model.layout.type_of(place)
-  if model.layout.places[place].presence is some(presence) {
-    if model.sample(presence, record[presence]) == :integer(0) { return :untyped("nil") }
-  }
-
+  if is_nil(model, record, place) { return :untyped("nil") }
   if model.layout.places[place].parts.get(pointee) is some(target) {
     return write_pointer(model, record, target)
   }
 
-  if place_type.kind is :struct(fields) {
-    parts = fields.filter_map(field => write_field(model, record, place, field))
+  if place_type.kind is :struct(_) {
+    parts = members(model, place).filter_map(member => write_member(model, record, member))
     if parts.is_empty() and place != record_place { return none }
     return :typed("{place_type.name}\{{parts.join(", ")}}")
   }
@@ -59,10 +62,57 @@ fn write_pointer(model: Model, record: [Value], target: PlaceId) -> Literal {
   :typed("&[]{target_type.name}\{{literal.text()}}[0]")
 }
 
-fn write_field(model: Model, record: [Value], parent: PlaceId, field: Field) -> Text? {
-  place = try model.layout.places[parent].parts.get(field.name)
-  literal = try write_place(model, record, place)
-  "{field.name}: {literal.text()}"
+fn is_nil(model: Model, record: [Value], place: PlaceId) -> Bool {
+  presence = model.layout.places[place].presence else return false
+  model.sample(presence, record[presence]) == :integer(0)
+}
+
+// A field that the comparison reaches. A literal leaves it out if code may set the field, but can't
+// write its struct's type.
+data Member { name: Text, place: PlaceId, is_left_out: Bool }
+
+// These are in the order that they're declared. Only a struct has any.
+fn members(model: Model, owner: PlaceId) -> List<Member> {
+  :struct(fields) = model.layout.type_of(owner).kind else return []
+  fields.filter_map(field => {
+    place = try model.layout.places[owner].parts.get(field.name)
+    field_type = model.layout.type_of(place)
+    is_left_out = field_type.kind is :struct(_) and field_type.is_private and not field.is_private
+    Member { name: field.name, place, is_left_out }
+  })
+}
+
+fn write_member(model: Model, record: [Value], member: Member) -> Text? {
+  if member.is_left_out { return none }
+  literal = try write_place(model, record, member.place)
+  "{member.name}: {literal.text()}"
+}
+
+// Assigns what a place's literal leaves out. `path` is the place as a Go expression.
+fn set_left_out(model: Model, record: [Value], place: PlaceId, path: Str) -> List<Text> {
+  if is_nil(model, record, place) { return [] }
+  if model.layout.places[place].parts.get(pointee) is some(target) {
+    // A selector follows just one pointer by itself.
+    is_pointer = model.layout.type_of(target).kind is :pointer(_)
+    return set_left_out(model, record, target, if is_pointer { "(*{path})" } else { "{path}" })
+  }
+
+  members(model, place).flat_map(member => if member.is_left_out {
+    set_all(model, record, member.place, "{path}.{member.name}")
+  } else {
+    set_left_out(model, record, member.place, "{path}.{member.name}")
+  })
+}
+
+// Assigns each value in a place, and so names none of the structs that hold them.
+fn set_all(model: Model, record: [Value], place: PlaceId, path: Str) -> List<Text> {
+  if model.layout.type_of(place).kind is :struct(_) {
+    return members(model, place)
+      .flat_map(member => set_all(model, record, member.place, "{path}.{member.name}"))
+  }
+
+  literal = write_place(model, record, place) else return []
+  ["{path} = {literal.text()}"] + set_left_out(model, record, place, path)
 }
 
 fn write_value(value_type: Type, sample: Sample?) -> Literal {
@@ -76,6 +126,7 @@ fn write_value(value_type: Type, sample: Sample?) -> Literal {
       time = if seconds == zero_time { "time.Time\{}" } else { "time.Unix({seconds}, 0)" }
       converted(value_type, "time.Time", time)
     }
+    (:bytes, some(:text(bytes))) if value_type.is_private => :typed("[]byte({quote(bytes)})")
     (:bytes, some(:text(bytes))) => :typed("{value_type.name}({quote(bytes)})")
     (:bool, some(:integer(n))) => :untyped("{n == 1}")
     (_, some(:integer(n))) => :untyped("{n}")

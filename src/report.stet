@@ -48,7 +48,7 @@ fn example_lines(model: Model, style: Style, found: Counterexample) -> List<Text
   records = found.records
   for (who, record) in [(Who.a, records.a), (Who.b, records.b), (Who.c, records.c)] {
     if found.calls.any(call => call.left == who or call.right == who) {
-      lines.push("    {who.name} := {literals.write(model, record)}")
+      lines.extend(literals.write(model, record, who.name).map(line => "    {line}"))
     }
   }
 

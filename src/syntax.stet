@@ -8,6 +8,7 @@ pub type TypeId = Size
 pub data Type {
   name: Text,  // This is the type as the comparison's own package would write it.
   kind: Kind,
+  is_private: Bool = false,  // The type is declared in a way that only another package may write.
   is_sql_null: Bool = false,
 }
 
@@ -23,7 +24,8 @@ pub type Kind =
   | struct(fields: List<Field>)  // Only the fields whose names the program mentions are listed.
   | other
 
-pub data Field { name: Text, type_id: TypeId }
+// A field that `is_private` belongs to another package, which doesn't export it.
+pub data Field { name: Text, type_id: TypeId, is_private: Bool = false }
 
 pub type Side = left | right
 

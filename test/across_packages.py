@@ -18,7 +18,7 @@ rng = random.Random(int(sys.argv[1]) if len(sys.argv) > 1 else 1)
 STORE = """package store
 import ("database/sql"; "time"; "db/store/internal/parts")
 type (level int8; label string; blob []byte; nullable sql.NullInt64; Box[T any] struct{ In T })
-type (stamp = time.Time; score = float32; id = int)
+type (stamp = time.Time; score = float32; id = int; pair struct{ N int }; Pair = pair)
 var _ parts.Part
 """
 
@@ -29,7 +29,7 @@ VALUES = [
     ("sql.NullInt64", "$.Valid && $.Int64 == 2"), ("parts.Part", "$.N == 4"),
     ("level", "$ == -128"), ("label", '$ == "y"'), ("blob", 'string($) == "z"'), ("blob", "$ == nil"),
     ("nullable", "$.Valid && $.Int64 == 5"), ("*nullable", "$ == nil"),
-    ("stamp", "!$.IsZero()"), ("score", "$ != $"), ("*id", "*$ == 9"),
+    ("stamp", "!$.IsZero()"), ("score", "$ != $"), ("*id", "*$ == 9"), ("pair", "$.N == 6"), ("*Pair", "$.N == 8"),
 ]
 
 declarations = []
