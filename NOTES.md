@@ -1,21 +1,19 @@
 # Notes
 
 ## Open questions about the spec
-- **Is a plain `<` on a float field "correct"?** A NaN ties with every number, so such a function really has inconsistent ties. It's reported as broken, and the report says when only a NaN breaks it.
-- **How small is a small decision tree?** A function is also unchecked, even if it's correct, when it compares one field with too many constants (about 15 scattered ones, or 58 in a row), when its tree takes over 50 million steps to build, when it's nested hundreds of levels deep, or when its check takes over 5 minutes. Ordinary code can meet those limits: a rank for each of 20 strings does, and so do six fields that are each behind two optional pointers, or four behind three. Six `*int` fields that are all read before any is compared take over 2 minutes. Lifting the limits needs a tree whose branches can be shared, and new proofs.
 - **Should a sort in a tagged file mark a function in an ordinary one?** It doesn't, so that verdicts in the files that are built here stay as they were. If only an integration test sorts with `order`, and that's in an ordinary file of the same package, it's checked only with `--all`.
 - **May a tagged file import what another package's tagged files declare?** It may not, since the ticket says that what other tagged files declare is unknown to it. So an integration test is unchecked if its record is in another package's `rows_linux.go`. Taking the files that are built here would pass a test in `package rows_test` by a `!integration` helper that it's never built with.
 - **Should an embedded private struct be set by its promoted fields?** It's a private field, so it still prints as `store.Row{meta: store.meta{Seq: 1}}`, which needs editing. The ticket changed only public fields, but `a.Seq = 1` would usually compile.
-- **Which other operations should be supported?** These can be correct, but are unchecked: `int(a.Byte) - int(b.Byte)`, `float64(a.Int32)`, `c *= -1`, `var key Key` for a struct, and a constant or a zero value of a type parameter's type.
 
 ## Rules that must always hold
 1. Every counterexample really breaks the law that it names, when I put it through my function.
 2. A function that passes has no contradiction, for any three records, whether I name its file or its folder.
-3. My correct field-by-field comparison always passes.
+3. My correct field-by-field comparison always passes, if it keeps to the operations and size limits in README.md.
 4. A function with an unsupported operation, or too many fields, is marked unchecked and never passed.
 5. I can paste a counterexample's records into a Go test in the function's package, and they compile. They need editing only if they set another package's private fields, or have to name its private type, or their type mentions a type parameter, is local to a function, or is an unnamed type with unknown parts. A private type has to be named if it's the record's own, is behind a pointer that's set, or is a time, or a float that's NaN or infinite.
 
 ## Other rules
+- A plain `<` on a float is broken by NaN, which ties with every number. The report says when only a NaN breaks a function.
 - A broken function gets one counterexample for each law that it breaks. Those that need a NaN are shown only if there are no others.
 - A public field whose type is another package's private struct is left out of a record's literal. Each value in it is set on a line of its own, right after that record, in the order that the fields are declared. A type counts as private if the function's package can't write it, such as one from an `internal` folder that it may not import.
 - The limit is 6 fields. A nil test or a `Valid` flag counts together with the value that it guards. A bool named `Valid` guards another field of its struct if that's an `sql.Null…`, or if the function never looks at that field while both records' flags are false. Any other `Valid` is a field of its own.
@@ -25,6 +23,7 @@
 - A getter's own test of the whole record doesn't count, since protobuf's getters all have one. A getter is a method with no parameters. If it returns a bool, its name's first word also has to be Get or Has, in upper or lower case, so `IsNull` and `Hashed` aren't getters.
 - Times are ordered by their instants, with no monotonic clock readings. A type defined from `time.Time` is a time too. `==` on a record's times, or on two pointers that are both set, is unsupported.
 - Taking the address of a variable that the function reassigns is unsupported, and so is calling a pointer method on it.
+- These are unsupported, though they can be correct: `int(a.Byte) - int(b.Byte)`, `float64(a.Int32)`, `c *= -1`, `var key Key` for a struct, and a constant or a zero value of a type parameter's type.
 - A construct that can't be translated makes a function unchecked wherever it is. A mismatch of fields, arithmetic on one, or a use of outside state doesn't count in code that can never run.
 - A name marks a function that returns a bool if it has the word less, greater, before, after or precedes, and not equal, equals, eq, same or not. It marks one that returns a number if it has compare, cmp, comparator or comparison, or starts with by. Those also mark a bool function that uses `<`, `<=`, `>` or `>=`. The name of a variable, field or parameter that holds the function counts too, as does that of a function that returns it as its first result. A function isn't followed into or out of a slice or a map.
 - A function whose result's type is unknown counts only if it's passed to a sort or has either kind of name, even with `--all`. It's unchecked, and so is one in code that go/types skips, such as a map's entry whose key is unknown.
