@@ -1,37 +1,46 @@
 # Notes
 
 ## Open questions about the spec
-- **Should a sort in a tagged file mark a function in an ordinary one?** It doesn't, so that verdicts in the files that are built here stay as they were. If only an integration test sorts with `order`, and that's in an ordinary file of the same package, it's checked only with `--all`.
-- **May a tagged file import what another package's tagged files declare?** It may not, since the ticket says that what other tagged files declare is unknown to it. So an integration test is unchecked if its record is in another package's `rows_linux.go`. Taking the files that are built here would pass a test in `package rows_test` by a `!integration` helper that it's never built with.
-- **Should an embedded private struct be set by its promoted fields?** It's a private field, so it still prints as `store.Row{meta: store.meta{Seq: 1}}`, which needs editing. The ticket changed only public fields, but `a.Seq = 1` would usually compile.
+- **May a function test a pointer on the way to a setting against nil?** It's unchecked, as it was: `opts != nil && opts.Desc` depends on opts. The ticket takes such pointers to be set, but that would pass a function whose branch for a nil `opts` is broken.
+- **Is a sorter a setting if it's a bool, an integer or a string itself?** It is, as `c` in `func (c Column) Less(a, b Row) bool`. The ticket names only a sorter's fields.
+- **Do a conversion and a `return` count as copying an integer or a string setting?** They do, if the conversion keeps every value of the setting's type. So `int(o.Kind) == 1` and `return nullOrder` are checked.
 
 ## Rules that must always hold
-1. Every counterexample really breaks the law that it names, when I put it through my function.
-2. A function that passes has no contradiction, for any three records, whether I name its file or its folder.
+1. Every counterexample really breaks the law that it names, when I put it through my function with its settings as printed.
+2. A function that passes has no contradiction, for any three records and any values of its settings that its line covers, whether I name its file or its folder.
 3. My correct field-by-field comparison always passes, if it keeps to the operations and size limits in README.md.
 4. A function with an unsupported operation, or too many fields, is marked unchecked and never passed.
-5. I can paste a counterexample's records into a Go test in the function's package, and they compile. They need editing only if they set another package's private fields, or have to name its private type, or their type mentions a type parameter, is local to a function, or is an unnamed type with unknown parts. A private type has to be named if it's the record's own, is behind a pointer that's set, or is a time, or a float that's NaN or infinite.
+5. I can paste a counterexample's records into a Go test in the function's package, and they compile. They need editing only if they set another package's private fields, or have to name its private type, or their type mentions a type parameter, is local to a function, or is an unnamed type with unknown parts. A private type has to be named if it's the record's own, is behind a pointer that's set, or is a time, or a float that's NaN or infinite. The lines for its settings compile too, where their variables are in scope, unless they name what's private to another package.
+6. A function that reads no setting is reported exactly as it was before settings were checked.
 
 ## Other rules
 - A plain `<` on a float is broken by NaN, which ties with every number. The report says when only a NaN breaks a function.
-- A broken function gets one counterexample for each law that it breaks. Those that need a NaN are shown only if there are no others.
+- A broken function gets one counterexample for each law that it breaks, under any combination of its settings' values. Those that need a NaN are shown only if no combination has any other.
 - A public field whose type is another package's private struct is left out of a record's literal. Each value in it is set on a line of its own, right after that record, in the order that the fields are declared. A type counts as private if the function's package can't write it, such as one from an `internal` folder that it may not import.
-- The limit is 6 fields. A nil test or a `Valid` flag counts together with the value that it guards. A bool named `Valid` guards another field of its struct if that's an `sql.Null…`, or if the function never looks at that field while both records' flags are false. Any other `Valid` is a field of its own.
+- An embedded private struct is a private field, so it prints as `store.Row{meta: store.meta{Seq: 1}}`, which needs editing.
+- The limit is 6 fields, for each combination of settings alone. A nil test or a `Valid` flag counts together with the value that it guards. A bool named `Valid` guards another field of its struct if that's an `sql.Null…`, or if the function never looks at that field while both records' flags are false. Any other `Valid` is a field of its own.
 - An alias of an `sql.Null…`, or a type defined from one, counts as that type does. So does a type that's written `sql.Null…` and comes from a project's own package `sql`.
 - A field may hold any value of its type, even one that the program never stores. An `int` has 64 bits.
-- A pointer may be nil only if the function, or a helper or method that it calls, tests it against nil. Any other is taken to be set, and a pass names it.
+- A pointer may be nil only if the function, or a helper or method that it calls, tests it against nil under some combination that's tried. It may then be nil under all of them. Any other is taken to be set, and a pass names it, unless it's on the way to a setting.
 - A getter's own test of the whole record doesn't count, since protobuf's getters all have one. A getter is a method with no parameters. If it returns a bool, its name's first word also has to be Get or Has, in upper or lower case, so `IsNull` and `Hashed` aren't getters.
 - Times are ordered by their instants, with no monotonic clock readings. A type defined from `time.Time` is a time too. `==` on a record's times, or on two pointers that are both set, is unsupported.
 - Taking the address of a variable that the function reassigns is unsupported, and so is calling a pointer method on it.
 - These are unsupported, though they can be correct: `int(a.Byte) - int(b.Byte)`, `float64(a.Int32)`, `c *= -1`, `var key Key` for a struct, and a constant or a zero value of a type parameter's type.
 - A construct that can't be translated makes a function unchecked wherever it is. A mismatch of fields, arithmetic on one, or a use of outside state doesn't count in code that can never run.
+- A setting counts only if its value is used, in code that can run under a combination that's tried. One that's only copied isn't listed, doesn't count towards the limit of 8, and isn't affected by `--set`.
+- A setting's name spells out embedded structs, as in `s.Order.Desc`. Another package's variable has that package's name in front, as in `config.Desc`.
+- Two settings of one function can have the same name, such as a captured `desc` and a helper's package-level one. They vary apart, and in a counterexample each has a comment that says where its variable is declared.
+- A counterexample gives a value even to a setting that makes no difference to it. That's the first one from `--set`, if there is any.
+- An integer or a string setting may be compared with the result of a comparison, as with a constant. It may be compared with another setting only if one of them has its values from `--set`.
+- If there are several reasons for a function to be unchecked, the first that's met is given.
 - A name marks a function that returns a bool if it has the word less, greater, before, after or precedes, and not equal, equals, eq, same or not. It marks one that returns a number if it has compare, cmp, comparator or comparison, or starts with by. Those also mark a bool function that uses `<`, `<=`, `>` or `>=`. The name of a variable, field or parameter that holds the function counts too, as does that of a function that returns it as its first result. A function isn't followed into or out of a slice or a map.
 - A function whose result's type is unknown counts only if it's passed to a sort or has either kind of name, even with `--all`. It's unchecked, and so is one in code that go/types skips, such as a map's entry whose key is unknown.
+- A sort in a file that isn't built on this machine doesn't mark a function in one that is. If only an integration test sorts with `order`, and that's in an ordinary file, it's checked only with `--all`.
 - Folders named vendor or testdata, and names that start with `.` or `_`, are skipped unless they're named on the command line. Test files are read. A link to a folder is followed only if it's named.
 - An import means a package of the importer's own module, and never one from another copy of that module. Failing that, it means the one other package that was given with that path. If there are several, it's unknown.
 - Where test files import each other's packages in a ring, one test file's import is unknown.
 - Only what's named is read. The files of a package that are built on this machine are type-checked together, or each alone if two of them declare the same name. Their verdicts are for this machine's build.
-- A file that isn't built on this machine is checked with the given files of its package that are always built: those with no build tag, and no system or processor in their names. What any tagged file declares, other than itself, is unknown to it, even in a package that it imports. It's checked alone if it declares a name or a method that an always-built file declares too, or if two of those declare the same name.
+- A file that isn't built on this machine is checked with the given files of its package that are always built: those with no build tag, and no system or processor in their names. What any tagged file declares, other than itself, is unknown to it, even in a package that it imports, so an integration test is unchecked if its record is in another package's `rows_linux.go`. It's checked alone if it declares a name or a method that an always-built file declares too, or if two of those declare the same name.
 - An embedded type's field or method is unsupported if a method of the same name could hide it, in any file of its package that was given.
 - A call to a method that a type gets by embedding is unchecked if that type's file was named and its folder wasn't searched, even if all of the folder's files were named. So is one that such a type could take over from beside the embedded one. Embedded fields, calls that spell out the embedded type, and types that are local to a function aren't affected.
 - Of the standard library, only the functions in README.md, `time`'s Duration, Month and Weekday with their constants, and `math`'s limits are known. A field of any other imported type is unknown, unless its package was given.
