@@ -20,9 +20,9 @@ fn fields_of(declared: Str, body: Str, types: Str = "") -> Text {
     """
 
   match verdicts.judge(comparison_in(source)) {
-    :passed(model) => model.field_names().sorted().join(" ")
+    :passed(survey) => survey.fields.sorted().join(" ")
     :unchecked(reason) => reason
-    :broken(_, _, _) => "broken"
+    :broken(_) => "broken"
   }
 }
 

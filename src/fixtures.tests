@@ -1,5 +1,6 @@
 // Go source for the tests to share.
 import ./golang { Comparison, File, Go }
+import ./syntax { Program }
 
 const preamble = `
   package rows
@@ -29,6 +30,11 @@ pub fn comparison_in(declarations: Str) -> Comparison {
   findings = Go.find([file], false)
   expect findings.errors == []
   findings.comparisons[0]
+}
+
+pub fn program_of(comparison: Comparison) -> Program {
+  :translated(program) = comparison.code else panic("the test's function is translated")
+  program
 }
 
 pub fn less(body: Str) -> Comparison { comparison_in("func less(a, b Row) bool \{ {body} }") }

@@ -68,6 +68,9 @@ type translator struct {
 
 	// The element type of the slice that's indexed, if any.
 	elementType types.Type
+
+	// The globals, captured variables and sorter that have been reached.
+	outsideVariables []types.Object
 }
 
 const unfinished = -1
@@ -109,14 +112,20 @@ func translate(source *gosource.Program, comparison *gosource.Function) (code Co
 	t.addFunction(comparison)
 	recordType, arguments := t.arguments()
 	program := Program{RecordType: t.typeID(recordType), Functions: t.functions, Arguments: arguments}
-	program.Types = t.describeTypes()
+	if program.Types = t.describeTypes(); len(program.Types) < len(t.types) {
+		return t.refuse(comparison.Node.Pos(), "its types are too large")
+	}
+	program.Variables, program.VariableTypes = t.describeVariables()
 	return CodeTranslated{program}
 }
 
 func (t *translator) refuse(at token.Pos, format string, values ...any) CodeUnsupported {
+	return CodeUnsupported{validText(fmt.Sprintf("%s (%s)", fmt.Sprintf(format, values...), t.fileAndLine(at)))}
+}
+
+func (t *translator) fileAndLine(at token.Pos) string {
 	position := t.source.Positions.PositionFor(at, false)
-	reason := fmt.Sprintf(format, values...)
-	return CodeUnsupported{validText(fmt.Sprintf("%s (%s:%d)", reason, position.Filename, position.Line))}
+	return fmt.Sprintf("%s:%d", position.Filename, position.Line)
 }
 
 // enter counts one level of nesting, until the function that it returns is called.
@@ -131,7 +140,7 @@ func (t *translator) enter(node ast.Node) func() {
 func (t *translator) arguments() (recordType types.Type, arguments []Expr) {
 	operands, receiver := t.comparison.Operands(), t.comparison.Signature.Recv()
 	if receiver != nil && receiver != operands[0] {
-		arguments = append(arguments, outside(receiver))
+		arguments = append(arguments, t.outside(receiver))
 	}
 	left, right := operands[0].Type(), operands[1].Type()
 	switch {
@@ -147,7 +156,31 @@ func (t *translator) arguments() (recordType types.Type, arguments []Expr) {
 	panic(t.refuse(t.comparison.Node.Pos(), "its two records have different types"))
 }
 
-func outside(variable types.Object) Expr { return ExprOutside{variable.Name(), int(variable.Pos())} }
+func (t *translator) outside(variable types.Object) Expr {
+	if !slices.Contains(t.outsideVariables, variable) {
+		t.outsideVariables = append(t.outsideVariables, variable)
+	}
+	return ExprOutside{variable.Name(), int(variable.Pos())}
+}
+
+// describeVariables lists their types apart, so that those can't change what a record's types are
+// called, or count towards their limit.
+func (t *translator) describeVariables() (all []Variable, variableTypes []Type) {
+	apart := &translator{source: t.source, comparison: t.comparison, fieldNames: t.fieldNames}
+	for _, variable := range t.outsideVariables {
+		name := variable.Name()
+		if pkg := variable.Pkg(); pkg != t.comparison.Package.Types {
+			name = pkg.Name() + "." + name
+		}
+		all = append(all, Variable{
+			ID:         int(variable.Pos()),
+			Name:       name,
+			DeclaredAt: validText(t.fileAndLine(variable.Pos())),
+			TypeID:     apart.typeID(variable.Type()),
+		})
+	}
+	return all, apart.describeTypes()
+}
 
 func (t *translator) addFunction(function *gosource.Function) int {
 	if index, ok := t.indexes[function]; index == unfinished {
@@ -245,7 +278,8 @@ func (t *translator) typeID(wanted types.Type) int {
 // a T[[]P]. Go rejects those, but go/types still gives them out.
 const maxTypeNameBytes = 250_000
 
-// describeTypes describes each type that has an id, and gives ids to their parts as it goes.
+// describeTypes describes each type that has an id, and gives ids to their parts as it goes. It
+// stops early at maxTypeNameBytes.
 func (t *translator) describeTypes() (all []Type) {
 	own := t.comparison.Package
 	qualifier := func(pkg *types.Package) string {
@@ -258,7 +292,7 @@ func (t *translator) describeTypes() (all []Type) {
 	for id := 0; id < len(t.types); id++ {
 		name := validText(types.TypeString(own.WithoutPrivateAliases(t.types[id]), qualifier))
 		if size += len(name); size > maxTypeNameBytes {
-			panic(t.refuse(t.comparison.Node.Pos(), "its types are too large"))
+			break
 		}
 		all = append(all, Type{
 			Name:      name,
@@ -589,7 +623,7 @@ func (s *scope) variable(object types.Object) Expr {
 		return ExprVariable{variable}
 	}
 	if _, ok := object.(*types.Var); ok {
-		return outside(object)
+		return s.outside(object)
 	}
 	return nil
 }

@@ -145,10 +145,10 @@ pub fn Layout.allow_nil(edit self, place: PlaceId) {
 }
 
 // The pointers that are followed, and never tested against nil.
-pub fn Layout.assumed_set(self) -> List<Text> {
+pub fn Layout.assumed_set(self) -> List<Route> {
   @places
     .filter(place => place.parts.has(pointee) and place.presence is none)
-    .map(place => place.location.route.exact_label())
+    .map(place => place.location.route)
 }
 
 pub fn too_many_fields() -> Unsupported {

@@ -3,7 +3,7 @@ import ./layout { PlaceId, record_place }
 import ./locations { pointee }
 import ./model { Model }
 import ./samples { Sample }
-import ./syntax { Type }
+import ./syntax { Kind, Type }
 import ./trees { Value }
 
 // Go's zero time, in seconds since 1970.
@@ -120,17 +120,24 @@ fn write_value(value_type: Type, sample: Sample?) -> Literal {
     (_, none) => converted(value_type, "float64", "math.NaN()")
     (_, some(:float(x))) if not x.is_finite() =>
       converted(value_type, "float64", "math.Inf({x.sign()})")
-    (:float32, some(:float(x))) => :untyped("{F32(x)}")
-    (_, some(:float(x))) => :untyped("{x}")
     (:time, some(:integer(seconds))) => {
       time = if seconds == zero_time { "time.Time\{}" } else { "time.Unix({seconds}, 0)" }
       converted(value_type, "time.Time", time)
     }
     (:bytes, some(:text(bytes))) if value_type.is_private => :typed("[]byte({quote(bytes)})")
     (:bytes, some(:text(bytes))) => :typed("{value_type.name}({quote(bytes)})")
-    (:bool, some(:integer(n))) => :untyped("{n == 1}")
-    (_, some(:integer(n))) => :untyped("{n}")
-    (_, some(:text(bytes))) => :untyped(quote(bytes))
+    (kind, some(constant)) => :untyped(write_constant(kind, constant))
+  }
+}
+
+// For a bool, a string or a finite number.
+pub fn write_constant(kind: Kind, constant: Sample) -> Text {
+  match (kind, constant) {
+    (:float32, :float(x)) => "{F32(x)}"
+    (_, :float(x)) => "{x}"
+    (:bool, :integer(n)) => "{n == 1}"
+    (_, :integer(n)) => "{n}"
+    (_, :text(bytes)) => quote(bytes)
   }
 }
 

@@ -16,6 +16,21 @@ pub data Outside { variable: Text, id: Int, route: Route = :whole }
 pub fn Location.label(self) -> Text { @route.label() }
 pub fn Outside.label(self) -> Text { @variable + @route.selectors() }
 
+// The part of a variable that this leads to, as Go code.
+pub fn Route.expression(self, variable: Str) -> Text {
+  :part(owner, name) = self else return variable
+  if name == pointee { return "*{owner.expression(variable)}" }
+
+  // A selector follows just one pointer by itself.
+  base = (owner.pointer() else owner).expression(variable)
+  if base.starts_with("*") { "({base}).{name}" } else { "{base}.{name}" }
+}
+
+// The pointer that this follows in its last step, if any.
+fn Route.pointer(self) -> Route? {
+  if self is :part(owner, name) and name == pointee { owner } else { none }
+}
+
 // A label is the same for a pointer and for what it points to. This tells them apart.
 pub fn Route.exact_label(self) -> Text {
   if self is :part(owner, name) and name == pointee {

@@ -458,3 +458,52 @@ test "another package's private struct is set after the record's literal" with s
     printed,
   )
 }
+
+const two_directions = `
+  package rows
+
+  import "sort"
+
+  type Row struct{ ID int }
+
+  func Query(rows []Row, desc bool) {
+    sort.Slice(rows, func(i, j int) bool {
+      less := rows[i].ID < rows[j].ID
+      if desc {
+        return !less
+      }
+      return less
+    })
+  }
+
+  type sorter struct {
+    rows []Row
+    desc bool
+  }
+
+  func (s *sorter) Less(i, j int) bool {
+    if s.desc {
+      i, j = j, i
+    }
+    return s.rows[i].ID < s.rows[j].ID
+  }
+  `
+
+test "negating a result doesn't reverse an order, and swapping the records does" with scenarios {
+  printed = `
+    rows/rows.go:8: func literal in Query: broken
+      A record precedes itself, for these elements of rows:
+        desc = true
+        a := Row{ID: 1}
+        less(a, a) == true
+      The order is circular, for these elements of rows:
+        desc = true
+        a := Row{ID: 1}
+        b := Row{ID: 1}
+        less(a, b) == true
+        less(b, a) == true
+    rows/rows.go:22: sorter.Less: passed (ID), for any s.desc
+    2 comparisons: 1 passed, 1 broken, 0 unchecked
+    `
+  expect_run("rows", [("rows/rows.go", two_directions)], 1, printed)
+}

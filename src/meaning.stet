@@ -4,6 +4,7 @@ import ./layout { scale_of }
 import ./locations { Location, Outside, pointee }
 import ./rows { can_hold }
 import ./samples { Sample, below }
+import ./settings { SettingValues }
 import ./syntax { Arithmetic, Expr, Function, Operator, Program, Side, Statement, TypeId }
 import ./trees { Answer }
 
@@ -11,7 +12,13 @@ import ./trees { Answer }
 pub spec data Contents { values: SpecMap<Location, Sample>, nils: SpecSet<Location> }
 
 // One call of a comparison. If it takes positions, the records are in `slice`.
-pub spec data Scene { program: Program, slice: Outside?, left: Contents, right: Contents }
+pub spec data Scene {
+  program: Program,
+  settings: SettingValues,
+  slice: Outside?,
+  left: Contents,
+  right: Contents,
+}
 
 pub spec type GoValue =
   | unset
@@ -23,7 +30,8 @@ pub spec type GoValue =
   | outside(Outside)
   | tuple(List<GoValue>)
 
-// A step is unsupported if it overflows, rounds, or depends on more than the records' values.
+// A step is unsupported if it overflows, rounds, or depends on more than the values of the records
+// and the settings.
 pub type Halt = panics | unsupported | too_deep
 
 // How some statements end.
@@ -167,7 +175,7 @@ pub spec fn Scene.field(self, base: GoValue, name: Text) -> GoValue fails Halt {
 }
 
 pub spec fn Scene.dereference(self, pointer: GoValue) -> GoValue fails Halt {
-  if pointer is :outside(_) { return pointer }
+  if pointer is :outside(_) { return @field(pointer, pointee) }
   if @is_nil(pointer) { fail :panics }
   if pointer is :address(target) { target } else { @field(pointer, pointee) }
 }
@@ -189,6 +197,7 @@ pub spec fn Scene.is_pointer(self, value: GoValue) -> Bool {
 // A nil byte slice reads as empty.
 pub spec fn Scene.scalar(self, value: GoValue) -> Sample? fails Halt {
   if value is :scalar(scalar) { return scalar }
+  if value is :outside(outside) { return @settings.get(outside) else fail :unsupported }
   if @is_nil(value) { return Sample.text([]) }
   :place(side, location) = value else fail :unsupported
   @contents(side).values.get(location)

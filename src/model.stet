@@ -1,4 +1,6 @@
-// A comparison as the search sees it, with ranks in place of Go's values.
+// A comparison under one combination of its settings, as the search sees it, with ranks in place of
+// Go's values.
+import ./combinations { Combination }
 import ./fields
 import ./ladders { Ladder, are_domains_of, are_ladders_of, is_ranked, stand_in, with_ranks }
 import ./laws { Style, answer_for, can_be_sorted, is_order }
@@ -13,6 +15,7 @@ import ./trees { Tree, Value }
 import ./trials { is_layout_for }
 
 pub type Model {
+  pub readonly combination: Combination,
   pub readonly layout: Layout,
   pub readonly slice: Outside?,
   pub readonly tree: Tree,
@@ -27,16 +30,19 @@ pub type Model {
   // one in NOTES.md.
   claim @fields.size <= 6 and fields.are_all_fields(@fields, @layout.columns, @tree)
 
-pub fn Model.new(program: Program) -> Model {
-  claim if succeeds { result.is_of(program) }
+pub fn Model.new(program: Program, combination: Combination) -> Model {
+  claim if succeeds {
+    result.is_of(program) and identical(result.combination, combination)
+  }
 
-  reduce.Reduced { layout, tree, slice } = reduce.reduce(program)
+  reduce.Reduced { layout, tree, slice } = reduce.reduce(program, combination)
   ladders = layout.columns.map(column => Ladder(column))
   domains = ladders.map(ladder => ladder.domain())
   ranked = with_ranks(tree, ladders)
   counted = fields.counted(layout.columns, ranked)
   if counted.size > max_fields { fail too_many_fields() }
   Model {
+    combination,
     layout,
     slice,
     tree: ranked,
@@ -61,7 +67,8 @@ pub fn Model.sample(self, column: ColumnId, value: Value) -> Sample? {
 }
 
 pub spec fn Model.is_of(self, program: Program) -> Bool {
-  is_layout_for(@layout, program) and reduce.is_tree_of(@unranked, program, @layout, @slice)
+  is_layout_for(@layout, program)
+    and reduce.is_tree_of(@unranked, program, @combination, @layout, @slice)
 }
 
 // A tree that orders the samples sorts any three rows of Go's values.

@@ -1,4 +1,5 @@
 // Go's operations, on the parts of two records whose values aren't known.
+import ./combinations { Combination }
 import ./layout { ColumnId, Layout, PlaceId, Unsupported, record_place, scale_of }
 import ./locations { Outside, pointee }
 import ./meaning { GoValue }
@@ -28,6 +29,7 @@ pub data Run { facts: List<(Test, Bool)> = [], is_getter: Bool = false }
 
 // What the runs have found out about the records so far.
 pub type Machine {
+  pub readonly combination: Combination,
   pub readonly layout: Layout,
   pub readonly slice: Outside? = none,
 
@@ -36,10 +38,10 @@ pub type Machine {
 }
   claim every method { @follows(old self) }
 
-pub fn Machine.new(take layout: Layout) -> Machine {
-  claim identical(result.layout, old layout)
+pub fn Machine.new(combination: Combination, take layout: Layout) -> Machine {
+  claim identical(result.combination, combination) and identical(result.layout, old layout)
 
-  Machine { layout }
+  Machine { combination, layout }
 }
 
 // This needn't see all that follows from the facts, as the search skips impossible branches.
@@ -117,7 +119,7 @@ pub fn Machine.dereference(edit self, run: Run, pointer: Value) -> Value {
   match pointer {
     :nil => fail NilDereference {}
     :address(target) => target
-    :outside(_) => pointer
+    :outside(_) => @field(pointer, pointee)
     :place(side, place) => {
       if @is_missing(run, side, place) { fail NilDereference {} }
       :place(side, @layout.part(place, pointee))
@@ -218,7 +220,7 @@ fn Machine.are_equal(edit self, run: Run, first: Value, second: Value) -> Bool {
   fail Unsupported { reason: "it compares pointers by their addresses" }
 }
 
-fn dependence(outside: Outside) -> Unsupported {
+pub fn dependence(outside: Outside) -> Unsupported {
   Unsupported { reason: "it depends on {outside.label()}, which isn't part of the records" }
 }
 
@@ -239,7 +241,7 @@ fn Machine.scalar(edit self, run: Run, value: Value) -> Value {
       if @is_missing(run, side, place) { :constant(:text([])) } else { :cell(side, column) }
     }
     :position(_) => fail Unsupported { reason: "it compares positions, and not only records" }
-    :outside(outside) => fail dependence(outside)
+    :outside(outside) => :constant(@combination.value_of(outside))
     :unset | :address(_) | :tuple(_) => panic("go/types doesn't allow this to be ordered")
   }
 }
@@ -394,6 +396,7 @@ pub spec fn Machine.leads_to(self, trial: Trial) -> Bool {
   opaque
   not @is_stale
     and trial.is_fair()
+    and @combination.allows(trial.scene.settings)
     and is_layout_for(@layout, trial.scene.program)
     and @layout.grows_into(trial.layout)
     and (@slice is none or @slice == trial.scene.slice)

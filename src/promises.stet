@@ -6,11 +6,13 @@ import ./meaning { Contents, Scene }
 import ./model { Model, sorts_all_rows }
 import ./rows { Rows }
 import ./search { Records, Who, record_of }
+import ./settings { SettingValues }
 import ./syntax { Program }
 import ./trees { Answer }
 import ./trials { Trial, is_covered, row_of }
 
-// Whether the function sorts any three records without a panic, whatever their fields hold.
+// Whether the function sorts any three records without a panic, whatever their fields hold, under
+// any settings that the model's combination allows.
 pub spec fn sorts_any_three(program: Program, style: Style, model: Model) -> Bool {
   every three: Three, depth: Size {
     if three.are_covered(model) and is_deep_enough(program, model, three, depth) {
@@ -28,7 +30,8 @@ pub spec fn replays(program: Program, model: Model, found: Records) -> Bool {
   }
 }
 
-spec data Three { a: Contents, b: Contents, c: Contents }
+// Three records, and the settings that they're sorted under.
+spec data Three { settings: SettingValues, a: Contents, b: Contents, c: Contents }
 
 spec fn Three.record(self, who: Who) -> Contents {
   match who {
@@ -39,11 +42,20 @@ spec fn Three.record(self, who: Who) -> Contents {
 }
 
 spec fn Three.scene(self, program: Program, model: Model, left: Who, right: Who) -> Scene {
-  Scene { program, slice: model.slice, left: @record(left), right: @record(right) }
+  Scene {
+    program,
+    settings: @settings,
+    slice: model.slice,
+    left: @record(left),
+    right: @record(right),
+  }
 }
 
 spec fn Three.are_covered(self, model: Model) -> Bool {
-  is_covered(@a, model.layout) and is_covered(@b, model.layout) and is_covered(@c, model.layout)
+  model.combination.allows(@settings)
+    and is_covered(@a, model.layout)
+    and is_covered(@b, model.layout)
+    and is_covered(@c, model.layout)
 }
 
 spec fn Three.hold(self, model: Model, found: Records) -> Bool {

@@ -2,11 +2,13 @@
 //
 // A run stops at the first test that it can't decide. That test becomes a branch of the tree, and
 // the function is run again from the start, once with each outcome taken as a fact.
+import ./combinations { Combination }
 import ./layout { Layout, Unsupported, record_place }
 import ./locations { Outside }
 import ./meaning { Contents, Flow, GoValue, Halt, Scene }
 import ./operations { Machine, NilDereference, Run, Undecided, Value, boolean, integer }
 import ./samples
+import ./settings { SettingValues }
 import ./syntax { Expr, Function, Program, Statement }
 import ./trees { Test, Tree }
 import ./trials { Trial, is_layout_for }
@@ -41,10 +43,10 @@ type Runner {
   }
   claim every method { @follows(old self) }
 
-pub fn reduce(program: Program) -> Reduced {
+pub fn reduce(program: Program, combination: Combination) -> Reduced {
   claim if succeeds { is_layout_for(result.layout, program) }
   claim if succeeds {
-    is_tree_of(result.tree, program, result.layout, result.slice)
+    is_tree_of(result.tree, program, combination, result.layout, result.slice)
   }
 
   // Comparing with 0 leaves a bool as it is, and gives a number's sign.
@@ -54,7 +56,7 @@ pub fn reduce(program: Program) -> Reduced {
 
   var layout = Layout(program.types, program.record_type)
   loop {
-    var runner = Runner { functions, machine: Machine(layout) }
+    var runner = Runner { functions, machine: Machine(combination, layout) }
     outcomes = runner.explore(Run {}, entry, []) catch TooDeep(_) {
       fail Unsupported { reason: "its helpers are nested too deeply" }
     }
@@ -63,11 +65,13 @@ pub fn reduce(program: Program) -> Reduced {
     layout = runner.machine.layout
     if not runner.machine.is_stale {
       (tree, slice) = (outcomes.to_tree(), runner.machine.slice)
-      prove every left: Contents, right: Contents, depth: Size {
-        trial = Trial { scene: Scene { program, slice, left, right }, layout }
-        if trial.is_fair() { trial.scene.gives(trial.pair().answer(tree), depth) }
+      prove every settings: SettingValues, left: Contents, right: Contents, depth: Size {
+        trial = Trial { scene: Scene { program, settings, slice, left, right }, layout }
+        if trial.is_fair() and combination.allows(settings) {
+          trial.scene.gives(trial.pair().answer(tree), depth)
+        }
       } by {
-        trial = Trial { scene: Scene { program, slice, left, right }, layout }
+        trial = Trial { scene: Scene { program, settings, slice, left, right }, layout }
         world = World { trial, explored: finished.explored }
         entry_gives_sign(world, entry, trial.pair().answer(tree), depth)
       }
@@ -77,11 +81,20 @@ pub fn reduce(program: Program) -> Reduced {
   }
 }
 
-// Whether the function does nothing unsupported, and gives the tree's answer, for any two records.
-pub spec fn is_tree_of(tree: Tree, program: Program, layout: Layout, slice: Outside?) -> Bool {
-  every left: Contents, right: Contents, depth: Size {
-    trial = Trial { scene: Scene { program, slice, left, right }, layout }
-    if trial.is_fair() { trial.scene.gives(trial.pair().answer(tree), depth) }
+// Whether the function does nothing unsupported, and gives the tree's answer, for any two records
+// and any settings that the combination allows.
+pub spec fn is_tree_of(
+  tree: Tree,
+  program: Program,
+  combination: Combination,
+  layout: Layout,
+  slice: Outside?,
+) -> Bool {
+  every settings: SettingValues, left: Contents, right: Contents, depth: Size {
+    trial = Trial { scene: Scene { program, settings, slice, left, right }, layout }
+    if trial.is_fair() and combination.allows(settings) {
+      trial.scene.gives(trial.pair().answer(tree), depth)
+    }
   }
 }
 

@@ -1,10 +1,7 @@
-import ./fixtures { compare, comparison_in, less }
+import ./fixtures { compare, comparison_in, less, program_of }
 import ./golang { Comparison }
 
-fn reduced(comparison: Comparison) -> Reduced {
-  :translated(program) = comparison.code else panic("the test's function is translated")
-  reduce(program)
-}
+fn reduced(comparison: Comparison) -> Reduced { reduce(program_of(comparison), Combination()) }
 
 fn labels(found: Reduced) -> List<Text> { found.layout.columns.map(each => each.location.label()) }
 
@@ -56,10 +53,6 @@ test "a function that looks beyond matching fields isn't reduced" {
     (
       `func less(a, b Row) bool { return a.ID < b.Age }`,
       "it compares ID with Age, a different field",
-    ),
-    (
-      `var desc bool; func less(a, b Row) bool { return desc != (a.ID < b.ID) }`,
-      "it depends on desc, which isn't part of the records",
     ),
     (
       `var xs, ys []int; func less(i, j int) bool { return xs[i] < ys[j] }`,

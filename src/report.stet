@@ -1,22 +1,23 @@
 // Words the verdicts.
 import printf
+import ./combinations { Assignment }
 import ./golang { Comparison }
-import ./laws { Counterexample, Flaw, Style }
+import ./laws { Flaw, Style }
 import ./literals
-import ./model { Model }
 import ./search { Call, Who }
+import ./surveys { Example, Survey }
 import ./verdicts { Verdict }
 
 // Returns whole lines.
 pub fn describe(comparison: Comparison, verdict: Verdict) -> Text {
   heading = "{comparison.file}:{comparison.line}: {comparison.name}"
   lines: List<Text> = match verdict {
-    :passed(model) => ["{heading}: passed {coverage(model)}"]
+    :passed(survey) => ["{heading}: passed {coverage(survey)}"]
     :unchecked(reason) => ["{heading}: unchecked: {reason}"]
-    :broken(model, examples, only_by_nan) => {
-      style = verdicts.style_of(comparison)
-      ["{heading}: broken{if only_by_nan { ", but only by a NaN" } else { "" }}"]
-        + examples.flat_map(found => example_lines(model, style, found))
+    :broken(survey) => {
+      examples = survey.examples.sorted_by(example => Int(example.found.flaw))
+      ["{heading}: broken{if survey.is_order_without_nans { ", but only by a NaN" } else { "" }}"]
+        + examples.flat_map(example => example_lines(survey, example))
     }
   }
 
@@ -24,13 +25,18 @@ pub fn describe(comparison: Comparison, verdict: Verdict) -> Text {
   lines.map(line => printf.replace_control_chars(line) + "\n").join("")
 }
 
-fn coverage(model: Model) -> Text {
-  fields = model.field_names()
-  covered = if fields.is_empty() { "(no fields)" } else { "({fields.join(", ")})" }
-  match model.layout.assumed_set()[..] {
-    [] => covered
-    [pointer] => "{covered}, if {pointer} is never nil"
-    pointers => "{covered}, if {pointers.join(" and ")} are never nil"
+fn coverage(survey: Survey) -> Text {
+  var text = if survey.fields.is_empty() { "(no fields)" } else { "({survey.fields.join(", ")})" }
+  if not survey.settings.is_empty() {
+    ranges =
+      survey.settings.sorted_by(setting => setting.name[..]).map(setting => "any {setting.name}")
+    text.add(", for {ranges.join(" and ")}")
+  }
+
+  match survey.assumed_set.map(route => route.exact_label())[..] {
+    [] => text
+    [pointer] => "{text}, if {pointer} is never nil"
+    pointers => "{text}, if {pointers.join(" and ")} are never nil"
   }
 }
 
@@ -42,9 +48,11 @@ table title(flaw: Flaw, style: Style) -> Str {
   :inconsistent_ties   | _        => "The ties are inconsistent"
 }
 
-fn example_lines(model: Model, style: Style, found: Counterexample) -> List<Text> {
+fn example_lines(survey: Survey, example: Example) -> List<Text> {
+  Example { model, found } = example
   place = if model.slice is some(slice) { ", for these elements of {slice.label()}" } else { "" }
-  var lines: List<Text> = ["  {title(found.flaw, style)}{place}:"]
+  var lines: List<Text> = ["  {title(found.flaw, survey.style)}{place}:"]
+  lines.extend(setting_lines(model.combination.example(survey.settings)).map(line => "    {line}"))
   records = found.records
   for (who, record) in [(Who.a, records.a), (Who.b, records.b), (Who.c, records.c)] {
     if found.calls.any(call => call.left == who or call.right == who) {
@@ -52,7 +60,16 @@ fn example_lines(model: Model, style: Style, found: Counterexample) -> List<Text
     }
   }
 
-  lines + found.calls.map(call => "    {call_line(style, call)}")
+  lines + found.calls.map(call => "    {call_line(survey.style, call)}")
+}
+
+fn setting_lines(assignments: [Assignment]) -> List<Text> {
+  assignments.sorted_by(each => each.setting.name[..]).map(each => {
+    Assignment { setting, value } = each
+    line = "{setting.name} = {literals.write_constant(setting.kind, value)}"
+    is_name_shared = assignments.count(other => other.setting.name == setting.name) > 1
+    if is_name_shared { "{line} // declared at {setting.declared_at}" } else { line }
+  })
 }
 
 fn call_line(style: Style, call: Call) -> Text {
@@ -74,7 +91,7 @@ pub data Tally { passed: Size = 0, broken: Size = 0, unchecked: Size = 0 }
 pub fn Tally.count(edit self, verdict: Verdict) {
   match verdict {
     :passed(_) => @passed += 1
-    :broken(_, _, _) => @broken += 1
+    :broken(_) => @broken += 1
     :unchecked(_) => @unchecked += 1
   }
 }

@@ -196,3 +196,8 @@ test "a nil test counts by the method that makes it, and not by the one that cal
     """))
     .starts_with(verdict)
 }
+
+test "the types of variables from outside don't change what a record's are called" {
+  source = `type Alias = Row; var pin Alias; func less(a, b Row) bool { _ = pin; return a.Done }`
+  expect report_on(comparison_in(source)).lines()[2] == "    a := Row\{Done: true}"
+}

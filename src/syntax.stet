@@ -65,10 +65,16 @@ pub type Statement =
 // A getter's test of the whole record isn't a sign that nil records are sorted.
 pub data Function { variable_count: Size, is_getter: Bool, body: List<Statement> }
 
+// What an `outside` with this id refers to. Its name is as the comparison's own package would write
+// it, and its type is among the program's `variable_types`.
+pub data Variable { id: Int, name: Text, declared_at: Text, type_id: TypeId }
+
 // The comparison is the first function, called with `arguments`.
 pub data Program {
   types: List<Type>,
   record_type: TypeId,
   functions: List<Function>,
   arguments: List<Expr>,
+  variables: List<Variable>,
+  variable_types: List<Type>,  // This is cut short if the types are too large.
 }

@@ -5,8 +5,8 @@ import ./fixtures { compare, comparison_in, less }
 fn outcome(comparison: Comparison) -> Text {
   match judge(comparison) {
     :passed(_) => "passed"
-    :broken(_, _, true) => "broken by NaN"
-    :broken(_, examples, false) => examples.map(found => found.flaw.name).join(", ")
+    :broken(survey) if survey.is_order_without_nans => "broken by NaN"
+    :broken(survey) => survey.examples.map(each => each.found.flaw.name).join(", ")
     :unchecked(reason) => "unchecked: {reason}"
   }
 }

@@ -44,6 +44,7 @@ func (k Kind) rank() int { switch k { case 2: return 0; case 0, 255: return 1 };
 func (k *Key) table() int { return k.Table }
 func (m Meta) version() int8 { return m.Version }
 var descending bool
+var ratio float64
 var weights = []int{2, 1}
 type Integer interface{ ~int | ~int8 }
 func to[B, A Integer](n A) B { return B(n) }
@@ -215,7 +216,7 @@ UNSUPPORTED = [
     f"if {test} {{ return 0 }}"
     for test in [
         "a.ID < b.Table", "a.ID == int(a.Kind)", "a.ID - b.ID == 0", "a.At == b.At", "a.Made == b.Made", "orZero(nil) == a.At", "&a.ID == &b.ID", "a.Key == (Key{})",
-        "any(a.ID) == any(b.ID)", "a.Done != b.Count.Valid", "descending", 'cmp.Or(a.Name, "x") == ""',
+        "any(a.ID) == any(b.ID)", "a.Done != b.Count.Valid", "ratio > 0", 'cmp.Or(a.Name, "x") == ""',
     ]
 ] + [
     "for range 1 {}", "descending = true", "a.ID = 0", "_ = <-make(chan int)", "defer func() {}()", "println()", "panic(0)",

@@ -1,0 +1,123 @@
+// Checks a comparison under every combination of its settings, and gathers what's found.
+import ./combinations { Combination, Unsettled }
+import ./laws { Counterexample, Style }
+import ./layout { Unsupported }
+import ./locations { Outside, Route }
+import ./model { Model }
+import ./operations { dependence }
+import ./search { Domain, is_record }
+import ./settings { Setting, SettingValues }
+import ./syntax { Program }
+import ./trees { Record }
+
+const max_settings = 8
+
+// A counterexample, and the combination's model that it was found in.
+pub data Example { model: Model, found: Counterexample }
+
+pub type Survey {
+  pub readonly style: Style,
+  pub readonly settings: List<Setting> = [],
+  pub readonly fields: List<Text> = [],
+  pub readonly assumed_set: List<Route> = [],
+
+  // There's one for each flaw. Those that need a NaN are kept only while there are no others.
+  pub readonly examples: List<Example> = [],
+  pub readonly is_order_without_nans: Bool = true,
+
+  // There can be millions of these, so only proofs keep them.
+  pub readonly models: ProofOnly<List<Model>> = proof_only([]),
+}
+
+pub fn Survey.new(program: Program, style: Style) -> Survey {
+  var survey = Survey { style }, pending: List<Combination> = [Combination()]
+  while pending.pop() is some(combination) {
+    model = Model(program, combination) catch Unsettled(unsettled) {
+      pending.append(survey.split(program, combination, unsettled).reversed())
+      continue
+    }
+
+    survey.add(model)
+  }
+
+  survey
+}
+
+fn Survey.split(
+  edit self,
+  program: Program,
+  combination: Combination,
+  unsettled: Unsettled,
+) -> List<Combination> {
+  match unsettled {
+    :setting(outside) => combination.split_by_setting(@setting_at(program, outside))
+  }
+}
+
+fn Survey.setting_at(edit self, program: Program, outside: Outside) -> Setting {
+  if @settings.first_where(setting => setting.outside == outside) is some(known) { return known }
+  setting = settings.find(program, outside) else fail dependence(outside)
+  if setting.kind is not :bool { fail dependence(outside) }
+  if @settings.size == max_settings {
+    fail Unsupported { reason: "it has more than {max_settings} settings" }
+  }
+
+  @settings.push(setting)
+  setting
+}
+
+fn Survey.add(edit self, model: Model) {
+  @models = proof_only(@models + [model])
+  merge(edit @fields, model.field_names())
+  merge(edit @assumed_set, model.layout.assumed_set())
+
+  examples = laws.find_counterexamples(@style, model.tree, model.domains)
+  if examples.is_empty() { return }
+
+  // An example that needs no NaN is more likely to be met in real data.
+  without_nan = laws.find_counterexamples(@style, model.tree, without_nans(model.domains))
+  if not without_nan.is_empty() {
+    if @is_order_without_nans { @examples.clear() }
+    @is_order_without_nans = false
+    keep_new_flaws(edit @examples, model, without_nan)
+  } else if @is_order_without_nans {
+    keep_new_flaws(edit @examples, model, examples)
+  }
+}
+
+fn keep_new_flaws(edit kept: List<Example>, model: Model, examples: [Counterexample]) {
+  for found in examples {
+    if not kept.any(each => each.found.flaw == found.flaw) { kept.push(Example { model, found }) }
+  }
+}
+
+// Puts each new item before those that follow it, so that a tiebreaker stays last.
+fn merge<T: Equal + Copy>(edit all: List<T>, items: [T]) {
+  from items
+
+  var at = all.size
+  for item in reverse items {
+    if all.find(item) is some(known) { at = min(at, known) } else { all.insert(at, item) }
+  }
+}
+
+// Whether there's a model for any values that the settings can hold.
+pub spec fn Survey.is_complete(self) -> Bool {
+  every values: SettingValues {
+    if every setting in @settings { setting.allows(values) } {
+      any model in @models { model.combination.allows(values) }
+    }
+  }
+}
+
+pub fn without_nans(domains: [Domain]) -> List<Domain> {
+  claim every record: Record {
+    if is_record(record, result) { is_record(record, domains) and not record.has(:nan) }
+  }
+
+  claim every record: Record {
+    if is_record(record, domains) and not record.has(:nan) { is_record(record, result) }
+  }
+
+  domains.map(domain => domain.filter(value => value is not :nan))
+}

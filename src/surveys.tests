@@ -1,0 +1,129 @@
+import ./fixtures { comparison_in }
+import ./report
+import ./verdicts
+
+const variables = `
+  var desc, on bool
+  var reverse *bool
+  var ratio float64
+  var opts *struct { Desc bool }
+  func isOn() bool { return on }
+  `
+
+// The report, from its verdict on.
+fn report_on(source: Str) -> Text {
+  comparison = comparison_in("{source}\n{variables}")
+  text = report.describe(comparison, verdicts.judge(comparison))
+  text.trim().strip_prefix("rows.go:{comparison.line}: {comparison.name}: ")
+    else panic("it has a heading")
+}
+
+fn less(body: Str) -> Text { report_on("func less(a, b Row) bool \{ {body} }") }
+
+fn titles(text: Str) -> List<Text> {
+  text.lines().filter(line => line.ends_with(":")).map(line => copy line.trim())
+}
+
+test "a bool setting may be used like any bool" {
+  (body, expected) = each(
+    (`return a.ID != b.ID && desc != (a.ID < b.ID)`, "(ID), for any desc"),
+    (`return a.Done == desc && b.Done != desc`, "(Done), for any desc"),
+    (`return desc == isOn() && a.ID < b.ID`, "(ID), for any desc and any on"),
+    (
+      `p := &opts.Desc; return *p && *reverse && a.ID < b.ID`,
+      "(ID), for any *reverse and any opts.Desc",
+    ),
+    (`return desc && *a.Rank < *b.Rank`, "(Rank), for any desc, if Rank is never nil"),
+    (`return desc && !desc`, "(no fields), for any desc"),
+  )
+
+  expect less(body) == "passed {expected}"
+}
+
+test "a setting whose value is never used isn't listed" {
+  body = each(`return false && desc || a.ID < b.ID`, `d := desc; _ = d; return a.ID < b.ID`)
+  expect less(body) == "passed (ID)"
+}
+
+test "a function is unchecked if one combination is, even if another is broken" {
+  (body, reason) = each(
+    (`return desc || a.ID < b.Age`, "it compares ID with Age, a different field"),
+    (`return !desc || ratio < 1`, "it depends on ratio, which isn't part of the records"),
+    (
+      `if opts == nil { return true }; return opts.Desc && a.ID < b.ID`,
+      "it depends on opts, which isn't part of the records",
+    ),
+  )
+
+  expect less(body) == "unchecked: {reason}"
+}
+
+test "a pass lists the fields of every combination, with a tiebreaker last" {
+  body = `
+    if desc && a.Name != b.Name { return a.Name < b.Name }
+    if !desc && a.Age != b.Age { return a.Age < b.Age }
+    return a.ID < b.ID
+    `
+  expect less(body) == "passed (Name, Age, ID), for any desc"
+}
+
+test "eight settings are checked, and nine aren't, even if no combination reads them all" {
+  names = List.filled_by(9, at => "s{at}")
+  declared = "var {names.join(", ")} bool; func less(a, b Row) bool"
+  expect report_on("{declared} \{ return {names[1..].join(" && ")} && a.ID < b.ID }")
+    == "passed (ID), for any {names[1..].join(" and any ")}"
+  expect report_on("{declared} \{ return s0 && s1 || !s0 && {names[2..].join(" && ")} }")
+    == "unchecked: it has more than 8 settings"
+}
+
+test "each law has one counterexample, whichever combinations break it" {
+  expect less(
+    `if desc { return a.ID < b.ID && a.Age < b.Age }; return a.Name <= b.Name && (on || !on)`
+  ) == `
+    broken
+      A record precedes itself:
+        desc = false
+        on = true
+        a := Row{Name: "a"}
+        less(a, a) == true
+      The order is circular:
+        desc = false
+        on = true
+        a := Row{Name: "a"}
+        b := Row{Name: "a"}
+        less(a, b) == true
+        less(b, a) == true
+      The ties are inconsistent:
+        desc = true
+        on = true
+        a := Row{ID: 1, Age: 1}
+        b := Row{ID: 3, Age: 1}
+        c := Row{ID: 2, Age: 2}
+        less(a, b) == false
+        less(b, a) == false
+        less(b, c) == false
+        less(c, b) == false
+        less(a, c) == true
+    `
+}
+
+test "a function is broken only by a NaN if no combination breaks it without one" {
+  by_score = "if {each("desc", "!desc")} \{ return a.Score < b.Score }"
+  expect less("{by_score}; return a.ID < b.ID").starts_with("broken, but only by a NaN\n")
+
+  text = less("{by_score}; return a.ID <= b.ID")
+  expect not text.contains("NaN")
+  expect titles(text) == ["A record precedes itself:", "The order is circular:"]
+}
+
+test "two settings with one name vary apart, and a counterexample says which is which" {
+  lines = report_on(`
+    func sorted(on bool) {
+      sort.Slice(nil, func(i, j int) bool { return on && !isOn() })
+    }
+    `)
+    .lines()
+
+  expect lines[2] == "    on = true // declared at rows.go:20"
+  expect lines[3] == "    on = false // declared at rows.go:23"
+}
