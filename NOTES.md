@@ -31,6 +31,7 @@
 - A setting's name spells out embedded structs, as in `s.Order.Desc`. Another package's variable has that package's name in front, as in `config.Desc`.
 - Two settings of one function can have the same name, such as a captured `desc` and a helper's package-level one. They vary apart, and in a counterexample each has a comment that says where its variable is declared.
 - A counterexample gives a value even to a setting that makes no difference to it. That's the first one from `--set`, if there is any.
+- If a function that has settings panics with a nil in either record, the counterexample puts it in `a`.
 - An integer or a string setting may be compared with the result of a comparison, as with a constant. It may be compared with another setting only if one of them has its values from `--set`.
 - If there are several reasons for a function to be unchecked, the first that's met is given.
 - A name marks a function that returns a bool if it has the word less, greater, before, after or precedes, and not equal, equals, eq, same or not. It marks one that returns a number if it has compare, cmp, comparator or comparison, or starts with by. Those also mark a bool function that uses `<`, `<=`, `>` or `>=`. The name of a variable, field or parameter that holds the function counts too, as does that of a function that returns it as its first result. A function isn't followed into or out of a slice or a map.

@@ -144,11 +144,15 @@ pub fn Layout.allow_nil(edit self, place: PlaceId) {
   @places[place].presence = id
 }
 
-// The pointers that are followed, and never tested against nil.
+// Whether this is a pointer that's followed, and never tested against nil.
+pub fn Place.is_assumed_set(self) -> Bool { @parts.has(pointee) and @presence is none }
+
 pub fn Layout.assumed_set(self) -> List<Route> {
-  @places
-    .filter(place => place.parts.has(pointee) and place.presence is none)
-    .map(place => place.location.route)
+  @places.filter(place => place.is_assumed_set()).map(place => place.location.route)
+}
+
+pub fn Layout.may_be_nil(self) -> List<Route> {
+  @places.filter(place => place.presence is not none).map(place => place.location.route)
 }
 
 pub fn too_many_fields() -> Unsupported {

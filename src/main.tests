@@ -507,3 +507,33 @@ test "negating a result doesn't reverse an order, and swapping the records does"
     `
   expect_run("rows", [("rows/rows.go", two_directions)], 1, printed)
 }
+
+test "a pointer that one combination tests against nil may be nil in another" with scenarios {
+  rows = `
+    package rows
+
+    type Row struct{ Age *int }
+
+    var desc bool
+
+    func lessByAge(a, b Row) bool {
+      if desc {
+        return *a.Age > *b.Age
+      }
+      if a.Age == nil || b.Age == nil {
+        return b.Age != nil
+      }
+      return *a.Age < *b.Age
+    }
+    `
+  printed = `
+    rows/rows.go:7: lessByAge: broken
+      The comparison panics:
+        desc = true
+        a := Row{Age: nil}
+        b := Row{Age: &[]int{1}[0]}
+        less(a, b) panics
+    1 comparison: 0 passed, 1 broken, 0 unchecked
+    `
+  expect_run("rows", [("rows/rows.go", rows)], 1, printed)
+}

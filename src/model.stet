@@ -5,7 +5,7 @@ import ./fields
 import ./ladders { Ladder, are_domains_of, are_ladders_of, is_ranked, stand_in, with_ranks }
 import ./laws { Style, answer_for, can_be_sorted, is_order }
 import ./layout { ColumnId, Layout, max_fields, too_many_fields }
-import ./locations { Outside }
+import ./locations { Outside, Route }
 import ./reduce
 import ./rows { Rows, is_row }
 import ./samples { Sample }
@@ -30,12 +30,12 @@ pub type Model {
   // one in NOTES.md.
   claim @fields.size <= 6 and fields.are_all_fields(@fields, @layout.columns, @tree)
 
-pub fn Model.new(program: Program, combination: Combination) -> Model {
+pub fn Model.new(program: Program, combination: Combination, may_be_nil: [Route]) -> Model {
   claim if succeeds {
     result.is_of(program) and identical(result.combination, combination)
   }
 
-  reduce.Reduced { layout, tree, slice } = reduce.reduce(program, combination)
+  reduce.Reduced { layout, tree, slice } = reduce.reduce(program, combination, may_be_nil)
   ladders = layout.columns.map(column => Ladder(column))
   domains = ladders.map(ladder => ladder.domain())
   ranked = with_ranks(tree, ladders)
@@ -64,6 +64,10 @@ pub fn Model.sample(self, column: ColumnId, value: Value) -> Sample? {
   claim @ladders.get(column) is some(ladder) and ladder.ranks(result, value)
 
   @ladders[column].sample(value)
+}
+
+pub fn Model.has_nil(self, record: [Value]) -> Bool {
+  @layout.places.any(place => place.presence is some(id) and @sample(id, record[id]) == :integer(0))
 }
 
 pub spec fn Model.is_of(self, program: Program) -> Bool {

@@ -4,7 +4,7 @@
 // the function is run again from the start, once with each outcome taken as a fact.
 import ./combinations { Combination }
 import ./layout { Layout, Unsupported, record_place }
-import ./locations { Outside }
+import ./locations { Outside, Route }
 import ./meaning { Contents, Flow, GoValue, Halt, Scene }
 import ./operations { Machine, NilDereference, Run, Undecided, Value, boolean, integer }
 import ./samples
@@ -43,7 +43,8 @@ type Runner {
   }
   claim every method { @follows(old self) }
 
-pub fn reduce(program: Program, combination: Combination) -> Reduced {
+// The pointers in `may_be_nil` may be so even if nothing tests them under this combination.
+pub fn reduce(program: Program, combination: Combination, may_be_nil: [Route]) -> Reduced {
   claim if succeeds { is_layout_for(result.layout, program) }
   claim if succeeds {
     is_tree_of(result.tree, program, combination, result.layout, result.slice)
@@ -63,7 +64,12 @@ pub fn reduce(program: Program, combination: Combination) -> Reduced {
 
     spec finished = runner
     layout = runner.machine.layout
-    if not runner.machine.is_stale {
+    overlooked = layout.places.find_where(
+      place => place.is_assumed_set() and may_be_nil.has(place.location.route)
+    )
+    if overlooked is some(pointer) {
+      layout.allow_nil(pointer)
+    } else if not runner.machine.is_stale {
       (tree, slice) = (outcomes.to_tree(), runner.machine.slice)
       prove every settings: SettingValues, left: Contents, right: Contents, depth: Size {
         trial = Trial { scene: Scene { program, settings, slice, left, right }, layout }

@@ -1,7 +1,7 @@
 import ./fixtures { compare, comparison_in, less, program_of }
 import ./golang { Comparison }
 
-fn reduced(comparison: Comparison) -> Reduced { reduce(program_of(comparison), Combination()) }
+fn reduced(comparison: Comparison) -> Reduced { reduce(program_of(comparison), Combination(), []) }
 
 fn labels(found: Reduced) -> List<Text> { found.layout.columns.map(each => each.location.label()) }
 

@@ -5,7 +5,7 @@ import ./layout { Unsupported }
 import ./locations { Outside, Route }
 import ./model { Model }
 import ./operations { dependence }
-import ./search { Domain, is_record }
+import ./search { Call, Domain, Records, is_record }
 import ./settings { Setting, SettingValues }
 import ./syntax { Program }
 import ./trees { Record }
@@ -20,6 +20,7 @@ pub type Survey {
   pub readonly settings: List<Setting> = [],
   pub readonly fields: List<Text> = [],
   pub readonly assumed_set: List<Route> = [],
+  pub readonly may_be_nil: List<Route>,
 
   // There's one for each flaw. Those that need a NaN are kept only while there are no others.
   pub readonly examples: List<Example> = [],
@@ -30,9 +31,20 @@ pub type Survey {
 }
 
 pub fn Survey.new(program: Program, style: Style) -> Survey {
-  var survey = Survey { style }, pending: List<Combination> = [Combination()]
+  var may_be_nil = List<Route>()
+  loop {
+    survey = try_combinations(program, style, may_be_nil)
+
+    // A combination may have taken a pointer to be set that a later one tests against nil.
+    if not survey.assumed_set.any(pointer => survey.may_be_nil.has(pointer)) { return survey }
+    may_be_nil = survey.may_be_nil
+  }
+}
+
+fn try_combinations(program: Program, style: Style, may_be_nil: [Route]) -> Survey {
+  var survey = Survey { style, may_be_nil }, pending: List<Combination> = [Combination()]
   while pending.pop() is some(combination) {
-    model = Model(program, combination) catch Unsettled(unsettled) {
+    model = Model(program, combination, survey.may_be_nil) catch Unsettled(unsettled) {
       pending.append(survey.split(program, combination, unsettled).reversed())
       continue
     }
@@ -70,6 +82,7 @@ fn Survey.add(edit self, model: Model) {
   @models = proof_only(@models + [model])
   merge(edit @fields, model.field_names())
   merge(edit @assumed_set, model.layout.assumed_set())
+  merge(edit @may_be_nil, model.layout.may_be_nil())
 
   examples = laws.find_counterexamples(@style, model.tree, model.domains)
   if examples.is_empty() { return }
@@ -79,15 +92,33 @@ fn Survey.add(edit self, model: Model) {
   if not without_nan.is_empty() {
     if @is_order_without_nans { @examples.clear() }
     @is_order_without_nans = false
-    keep_new_flaws(edit @examples, model, without_nan)
+    @keep_new_flaws(model, without_nan)
   } else if @is_order_without_nans {
-    keep_new_flaws(edit @examples, model, examples)
+    @keep_new_flaws(model, examples)
   }
 }
 
-fn keep_new_flaws(edit kept: List<Example>, model: Model, examples: [Counterexample]) {
+fn Survey.keep_new_flaws(edit self, model: Model, examples: [Counterexample]) {
   for found in examples {
-    if not kept.any(each => each.found.flaw == found.flaw) { kept.push(Example { model, found }) }
+    if @examples.any(each => each.found.flaw == found.flaw) { continue }
+
+    // A function without settings is reported just as it always has been.
+    shown = if @settings.is_empty() { found } else { with_nil_first(model, found) }
+    @examples.push(Example { model, found: shown })
+  }
+}
+
+// The search puts a nil in whichever record is read first, which often depends on the direction.
+fn with_nil_first(model: Model, found: Counterexample) -> Counterexample {
+  Records { a, b, c } = found.records
+  if found.flaw is not :panics or model.has_nil(a) or not model.tree.panics_on(b, a) {
+    return found
+  }
+
+  Counterexample {
+    flaw: :panics,
+    records: Records { a: b, b: a, c },
+    calls: [Call(:a, :b, :panic)],
   }
 }
 
@@ -106,6 +137,21 @@ pub spec fn Survey.is_complete(self) -> Bool {
   every values: SettingValues {
     if every setting in @settings { setting.allows(values) } {
       any model in @models { model.combination.allows(values) }
+    }
+  }
+}
+
+// Whether no model takes a pointer to be set that another lets be nil.
+pub spec fn Survey.agrees_on_nils(self) -> Bool {
+  every one in @models {
+    every other in @models {
+      every pointer in one.layout.places {
+        every tested in other.layout.places {
+          if pointer.is_assumed_set() and tested.presence is not none {
+            pointer.location.route != tested.location.route
+          }
+        }
+      }
     }
   }
 }

@@ -127,3 +127,47 @@ test "two settings with one name vary apart, and a counterexample says which is 
   expect lines[2] == "    on = true // declared at rows.go:20"
   expect lines[3] == "    on = false // declared at rows.go:23"
 }
+
+test "a pointer that's tested against nil may be nil in the combinations before and after" {
+  tests_it = each("desc", "!desc")
+  (test_of_nil, follows_it) = each(
+    (`a.Rank == nil && b.Rank != nil`, `*a.Rank < *b.Rank`),
+    (`a.Owner.Boss == nil && b.Owner.Boss != nil`, `a.Owner.Boss.Name < b.Owner.Boss.Name`),
+  )
+
+  text = less("if {tests_it} \{ return {test_of_nil} }; return {follows_it}")
+  expect titles(text) == ["The comparison panics:"]
+  expect text.lines()[2] == "    desc = {tests_it == "!desc"}"
+}
+
+test "a nil test leaves other pointers set, and adds no field where its pointer isn't followed" {
+  body = `
+    if desc { return a.Rank == nil && b.Rank != nil }
+    _ = a.Rank
+    return a.Owner.Name <= b.Owner.Name
+    `
+  expect less(body).lines()[3] == `    a := Row{Owner: &Owner{Name: "a"}}`
+  expect less(body.replace("<=", "<"))
+    == "passed (Rank, Owner.Name), for any desc, if Owner is never nil"
+}
+
+test "a getter meets a nil record if another combination tests for one" {
+  source = `
+    func less(a, b *Row) bool {
+      if desc { return a.GetID() < b.GetID() }
+      return a == nil && b != nil
+    }
+    func (r *Row) GetID() int { if r == nil { return 0 }; return r.ID }
+    `
+  expect report_on(source) == "passed (ID, the record), for any desc"
+}
+
+test "a panic is shown with the nil first, if it happens that way round and there are settings" {
+  (body, first_rank) = each(
+    (`return desc && (*a.Rank > *b.Rank || a.Rank == nil)`, "nil"),
+    (`return desc && a.Rank != nil && *a.Rank > *b.Rank`, "&[]int\{1}[0]"),
+    (`return *a.Rank > *b.Rank || a.Rank == nil`, "&[]int\{1}[0]"),
+  )
+
+  expect less(body).contains("a := Row\{Rank: {first_rank}}")
+}

@@ -68,6 +68,14 @@ pub fn Test.excludes(self, other: Test) -> Bool {
   }
 }
 
+pub fn Tree.panics_on(self, left: [Value], right: [Value]) -> Bool {
+  claim result == (answer(self, left, right) is :panics)
+
+  :branch(test, yes, no) = self else return self is :leaf(:panics)
+  holds = test.holds(left[test.field], right[test.field])
+  if holds { yes.panics_on(left, right) } else { no.panics_on(left, right) }
+}
+
 // A spec needs a value for every input. The search panics at a field that the records lack.
 pub spec fn value_of(record: [Value], field: Int) -> Value { record.get(field) else Value.nan }
 

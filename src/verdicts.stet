@@ -58,8 +58,10 @@ pub fn judge(comparison: Comparison) -> Verdict {
       == every model in survey.models { is_order(style, model.tree, without_nans(model.domains)) }
   }
 
-  // No value of a setting is left out.
-  claim if result is :passed(survey) | :broken(survey) { survey.is_complete() }
+  // No value of a setting is left out, and nor is a nil.
+  claim if result is :passed(survey) | :broken(survey) {
+    survey.is_complete() and survey.agrees_on_nils()
+  }
 
   program = match comparison.code {
     :translated(translated) => translated
