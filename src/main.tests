@@ -537,3 +537,155 @@ test "a pointer that one combination tests against nil may be nil in another" wi
     `
   expect_run("rows", [("rows/rows.go", rows)], 1, printed)
 }
+
+test "each column that a setting chooses has its own six fields" with scenarios {
+  rows = `
+    package rows
+
+    import "cmp"
+
+    type Row struct{ Age, City, Email, ID, Name, Phone, Zip int }
+
+    type Order struct {
+      Col  string
+      Desc bool
+    }
+
+    func (o Order) Compare(a, b Row) int {
+      if o.Desc {
+        a, b = b, a
+      }
+      return column(o.Col, a, b)
+    }
+
+    func (o Order) CompareAll(a, b Row) int {
+      if o.Col != "all" {
+        return 0
+      }
+      return cmp.Or(column("age", a, b), column("city", a, b), column("email", a, b),
+        column("id", a, b), column("name", a, b), column("phone", a, b), column("zip", a, b))
+    }
+
+    func column(name string, a, b Row) int {
+      switch name {
+      case "age":
+        return cmp.Compare(a.Age, b.Age)
+      case "city":
+        return cmp.Compare(a.City, b.City)
+      case "email":
+        return cmp.Compare(a.Email, b.Email)
+      case "id":
+        return cmp.Compare(a.ID, b.ID)
+      case "name":
+        return cmp.Compare(a.Name, b.Name)
+      case "phone":
+        return cmp.Compare(a.Phone, b.Phone)
+      case "zip":
+        return cmp.Compare(a.Zip, b.Zip)
+      }
+      return 0
+    }
+    `
+  printed = `
+    rows/rows.go:12: Order.Compare: passed (Age, City, Email, ID, Name, Phone, Zip), for any o.Col and any o.Desc
+    rows/rows.go:19: Order.CompareAll: unchecked: it compares more than 6 fields
+    2 comparisons: 1 passed, 0 broken, 1 unchecked
+    `
+  expect_run("rows", [("rows/rows.go", rows)], 3, printed)
+}
+
+test "a counterexample has a line for each setting, and only the fields that those lead to"
+    with scenarios {
+  rows = `
+    package rows
+
+    type Row struct {
+      ID    int
+      Score float64
+      Age   *int
+    }
+
+    type Column int
+
+    const (
+      ByScore Column = iota
+      ByAge
+    )
+
+    type Order struct {
+      NullsFirst bool
+      Col        Column
+    }
+
+    func (o *Order) Less(a, b Row) bool {
+      switch o.Col {
+      case ByScore:
+        return a.Score < b.Score
+      case ByAge:
+        if a.Age == nil {
+          return o.NullsFirst
+        }
+        if b.Age == nil {
+          return !o.NullsFirst
+        }
+        return *a.Age < *b.Age
+      }
+      return a.ID < b.ID
+    }
+    `
+  printed = `
+    rows/rows.go:21: Order.Less: broken
+      A record precedes itself:
+        o.Col = 1
+        o.NullsFirst = true
+        a := Row{Age: nil}
+        less(a, a) == true
+      The order is circular:
+        o.Col = 1
+        o.NullsFirst = true
+        a := Row{Age: nil}
+        b := Row{Age: nil}
+        less(a, b) == true
+        less(b, a) == true
+    1 comparison: 0 passed, 1 broken, 0 unchecked
+    `
+  expect_run("rows", [("rows/rows.go", rows)], 1, printed)
+}
+
+const signed_and_mine = `
+  package rows
+
+  import "cmp"
+
+  type Row struct {
+    Owner string
+    ID    int
+  }
+
+  var (
+    sign int
+    me   string
+    desc bool
+  )
+
+  func compareIDs(a, b *Row) int { return sign * cmp.Compare(a.ID, b.ID) }
+
+  func lessMineFirst(a, b Row) bool {
+    if (a.Owner == me) != (b.Owner == me) {
+      return a.Owner == me
+    }
+    if desc {
+      return a.ID > b.ID
+    }
+    return a.ID < b.ID
+  }
+  `
+
+test "multiplying by a setting, or comparing one with a field, is unchecked" with scenarios {
+  printed = `
+    rows/rows.go:16: compareIDs: unchecked: it depends on sign, which isn't part of the records
+    rows/rows.go:18: lessMineFirst: unchecked: it depends on me, which isn't part of the records
+    2 comparisons: 0 passed, 0 broken, 2 unchecked
+    `
+  expect_run("rows", [("rows/rows.go", signed_and_mine)], 3, printed)
+}

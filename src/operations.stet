@@ -1,5 +1,5 @@
 // Go's operations, on the parts of two records whose values aren't known.
-import ./combinations { Combination }
+import ./combinations { Combination, Order, Question }
 import ./layout { ColumnId, Layout, PlaceId, Unsupported, record_place, scale_of }
 import ./locations { Outside, pointee }
 import ./meaning { GoValue }
@@ -18,6 +18,7 @@ pub type Value =
   | cell(Side, ColumnId)  // A place's value, once it's been read.
   | position(Side)
   | outside(Outside)
+  | setting(Outside)  // The value of a setting that isn't fixed, once it's been read.
   | tuple(List<Value>)
 
 // These end a run.
@@ -169,7 +170,7 @@ fn Machine.is_nil(edit self, run: Run, value: Value) -> Bool {
 
       @is_missing(run, side, place)
     }
-    :outside(outside) => fail dependence(outside)
+    :outside(outside) | :setting(outside) => fail dependence(outside)
     else => fail Unsupported { reason: "it compares a converted value with nil" }
   }
 }
@@ -232,8 +233,20 @@ fn Machine.scalar(edit self, run: Run, value: Value) -> Value {
     }
   }
 
+  scalar = @scalar_or_setting(run, value)
+  if scalar is :setting(outside) { fail dependence(outside) }
+  scalar
+}
+
+fn Machine.scalar_or_setting(edit self, run: Run, value: Value) -> Value {
+  claim every trial: Trial {
+    if succeeds and @leads_to(trial) and run.fits(trial) {
+      identical(GoValue.scalar(trial.scene.scalar(value.meaning(trial))), result.meaning(trial))
+    }
+  }
+
   match value {
-    :constant(_) | :cell(_, _) => value
+    :constant(_) | :cell(_, _) | :setting(_) => value
     // Only a byte slice can be nil here, and then it reads as empty.
     :nil => :constant(:text([]))
     :place(side, place) => {
@@ -241,7 +254,7 @@ fn Machine.scalar(edit self, run: Run, value: Value) -> Value {
       if @is_missing(run, side, place) { :constant(:text([])) } else { :cell(side, column) }
     }
     :position(_) => fail Unsupported { reason: "it compares positions, and not only records" }
-    :outside(outside) => :constant(@combination.value_of(outside))
+    :outside(outside) => :constant(@combination.value_of(outside) else return :setting(outside))
     :unset | :address(_) | :tuple(_) => panic("go/types doesn't allow this to be ordered")
   }
 }
@@ -289,7 +302,12 @@ pub fn Machine.convert(edit self, run: Run, value: Value, type_id: TypeId) -> Va
   }
 
   if scale_of(@layout.type_by_id(type_id).kind) is some(scale) {
-    scalar = @scalar(run, value)
+    scalar = @scalar_or_setting(run, value)
+    if scalar is :setting(outside) {
+      if @combination.fits_in(outside, scale) { return scalar }
+      fail dependence(outside)
+    }
+
     if scalar is :constant(sample) and scale.has(sample) { return scalar }
     if scalar is :cell(_, column) and scale.includes(@layout.columns[column].scale) {
       return scalar
@@ -336,8 +354,19 @@ pub fn Machine.holds(edit self, run: Run, first: Value, relation: Relation, seco
     }
   }
 
-  (x, y) = (@scalar(run, first), @scalar(run, second))
+  x = @scalar_or_setting(run, first)
+  if x is :setting(compared) and second is :place(_, _) | :position(_) { fail dependence(compared) }
+  y = @scalar_or_setting(run, second)
   field = match (x, y) {
+    (:setting(outside), :constant(constant)) => {
+      order: Order = if relation is :equal { :equal } else { :below }
+      return @combination.decide(outside, Question { order, constant })
+    }
+    (:constant(constant), :setting(outside)) => {
+      order: Order = if relation is :equal { :equal } else { :above }
+      return @combination.decide(outside, Question { order, constant })
+    }
+    (:setting(outside), _) | (_, :setting(outside)) => fail dependence(outside)
     (:constant(a), :constant(b)) => return if relation is :equal { a == b } else { a.is_below(b) }
     (:cell(_, one), :cell(_, other)) if one != other => {
       names = [one, other].map(column => @layout.columns[column].location.label())
@@ -382,6 +411,7 @@ pub spec fn Value.meaning(self, trial: Trial) -> GoValue {
     :cell(side, id) => :scalar(cell(row_of(trial.scene.contents(side), trial.layout.columns), id))
     :position(side) => :position(side)
     :outside(outside) => :outside(outside)
+    :setting(outside) => :scalar(trial.scene.settings.get(outside))
     :tuple(items) => :tuple(items.map(item => item.meaning(trial)))
   }
 }

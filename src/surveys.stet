@@ -63,13 +63,13 @@ fn Survey.split(
 ) -> List<Combination> {
   match unsettled {
     :setting(outside) => combination.split_by_setting(@setting_at(program, outside))
+    :question(outside, question) => combination.split_by_question(outside, question)
   }
 }
 
 fn Survey.setting_at(edit self, program: Program, outside: Outside) -> Setting {
   if @settings.first_where(setting => setting.outside == outside) is some(known) { return known }
   setting = settings.find(program, outside) else fail dependence(outside)
-  if setting.kind is not :bool { fail dependence(outside) }
   if @settings.size == max_settings {
     fail Unsupported { reason: "it has more than {max_settings} settings" }
   }

@@ -6,6 +6,9 @@ const variables = `
   var desc, on bool
   var reverse *bool
   var ratio float64
+  var col string
+  var n, m int
+  var kind Kind
   var opts *struct { Desc bool }
   func isOn() bool { return on }
   `
@@ -170,4 +173,86 @@ test "a panic is shown with the nil first, if it happens that way round and ther
   )
 
   expect less(body).contains("a := Row\{Rank: {first_rank}}")
+}
+
+test "an integer or a string may be copied, passed on, switched on and compared with constants" {
+  (body, expected) = each(
+    (
+      `c := col; switch c { case "name", "Name": return a.Name < b.Name }; return a.ID < b.ID`,
+      "(Name, ID), for any col",
+    ),
+    (`return cmp.Compare(n, 3) > 0 && a.ID < b.ID`, "(ID), for any n"),
+    (`return strings.Compare("m", col) <= 0 && a.ID < b.ID`, "(ID), for any col"),
+    (`x := int(kind); return x == 1 && n != 0 && a.ID < b.ID`, "(ID), for any kind and any n"),
+  )
+
+  expect less(body) == "passed {expected}"
+}
+
+test "any other use of an integer or a string is unchecked, and names it" {
+  (body, name) = each(
+    (`return n * cmp.Compare(a.ID, b.ID) < 0`, "n"),
+    (`return a.ID * n < b.ID`, "n"),
+    (`return -n < 0 && a.ID < b.ID`, "n"),
+    (`return n == 1 && n * cmp.Compare(a.ID, b.ID) < 0`, "n"),
+    (`return a.Name == col && b.Name != col`, "col"),
+    (`return int(kind) < a.ID`, "kind"),
+    (`return m < n && a.ID < b.ID`, "m"),
+    (`return int8(n) == 1 && a.ID < b.ID`, "n"),
+    (`return float64(kind) < 1.5 && a.ID < b.ID`, "kind"),
+    (`return []byte(col) == nil && a.ID < b.ID`, "col"),
+  )
+
+  expect less(body) == "unchecked: it depends on {name}, which isn't part of the records"
+}
+
+test "a setting that's used with a position is unchecked, and names it" {
+  body = each(`n == i || ids[i] < ids[j]`, `ids[n + i] < ids[n + j]`)
+  expect report_on("var ids []int; func less(i, j int) bool \{ return {body} }")
+    == "unchecked: it depends on n, which isn't part of the records"
+}
+
+test "a mistake is found even if only one value of a setting leads to it" {
+  (condition, line) = each(
+    (`n > 4 && n < 6`, `n = 5`),
+    (`n < math.MinInt + 1`, `n = -9223372036854775808`),
+    (`n >= 0 && n <= 3 && n != 0 && n != 1 && n != 3`, `n = 2`),
+    (`kind > 254`, `kind = 255`),
+    (`col < "\x00"`, `col = ""`),
+    (`col > "x" && col < "x\x00\x00"`, `col = "x\x00"`),
+  )
+
+  expect less("return {condition}").lines()[2] == "    {line}"
+}
+
+test "a mistake that no value of a setting can lead to isn't one" {
+  condition = each(
+    `n > 4 && n < 5`,
+    `n == 1 && n == 2`,
+    `n >= 1 && n <= 2 && n != 1 && n != 2`,
+    `kind < 0 || int(kind) == 256`,
+    `col < "" || col > "x" && col < "x\x00"`,
+  )
+
+  expect less("return {condition}").starts_with("passed (no fields), for any ")
+}
+
+test "a setting that's returned may have either sign" {
+  source = `func compare(a, b Row) int { if a.Done != b.Done { return n }; return 0 }`
+  expect titles(report_on(source)) == ["The order is circular:", "The ties are inconsistent:"]
+}
+
+test "a choice among 40 columns, in either direction, passes" {
+  names = List.filled_by(40, at => "F{at}")
+  cases = names.map(name => "case \"{name}\": return cmp.Compare(a.{name}, b.{name})")
+  source = """
+    type Wide struct \{ {names.join(", ")} int }
+    func compare(a, b Wide) int \{
+      if desc \{ a, b = b, a }
+      switch col \{ {cases.join("; ")} }
+      return 0
+    }
+    """
+
+  expect report_on(source) == "passed ({names.join(", ")}), for any col and any desc"
 }

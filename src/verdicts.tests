@@ -347,6 +347,19 @@ test "a search that takes too long is unchecked" {
   expect judge_within(100ms, slow) is :unchecked("checking it takes more than 100ms")
 }
 
+test "the time limit covers all of a function's combinations together" {
+  sim.allow_panics(2)
+  names = List.filled_by(8, at => "s{at}")
+  values = List.filled_by(20, at => "{at}").join(", ")
+  steps = names.map(name => "switch {name} \{ case {values}: a, b = b, a }")
+  many = comparison_in("""
+    var {names.join(", ")} int
+    func less(a, b Row) bool \{ {steps.join("; ")}; return a.ID < b.ID }
+    """)
+
+  expect judge_within(100ms, many) is :unchecked("checking it takes more than 100ms")
+}
+
 const time_helpers = `
   func zero() (t time.Time) { return }
   func plain[T time.Time](t T) time.Time { return time.Time(t) }
