@@ -98,14 +98,17 @@ pub fn Combination.split_by_setting(self, setting: Setting) -> List<Combination>
   choices_for(setting).map(choice => Combination { choices: @choices + [choice] })
 }
 
-// A bool is always fixed, so that it can be used as any constant can.
+// A bool is fixed, as a value from --set is, so that it can be used as any constant can.
 fn choices_for(setting: Setting) -> List<Choice> {
-  examples = samples.choose(setting.scale, [])
-  if setting.kind is not :bool {
-    return [Choice { setting, example: examples[0], is_fixed: false }]
+  if not setting.only.is_empty() {
+    return setting.only.map(example => Choice { setting, example, is_fixed: true })
   }
 
-  examples.map(example => Choice { setting, example, is_fixed: true })
+  if setting.kind is :bool {
+    return [1, 0].map(n => Choice { setting, example: :integer(n), is_fixed: true })
+  }
+
+  [Choice { setting, example: samples.choose(setting.scale, [])[0], is_fixed: false }]
 }
 
 pub fn Combination.split_by_question(

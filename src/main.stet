@@ -1,4 +1,4 @@
-// sortprover [--all] PATH...
+// sortprover [--all] [--set NAME=VALUE]... PATH...
 //
 // Reads Go files, and prints a verdict on each comparison function in them.
 import cli
@@ -6,17 +6,20 @@ import io
 import system
 import ./golang { File, Go }
 import ./report { Tally }
+import ./settings { Given }
 import ./verdicts
 
 // Checks Go comparison functions for contradictions, and prints records that break them.
 data Options {
   paths: Paths,  // Go files, or folders to search
   all: Bool,     // check every function that has a comparison's parameters and result
+  set: Sets,     // try only this value for the settings of this name; may be repeated
 }
 
 type Paths = List<cli.File> where it.size > 0
+type Sets = List<(Text, Text)> where it.all(((name, _)) => name != ""), "needs a name before its ="
 
-Options is cli.Cli { paths as "PATH" }
+Options is cli.Cli { paths as "PATH", set as "--set NAME=VALUE" }
 
 // This is for each function. The slowest in test/largest.py takes about 12 seconds.
 const time_limit = 5m
@@ -60,9 +63,10 @@ fn run(options: Options) -> u8 {
   findings = Go.find(files, options.all)
   for error in findings.errors { _ = complain(error) }
 
+  given = options.set.map(((name, value)) => Given { name, value })
   var tally = Tally {}
   for comparison in findings.comparisons {
-    verdict = verdicts.judge_within(time_limit, comparison)
+    verdict = verdicts.judge_within(time_limit, comparison, given)
     tally.count(verdict)
     io.write_stdout(report.describe(comparison, verdict))
   }

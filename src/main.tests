@@ -689,3 +689,48 @@ test "multiplying by a setting, or comparing one with a field, is unchecked" wit
     `
   expect_run("rows", [("rows/rows.go", signed_and_mine)], 3, printed)
 }
+
+test "values from --set are used as constants, in the order given" with scenarios {
+  printed = `
+    rows/rows.go:16: compareIDs: passed (ID), for sign = 1 or -1, if the record is never nil
+    rows/rows.go:18: lessMineFirst: passed (Owner, ID), for any desc and me = "ann"
+    2 comparisons: 2 passed, 0 broken, 0 unchecked
+    `
+  expect_run(
+    "--set sign=1 --set me=ann --set sign=-1 --set sign=1 rows",
+    [("rows/rows.go", signed_and_mine)],
+    0,
+    printed,
+  )
+}
+
+test "--set leaves out other values, and needs one that the setting can hold" with scenarios {
+  printed = `
+    rows/rows.go:8: func literal in Query: passed (ID), for desc = false
+    rows/rows.go:22: sorter.Less: unchecked: s.desc can't be maybe
+    2 comparisons: 1 passed, 0 broken, 1 unchecked
+    `
+  expect_run(
+    "--set desc=false --set s.desc=maybe --set limit=3 rows",
+    [("rows/rows.go", two_directions)],
+    3,
+    printed,
+  )
+}
+
+test "--set without a name and an = is a wrong command line" with scenarios {
+  arguments = each("--set desc db", "--set =true db", "--set = db", "db --set")
+  with_tool(() => {
+    wrong = run_command(arguments)
+    expect wrong.exit_code == 2 and wrong.stdout == "" and wrong.stderr.contains("--set")
+  })
+}
+
+test "a value from --set is all that follows the first =, even if that's nothing" with scenarios {
+  rows = `package rows; var me string; func less(a, b string) bool { return a == me && b != me }`
+  printed = `
+    rows.go:1: less: passed (the record), for me = "a=b" or "" or "-x"
+    1 comparison: 1 passed, 0 broken, 0 unchecked
+    `
+  expect_run("--set me=a=b --set me= --set=me=-x rows.go", [("rows.go", rows)], 0, printed)
+}

@@ -5,6 +5,7 @@ import ./golang { Comparison }
 import ./laws { Flaw, Style }
 import ./literals
 import ./search { Call, Who }
+import ./settings { Setting }
 import ./surveys { Example, Survey }
 import ./verdicts { Verdict }
 
@@ -29,7 +30,7 @@ fn coverage(survey: Survey) -> Text {
   var text = if survey.fields.is_empty() { "(no fields)" } else { "({survey.fields.join(", ")})" }
   if not survey.settings.is_empty() {
     ranges =
-      survey.settings.sorted_by(setting => setting.name[..]).map(setting => "any {setting.name}")
+      survey.settings.sorted_by(setting => setting.name[..]).map(setting => range_of(setting))
     text.add(", for {ranges.join(" and ")}")
   }
 
@@ -38,6 +39,12 @@ fn coverage(survey: Survey) -> Text {
     [pointer] => "{text}, if {pointer} is never nil"
     pointers => "{text}, if {pointers.join(" and ")} are never nil"
   }
+}
+
+fn range_of(setting: Setting) -> Text {
+  if setting.only.is_empty() { return "any {setting.name}" }
+  values = setting.only.map(value => literals.write_constant(setting.kind, value))
+  "{setting.name} = {values.join(" or ")}"
 }
 
 table title(flaw: Flaw, style: Style) -> Str {

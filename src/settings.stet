@@ -1,8 +1,12 @@
 // The bools, integers and strings that a comparison reads from outside its records.
-import ./layout { scale_of }
+import system
+import ./layout { Unsupported, scale_of }
 import ./locations { Outside, Route, pointee }
 import ./samples { Sample, Scale }
-import ./syntax { Kind, Program, Type, TypeId }
+import ./syntax { Constant, Kind, Program, Type, TypeId }
+
+// One use of --set.
+pub data Given { name: Text, value: Text }
 
 pub data Setting {
   outside: Outside,
@@ -10,29 +14,54 @@ pub data Setting {
   declared_at: Text,  // The file and line of its variable.
   kind: Kind,
   scale: Scale,
+  only: List<Constant>,  // The values from --set. If there are none, it may hold any.
 }
 
 // What the settings hold during one sort.
 pub type SettingValues = SpecMap<Outside, Sample>
 
 pub spec fn Setting.allows(self, values: SettingValues) -> Bool {
-  values.get(@outside) is some(value) and @scale.has(value)
+  values.get(@outside) is some(value) and @has(value)
+}
+
+pub spec fn Setting.has(self, value: Sample) -> Bool {
+  @scale.has(value) and (@only.is_empty() or @only.has(value))
 }
 
 // Returns none if what's there has some other type.
-pub fn find(program: Program, outside: Outside) -> Setting? {
-  claim if result is some(setting) { setting.outside == outside }
+pub fn find(program: Program, given: [Given], outside: Outside) -> Setting? {
+  claim if succeeds and result is some(setting) { setting.outside == outside }
 
   variable = program.variables.first_where(each => each.id == outside.id)
     else panic("golang.go lists each variable")
   kind = try kind_at(outside.route, variable.type_id, program.variable_types)
   if kind is not (:bool | :integer(_, _) | :string) { return none }
-  Setting {
-    outside,
-    name: outside.route.expression(variable.name),
-    declared_at: variable.declared_at,
-    kind,
-    scale: scale_of(kind) else panic("those kinds have scales"),
+  scale = scale_of(kind) else panic("those kinds have scales")
+  name = outside.route.expression(variable.name)
+
+  var only = List<Constant>()
+  for each in given {
+    if each.name != name { continue }
+    value = parse(kind, each.value) else fail cannot_be(each)
+    if not scale.has(value) { fail cannot_be(each) }
+    only.push_unique(value)
+  }
+
+  Setting { outside, name, declared_at: variable.declared_at, kind, scale, only }
+}
+
+fn cannot_be(given: Given) -> Unsupported {
+  Unsupported { reason: "{given.name} can't be {given.value}" }
+}
+
+fn parse(kind: Kind, text: Str) -> Constant? {
+  match (kind, text) {
+    (:bool, "false") => :integer(0)
+    (:bool, "true") => :integer(1)
+    (:integer(_, _), _) =>
+      :integer(if text.to_int() is some(n) { i128(n) } else { i128(try text.to_u64()) })
+    (:string, _) => :text(system.raw_name_bytes(text))
+    else => none
   }
 }
 

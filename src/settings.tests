@@ -1,7 +1,7 @@
 import ./fixtures { comparison_in, program_of }
 
 // Follows some steps from a variable v, in a function that mentions Desc, Next and Order.
-fn setting_at(declared: Str, steps: Str) -> Setting? {
+fn setting_at(declared: Str, steps: Str, given: [Given] = []) -> Setting? {
   program = program_of(comparison_in("""
     type Order struct \{ Desc bool; Next *Order }
     type Query struct \{ Order }
@@ -12,7 +12,7 @@ fn setting_at(declared: Str, steps: Str) -> Setting? {
 
   var route = Route.whole
   for step in steps.words() { route = :part(route, step) }
-  find(program, Outside { variable: "v", id: program.variables[0].id, route })
+  find(program, given, Outside { variable: "v", id: program.variables[0].id, route })
 }
 
 test "a setting is named as Go would assign to it" {
@@ -39,4 +39,36 @@ test "a setting holds the values of its type" {
 test "nothing else is a setting" {
   declared = each("float64", "[]byte", "time.Time", "*bool", "Order", "[]bool", "func() bool")
   expect setting_at(declared, "") is none
+}
+
+fn only(declared: Str, values: [Str]) -> List<Constant> {
+  given = values.map(value => Given { name: "v", value })
+  setting_at(declared, "", given)?.only else panic("it's a setting")
+}
+
+test "given values are read by the setting's type, and kept in order without repeats" {
+  expect only("bool", ["false", "true", "false"]) == [:integer(0), :integer(1)]
+  expect only("int8", ["127", "-128", "010", "+10"])
+    == [:integer(127), :integer(-128), :integer(10)]
+  expect only("uint64", ["18446744073709551615"]) == [:integer(18_446_744_073_709_551_615)]
+  expect only("string", ["1", `"`, "\u{e9}"]) == [:text(['1']), :text(['"']), :text([0xc3, 0xa9])]
+}
+
+test "a value that the setting can't hold is refused" {
+  (declared, value) = each(
+    ("bool", "1"),
+    ("bool", "True"),
+    ("bool", ""),
+    ("int", "true"),
+    ("int", "0x1"),
+    ("int", "1.0"),
+    ("int", "1_0"),
+    ("int", " 1"),
+    ("int", "9223372036854775808"),
+    ("Kind", "256"),
+    ("Kind", "-1"),
+    ("uint64", "18446744073709551616"),
+  )
+
+  expect only(declared, [value]) fails Unsupported { reason: "v can't be {value}" }
 }

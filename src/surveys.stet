@@ -6,7 +6,7 @@ import ./locations { Outside, Route }
 import ./model { Model }
 import ./operations { dependence }
 import ./search { Call, Domain, Records, is_record }
-import ./settings { Setting, SettingValues }
+import ./settings { Given, Setting, SettingValues }
 import ./syntax { Program }
 import ./trees { Record }
 
@@ -30,10 +30,10 @@ pub type Survey {
   pub readonly models: ProofOnly<List<Model>> = proof_only([]),
 }
 
-pub fn Survey.new(program: Program, style: Style) -> Survey {
+pub fn Survey.new(program: Program, style: Style, given: [Given]) -> Survey {
   var may_be_nil = List<Route>()
   loop {
-    survey = try_combinations(program, style, may_be_nil)
+    survey = try_combinations(program, style, given, may_be_nil)
 
     // A combination may have taken a pointer to be set that a later one tests against nil.
     if not survey.assumed_set.any(pointer => survey.may_be_nil.has(pointer)) { return survey }
@@ -41,11 +41,11 @@ pub fn Survey.new(program: Program, style: Style) -> Survey {
   }
 }
 
-fn try_combinations(program: Program, style: Style, may_be_nil: [Route]) -> Survey {
+fn try_combinations(program: Program, style: Style, given: [Given], may_be_nil: [Route]) -> Survey {
   var survey = Survey { style, may_be_nil }, pending: List<Combination> = [Combination()]
   while pending.pop() is some(combination) {
     model = Model(program, combination, survey.may_be_nil) catch Unsettled(unsettled) {
-      pending.append(survey.split(program, combination, unsettled).reversed())
+      pending.append(survey.split(program, given, combination, unsettled).reversed())
       continue
     }
 
@@ -58,18 +58,19 @@ fn try_combinations(program: Program, style: Style, may_be_nil: [Route]) -> Surv
 fn Survey.split(
   edit self,
   program: Program,
+  given: [Given],
   combination: Combination,
   unsettled: Unsettled,
 ) -> List<Combination> {
   match unsettled {
-    :setting(outside) => combination.split_by_setting(@setting_at(program, outside))
+    :setting(outside) => combination.split_by_setting(@setting_at(program, given, outside))
     :question(outside, question) => combination.split_by_question(outside, question)
   }
 }
 
-fn Survey.setting_at(edit self, program: Program, outside: Outside) -> Setting {
+fn Survey.setting_at(edit self, program: Program, given: [Given], outside: Outside) -> Setting {
   if @settings.first_where(setting => setting.outside == outside) is some(known) { return known }
-  setting = settings.find(program, outside) else fail dependence(outside)
+  setting = settings.find(program, given, outside) else fail dependence(outside)
   if @settings.size == max_settings {
     fail Unsupported { reason: "it has more than {max_settings} settings" }
   }

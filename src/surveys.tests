@@ -13,15 +13,22 @@ const variables = `
   func isOn() bool { return on }
   `
 
-// The report, from its verdict on.
-fn report_on(source: Str) -> Text {
+// The report, from its verdict on. `sets` has a word for each use of --set.
+fn report_on(source: Str, sets: Str = "") -> Text {
+  given = sets.words().map(word => {
+    (name, value) = word.cut('=')
+    Given { name, value: value else panic("it has an =") }
+  })
+
   comparison = comparison_in("{source}\n{variables}")
-  text = report.describe(comparison, verdicts.judge(comparison))
+  text = report.describe(comparison, verdicts.judge(comparison, given))
   text.trim().strip_prefix("rows.go:{comparison.line}: {comparison.name}: ")
     else panic("it has a heading")
 }
 
-fn less(body: Str) -> Text { report_on("func less(a, b Row) bool \{ {body} }") }
+fn less(body: Str, sets: Str = "") -> Text {
+  report_on("func less(a, b Row) bool \{ {body} }", sets)
+}
 
 fn titles(text: Str) -> List<Text> {
   text.lines().filter(line => line.ends_with(":")).map(line => copy line.trim())
@@ -255,4 +262,32 @@ test "a choice among 40 columns, in either direction, passes" {
     """
 
   expect report_on(source) == "passed ({names.join(", ")}), for any col and any desc"
+}
+
+test "a given value is used as a constant, even beside a setting that may be anything" {
+  (body, sets, expected) = each(
+    (`return n * cmp.Compare(a.ID, b.ID) < 0`, "n=-1 n=0 n=2", "(ID), for n = -1 or 0 or 2"),
+    (`return n < m && a.ID < b.ID`, "m=3", "(ID), for m = 3 and any n"),
+    (`return n < m && a.ID < b.ID`, "n=3", "(ID), for any m and n = 3"),
+    (`return int8(n) == 1 && a.ID < b.ID`, "n=1", "(ID), for n = 1"),
+    (`return *reverse || a.ID < b.ID`, "*reverse=false", "(ID), for *reverse = false"),
+  )
+
+  expect less(body, sets) == "passed {expected}"
+}
+
+test "what only an untried combination does has no effect" {
+  body = `if desc { return on || a.Rank == nil || a.ID < b.Age }; return *a.Rank < *b.Rank`
+  expect less(body, "desc=false on=maybe")
+    == "passed (Rank), for desc = false, if Rank is never nil"
+}
+
+test "a counterexample has only given values, even where they make no difference" {
+  lines = less(`return col == "x" || n == 0 && a.ID < b.ID`, "col=y col=x n=7 n=8").lines()
+  expect lines[2] == `    col = "x"` and lines[3] == "    n = 7"
+}
+
+test "--set doesn't make a setting of a float" {
+  expect less(`return ratio < 1 && a.ID < b.ID`, "ratio=0")
+    == "unchecked: it depends on ratio, which isn't part of the records"
 }

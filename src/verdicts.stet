@@ -5,6 +5,7 @@ import ./golang { Comparison }
 import ./laws { Style, is_genuine, is_order }
 import ./layout { Unsupported }
 import ./promises { replays, sorts_any_three }
+import ./settings { Given }
 import ./surveys { Survey, without_nans }
 
 pub type Verdict = passed(Survey) | broken(Survey) | unchecked(reason: Text)
@@ -14,11 +15,11 @@ pub fn style_of(comparison: Comparison) -> Style {
 }
 
 // A tree of modest size can still take hours to search, if several fields have many constants.
-pub fn judge_within(time_limit: Duration, comparison: Comparison) -> Verdict {
-  claim result is :unchecked(_) or identical(result, judge(comparison))
+pub fn judge_within(time_limit: Duration, comparison: Comparison, given: [Given] = []) -> Verdict {
+  claim result is :unchecked(_) or identical(result, judge(comparison, given))
 
   limits = tasks.Limits { cpu: :total(time_limit) }
-  verdict = tasks.isolated(limits, () => cores.compute(() => judge(comparison))) catch stop {
+  verdict = tasks.isolated(limits, () => cores.compute(() => judge(comparison, given))) catch stop {
     if stop.reason is not :cpu { panic("the check of {comparison.name} was stopped: {stop}") }
     return :unchecked("checking it takes more than {time_limit}")
   }
@@ -26,7 +27,7 @@ pub fn judge_within(time_limit: Duration, comparison: Comparison) -> Verdict {
   verdict else panic("nothing cancels a check")
 }
 
-pub fn judge(comparison: Comparison) -> Verdict {
+pub fn judge(comparison: Comparison, given: [Given] = []) -> Verdict {
   spec style = style_of(comparison)
 
   claim if comparison.code is :unsupported(_) { result is :unchecked(_) }
@@ -68,7 +69,7 @@ pub fn judge(comparison: Comparison) -> Verdict {
     :unsupported(reason) => return :unchecked(reason)
   }
 
-  survey = Survey(program, style_of(comparison)) catch Unsupported { reason } {
+  survey = Survey(program, style_of(comparison), given) catch Unsupported { reason } {
     return :unchecked(reason)
   }
 
