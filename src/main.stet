@@ -11,13 +11,12 @@ import ./verdicts
 
 // Checks Go comparison functions for contradictions, and prints records that break them.
 data Options {
-  paths: Paths,  // Go files, or folders to search
-  all: Bool,     // check every function that has a comparison's parameters and result
-  set: Sets,     // try only this value for the settings of this name; may be repeated
+  paths: Paths,             // Go files, or folders to search
+  all: Bool,                // check every function that has a comparison's parameters and result
+  set: List<(Text, Text)>,  // try only this value for the settings of this name
 }
 
 type Paths = List<cli.File> where it.size > 0
-type Sets = List<(Text, Text)> where it.all(((name, _)) => name != ""), "needs a name before its ="
 
 Options is cli.Cli { paths as "PATH", set as "--set NAME=VALUE" }
 
