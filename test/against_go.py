@@ -3,7 +3,8 @@
 
 Each counterexample is compiled as it's printed, and put through its function. Each function that
 passed is tried on every three of many records. Those that were generated to be correct must pass,
-and those with an unsupported operation or too many fields must be unchecked.
+and those with an unsupported operation or too many fields must be unchecked. Some read settings:
+their counterexamples set those as printed, and their passes are tried under many values of each.
 Takes a seed as an optional argument.
 """
 import calendar
@@ -16,6 +17,7 @@ import sys
 from typing import NamedTuple
 
 FUNCTION_COUNT = 2000
+COUNT_WITH_SETTINGS = 600
 rng = random.Random(int(sys.argv[1]) if len(sys.argv) > 1 else 1)
 
 PREAMBLE = """package main
@@ -45,6 +47,10 @@ func (k *Key) table() int { return k.Table }
 func (m Meta) version() int8 { return m.Version }
 var descending bool
 var ratio float64
+type Flags struct{ Level int8 }
+type Query struct{ Column string; *Flags }
+var query, reverse, kind, sign, me = &Query{Flags: &Flags{}}, new(bool), Kind(0), 0, ""
+func isColumn(column, name string) bool { return column == name }
 var weights = []int{2, 1}
 type Integer interface{ ~int | ~int8 }
 func to[B, A Integer](n A) B { return B(n) }
@@ -308,6 +314,7 @@ class Case(NamedTuple):
     result: str
     fields: list
     source: str
+    settings: list = []
 
 
 unsupported_steps = itertools.cycle(UNSUPPORTED)
@@ -342,6 +349,64 @@ def generate(name):
         body = re.sub(r"\b[ab]\b", lambda found: form.element.replace("$", "i" if found[0] == "a" else "j"), body)
     source = form.declaration.replace("NAME", name).replace("RESULT", result).replace("BODY", body)
     return Case(kind, form, result, fields, source + helper)
+
+
+# For each setting: conditions on it, and values to try. --set gives those of the last two.
+SETTINGS = {
+    "descending": (["descending", "descending != true"], ["false", "true"]),
+    "*reverse": (["*reverse", "number(*reverse) == 0"], ["false", "true"]),
+    "kind": (
+        ["kind == 1", "kind > 254", "kind.rank() == 1", "int(kind) < 300", "kind >= 1 && kind < 3"],
+        ["0", "1", "2", "3", "254", "255"],
+    ),
+    "query.Column": (
+        ['query.Column == "id"', 'isColumn(query.Column, "name")', 'query.Column <= ""', 'strings.Compare("id", query.Column) < 0'],
+        ['""', '"a"', '"id"', '"j"', '"name"', '"z"'],
+    ),
+    "query.Flags.Level": (
+        ["query.Level < 0", "query.Flags.Level == -128", "cmp.Compare(query.Level, 126) > 0"],
+        ["-128", "-1", "0", "126", "127"],
+    ),
+    "sign": (["sign * 2 < 0", "-sign == -1"], ["1", "-1"]),
+    "me": (['me == "x"', 'strings.Compare(me, me) == 0'], ['"x"', '"y"']),
+}
+GIVEN = ["--set", "sign=1", "--set", "sign=-1", "--set", "me=x", "--set", "me=y"]
+
+# These hide a package-level setting behind a sorter or a captured variable of the same name.
+FORMS_WITH_SETTINGS = [
+    FORMS[0],
+    FORMS[1],
+    Form("Row", "a, b Row", "func (query *Query) NAME(a, b Row) RESULT { BODY }", "query.NAME(a, b)"),
+    Form("Row", "a, b Row", "func (query Query) NAME(a, b Row) RESULT { BODY }", "query.NAME(a, b)"),
+    Form(
+        "*Row", "a, b *Row",
+        "func NAME(descending bool, reverse *bool) func(a, b *Row) RESULT { return func(a, b *Row) RESULT { BODY } }",
+        "NAME(descending, reverse)(a, b)",
+    ),
+]
+
+
+def generate_with_settings(name):
+    kind = rng.choice(["correct", "mistaken", "mistaken", "mixed"])
+    form, fields, settings = rng.choice(FORMS_WITH_SETTINGS), rng.sample(list(FIELDS), 2), rng.sample(list(SETTINGS), 2)
+
+    def test(_):
+        one, other = (f"{rng.choice(['', '!'])}({rng.choice(SETTINGS[rng.choice(settings)][0])})" for _ in range(2))
+        return rng.choice([one, one, f"{one} && {other}", f"{one} || {other}", f"({one}) != ({other})"])
+
+    def step(field):
+        chosen = rng.choice(FIELDS[field][0])
+        guards = ["if TEST { STEP }", "switch { case TEST: ; default: STEP }", "if TEST { a, b := b, a; _, _ = a, b; STEP } else { STEP }"]
+        guarded = rng.choice(guards).replace("STEP", chosen)
+        if kind == "mixed":  # One way may test a pointer that the other just follows.
+            guarded = f"if TEST {{ {guarded} }} else {{ {rng.choice(FIELDS[field][0])}; if {condition([field], 0)} {{ return 0 }} }}"
+        return re.sub("TEST", test, guarded)
+
+    body = "\n".join(step(field) for field in fields) + "\nreturn 0"
+    if kind == "mistaken":
+        body = with_mistake(body)
+    source = form.declaration.replace("NAME", name).replace("RESULT", "int").replace("BODY", body)
+    return Case(kind, form, "int", fields, source, settings)
 
 
 HARNESS = """package main
@@ -411,25 +476,30 @@ def check_pass(name, case, heading):
     rows = "rows"
     if case.form.record_type == "*Row":
         rows = "pointersTo(rows)" if "the record" in assumed else "append(pointersTo(rows), nil)"
-    return "\n".join(lines + [f'check("{name}", o.sorts({rows}))'])
+    for values in itertools.product(*(SETTINGS[setting][1] for setting in case.settings)):
+        lines += [f"{setting} = {value}" for setting, value in zip(case.settings, values)]
+        lines.append(f'check("{name}", o.sorts({rows}))')
+    return "\n".join(lines)
 
 
 def check_example(name, example):
     title, *lines = example.strip().splitlines()
     law = re.search("panics|itself|circular|inconsistent", title)[0]
+    settings = list(itertools.takewhile(lambda line: ":=" not in line, lines))
     records = [line.strip() for line in lines if ":=" in line]
-    calls = [re.sub(r"^\s*\w+", "f", line) for line in lines if ":=" not in line]
+    calls = [re.sub(r"^\s*\w+", "f", line) for line in lines[len(settings):] if ":=" not in line]
     calls = [re.sub(r"(.*) panics$", r"panics(func() { \1 })", call) for call in calls]
     names = ", ".join(record[0] for record in records)
     checks = calls + [f'o.breaks("{law}", {names})']
-    return "{\n" + "\n".join(records + [f'check("{name}", {each})' for each in checks]) + "\n}"
+    return "{\n" + "\n".join(settings + records + [f'check("{name}", {each})' for each in checks]) + "\n}"
 
 
 functions = {f"byCase{at}": generate(f"byCase{at}") for at in range(FUNCTION_COUNT)}
+functions |= {f"byCase{at}": generate_with_settings(f"byCase{at}") for at in range(FUNCTION_COUNT, FUNCTION_COUNT + COUNT_WITH_SETTINGS)}
 with open("rows.go", "w") as file:
     file.write(PREAMBLE + "\n".join(case.source for case in functions.values()) + "\n")
 
-run = subprocess.run([os.environ["PROGRAM"], "--all", "."], capture_output=True, text=True)
+run = subprocess.run([os.environ["PROGRAM"], "--all", *GIVEN, "."], capture_output=True, text=True)
 assert run.returncode == 1 and run.stderr == "", run.stderr
 reports = re.findall(r"^rows.go:\d+: (?:\w+\.|func literal in )?(byCase\d+): (.*)\n((?:  .*\n)*)", run.stdout, re.MULTILINE)
 assert [name for name, _, _ in reports] == list(functions)
@@ -449,7 +519,7 @@ for name, heading, details in reports:
     assert examples, name
     checks.append(declare(name, case) + "\n".join(check_example(name, example) for example in examples))
 
-for title in ("panics", "itself", "circular", "inconsistent", "only by a NaN", "(*Row)(nil)", "of s.rows"):
+for title in ("panics", "itself", "circular", "inconsistent", "only by a NaN", "(*Row)(nil)", "of s.rows", "sign = 1 or -1", *(f"    {setting} = " for setting in SETTINGS)):
     assert title in run.stdout, f"no function was generated for: {title}"
 
 with open("harness.go", "w") as file:

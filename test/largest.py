@@ -43,6 +43,43 @@ func byName(a, b Row) int {{ return cmp.Or(nameRank(a.Name) - nameRank(b.Name), 
 run = subprocess.run([os.environ["PROGRAM"], "largest.go"], capture_output=True, text=True)
 assert run.returncode == 0 and "4 comparisons: 4 passed" in run.stdout, run.stdout + run.stderr
 
+# The widest choice of columns that's promised, with a second one for ties, and the most settings.
+columns = [f"C{at}" for at in range(40)]
+flags = [f"skip{at}" for at in range(6)]
+with open("settings.go", "w") as file:
+    file.write(f"""package rows
+import "cmp"
+type Row struct {{ {", ".join(columns)} *int }}
+type Key struct {{ Column string; Desc bool }}
+var first, second Key
+var {", ".join(flags)}, desc, nullsFirst bool
+
+func missing(x, y *int, isFirst bool) int {{
+    switch {{
+    case x != nil && y != nil: return cmp.Compare(*x, *y)
+    case x == nil && y == nil: return 0
+    case (x == nil) == isFirst: return -1
+    }}
+    return 1
+}}
+func column(key Key, a, b Row, _ int) int {{
+    if key.Desc {{ a, b = b, a }}
+    switch key.Column {{ {"; ".join(f'case "{each}": return missing(a.{each}, b.{each}, true)' for each in columns)} }}
+    return 0
+}}
+
+func byTwoKeys(a, b Row) int {{ return cmp.Or(column(first, a, b, 0), column(second, a, b, 0)) }}
+func byFlags(a, b Row) int {{
+    if desc {{ a, b = b, a }}
+    {"; ".join(f"if !{flag} {{ if c := missing(a.{each}, b.{each}, nullsFirst); c != 0 {{ return c }} }}" for flag, each in zip(flags, columns))}
+    return 0
+}}
+""")
+
+run = subprocess.run([os.environ["PROGRAM"], "settings.go"], capture_output=True, text=True)
+assert run.returncode == 0 and "2 comparisons: 2 passed" in run.stdout, run.stdout + run.stderr
+assert f"byTwoKeys: passed ({', '.join(columns)})" in run.stdout, run.stdout
+
 # This is correct too, but its tree would have 2^36 paths.
 flips = "; ".join(f"if {side}.{field} < {n} {{ {side}Odd = !{side}Odd }}" for side in "ab" for field in FIELDS for n in range(3))
 with open("larger.go", "w") as file:
