@@ -21,7 +21,7 @@ data Fact { question: Question, is_true: Bool }
 // The values that one setting has in a combination. If it's fixed, that's only the example.
 // Otherwise it's all those that agree with the facts.
 type Choice { setting: Setting, example: Constant, is_fixed: Bool, facts: List<Fact> = [] }
-  claim @has(@example)
+  claim @has(@example) and (@is_fixed or @setting.only.is_empty())
 
 // A setting that has no choice here may have any value.
 pub type Combination { choices: List<Choice> }
@@ -42,7 +42,8 @@ fn Combination.index_of(self, outside: Outside) -> Size {
 pub fn Combination.value_of(self, outside: Outside) -> Constant? {
   claim every values: SettingValues {
     if succeeds and @allows(values) {
-      values.get(outside) is some(value) and (result is none or result == value)
+      values.get(outside) is some(value)
+        and if result is some(fixed) { identical(value, fixed) } else { true }
     }
   }
 
@@ -121,19 +122,38 @@ pub fn Combination.split_by_question(
   }
 
   at = @index_of(outside) catch _ { panic("only a setting that has a choice is asked about") }
-  var parts = List<Combination>()
-  for is_true in [true, false] {
-    narrowed = @choices[at].assuming(Fact { question: copy question, is_true }) else continue
-    var choices = copy @choices
-    choices[at] = narrowed
-    parts.push(Combination { choices })
+  yes = @assuming(at, Fact { question, is_true: true })
+  no = @assuming(at, Fact { question, is_true: false })
+  yes + no
+}
+
+// Returns the narrower combination, unless it would have no values.
+fn Combination.assuming(self, at: Size, fact: Fact) -> List<Combination> {
+  claim every values: SettingValues {
+    if @allows(values)
+        and values.get(@choices[at].setting.outside) is some(value)
+        and fact.holds_of(value) {
+      any_allows(result, values)
+    }
   }
 
-  parts
+  var choices = copy @choices
+  choices[at] = @choices[at].assuming(fact) else return []
+  [Combination { choices }]
 }
 
 // Returns none if no value is left.
 fn Choice.assuming(self, fact: Fact) -> Choice? {
+  require not @is_fixed
+
+  claim every value: Sample {
+    if @has(value) and fact.holds_of(value) {
+      result is some(narrowed)
+        and narrowed.setting.outside == @setting.outside
+        and narrowed.has(value)
+    }
+  }
+
   facts = @facts + [fact]
   candidates = samples.choose(@setting.scale, facts.map(each => each.question.constant))
   example =
@@ -146,6 +166,8 @@ pub fn Combination.example(self, all: [Setting]) -> List<Assignment> {
   claim every values: SettingValues {
     if are_assigned(result, values) { @allows(values) }
   }
+
+  claim every each in result { each.setting.has(each.value) }
 
   others = all.filter(setting => not @choices.any(each => each.setting.outside == setting.outside))
   choices = @choices + others.map(setting => choices_for(setting)[0])
@@ -160,12 +182,16 @@ pub spec fn Question.is_true_of(self, value: Sample) -> Bool {
   }
 }
 
+spec fn Fact.holds_of(self, value: Sample) -> Bool { @question.is_true_of(value) == @is_true }
+
 spec fn Choice.has(self, value: Sample) -> Bool {
-  @setting.scale.has(value) and (not @is_fixed or value == @example) and agrees_with(@facts, value)
+  @setting.has(value)
+    and (not @is_fixed or identical(value, @example))
+    and agrees_with(@facts, value)
 }
 
 spec fn agrees_with(facts: [Fact], value: Sample) -> Bool {
-  every fact in facts { fact.question.is_true_of(value) == fact.is_true }
+  every fact in facts { fact.holds_of(value) }
 }
 
 pub spec fn Combination.allows(self, values: SettingValues) -> Bool {
@@ -179,5 +205,7 @@ pub spec fn any_allows(combinations: [Combination], values: SettingValues) -> Bo
 }
 
 pub spec fn are_assigned(assignments: [Assignment], values: SettingValues) -> Bool {
-  every each in assignments { values.get(each.setting.outside) == each.value }
+  every each in assignments {
+    values.get(each.setting.outside) is some(value) and identical(value, each.value)
+  }
 }

@@ -127,6 +127,15 @@ pub spec fn is_order(style: Style, tree: Tree, domains: [Domain]) -> Bool {
   }
 }
 
+pub spec fn is_order_apart_from_nans(style: Style, tree: Tree, domains: [Domain]) -> Bool {
+  every records: Records {
+    has_nan = records.a.has(:nan) or records.b.has(:nan) or records.c.has(:nan)
+    if are_records(records, domains) and not has_nan {
+      obeys_laws(style, tree, records.a, records.b, records.c)
+    }
+  }
+}
+
 // Whether three records can be lined up so that every call on two of them agrees with the line.
 // This is what a sort needs, said without the laws.
 pub spec fn can_be_sorted(style: Style, ask: fn(Who, Who) -> Answer) -> Bool {

@@ -8,14 +8,16 @@ import ./syntax { Constant, Kind, Program, Type, TypeId }
 // One use of --set.
 pub data Given { name: Text, value: Text }
 
-pub data Setting {
-  outside: Outside,
-  name: Text,         // This can be assigned to in Go. Two settings may have the same one.
-  declared_at: Text,  // The file and line of its variable.
-  kind: Kind,
-  scale: Scale,
-  only: List<Constant>,  // The values from --set. If there are none, it may hold any.
+pub type Setting {
+  pub readonly outside: Outside,
+  pub readonly name: Text,  // This can be assigned to in Go. Two settings may have the same one.
+  pub readonly declared_at: Text,  // The file and line of its variable.
+  pub readonly kind: Kind,
+  pub readonly scale: Scale,
+  pub readonly only: List<Constant>,  // The values from --set. If there are none, it may hold any.
 }
+  claim @scale == scale_of(@kind)
+  claim every value in @only { @scale.has(value) }
 
 // What the settings hold during one sort.
 pub type SettingValues = SpecMap<Outside, Sample>
@@ -25,7 +27,7 @@ pub spec fn Setting.allows(self, values: SettingValues) -> Bool {
 }
 
 pub spec fn Setting.has(self, value: Sample) -> Bool {
-  @scale.has(value) and (@only.is_empty() or @only.has(value))
+  @scale.has(value) and (@only.is_empty() or any each in @only { identical(value, each) })
 }
 
 // Returns none if what's there has some other type.

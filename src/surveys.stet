@@ -1,6 +1,6 @@
 // Checks a comparison under every combination of its settings, and gathers what's found.
-import ./combinations { Combination, Unsettled }
-import ./laws { Counterexample, Style }
+import ./combinations { Combination, Unsettled, any_allows }
+import ./laws { Counterexample, Style, is_genuine, is_order, is_order_apart_from_nans }
 import ./layout { Unsupported }
 import ./locations { Outside, Route }
 import ./model { Model }
@@ -29,8 +29,21 @@ pub type Survey {
   // There can be millions of these, so only proofs keep them.
   pub readonly models: ProofOnly<List<Model>> = proof_only([]),
 }
+  // The limit is the one in README.md.
+  claim @settings.size <= 8
+  claim are_right(@style, @examples)
+  claim @is_order_without_nans or not @examples.is_empty()
+  claim not @examples.is_empty()
+    or every model in @models { is_order(@style, model.tree, model.domains) }
+  claim @is_order_without_nans
+    == every model in @models { is_order_apart_from_nans(@style, model.tree, model.domains) }
+  claim every model in @models { are_pointers_listed(model, @assumed_set, @may_be_nil) }
+  claim every method { @style == old @style }
 
 pub fn Survey.new(program: Program, style: Style, given: [Given]) -> Survey {
+  claim if succeeds { result.style == style and result.is_of(program) }
+  claim if succeeds { result.is_complete() and result.agrees_on_nils() }
+
   var may_be_nil = List<Route>()
   loop {
     survey = try_combinations(program, style, given, may_be_nil)
@@ -42,8 +55,17 @@ pub fn Survey.new(program: Program, style: Style, given: [Given]) -> Survey {
 }
 
 fn try_combinations(program: Program, style: Style, given: [Given], may_be_nil: [Route]) -> Survey {
+  claim if succeeds {
+    result.style == style and result.is_of(program) and result.is_complete()
+  }
+
   var survey = Survey { style, may_be_nil }, pending: List<Combination> = [Combination()]
   while pending.pop() is some(combination) {
+    invariant survey.style == style and survey.is_of(program)
+    invariant every values: SettingValues {
+      if survey.ranges_over(values) { survey.has_model_for(values) or any_allows(pending, values) }
+    }
+
     model = Model(program, combination, survey.may_be_nil) catch Unsettled(unsettled) {
       pending.append(survey.split(program, given, combination, unsettled).reversed())
       continue
@@ -62,6 +84,14 @@ fn Survey.split(
   combination: Combination,
   unsettled: Unsettled,
 ) -> List<Combination> {
+  claim identical(@models, old @models) and identical(@examples, old @examples)
+  claim every values: SettingValues {
+    if succeeds and @ranges_over(values) {
+      (old self).ranges_over(values)
+        and (not combination.allows(values) or any_allows(result, values))
+    }
+  }
+
   match unsettled {
     :setting(outside) => combination.split_by_setting(@setting_at(program, given, outside))
     :question(outside, question) => combination.split_by_question(outside, question)
@@ -80,6 +110,11 @@ fn Survey.setting_at(edit self, program: Program, given: [Given], outside: Outsi
 }
 
 fn Survey.add(edit self, model: Model) {
+  claim identical(@models, old @models + [model]) and identical(@settings, old @settings)
+  claim every program: Program {
+    if (old self).is_of(program) and model.is_of(program) { @is_of(program) }
+  }
+
   @models = proof_only(@models + [model])
   merge(edit @fields, model.field_names())
   merge(edit @assumed_set, model.layout.assumed_set())
@@ -90,27 +125,52 @@ fn Survey.add(edit self, model: Model) {
 
   // An example that needs no NaN is more likely to be met in real data.
   without_nan = laws.find_counterexamples(@style, model.tree, without_nans(model.domains))
+  has_settings = not @settings.is_empty()
   if not without_nan.is_empty() {
     if @is_order_without_nans { @examples.clear() }
     @is_order_without_nans = false
-    @keep_new_flaws(model, without_nan)
+    keep_new_flaws(edit @examples, model, without_nan, has_settings)
   } else if @is_order_without_nans {
-    @keep_new_flaws(model, examples)
+    keep_new_flaws(edit @examples, model, examples, has_settings)
   }
 }
 
-fn Survey.keep_new_flaws(edit self, model: Model, examples: [Counterexample]) {
+fn keep_new_flaws(
+  edit kept: List<Example>,
+  model: Model,
+  examples: [Counterexample],
+  has_settings: Bool,
+) {
+  claim examples.is_empty() or not kept.is_empty()
+  claim every style: Style {
+    if are_right(style, old kept)
+        and not is_order(style, model.tree, model.domains)
+        and (every found in examples { is_genuine(style, model.tree, model.domains, found) }) {
+      are_right(style, kept)
+    }
+  }
+
+  claim every program: Program {
+    if are_of(program, old kept) and model.is_of(program) { are_of(program, kept) }
+  }
+
   for found in examples {
-    if @examples.any(each => each.found.flaw == found.flaw) { continue }
+    if kept.any(each => each.found.flaw == found.flaw) { continue }
 
     // A function without settings is reported just as it always has been.
-    shown = if @settings.is_empty() { found } else { with_nil_first(model, found) }
-    @examples.push(Example { model, found: shown })
+    shown = if has_settings { with_nil_first(model, found) } else { found }
+    kept.push(Example { model, found: shown })
   }
 }
 
 // The search puts a nil in whichever record is read first, which often depends on the direction.
 fn with_nil_first(model: Model, found: Counterexample) -> Counterexample {
+  claim every style: Style {
+    if is_genuine(style, model.tree, model.domains, found) {
+      is_genuine(style, model.tree, model.domains, result)
+    }
+  }
+
   Records { a, b, c } = found.records
   if found.flaw is not :panics or model.has_nil(a) or not model.tree.panics_on(b, a) {
     return found
@@ -125,6 +185,8 @@ fn with_nil_first(model: Model, found: Counterexample) -> Counterexample {
 
 // Puts each new item before those that follow it, so that a tiebreaker stays last.
 fn merge<T: Equal + Copy>(edit all: List<T>, items: [T]) {
+  claim (every item in items { all.has(item) }) and every item in old all { all.has(item) }
+
   from items
 
   var at = all.size
@@ -136,9 +198,37 @@ fn merge<T: Equal + Copy>(edit all: List<T>, items: [T]) {
 // Whether there's a model for any values that the settings can hold.
 pub spec fn Survey.is_complete(self) -> Bool {
   every values: SettingValues {
-    if every setting in @settings { setting.allows(values) } {
-      any model in @models { model.combination.allows(values) }
-    }
+    if @ranges_over(values) { @has_model_for(values) }
+  }
+}
+
+spec fn Survey.ranges_over(self, values: SettingValues) -> Bool {
+  every setting in @settings { setting.allows(values) }
+}
+
+spec fn Survey.has_model_for(self, values: SettingValues) -> Bool {
+  any model in @models { model.combination.allows(values) }
+}
+
+pub spec fn Survey.is_of(self, program: Program) -> Bool {
+  are_of(program, @examples) and every model in @models { model.is_of(program) }
+}
+
+spec fn are_of(program: Program, examples: [Example]) -> Bool {
+  every example in examples { example.model.is_of(program) }
+}
+
+spec fn are_right(style: Style, examples: [Example]) -> Bool {
+  every example in examples {
+    not is_order(style, example.model.tree, example.model.domains)
+      and is_genuine(style, example.model.tree, example.model.domains, example.found)
+  }
+}
+
+spec fn are_pointers_listed(model: Model, assumed_set: [Route], may_be_nil: [Route]) -> Bool {
+  every place in model.layout.places {
+    (not place.is_assumed_set() or assumed_set.has(place.location.route))
+      and (place.presence is none or may_be_nil.has(place.location.route))
   }
 }
 
@@ -157,7 +247,7 @@ pub spec fn Survey.agrees_on_nils(self) -> Bool {
   }
 }
 
-pub fn without_nans(domains: [Domain]) -> List<Domain> {
+fn without_nans(domains: [Domain]) -> List<Domain> {
   claim every record: Record {
     if is_record(record, result) { is_record(record, domains) and not record.has(:nan) }
   }

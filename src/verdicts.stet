@@ -2,11 +2,11 @@
 import cores
 import tasks
 import ./golang { Comparison }
-import ./laws { Style, is_genuine, is_order }
+import ./laws { Style, is_genuine, is_order, is_order_apart_from_nans }
 import ./layout { Unsupported }
 import ./promises { replays, sorts_any_three }
 import ./settings { Given }
-import ./surveys { Survey, without_nans }
+import ./surveys { Survey }
 
 pub type Verdict = passed(Survey) | broken(Survey) | unchecked(reason: Text)
 
@@ -56,7 +56,7 @@ pub fn judge(comparison: Comparison, given: [Given] = []) -> Verdict {
 
   claim if result is :broken(survey) {
     survey.is_order_without_nans
-      == every model in survey.models { is_order(style, model.tree, without_nans(model.domains)) }
+      == every model in survey.models { is_order_apart_from_nans(style, model.tree, model.domains) }
   }
 
   // No value of a setting is left out, and nor is a nil.
@@ -73,5 +73,19 @@ pub fn judge(comparison: Comparison, given: [Given] = []) -> Verdict {
     return :unchecked(reason)
   }
 
-  if survey.examples.is_empty() { :passed(survey) } else { :broken(survey) }
+  if survey.examples.is_empty() {
+    prove every model in survey.models { sorts_any_three(program, style, model) } by {
+      promises.order_sorts_any_three(program, style, model)
+    }
+
+    return :passed(survey)
+  }
+
+  prove every example in survey.examples {
+    replays(program, example.model, example.found.records)
+  } by {
+    promises.any_records_replay(program, example.model)
+  }
+
+  :broken(survey)
 }
