@@ -55,3 +55,14 @@ grows '*T[*P]'
 grows '*T[T[P]]'
 grows '*T[struct{ A, B, C P }]'
 grows '*struct{ Next, N *T[func(P) P] }'
+
+# Such a type doesn't matter if it's only the sorter's.
+echo 'package p; type T[P any] struct { Next *T[struct{ A, B, C P }]; Desc bool }
+  func (s T[P]) Less(a, b int) bool { _ = s.Next; return s.Desc && a < b }' > grows.go
+expect_exit 0 timeout 30 "$PROGRAM" grows.go
+expect_text out 'passed (the record), for any s.Desc'
+
+# A value from --set may have any bytes.
+echo 'package p; var me string; func less(a, b string) bool { return a == me && b != me }' > me.go
+expect_exit 0 "$PROGRAM" --set "$(printf 'me=a b\377')" me.go
+expect_text out 'for me = "a b\xff"'
