@@ -9,6 +9,7 @@ import (
 	"go/types"
 	"math/big"
 	"path"
+	"reflect"
 	"slices"
 	"strings"
 	"time"
@@ -52,6 +53,29 @@ func validText(text string) string { return strings.ToValidUTF8(text, "\uFFFD") 
 
 // maxDepth keeps the recursion over a function's syntax within the stack, here and in Stet.
 const maxDepth = 500
+
+// maxLevels is how deeply expressions and statements may nest in what's returned to Stet, which
+// ends the run at anything deeper. Each case of a switch takes a level.
+const maxLevels = 256
+
+func levelsIn(value reflect.Value) (levels int) {
+	switch value.Kind() {
+	case reflect.Interface:
+		levels = levelsIn(value.Elem())
+		if t := value.Type(); t == reflect.TypeFor[Expr]() || t == reflect.TypeFor[Statement]() {
+			levels++
+		}
+	case reflect.Struct:
+		for i := range value.NumField() {
+			levels = max(levels, levelsIn(value.Field(i)))
+		}
+	case reflect.Slice:
+		for i := range value.Len() {
+			levels = max(levels, levelsIn(value.Index(i)))
+		}
+	}
+	return levels
+}
 
 // A translator turns one comparison into the Program of syntax.stet. It accepts only what it knows,
 // and panics with a CodeUnsupported at anything else.
@@ -114,6 +138,9 @@ func translate(source *gosource.Program, comparison *gosource.Function) (code Co
 	program := Program{RecordType: t.typeID(recordType), Functions: t.functions, Arguments: arguments}
 	if program.Types = t.describeTypes(); len(program.Types) < len(t.types) {
 		return t.refuse(comparison.Node.Pos(), "its types are too large")
+	}
+	if levelsIn(reflect.ValueOf(program.Functions)) > maxLevels {
+		return t.refuse(comparison.Node.Pos(), "it is nested too deeply")
 	}
 	program.Variables, program.VariableTypes = t.describeVariables()
 	return CodeTranslated{program}

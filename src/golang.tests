@@ -147,6 +147,17 @@ test "a function that's nested very deeply is refused" {
     == :unsupported("it is nested too deeply (rows.go:5)")
 }
 
+test "a switch with more cases than Stet can be given is refused, and one with as many isn't" {
+  count = each(253, 254, 490)
+  cases = List.filled_by(count, at => "case {at}: return false").join("; ")
+  code = code_of("switch int(a.ID) \{ {cases} }; return false")
+  if count == 253 {
+    expect code is :translated(_)
+  } else {
+    expect code == :unsupported("it is nested too deeply (rows.go:5)")
+  }
+}
+
 test "a comparison isn't left out because a type near it is unknown" {
   source = `
     import ("sort"; "example.com/kinds")

@@ -43,7 +43,7 @@ func byName(a, b Row) int {{ return cmp.Or(nameRank(a.Name) - nameRank(b.Name), 
 run = subprocess.run([os.environ["PROGRAM"], "largest.go"], capture_output=True, text=True)
 assert run.returncode == 0 and "4 comparisons: 4 passed" in run.stdout, run.stdout + run.stderr
 
-# The widest choice of columns that's promised, with a second one for ties, and the most settings.
+# A choice among 40 columns, with a second one for ties, and the most settings.
 columns = [f"C{at}" for at in range(40)]
 flags = [f"skip{at}" for at in range(6)]
 with open("settings.go", "w") as file:
