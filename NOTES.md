@@ -1,17 +1,18 @@
 # Notes
 
 ## Open questions about the spec
-- **May a function test a pointer on the way to a setting against nil?** It's unchecked, as it was: `opts != nil && opts.Desc` depends on opts. The ticket takes such pointers to be set, but that would pass a function whose branch for a nil `opts` is broken.
-- **Is a sorter a setting if it's a bool, an integer or a string itself?** It is, as `c` in `func (c Column) Less(a, b Row) bool`. The ticket names only a sorter's fields.
-- **Do a conversion and a `return` count as copying an integer or a string setting?** They do, if the conversion keeps every value of the setting's type. So `int(o.Kind) == 1` and `return nullOrder` are checked.
+- **Is the `""` that stands in for a missing field a constant, which can't be lower-cased?** It can be, as in `strings.ToLower(a.Owner.GetName())`, since that's a correct comparison that ignores case. Any other constant is unchecked, even as a default, and so is `strings.ToLower("")` itself.
+- **May a function use one field both lower-cased and as it's stored?** It may, as when it breaks ties by the exact spelling, and it counts once. The ticket doesn't say. Comparing the one with the other, as in `strings.ToLower(a.Name) < b.Name`, is unchecked.
+- **Should `desc := strings.ToLower(dir) == "desc"`, outside a comparison, give it a setting?** It does only if the comparison lower-cases something itself. Any other has to be reported as before, so `desc`'s type is still unknown to it.
 
 ## Rules that must always hold
 1. Every counterexample really breaks the law that it names, when I put it through my function with its settings as printed.
 2. A function that passes has no contradiction, for any three records and any values of its settings that its line covers, whether I name its file or its folder.
-3. My correct field-by-field comparison always passes, if it keeps to the operations and size limits in README.md.
+3. My correct field-by-field comparison always passes, even one that ignores case, if it keeps to the operations and size limits in README.md.
 4. A function with an unsupported operation, or too many fields, is marked unchecked and never passed.
 5. I can paste a counterexample's records into a Go test in the function's package, and they compile. They need editing only if they set another package's private fields, or have to name its private type, or their type mentions a type parameter, is local to a function, or is an unnamed type with unknown parts. A private type has to be named if it's the record's own, is behind a pointer that's set, or is a time, or a float that's NaN or infinite. The lines for its settings compile too, where their variables are in scope, unless they name what's private to another package.
-6. A function that reads no setting is reported exactly as it was before settings were checked.
+6. A function that reads no setting and lower-cases nothing is reported exactly as it was before settings were checked.
+7. A function that lower-cases nothing is reported exactly as it was before `strings.ToLower` was supported.
 
 ## Other rules
 - A plain `<` on a float is broken by NaN, which ties with every number. The report says when only a NaN breaks a function.
@@ -24,9 +25,14 @@
 - A pointer may be nil only if the function, or a helper or method that it calls, tests it against nil under some combination that's tried. It may then be nil under all of them. Any other is taken to be set, and a pass names it, unless it's on the way to a setting.
 - A getter's own test of the whole record doesn't count, since protobuf's getters all have one. A getter is a method with no parameters. If it returns a bool, its name's first word also has to be Get or Has, in upper or lower case, so `IsNull` and `Hashed` aren't getters.
 - Times are ordered by their instants, with no monotonic clock readings. A type defined from `time.Time` is a time too. `==` on a record's times, or on two pointers that are both set, is unsupported.
+- A lower-cased field never equals a constant that has a capital from A to Z. It may be lower-cased again, and a `[]byte` field may be lower-cased as a string.
+- Lower-casing a setting is unchecked even if its values are from `--set`. The reason is `it calls strings.ToLower`, as it is for a constant.
 - Taking the address of a variable that the function reassigns is unsupported, and so is calling a pointer method on it.
 - These are unsupported, though they can be correct: `int(a.Byte) - int(b.Byte)`, `float64(a.Int32)`, `c *= -1`, `var key Key` for a struct, and a constant or a zero value of a type parameter's type.
 - A construct that can't be translated makes a function unchecked wherever it is. A mismatch of fields, arithmetic on one, or a use of outside state doesn't count in code that can never run.
+- Testing a pointer on the way to a setting against nil is unchecked, as in `opts != nil && opts.Desc`.
+- A sorter that's itself a bool, an integer or a string is a setting, as `c` is in `func (c Column) Less(a, b Row) bool`.
+- A `return` counts as copying an integer or a string setting, and so does a conversion that keeps every value of its type. So `int(o.Kind) == 1` and `return nullOrder` are checked.
 - A setting counts only if its value is used, in code that can run under a combination that's tried. One that's only copied isn't listed, doesn't count towards the limit of 8, and isn't affected by `--set`.
 - A setting's name spells out embedded structs, as in `s.Order.Desc`. Another package's variable has that package's name in front, as in `config.Desc`.
 - Two settings of one function can have the same name, such as a captured `desc` and a helper's package-level one. They vary apart, and in a counterexample each has a comment that says where its variable is declared.
