@@ -6,7 +6,8 @@
 part proofs/samples
 
 // The values of a Go type. A bool is an integer from 0 to 1, and a time is a count of seconds.
-pub type Scale = integers(low: i128, high: i128) | float32 | float64 | texts
+// `lower_texts` have no A to Z, so they include all that strings.ToLower gives, in any Go.
+pub type Scale = integers(low: i128, high: i128) | float32 | float64 | texts | lower_texts
 
 pub type Sample = integer(i128) | float(Number) | text(List<u8>)
 pub type Number = F64 where not it.is_nan()
@@ -163,6 +164,7 @@ pub fn Scale.has(self, sample: Sample) -> Bool {
     (:integers(low, high), :integer(n)) => low <= n <= high
     (:float32, :float(x)) => F64(F32(x)) == x
     (:float64, :float(_)) | (:texts, :text(_)) => true
+    (:lower_texts, :text(bytes)) => not bytes.any(byte => byte is 'A'..='Z')
     else => false
   }
 }
@@ -176,7 +178,7 @@ pub fn Scale.includes(self, other: Scale) -> Bool {
   match (self, other) {
     (:integers(low, high), :integers(inner_low, inner_high)) =>
       low <= inner_low and inner_high <= high
-    (:float64, :float32) => true
+    (:float64, :float32) | (:texts, :lower_texts) => true
     else => self == other
   }
 }
@@ -186,6 +188,7 @@ fn Scale.readable_values(self) -> List<Sample> {
     :integers(_, _) => [:integer(1), :integer(2), :integer(3), :integer(0)]
     :float32 | :float64 => [:float(1.0), :float(2.0), :float(3.0), :float(0.0)]
     :texts => ["a", "b", "c", "A", "B", "C"].map(word => Sample.text(copy word.bytes))
+    :lower_texts => ["a", "b", "c", "1", "2", "3"].map(word => Sample.text(copy word.bytes))
   }
 }
 
@@ -204,7 +207,7 @@ fn Scale.least(self) -> Sample? {
   match self {
     :integers(low, high) => if low <= high { :integer(low) } else { none }
     :float32 | :float64 => :float(-F64.infinity())
-    :texts => :text([])
+    :texts | :lower_texts => :text([])
   }
 }
 
@@ -229,8 +232,15 @@ fn Scale.next_above(self, sample: Sample) -> Sample? {
 
       next
     }
+    (:lower_texts, :text(bytes)) => :text(next_lower_text(bytes))
     else => panic("a constant is of its field's sort")
   }
+}
+
+// '[' is the byte after 'Z'.
+fn next_lower_text(bytes: [u8]) -> List<u8> {
+  capital = bytes.find_where(byte => byte is 'A'..='Z') else return bytes + [0]
+  bytes[..capital] + ['[']
 }
 
 fn next_float32(x: Number) -> Number {

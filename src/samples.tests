@@ -93,3 +93,13 @@ test "a float32 never equals a constant that needs 64 bits" {
   chosen = choose(:float32, [tenth])
   expect chosen.size == 6 and not chosen.has(tenth) and tenth.rank_in(chosen) == 3
 }
+
+test "lower-cased samples have no capitals, and still fill each gap" {
+  expect choose(:lower_texts, []) == texts(["a", "b", "c"])
+  expect choose(:lower_texts, texts(["Open"])) == texts(["a", "b", "c", "1", "2", "3"])
+
+  for (from, to, count) in [("xA", "xZ", 0), ("xA", "x[", 0), ("xA", "x[!", 3), ("x@", "xA", 3)] {
+    ends = texts([from, to])
+    expect count_between(choose(:lower_texts, ends), ends[0], ends[1]) == count
+  }
+}
