@@ -18,11 +18,11 @@ pub fn Ladder.new(column: Column) -> Ladder {
 }
 
 pub fn Ladder.domain(self) -> Domain {
-  claim @is_domain(result)
+  claim @is_domain(result.values)
 
   var values = @samples.map(sample => Value.rank(@rank(sample)))
   if @column.scale is :float32 | :float64 { values.push(:nan) }
-  values
+  Domain { values }
 }
 
 // Returns the Go value that has this rank, or none for a NaN.
@@ -82,7 +82,7 @@ pub spec fn are_ladders_of(ladders: [Ladder], columns: [Column]) -> Bool {
 
 pub spec fn are_domains_of(domains: [Domain], ladders: [Ladder]) -> Bool {
   domains.size == ladders.size
-    and every id in 0..ladders.size { ladders[id].is_domain(domains[id]) }
+    and every id in 0..ladders.size { ladders[id].is_domain(domains[id].values) }
 }
 
 // Whether the ranks are in the same order as the pair's values, against each other and the

@@ -1,7 +1,7 @@
 import ./trees { Operand, Relation, Test }
 
-const numbers: Domain = [:rank(0), :rank(1), :rank(2)]
-const floats: Domain = [:rank(0), :rank(1), :rank(2), :nan]
+const numbers = Domain { values: [:rank(0), :rank(1), :rank(2)] }
+const floats = Domain { values: [:rank(0), :rank(1), :rank(2), :nan] }
 
 fn returns(number: Int) -> Tree { :leaf(:returns(number)) }
 

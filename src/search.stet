@@ -3,8 +3,8 @@
 // The search follows each call down the tree, and keeps, for each field, the ways of ordering the
 // three records that agree with the branches taken so far. A test reads just one field, so the
 // branches can all be taken as long as every field has an ordering left. That covers every
-// combination of orderings without listing them.
-import ./trees { Answer, Record, Test, Tree, Value, answer }
+// combination of orderings without listing them. A link between two fields is looked at last.
+import ./trees { Answer, Record, Test, Tree, Value, answer, value_of }
 
 pub type Who = a | b | c
 pub data Records { a: Record, b: Record, c: Record }
@@ -17,7 +17,13 @@ pub data Call { left: Who, right: Who, wanted: Wanted }
 pub fn Call.new(left: Who, right: Who, wanted: Wanted) -> Call { Call { left, right, wanted } }
 
 // The values that a field may have. Those that come first are preferred in what's found.
-pub type Domain = List<Value> where it.size > 0
+pub data Domain { values: Values, link: Link? = none }
+pub type Values = List<Value> where it.size > 0
+
+// Ties a field to the `source` that it's worked out from, and which no other link has. Records that
+// are equal there are equal in this field too. `pairs` has each value of the source with each that
+// it may give.
+pub data Link { source: Size, pairs: Set<(Value, Value)> }
 
 // The three records' values of one field.
 data Ordering { a: Value, b: Value, c: Value }
@@ -36,11 +42,30 @@ pub spec fn record_of(records: Records, who: Who) -> [Value] {
 
 pub spec fn is_record(record: [Value], domains: [Domain]) -> Bool {
   record.size == domains.size
-    and every field in 0..domains.size { domains[field].has(record[field]) }
+    and every field in 0..domains.size { domains[field].values.has(record[field]) }
 }
 
 pub spec fn are_records(records: Records, domains: [Domain]) -> Bool {
-  is_record(records.a, domains) and is_record(records.b, domains) and is_record(records.c, domains)
+  is_record(records.a, domains)
+    and is_record(records.b, domains)
+    and is_record(records.c, domains)
+    and are_linked(records, domains)
+}
+
+pub spec fn are_linked(records: Records, domains: [Domain]) -> Bool {
+  every field in 0..domains.size {
+    if domains[field].link is some(link) {
+      every x: Who, y: Who {
+        link.holds_of(field, record_of(records, x), record_of(records, y))
+      }
+    }
+  }
+}
+
+pub spec fn Link.holds_of(self, field: Int, one: [Value], other: [Value]) -> Bool {
+  (source, derived) = (value_of(one, @source), value_of(one, field))
+  @pairs.has((source, derived))
+    and (source != value_of(other, @source) or derived == value_of(other, field))
 }
 
 pub spec fn gives(tree: Tree, call: Call, records: Records) -> Bool {
@@ -73,8 +98,8 @@ pub fn find(tree: Tree, domains: [Domain], calls: [Call]) -> Records? {
     }
   }
 
-  open = domains.map(domain => Frozen.of(all_orderings(domain)))
-  meet_calls(tree, calls, Frozen.of(open))
+  open = domains.map(domain => Frozen.of(all_orderings(domain.values)))
+  meet_calls(tree, domains, calls, Frozen.of(open))
 }
 
 fn all_orderings(domain: [Value]) -> List<Ordering> {
@@ -95,9 +120,9 @@ fn orderings_with_a(a: Value, domain: [Value]) -> List<Ordering> {
 
 spec fn ordering_at(records: Records, field: Int) -> Ordering {
   Ordering {
-    a: trees.value_of(records.a, field),
-    b: trees.value_of(records.b, field),
-    c: trees.value_of(records.c, field),
+    a: value_of(records.a, field),
+    b: value_of(records.b, field),
+    c: value_of(records.c, field),
   }
 }
 
@@ -111,48 +136,68 @@ spec fn is_open(records: Records, open: Open) -> Bool {
     }
 }
 
-fn meet_calls(tree: Tree, calls: [Call], open: Open) -> Records? {
-  claim if result is some(found) { is_open(found, open) and gives_all(tree, calls, found) }
-  claim if result is none {
-    every records: Records {
-      not (is_open(records, open) and gives_all(tree, calls, records))
-    }
-  }
-
-  [call, ..] = calls else return first_records(open)
-  follow(tree, tree, call, calls[1..], open)
-}
-
-// Follows `call` from `node` down, and then meets the `later` calls.
-fn follow(tree: Tree, node: Tree, call: Call, later: [Call], open: Open) -> Records? {
+fn meet_calls(tree: Tree, domains: [Domain], calls: [Call], open: Open) -> Records? {
   claim if result is some(found) {
-    is_open(found, open) and gives(node, call, found) and gives_all(tree, later, found)
+    is_open(found, open) and are_linked(found, domains) and gives_all(tree, calls, found)
   }
 
   claim if result is none {
     every records: Records {
       not (is_open(records, open)
+        and are_linked(records, domains)
+        and gives_all(tree, calls, records))
+    }
+  }
+
+  [call, ..] = calls else return first_records(domains, open)
+  follow(tree, domains, tree, call, calls[1..], open)
+}
+
+// Follows `call` from `node` down, and then meets the `later` calls.
+fn follow(
+  tree: Tree,
+  domains: [Domain],
+  node: Tree,
+  call: Call,
+  later: [Call],
+  open: Open,
+) -> Records? {
+  claim if result is some(found) {
+    is_open(found, open)
+      and are_linked(found, domains)
+      and gives(node, call, found)
+      and gives_all(tree, later, found)
+  }
+
+  claim if result is none {
+    every records: Records {
+      not (is_open(records, open)
+        and are_linked(records, domains)
         and gives(node, call, records)
         and gives_all(tree, later, records))
     }
   }
 
   match node {
-    :leaf(given) => if call.wanted.accepts(given) { meet_calls(tree, later, open) } else { none }
+    :leaf(given) => if call.wanted.accepts(given) {
+      meet_calls(tree, domains, later, open)
+    } else {
+      none
+    }
     :branch(test, yes, no) => {
       if narrow(open, test, call, true) is some(narrowed) {
-        if follow(tree, yes, call, later, narrowed) is some(found) { return found }
+        if follow(tree, domains, yes, call, later, narrowed) is some(found) { return found }
       }
 
-      follow(tree, no, call, later, try narrow(open, test, call, false))
+      follow(tree, domains, no, call, later, try narrow(open, test, call, false))
     }
   }
 }
 
 spec fn passes(records: Records, test: Test, call: Call) -> Bool {
   test.holds(
-    trees.value_of(record_of(records, call.left), test.field),
-    trees.value_of(record_of(records, call.right), test.field),
+    value_of(record_of(records, call.left), test.field),
+    value_of(record_of(records, call.right), test.field),
   )
 }
 
@@ -186,12 +231,51 @@ fn Ordering.of(self, who: Who) -> Value {
   }
 }
 
-fn first_records(open: Open) -> Records {
-  claim is_open(result, open)
+// Returns none if the orderings that are left can't keep some link.
+fn first_records(domains: [Domain], open: Open) -> Records? {
+  claim if result is some(found) { is_open(found, open) and are_linked(found, domains) }
+  claim if result is none {
+    every records: Records {
+      not (is_open(records, open) and are_linked(records, domains))
+    }
+  }
+
+  var chosen = open.value.map(orderings => orderings.value[0])
+  for field, domain in domains {
+    link = domain.link else continue
+    (source, derived) = try link.first_kept(open.value[link.source].value, open.value[field].value)
+    chosen[link.source] = source
+    chosen[field] = derived
+  }
+
+  for field, domain in domains {
+    if domain.link is some(link) and not link.is_kept(chosen[link.source], chosen[field]) {
+      panic("no field is in two links")
+    }
+  }
 
   Records {
-    a: open.value.map(orderings => orderings.value[0].a),
-    b: open.value.map(orderings => orderings.value[0].b),
-    c: open.value.map(orderings => orderings.value[0].c),
+    a: chosen.map(ordering => ordering.a),
+    b: chosen.map(ordering => ordering.b),
+    c: chosen.map(ordering => ordering.c),
   }
+}
+
+fn Link.first_kept(self, sources: [Ordering], derived: [Ordering]) -> (Ordering, Ordering)? {
+  for ordering in derived {
+    if sources.first_where(each => @is_kept(each, ordering)) is some(source) {
+      return (source, ordering)
+    }
+  }
+
+  none
+}
+
+fn Link.is_kept(self, source: Ordering, derived: Ordering) -> Bool {
+  (source.a != source.b or derived.a == derived.b)
+    and (source.b != source.c or derived.b == derived.c)
+    and (source.a != source.c or derived.a == derived.c)
+    and @pairs.has((source.a, derived.a))
+    and @pairs.has((source.b, derived.b))
+    and @pairs.has((source.c, derived.c))
 }

@@ -5,7 +5,7 @@ import ./layout { Unsupported }
 import ./locations { Outside, Route }
 import ./model { Model }
 import ./operations { dependence }
-import ./search { Call, Domain, Records, is_record }
+import ./search { Call, Domain, Records, are_linked, is_record }
 import ./settings { Given, Setting, SettingValues }
 import ./syntax { Program }
 import ./trees { Record }
@@ -256,5 +256,10 @@ fn without_nans(domains: [Domain]) -> List<Domain> {
     if is_record(record, domains) and not record.has(:nan) { is_record(record, result) }
   }
 
-  domains.map(domain => domain.filter(value => value is not :nan))
+  claim every records: Records { are_linked(records, result) == are_linked(records, domains) }
+
+  domains.map(domain => Domain {
+    ..domain,
+    values: domain.values.filter(value => value is not :nan),
+  })
 }

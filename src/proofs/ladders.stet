@@ -223,7 +223,7 @@ pub spec fn stand_in(ladders: [Ladder], domains: [Domain], three: Rows, row: [Sa
   claim result.size == ladders.size
 
   range_list(0, ladders.size)
-    .map(id => ladders[id].stand_in(domains[id], trio_at(three, id), cell(row, id)))
+    .map(id => ladders[id].stand_in(domains[id].values, trio_at(three, id), cell(row, id)))
 }
 
 pub proof fn stand_in_is_record(
@@ -238,8 +238,8 @@ pub proof fn stand_in_is_record(
   spec record = stand_in(ladders, domains, three, row)
   claim is_record(record, domains)
 
-  prove every id in 0..ladders.size { domains[id].has(record[id]) } by {
-    stand_in_is_alike(ladders[id], domains[id], trio_at(three, id), cell(row, id))
+  prove every id in 0..ladders.size { domains[id].values.has(record[id]) } by {
+    stand_in_is_alike(ladders[id], domains[id].values, trio_at(three, id), cell(row, id))
   }
 }
 
@@ -269,7 +269,7 @@ pub proof fn stand_ins_answer_alike(
   } by {
     stand_ins_order_alike(
       ladders[id],
-      domains[id],
+      domains[id].values,
       trio_at(three, id),
       cell(pair.left, id),
       cell(pair.right, id),
