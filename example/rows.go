@@ -24,5 +24,5 @@ func lessByAge(a, b Row) bool {
 }
 
 func lessIgnoringCase(a, b Row) bool {
-	return strings.ToLower(a.Name) < strings.ToLower(b.Name)
+	return strings.ToUpper(a.Name) < strings.ToUpper(b.Name)
 }

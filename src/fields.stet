@@ -1,5 +1,5 @@
 // Counts a comparison's fields as a user would. A nil test or a Valid flag counts together with the
-// value that it guards.
+// value that it guards, and so does that value in lower case.
 import ./layout { Column, ColumnId }
 import ./trees { Record, Tree, Value, answer, value_of }
 
@@ -23,9 +23,9 @@ fn find_guarded(columns: [Column], tree: Tree, guard: ColumnId) -> ColumnId? {
 
   column = columns[guard]
   for id, other in columns {
-    if column.is_nil_test_of(other) { return id }
+    if column.is_nil_test_of(other) or column.is_lowering_of(other) { return id }
     if is_flag_beside(column, other) {
-      if column.role is :sql_flag or not is_read_when_unset(tree, guard, id) { return id }
+      if column.role is :sql_flag or is_skipped_when_unset(columns, tree, guard, id) { return id }
     }
   }
 
@@ -38,6 +38,18 @@ fn is_flag_beside(flag: Column, other: Column) -> Bool {
     and flag.location.route is :part(owner, _)
     and other.location.route.is_within(owner)
     and not other.location.route.is_within(flag.location.route)
+}
+
+// Whether the field is read neither as it's stored nor in lower case.
+fn is_skipped_when_unset(columns: [Column], tree: Tree, flag: ColumnId, field: ColumnId) -> Bool {
+  claim if result { is_field_ignored(columns, tree, flag, field) }
+
+  if columns[field].role is :lowered or is_read_when_unset(tree, flag, field) { return false }
+  for id, column in columns {
+    if column.is_lowering_of(columns[field]) and is_read_when_unset(tree, flag, id) { return false }
+  }
+
+  true
 }
 
 fn is_read_when_unset(tree: Tree, flag: ColumnId, column: ColumnId) -> Bool {
@@ -72,9 +84,19 @@ spec fn guards(columns: [Column], tree: Tree, guard: Int, id: Int) -> Bool {
   match column.role {
     :value => false
     :nil_test => column.is_nil_test_on_way_to(other)
+    :lowered => other.role is :value and other.location == column.location
     :sql_flag => is_beside
-    :flag => is_beside and is_ignored_when_unset(tree, guard, id)
+    :flag => is_beside and is_field_ignored(columns, tree, guard, id)
   }
+}
+
+spec fn is_field_ignored(columns: [Column], tree: Tree, flag: Int, field: Int) -> Bool {
+  stored = columns.get(field) else return false
+  stored.role is not :lowered
+    and is_ignored_when_unset(tree, flag, field)
+    and every id in 0..columns.size {
+      if columns[id].is_lowering_of(stored) { is_ignored_when_unset(tree, flag, id) }
+    }
 }
 
 // Whether no change to `column` alters the answer, while `flag` is false in both records.

@@ -46,6 +46,22 @@ test "a field named Valid that guards nothing is counted" {
   expect fields_of(declared, guarded_by("Valid", "A B C D E F")) == "A B C D E F"
 }
 
+test "a Valid flag guards a lower-cased field only if neither spelling is read without it" {
+  declared = "Valid bool; S string; A, B, C, D, E int"
+  stored = "if c := cmp.Compare(a.S, b.S); c != 0 \{ return c };"
+  lowered = "if c := cmp.Compare(strings.ToLower(a.S), strings.ToLower(b.S)); c != 0 \{ return c };"
+  (guarded, unguarded, expected) = each(
+    (lowered, "", "A B C D E S"),
+    (lowered + stored, "", "A B C D E S"),
+    ("", lowered, too_many),
+    (stored, lowered, too_many),
+    (lowered, stored, too_many),
+  )
+
+  body = "{by_flag("Valid")} if a.Valid \{ {guarded} }; {unguarded} {by_ints("A B C D E")}"
+  expect fields_of(declared, body) == expected
+}
+
 type Member =
   | plain
   | pointer

@@ -855,9 +855,13 @@ func (s *scope) call(node *ast.CallExpr) Expr {
 		}
 		return nil
 	}
+	refusal := s.refuse(node.Pos(), "it calls %s", types.ExprString(node.Fun))
+	if s.source.StandardName(callee) == "strings.ToLower" && len(node.Args) == 1 && s.info.Types[node.Args[0]].Value == nil {
+		return ExprLower{s.callArguments(node)[0], refusal.Reason}
+	}
 	helper := s.source.Declaration(callee)
 	if helper == nil || helper.Signature.Variadic() {
-		panic(s.refuse(node.Pos(), "it calls %s", types.ExprString(node.Fun)))
+		panic(refusal)
 	}
 	arguments := s.callArguments(node)
 	return ExprCall{s.addFunction(helper), arguments}

@@ -2,13 +2,13 @@
 import ./layout { Column }
 import ./rows { Pair, Rows, can_hold, cell, is_row, relates }
 import ./samples { Sample, below, count_below, covers, fill_gap, share_gap }
-import ./search { Domain, is_record }
+import ./search { Domain, Link, is_record }
 import ./trees { Operand, Rank, Record, Test, Tree, Value, answer, value_of }
 
 part proofs/ladders
 
 // A column, and the values that are tried for it.
-pub type Ladder { pub readonly column: Column, samples: List<Sample> }
+pub type Ladder { pub readonly column: Column, pub readonly samples: List<Sample> }
   claim covers(@samples, @column.scale, @column.constants)
 
 pub fn Ladder.new(column: Column) -> Ladder {
@@ -17,13 +17,35 @@ pub fn Ladder.new(column: Column) -> Ladder {
   Ladder { column, samples: samples.choose(column.scale, column.constants) }
 }
 
-pub fn Ladder.domain(self) -> Domain {
+// Also tries those of the others that the column can hold.
+pub fn Ladder.with_samples(self, others: [Sample]) -> Ladder {
+  claim identical(result.column, @column)
+
+  added = others.filter(sample => @column.scale.has(sample) and not @samples.has(sample))
+  Ladder { ..self, samples: @samples + added }
+}
+
+// `all` has a ladder for each column.
+pub fn Ladder.domain(self, all: [Ladder]) -> Domain {
   claim @is_domain(result.values)
 
-  var values = @samples.map(sample => Value.rank(@rank(sample)))
+  var values = @samples.map(sample => @value(sample))
   if @column.scale is :float32 | :float64 { values.push(:nan) }
-  Domain { values }
+  Domain { values, link: @link(all) }
 }
+
+// A sample stands for many texts, so a stored one may go with any that's lower-cased.
+fn Ladder.link(self, all: [Ladder]) -> Link? {
+  source = try all.find_where(each => @column.is_lowering_of(each.column))
+  var pairs = Set<(Value, Value)>()
+  for stored in all[source].samples {
+    for lowered in @samples { pairs.add((all[source].value(stored), @value(lowered))) }
+  }
+
+  Link { source, pairs }
+}
+
+pub fn Ladder.value(self, sample: Sample) -> Value { :rank(@rank(sample)) }
 
 // Returns the Go value that has this rank, or none for a NaN.
 pub fn Ladder.sample(self, value: Value) -> Sample? {

@@ -34,7 +34,8 @@ pub data Place {
 pub data Column { location: Location, role: Role, scale: Scale, constants: List<Sample> = [] }
 
 // A flag is a bool named Valid, and an SQL flag is the one in a type such as sql.NullInt64.
-pub type Role = value | nil_test | flag | sql_flag
+// A field that's lower-cased has a second column, for what strings.ToLower makes of it.
+pub type Role = value | nil_test | flag | sql_flag | lowered
 
 pub type Layout {
   pub readonly types: List<Type>,
@@ -76,6 +77,10 @@ pub spec fn Column.is_nil_test_on_way_to(self, other: Column) -> Bool {
   @role is :nil_test
     and other.location.route.passes(route)
     and not (other.role is :nil_test and other.location.route == route)
+}
+
+pub fn Column.is_lowering_of(self, other: Column) -> Bool {
+  @role is :lowered and other.role is :value and other.location == @location
 }
 
 // A struct's field, or what a pointer points to.
@@ -126,6 +131,21 @@ pub fn Layout.column(edit self, place: PlaceId) -> ColumnId {
   id = @add_column(Column { location: @places[place].location, role: @role_of(place), scale })
   @places[place].column = id
   id
+}
+
+// The column that holds another's text in lower case.
+pub fn Layout.lowered(edit self, column: ColumnId) -> ColumnId {
+  require @columns[column].scale is :texts | :lower_texts
+
+  claim if succeeds {
+    @columns.get(result) is some(found)
+      and found.role is :lowered
+      and found.location == @columns[column].location
+  }
+
+  location = @columns[column].location
+  @columns.find_where(each => each.role is :lowered and each.location == location)
+    else @add_column(Column { location, role: :lowered, scale: :lower_texts })
 }
 
 fn Layout.role_of(self, place: PlaceId) -> Role {
@@ -229,13 +249,13 @@ spec fn is_column_at(
   id < columns.size
     and columns[id].location == location
     and (columns[id].role is :nil_test) == is_nil_test
+    and columns[id].role is not :lowered
 }
 
 spec fn has_its_scale(column: Column, types: [Type]) -> Bool {
-  column.scale
-    == if column.role is :nil_test {
-      scale_of(:bool)
-    } else {
-      scale_of(column.location.kind(types))
-    }
+  column.scale == match column.role {
+    :nil_test => scale_of(:bool)
+    :lowered => Scale.lower_texts
+    else => scale_of(column.location.kind(types))
+  }
 }

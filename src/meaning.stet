@@ -11,10 +11,30 @@ import ./trees { Answer }
 // A Go record. A float that isn't among its values is a NaN.
 pub spec data Contents { values: SpecMap<Location, Sample>, nils: SpecSet<Location> }
 
+// What strings.ToLower makes of each text that it changes. Beyond ASCII that depends on Go's
+// version, so the claims hold for any table that `is_casing`.
+pub type Casing = SpecMap<List<u8>, List<u8>>
+
+pub spec fn lower(casing: Casing, value: Sample?) -> Sample? {
+  if value is some(:text(bytes)) and casing.get(bytes) is some(lowered) {
+    Sample.text(lowered)
+  } else {
+    value
+  }
+}
+
+// Lower-casing twice changes nothing more, and only the empty text gives the empty text.
+pub spec fn is_casing(casing: Casing) -> Bool {
+  every text, lowered in casing {
+    not casing.has(lowered) and not text.is_empty() and not lowered.is_empty()
+  }
+}
+
 // One call of a comparison. If it takes positions, the records are in `slice`.
 pub spec data Scene {
   program: Program,
   settings: SettingValues,
+  casing: Casing,
   slice: Outside?,
   left: Contents,
   right: Contents,
@@ -125,6 +145,7 @@ pub spec fn Scene.evaluate(self, expr: Expr, variables: [GoValue], depth: Int) -
       @calculate(arithmetic, x, y, type_id)
     }
     :convert(value, type_id) => @convert(@evaluate(value, variables, inner), type_id)
+    :lower(value, _) => :scalar(lower(@casing, @scalar(@evaluate(value, variables, inner))))
     :first_nonzero(items) => @first_nonzero(@evaluate_all(items, variables, inner))
     :call(index, arguments) => {
       values = @evaluate_all(arguments, variables, inner)

@@ -10,6 +10,7 @@ import ./reduce
 import ./rows { Rows, is_row }
 import ./samples { Sample }
 import ./search { Domain, Records, Who }
+import ./spellings
 import ./syntax { Program }
 import ./trees { Tree, Value }
 import ./trials { is_layout_for }
@@ -22,7 +23,7 @@ pub type Model {
   pub readonly domains: List<Domain>,
   pub readonly fields: List<ColumnId>,
   pub readonly ladders: List<Ladder>,
-  pub readonly unranked: ProofOnly<Tree>,
+  pub readonly unranked: Tree,
 }
   claim are_ladders_of(@ladders, @layout.columns) and are_domains_of(@domains, @ladders)
   claim is_ranked(@tree, @unranked, @ladders)
@@ -37,20 +38,37 @@ pub fn Model.new(program: Program, combination: Combination, may_be_nil: [Route]
 
   reduce.Reduced { layout, tree, slice } = reduce.reduce(program, combination, may_be_nil)
   ladders = layout.columns.map(column => Ladder(column))
-  domains = ladders.map(ladder => ladder.domain())
-  ranked = with_ranks(tree, ladders)
-  counted = fields.counted(layout.columns, ranked)
+  assemble(combination, layout, slice, tree, ladders)
+}
+
+fn assemble(
+  combination: Combination,
+  take layout: Layout,
+  take slice: Outside?,
+  take unranked: Tree,
+  take ladders: List<Ladder>,
+) -> Model {
+  proved require are_ladders_of(ladders, layout.columns)
+
+  domains = ladders.map(ladder => ladder.domain(ladders))
+  tree = with_ranks(unranked, ladders)
+  counted = fields.counted(layout.columns, tree)
   if counted.size > max_fields { fail too_many_fields() }
-  Model {
-    combination,
-    layout,
-    slice,
-    tree: ranked,
-    domains,
-    fields: counted,
-    ladders,
-    unranked: proof_only(tree),
+  Model { combination, layout, slice, tree, domains, fields: counted, ladders, unranked }
+}
+
+// The same model, with the samples that it takes to spell out a counterexample.
+pub fn Model.with_spellings(self) -> Model {
+  claim every program: Program {
+    if succeeds and @is_of(program) { result.is_of(program) }
   }
+
+  assemble(@combination, @layout, @slice, @unranked, spellings.add_to(@ladders))
+}
+
+// The fields that are lower-cased.
+pub fn Model.lowered_names(self) -> List<Text> {
+  @layout.columns.filter(column => column.role is :lowered).map(column => column.location.label())
 }
 
 // A pointer's name comes where it's first tested, even if its value is compared later.

@@ -2,7 +2,7 @@
 import ./combinations { Combination, Order, Question }
 import ./layout { ColumnId, Layout, PlaceId, Unsupported, record_place, scale_of }
 import ./locations { Outside, pointee }
-import ./meaning { GoValue }
+import ./meaning { GoValue, lower }
 import ./rows { cell, relates }
 import ./syntax { Arithmetic, Constant, Operator, Side, TypeId }
 import ./trees { Operand, Relation, Test }
@@ -15,7 +15,8 @@ pub type Value =
   | nil
   | address(Value)
   | place(Side, PlaceId)
-  | cell(Side, ColumnId)  // A place's value, once it's been read.
+  | lowered(Side, PlaceId)  // A place's value in lower case, until it's read.
+  | cell(Side, ColumnId)    // A place's value, once it's been read.
   | position(Side)
   | outside(Outside)
   | setting(Outside)  // The value of a setting that isn't fixed, once it's been read.
@@ -253,6 +254,10 @@ fn Machine.scalar_or_setting(edit self, run: Run, value: Value) -> Value {
       column = @layout.column(place)
       if @is_missing(run, side, place) { :constant(:text([])) } else { :cell(side, column) }
     }
+    :lowered(side, place) => {
+      column = @layout.column(place)
+      :cell(side, @layout.lowered(column))
+    }
     :position(_) => fail Unsupported { reason: "it compares positions, and not only records" }
     :outside(outside) => :constant(@combination.value_of(outside) else return :setting(outside))
     :unset | :address(_) | :tuple(_) => panic("go/types doesn't allow this to be ordered")
@@ -318,6 +323,23 @@ pub fn Machine.convert(edit self, run: Run, value: Value, type_id: TypeId) -> Va
   fail Unsupported { reason: "it makes a value into {name}, which may change it" }
 }
 
+// The only constant that's allowed is "", which a getter gives in place of a missing field.
+pub fn Machine.lower(edit self, value: Value, refusal: Str) -> Value {
+  claim every trial: Trial {
+    if succeeds and @leads_to(trial) {
+      lowered = lower(trial.scene.casing, trial.scene.scalar(value.meaning(trial)))
+      identical(GoValue.scalar(lowered), result.meaning(trial))
+    }
+  }
+
+  match value {
+    :place(side, place) => :lowered(side, place)
+    :cell(side, column) => :cell(side, @layout.lowered(column))
+    :lowered(_, _) | :constant(:text([])) => value
+    else => fail Unsupported { reason: refusal }
+  }
+}
+
 pub fn Machine.operate(
   edit self,
   run: Run,
@@ -370,6 +392,10 @@ pub fn Machine.holds(edit self, run: Run, first: Value, relation: Relation, seco
     (:constant(a), :constant(b)) => return if relation is :equal { a == b } else { a.is_below(b) }
     (:cell(_, one), :cell(_, other)) if one != other => {
       names = [one, other].map(column => @layout.columns[column].location.label())
+      if @layout.columns[one].location == @layout.columns[other].location {
+        fail Unsupported { reason: "it lower-cases {names[0]} on just one side of a comparison" }
+      }
+
       fail Unsupported { reason: "it compares {names[0]} with {names[1]}, a different field" }
     }
     (:cell(_, column), _) | (_, :cell(_, column)) => column
@@ -408,7 +434,14 @@ pub spec fn Value.meaning(self, trial: Trial) -> GoValue {
     } else {
       :unset
     }
-    :cell(side, id) => :scalar(cell(row_of(trial.scene.contents(side), trial.layout.columns), id))
+    :lowered(side, id) => if trial.layout.places.get(id) is some(place) {
+      :scalar(lower(trial.scene.casing, trial.scene.contents(side).values.get(place.location)))
+    } else {
+      :unset
+    }
+    :cell(side, id) => :scalar(
+      cell(row_of(trial.scene.contents(side), trial.scene.casing, trial.layout.columns), id)
+    )
     :position(side) => :position(side)
     :outside(outside) => :outside(outside)
     :setting(outside) => :scalar(trial.scene.settings.get(outside))

@@ -2,7 +2,7 @@
 // this.
 import ./ladders { spells }
 import ./laws { Style, answer_for, can_be_sorted, is_order }
-import ./meaning { Contents, Scene }
+import ./meaning { Casing, Contents, Scene, is_casing }
 import ./model { Model, sorts_all_rows }
 import ./rows { Rows }
 import ./search { Records, Who, record_of }
@@ -31,7 +31,7 @@ pub spec fn replays(program: Program, model: Model, found: Records) -> Bool {
 }
 
 // Three records, and the settings that they're sorted under.
-spec data Three { settings: SettingValues, a: Contents, b: Contents, c: Contents }
+spec data Three { settings: SettingValues, casing: Casing, a: Contents, b: Contents, c: Contents }
 
 spec fn Three.record(self, who: Who) -> Contents {
   match who {
@@ -45,6 +45,7 @@ spec fn Three.scene(self, program: Program, model: Model, left: Who, right: Who)
   Scene {
     program,
     settings: @settings,
+    casing: @casing,
     slice: model.slice,
     left: @record(left),
     right: @record(right),
@@ -53,14 +54,19 @@ spec fn Three.scene(self, program: Program, model: Model, left: Who, right: Who)
 
 spec fn Three.are_covered(self, model: Model) -> Bool {
   model.combination.allows(@settings)
-    and is_covered(@a, model.layout)
-    and is_covered(@b, model.layout)
-    and is_covered(@c, model.layout)
+    and is_casing(@casing)
+    and is_covered(@a, @casing, model.layout)
+    and is_covered(@b, @casing, model.layout)
+    and is_covered(@c, @casing, model.layout)
 }
 
 spec fn Three.hold(self, model: Model, found: Records) -> Bool {
   every who: Who {
-    spells(row_of(@record(who), model.layout.columns), record_of(found, who), model.ladders)
+    spells(
+      row_of(@record(who), @casing, model.layout.columns),
+      record_of(found, who),
+      model.ladders,
+    )
   }
 }
 
@@ -95,9 +101,9 @@ proof fn order_sorts(program: Program, style: Style, model: Model, three: Three,
 
   columns = model.layout.columns
   values = Rows {
-    a: row_of(three.a, columns),
-    b: row_of(three.b, columns),
-    c: row_of(three.c, columns),
+    a: row_of(three.a, three.casing, columns),
+    b: row_of(three.b, three.casing, columns),
+    c: row_of(three.c, three.casing, columns),
   }
 
   sorts_all_rows(model, style, values)

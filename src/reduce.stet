@@ -5,7 +5,7 @@
 import ./combinations { Combination }
 import ./layout { Layout, Unsupported, record_place }
 import ./locations { Outside, Route }
-import ./meaning { Contents, Flow, GoValue, Halt, Scene }
+import ./meaning { Casing, Contents, Flow, GoValue, Halt, Scene }
 import ./operations { Machine, NilDereference, Run, Undecided, Value, boolean, integer }
 import ./samples
 import ./settings { SettingValues }
@@ -71,13 +71,13 @@ pub fn reduce(program: Program, combination: Combination, may_be_nil: [Route]) -
       layout.allow_nil(pointer)
     } else if not runner.machine.is_stale {
       (tree, slice) = (outcomes.to_tree(), runner.machine.slice)
-      prove every settings: SettingValues, left: Contents, right: Contents, depth: Size {
-        trial = Trial { scene: Scene { program, settings, slice, left, right }, layout }
+      prove every settings: SettingValues, casing: Casing, left: Contents, right: Contents, depth: Size {
+        trial = Trial { scene: Scene { program, settings, casing, slice, left, right }, layout }
         if trial.is_fair() and combination.allows(settings) {
           trial.scene.gives(trial.pair().answer(tree), depth)
         }
       } by {
-        trial = Trial { scene: Scene { program, settings, slice, left, right }, layout }
+        trial = Trial { scene: Scene { program, settings, casing, slice, left, right }, layout }
         world = World { trial, explored: finished.explored }
         entry_gives_sign(world, entry, trial.pair().answer(tree), depth)
       }
@@ -96,8 +96,8 @@ pub spec fn is_tree_of(
   layout: Layout,
   slice: Outside?,
 ) -> Bool {
-  every settings: SettingValues, left: Contents, right: Contents, depth: Size {
-    trial = Trial { scene: Scene { program, settings, slice, left, right }, layout }
+  every settings: SettingValues, casing: Casing, left: Contents, right: Contents, depth: Size {
+    trial = Trial { scene: Scene { program, settings, casing, slice, left, right }, layout }
     if trial.is_fair() and combination.allows(settings) {
       trial.scene.gives(trial.pair().answer(tree), depth)
     }
@@ -216,6 +216,10 @@ fn Runner.evaluate(edit self, run: Run, expr: Expr, variables: [Lazy]) -> Value 
     :convert(operand, type_id) => {
       value = @evaluate(run, operand, variables)
       @machine.convert(run, value, type_id)
+    }
+    :lower(operand, refusal) => {
+      value = @evaluate(run, operand, variables)
+      @machine.lower(value, refusal)
     }
     :first_nonzero(items) => @first_nonzero(run, @evaluate_all_lazily(run, items, variables))
     :call(_, _) => {

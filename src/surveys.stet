@@ -7,6 +7,7 @@ import ./model { Model }
 import ./operations { dependence }
 import ./search { Call, Domain, Records, are_linked, is_record }
 import ./settings { Given, Setting, SettingValues }
+import ./spellings
 import ./syntax { Program }
 import ./trees { Record }
 
@@ -110,29 +111,61 @@ fn Survey.setting_at(edit self, program: Program, given: [Given], outside: Outsi
 }
 
 fn Survey.add(edit self, model: Model) {
-  claim identical(@models, old @models + [model]) and identical(@settings, old @settings)
-  claim every program: Program {
-    if (old self).is_of(program) and model.is_of(program) { @is_of(program) }
+  claim if succeeds {
+    identical(@models, old @models + [model]) and identical(@settings, old @settings)
   }
 
+  claim every program: Program {
+    if succeeds and (old self).is_of(program) and model.is_of(program) { @is_of(program) }
+  }
+
+  Flaws { examples, needs_nan, spelled } = find_flaws(@style, model)
   @models = proof_only(@models + [model])
   merge(edit @fields, model.field_names())
   merge(edit @assumed_set, model.layout.assumed_set())
   merge(edit @may_be_nil, model.layout.may_be_nil())
-
-  examples = laws.find_counterexamples(@style, model.tree, model.domains)
   if examples.is_empty() { return }
 
-  // An example that needs no NaN is more likely to be met in real data.
-  without_nan = laws.find_counterexamples(@style, model.tree, without_nans(model.domains))
+  shown = spelled else model
   has_settings = not @settings.is_empty()
-  if not without_nan.is_empty() {
+  if not needs_nan {
     if @is_order_without_nans { @examples.clear() }
     @is_order_without_nans = false
-    keep_new_flaws(edit @examples, model, without_nan, has_settings)
+    keep_new_flaws(edit @examples, shown, examples, has_settings)
   } else if @is_order_without_nans {
-    keep_new_flaws(edit @examples, model, examples, has_settings)
+    keep_new_flaws(edit @examples, shown, examples, has_settings)
   }
+}
+
+// A model's counterexamples. If it lower-cases a field, they're of `spelled` in its place.
+data Flaws { examples: List<Counterexample>, needs_nan: Bool, spelled: Model? = none }
+
+fn find_flaws(style: Style, model: Model) -> Flaws {
+  examples = laws.find_counterexamples(style, model.tree, model.domains)
+  if examples.is_empty() { return Flaws { examples, needs_nan: true } }
+
+  // An example that needs no NaN is more likely to be met in real data.
+  without_nan = laws.find_counterexamples(style, model.tree, without_nans(model.domains))
+  needs_nan = without_nan.is_empty()
+  lowered = model.lowered_names()
+  if lowered.is_empty() {
+    return Flaws { examples: if needs_nan { examples } else { without_nan }, needs_nan }
+  }
+
+  spelled = model.with_spellings()
+  real = spellings.real_only(spelled.domains, spelled.ladders)
+  found = laws.find_counterexamples(
+    style,
+    spelled.tree,
+    if needs_nan { real } else { without_nans(real) },
+  )
+  if found.is_empty() {
+    fail Unsupported {
+      reason: "its order depends on just how {lowered.join(" or ")} is lower-cased",
+    }
+  }
+
+  Flaws { examples: found, needs_nan, spelled }
 }
 
 fn keep_new_flaws(

@@ -52,7 +52,8 @@ pub type Expr =
   | operate(operator: Operator, first: Expr, second: Expr)
   | calculate(arithmetic: Arithmetic, first: Expr, second: Expr, type_id: TypeId)
   | convert(value: Expr, type_id: TypeId)
-  | first_nonzero(items: List<Expr>)  // cmp.Or
+  | lower(value: Expr, refusal: Text)  // strings.ToLower, and what to say if it isn't given a field
+  | first_nonzero(items: List<Expr>)   // cmp.Or
   | call(function: Size, arguments: List<Expr>)
   | tuple(items: List<Expr>)
 

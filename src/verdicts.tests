@@ -186,7 +186,7 @@ test "a helper that can't be followed leaves its caller unchecked" {
     (`return same(missing(a.Rank, b.Rank))`, "it uses same(missing(a.Rank, b.Rank))"),
     (`return cmp.Or(missing(a.Rank, b.Rank))`, "it uses cmp.Or(missing(a.Rank, b.Rank))"),
     (`return (*Row).GetName(a) < b.Name`, "it calls the method expression (*Row).GetName"),
-    (`return strings.ToLower(a.Name) < strings.ToLower(b.Name)`, "it calls strings.ToLower"),
+    (`return strings.ToUpper(a.Name) < strings.ToUpper(b.Name)`, "it calls strings.ToUpper"),
   )
 
   expect less_with_helpers(body).starts_with("unchecked: {reason} (")

@@ -216,7 +216,7 @@ UNSUPPORTED = [
         "len($.Name)", "$.ID % 2", "$.ID + 1", "-$.ID", "^$.ID", "$.ID >> 1", "$.Kind & 1", "-$.Score", '$.Name + "x"',
         "$.Name[0]", "$.Name[1:]", "$.Data[0]", "weights[$.Kind]", "map[int]int{}[$.ID]", "max($.ID, 0)", "down($.ID)",
         "int8($.ID)", "uint($.ID)", "float64($.ID)", "int($.Score)", "float32($.Score)", "string(rune($.Kind))", "to[int8]($.ID)",
-        "strings.ToLower($.Name)", "math.Abs($.Score)", "$.At.Unix()", "any($.ID).(int)", "func() int { return $.ID }()",
+        "strings.ToUpper($.Name)", "math.Abs($.Score)", "$.At.Unix()", "any($.ID).(int)", "func() int { return $.ID }()",
     ]
 ] + [
     f"if {test} {{ return 0 }}"

@@ -19,7 +19,8 @@ var standardPackages = map[string]string{
 		func Or[T comparable](values ...T) T { panic(0) }`,
 
 	"strings": `package strings
-		func Compare(a, b string) int`,
+		func Compare(a, b string) int
+		func ToLower(s string) string`,
 
 	"bytes": `package bytes
 		func Compare(a, b []byte) int

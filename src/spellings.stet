@@ -1,0 +1,75 @@
+// Finds real texts for a counterexample that has a lower-cased field.
+//
+// The search for a flaw knows little of strings.ToLower, so a pass doesn't depend on Go's tables.
+// But no records may have the values that it finds. So a counterexample comes from a second search,
+// among texts whose lower case is certain.
+import unicode
+import ./ladders { Ladder }
+import ./samples { Sample }
+import ./search { Domain, Link }
+
+// Each of these has three spellings, and those can be in any order. They follow "a", "b" and "c",
+// so that they're used only if they're needed.
+const words = ["xa", "xb", "xc"]
+
+// A rank has to fit in a byte, and a column may have 64 samples and 64 constants already.
+const max_added = 100
+
+// Gives each stored sample its lower case, and each lower-cased one a few spellings.
+pub fn add_to(ladders: [Ladder]) -> List<Ladder> {
+  claim result.size == ladders.size
+  claim every id in 0..ladders.size { identical(result[id].column, ladders[id].column) }
+
+  var all = copy ladders
+  for id, ladder in ladders {
+    source = ladders.find_where(each => ladder.column.is_lowering_of(each.column)) else continue
+    spare = words.map(word => Sample.text(copy word.bytes))
+    all[id] = ladder.with_samples(distinct(ladders[source].samples.filter_map(lower_case) + spare))
+    capitalized = (spare + all[id].samples).flat_map(with_capitals)
+    all[source] =
+      ladders[source].with_samples(distinct(all[id].samples + capitalized).first_items(max_added))
+  }
+
+  all
+}
+
+fn distinct(samples: [Sample]) -> List<Sample> {
+  var kept = List<Sample>()
+  for sample in samples { kept.push_unique(sample) }
+  kept
+}
+
+fn with_capitals(sample: Sample) -> List<Sample> {
+  :text(bytes) = sample else panic("only a text is lower-cased")
+  first = bytes.first_items(1)
+  [:text(concat([first.upper_ascii(), bytes[first.size..]])), :text(bytes.upper_ascii())]
+}
+
+// What strings.ToLower gives. It's none if a byte outside ASCII might change, as that can depend on
+// Go's version.
+fn lower_case(sample: Sample) -> Sample? {
+  :text(bytes) = sample else return none
+  lowered = bytes.lower_ascii()
+  text = try lowered.utf8()
+  if unicode.lower_simple(text) == text { :text(lowered) } else { none }
+}
+
+// Narrows each link to the texts that strings.ToLower really pairs.
+pub fn real_only(domains: [Domain], ladders: [Ladder]) -> List<Domain> {
+  List.filled_by(domains.size, id => narrow(domains[id], ladders[id], ladders))
+}
+
+fn narrow(domain: Domain, ladder: Ladder, all: [Ladder]) -> Domain {
+  link = domain.link else return domain
+  source = all[link.source]
+  real = source.samples.filter_map(stored => {
+    lowered = try lower_case(stored)
+    pair = (source.value(stored), ladder.value(lowered))
+    if ladder.samples.has(lowered) and link.pairs.has(pair) { pair } else { none }
+  })
+
+  Domain {
+    values: domain.values.filter(value => real.any(pair => pair.1 == value)),
+    link: Link { ..link, pairs: Set.of(real) },
+  }
+}
