@@ -34,12 +34,17 @@ pub fn Ladder.domain(self, all: [Ladder]) -> Domain {
   Domain { values, link: @link(all) }
 }
 
-// A sample stands for many texts, so a stored one may go with any that's lower-cased.
+// A sample stands for many texts, so a stored one may go with any that's lower-cased. But as a
+// constant, "" stands only for itself.
 fn Ladder.link(self, all: [Ladder]) -> Link? {
   source = try all.find_where(each => @column.is_lowering_of(each.column))
+  is_empty_exact = @column.has_empty_text() and all[source].column.has_empty_text()
   var pairs = Set<(Value, Value)>()
   for stored in all[source].samples {
-    for lowered in @samples { pairs.add((all[source].value(stored), @value(lowered))) }
+    for lowered in @samples {
+      if is_empty_exact and (stored == :text([])) != (lowered == :text([])) { continue }
+      pairs.add((all[source].value(stored), @value(lowered)))
+    }
   }
 
   Link { source, pairs }

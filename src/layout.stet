@@ -79,6 +79,8 @@ pub spec fn Column.is_nil_test_on_way_to(self, other: Column) -> Bool {
     and not (other.role is :nil_test and other.location.route == route)
 }
 
+pub fn Column.has_empty_text(self) -> Bool { @constants.has(:text([])) }
+
 pub fn Column.is_lowering_of(self, other: Column) -> Bool {
   @role is :lowered and other.role is :value and other.location == @location
 }
@@ -207,6 +209,17 @@ pub fn Layout.constant(edit self, column: ColumnId, constant: Sample) -> Size {
   }
 
   compared.constants.size - 1
+}
+
+// Only "" is lower-cased to "". A field's two columns can be tied by that if both have it.
+pub fn Layout.share_empty_text(edit self) {
+  for lowered in 0..@columns.size {
+    stored = @columns.find_where(each => @columns[lowered].is_lowering_of(each)) else continue
+    if @columns[stored].has_empty_text() or @columns[lowered].has_empty_text() {
+      _ = @constant(stored, :text([]))
+      _ = @constant(lowered, :text([]))
+    }
+  }
 }
 
 // Whether every id means the same in the later layout, and no more places may be nil there.

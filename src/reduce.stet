@@ -70,6 +70,7 @@ pub fn reduce(program: Program, combination: Combination, may_be_nil: [Route]) -
     if overlooked is some(pointer) {
       layout.allow_nil(pointer)
     } else if not runner.machine.is_stale {
+      layout.share_empty_text()
       (tree, slice) = (outcomes.to_tree(), runner.machine.slice)
       prove every settings: SettingValues, casing: Casing, left: Contents, right: Contents, depth: Size {
         trial = Trial { scene: Scene { program, settings, casing, slice, left, right }, layout }

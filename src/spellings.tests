@@ -65,6 +65,16 @@ test "a field may be compared both lower-cased and as it's stored" {
   expect less(body) == "passed (Name)"
 }
 
+test "a name is empty in lower case just if it's stored empty" {
+  body = each(
+    `if a.Name == "" { return b.Name != "" }; return x < y`,
+    `if x == y { return a.ID < b.ID }; return b.Name == "" || a.Name != "" && x < y`,
+    `if a.Name == b.Name { return a.ID < b.ID }; return y == "" || x != "" && a.Name < b.Name`,
+  )
+
+  expect less(body).starts_with("passed (Name")
+}
+
 test "a counterexample spells one name in as many ways as it needs" {
   expect records(`if a.Name != b.Name { return x < y }; return a.ID < b.ID`)
     == `{ID: 1, Name: "a"} {ID: 1, Name: "A"} {ID: 2, Name: "a"}`
