@@ -996,3 +996,59 @@ test "different fields, ToUpper and EqualFold are still unchecked" with scenario
     `
   expect_run("rows", [("rows/rows.go", rows)], 3, printed)
 }
+
+test "a comparison that lower-cases nothing isn't affected by code around it that does"
+    with scenarios {
+  rows = `
+    package rows
+    import ("sort"; "strings")
+    func Query(names []string, dir string) {
+      desc := strings.ToLower(dir) == "desc"
+      sort.Slice(names, func(i, j int) bool { return desc && names[i] > names[j] })
+      sort.Slice(names, func(i, j int) bool { return desc && low(names[i]) > low(names[j]) })
+    }
+    func low(s string) string { return strings.ToLower(s) }
+    `
+  printed = `
+    rows.go:5: func literal in Query: unchecked: the type of desc isn't known from the files given (rows.go:5)
+    rows.go:6: func literal in Query: passed (the record), for any desc
+    2 comparisons: 1 passed, 0 broken, 1 unchecked
+    `
+  expect_run("rows.go", [("rows.go", rows)], 3, printed)
+}
+
+test "strings.ToLower is known under any import, in other packages and in tagged files"
+    with scenarios {
+  text = `
+    package text
+    import . "strings"
+    type Row struct{ Name string }
+    func (r Row) Key() string { return ToLower(r.Name) }
+    `
+  rows = `
+    package db
+    import ("example.com/db/text"; s "strings"; strings "bytes")
+    func lessByKey(a, b text.Row) bool { return a.Key() < s.ToLower(b.Name) }
+    func lessBytes(a, b []byte) bool { return string(strings.ToLower(a)) < string(b) }
+    `
+  tagged = `
+    //go:build integration
+    package db
+    import "example.com/db/text"
+    func lessReversed(a, b text.Row) bool { return lessByKey(b, a) }
+    `
+  printed = `
+    db/rows.go:3: lessByKey: passed (Name)
+    db/rows.go:4: lessBytes: unchecked: it calls strings.ToLower (db/rows.go:4)
+    db/rows_test.go:4: lessReversed: passed (Name)
+    3 comparisons: 2 passed, 0 broken, 1 unchecked
+    `
+  files: List<(Str, [u8])> = [
+    ("db/go.mod", "module example.com/db"),
+    ("db/text/text.go", text),
+    ("db/rows.go", rows),
+    ("db/rows_test.go", tagged),
+  ]
+
+  expect_run("db", files, 3, printed)
+}

@@ -19,8 +19,7 @@ var standardPackages = map[string]string{
 		func Or[T comparable](values ...T) T { panic(0) }`,
 
 	"strings": `package strings
-		func Compare(a, b string) int
-		func ToLower(s string) string`,
+		func Compare(a, b string) int`,
 
 	"bytes": `package bytes
 		func Compare(a, b []byte) int
@@ -82,9 +81,12 @@ var standardPackages = map[string]string{
 		type Null[T any] struct { V T; Valid bool }`,
 }
 
-func (p *Program) addStandardPackages() {
+func (p *Program) addStandardPackages(moreStrings string) {
 	p.standard = map[string]*Package{}
 	for importPath, source := range standardPackages {
+		if importPath == "strings" {
+			source += "\n" + moreStrings
+		}
 		file, err := parser.ParseFile(p.Positions, importPath, source, parser.SkipObjectResolution)
 		if err != nil {
 			panic(err)
