@@ -5,6 +5,7 @@ Each counterexample is compiled as it's printed, and put through its function. E
 passed is tried on every three of many records. Those that were generated to be correct must pass,
 and those with an unsupported operation or too many fields must be unchecked. Some read settings:
 their counterexamples set those as printed, and their passes are tried under many values of each.
+Others lower-case a field, and may use it as it's stored too.
 Takes a seed as an optional argument.
 """
 import calendar
@@ -18,6 +19,7 @@ from typing import NamedTuple
 
 FUNCTION_COUNT = 2000
 COUNT_WITH_SETTINGS = 600
+COUNT_LOWER_CASED = 600
 rng = random.Random(int(sys.argv[1]) if len(sys.argv) > 1 else 1)
 
 PREAMBLE = """package main
@@ -28,12 +30,14 @@ type Owner struct{ Name string }
 type Key struct{ Table, ID int } // Row's own ID hides this one.
 type Meta struct{ Version int8 }
 type Stamp time.Time
+type Code string
 type Span struct{ From Key; Open bool }
 type Row struct {
     Key; *Meta
     ID int; Kind Kind; Name string; Done bool; Score float64; Weight float32
     Data []byte; At time.Time; Rank *int; Owner *Owner; Count sql.NullInt64
     Due *time.Time; Made Stamp; Span Span; Day time.Weekday; Month time.Month
+    Title string; Code Code; Alias *string; City sql.NullString
 }
 type list []Row
 type sorter struct{ rows []*Row }
@@ -56,6 +60,10 @@ type Integer interface{ ~int | ~int8 }
 func to[B, A Integer](n A) B { return B(n) }
 func down(n int) int { if n > 0 { return down(0) }; return 0 }
 func orZero(t *time.Time) (at time.Time) { if t != nil { at = *t }; return }
+func low(s string) string { return strings.ToLower(s) }
+func text(s *string) string { if s == nil { return "" }; return *s }
+func folded[S ~string](x, y S) int { if x == y { return 0 }; return cmp.Compare(low(string(x)), low(string(y))) }
+func (c Code) rank() int { switch strings.ToLower(string(c)) { case "open", "Done": return 0; case "été": return 1 }; return 2 }
 func number(b bool) int { if b { return 1 }; return 0 }
 """
 
@@ -182,6 +190,38 @@ FIELDS = {
         [str(month) for month in range(14)],
     ),
 }
+
+PLAIN_FIELDS = list(FIELDS)
+
+# The Kelvin sign is lower-cased to k, and a byte that isn't UTF-8 to U+FFFD.
+SPELLINGS = ['""', '"1"', '"_"', '"ab"', '"Ab"', '"AB"', '"aC"', '"k"', '"\\u212a"', '"open"', '"OPEN"', '"été"', '"Été"', '"\\xff"', '"\\xfe"']
+LOWER_CASED = {
+    "Title": (
+        by("strings.Compare(strings.ToLower(a.Title), strings.ToLower(b.Title))") + by("folded(a.Title, b.Title)")
+        + by("cmp.Or(folded(a.Title, b.Title), cmp.Compare(b.Title, a.Title))")
+        + [special_first(test) + by("folded(a.Title, b.Title)")[0] for test in ('$.Title == ""', '$.Title == "Ab"', 'low($.Title) < "M"')],
+        ["low($.Title) < low($.Title)", "low($.Title) == low($.Title)", "$.Title < $.Title", "$.Title != $.Title",
+         '$.Title == ""', 'low($.Title) == ""', 'low($.Title) == "open"', '$.Title == "OPEN"', 'low($.Title) > "_"'],
+        SPELLINGS,
+    ),
+    "Code": (
+        by("a.Code.rank() - b.Code.rank()") + by("folded(a.Code, b.Code)"),
+        ["$.Code.rank() < $.Code.rank()", "$.Code.rank() == 1", 'low(string($.Code)) <= "Z"', 'low(string($.Code)) == "Open"'],
+        SPELLINGS,
+    ),
+    "Alias": (
+        by("strings.Compare(low(text(a.Alias)), low(text(b.Alias)))") + by("folded(text(a.Alias), text(b.Alias))")
+        + [special_first("$.Alias == nil") + "if a.Alias != nil { " + by("folded(*a.Alias, *b.Alias)")[0] + " }"],
+        ["$.Alias == nil", "low(*$.Alias) < low(*$.Alias)", "low(text($.Alias)) == low(text($.Alias))"],
+        ["nil"] + [f"&[]string{{{each}}}[0]" for each in SPELLINGS[:7]],
+    ),
+    "City": (
+        [special_first("$.City.Valid") + "if a.City.Valid { " + step + " }" for step in by("cmp.Compare(low(a.City.String), low(b.City.String))")],
+        ["$.City.Valid", "$.City == $.City", "low($.City.String) < low($.City.String)"],
+        [f"sql.NullString{{String: {each}, Valid: {valid}}}" for each in SPELLINGS[3:7] for valid in ("false", "true")],
+    ),
+}
+FIELDS |= LOWER_CASED
 
 # A field may also be read into variables that otherwise keep their zero value.
 for field, go_type, is_read, call in [
@@ -320,11 +360,13 @@ class Case(NamedTuple):
 unsupported_steps = itertools.cycle(UNSUPPORTED)
 
 
-def generate(name):
+def generate(name, lower_cased=None):
     kind = rng.choice(["correct", "mistaken", "mistaken", "random", "variables"] * 3 + ["unsupported"] * 4 + ["wide"])
     form = rng.choice(FORMS)
     counts = dict(random=(1, 2), variables=(1, 2), wide=(7, 9)).get(kind, (1, 3))
-    fields = rng.sample(list(FIELDS), rng.randint(*counts))
+    fields = rng.sample(PLAIN_FIELDS, rng.randint(*counts))
+    if lower_cased:
+        fields[rng.randrange(len(fields))] = lower_cased
     helper = ""
     if kind == "random":
         result, body = "bool", f"return {condition(fields, rng.randint(0, 2))}"
@@ -388,7 +430,7 @@ FORMS_WITH_SETTINGS = [
 
 def generate_with_settings(name):
     kind = rng.choice(["correct", "mistaken", "mistaken", "mixed"])
-    form, fields, settings = rng.choice(FORMS_WITH_SETTINGS), rng.sample(list(FIELDS), 2), rng.sample(list(SETTINGS), 2)
+    form, fields, settings = rng.choice(FORMS_WITH_SETTINGS), rng.sample(PLAIN_FIELDS, 2), rng.sample(list(SETTINGS), 2)
 
     def test(_):
         one, other = (f"{rng.choice(['', '!'])}({rng.choice(SETTINGS[rng.choice(settings)][0])})" for _ in range(2))
@@ -458,7 +500,8 @@ func with[T any](rows []Row, set func(*Row, T), values ...T) (all []Row) {
 """
 TYPES = dict(ID="int", Kind="Kind", Name="string", Done="bool", Score="float64", Weight="float32",
              Data="[]byte", At="time.Time", Rank="*int", Owner="*Owner", Count="sql.NullInt64",
-             Key="Key", Meta="*Meta", Due="*time.Time", Made="Stamp", Span="Span", Day="time.Weekday", Month="time.Month")
+             Key="Key", Meta="*Meta", Due="*time.Time", Made="Stamp", Span="Span", Day="time.Weekday", Month="time.Month",
+             Title="string", Code="Code", Alias="*string", City="sql.NullString")
 
 
 def declare(name, case):
@@ -496,6 +539,8 @@ def check_example(name, example):
 
 functions = {f"byCase{at}": generate(f"byCase{at}") for at in range(FUNCTION_COUNT)}
 functions |= {f"byCase{at}": generate_with_settings(f"byCase{at}") for at in range(FUNCTION_COUNT, FUNCTION_COUNT + COUNT_WITH_SETTINGS)}
+for at in range(len(functions), len(functions) + COUNT_LOWER_CASED):
+    functions[f"byCase{at}"] = generate(f"byCase{at}", rng.choice(["Title", *LOWER_CASED]))
 with open("rows.go", "w") as file:
     file.write(PREAMBLE + "\n".join(case.source for case in functions.values()) + "\n")
 
@@ -519,7 +564,7 @@ for name, heading, details in reports:
     assert examples, name
     checks.append(declare(name, case) + "\n".join(check_example(name, example) for example in examples))
 
-for title in ("panics", "itself", "circular", "inconsistent", "only by a NaN", "(*Row)(nil)", "of s.rows", "sign = 1 or -1", *(f"    {setting} = " for setting in SETTINGS)):
+for title in ("panics", "itself", "circular", "inconsistent", "only by a NaN", "(*Row)(nil)", "of s.rows", "sign = 1 or -1", 'Title: "A"', *(f"    {setting} = " for setting in SETTINGS)):
     assert title in run.stdout, f"no function was generated for: {title}"
 
 with open("harness.go", "w") as file:
