@@ -2,7 +2,7 @@
 import ./layout { Column }
 import ./rows { Pair, Rows, can_hold, cell, is_row, relates }
 import ./samples { Sample, below, count_below, covers, fill_gap, share_gap }
-import ./search { Domain, Link, is_record }
+import ./search { Domain, Link, Records, Who, are_linked, is_record, record_of }
 import ./trees { Operand, Rank, Record, Test, Tree, Value, answer, value_of }
 
 part proofs/ladders
@@ -27,27 +27,42 @@ pub fn Ladder.with_samples(self, others: [Sample]) -> Ladder {
 
 // `all` has a ladder for each column.
 pub fn Ladder.domain(self, all: [Ladder]) -> Domain {
-  claim @is_domain(result.values)
+  claim @is_domain(result.values) and @is_link(result.link, all)
 
   var values = @samples.map(sample => @value(sample))
   if @column.scale is :float32 | :float64 { values.push(:nan) }
   Domain { values, link: @link(all) }
 }
 
-// A sample stands for many texts, so a stored one may go with any that's lower-cased. But as a
-// constant, "" stands only for itself.
 fn Ladder.link(self, all: [Ladder]) -> Link? {
+  claim @is_link(result, all)
+
   source = try all.find_where(each => @column.is_lowering_of(each.column))
-  is_empty_exact = @column.has_empty_text() and all[source].column.has_empty_text()
-  var pairs = Set<(Value, Value)>()
-  for stored in all[source].samples {
-    for lowered in @samples {
-      if is_empty_exact and (stored == :text([])) != (lowered == :text([])) { continue }
-      pairs.add((all[source].value(stored), @value(lowered)))
+  pairs = all[source].samples.flat_map(stored => @pairs_with(all[source], stored))
+  Link { source, pairs: Set.of(pairs) }
+}
+
+fn Ladder.pairs_with(self, source: Ladder, stored: Sample) -> List<(Value, Value)> {
+  claim every lowered in @samples {
+    every x: Value, y: Value {
+      if source.is_rank(stored, x)
+          and @is_rank(lowered, y)
+          and @may_lower(source, stored, lowered) {
+        result.has((x, y))
+      }
     }
   }
 
-  Link { source, pairs }
+  @samples
+    .filter(lowered => @may_lower(source, stored, lowered))
+    .map(lowered => (source.value(stored), @value(lowered)))
+}
+
+// A sample stands for many texts, so a stored one may go with any that's lower-cased. But as a
+// constant, "" stands only for itself.
+fn Ladder.may_lower(self, source: Ladder, stored: Sample, lowered: Sample) -> Bool {
+  is_exact = @column.has_empty_text() and source.column.has_empty_text()
+  not is_exact or (stored == :text([])) == (lowered == :text([]))
 }
 
 pub fn Ladder.value(self, sample: Sample) -> Value { :rank(@rank(sample)) }
@@ -108,8 +123,30 @@ pub spec fn are_ladders_of(ladders: [Ladder], columns: [Column]) -> Bool {
 }
 
 pub spec fn are_domains_of(domains: [Domain], ladders: [Ladder]) -> Bool {
-  domains.size == ladders.size
-    and every id in 0..ladders.size { ladders[id].is_domain(domains[id].values) }
+  domains.size == ladders.size and every id in 0..ladders.size {
+    ladders[id].is_domain(domains[id].values) and ladders[id].is_link(domains[id].link, ladders)
+  }
+}
+
+// Whether a lower-cased column is linked to the stored one, by every pair that real texts may have.
+pub spec fn Ladder.is_link(self, found: Link?, all: [Ladder]) -> Bool {
+  link = found else return every each in all { not @column.is_lowering_of(each.column) }
+  source = all.get(link.source) else return false
+  @column.is_lowering_of(source.column) and every stored in source.samples {
+    every lowered in @samples {
+      every x: Value, y: Value {
+        if source.is_rank(stored, x)
+            and @is_rank(lowered, y)
+            and @may_lower(source, stored, lowered) {
+          link.pairs.has((x, y))
+        }
+      }
+    }
+  }
+}
+
+spec fn Ladder.is_rank(self, sample: Sample, value: Value) -> Bool {
+  value is :rank(rank) and rank == @height(sample)
 }
 
 // Whether the ranks are in the same order as the pair's values, against each other and the

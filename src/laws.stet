@@ -214,6 +214,11 @@ proof fn flawless_is_order(style: Style, tree: Tree, domains: [Domain]) {
   prove every records: Records {
     if are_records(records, domains) { obeys_laws(style, tree, records.a, records.b, records.c) }
   } by {
+    search.picks_are_records(records, domains, :a, :c, :b)
+    search.picks_are_records(records, domains, :b, :a, :c)
+    search.picks_are_records(records, domains, :b, :c, :a)
+    search.picks_are_records(records, domains, :c, :a, :b)
+    search.picks_are_records(records, domains, :c, :b, :a)
     prove is_flawless(style, tree, records.a, records.c, records.b)
     prove is_flawless(style, tree, records.b, records.a, records.c)
     prove is_flawless(style, tree, records.b, records.c, records.a)

@@ -99,6 +99,7 @@ pub proof fn sorts_all_rows(model: Model, style: Style, three: Rows) {
 
   require is_order(style, model.tree, model.domains)
   require is_row(three.a, columns), is_row(three.b, columns), is_row(three.c, columns)
+  require three.are_all_cased(columns)
 
   claim can_be_sorted(style, (x, y) => three.pair(columns, x, y).answer(model.unranked))
 
@@ -124,5 +125,6 @@ pub proof fn sorts_all_rows(model: Model, style: Style, three: Rows) {
   ladders.stand_in_is_record(model.ladders, model.domains, columns, three, three.a)
   ladders.stand_in_is_record(model.ladders, model.domains, columns, three, three.b)
   ladders.stand_in_is_record(model.ladders, model.domains, columns, three, three.c)
+  ladders.stand_ins_are_linked(model.ladders, model.domains, columns, three, records)
   laws.order_can_be_sorted(style, model.tree, model.domains, records)
 }

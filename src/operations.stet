@@ -333,9 +333,12 @@ pub fn Machine.lower(edit self, value: Value, refusal: Str) -> Value {
   }
 
   match value {
-    :place(side, place) => :lowered(side, place)
+    :place(side, place) | :lowered(side, place) => {
+      if @layout.places[place].presence is not none { panic("a string is never nil") }
+      :lowered(side, place)
+    }
     :cell(side, column) => :cell(side, @layout.lowered(column))
-    :lowered(_, _) | :constant(:text([])) => value
+    :constant(:text([])) => value
     else => fail Unsupported { reason: refusal }
   }
 }

@@ -61,6 +61,25 @@ pub spec fn Rows.row(self, who: Who) -> [Sample?] {
   }
 }
 
+// What the search knows of a field and its lower case.
+pub spec fn Rows.are_cased(self, stored: Int, lowered: Int) -> Bool {
+  every x: Who, y: Who {
+    (text, lower) = (cell(@row(x), stored), cell(@row(x), lowered))
+    text is not none
+      and lower is not none
+      and (text == Sample.text([])) == (lower == Sample.text([]))
+      and (text != cell(@row(y), stored) or lower == cell(@row(y), lowered))
+  }
+}
+
+pub spec fn Rows.are_all_cased(self, columns: [Column]) -> Bool {
+  every stored in 0..columns.size {
+    every lowered in 0..columns.size {
+      if columns[lowered].is_lowering_of(columns[stored]) { @are_cased(stored, lowered) }
+    }
+  }
+}
+
 pub spec fn Rows.pair(self, columns: [Column], left: Who, right: Who) -> Pair {
   Pair { columns, left: @row(left), right: @row(right) }
 }

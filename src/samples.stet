@@ -232,14 +232,36 @@ fn Scale.next_above(self, sample: Sample) -> Sample? {
 
       next
     }
-    (:lower_texts, :text(bytes)) => :text(next_lower_text(bytes))
+    (:lower_texts, :text(bytes)) => {
+      next = Sample.text(next_lower_text(bytes))
+      prove every value: Sample {
+        not (@has(value) and below(sample, value) and below(value, next))
+      }
+
+      next
+    }
     else => panic("a constant is of its field's sort")
   }
 }
 
 // '[' is the byte after 'Z'.
 fn next_lower_text(bytes: [u8]) -> List<u8> {
+  claim bytes < result and has_no_capital(result)
+  claim every other: List<u8> {
+    not (has_no_capital(other) and bytes < other and other < result)
+  }
+
+  prove every other: List<u8> { not (bytes < other and other < bytes + [0]) } by {
+    no_text_is_between(bytes, other)
+  }
+
   capital = bytes.find_where(byte => byte is 'A'..='Z') else return bytes + [0]
+  prove every other: List<u8> {
+    not (has_no_capital(other) and bytes < other and other < bytes[..capital] + ['['])
+  } by {
+    only_capitals_are_between(bytes, capital, other)
+  }
+
   bytes[..capital] + ['[']
 }
 

@@ -242,26 +242,40 @@ fn first_records(domains: [Domain], open: Open) -> Records? {
 
   var chosen = open.value.map(orderings => orderings.value[0])
   for field, domain in domains {
+    invariant chosen.size == open.value.size
+    invariant every at in 0..chosen.size { open.value[at].value.has(chosen[at]) }
+
     link = domain.link else continue
     (source, derived) = try link.first_kept(open.value[link.source].value, open.value[field].value)
     chosen[link.source] = source
     chosen[field] = derived
   }
 
+  found = Records {
+    a: chosen.map(ordering => ordering.a),
+    b: chosen.map(ordering => ordering.b),
+    c: chosen.map(ordering => ordering.c),
+  }
+
   for field, domain in domains {
+    invariant are_linked(found, domains[..field])
+
     if domain.link is some(link) and not link.is_kept(chosen[link.source], chosen[field]) {
       panic("no field is in two links")
     }
   }
 
-  Records {
-    a: chosen.map(ordering => ordering.a),
-    b: chosen.map(ordering => ordering.b),
-    c: chosen.map(ordering => ordering.c),
-  }
+  found
 }
 
 fn Link.first_kept(self, sources: [Ordering], derived: [Ordering]) -> (Ordering, Ordering)? {
+  claim if result is some((source, ordering)) { sources.has(source) and derived.has(ordering) }
+  claim if result is none {
+    every source in sources {
+      every ordering in derived { not @is_kept(source, ordering) }
+    }
+  }
+
   for ordering in derived {
     if sources.first_where(each => @is_kept(each, ordering)) is some(source) {
       return (source, ordering)
@@ -278,4 +292,20 @@ fn Link.is_kept(self, source: Ordering, derived: Ordering) -> Bool {
     and @pairs.has((source.a, derived.a))
     and @pairs.has((source.b, derived.b))
     and @pairs.has((source.c, derived.c))
+}
+
+// Any three of some records are records too.
+pub proof fn picks_are_records(records: Records, domains: [Domain], x: Who, y: Who, z: Who) {
+  require are_records(records, domains)
+
+  spec picked = Records { a: records.pick(x), b: records.pick(y), c: records.pick(z) }
+  claim are_records(picked, domains)
+}
+
+spec fn Records.pick(self, who: Who) -> Record {
+  match who {
+    :a => @a
+    :b => @b
+    :c => @c
+  }
 }

@@ -7,7 +7,7 @@ import ./model { Model }
 import ./operations { dependence }
 import ./search { Call, Domain, Records, are_linked, is_record }
 import ./settings { Given, Setting, SettingValues }
-import ./spellings
+import ./spellings { are_spelled }
 import ./syntax { Program }
 import ./trees { Record }
 
@@ -141,6 +141,22 @@ fn Survey.add(edit self, model: Model) {
 data Flaws { examples: List<Counterexample>, needs_nan: Bool, spelled: Model? = none }
 
 fn find_flaws(style: Style, model: Model) -> Flaws {
+  claim if succeeds {
+    result.examples.is_empty() == is_order(style, model.tree, model.domains)
+  }
+
+  claim if succeeds {
+    result.needs_nan == is_order_apart_from_nans(style, model.tree, model.domains)
+  }
+
+  claim if succeeds {
+    every found in result.examples { is_right(style, result.spelled else model, found) }
+  }
+
+  claim every program: Program {
+    if succeeds and model.is_of(program) and result.spelled is some(other) { other.is_of(program) }
+  }
+
   examples = laws.find_counterexamples(style, model.tree, model.domains)
   if examples.is_empty() { return Flaws { examples, needs_nan: true } }
 
@@ -176,9 +192,7 @@ fn keep_new_flaws(
 ) {
   claim examples.is_empty() or not kept.is_empty()
   claim every style: Style {
-    if are_right(style, old kept)
-        and not is_order(style, model.tree, model.domains)
-        and (every found in examples { is_genuine(style, model.tree, model.domains, found) }) {
+    if are_right(style, old kept) and (every found in examples { is_right(style, model, found) }) {
       are_right(style, kept)
     }
   }
@@ -199,9 +213,7 @@ fn keep_new_flaws(
 // The search puts a nil in whichever record is read first, which often depends on the direction.
 fn with_nil_first(model: Model, found: Counterexample) -> Counterexample {
   claim every style: Style {
-    if is_genuine(style, model.tree, model.domains, found) {
-      is_genuine(style, model.tree, model.domains, result)
-    }
+    if is_right(style, model, found) { is_right(style, model, result) }
   }
 
   Records { a, b, c } = found.records
@@ -252,10 +264,13 @@ spec fn are_of(program: Program, examples: [Example]) -> Bool {
 }
 
 spec fn are_right(style: Style, examples: [Example]) -> Bool {
-  every example in examples {
-    not is_order(style, example.model.tree, example.model.domains)
-      and is_genuine(style, example.model.tree, example.model.domains, example.found)
-  }
+  every example in examples { is_right(style, example.model, example.found) }
+}
+
+spec fn is_right(style: Style, model: Model, found: Counterexample) -> Bool {
+  not is_order(style, model.tree, model.domains)
+    and is_genuine(style, model.tree, model.domains, found)
+    and are_spelled(found.records, model.ladders)
 }
 
 spec fn are_pointers_listed(model: Model, assumed_set: [Route], may_be_nil: [Route]) -> Bool {

@@ -6,6 +6,7 @@ import ./laws { Style, is_genuine, is_order, is_order_apart_from_nans }
 import ./layout { Unsupported }
 import ./promises { replays, sorts_any_three }
 import ./settings { Given }
+import ./spellings { are_spelled }
 import ./surveys { Survey }
 
 pub type Verdict = passed(Survey) | broken(Survey) | unchecked(reason: Text)
@@ -39,6 +40,7 @@ pub fn judge(comparison: Comparison, given: [Given] = []) -> Verdict {
     not survey.examples.is_empty() and every example in survey.examples {
       not is_order(style, example.model.tree, example.model.domains)
         and is_genuine(style, example.model.tree, example.model.domains, example.found)
+        and are_spelled(example.found.records, example.model.ladders)
     }
   }
 

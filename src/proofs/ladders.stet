@@ -276,3 +276,83 @@ pub proof fn stand_ins_answer_alike(
     )
   }
 }
+
+pub proof fn stand_ins_are_linked(
+  ladders: [Ladder],
+  domains: [Domain],
+  columns: [Column],
+  three: Rows,
+  records: Records,
+) {
+  require are_ladders_of(ladders, columns), are_domains_of(domains, ladders)
+  require three.are_all_cased(columns), ladders.size <= 1 << 48
+  require every who: Who { is_row(three.row(who), columns) }
+  require every who: Who {
+    identical(record_of(records, who), stand_in(ladders, domains, three, three.row(who)))
+  }
+
+  claim are_linked(records, domains)
+
+  prove every id in 0..domains.size {
+    every x: Who, y: Who {
+      if domains[id].link is some(link) {
+        link.holds_of(id, record_of(records, x), record_of(records, y))
+      }
+    }
+  } by {
+    if domains[id].link is some(link) {
+      (source, one, other) = (link.source, three.row(x), three.row(y))
+      prove three.are_cased(source, id)
+      stand_ins_order_alike(
+        ladders[id],
+        domains[id].values,
+        trio_at(three, id),
+        cell(one, id),
+        cell(other, id),
+      )
+      stand_ins_order_alike(
+        ladders[source],
+        domains[source].values,
+        trio_at(three, source),
+        cell(one, source),
+        cell(other, source),
+      )
+      stand_in_is_sample(ladders[id], domains[id].values, trio_at(three, id), cell(one, id))
+      stand_in_is_sample(
+        ladders[source],
+        domains[source].values,
+        trio_at(three, source),
+        cell(one, source),
+      )
+      record = record_of(records, x)
+      link_has_pair(ladders, id, link, record[source], record[id], cell(one, id) == Sample.text([]))
+    }
+  }
+}
+
+// Whether the value is a sample's rank. If "" is a constant, `is_empty` says whether it's that.
+spec fn Ladder.has_rank(self, value: Value, is_empty: Bool) -> Bool {
+  any sample in @samples {
+    @is_rank(sample, value) and (not @column.has_empty_text() or (sample == :text([])) == is_empty)
+  }
+}
+
+proof fn link_has_pair(ladders: [Ladder], id: Int, link: Link, x: Value, y: Value, is_empty: Bool) {
+  require 0 <= id < ladders.size, link.source < ladders.size, ladders[id].is_link(link, ladders)
+  require ladders[link.source].has_rank(x, is_empty), ladders[id].has_rank(y, is_empty)
+  claim link.pairs.has((x, y))
+}
+
+proof fn stand_in_is_sample(ladder: Ladder, domain: [Value], trio: Trio, real: Sample?) {
+  require ladder.is_domain(domain), can_hold(ladder.column.scale, real), real is not none
+  claim ladder.has_rank(ladder.stand_in(domain, trio, real), real == Sample.text([]))
+
+  stand_in_is_alike(ladder, domain, trio, real)
+  if real is some(value) {
+    substitute = ladder.substitute(trio, value)
+    substitute_is_alike(ladder, trio, value)
+    prove every each in ladder.samples {
+      if each == substitute { ladder.height(each) == ladder.height(substitute) }
+    }
+  }
+}
