@@ -214,6 +214,7 @@ proof fn flawless_is_order(style: Style, tree: Tree, domains: [Domain]) {
   prove every records: Records {
     if are_records(records, domains) { obeys_laws(style, tree, records.a, records.b, records.c) }
   } by {
+    // The five other orders.
     search.picks_are_records(records, domains, :a, :c, :b)
     search.picks_are_records(records, domains, :b, :a, :c)
     search.picks_are_records(records, domains, :b, :c, :a)

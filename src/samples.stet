@@ -79,8 +79,6 @@ fn candidates_for(scale: Scale, constants: [Sample]) -> List<Sample> {
   for constant in constants { candidates.extend(constant.readable_neighbors()) }
   candidates.extend(scale.run_above(none))
   for at, constant in constants {
-    invariant every each in constants { candidates.has(each) }
-    invariant has_run_above(candidates, scale, none)
     invariant every done in 0..at { has_run_above(candidates, scale, constants[done]) }
 
     candidates.extend(scale.run_above(constant))
@@ -232,14 +230,7 @@ fn Scale.next_above(self, sample: Sample) -> Sample? {
 
       next
     }
-    (:lower_texts, :text(bytes)) => {
-      next = Sample.text(next_lower_text(bytes))
-      prove every value: Sample {
-        not (@has(value) and below(sample, value) and below(value, next))
-      }
-
-      next
-    }
+    (:lower_texts, :text(bytes)) => :text(next_lower_text(bytes))
     else => panic("a constant is of its field's sort")
   }
 }
@@ -258,8 +249,6 @@ fn next_lower_text(bytes: [u8]) -> List<u8> {
   capital = bytes.find_where(byte => byte is 'A'..='Z') else return bytes + [0]
   prove every other: List<u8> {
     not (has_no_capital(other) and bytes < other and other < bytes[..capital] + ['['])
-  } by {
-    only_capitals_are_between(bytes, capital, other)
   }
 
   bytes[..capital] + ['[']

@@ -152,7 +152,6 @@ proof fn substitutes_keep_order(ladder: Ladder, trio: Trio, x: Sample, y: Sample
   claim if x == y { ladder.substitute(trio, x) == ladder.substitute(trio, y) }
 
   substitute_is_alike(ladder, trio, x)
-  substitute_is_alike(ladder, trio, y)
   if x == y {
     gaps_are_identical(ladder.samples, x, y, ladder.column.constants)
   } else if share_gap(x, y, ladder.column.constants) {
@@ -347,7 +346,6 @@ proof fn stand_in_is_sample(ladder: Ladder, domain: [Value], trio: Trio, real: S
   require ladder.is_domain(domain), can_hold(ladder.column.scale, real), real is not none
   claim ladder.has_rank(ladder.stand_in(domain, trio, real), real == Sample.text([]))
 
-  stand_in_is_alike(ladder, domain, trio, real)
   if real is some(value) {
     substitute = ladder.substitute(trio, value)
     substitute_is_alike(ladder, trio, value)

@@ -39,24 +39,6 @@ spec fn has_no_capital(text: [u8]) -> Bool {
   every byte in text { byte is not 'A'..='Z' }
 }
 
-proof fn only_capitals_are_between(text: [u8], at: Int, other: [u8]) {
-  require 0 <= at < text.size, text[at] is 'A'..='Z'
-
-  spec next = text[..at] + ['[']
-  claim text < next
-  claim if text < other and other < next { at < other.size and other[at] is 'A'..='Z' }
-
-  less_past(text, next, at)
-  shared = min(at, other.size)
-  if other[..shared] == text[..shared] {
-    less_past(text, other, shared)
-    less_past(other, next, shared)
-  } else {
-    less_before(text, other, shared)
-    less_before(other, next, shared)
-  }
-}
-
 // With no bound, that's every value of the scale.
 spec fn is_above(scale: Scale, bound: Sample?, value: Sample) -> Bool {
   scale.has(value) and if bound is some(sample) { below(sample, value) } else { true }
