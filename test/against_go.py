@@ -452,7 +452,7 @@ def generate_with_settings(name):
 
 
 HARNESS = """package main
-import ("database/sql"; "fmt"; "math"; "os"; "time")
+import ("database/sql"; "fmt"; "math"; "os"; "strings"; "time"; "unicode")
 var _, _, _ = math.NaN, time.Now, sql.ErrNoRows
 
 // An order gives a negative number if its first record precedes its second.
@@ -462,6 +462,14 @@ func orderOf[R any](f any) order[R] {
     return order[R]{f.(func(a, b R) int), true}
 }
 func check(name string, holds bool) { if !holds { fmt.Println("Go disagrees about", name); os.Exit(1) } }
+
+// The proofs take this for granted.
+func init() {
+    for r := range unicode.MaxRune + 1 {
+        lower := strings.ToLower(string(r))
+        check("ToLower", lower != "" && strings.ToLower(lower) == lower && !strings.ContainsAny(lower, "ABCDEFGHIJKLMNOPQRSTUVWXYZ"))
+    }
+}
 func panics(f func()) (did bool) { defer func() { did = recover() != nil }(); f(); return }
 
 func (o order[R]) tied(a, b R) bool { return o.call(a, b) == 0 && o.call(b, a) == 0 }
