@@ -5,7 +5,7 @@ Each counterexample is compiled as it's printed, and put through its function. E
 passed is tried on every three of many records. Those that were generated to be correct must pass,
 and those with an unsupported operation or too many fields must be unchecked. Some read settings:
 their counterexamples set those as printed, and their passes are tried under many values of each.
-Others lower-case a field, and may use it as it's stored too.
+With --lower, each lower-cases a field instead, and may use it as it's stored too.
 Takes a seed as an optional argument.
 """
 import calendar
@@ -20,7 +20,8 @@ from typing import NamedTuple
 FUNCTION_COUNT = 2000
 COUNT_WITH_SETTINGS = 600
 COUNT_LOWER_CASED = 600
-rng = random.Random(int(sys.argv[1]) if len(sys.argv) > 1 else 1)
+IS_LOWER = "--lower" in sys.argv
+rng = random.Random(int(sys.argv[-1]) if sys.argv[-1].isdigit() else 1)
 
 PREAMBLE = """package main
 import ("bytes"; "cmp"; "database/sql"; "math"; "strings"; "time")
@@ -545,10 +546,13 @@ def check_example(name, example):
     return "{\n" + "\n".join(settings + records + [f'check("{name}", {each})' for each in checks]) + "\n}"
 
 
-functions = {f"byCase{at}": generate(f"byCase{at}") for at in range(FUNCTION_COUNT)}
-functions |= {f"byCase{at}": generate_with_settings(f"byCase{at}") for at in range(FUNCTION_COUNT, FUNCTION_COUNT + COUNT_WITH_SETTINGS)}
-for at in range(len(functions), len(functions) + COUNT_LOWER_CASED):
-    functions[f"byCase{at}"] = generate(f"byCase{at}", rng.choice(["Title", *LOWER_CASED]))
+if IS_LOWER:
+    functions = {f"byCase{at}": generate(f"byCase{at}", rng.choice(["Title", *LOWER_CASED])) for at in range(COUNT_LOWER_CASED)}
+    titles = ['Title: "A"']
+else:
+    functions = {f"byCase{at}": generate(f"byCase{at}") for at in range(FUNCTION_COUNT)}
+    functions |= {f"byCase{at}": generate_with_settings(f"byCase{at}") for at in range(FUNCTION_COUNT, FUNCTION_COUNT + COUNT_WITH_SETTINGS)}
+    titles = ["only by a NaN", "(*Row)(nil)", "of s.rows", "sign = 1 or -1", *(f"    {setting} = " for setting in SETTINGS)]
 with open("rows.go", "w") as file:
     file.write(PREAMBLE + "\n".join(case.source for case in functions.values()) + "\n")
 
@@ -572,7 +576,7 @@ for name, heading, details in reports:
     assert examples, name
     checks.append(declare(name, case) + "\n".join(check_example(name, example) for example in examples))
 
-for title in ("panics", "itself", "circular", "inconsistent", "only by a NaN", "(*Row)(nil)", "of s.rows", "sign = 1 or -1", 'Title: "A"', *(f"    {setting} = " for setting in SETTINGS)):
+for title in ("panics", "itself", "circular", "inconsistent", *titles):
     assert title in run.stdout, f"no function was generated for: {title}"
 
 with open("harness.go", "w") as file:
