@@ -16,7 +16,7 @@
 
 ## Other rules
 - A plain `<` on a float is broken by NaN, which ties with every number. The report says when only a NaN breaks a function.
-- A broken function gets one counterexample for each law that it breaks, under any combination of its settings' values. Those that need a NaN are shown only if no combination has any other.
+- A broken function gets one counterexample for each law that it breaks, under any combination of its settings' values, unless it needs a spelling that isn't tried. Those that need a NaN are shown only if no combination has any other.
 - A public field whose type is another package's private struct is left out of a record's literal. Each value in it is set on a line of its own, right after that record, in the order that the fields are declared. A type counts as private if the function's package can't write it, such as one from an `internal` folder that it may not import.
 - An embedded private struct is a private field, so it prints as `store.Row{meta: store.meta{Seq: 1}}`, which needs editing.
 - The limit is 6 fields, for each combination of settings alone. A nil test or a `Valid` flag counts together with the value that it guards. A bool named `Valid` guards another field of its struct if that's an `sql.Null…`, or if the function never looks at that field while both records' flags are false. Any other `Valid` is a field of its own.
@@ -26,6 +26,7 @@
 - A getter's own test of the whole record doesn't count, since protobuf's getters all have one. A getter is a method with no parameters. If it returns a bool, its name's first word also has to be Get or Has, in upper or lower case, so `IsNull` and `Hashed` aren't getters.
 - Times are ordered by their instants, with no monotonic clock readings. A type defined from `time.Time` is a time too. `==` on a record's times, or on two pointers that are both set, is unsupported.
 - A lower-cased field never equals a constant that has a capital from A to Z. It may be lower-cased again, and a `[]byte` field may be lower-cased as a string.
+- A field that's lower-cased counts, and is listed, from where the result is first compared or converted.
 - Lower-casing a setting is unchecked even if its values are from `--set`. The reason is `it calls strings.ToLower`, as it is for a constant.
 - Taking the address of a variable that the function reassigns is unsupported, and so is calling a pointer method on it.
 - These are unsupported, though they can be correct: `int(a.Byte) - int(b.Byte)`, `float64(a.Int32)`, `c *= -1`, `var key Key` for a struct, and a constant or a zero value of a type parameter's type.
