@@ -87,3 +87,109 @@ Each is in README.md or NOTES.md, and each can hide a broken function.
 - `desc := strings.ToLower(dir) == "desc"`, before a sort that lower-cases nothing, leaves it unchecked. The reason is that `desc`'s type "isn't known from the files given", but no more files would help.
 - Comparisons in a map, such as `map[string]func(a, b Row) bool{"id": …}`, aren't checked without `--all`. With a `<=` among them the exit code is still 0, and only the summary's last line hints at it.
 - `*a.P < *b.P` with no nil test passes with exit code 0, "if P is never nil", so a script that reads only the code misses a forgotten null.
+
+## 2027-01-08, of 0f2f0d5
+The code is the same as in the review above, so its bugs stand. I looked elsewhere, with a release build:
+- About 130 written functions, on positions, conversions, helpers, generics, aliases, byte slices, times, the ends of each number type, another package's private types, `--set`, and the ways to hand a function to a sort.
+- 25 larger comparisons, for time: several ranked fields, nullable columns, and a direction and a null order for each column.
+- A package with 150 tagged files, a vendored package, a file cut short, links, and a full disk. A tree of 228 MB with 7,200 comparisons passed in 92 s, and took at least 9 GB of memory.
+
+### Bugs, worst first
+**7. A function that compares only its positions passes.**
+
+```go
+sort.Slice(rows, func(i, j int) bool { return i > j })
+```
+
+It should be unchecked, as it is when it reads `rows[i]` as well: "it compares positions, and not only records". README.md says that a function that passes never compares positions. People write this to reverse a slice, and Go turns the IDs 1 to 13 into 12 11 10 9 8 1 6 5 4 3 2 13 7. The program prints `passed (the record)` and exits with 0. So does `i < j` in place of `nums[i] < nums[j]`, and in a sorter's `Less`. Unlike bug 1, it indexes no slice at all.
+
+**8. A correct function that ranks three text fields takes minutes, or ends up unchecked.**
+
+```go
+package rows
+
+import "cmp"
+
+type Row struct { From, To, Last string; At int64; ID int }
+
+func rank(s string) int {
+	switch s {
+	case "new": return 0
+	case "open": return 1
+	case "active": return 2
+	case "blocked": return 3
+	case "review": return 4
+	case "done": return 5
+	case "closed": return 6
+	case "archived": return 7
+	case "failed": return 8
+	case "queued": return 9
+	case "paused": return 10
+	case "draft": return 11
+	}
+	return 12
+}
+
+func compare(a, b Row) int {
+	return cmp.Or(cmp.Compare(rank(a.From), rank(b.From)), cmp.Compare(rank(a.To), rank(b.To)),
+		cmp.Compare(rank(a.Last), rank(b.Last)), cmp.Compare(a.At, b.At), cmp.Compare(a.ID, b.ID))
+}
+```
+
+It should pass within seconds. It goes field by field, with five fields, 12 constants for each ranked one, no settings and no lower-casing (SPEC.md, and NOTES.md, rule 3). The program runs for 5 minutes and says `unchecked: checking it takes more than 300s`. README.md gives that limit, but none of its examples suggests that so plain a function could meet it. With the first 10 statuses it passes in 216 s. With all 12 as the integers 0 to 11 it takes 11 s, and with only `From` ranked, half a second.
+
+**9. A large package with many tagged tests takes minutes.** Take a package of 200 files, each with 100 six-line functions, and one `func less(a, b int) bool { return a < b }`. Add 150 files like this one, each with its own number:
+
+```go
+//go:build integration
+
+package rows
+func has1(ids []int, id int) bool { return false }
+```
+
+It should take seconds, as those files hold no comparison, and without their tags the run takes 1 s. With them it takes 80 s. Another package of 105,000 lines, with methods, took 3 minutes on a busy machine, against 1.4 s without its 150 tagged files and 2 s for `go vet -tags integration`.
+
+**10. A correct function is unchecked for a case that can't arise.**
+
+```go
+func nilsFirst(x, y *int) int {
+	if x == y { return 0 }
+	if x == nil { return -1 }
+	return 1
+}
+
+func compare(a, b Row) int {
+	if a.P == nil || b.P == nil { return nilsFirst(a.P, b.P) }
+	return cmp.Compare(*a.P, *b.P)
+}
+```
+
+It should pass (NOTES.md, rule 3). NOTES.md refuses `==` only on two pointers that are both set, and here one is always nil. The program says `unchecked: it compares pointers by their addresses`. With the helper's three lines written in place, it passes. Likewise `if a.ID > 5 && a.ID < 3 { return a.ID-b.ID < 0 }; return a.ID < b.ID` is unchecked for its arithmetic, which NOTES.md says doesn't count in code that can never run.
+
+**11. A conversion between pointer types is unchecked.** Given `type byID Row` and a `lessRows(a, b *Row)` that passes, `func (a *byID) Less(b *byID) bool { return lessRows((*Row)(a), (*Row)(b)) }` should pass too, since README.md allows "conversions that keep every value". The program says `unchecked: it makes a value into *Row, which may change it`. It says the same of a conversion between two structs that differ only in their tags.
+
+**12. A vendored package stays unknown even when it's named.** Let `vendor/github.com/x/y` declare `type Row struct{ ID int }`, let `app` have `func less(a, b y.Row) bool { return a.ID < b.ID }`, and run `sortprover . vendor` or `sortprover . vendor/github.com/x/y` beside go.mod. It should pass, since NOTES.md says that a vendor folder is read if it's named, and that a type is known if its package was given. The program says `unchecked: the type of a.ID isn't known from the files given`.
+
+**13. A syntax error in one file can turn a broken function in another into a pass.**
+
+```go
+// a.go
+type Base struct{ ID int }
+func (x Base) Precedes(y int, _ bool) bool { return x.ID < y }
+type Row struct{ Base }
+func less(a, b Row) bool { return a.Precedes(b.ID, true) }
+
+// b.go
+func (x Row) Precedes(y int, _ bool) bool { return x.ID <= y }
+func todo() {
+```
+
+With the folder named, `less` should be broken, as it is without b.go's last line, or else unchecked, as it is when only a.go is named (NOTES.md, rule 2). The program prints `less: passed (Base.ID)`. It does report the syntax error, and exits with 2.
+
+**14. A counterexample can name an alias that's local to a helper.** Let a broken function call `func flip(c int) int { type n = int; return -n(c) }` and then compare a field `P *int`. Its records should compile, as `Row` and its fields' types are ordinary ones (NOTES.md, rule 5). It prints `a := Row{ID: 1, P: &[]n{1}[0]}`, and Go says `undefined: n`.
+
+### Known gaps, for the owner to decide
+Each follows from README.md or NOTES.md.
+- Unless they're passed to a sort, `func byTime(a, b Row) bool { return !a.T.After(b.T) }` is skipped because it has no `<`, and `lessNotNullFirst` because it has the word "not". Both were broken, and beside one passing function the exit code was 0.
+- Some everyday sorts are unchecked whatever they compare: one of `rows := slices.Clone(all)`, one that reads `groups[k][i]`, and one that calls a local closure. For the first, the reason is that a type "isn't known from the files given", but no more files would help.
+- A correct `compareRows` that returns its own enum, with `Lt`, `Eq` and `Gt` as 0, 1 and 2, is called broken, since only the result's sign is read.
