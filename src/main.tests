@@ -1052,3 +1052,75 @@ test "strings.ToLower is known under any import, in other packages and in tagged
 
   expect_run("db", files, 3, printed)
 }
+
+test "a column and a direction that were lower-cased before the sort are settings" with scenarios {
+  rows = `
+    package rows
+
+    import (
+      "sort"
+      "strings"
+    )
+
+    type Row struct {
+      Name string
+      ID   int
+    }
+
+    func Order(rows []Row, col, dir string) {
+      key, desc := strings.ToLower(col), strings.ToLower(dir) == "desc"
+      sort.Slice(rows, func(i, j int) bool {
+        if desc {
+          i, j = j, i
+        }
+        if key == "name" {
+          return rows[i].Name < rows[j].Name
+        }
+        return rows[i].ID < rows[j].ID
+      })
+    }
+    `
+  printed = `
+    rows/rows.go:15: func literal in Order: passed (Name, ID), for any desc and any key
+    1 comparison: 1 passed, 0 broken, 0 unchecked
+    `
+  expect_run("rows", [("rows/rows.go", rows)], 0, printed)
+}
+
+test "a direction that was lower-cased before the sort is in the counterexample" with scenarios {
+  rows = `
+    package rows
+
+    import (
+      "sort"
+      "strings"
+    )
+
+    type Row struct{ ID int }
+
+    func Order(rows []Row, dir string) {
+      desc := strings.ToLower(dir) == "desc"
+      sort.Slice(rows, func(i, j int) bool {
+        if desc {
+          return !(rows[i].ID < rows[j].ID)
+        }
+        return rows[i].ID < rows[j].ID
+      })
+    }
+    `
+  printed = `
+    rows/rows.go:12: func literal in Order: broken
+      A record precedes itself, for these elements of rows:
+        desc = true
+        a := Row{ID: 1}
+        less(a, a) == true
+      The order is circular, for these elements of rows:
+        desc = true
+        a := Row{ID: 1}
+        b := Row{ID: 1}
+        less(a, b) == true
+        less(b, a) == true
+    1 comparison: 0 passed, 1 broken, 0 unchecked
+    `
+  expect_run("rows", [("rows/rows.go", rows)], 1, printed)
+}
