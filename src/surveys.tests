@@ -291,3 +291,27 @@ test "--set doesn't make a setting of a float" {
   expect less(`return ratio < 1 && a.ID < b.ID`, "ratio=0")
     == "unchecked: it depends on ratio, which isn't part of the records"
 }
+
+test "a setting that a supported function works out is like one that's declared with its type" {
+  (value, go_type, condition) = each(
+    (`strings.ToLower(col) == "desc"`, "bool", `x`),
+    (`strings.ToLower(col)`, "string", `x == "id"`),
+    (`cmp.Or(strings.ToLower(col), "id")`, "string", `x < "id"`),
+    (`strings.Compare(strings.ToLower(col), "id")`, "int", `x > 0`),
+    (`strings.Compare(col, "id")`, "int", `x > 0`),
+    (`cmp.Less(n, m) || math.IsNaN(ratio) || bytes.Equal(nil, nil)`, "bool", `!x`),
+    (`time.Time{}.IsZero()`, "bool", `x`),
+  )
+
+  place = each(
+    `var x DECLARED; func less(a, b Row) bool { BODY }`,
+    `func run() { var x DECLARED; less := func(a, b Row) bool { BODY }; _ = less }`,
+    `var y DECLARED; var x = y; func less(a, b Row) bool { return f(a, b, 0) }; func f(a, b Row, _ int) bool { BODY }`,
+  )
+
+  order = each(`a.ID < b.ID`, `a.ID <= b.ID`, `strings.ToLower(a.Name) < strings.ToLower(b.Name)`)
+  source = place.replace("BODY", "return {condition} && {order}")
+  declared = report_on(source.replace("DECLARED", go_type))
+  expect declared.starts_with(if order.contains("<=") { "broken" } else { "passed" })
+  expect report_on(source.replace("DECLARED", "= {value}")) == declared
+}
