@@ -3,7 +3,6 @@
 ## Open questions about the spec
 - **Is the `""` that stands in for a missing field a constant, which can't be lower-cased?** It can be, as in `strings.ToLower(a.Owner.GetName())`, since that's a correct comparison that ignores case. Any other constant is unchecked, even as a default, and so is `strings.ToLower("")` itself.
 - **May a function use one field both lower-cased and as it's stored?** It may, as when it breaks ties by the exact spelling, and it counts once. The ticket doesn't say. Comparing the one with the other, as in `strings.ToLower(a.Name) < b.Name`, is unchecked.
-- **Should `desc := strings.ToLower(dir) == "desc"`, outside a comparison, give it a setting?** It does only if the comparison lower-cases something itself. Any other has to be reported as before, so `desc`'s type is still unknown to it.
 
 ## Rules that must always hold
 1. Every counterexample really breaks the law that it names, when I put it through my function with its settings as printed.
@@ -12,7 +11,6 @@
 4. A function with an unsupported operation, or too many fields, is marked unchecked and never passed.
 5. I can paste a counterexample's records into a Go test in the function's package, and they compile. They need editing only if they set another package's private fields, or have to name its private type, or their type mentions a type parameter, is local to a function, or is an unnamed type with unknown parts. A private type has to be named if it's the record's own, is behind a pointer that's set, or is a time, or a float that's NaN or infinite. The lines for its settings compile too, where their variables are in scope, unless they name what's private to another package.
 6. A function that reads no setting and lower-cases nothing is reported exactly as it was before settings were checked.
-7. A function that lower-cases nothing is reported exactly as it was before `strings.ToLower` was supported.
 
 ## Other rules
 - A plain `<` on a float is broken by NaN, which ties with every number. The report says when only a NaN breaks a function.
@@ -27,7 +25,8 @@
 - Times are ordered by their instants, with no monotonic clock readings. A type defined from `time.Time` is a time too. `==` on a record's times, or on two pointers that are both set, is unsupported.
 - A lower-cased field never equals a constant that has a capital from A to Z. It may be lower-cased again, and a `[]byte` field may be lower-cased as a string.
 - A field that's lower-cased counts, and is listed, from where the result is first compared or converted.
-- Lower-casing a setting is unchecked even if its values are from `--set`. The reason is `it calls strings.ToLower`, as it is for a constant.
+- Lower-casing a setting inside a comparison is unchecked, even if its values are from `--set`. The reason is `it calls strings.ToLower`, as it is for a constant.
+- A variable that was lower-cased before the sort is a setting like any other, so it may hold any string, even one with capitals.
 - Taking the address of a variable that the function reassigns is unsupported, and so is calling a pointer method on it.
 - These are unsupported, though they can be correct: `int(a.Byte) - int(b.Byte)`, `float64(a.Int32)`, `c *= -1`, `var key Key` for a struct, and a constant or a zero value of a type parameter's type.
 - A construct that can't be translated makes a function unchecked wherever it is. A mismatch of fields, arithmetic on one, or a use of outside state doesn't count in code that can never run.

@@ -37,13 +37,12 @@ func Find(files []File, takeLookalikes bool) Findings {
 			return
 		}
 		position := program.Positions.PositionFor(function.Node.Pos(), false)
-		source, comparison := program.WithToLower(function.Function)
 		findings.Comparisons = append(findings.Comparisons, Comparison{
 			File:        position.Filename,
 			Line:        position.Line,
 			Name:        function.Name,
-			ReturnsBool: comparison.ReturnsBool(),
-			Code:        translate(source, comparison),
+			ReturnsBool: function.ReturnsBool(),
+			Code:        translate(program, function.Function),
 		})
 	})
 	slices.SortStableFunc(findings.Comparisons, func(a, b Comparison) int { return strings.Compare(a.File, b.File) })

@@ -997,7 +997,7 @@ test "different fields, ToUpper and EqualFold are still unchecked" with scenario
   expect_run("rows", [("rows/rows.go", rows)], 3, printed)
 }
 
-test "a comparison that lower-cases nothing isn't affected by code around it that does"
+test "a lower-cased direction is a setting, whether or not the comparison lower-cases a field"
     with scenarios {
   rows = `
     package rows
@@ -1010,11 +1010,11 @@ test "a comparison that lower-cases nothing isn't affected by code around it tha
     func low(s string) string { return strings.ToLower(s) }
     `
   printed = `
-    rows.go:5: func literal in Query: unchecked: the type of desc isn't known from the files given (rows.go:5)
+    rows.go:5: func literal in Query: passed (the record), for any desc
     rows.go:6: func literal in Query: passed (the record), for any desc
-    2 comparisons: 1 passed, 0 broken, 1 unchecked
+    2 comparisons: 2 passed, 0 broken, 0 unchecked
     `
-  expect_run("rows.go", [("rows.go", rows)], 3, printed)
+  expect_run("rows.go", [("rows.go", rows)], 0, printed)
 }
 
 test "strings.ToLower is known under any import, in other packages and in tagged files"

@@ -20,7 +20,6 @@ type Program struct {
 	SyntaxErrors []error
 
 	searched     map[string]bool
-	groups       []*group
 	packages     []*Package
 	standard     map[string]*Package
 	byImportPath map[string][]*Package
@@ -28,10 +27,6 @@ type Program struct {
 
 	// The constants and array types that IsGuess looks for.
 	guesses map[any]bool
-
-	// The Program that WithToLower uses, the last package that it was asked about, and its copy there.
-	second       *Program
-	copied, copy *Package
 }
 
 // A group is the files of one Go package, whatever they're built for.
@@ -67,43 +62,33 @@ type Package struct {
 // Load takes the contents of Go files and go.mod files, by their names, and the set of folders
 // whose files are all among them.
 func Load(contents map[string][]byte, searched map[string]bool) *Program {
-	positions := token.NewFileSet()
-	groups, syntaxErrors := parse(positions, contents)
-	p := newProgram(positions, searched, groups, "")
-	p.SyntaxErrors = syntaxErrors
+	p := &Program{
+		Positions:    token.NewFileSet(),
+		searched:     searched,
+		byImportPath: map[string][]*Package{},
+		checked:      map[*types.Package]*Package{},
+		guesses:      map[any]bool{},
+	}
+	p.addStandardPackages()
+	for _, g := range p.parse(contents) {
+		p.addPackages(g)
+	}
 	for _, pkg := range p.packages {
 		p.check(pkg)
 	}
 	return p
 }
 
-// newProgram type-checks nothing yet. `moreStrings` has declarations to add to the package strings.
-func newProgram(positions *token.FileSet, searched map[string]bool, groups []*group, moreStrings string) *Program {
-	p := &Program{
-		Positions:    positions,
-		searched:     searched,
-		groups:       groups,
-		byImportPath: map[string][]*Package{},
-		checked:      map[*types.Package]*Package{},
-		guesses:      map[any]bool{},
-	}
-	p.addStandardPackages(moreStrings)
-	for _, g := range groups {
-		p.addPackages(g)
-	}
-	return p
-}
-
-func parse(positions *token.FileSet, contents map[string][]byte) (groups []*group, syntaxErrors []error) {
+func (p *Program) parse(contents map[string][]byte) (groups []*group) {
 	type key struct{ folder, packageName string }
 	byKey := map[key]*group{}
 	for _, name := range slices.Sorted(maps.Keys(contents)) {
 		if path.Base(name) == "go.mod" {
 			continue
 		}
-		file, err := parser.ParseFile(positions, name, contents[name], parser.SkipObjectResolution)
+		file, err := parser.ParseFile(p.Positions, name, contents[name], parser.SkipObjectResolution)
 		if err != nil {
-			syntaxErrors = append(syntaxErrors, err)
+			p.SyntaxErrors = append(p.SyntaxErrors, err)
 			continue
 		}
 		k := key{path.Dir(name), file.Name.Name}
@@ -122,7 +107,7 @@ func parse(positions *token.FileSet, contents map[string][]byte) (groups []*grou
 			g.alwaysBuilt = append(g.alwaysBuilt, file)
 		}
 	}
-	return groups, syntaxErrors
+	return groups
 }
 
 func (p *Program) addPackages(g *group) {

@@ -19,7 +19,8 @@ var standardPackages = map[string]string{
 		func Or[T comparable](values ...T) T { panic(0) }`,
 
 	"strings": `package strings
-		func Compare(a, b string) int`,
+		func Compare(a, b string) int
+		func ToLower(s string) string`,
 
 	"bytes": `package bytes
 		func Compare(a, b []byte) int
@@ -81,12 +82,9 @@ var standardPackages = map[string]string{
 		type Null[T any] struct { V T; Valid bool }`,
 }
 
-func (p *Program) addStandardPackages(moreStrings string) {
+func (p *Program) addStandardPackages() {
 	p.standard = map[string]*Package{}
 	for importPath, source := range standardPackages {
-		if importPath == "strings" {
-			source += "\n" + moreStrings
-		}
 		file, err := parser.ParseFile(p.Positions, importPath, source, parser.SkipObjectResolution)
 		if err != nil {
 			panic(err)
