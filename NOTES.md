@@ -1,8 +1,7 @@
 # Notes
 
 ## Open questions about the spec
-- **Is the `""` that stands in for a missing field a constant, which can't be lower-cased?** It can be, as in `strings.ToLower(a.Owner.GetName())`, since that's a correct comparison that ignores case. Any other constant is unchecked, even as a default, and so is `strings.ToLower("")` itself.
-- **May a function use one field both lower-cased and as it's stored?** It may, as when it breaks ties by the exact spelling, and it counts once. The ticket doesn't say. Comparing the one with the other, as in `strings.ToLower(a.Name) < b.Name`, is unchecked.
+None.
 
 ## Rules that must always hold
 1. Every counterexample really breaks the law that it names, when I put it through my function with its settings as printed.
@@ -10,7 +9,6 @@
 3. My correct field-by-field comparison always passes, even one that ignores case, if it keeps to the operations and size limits in README.md.
 4. A function with an unsupported operation, or too many fields, is marked unchecked and never passed.
 5. I can paste a counterexample's records into a Go test in the function's package, and they compile. They need editing only if they set another package's private fields, or have to name its private type, or their type mentions a type parameter, is local to a function, or is an unnamed type with unknown parts. A private type has to be named if it's the record's own, is behind a pointer that's set, or is a time, or a float that's NaN or infinite. The lines for its settings compile too, where their variables are in scope, unless they name what's private to another package.
-6. A function that reads no setting and lower-cases nothing is reported exactly as it was before settings were checked.
 
 ## Other rules
 - A plain `<` on a float is broken by NaN, which ties with every number. The report says when only a NaN breaks a function.
@@ -23,6 +21,8 @@
 - A pointer may be nil only if the function, or a helper or method that it calls, tests it against nil under some combination that's tried. It may then be nil under all of them. Any other is taken to be set, and a pass names it, unless it's on the way to a setting.
 - A getter's own test of the whole record doesn't count, since protobuf's getters all have one. A getter is a method with no parameters. If it returns a bool, its name's first word also has to be Get or Has, in upper or lower case, so `IsNull` and `Hashed` aren't getters.
 - Times are ordered by their instants, with no monotonic clock readings. A type defined from `time.Time` is a time too. `==` on a record's times, or on two pointers that are both set, is unsupported.
+- The `""` that stands in for a missing field may be lower-cased, as in `strings.ToLower(a.Owner.GetName())`. Lower-casing any other constant is unchecked, even as a default, and so is `strings.ToLower("")` itself.
+- A field that's used both lower-cased and as it's stored counts once. Comparing the one with the other is unchecked.
 - A lower-cased field never equals a constant that has a capital from A to Z. It may be lower-cased again, and a `[]byte` field may be lower-cased as a string.
 - A field that's lower-cased counts, and is listed, from where the result is first compared or converted.
 - Lower-casing a setting inside a comparison is unchecked, even if its values are from `--set`. The reason is `it calls strings.ToLower`, as it is for a constant.
