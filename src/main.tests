@@ -1124,3 +1124,90 @@ test "a direction that was lower-cased before the sort is in the counterexample"
     `
   expect_run("rows", [("rows/rows.go", rows)], 1, printed)
 }
+
+test "a literal that indexes some other slice than its sort's is unchecked" with scenarios {
+  rows = `
+    package rows
+
+    import "sort"
+
+    type Row struct {
+      Name string
+      ID   int
+    }
+
+    func Copy(rows []Row) []Row {
+      sorted := append([]Row(nil), rows...)
+      sort.Slice(sorted, func(i, j int) bool { return rows[i].Name < rows[j].Name })
+      return sorted
+    }
+
+    func Rank(order, scores []int) {
+      sort.SliceStable(order, func(i, j int) bool { return scores[i] < scores[j] })
+    }
+
+    func Tail(rows []Row) {
+      sort.Slice(rows[1:], func(i, j int) bool { return rows[i].ID < rows[j].ID })
+    }
+
+    func Verify(want, got []Row) (bool, int) {
+      less := func(i, j int) bool { return want[i].ID < want[j].ID }
+      return sort.SliceIsSorted(got, less), len(got)
+    }
+    `
+  printed = `
+    rows/rows.go:12: func literal in Copy: unchecked: it indexes rows, but the sort is given sorted (rows/rows.go:12)
+    rows/rows.go:17: func literal in Rank: unchecked: it indexes scores, but the sort is given order (rows/rows.go:17)
+    rows/rows.go:21: func literal in Tail: unchecked: it indexes rows, but the sort is given rows[1:] (rows/rows.go:21)
+    rows/rows.go:25: func literal in Verify: unchecked: it indexes want, but the sort is given got (rows/rows.go:26)
+    4 comparisons: 0 passed, 0 broken, 4 unchecked
+    `
+  expect_run("rows", [("rows/rows.go", rows)], 3, printed)
+}
+
+test "a literal may index its sort's slice through a field, a cut, a pointer or a helper"
+    with scenarios {
+  rows = `
+    package rows
+
+    import "sort"
+
+    type Row struct {
+      Name string
+      ID   int
+    }
+
+    type Table struct{ rows []Row }
+
+    func (t *Table) inOrder(i, j int) bool { return t.rows[i].ID < t.rows[j].ID }
+
+    func Field(table *Table) {
+      sort.Slice(table.rows, func(i, j int) bool { return table.rows[i].Name < table.rows[j].Name })
+    }
+
+    func Method(table *Table) {
+      sort.Slice(table.rows, table.inOrder)
+    }
+
+    func Head(rows []Row, n int) {
+      sort.Slice(rows[:n], func(i, j int) bool { return rows[i].ID < rows[j].ID })
+    }
+
+    func Pointer(rows *[]Row) {
+      sort.Slice(*rows, func(i, j int) bool { return (*rows)[i].ID < (*rows)[j].ID })
+    }
+
+    func Helper(table *Table) {
+      sort.Slice(table.rows, func(i, j int) bool { return table.inOrder(j, i) })
+    }
+    `
+  printed = `
+    rows/rows.go:12: Table.inOrder: passed (ID)
+    rows/rows.go:15: func literal in Field: passed (Name)
+    rows/rows.go:23: func literal in Head: passed (ID)
+    rows/rows.go:27: func literal in Pointer: passed (ID)
+    rows/rows.go:31: func literal in Helper: passed (ID)
+    5 comparisons: 5 passed, 0 broken, 0 unchecked
+    `
+  expect_run("rows", [("rows/rows.go", rows)], 0, printed)
+}
