@@ -5,7 +5,7 @@ None.
 
 ## Rules that must always hold
 1. Every counterexample really breaks the law that it names, when I put it through my function with its settings as printed.
-2. A function that passes has no contradiction, for any three records and any values of its settings that its line covers, whether I name its file or its folder.
+2. A function that passes has no contradiction, for any three records and any values of its settings that its line covers, whether I name its file or its folder. It compares the records that are being sorted, within the limits in README.md.
 3. My correct field-by-field comparison always passes, even one that ignores case, if it keeps to the operations and size limits in README.md.
 4. A function with an unsupported operation, or too many fields, is marked unchecked and never passed.
 5. I can paste a counterexample's records into a Go test in the function's package, and they compile. They need editing only if they set another package's private fields, or have to name its private type, or their type mentions a type parameter, is local to a function, or is an unnamed type with unknown parts. A private type has to be named if it's the record's own, is behind a pointer that's set, or is a time, or a float that's NaN or infinite. The lines for its settings compile too, where their variables are in scope, unless they name what's private to another package.
@@ -41,6 +41,8 @@ None.
 - An integer or a string setting may be compared with the result of a comparison, as with a constant. It may be compared with another setting only if one of them has its values from `--set`.
 - If there are several reasons for a function to be unchecked, the first that's met is given.
 - A name marks a function that returns a bool if it has the word less, greater, before, after or precedes, and not equal, equals, eq, same or not. It marks one that returns a number if it has compare, cmp, comparator or comparison, or starts with by. Those also mark a bool function that uses `<`, `<=`, `>` or `>=`. The name of a variable, field or parameter that holds the function counts too, as does that of a function that returns it as its first result. A function isn't followed into or out of a slice or a map.
+- A literal that's handed to several sorts has to index what each is given, and the first that differs is named. A conversion that changes only a slice's type counts as that slice, and a call, even to a getter, counts as no variable.
+- A literal isn't handed to a sort if its variable is sure to be assigned again before that sort, or gets it only afterwards. Neither is taken to be sure if just one of the two is in a closure, or if the function has a `goto`.
 - A function whose result's type is unknown counts only if it's passed to a sort or has either kind of name, even with `--all`. It's unchecked, and so is one in code that go/types skips, such as a map's entry whose key is unknown.
 - A sort in a file that isn't built on this machine doesn't mark a function in one that is. If only an integration test sorts with `order`, and that's in an ordinary file, it's checked only with `--all`.
 - Folders named vendor or testdata, and names that start with `.` or `_`, are skipped unless they're named on the command line. Test files are read. A link to a folder is followed only if it's named.

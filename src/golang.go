@@ -143,6 +143,7 @@ func translate(source *gosource.Program, comparison *gosource.Function) (code Co
 		return t.refuse(comparison.Node.Pos(), "it is nested too deeply")
 	}
 	program.Variables, program.VariableTypes = t.describeVariables()
+	program.Sorts = t.describeSorts()
 	return CodeTranslated{program}
 }
 
@@ -207,6 +208,17 @@ func (t *translator) describeVariables() (all []Variable, variableTypes []Type) 
 		})
 	}
 	return all, apart.describeTypes()
+}
+
+func (t *translator) describeSorts() (all []Sort) {
+	for _, call := range t.comparison.Sorts() {
+		sort := Sort{Given: validText(types.ExprString(call.Args[0])), CalledAt: validText(t.fileAndLine(call.Pos()))}
+		if slice := t.source.SliceOf(t.comparison.Package.Info, call.Args[0]); slice != nil {
+			sort.Slice = &Access{int(slice.Variable.Pos()), slice.Steps}
+		}
+		all = append(all, sort)
+	}
+	return all
 }
 
 func (t *translator) addFunction(function *gosource.Function) int {

@@ -1,5 +1,5 @@
 // Names the parts of a record, and of the variables that a comparison reaches outside it.
-import ./syntax { Kind, Type, TypeId }
+import ./syntax { Access, Kind, Type, TypeId }
 
 // The name of a pointer's one part.
 pub const pointee = "*"
@@ -15,6 +15,13 @@ pub data Outside { variable: Text, id: Int, route: Route = :whole }
 
 pub fn Location.label(self) -> Text { @route.label() }
 pub fn Outside.label(self) -> Text { @variable + @route.selectors() }
+
+pub fn Outside.access(self) -> Access { Access { variable_id: @id, steps: @route.steps() } }
+
+fn Route.steps(self) -> List<Text> {
+  :part(owner, name) = self else return []
+  owner.steps() + [name]
+}
 
 // The part of a variable that this leads to, as Go code.
 pub fn Route.expression(self, variable: Str) -> Text {

@@ -4,14 +4,14 @@ import ./combinations { Combination }
 import ./fields
 import ./ladders { Ladder, are_domains_of, are_ladders_of, is_ranked, stand_in, with_ranks }
 import ./laws { Style, answer_for, can_be_sorted, is_order }
-import ./layout { ColumnId, Layout, max_fields, too_many_fields }
+import ./layout { ColumnId, Layout, Unsupported, max_fields, too_many_fields }
 import ./locations { Outside, Route }
 import ./reduce
 import ./rows { Rows, is_row }
 import ./samples { Sample }
 import ./search { Domain, Records, Who }
 import ./spellings
-import ./syntax { Program }
+import ./syntax { Program, Sort }
 import ./trees { Tree, Value }
 import ./trials { is_layout_for }
 
@@ -38,7 +38,20 @@ pub fn Model.new(program: Program, combination: Combination, may_be_nil: [Route]
 
   reduce.Reduced { layout, tree, slice } = reduce.reduce(program, combination, may_be_nil)
   ladders = layout.columns.map(column => Ladder(column))
-  assemble(combination, layout, slice, tree, ladders)
+  model = assemble(combination, layout, slice, tree, ladders)
+  if model.slice is some(indexed) { refuse_other_slices(program.sorts, indexed) }
+  model
+}
+
+fn refuse_other_slices(sorts: [Sort], indexed: Outside) {
+  claim if indexed.access() returns access {
+    succeeds == every sort in sorts { sort.slice == access }
+  }
+
+  other = sorts.first_where(sort => sort.slice != indexed.access()) else return
+  fail Unsupported {
+    reason: "it indexes {indexed.label()}, but the sort is given {other.given} ({other.called_at})",
+  }
 }
 
 fn assemble(
@@ -91,6 +104,13 @@ pub fn Model.has_nil(self, record: [Value]) -> Bool {
 pub spec fn Model.is_of(self, program: Program) -> Bool {
   is_layout_for(@layout, program)
     and reduce.is_tree_of(@unranked, program, @combination, @layout, @slice)
+    and @indexes_what_is_sorted(program)
+}
+
+pub spec fn Model.indexes_what_is_sorted(self, program: Program) -> Bool {
+  if @slice is some(indexed) and indexed.access() returns access {
+    every sort in program.sorts { sort.slice == access }
+  }
 }
 
 // A tree that orders the samples sorts any three rows of Go's values.

@@ -70,6 +70,13 @@ pub data Function { variable_count: Size, is_getter: Bool, body: List<Statement>
 // it, and its type is among the program's `variable_types`.
 pub data Variable { id: Int, name: Text, declared_at: Text, type_id: TypeId }
 
+// A variable, and the steps from it to one of its parts. Those are named as in a Route.
+pub data Access { variable_id: Int, steps: List<Text> }
+
+// A call of sort.Slice or the like. `given` is its first argument, as that's written. `slice` is
+// the variable or field that has the same records at the same positions, if there is one.
+pub data Sort { slice: Access?, given: Text, called_at: Text }
+
 // The comparison is the first function, called with `arguments`.
 pub data Program {
   types: List<Type>,
@@ -78,4 +85,5 @@ pub data Program {
   arguments: List<Expr>,
   variables: List<Variable>,
   variable_types: List<Type>,  // This is cut short if the types are too large.
+  sorts: List<Sort>,  // Those that it's handed to, if it's a literal and they're beside it.
 }

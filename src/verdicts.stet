@@ -61,6 +61,12 @@ pub fn judge(comparison: Comparison, given: [Given] = []) -> Verdict {
       == every model in survey.models { is_order_apart_from_nans(style, model.tree, model.domains) }
   }
 
+  // Under any settings, the records that it compares are the ones that each of its sorts moves.
+  claim if result is :passed(survey) | :broken(survey) {
+    comparison.code is :translated(program)
+      and every model in survey.models { model.indexes_what_is_sorted(program) }
+  }
+
   // No value of a setting is left out, and nor is a nil.
   claim if result is :passed(survey) | :broken(survey) {
     survey.is_complete() and survey.agrees_on_nils()

@@ -79,7 +79,7 @@ cases = [
 with open("sorts.go", "w") as file:
     file.write(PREAMBLE + "".join(cases))
 
-run = subprocess.run([os.environ["PROGRAM"], "sorts.go"], capture_output=True, text=True)
+run = subprocess.run([os.environ["PROGRAM"], "."], capture_output=True, text=True)
 verdicts = dict(re.findall(r"func literal in (case\d+): (.*)", run.stdout))
 
 environment = dict(os.environ, GOCACHE=os.path.abspath("go-cache"), GOFLAGS="", CGO_ENABLED="0")

@@ -89,7 +89,7 @@ func (f *Function) value() any {
 }
 
 var sortFunctions = map[string][]string{
-	"sort":                    {"Slice", "SliceStable", "SliceIsSorted"},
+	"sort":                    sliceSorts,
 	"slices":                  slicesSortFunctions,
 	"golang.org/x/exp/slices": slicesSortFunctions,
 }
@@ -99,22 +99,27 @@ var slicesSortFunctions = []string{
 }
 
 func isSort(info *types.Info, call *ast.CallExpr) bool {
-	selector, ok := WithoutTypeArguments(info, call.Fun).(*ast.SelectorExpr)
+	importPath, name := importedName(info, call.Fun)
+	return slices.Contains(sortFunctions[importPath], name)
+}
+
+// importedName takes apart a name such as sort.Slice. For anything else, the path is "".
+func importedName(info *types.Info, expr ast.Expr) (importPath, name string) {
+	selector, ok := WithoutTypeArguments(info, expr).(*ast.SelectorExpr)
 	if !ok {
-		return false
+		return "", ""
 	}
 	qualifier, ok := selector.X.(*ast.Ident)
 	if !ok {
-		return false
+		return "", ""
 	}
-	var importPath string
 	switch object := info.Uses[qualifier].(type) {
 	case *types.PkgName:
 		importPath = object.Imported().Path()
 	case nil: // go/types skipped this call.
 		importPath = qualifier.Name
 	}
-	return slices.Contains(sortFunctions[importPath], selector.Sel.Name)
+	return importPath, selector.Sel.Name
 }
 
 // WithoutTypeArguments turns f[int] into f, and removes parentheses.
@@ -206,15 +211,10 @@ func (f flows) addPackage(pkg *Package) {
 
 func (f flows) addAssignmentsAndCalls(info *types.Info, file *ast.File) {
 	ast.Inspect(file, func(node ast.Node) bool {
+		for target, value := range assignmentsIn(node) {
+			f.add(info, value, holderOf(info, target))
+		}
 		switch node := node.(type) {
-		case *ast.AssignStmt:
-			for i, value := range node.Rhs[:min(len(node.Rhs), len(node.Lhs))] {
-				f.add(info, value, holderOf(info, node.Lhs[i]))
-			}
-		case *ast.ValueSpec:
-			for i, value := range node.Values[:min(len(node.Values), len(node.Names))] {
-				f.add(info, value, holderOf(info, node.Names[i]))
-			}
 		case *ast.KeyValueExpr:
 			f.add(info, node.Value, holderOf(info, node.Key))
 		case *ast.CompositeLit:

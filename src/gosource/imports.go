@@ -2,6 +2,7 @@ package gosource
 
 import (
 	"errors"
+	"go/ast"
 	"go/types"
 	"path"
 	"regexp"
@@ -97,11 +98,12 @@ func (p *Program) needsUnfinished(pkg *Package, seen map[*Package]bool) bool {
 			continue
 		}
 		for _, spec := range file.Imports {
-			importPath := strings.Trim(spec.Path.Value, "\"`")
-			if p.needsUnfinished(p.resolve(importPath, pkg), seen) {
+			if p.needsUnfinished(p.resolve(importPathOf(spec), pkg), seen) {
 				return true
 			}
 		}
 	}
 	return false
 }
+
+func importPathOf(spec *ast.ImportSpec) string { return strings.Trim(spec.Path.Value, "\"`") }

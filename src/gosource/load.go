@@ -52,6 +52,7 @@ type Package struct {
 	isBuiltHere  bool
 	functions    []*Function
 	declarations map[types.Object]*Function
+	sortsOf      map[ast.Node][]*ast.CallExpr
 
 	// A package that's for any build imports only the always-built files of others. Those make up
 	// their forAnyBuild, which is nil if they have none.
@@ -194,4 +195,5 @@ func (p *Program) check(pkg *Package) {
 	p.checked[pkg.Types] = pkg
 	p.findGuesses(pkg)
 	pkg.collectFunctions()
+	pkg.collectSorts()
 }

@@ -1,0 +1,92 @@
+package gosource
+
+import (
+	"go/ast"
+	"go/token"
+	"go/types"
+)
+
+// An Access is a variable, and the steps from it to one of its parts. Embedded structs and the
+// pointers that Go follows by itself are spelled out, as they are in a translated function.
+type Access struct {
+	Variable *types.Var
+	Steps    []string
+}
+
+// The step from a pointer to what it points to. Any other is a field's name.
+const pointeeStep = "*"
+
+// then returns nil for nil.
+func (a *Access) then(step string) *Access {
+	if a != nil {
+		a.Steps = append(a.Steps, step)
+	}
+	return a
+}
+
+// accessOf returns nil if the expression isn't part of a variable, as a call isn't.
+func (p *Program) accessOf(info *types.Info, expr ast.Expr) *Access {
+	switch expr := withoutConversions(info, expr).(type) {
+	case *ast.Ident:
+		if variable, ok := info.ObjectOf(expr).(*types.Var); ok {
+			return &Access{Variable: variable}
+		}
+	case *ast.StarExpr:
+		return p.targetOf(info, expr.X)
+	case *ast.SelectorExpr:
+		selection := info.Selections[expr]
+		if selection == nil {
+			return p.accessOf(info, expr.Sel)
+		}
+		if selection.Kind() == types.FieldVal {
+			return withFields(p.wholeOf(info, expr.X), selection)
+		}
+	}
+	return nil
+}
+
+// targetOf returns what a pointer points to.
+func (p *Program) targetOf(info *types.Info, pointer ast.Expr) *Access {
+	if address, ok := withoutConversions(info, pointer).(*ast.UnaryExpr); ok && address.Op == token.AND {
+		return p.accessOf(info, address.X)
+	}
+	return p.accessOf(info, pointer).then(pointeeStep)
+}
+
+// wholeOf follows a pointer, as Go does to reach a part of what it points to.
+func (p *Program) wholeOf(info *types.Info, expr ast.Expr) *Access {
+	if isPointer(info.TypeOf(expr)) {
+		return p.targetOf(info, expr)
+	}
+	return p.accessOf(info, expr)
+}
+
+func withFields(access *Access, selection *types.Selection) *Access {
+	t := Pointee(selection.Recv())
+	for _, index := range selection.Index() {
+		if isPointer(t) {
+			access, t = access.then(pointeeStep), Pointee(t)
+		}
+		fields, ok := t.Underlying().(*types.Struct)
+		if !ok {
+			return nil // go/types found an error in this type later on.
+		}
+		access, t = access.then(fields.Field(index).Name()), fields.Field(index).Type()
+	}
+	return access
+}
+
+func isPointer(t types.Type) bool { return IsKnown(t) && Pointee(t) != t }
+
+// withoutConversions removes parentheses, and the conversions that change only a value's type.
+func withoutConversions(info *types.Info, expr ast.Expr) ast.Expr {
+	call, ok := ast.Unparen(expr).(*ast.CallExpr)
+	if !ok || !info.Types[call.Fun].IsType() || len(call.Args) != 1 {
+		return ast.Unparen(expr)
+	}
+	from, to := info.TypeOf(call.Args[0]), info.TypeOf(call.Fun)
+	if IsKnown(from) && (types.IsInterface(to) || types.IdenticalIgnoreTags(Pointee(from).Underlying(), Pointee(to).Underlying())) {
+		return withoutConversions(info, call.Args[0])
+	}
+	return call
+}

@@ -1,0 +1,70 @@
+package gosource
+
+import (
+	"go/ast"
+	"go/constant"
+	"go/types"
+	"slices"
+)
+
+// The sorts that take a slice, and a function of two positions in it.
+var sliceSorts = []string{"Slice", "SliceStable", "SliceIsSorted"}
+
+// collectSorts finds the calls of those, and the literals that each is handed.
+func (pkg *Package) collectSorts() {
+	pkg.sortsOf = map[ast.Node][]*ast.CallExpr{}
+	for _, file := range pkg.files {
+		if !slices.ContainsFunc(file.Imports, isImportOfSort) {
+			continue
+		}
+		isSliceSort := func(expr ast.Expr) bool { return namesSliceSort(pkg.Info, file, expr) }
+		for _, decl := range file.Decls {
+			locals := localsOf(pkg.Info, decl)
+			for node := range ast.Preorder(decl) {
+				call, ok := node.(*ast.CallExpr)
+				if !ok || len(call.Args) != 2 || !slices.ContainsFunc(locals.origins(call.Fun), isSliceSort) {
+					continue
+				}
+				for _, function := range locals.origins(call.Args[1]) {
+					pkg.sortsOf[function] = append(pkg.sortsOf[function], call)
+				}
+			}
+		}
+	}
+}
+
+func isImportOfSort(spec *ast.ImportSpec) bool { return importPathOf(spec) == "sort" }
+
+func namesSliceSort(info *types.Info, file *ast.File, expr ast.Expr) bool {
+	if name, ok := expr.(*ast.Ident); ok {
+		isDotImport := func(spec *ast.ImportSpec) bool { return isImportOfSort(spec) && spec.Name.String() == "." }
+		return slices.Contains(sliceSorts, name.Name) && slices.ContainsFunc(file.Imports, isDotImport)
+	}
+	importPath, name := importedName(info, expr)
+	return importPath == "sort" && slices.Contains(sliceSorts, name)
+}
+
+// Sorts returns the calls of sort.Slice and the like that a literal is handed to, directly or through
+// local variables. There are none for any other function.
+func (f *Function) Sorts() []*ast.CallExpr { return f.Package.sortsOf[f.Node] }
+
+// SliceOf returns the variable or field whose positions are the same as this slice's, or nil.
+func (p *Program) SliceOf(info *types.Info, slice ast.Expr) *Access {
+	cut, ok := withoutConversions(info, slice).(*ast.SliceExpr)
+	if !ok {
+		return p.accessOf(info, slice)
+	}
+	if cut.Low == nil || p.constantIndex(info, cut.Low) == "0" {
+		return p.SliceOf(info, cut.X)
+	}
+	return nil
+}
+
+// constantIndex returns an integer constant in decimal, and "" for anything else.
+func (p *Program) constantIndex(info *types.Info, index ast.Expr) string {
+	value := info.Types[index].Value
+	if value == nil || p.IsGuess(info, index) || constant.ToInt(value).Kind() != constant.Int {
+		return ""
+	}
+	return constant.ToInt(value).ExactString()
+}

@@ -1,0 +1,59 @@
+// Tests what a verdict takes from the code around a comparison, such as the sort that it's handed
+// to.
+import ./golang { File, Go }
+import ./report
+import ./verdicts
+
+const preamble =
+  `package db; import ("sort"; . "sort"); type Row struct{ ID int }; var xs, ys []Row`
+
+fn file(name: Str, text: Str) -> File { File { name, contents: copy text.bytes } }
+
+// The first line of each report, from its verdict on.
+fn verdicts_on(source: Str, beside: [File] = []) -> List<Text> {
+  Go.find([file("a.go", "{preamble}\n{source}")] + beside, true).comparisons.map(found => {
+    heading = copy report.describe(found, verdicts.judge(found)).lines()[0]
+    copy heading.trim_prefix("{found.file}:{found.line}: {found.name}: ")
+  })
+}
+
+const by_xs = `func(i, j int) bool { return xs[i].ID < xs[j].ID }`
+
+test "a literal has to suit every sort that it's handed to, however the sort is named" {
+  (body, given) = each(
+    (`f := LESS; sort.Slice(xs, f); sort.SliceStable(ys[:2], f); sort.Slice(nil, f)`, "ys[:2]"),
+    (`_ = SliceIsSorted(ys, LESS)`, "ys"),
+    (`do := sort.Slice; if on { do = sort.SliceStable }; do(ys, LESS)`, "ys"),
+    (`if less == nil { less = LESS }; sort.Slice(ys, less)`, "ys"),
+    (`f := LESS; xs := xs; sort.Slice(xs, f)`, "xs"),
+    (`const from int = Unknown; sort.Slice(xs[from:], LESS)`, "xs[from:]"),
+  )
+
+  source = "func run(on bool, less func(i, j int) bool) \{ {body.replace("LESS", by_xs)} }"
+  expect verdicts_on(source) == ["unchecked: it indexes xs, but the sort is given {given} (a.go:2)"]
+}
+
+test "any other function is trusted to index the right slice" {
+  source = each(
+    `var less = LESS; func run() { sort.Slice(ys, less) }`,
+    `var less func(i, j int) bool; func run() { less = LESS; sort.Slice(ys, less) }`,
+    `func run(s struct{ less func(i, j int) bool }) { s.less = LESS; sort.Slice(ys, s.less) }`,
+    `func run() { get := func() func(i, j int) bool { return LESS }; sort.Slice(ys, get()) }`,
+    `func run() { use := func(f func(i, j int) bool) { sort.Slice(ys, f) }; use(LESS) }`,
+    `func less(i, j int) bool { return xs[i].ID < xs[j].ID }; func run() { sort.Slice(ys, less) }`,
+  )
+
+  expect verdicts_on(source.replace("LESS", by_xs)) == ["passed (ID)"]
+}
+
+test "the wrong slice is unchecked under any one setting, or if the order is broken too" {
+  (body, verdict) = each(
+    (`if on { return ys[i].ID < ys[j].ID }; return xs[i].ID < xs[j].ID`, "it indexes xs"),
+    (`if on { return xs[i].ID < xs[j].ID }; return ys[i].ID < ys[j].ID`, "it indexes xs"),
+    (`return xs[i].ID <= xs[j].ID`, "it indexes xs"),
+    (`return xs[i].ID < ys[j].ID`, "it reads both xs and ys"),
+  )
+
+  source = "func run(on bool) \{ sort.Slice(ys, func(i, j int) bool \{ {body} }) }"
+  expect verdicts_on(source)[0].starts_with("unchecked: {verdict}")
+}
