@@ -1211,3 +1211,56 @@ test "a literal may index its sort's slice through a field, a cut, a pointer or 
     `
   expect_run("rows", [("rows/rows.go", rows)], 0, printed)
 }
+
+test "comparing only positions is unchecked, and comparing two integers isn't" with scenarios {
+  rows = `
+    package rows
+
+    import (
+      "slices"
+      "sort"
+    )
+
+    type Row struct{ ID int }
+
+    func Reverse(rows []Row) {
+      sort.Slice(rows, func(i, j int) bool { return i > j })
+    }
+
+    func ascending(a, b int) bool { return a < b }
+
+    func Numbers(nums []int) {
+      sort.SliceStable(nums, ascending)
+      slices.SortFunc(nums, compareInts)
+    }
+
+    type byID []Row
+
+    func (s byID) Len() int           { return len(s) }
+    func (s byID) Swap(i, j int)      { s[i], s[j] = s[j], s[i] }
+    func (s byID) Less(i, j int) bool { return i < j }
+
+    type IntOrder struct{}
+
+    func (IntOrder) Less(i, j int) bool { return i < j }
+
+    func compareInts(i, j int) int {
+      if i < j {
+        return -1
+      }
+      if i > j {
+        return 1
+      }
+      return 0
+    }
+    `
+  printed = `
+    rows/rows.go:11: func literal in Reverse: unchecked: it compares positions, and not only records
+    rows/rows.go:14: ascending: unchecked: it compares positions, and not only records
+    rows/rows.go:25: byID.Less: unchecked: it compares positions, and not only records
+    rows/rows.go:29: IntOrder.Less: passed (the record)
+    rows/rows.go:31: compareInts: passed (the record)
+    5 comparisons: 2 passed, 0 broken, 3 unchecked
+    `
+  expect_run("rows", [("rows/rows.go", rows)], 3, printed)
+}
