@@ -57,3 +57,50 @@ test "the wrong slice is unchecked under any one setting, or if the order is bro
   source = "func run(on bool) \{ sort.Slice(ys, func(i, j int) bool \{ {body} }) }"
   expect verdicts_on(source)[0].starts_with("unchecked: {verdict}")
 }
+
+// Each of these gives a sort a function with the parameters and the body in F.
+const routes_to_positions: List<Text> = [
+  `func run() { sort.Slice(xs, func F) }`,
+  `func run() { do := SliceStable; do(xs, func F) }`,
+  `func f F; func run() { _ = sort.SliceIsSorted(xs, f) }`,
+  `var f = func F; func run() { sort.SliceStable(xs, f) }`,
+  `func (Row) f F; func run() { sort.Slice(xs, Row{}.f) }`,
+  `func use(f func(int, int) bool) { sort.Slice(xs, f) }; func run() { use(func F) }`,
+  `func get() func(int, int) bool { return func F }; func run() { sort.Slice(xs, get()) }`,
+  `type S struct{ f func(int, int) bool }; func run() { s := S{func F}; sort.Slice(xs, s.f) }`,
+  `type S []Row; func (S) Less F; func (S) Swap(i, j int) {}`,
+  `type S[T any] []T; func (S[T]) Less F; func (*S[T]) Swap(i, j int) {}`,
+  `type S []Row; type A = S; func (A) Less F; func (S) Swap(i, j int) {}`,
+  `type B []Row; type S struct{ *B }; func (*S) Less F; func (B) Swap(i, j int) {}`,
+  `type S struct{ B }; type B interface{ Swap(i, j int) }; func (S) Less F`,
+]
+
+// These give it to no sort, or only its answers.
+const routes_to_integers: List<Text> = [
+  `func run() { f := func F; _ = f }`,
+  `func f F; func run() { slices.SortFunc([]int{}, f) }`,
+  `func f F; func run() { sort.Slice(xs, func(i, j int) bool { return f(xs[i].ID, xs[j].ID) }) }`,
+  `type S struct{ *S; b B }; type B []Row; func (S) Less F; func (B) Swap(i, j int) {}`,
+  `type S B; type B []Row; func (S) Less F; func (B) Swap(i, j int) {}`,
+  `type S []Row; func (S) Before F; func (S) Swap(i, j int) {}`,
+]
+
+test "positions are never compared, however a sort gets them, and other integers may be" {
+  (body, on_integers, uses_parameters) = each(
+    (`return i < j`, "passed (the record)", true),
+    (`return i >= j`, "broken", true),
+    (`x := j; return i == 0 && x != 0`, "passed (the record)", true),
+    (`return above(i, j, 0)`, "passed (the record)", true),
+    (`i, j = j, i; return false`, "passed (no fields)", false),
+    (`return true`, "broken", false),
+  )
+
+  route = each(routes_to_positions + routes_to_integers)
+  source = route.replace(" F", "(i, j int) bool \{ {body} }")
+  verdict = verdicts_on("{source}; func above(x, y, _ int) bool \{ return x > y }")[0]
+  if uses_parameters and routes_to_positions.has(route) {
+    expect verdict == "unchecked: it compares positions, and not only records"
+  } else {
+    expect verdict == on_integers
+  }
+}
