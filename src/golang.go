@@ -42,7 +42,7 @@ func Find(files []File, takeLookalikes bool) Findings {
 			Line:        position.Line,
 			Name:        function.Name,
 			ReturnsBool: function.ReturnsBool(),
-			Code:        translate(program, function.Function),
+			Code:        translate(program, function),
 		})
 	})
 	slices.SortStableFunc(findings.Comparisons, func(a, b Comparison) int { return strings.Compare(a.File, b.File) })
@@ -81,7 +81,7 @@ func levelsIn(value reflect.Value) (levels int) {
 // and panics with a CodeUnsupported at anything else.
 type translator struct {
 	source     *gosource.Program
-	comparison *gosource.Function
+	comparison gosource.Candidate
 	functions  []Function
 	types      []types.Type
 	fieldNames map[string]bool
@@ -114,7 +114,7 @@ type scope struct {
 	addressed, reassigned map[int]bool
 }
 
-func translate(source *gosource.Program, comparison *gosource.Function) (code Code) {
+func translate(source *gosource.Program, comparison gosource.Candidate) (code Code) {
 	defer func() {
 		if stopped := recover(); stopped != nil {
 			unsupported, ok := stopped.(CodeUnsupported)
@@ -133,7 +133,7 @@ func translate(source *gosource.Program, comparison *gosource.Function) (code Co
 	if !comparison.IsTyped() {
 		return t.refuse(comparison.Node.Pos(), "its types aren't known from the files given")
 	}
-	t.addFunction(comparison)
+	t.addFunction(comparison.Function)
 	recordType, arguments := t.arguments()
 	program := Program{RecordType: t.typeID(recordType), Functions: t.functions, Arguments: arguments}
 	if program.Types = t.describeTypes(); len(program.Types) < len(t.types) {
@@ -174,6 +174,9 @@ func (t *translator) arguments() (recordType types.Type, arguments []Expr) {
 	switch {
 	case t.elementType != nil && isBasic(left, types.IsInteger):
 		return t.elementType, append(arguments, ExprPosition{SideLeft}, ExprPosition{SideRight})
+	case t.comparison.TakesPositions:
+		// It has no records to look at, so a counterexample shows the integers.
+		return left, append(arguments, ExprPosition{SideLeft}, ExprPosition{SideRight})
 	case types.Identical(left, right):
 		return left, append(arguments, ExprRecord{SideLeft}, ExprRecord{SideRight})
 	case types.Identical(left, types.NewPointer(right)):

@@ -315,6 +315,8 @@ test "a tagged file is checked alone if a name is declared twice" {
   expect found.map(heading => heading.contains(": passed")) == [not is_alone, true]
 }
 
+const compares_positions = "unchecked: it compares positions, and not only records"
+
 test "tagged files add their own comparisons, in order, and change nothing in the others" {
   rows = `
     package db; import "sort"
@@ -337,9 +339,9 @@ test "tagged files add their own comparisons, in order, and change nothing in th
   built: List<File> = [file("rows.go", rows), file("plain.go", plain)]
   files = built + [file("a_test.go", tagged + own), file("z_test.go", tagged + own)]
   added = [
-    ":5: varies: passed (the record)",
+    ":5: varies: {compares_positions}",
     ":6: Row.Less: broken",
-    ":7: func literal in run: passed (the record)",
+    ":7: func literal in run: {compares_positions}",
   ]
 
   expect headings(files)
@@ -405,7 +407,7 @@ test "a tagged file's sorts still reach into the packages that it imports" {
     `
   files = [file("go.mod", "module db"), file("a.go", tagged + source), file("order/b.go", order)]
   expect headings(files)
-    == ["a.go:4: falling: passed (the record)", "order/b.go:2: Rising: passed (the record)"]
+    == ["a.go:4: falling: {compares_positions}", "order/b.go:2: Rising: {compares_positions}"]
 }
 
 // The lines that make the first record of a counterexample.

@@ -104,3 +104,25 @@ test "positions are never compared, however a sort gets them, and other integers
     expect verdict == on_integers
   }
 }
+
+test "a sort or a Swap makes positions of two integers from a file for any build" {
+  top = each("", "//go:build integration\n\n")
+  (declared, beside) = each(
+    (`func less(i, j int) bool`, `import "sort"; func run() { sort.Slice(xs, less) }`),
+    (`func less[T ~int](i, j T) bool`, `import "sort"; func run() { sort.Slice(xs, less[int]) }`),
+    (`type S []Row; func (S) Less(i, j int) bool`, `func (S) Swap(i, j int) {}`),
+    (
+      `type B []Row; type S struct{ B }; func (S) Less(i, j int) bool`,
+      `func (B) Swap(i, j int) {}`,
+    ),
+  )
+
+  expect verdicts_on("{declared} \{ return i < j }", [file("b.go", "{top}package db; {beside}")])
+    == ["unchecked: it compares positions, and not only records"]
+}
+
+test "a Swap doesn't make positions of records, or of a receiver" {
+  less = each(`Less(a, b string) bool { return a < b }`, `Less(other N) bool { return n < other }`)
+  expect verdicts_on("type N int; func (N) Swap(i, j int) \{}; func (n N) {less}")
+    == ["passed (the record)"]
+}

@@ -16,45 +16,51 @@ type Candidate struct {
 
 	// IsComparison says that it's passed to a sort, or is named as a comparison would be.
 	IsComparison bool
+
+	// TakesPositions says that a sort calls it with two positions in a slice, whether or not it indexes one.
+	TakesPositions bool
 }
 
 // VisitCandidates goes through each file's candidates in order. Each has to be translated before
 // `visit` returns.
 func (p *Program) VisitCandidates(visit func(Candidate)) {
-	flows := flows{holders: map[any]map[any]bool{}, sorts: map[any]bool{}}
+	flows := flows{holders: map[any]map[any]bool{}, sorts: map[any]bool{}, sliceSorts: map[any]bool{}}
 	for _, pkg := range p.packages {
 		flows.addPackage(pkg)
 	}
-	consider := func(f *Function) {
-		if f.Operands() == nil {
-			return
-		}
-		isComparison := flows.showComparison(f, f.value(), map[any]bool{})
-		if isComparison || !f.hasUnknownResult() {
-			visit(Candidate{f, isComparison})
+	var builtHere []Candidate
+	finish := func(f Candidate) {
+		if f.IsComparison || !f.hasUnknownResult() {
+			f.TakesPositions = flows.showPositions(f.Function) || p.isSortersLess(f.Function)
+			visit(f)
 		}
 	}
 
 	// These come first, so that what's learned below can't change which of them count.
 	for _, pkg := range p.packages {
 		for _, f := range pkg.functions {
-			if pkg.isBuiltHere {
-				consider(f)
+			if pkg.isBuiltHere && f.Operands() != nil {
+				builtHere = append(builtHere, Candidate{Function: f, IsComparison: flows.showComparison(f)})
 			}
 		}
 	}
 	for _, alone := range p.packages {
-		if alone.isBuiltHere || !slices.ContainsFunc(alone.functions, (*Function).mayCompare) {
+		if alone.isBuiltHere || len(alone.sliceSorts) == 0 && !slices.ContainsFunc(alone.functions, (*Function).mayCompare) {
 			continue
 		}
 		p.withAlwaysBuilt(alone, func(together *Package) {
 			flows.addPackage(together)
 			for _, f := range together.functions {
-				if file := alone.files[0]; file.Pos() <= f.Node.Pos() && f.Node.End() <= file.End() {
-					consider(f)
+				if file := alone.files[0]; file.Pos() <= f.Node.Pos() && f.Node.End() <= file.End() && f.Operands() != nil {
+					finish(Candidate{Function: f, IsComparison: flows.showComparison(f)})
 				}
 			}
 		})
+	}
+
+	// Parameters are positions even if it's only in another build that they're given any.
+	for _, f := range builtHere {
+		finish(f)
 	}
 }
 
@@ -63,8 +69,8 @@ type flows struct {
 	// The variables, fields and parameters that a value is put in, and the functions that return it.
 	holders map[any]map[any]bool
 
-	// The values that are passed to a sort.
-	sorts map[any]bool
+	// The values that are passed to a sort, and to one that calls them with positions.
+	sorts, sliceSorts map[any]bool
 }
 
 // Unlike a types.Object, a declaration is the same each time that its file is type-checked.
@@ -207,6 +213,9 @@ func (f flows) addPackage(pkg *Package) {
 	for _, function := range pkg.functions {
 		f.addResults(function)
 	}
+	for _, call := range pkg.sliceSorts {
+		f.sliceSorts[valueOf(pkg.Info, call.Args[1])] = true
+	}
 }
 
 func (f flows) addAssignmentsAndCalls(info *types.Info, file *ast.File) {
@@ -266,21 +275,40 @@ func (f flows) addResults(function *Function) {
 	})
 }
 
-// showComparison follows a function from holder to holder, looking for a sort or a telling name.
-func (f flows) showComparison(function *Function, value any, seen map[any]bool) bool {
+// leadTo follows a function from holder to holder, until it comes to one that's wanted.
+func (f flows) leadTo(value any, isWanted func(value any) bool, seen map[any]bool) bool {
 	if seen[value] {
 		return false
 	}
 	seen[value] = true
-	if declared, ok := value.(declaration); f.sorts[value] || ok && namesComparison(declared.name, function) {
+	if isWanted(value) {
 		return true
 	}
 	for holder := range f.holders[value] {
-		if f.showComparison(function, holder, seen) {
+		if f.leadTo(holder, isWanted, seen) {
 			return true
 		}
 	}
 	return false
+}
+
+// showComparison looks for a sort or a telling name.
+func (f flows) showComparison(function *Function) bool {
+	isTelling := func(value any) bool {
+		declared, ok := value.(declaration)
+		return f.sorts[value] || ok && namesComparison(declared.name, function)
+	}
+	return f.leadTo(function.value(), isTelling, map[any]bool{})
+}
+
+// showPositions looks at the function's type too, since a generic holder may hold several kinds.
+func (f flows) showPositions(function *Function) bool {
+	params := function.Signature.Params()
+	_, isGeneric := types.Unalias(params.At(0).Type()).(*types.TypeParam)
+	if !function.ReturnsBool() || params.Len() != 2 || !isGeneric && !isInteger(params.At(0).Type()) {
+		return false
+	}
+	return f.leadTo(function.value(), func(value any) bool { return f.sliceSorts[value] }, map[any]bool{})
 }
 
 var wordInName = regexp.MustCompile(`[A-Z]?[a-z]+|[A-Z]+\b`)

@@ -52,7 +52,10 @@ type Package struct {
 	isBuiltHere  bool
 	functions    []*Function
 	declarations map[types.Object]*Function
-	sortsOf      map[ast.Node][]*ast.CallExpr
+
+	// The calls of sort.Slice and the like, and those of them that each literal is handed to.
+	sliceSorts []*ast.CallExpr
+	sortsOf    map[ast.Node][]*ast.CallExpr
 
 	// A package that's for any build imports only the always-built files of others. Those make up
 	// their forAnyBuild, which is nil if they have none.

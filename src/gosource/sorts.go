@@ -25,6 +25,7 @@ func (pkg *Package) collectSorts() {
 				if !ok || len(call.Args) != 2 || !slices.ContainsFunc(locals.origins(call.Fun), isSliceSort) {
 					continue
 				}
+				pkg.sliceSorts = append(pkg.sliceSorts, call)
 				for _, function := range locals.origins(call.Args[1]) {
 					pkg.sortsOf[function] = append(pkg.sortsOf[function], call)
 				}
@@ -67,4 +68,40 @@ func (p *Program) constantIndex(info *types.Info, index ast.Expr) string {
 		return ""
 	}
 	return constant.ToInt(value).ExactString()
+}
+
+// isSortersLess is true of a method Less of two integers, if its type has a Swap.
+func (p *Program) isSortersLess(f *Function) bool {
+	receiver, params := f.Signature.Recv(), f.Signature.Params()
+	if receiver == nil || f.Object.Name() != "Less" || params.Len() != 2 || !isInteger(params.At(0).Type()) {
+		return false
+	}
+	return p.hasSwap(receiver.Type(), map[types.Type]bool{})
+}
+
+// hasSwap counts one that's in any build, or that the type gets by embedding.
+func (p *Program) hasSwap(t types.Type, seen map[types.Type]bool) bool {
+	t = types.Unalias(Pointee(t))
+	if named, ok := t.(*types.Named); ok {
+		t = named.Origin() // A generic type's instances may go on without end.
+	}
+	if seen[t] {
+		return false
+	}
+	seen[t] = true
+	if p.MayHaveMethod(t, "Swap") || types.NewMethodSet(t).Lookup(nil, "Swap") != nil {
+		return true
+	}
+	fields, ok := t.Underlying().(*types.Struct)
+	for i := 0; ok && i < fields.NumFields(); i++ {
+		if field := fields.Field(i); field.Embedded() && p.hasSwap(field.Type(), seen) {
+			return true
+		}
+	}
+	return false
+}
+
+func isInteger(t types.Type) bool {
+	basic, ok := t.Underlying().(*types.Basic)
+	return ok && basic.Info()&types.IsInteger != 0
 }
