@@ -1264,3 +1264,91 @@ test "comparing only positions is unchecked, and comparing two integers isn't" w
     `
   expect_run("rows", [("rows/rows.go", rows)], 3, printed)
 }
+
+test "a function isn't called broken if two of its settings may be one variable" with scenarios {
+  rows = `
+    package rows
+
+    import "sort"
+
+    type Row struct{ ID int }
+
+    type Order struct{ Desc bool }
+
+    type Query struct{ Order Order }
+
+    func Address(rows []Row, q Query) {
+      o := &q.Order
+      sort.Slice(rows, func(i, j int) bool {
+        return o.Desc && rows[i].ID > rows[j].ID || !q.Order.Desc && rows[i].ID < rows[j].ID
+      })
+    }
+
+    func Pointer(rows []Row, p *Order) {
+      o := p
+      sort.Slice(rows, func(i, j int) bool {
+        return o.Desc && rows[i].ID > rows[j].ID || !p.Desc && rows[i].ID < rows[j].ID
+      })
+    }
+
+    func Either(rows []Row, q Query) {
+      o := &q.Order
+      sort.Slice(rows, func(i, j int) bool {
+        if o.Desc || q.Order.Desc {
+          return rows[i].ID > rows[j].ID
+        }
+        return rows[i].ID < rows[j].ID
+      })
+    }
+    `
+  printed = `
+    rows/rows.go:13: func literal in Address: unchecked: o.Desc and q.Order.Desc may be one variable
+    rows/rows.go:20: func literal in Pointer: unchecked: o.Desc and p.Desc may be one variable
+    rows/rows.go:27: func literal in Either: passed (ID), for any o.Desc and any q.Order.Desc
+    3 comparisons: 1 passed, 0 broken, 2 unchecked
+    `
+  expect_run("rows", [("rows/rows.go", rows)], 3, printed)
+}
+
+test "a pointer to one field leaves the settings in another separate" with scenarios {
+  rows = `
+    package rows
+
+    import "sort"
+
+    type Row struct{ ID int }
+
+    type Order struct{ Desc bool }
+
+    type Query struct{ First, Second Order }
+
+    func Keys(rows []Row, q Query) {
+      o := &q.First
+      sort.Slice(rows, func(i, j int) bool {
+        return o.Desc && rows[i].ID > rows[j].ID || !q.Second.Desc && rows[i].ID < rows[j].ID
+      })
+    }
+    `
+  printed = `
+    rows/rows.go:13: func literal in Keys: broken
+      The order is circular, for these elements of rows:
+        o.Desc = true
+        q.Second.Desc = false
+        a := Row{ID: 2}
+        b := Row{ID: 1}
+        less(a, b) == true
+        less(b, a) == true
+      The ties are inconsistent, for these elements of rows:
+        o.Desc = true
+        q.Second.Desc = false
+        a := Row{ID: 2}
+        b := Row{ID: 1}
+        c := Row{ID: 2}
+        less(a, b) == true
+        less(b, c) == true
+        less(a, c) == false
+        less(c, a) == false
+    1 comparison: 0 passed, 1 broken, 0 unchecked
+    `
+  expect_run("rows", [("rows/rows.go", rows)], 1, printed)
+}
