@@ -1,10 +1,10 @@
 # Notes
 
 ## Open questions about the spec
-None.
+- **Is a field or an element a "pointer variable", when it comes to two settings being one?** It's taken to be, so `s.order = &q.Order` and `*pp = p` count as `o = p` does, since leaving them out gives false counterexamples. A struct literal such as `sorter{order: &q.Order}` isn't an assignment, and so doesn't count.
 
 ## Rules that must always hold
-1. Every counterexample really breaks the law that it names, when I put it through my function with its settings as printed.
+1. Every counterexample really breaks the law that it names, when I put it through my function with its settings as printed, unless they share a variable in a way that README.md says isn't followed.
 2. A function that passes has no contradiction, for any three records and any values of its settings that its line covers, whether I name its file or its folder. It compares the records that are being sorted, within the limits in README.md.
 3. My correct field-by-field comparison always passes, even one that ignores case, if it keeps to the operations and size limits in README.md.
 4. A function with an unsupported operation, or too many fields, is marked unchecked and never passed.
@@ -36,6 +36,7 @@ None.
 - A setting counts only if its value is used, in code that can run under a combination that's tried. One that's only copied isn't listed, doesn't count towards the limit of 8, and isn't affected by `--set`.
 - A setting's name spells out embedded structs, as in `s.Order.Desc`. Another package's variable has that package's name in front, as in `config.Desc`.
 - Two settings of one function can have the same name, such as a captured `desc` and a helper's package-level one. They vary apart, and in a counterexample each has a comment that says where its variable is declared.
+- An assignment to a pointer counts wherever it is and whenever it runs, even if a later one undoes it. One in a file that isn't built on this machine counts only for that file's functions. Two elements of a slice, an array or a map may be one unless their indexes are different constants.
 - A counterexample gives a value even to a setting that makes no difference to it. That's the first one from `--set`, if there is any.
 - If a function that has settings panics with a nil in either record, the counterexample puts it in `a`.
 - An integer or a string setting may be compared with the result of a comparison, as with a constant. It may be compared with another setting only if one of them has its values from `--set`.

@@ -144,6 +144,9 @@ func translate(source *gosource.Program, comparison gosource.Candidate) (code Co
 	}
 	program.Variables, program.VariableTypes = t.describeVariables()
 	program.Sorts = t.describeSorts()
+	for _, each := range source.PointerAssignments(comparison.Function, t.outsideVariables) {
+		program.Pointers = append(program.Pointers, PointerAssignment{*describeAccess(each.Pointer), *describeAccess(each.Target)})
+	}
 	return CodeTranslated{program}
 }
 
@@ -215,13 +218,20 @@ func (t *translator) describeVariables() (all []Variable, variableTypes []Type) 
 
 func (t *translator) describeSorts() (all []Sort) {
 	for _, call := range t.comparison.Sorts() {
-		sort := Sort{Given: validText(types.ExprString(call.Args[0])), CalledAt: validText(t.fileAndLine(call.Pos()))}
-		if slice := t.source.SliceOf(t.comparison.Package.Info, call.Args[0]); slice != nil {
-			sort.Slice = &Access{int(slice.Variable.Pos()), slice.Steps}
-		}
-		all = append(all, sort)
+		all = append(all, Sort{
+			Slice:    describeAccess(t.source.SliceOf(t.comparison.Package.Info, call.Args[0])),
+			Given:    validText(types.ExprString(call.Args[0])),
+			CalledAt: validText(t.fileAndLine(call.Pos())),
+		})
 	}
 	return all
+}
+
+func describeAccess(access *gosource.Access) *Access {
+	if access == nil {
+		return nil
+	}
+	return &Access{int(access.Variable.Pos()), access.Steps}
 }
 
 func (t *translator) addFunction(function *gosource.Function) int {

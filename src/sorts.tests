@@ -126,3 +126,68 @@ test "a Swap doesn't make positions of records, or of a receiver" {
   expect verdicts_on("type N int; func (N) Swap(i, j int) \{}; func (n N) {less}")
     == ["passed (the record)"]
 }
+
+const orders =
+  `type Order struct{ Desc bool; Next *Order }; var q, r Order; var o, p *Order; var keys []Order`
+
+// The verdict on a function that's broken just if these two can differ.
+fn verdict_with(one: Str, other: Str, beside: [File]) -> Text {
+  less = "func less(a, b int) bool \{ return {one} && a > b || !{other} && a < b }"
+  verdicts_on("{orders}; {less}", [file("go.mod", "module db")] + beside)[0]
+}
+
+test "two settings are one only by assignments, wherever those are in this machine's build" {
+  (code, is_shared) = each(
+    (`func f() { o, p = &q, &q }`, true),
+    (`var m = &q; func f() { o = m }; func g() { p = &q }`, true),
+    (`func f() { m := new(Order); o = m; p = m }`, true),
+    (`func f(m *Order) { m.Next = p; o = m.Next }`, true),
+    (`func f() { m := &o; *m = p }`, true),
+    (`func f(n int) { o, p = &keys[n], &keys[1] }`, true),
+    (`func f(m map[string]*Order) { o, _ = m["id"]; p = m["id"] }`, true),
+    (`func f(m map[string]*Order) { o, p = m["id"], m["name"] }`, false),
+    (`func f() { o, p = &keys[0], &keys[1] }`, false),
+    (`func f() { o, p = &q, &r }`, false),
+    (`func f() { m := o; m = p; _ = m }`, false),
+    (`func f() { o, p = &Order{}, &Order{} }`, false),
+    (`func f() { m := q; o, p = &m, &q; *o = *p }`, false),
+    (`func f() { o = o.Next; p = p.Next }`, false),
+    (`func f(m *Order) { o = m }; func g() { f(p) }`, false),
+    (`func f() *Order { return p }; func g() { o = f() }`, false),
+  )
+
+  (name, is_built) = each(("b.go", true), ("b_plan9.go", false))
+  expect verdict_with("p.Desc", "o.Desc", [file(name, "package db; {code}")])
+    == if is_shared and is_built {
+      "unchecked: o.Desc and p.Desc may be one variable"
+    } else {
+      "broken"
+    }
+}
+
+test "another package's assignments count, and so do a tagged file's for its own functions" {
+  config = `package config; var Desc bool; var Reverse = &Desc`
+  less = `
+    package db; import "db/config"
+    var own = config.Reverse
+    func less(a, b int) bool { return *own && a > b || !config.Desc && a < b }
+    `
+  files = [
+    file("go.mod", "module db"),
+    file("config/config.go", config),
+    file(each("b.go", "b_plan9.go"), less),
+  ]
+
+  expect verdicts_on("", files) == ["unchecked: *own and config.Desc may be one variable"]
+}
+
+test "the first pair that's named is by the order in which settings are listed" {
+  source = `
+    func run(z, y, x bool) {
+      d, c, b, a := &y, &y, &z, &z
+      less := func(i, j int) bool { return *d && *c && z && *b && *a && x }
+      _ = less
+    }
+    `
+  expect verdicts_on(source) == ["unchecked: *a and *b may be one variable"]
+}

@@ -70,8 +70,12 @@ pub data Function { variable_count: Size, is_getter: Bool, body: List<Statement>
 // it, and its type is among the program's `variable_types`.
 pub data Variable { id: Int, name: Text, declared_at: Text, type_id: TypeId }
 
-// A variable, and the steps from it to one of its parts. Those are named as in a Route.
+// A variable, and the steps from it to one of its parts. Those are named as in a Route, or are
+// an element's index, as in [2]. An index that isn't a constant is [].
 pub data Access { variable_id: Int, steps: List<Text> }
+
+// `o := &q.Order` has the target q.Order, and `o := p` has the target *p.
+pub data PointerAssignment { pointer: Access, target: Access }
 
 // A call of sort.Slice or the like. `given` is its first argument, as that's written. `slice` is
 // the variable or field that has the same records at the same positions, if there is one.
@@ -86,4 +90,5 @@ pub data Program {
   variables: List<Variable>,
   variable_types: List<Type>,  // This is cut short if the types are too large.
   sorts: List<Sort>,  // Those that it's handed to, if it's a literal and they're beside it.
+  pointers: List<PointerAssignment>,  // Those that can change where its variables lead.
 }

@@ -4,6 +4,7 @@ import tasks
 import ./golang { Comparison }
 import ./laws { Style, is_genuine, is_order, is_order_apart_from_nans }
 import ./layout { Unsupported }
+import ./pointers
 import ./promises { replays, sorts_any_three }
 import ./settings { Given }
 import ./spellings { are_spelled }
@@ -87,6 +88,11 @@ pub fn judge(comparison: Comparison, given: [Given] = []) -> Verdict {
     }
 
     return :passed(survey)
+  }
+
+  // A counterexample gives each setting a value of its own. A pass covers equal values too.
+  if pointers.first_shared(program.pointers, survey.settings) is some((one, other)) {
+    return :unchecked("{one} and {other} may be one variable")
   }
 
   prove every example in survey.examples {

@@ -13,7 +13,8 @@ type Access struct {
 	Steps    []string
 }
 
-// The step from a pointer to what it points to. Any other is a field's name.
+// The step from a pointer to what it points to. Any other is a field's name, or an index in
+// brackets, which is left out unless it's a constant.
 const pointeeStep = "*"
 
 // then returns nil for nil.
@@ -33,6 +34,8 @@ func (p *Program) accessOf(info *types.Info, expr ast.Expr) *Access {
 		}
 	case *ast.StarExpr:
 		return p.targetOf(info, expr.X)
+	case *ast.IndexExpr:
+		return p.wholeOf(info, expr.X).then("[" + p.constantIndex(info, expr.Index) + "]")
 	case *ast.SelectorExpr:
 		selection := info.Selections[expr]
 		if selection == nil {
@@ -74,6 +77,15 @@ func withFields(access *Access, selection *types.Selection) *Access {
 		access, t = access.then(fields.Field(index).Name()), fields.Field(index).Type()
 	}
 	return access
+}
+
+// constantIndex writes out a constant, with an integer in decimal. It returns "" for anything else.
+func (p *Program) constantIndex(info *types.Info, index ast.Expr) string {
+	value := info.Types[index].Value
+	if value == nil || p.IsGuess(info, index) {
+		return ""
+	}
+	return value.ExactString()
 }
 
 func isPointer(t types.Type) bool { return IsKnown(t) && Pointee(t) != t }

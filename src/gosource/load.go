@@ -27,6 +27,9 @@ type Program struct {
 
 	// The constants and array types that IsGuess looks for.
 	guesses map[any]bool
+
+	// Those in the files that are built here. Any other Package has its own.
+	pointers pointerAssignments
 }
 
 // A group is the files of one Go package, whatever they're built for.
@@ -52,6 +55,7 @@ type Package struct {
 	isBuiltHere  bool
 	functions    []*Function
 	declarations map[types.Object]*Function
+	pointers     pointerAssignments
 
 	// The calls of sort.Slice and the like, and those of them that each literal is handed to.
 	sliceSorts []*ast.CallExpr
@@ -72,6 +76,7 @@ func Load(contents map[string][]byte, searched map[string]bool) *Program {
 		byImportPath: map[string][]*Package{},
 		checked:      map[*types.Package]*Package{},
 		guesses:      map[any]bool{},
+		pointers:     pointerAssignments{},
 	}
 	p.addStandardPackages()
 	for _, g := range p.parse(contents) {
@@ -199,4 +204,5 @@ func (p *Program) check(pkg *Package) {
 	p.findGuesses(pkg)
 	pkg.collectFunctions()
 	pkg.collectSorts()
+	p.collectPointers(pkg)
 }

@@ -2,7 +2,6 @@ package gosource
 
 import (
 	"go/ast"
-	"go/constant"
 	"go/types"
 	"slices"
 )
@@ -59,15 +58,6 @@ func (p *Program) SliceOf(info *types.Info, slice ast.Expr) *Access {
 		return p.SliceOf(info, cut.X)
 	}
 	return nil
-}
-
-// constantIndex returns an integer constant in decimal, and "" for anything else.
-func (p *Program) constantIndex(info *types.Info, index ast.Expr) string {
-	value := info.Types[index].Value
-	if value == nil || p.IsGuess(info, index) || constant.ToInt(value).Kind() != constant.Int {
-		return ""
-	}
-	return constant.ToInt(value).ExactString()
 }
 
 // isSortersLess is true of a method Less of two integers, if its type has a Swap.
