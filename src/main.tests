@@ -1352,3 +1352,38 @@ test "a pointer to one field leaves the settings in another separate" with scena
     `
   expect_run("rows", [("rows/rows.go", rows)], 1, printed)
 }
+
+test "an embedded method is unchecked if a file of its type's package has a syntax error"
+    with scenarios {
+  rows = `
+    package rows
+
+    type Base struct{ ID int }
+
+    func (x Base) Precedes(y int, _ bool) bool { return x.ID < y }
+
+    type Row struct{ Base }
+
+    func less(a, b Row) bool { return a.Precedes(b.ID, true) }
+
+    func lessBase(a, b Base) bool { return a.Precedes(b.ID, true) }
+    `
+  unfinished = `
+    package rows
+
+    func (x Row) Precedes(y int, _ bool) bool { return x.ID <= y }
+
+    func todo() {
+    `
+  printed = `
+    rows/a.go:9: less: unchecked: a file with a syntax error may declare Row.Precedes (rows/a.go:9)
+    rows/a.go:11: lessBase: passed (ID)
+    2 comparisons: 1 passed, 0 broken, 1 unchecked
+    `
+  files: List<(Str, [u8])> = [("rows/a.go", rows), ("rows/b.go", unfinished)]
+  scenarios.run(main, autostart: false, files: files, () => {
+    ran = run_command("rows")
+    expect ran.stdout == "{printed}\n"
+    expect ran.exit_code == 2 and ran.stderr.starts_with("sortprover: rows/b.go:")
+  })
+}
