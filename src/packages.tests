@@ -477,3 +477,65 @@ test "another package's setting has that package's name, wherever it's read" {
   expect headings(files)
     == ["q.go:2: less: passed (the record), for any Desc and any config.Desc and any config.On"]
 }
+
+test "wherever a file is cut or damaged, what it spoils doesn't pass" {
+  rows = `
+    package db
+    type Base struct{ ID int }
+    type Middle struct{ Base }
+    type Row struct{ Middle }
+    type ids []int
+    func (x Base) key(n int) bool { return x.ID < n }
+    func less(a, b Row) bool { return a.key(b.ID) }
+    func (ids) Less(i, j int) bool { return i < j }
+    `
+  (spoiler, spoiled) = each(
+    (`func (x Row) key(n int) bool { return x.ID <= n }`, 0),
+    (`func (x *Middle) key(n int) bool { return true }`, 0),
+    (`func (ids) Swap(i, j int) {}`, 1),
+  )
+
+  // The parser gives up after ten errors, unless it's told not to.
+  damage = each("func todo() \{", "\"", "\u{0}", "var = 1\n".repeat(20))
+  text = each(
+    "package db\n{spoiler}\n{damage}",
+    "package db\n{spoiler[..spoiler.size - 1]}",
+    "package db\nvar = 1\n{spoiler}",
+    "package db\n{damage}\n{spoiler}",
+    "{damage}\npackage db\n{spoiler}",
+  )
+
+  findings = Go.find([file("a.go", rows), file(each("b.go", "b_plan9.go"), text)], false)
+  expect findings.errors.size == 1
+  expect verdicts.judge(findings.comparisons[spoiled]) is :unchecked(_)
+}
+
+test "a syntax error refuses just the calls that naming only the files of its package would" {
+  call = each(`a.Key()`, `a.Middle.Key()`, `a.Middle.Base.Key()`, `a.ID`, `Local(a).Key()`)
+  body = "type Local Row; return {call} < {call.replace("a.", "b.").replace("(a)", "(b)")}"
+  sources = [
+    file("go.mod", "module db"),
+    file("middle/a.go", `package middle; import "db/base"; type Middle struct{ base.Base }`),
+    file(
+      "base/a.go",
+      `package base; type Base struct{ ID int }; func (b Base) Key() int { return b.ID }`,
+    ),
+    file(
+      "rows/a.go",
+      "package rows; import \"db/middle\"; type Row struct\{ middle.Middle }; func less(a, b Row) bool \{ {body} }",
+    ),
+  ]
+
+  // A file whose package can't be read may be in any of its folder's.
+  folder = each("rows", "middle", "base")
+  (clause, is_own) =
+    each(("package {folder}", true), ("pack", true), ("package {folder}_test", false))
+  named =
+    sources.map(source => File { ..source, is_named: is_own and source.name.starts_with(folder) })
+  expected = headings(named)[0]
+    .replace("another file", "a file with a syntax error")
+    .replace(", so name the whole folder", "")
+
+  found = Go.find(sources + [file("{folder}/b.go", "{clause}\nfunc (")], false).comparisons[0]
+  expect report.describe(found, verdicts.judge(found)).lines()[0] == expected
+}
