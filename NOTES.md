@@ -54,6 +54,7 @@
 - A file that isn't built on this machine is checked with the given files of its package that are always built: those with no build tag, and no system or processor in their names. What any tagged file declares, other than itself, is unknown to it, even in a package that it imports, so an integration test is unchecked if its record is in another package's `rows_linux.go`. It's checked alone if it declares a name or a method that an always-built file declares too, or if two of those declare the same name.
 - An embedded type's field or method is unsupported if a method of the same name could hide it, in any file of its package that was given.
 - A call to a method that a type gets by embedding is unchecked if that type's file was named and its folder wasn't searched, even if all of the folder's files were named. So is one that such a type could take over from beside the embedded one. Embedded fields, calls that spell out the embedded type, and types that are local to a function aren't affected.
+- The same calls are unchecked if a file of the type's package has a syntax error, and that's the reason given if both apply. A file whose package clause can't be read counts for every package in its folder. A `Swap` in a file with a syntax error counts, but that file's sorts and assignments aren't seen.
 - Of the standard library, only the functions in README.md, `time`'s Duration, Month and Weekday with their constants, and `math`'s limits are known. A field of any other imported type is unknown, unless its package was given.
 - A constant that's worked out from something unknown is unsupported, even if its own type is known.
 - After a syntax error, the other files are still checked, and the exit code is 2. A file that can't be read stops the run, and so does a link that leads out of the folder being searched.

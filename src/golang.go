@@ -716,6 +716,9 @@ func (s *scope) refuseIfHidden(node *ast.SelectorExpr, t types.Type, levels int)
 		return
 	}
 	isCall := s.info.Selections[node].Kind() == types.MethodVal
+	if owner := s.source.PartlyParsed(gosource.Pointee(t)); isCall && owner != nil {
+		panic(s.refuse(node.Pos(), "a file with a syntax error may declare %s.%s", owner.Name(), node.Sel.Name))
+	}
 	if owner := s.source.PartlyRead(gosource.Pointee(t)); isCall && owner != nil {
 		panic(s.refuse(node.Pos(), "another file may declare %s.%s, so name the whole folder", owner.Name(), node.Sel.Name))
 	}

@@ -191,3 +191,10 @@ test "the first pair that's named is by the order in which settings are listed" 
     `
   expect verdicts_on(source) == ["unchecked: *a and *b may be one variable"]
 }
+
+test "a file with a syntax error leaves a Less alone, unless it has that type's Swap" {
+  other =
+    each(`func (s OtherS) Swap(i, j int) {`, `// func (S) Swap(i, j int) {}`, `func (S) Swaps() {`)
+  less = `type S int; func (S) Less(i, j int) bool { return i < j }`
+  expect verdicts_on(less, [file("b.go", "package db\n{other}\nfunc (")]) == ["passed (the record)"]
+}

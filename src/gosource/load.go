@@ -40,6 +40,9 @@ type group struct {
 
 	// The methods in all of those, even the files that aren't type-checked together.
 	methods map[method]bool
+
+	// The contents of the files with a syntax error that may be the package's.
+	damaged [][]byte
 }
 
 // A Package is a set of files that are type-checked together. Type errors are expected, since the
@@ -90,7 +93,7 @@ func Load(contents map[string][]byte, searched map[string]bool) *Program {
 
 func (p *Program) parse(contents map[string][]byte) (groups []*group) {
 	type key struct{ folder, packageName string }
-	byKey := map[key]*group{}
+	byKey, damaged := map[key]*group{}, map[key][][]byte{}
 	for _, name := range slices.Sorted(maps.Keys(contents)) {
 		if path.Base(name) == "go.mod" {
 			continue
@@ -98,6 +101,8 @@ func (p *Program) parse(contents map[string][]byte) (groups []*group) {
 		file, err := parser.ParseFile(p.Positions, name, contents[name], parser.SkipObjectResolution)
 		if err != nil {
 			p.SyntaxErrors = append(p.SyntaxErrors, err)
+			k := key{path.Dir(name), packageNameIn(contents[name])}
+			damaged[k] = append(damaged[k], contents[name])
 			continue
 		}
 		k := key{path.Dir(name), file.Name.Name}
@@ -116,7 +121,19 @@ func (p *Program) parse(contents map[string][]byte) (groups []*group) {
 			g.alwaysBuilt = append(g.alwaysBuilt, file)
 		}
 	}
+	for _, g := range groups {
+		g.damaged = slices.Concat(damaged[key{g.folder, g.name}], damaged[key{g.folder, ""}])
+	}
 	return groups
+}
+
+// packageNameIn returns "" if even the package clause can't be parsed.
+func packageNameIn(contents []byte) string {
+	header, err := parser.ParseFile(token.NewFileSet(), "", contents, parser.PackageClauseOnly)
+	if err != nil {
+		return ""
+	}
+	return header.Name.Name
 }
 
 func (p *Program) addPackages(g *group) {

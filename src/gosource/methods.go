@@ -4,6 +4,8 @@ import (
 	"go/ast"
 	"go/types"
 	"reflect"
+	"regexp"
+	"slices"
 	"strings"
 	"time"
 )
@@ -79,19 +81,44 @@ func (p *Program) MayHaveMethod(t types.Type, name string) bool {
 	return pkg != nil && pkg.group.methods[method{named.Obj().Name(), name}]
 }
 
-// PartlyRead returns a type's name if a file that wasn't given may declare methods for it, and
-// otherwise nil. None can for a type that's local to a function.
-func (p *Program) PartlyRead(t types.Type) *types.TypeName {
+// ownerOf returns a type's name and its package, if any of that package's files may declare methods
+// for it. None can for a standard type, or one that's local to a function.
+func (p *Program) ownerOf(t types.Type) (*types.TypeName, *group) {
 	named, ok := types.Unalias(t).(*types.Named)
 	if !ok {
-		return nil
+		return nil, nil
 	}
 	name := named.Obj()
 	if name.Pkg() == nil || name.Parent() != name.Pkg().Scope() || p.StandardName(name) != "" {
-		return nil
+		return nil, nil
 	}
-	if p.searched[p.checked[name.Pkg()].group.folder] {
-		return nil
+	return name, p.checked[name.Pkg()].group
+}
+
+// PartlyRead returns a type's name if a file that wasn't given may declare methods for it, and
+// otherwise nil.
+func (p *Program) PartlyRead(t types.Type) *types.TypeName {
+	if name, g := p.ownerOf(t); name != nil && !p.searched[g.folder] {
+		return name
 	}
-	return name
+	return nil
+}
+
+// PartlyParsed does the same for a file with a syntax error.
+func (p *Program) PartlyParsed(t types.Type) *types.TypeName {
+	if name, g := p.ownerOf(t); name != nil && len(g.damaged) > 0 {
+		return name
+	}
+	return nil
+}
+
+// hasUnparsedMethod goes by the text of the files with a syntax error, since the parser can lose
+// all that follows one.
+func (p *Program) hasUnparsedMethod(t types.Type, name string) bool {
+	owner, g := p.ownerOf(t)
+	if owner == nil || len(g.damaged) == 0 {
+		return false
+	}
+	declaration := regexp.MustCompile(`(?m)(^|;)\s*func\s*\(([^()]*[\s*])?` + owner.Name() + `(\[[^()]*\])?\s*\)\s*` + name + `\s*\(`)
+	return slices.ContainsFunc(g.damaged, declaration.Match)
 }

@@ -79,7 +79,7 @@ func (p *Program) hasSwap(t types.Type, seen map[types.Type]bool) bool {
 		return false
 	}
 	seen[t] = true
-	if p.MayHaveMethod(t, "Swap") || types.NewMethodSet(t).Lookup(nil, "Swap") != nil {
+	if p.MayHaveMethod(t, "Swap") || p.hasUnparsedMethod(t, "Swap") || types.NewMethodSet(t).Lookup(nil, "Swap") != nil {
 		return true
 	}
 	fields, ok := t.Underlying().(*types.Struct)
