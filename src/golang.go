@@ -177,7 +177,7 @@ func (t *translator) arguments() (recordType types.Type, arguments []Expr) {
 	switch {
 	case t.elementType != nil && isBasic(left, types.IsInteger):
 		return t.elementType, append(arguments, ExprPosition{SideLeft}, ExprPosition{SideRight})
-	case t.comparison.TakesPositions:
+	case t.elementType == nil && t.comparison.TakesPositions:
 		// It has no records to look at, so a counterexample shows the integers.
 		return left, append(arguments, ExprPosition{SideLeft}, ExprPosition{SideRight})
 	case types.Identical(left, right):

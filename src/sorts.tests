@@ -198,3 +198,11 @@ test "a file with a syntax error leaves a Less alone, unless it has that type's 
   less = `type S int; func (S) Less(i, j int) bool { return i < j }`
   expect verdicts_on(less, [file("b.go", "package db\n{other}\nfunc (")]) == ["passed (the record)"]
 }
+
+test "a generic position can't index a slice, even if it's handed to a sort" {
+  source = `
+    func less[I ~int](i, j I) bool { return xs[i].ID < xs[j].ID }
+    func run() { sort.Slice(xs, less[int]) }
+    `
+  expect verdicts_on(source) == ["unchecked: it looks something up by an index"]
+}
