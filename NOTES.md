@@ -44,7 +44,7 @@
 - A name marks a function that returns a bool if it has the word less, greater, before, after or precedes, and not equal, equals, eq, same or not. It marks one that returns a number if it has compare, cmp, comparator or comparison, or starts with by. Those also mark a bool function that uses `<`, `<=`, `>` or `>=`. The name of a variable, field or parameter that holds the function counts too, as does that of a function that returns it as its first result. A function isn't followed into or out of a slice or a map.
 - A literal that's handed to several sorts has to index what each is given, and the first that differs is named. A conversion that changes only a slice's type counts as that slice, and a call, even to a getter, counts as no variable.
 - A literal isn't handed to a sort if its variable is sure to be assigned again before that sort, or gets it only afterwards. Neither is taken to be sure if just one of the two is in a closure, or if the function has a `goto`.
-- A function's two integers are positions if it's put in any variable, field or parameter that a `sort.Slice` or the like is given, or is returned to one, even in a file that isn't built on this machine. A `Swap` counts in any build, and so does an embedded type's.
+- A function's two integers are positions if it's put in any variable, field or parameter that a `sort.Slice` or the like is given, or is returned to one, even in a file that isn't built on this machine, if that has a sort or a comparison of its own. A `Swap` counts in any build, and so does an embedded type's.
 - A function whose result's type is unknown counts only if it's passed to a sort or has either kind of name, even with `--all`. It's unchecked, and so is one in code that go/types skips, such as a map's entry whose key is unknown.
 - A sort in a file that isn't built on this machine doesn't mark a function in one that is. If only an integration test sorts with `order`, and that's in an ordinary file, it's checked only with `--all`.
 - Folders named vendor or testdata, and names that start with `.` or `_`, are skipped unless they're named on the command line. Test files are read. A link to a folder is followed only if it's named.

@@ -1,4 +1,5 @@
 # Reviews
+Bugs 1, 3, 7 and 13 have been fixed since, within the limits in README.md, and so has the known gap about a lower-cased `desc`. The other findings stand.
 
 ## 2027-01-08, of 9ff2ad2
 I tried a release build on:
