@@ -175,7 +175,7 @@ func (t *translator) arguments() (recordType types.Type, arguments []Expr) {
 	}
 	left, right := operands[0].Type(), operands[1].Type()
 	switch {
-	case t.elementType != nil && isBasic(left, types.IsInteger):
+	case t.elementType != nil && gosource.IsBasic(left, types.IsInteger):
 		return t.elementType, append(arguments, ExprPosition{SideLeft}, ExprPosition{SideRight})
 	case t.elementType == nil && t.comparison.TakesPositions:
 		// It has no records to look at, so a counterexample shows the integers.
@@ -291,27 +291,12 @@ func variablesOf(tuple *types.Tuple) (all []*types.Var) {
 
 // Types
 
-func isBasic(t types.Type, kind types.BasicInfo) bool {
-	basic, ok := t.Underlying().(*types.Basic)
-	return ok && basic.Info()&kind != 0
-}
-
-func isPointer(t types.Type) bool {
-	_, ok := t.Underlying().(*types.Pointer)
-	return ok
-}
-
 func isBytes(t types.Type) bool {
 	return types.Identical(t.Underlying(), types.NewSlice(types.Typ[types.Byte]))
 }
 
-func isTypeParameter(t types.Type) bool {
-	_, ok := types.Unalias(t).(*types.TypeParam)
-	return ok
-}
-
 // A type parameter isn't one, though its constraint is.
-func isInterface(t types.Type) bool { return types.IsInterface(t) && !isTypeParameter(t) }
+func isInterface(t types.Type) bool { return types.IsInterface(t) && !gosource.IsTypeParameter(t) }
 
 // typeID keeps a private type apart from a public alias of it, since they're printed differently.
 func (t *translator) typeID(wanted types.Type) int {
@@ -386,17 +371,17 @@ func (t *translator) kindOf(described types.Type) Kind {
 
 func basicKind(basic *types.Basic) Kind {
 	switch {
-	case isBasic(basic, types.IsBoolean):
+	case gosource.IsBasic(basic, types.IsBoolean):
 		return KindBool{}
-	case isBasic(basic, types.IsString):
+	case gosource.IsBasic(basic, types.IsString):
 		return KindString{}
 	case basic.Kind() == types.Float32:
 		return KindFloat32{}
 	case basic.Kind() == types.Float64:
 		return KindFloat64{}
-	case isBasic(basic, types.IsInteger) && !isBasic(basic, types.IsUntyped):
+	case gosource.IsBasic(basic, types.IsInteger) && !gosource.IsBasic(basic, types.IsUntyped):
 		unusedBits := 64 - 8*gosource.Sizes.Sizeof(basic)
-		if isBasic(basic, types.IsUnsigned) {
+		if gosource.IsBasic(basic, types.IsUnsigned) {
 			return KindInteger{I128{}, I128{Low: ^uint64(0) >> unusedBits}}
 		}
 		return KindInteger{I128FromInt(-1 << 63 >> unusedBits), I128FromInt((1<<63 - 1) >> unusedBits)}
@@ -418,13 +403,13 @@ func (s *scope) declare(variable types.Object) int {
 func (s *scope) declareZero(variable types.Object) Statement {
 	var zero Expr
 	switch t := variable.Type(); {
-	case isBasic(t, types.IsBoolean|types.IsInteger):
+	case gosource.IsBasic(t, types.IsBoolean|types.IsInteger):
 		zero = integer(0)
-	case isBasic(t, types.IsFloat):
+	case gosource.IsBasic(t, types.IsFloat):
 		zero = ExprConstant{SampleFloat{0}}
-	case isBasic(t, types.IsString):
+	case gosource.IsBasic(t, types.IsString):
 		zero = ExprConstant{SampleText{}}
-	case isPointer(t) || isBytes(t):
+	case gosource.IsPointer(t) || isBytes(t):
 		zero = ExprNil{}
 	case s.source.IsTime(t):
 		zero = zeroTime
@@ -649,18 +634,18 @@ func constantExpr(known types.TypeAndValue) Expr {
 	switch {
 	case known.Value.Kind() == constant.Unknown:
 		return nil
-	case isBasic(known.Type, types.IsBoolean):
+	case gosource.IsBasic(known.Type, types.IsBoolean):
 		if constant.BoolVal(known.Value) {
 			return integer(1)
 		}
 		return integer(0)
-	case isBasic(known.Type, types.IsString):
+	case gosource.IsBasic(known.Type, types.IsString):
 		return ExprConstant{SampleText{[]byte(constant.StringVal(known.Value))}}
-	case isBasic(known.Type, types.IsFloat):
+	case gosource.IsBasic(known.Type, types.IsFloat):
 		// go/types has already rounded it to its type.
 		number, _ := constant.Float64Val(constant.ToFloat(known.Value))
 		return ExprConstant{SampleFloat{number}}
-	case isBasic(known.Type, types.IsInteger):
+	case gosource.IsBasic(known.Type, types.IsInteger):
 		if number, ok := new(big.Int).SetString(constant.ToInt(known.Value).ExactString(), 10); ok && number.BitLen() <= 64 {
 			wide, _ := I128FromBig(number)
 			return ExprConstant{SampleInteger{wide}}
@@ -700,7 +685,7 @@ func (s *scope) followFields(node *ast.SelectorExpr, selection *types.Selection)
 		indexes = indexes[:len(indexes)-1]
 	}
 	for _, index := range indexes {
-		if isPointer(t) {
+		if gosource.IsPointer(t) {
 			selected = ExprDereference{selected}
 		}
 		field := gosource.Pointee(t).Underlying().(*types.Struct).Field(index)
@@ -819,7 +804,7 @@ func (s *scope) equal(x, y Expr, t types.Type) Expr {
 	for i := fields.NumFields() - 1; i >= 0; i-- {
 		field := fields.Field(i)
 		_, isStruct := field.Type().Underlying().(*types.Struct)
-		if field.Name() == "_" || !isStruct && !isBasic(field.Type(), types.IsOrdered|types.IsBoolean) {
+		if field.Name() == "_" || !isStruct && !gosource.IsBasic(field.Type(), types.IsOrdered|types.IsBoolean) {
 			return whole
 		}
 		all = and(s.equal(s.field(x, field), s.field(y, field), field.Type()), all)
@@ -829,7 +814,7 @@ func (s *scope) equal(x, y Expr, t types.Type) Expr {
 
 func (s *scope) calculate(node ast.Expr, arithmetic Arithmetic, x, y Expr) Expr {
 	t := s.info.TypeOf(node)
-	if !gosource.IsKnown(t) || !isBasic(t, types.IsInteger) {
+	if !gosource.IsBasic(t, types.IsInteger) {
 		return nil
 	}
 	return ExprCalculate{arithmetic, x, y, s.typeID(t)}
@@ -838,7 +823,7 @@ func (s *scope) calculate(node ast.Expr, arithmetic Arithmetic, x, y Expr) Expr 
 func (s *scope) conversion(node *ast.CallExpr) Expr {
 	value, from, to := s.expr(node.Args[0]), s.info.TypeOf(node.Args[0]), s.info.TypeOf(node.Fun)
 	// A type parameter's underlying type is its constraint, which unlike types can share.
-	if types.Identical(from, to) || !isTypeParameter(to) && types.Identical(from.Underlying(), to.Underlying()) {
+	if types.Identical(from, to) || !gosource.IsTypeParameter(to) && types.Identical(from.Underlying(), to.Underlying()) {
 		return value
 	}
 	return ExprConvert{value, s.typeID(to)}
@@ -878,7 +863,7 @@ func (s *scope) call(node *ast.CallExpr) Expr {
 	}
 	if s.source.StandardName(callee) == "cmp.Or" {
 		arguments := s.callArguments(node)
-		if t := s.info.TypeOf(node); gosource.IsKnown(t) && isBasic(t, types.IsInteger|types.IsBoolean) {
+		if gosource.IsBasic(s.info.TypeOf(node), types.IsInteger|types.IsBoolean) {
 			return ExprFirstNonzero{arguments}
 		}
 		return nil
@@ -924,10 +909,10 @@ func (s *scope) receiver(node *ast.SelectorExpr) Expr {
 		panic(s.refuse(node.Pos(), "it calls the method expression %s", types.ExprString(node)))
 	}
 	receiver, t := s.followFields(node, selection)
-	switch wantsPointer := isPointer(selection.Obj().(*types.Func).Signature().Recv().Type()); {
-	case wantsPointer && !isPointer(t):
+	switch wantsPointer := gosource.IsPointer(selection.Obj().(*types.Func).Signature().Recv().Type()); {
+	case wantsPointer && !gosource.IsPointer(t):
 		return s.address(receiver)
-	case !wantsPointer && isPointer(t):
+	case !wantsPointer && gosource.IsPointer(t):
 		return ExprDereference{receiver}
 	}
 	return receiver

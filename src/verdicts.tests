@@ -129,6 +129,11 @@ test "the address of a named result is unchecked, since a return changes it" {
     .starts_with("unchecked: it takes the address of a variable that it changes")
 }
 
+test "a type that points to itself is a pointer like any other" {
+  source = `type P *P; func less(a, b Row) bool { var p P; return p == nil && a.ID < b.ID }`
+  expect outcome(comparison_in(source)) == "passed"
+}
+
 test "a method may take one of its records by pointer" {
   source = each(
     `func (a *Row) Less(b Row) bool { return a.ID < b.ID }`,

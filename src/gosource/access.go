@@ -58,7 +58,7 @@ func (p *Program) targetOf(info *types.Info, pointer ast.Expr) *Access {
 
 // wholeOf follows a pointer, as Go does to reach a part of what it points to.
 func (p *Program) wholeOf(info *types.Info, expr ast.Expr) *Access {
-	if isPointer(info.TypeOf(expr)) {
+	if IsPointer(info.TypeOf(expr)) {
 		return p.targetOf(info, expr)
 	}
 	return p.accessOf(info, expr)
@@ -67,7 +67,7 @@ func (p *Program) wholeOf(info *types.Info, expr ast.Expr) *Access {
 func withFields(access *Access, selection *types.Selection) *Access {
 	t := Pointee(selection.Recv())
 	for _, index := range selection.Index() {
-		if isPointer(t) {
+		if IsPointer(t) {
 			access, t = access.then(pointeeStep), Pointee(t)
 		}
 		fields, ok := t.Underlying().(*types.Struct)
@@ -87,8 +87,6 @@ func (p *Program) constantIndex(info *types.Info, index ast.Expr) string {
 	}
 	return value.ExactString()
 }
-
-func isPointer(t types.Type) bool { return IsKnown(t) && Pointee(t) != t }
 
 // withoutConversions removes parentheses, and the conversions that change only a value's type.
 func withoutConversions(info *types.Info, expr ast.Expr) ast.Expr {

@@ -304,8 +304,8 @@ func (f flows) showComparison(function *Function) bool {
 // showPositions looks at the function's type too, since a generic holder may hold several kinds.
 func (f flows) showPositions(function *Function) bool {
 	params := function.Signature.Params()
-	_, isGeneric := types.Unalias(params.At(0).Type()).(*types.TypeParam)
-	if !function.ReturnsBool() || params.Len() != 2 || !isGeneric && !isInteger(params.At(0).Type()) {
+	isGeneric := IsTypeParameter(params.At(0).Type())
+	if !function.ReturnsBool() || params.Len() != 2 || !isGeneric && !IsBasic(params.At(0).Type(), types.IsInteger) {
 		return false
 	}
 	return f.leadTo(function.value(), func(value any) bool { return f.sliceSorts[value] }, map[any]bool{})

@@ -27,9 +27,15 @@ func (f *Function) IsTyped() bool {
 	return !f.hasUnknownResult()
 }
 
-func (f *Function) hasUnknownResult() bool {
-	return f.Signature.Results().Len() == 1 && !IsKnown(f.Signature.Results().At(0).Type())
+// result returns nil unless the function has just one.
+func (f *Function) result() types.Type {
+	if f.Signature.Results().Len() != 1 {
+		return nil
+	}
+	return f.Signature.Results().At(0).Type()
 }
+
+func (f *Function) hasUnknownResult() bool { return f.result() != nil && !IsKnown(f.result()) }
 
 // Declaration returns nil unless the object is a function whose body was given.
 func (p *Program) Declaration(object types.Object) *Function {
@@ -115,7 +121,7 @@ func declaredName(decl *ast.FuncDecl) string {
 }
 
 // ReturnsBool tells a "less" function from one that returns a number.
-func (f *Function) ReturnsBool() bool { return f.resultIs(types.IsBoolean) }
+func (f *Function) ReturnsBool() bool { return IsBasic(f.result(), types.IsBoolean) }
 
 // The first word of GetID, has_id and HASNote is Get or Has, but that of Hash and HASH isn't.
 var startsWithGetOrHas = regexp.MustCompile(`^_*(([Gg]et|[Hh]as)($|\P{Ll})|(GET|HAS)($|\PL|\p{Lu}\p{Ll}))`)
@@ -128,17 +134,9 @@ func (f *Function) IsGetter() bool {
 	return !f.ReturnsBool() || startsWithGetOrHas.MatchString(f.Object.Name())
 }
 
-func (f *Function) resultIs(kind types.BasicInfo) bool {
-	if f.Signature.Results().Len() != 1 {
-		return false
-	}
-	basic, ok := f.Signature.Results().At(0).Type().Underlying().(*types.Basic)
-	return ok && basic.Info()&kind != 0
-}
-
 // mayCompare is false of a function that isn't a comparison, whatever its unknown types are.
 func (f *Function) mayCompare() bool {
-	isSigned := f.resultIs(types.IsInteger) && !f.resultIs(types.IsUnsigned)
+	isSigned := IsBasic(f.result(), types.IsInteger) && !IsBasic(f.result(), types.IsUnsigned)
 	count := f.Signature.Params().Len()
 	return (f.ReturnsBool() || isSigned || f.hasUnknownResult()) &&
 		(count == 2 || count == 1 && f.Signature.Recv() != nil) && !f.Signature.Variadic()
@@ -165,14 +163,3 @@ func (f *Function) Operands() []*types.Var {
 func isPeer(receiver, param types.Type) bool {
 	return types.Identical(Pointee(receiver), Pointee(param)) || types.IsInterface(param) || !IsKnown(param)
 }
-
-// Pointee returns what a pointer points to. It returns any other type as it is.
-func Pointee(t types.Type) types.Type {
-	if pointer, ok := t.Underlying().(*types.Pointer); ok {
-		return pointer.Elem()
-	}
-	return t
-}
-
-// IsKnown is false of a type that go/types couldn't work out.
-func IsKnown(t types.Type) bool { return t != nil && t.Underlying() != types.Typ[types.Invalid] }

@@ -23,7 +23,7 @@ func (p *Program) collectPointers(pkg *Package) {
 	for _, file := range pkg.files {
 		for node := range ast.Preorder(file) {
 			for pointer, value := range assignmentsIn(node) {
-				if isPointer(pkg.Info.TypeOf(pointer)) {
+				if IsPointer(pkg.Info.TypeOf(pointer)) {
 					all.add(&PointerAssignment{p.accessOf(pkg.Info, pointer), p.targetOf(pkg.Info, value)})
 				}
 			}

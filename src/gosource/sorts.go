@@ -63,7 +63,7 @@ func (p *Program) SliceOf(info *types.Info, slice ast.Expr) *Access {
 // isSortersLess is true of a method Less of two integers, if its type has a Swap.
 func (p *Program) isSortersLess(f *Function) bool {
 	receiver, params := f.Signature.Recv(), f.Signature.Params()
-	if receiver == nil || f.Object.Name() != "Less" || params.Len() != 2 || !isInteger(params.At(0).Type()) {
+	if receiver == nil || f.Object.Name() != "Less" || params.Len() != 2 || !IsBasic(params.At(0).Type(), types.IsInteger) {
 		return false
 	}
 	return p.hasSwap(receiver.Type(), map[types.Type]bool{})
@@ -89,9 +89,4 @@ func (p *Program) hasSwap(t types.Type, seen map[types.Type]bool) bool {
 		}
 	}
 	return false
-}
-
-func isInteger(t types.Type) bool {
-	basic, ok := t.Underlying().(*types.Basic)
-	return ok && basic.Info()&types.IsInteger != 0
 }
