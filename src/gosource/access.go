@@ -87,16 +87,3 @@ func (p *Program) constantIndex(info *types.Info, index ast.Expr) string {
 	}
 	return value.ExactString()
 }
-
-// withoutConversions removes parentheses, and the conversions that change only a value's type.
-func withoutConversions(info *types.Info, expr ast.Expr) ast.Expr {
-	call, ok := ast.Unparen(expr).(*ast.CallExpr)
-	if !ok || !info.Types[call.Fun].IsType() || len(call.Args) != 1 {
-		return ast.Unparen(expr)
-	}
-	from, to := info.TypeOf(call.Args[0]), info.TypeOf(call.Fun)
-	if IsKnown(from) && (types.IsInterface(to) || types.IdenticalIgnoreTags(Pointee(from).Underlying(), Pointee(to).Underlying())) {
-		return withoutConversions(info, call.Args[0])
-	}
-	return call
-}

@@ -4,23 +4,8 @@ import (
 	"go/ast"
 	"go/token"
 	"go/types"
-	"iter"
 	"slices"
 )
-
-// assignmentsIn yields each target in an assignment or a declaration, with its value.
-func assignmentsIn(node ast.Node) iter.Seq2[ast.Expr, ast.Expr] {
-	return func(yield func(target, value ast.Expr) bool) {
-		switch node := node.(type) {
-		case *ast.AssignStmt:
-			for i := 0; i < min(len(node.Lhs), len(node.Rhs)) && yield(node.Lhs[i], node.Rhs[i]); i++ {
-			}
-		case *ast.ValueSpec:
-			for i := 0; i < min(len(node.Names), len(node.Values)) && yield(node.Names[i], node.Values[i]); i++ {
-			}
-		}
-	}
-}
 
 // locals follows values through the local variables of one top-level declaration.
 type locals struct {

@@ -9,6 +9,21 @@ import (
 // The sorts that take a slice, and a function of two positions in it.
 var sliceSorts = []string{"Slice", "SliceStable", "SliceIsSorted"}
 
+var sortFunctions = map[string][]string{
+	"sort":                    sliceSorts,
+	"slices":                  slicesSortFunctions,
+	"golang.org/x/exp/slices": slicesSortFunctions,
+}
+
+var slicesSortFunctions = []string{
+	"SortFunc", "SortStableFunc", "IsSortedFunc", "SortedFunc", "SortedStableFunc", "MinFunc", "MaxFunc",
+}
+
+func isSort(info *types.Info, call *ast.CallExpr) bool {
+	importPath, name := importedName(info, call.Fun)
+	return slices.Contains(sortFunctions[importPath], name)
+}
+
 // collectSorts finds the calls of those, and the literals that each is handed.
 func (pkg *Package) collectSorts() {
 	pkg.sortsOf = map[ast.Node][]*ast.CallExpr{}
