@@ -46,6 +46,22 @@ test "a function is a comparison if it reaches a sort, whatever its name" {
   ]
 }
 
+test "a sort that's called through a variable or a dot import doesn't mark its function" {
+  (call, is_marked) = each(
+    (`sort.Slice(nil, f)`, true),
+    (`(sort.SliceIsSorted)(nil, f)`, true),
+    (`do := sort.Slice; do(nil, f)`, false),
+    (`Slice(nil, f)`, false),
+  )
+
+  source = """
+    import ("sort"; . "sort")
+    func f(i, j int) bool \{ return false }
+    func run() \{ {call} }
+    """
+  expect names_in(source).has("f") == is_marked
+}
+
 test "equality tests and other lookalikes are only counted, unless they're asked for" {
   files = [
     file(

@@ -17,7 +17,7 @@ type Candidate struct {
 // VisitCandidates goes through each file's candidates in order. Each has to be translated before
 // `visit` returns.
 func (p *Program) VisitCandidates(visit func(Candidate)) {
-	flows := flows{holders: map[any]map[any]bool{}, sorts: map[any]bool{}, sliceSorts: map[any]bool{}}
+	flows := flows{holders: map[any]map[any]bool{}, marked: map[any]bool{}, givenPositions: map[any]bool{}}
 	for _, pkg := range p.packages {
 		flows.addPackage(pkg)
 	}
@@ -38,7 +38,7 @@ func (p *Program) VisitCandidates(visit func(Candidate)) {
 		}
 	}
 	for _, alone := range p.packages {
-		if alone.isBuiltHere || len(alone.sliceSorts) == 0 && !slices.ContainsFunc(alone.functions, (*Function).mayCompare) {
+		if alone.isBuiltHere || len(alone.positionSorts) == 0 && !slices.ContainsFunc(alone.functions, (*Function).mayCompare) {
 			continue
 		}
 		p.withAlwaysBuilt(alone, func(together *Package) {

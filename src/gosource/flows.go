@@ -11,8 +11,8 @@ type flows struct {
 	// The variables, fields and parameters that a value is put in, and the functions that return it.
 	holders map[any]map[any]bool
 
-	// The values that are passed to a sort, and to one that calls them with positions.
-	sorts, sliceSorts map[any]bool
+	// The values that a sort marks as comparisons, and those that one calls with positions.
+	marked, givenPositions map[any]bool
 }
 
 // Unlike a types.Object, a declaration is the same each time that its file is type-checked.
@@ -90,8 +90,8 @@ func (f flows) addPackage(pkg *Package) {
 	for _, function := range pkg.functions {
 		f.addResults(function)
 	}
-	for _, call := range pkg.sliceSorts {
-		f.sliceSorts[valueOf(pkg.Info, call.Args[1])] = true
+	for _, call := range pkg.positionSorts {
+		f.givenPositions[valueOf(pkg.Info, call.Args[1])] = true
 	}
 }
 
@@ -106,8 +106,8 @@ func (f flows) addAssignmentsAndCalls(info *types.Info, file *ast.File) {
 		case *ast.CompositeLit:
 			f.addFieldsByPosition(info, node)
 		case *ast.CallExpr:
-			if isSort(info, node) && len(node.Args) == 2 {
-				f.sorts[valueOf(info, node.Args[1])] = true
+			if callsSortByName(info, node) {
+				f.marked[valueOf(info, node.Args[1])] = true
 			} else {
 				f.addArguments(info, node)
 			}
@@ -173,7 +173,7 @@ func (f flows) leadTo(value any, isWanted func(value any) bool, seen map[any]boo
 func (f flows) showComparison(function *Function) bool {
 	isTelling := func(value any) bool {
 		declared, ok := value.(declaration)
-		return f.sorts[value] || ok && namesComparison(declared.name, function)
+		return f.marked[value] || ok && namesComparison(declared.name, function)
 	}
 	return f.leadTo(function.value(), isTelling, map[any]bool{})
 }
@@ -185,5 +185,5 @@ func (f flows) showPositions(function *Function) bool {
 	if !function.ReturnsBool() || params.Len() != 2 || !isGeneric && !IsBasic(params.At(0).Type(), types.IsInteger) {
 		return false
 	}
-	return f.leadTo(function.value(), func(value any) bool { return f.sliceSorts[value] }, map[any]bool{})
+	return f.leadTo(function.value(), func(value any) bool { return f.givenPositions[value] }, map[any]bool{})
 }

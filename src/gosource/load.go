@@ -61,8 +61,8 @@ type Package struct {
 	pointers     pointerAssignments
 
 	// The calls of sort.Slice and the like, and those of them that each literal is handed to.
-	sliceSorts []*ast.CallExpr
-	sortsOf    map[ast.Node][]*ast.CallExpr
+	positionSorts []*ast.CallExpr
+	sortsOf       map[ast.Node][]*ast.CallExpr
 
 	// A package that's for any build imports only the always-built files of others. Those make up
 	// their forAnyBuild, which is nil if they have none.
@@ -220,6 +220,6 @@ func (p *Program) check(pkg *Package) {
 	p.checked[pkg.Types] = pkg
 	p.findGuesses(pkg)
 	pkg.collectFunctions()
-	pkg.collectSorts()
+	pkg.collectPositionSorts()
 	p.collectPointers(pkg)
 }

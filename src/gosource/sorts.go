@@ -6,40 +6,65 @@ import (
 	"slices"
 )
 
-// The sorts that take a slice, and a function of two positions in it.
-var sliceSorts = []string{"Slice", "SliceStable", "SliceIsSorted"}
+// A sortKind says what a sort calls its comparison with.
+type sortKind int
 
-var sortFunctions = map[string][]string{
-	"sort":                    sliceSorts,
-	"slices":                  slicesSortFunctions,
-	"golang.org/x/exp/slices": slicesSortFunctions,
+const (
+	notASort sortKind = iota
+	sortOfRecords
+	sortOfPositions
+)
+
+// sortNamedBy says which kind of sort a name such as sort.Slice is. A bare name is taken to be from
+// the package dotImport, if that isn't "".
+func sortNamedBy(info *types.Info, expr ast.Expr, dotImport string) sortKind {
+	importPath, name := importedName(info, expr)
+	if bare, ok := expr.(*ast.Ident); ok {
+		importPath, name = dotImport, bare.Name
+	}
+	switch importPath {
+	case "sort":
+		switch name {
+		case "Slice", "SliceStable", "SliceIsSorted":
+			return sortOfPositions
+		}
+	case "slices", "golang.org/x/exp/slices":
+		switch name {
+		case "SortFunc", "SortStableFunc", "IsSortedFunc", "SortedFunc", "SortedStableFunc", "MinFunc", "MaxFunc":
+			return sortOfRecords
+		}
+	}
+	return notASort
 }
 
-var slicesSortFunctions = []string{
-	"SortFunc", "SortStableFunc", "IsSortedFunc", "SortedFunc", "SortedStableFunc", "MinFunc", "MaxFunc",
+// callsSortByName is what it takes for a sort to mark its function as a comparison. If one is missed
+// here, --all still checks that function.
+func callsSortByName(info *types.Info, call *ast.CallExpr) bool {
+	return len(call.Args) == 2 && sortNamedBy(info, call.Fun, "") != notASort
 }
 
-func isSort(info *types.Info, call *ast.CallExpr) bool {
-	importPath, name := importedName(info, call.Fun)
-	return slices.Contains(sortFunctions[importPath], name)
-}
-
-// collectSorts finds the calls of those, and the literals that each is handed.
-func (pkg *Package) collectSorts() {
+// collectPositionSorts finds the calls of a sort of positions, and the literals that each is handed.
+// If one is missed here, a wrong function can pass. So unlike callsSortByName, this also follows a
+// dot import and local variables. That's slow, so it's done only in the files that import sort.
+func (pkg *Package) collectPositionSorts() {
 	pkg.sortsOf = map[ast.Node][]*ast.CallExpr{}
 	for _, file := range pkg.files {
 		if !slices.ContainsFunc(file.Imports, isImportOfSort) {
 			continue
 		}
-		isSliceSort := func(expr ast.Expr) bool { return namesSliceSort(pkg.Info, file, expr) }
+		dotImport := ""
+		if slices.ContainsFunc(file.Imports, isDotImportOfSort) {
+			dotImport = "sort"
+		}
+		isPositionSort := func(expr ast.Expr) bool { return sortNamedBy(pkg.Info, expr, dotImport) == sortOfPositions }
 		for _, decl := range file.Decls {
 			locals := localsOf(pkg.Info, decl)
 			for node := range ast.Preorder(decl) {
 				call, ok := node.(*ast.CallExpr)
-				if !ok || len(call.Args) != 2 || !slices.ContainsFunc(locals.origins(call.Fun), isSliceSort) {
+				if !ok || len(call.Args) != 2 || !slices.ContainsFunc(locals.origins(call.Fun), isPositionSort) {
 					continue
 				}
-				pkg.sliceSorts = append(pkg.sliceSorts, call)
+				pkg.positionSorts = append(pkg.positionSorts, call)
 				for _, function := range locals.origins(call.Args[1]) {
 					pkg.sortsOf[function] = append(pkg.sortsOf[function], call)
 				}
@@ -50,13 +75,8 @@ func (pkg *Package) collectSorts() {
 
 func isImportOfSort(spec *ast.ImportSpec) bool { return importPathOf(spec) == "sort" }
 
-func namesSliceSort(info *types.Info, file *ast.File, expr ast.Expr) bool {
-	if name, ok := expr.(*ast.Ident); ok {
-		isDotImport := func(spec *ast.ImportSpec) bool { return isImportOfSort(spec) && spec.Name.String() == "." }
-		return slices.Contains(sliceSorts, name.Name) && slices.ContainsFunc(file.Imports, isDotImport)
-	}
-	importPath, name := importedName(info, expr)
-	return importPath == "sort" && slices.Contains(sliceSorts, name)
+func isDotImportOfSort(spec *ast.ImportSpec) bool {
+	return isImportOfSort(spec) && spec.Name.String() == "."
 }
 
 // Sorts returns the calls of sort.Slice and the like that a literal is handed to, directly or through
