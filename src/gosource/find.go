@@ -17,42 +17,46 @@ type Candidate struct {
 // VisitCandidates goes through each file's candidates in order. Each has to be translated before
 // `visit` returns.
 func (p *Program) VisitCandidates(visit func(Candidate)) {
-	flows := flows{holders: map[any]map[any]bool{}, marked: map[any]bool{}, givenPositions: map[any]bool{}}
-	for _, pkg := range p.packages {
-		flows.addPackage(pkg)
-	}
-	var builtHere []Candidate
-	finish := func(f Candidate) {
-		if f.IsComparison || !f.hasUnknownResult() {
-			f.TakesPositions = flows.showPositions(f.Function) || p.isSortersLess(f.Function)
-			visit(f)
-		}
-	}
+	asLoaded := flowsIn(p.packages)
+	inAnyBuild := p.visitNotBuiltHere(asLoaded, visit)
 
-	// These come first, so that what's learned below can't change which of them count.
+	// Another build doesn't add to this one's comparisons, but its sorts do give them positions.
 	for _, pkg := range p.packages {
-		for _, f := range pkg.functions {
-			if pkg.isBuiltHere && f.Operands() != nil {
-				builtHere = append(builtHere, Candidate{Function: f, IsComparison: flows.showComparison(f)})
-			}
+		if pkg.isBuiltHere {
+			p.visitFunctions(pkg.functions, asLoaded, inAnyBuild, visit)
 		}
 	}
+}
+
+// visitNotBuiltHere returns the flows together with those that such files have once they're checked
+// with the rest of their packages. Each file's candidates go by what's been learned so far.
+func (p *Program) visitNotBuiltHere(asLoaded flows, visit func(Candidate)) flows {
+	learned := asLoaded.clone()
 	for _, alone := range p.packages {
-		if alone.isBuiltHere || len(alone.positionSorts) == 0 && !slices.ContainsFunc(alone.functions, (*Function).mayCompare) {
+		if alone.isBuiltHere || !alone.maySortOrCompare() {
 			continue
 		}
 		p.withAlwaysBuilt(alone, func(together *Package) {
-			flows.addPackage(together)
-			for _, f := range together.functions {
-				if file := alone.files[0]; file.Pos() <= f.Node.Pos() && f.Node.End() <= file.End() && f.Operands() != nil {
-					finish(Candidate{Function: f, IsComparison: flows.showComparison(f)})
-				}
-			}
+			learned.addPackage(together)
+			p.visitFunctions(together.functionsOfFile(alone.files[0]), learned, learned, visit)
 		})
 	}
+	return learned
+}
 
-	// Parameters are positions even if it's only in another build that they're given any.
-	for _, f := range builtHere {
-		finish(f)
+// maySortOrCompare is false of a file that's not worth type-checking its package again for.
+func (pkg *Package) maySortOrCompare() bool {
+	return len(pkg.positionSorts) > 0 || slices.ContainsFunc(pkg.functions, (*Function).mayCompare)
+}
+
+func (p *Program) visitFunctions(functions []*Function, forMarks, forPositions flows, visit func(Candidate)) {
+	for _, f := range functions {
+		if f.Operands() == nil {
+			continue
+		}
+		if isComparison := forMarks.showComparison(f); isComparison || !f.hasUnknownResult() {
+			takesPositions := forPositions.showPositions(f) || p.isSortersLess(f)
+			visit(Candidate{Function: f, IsComparison: isComparison, TakesPositions: takesPositions})
+		}
 	}
 }

@@ -4,6 +4,7 @@ import (
 	"go/ast"
 	"go/token"
 	"go/types"
+	"maps"
 )
 
 // flows records where function values go. A value is a *ast.FuncLit or a declaration.
@@ -13,6 +14,22 @@ type flows struct {
 
 	// The values that a sort marks as comparisons, and those that one calls with positions.
 	marked, givenPositions map[any]bool
+}
+
+func flowsIn(packages []*Package) flows {
+	f := flows{holders: map[any]map[any]bool{}, marked: map[any]bool{}, givenPositions: map[any]bool{}}
+	for _, pkg := range packages {
+		f.addPackage(pkg)
+	}
+	return f
+}
+
+func (f flows) clone() flows {
+	holders := maps.Clone(f.holders)
+	for value, those := range f.holders {
+		holders[value] = maps.Clone(those)
+	}
+	return flows{holders, maps.Clone(f.marked), maps.Clone(f.givenPositions)}
 }
 
 // Unlike a types.Object, a declaration is the same each time that its file is type-checked.

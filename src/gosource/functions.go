@@ -59,6 +59,15 @@ func (pkg *Package) collectFunctions() {
 	}
 }
 
+func (pkg *Package) functionsOfFile(file *ast.File) (all []*Function) {
+	for _, f := range pkg.functions {
+		if file.Pos() <= f.Node.Pos() && f.Node.End() <= file.End() {
+			all = append(all, f)
+		}
+	}
+	return all
+}
+
 func (pkg *Package) functionsIn(decl ast.Decl) (all []*Function) {
 	literalName := "func literal"
 	if decl, ok := decl.(*ast.FuncDecl); ok && decl.Body != nil {
