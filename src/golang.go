@@ -838,46 +838,64 @@ func isTied(x []Expr) Expr     { return ExprOperate{OperatorEqual, compare(x), i
 func isNaN(x []Expr) Expr      { return not(ExprOperate{OperatorEqual, x[0], x[0]}) }
 func isZeroTime(x []Expr) Expr { return isTied([]Expr{x[0], zeroTime}) }
 
-// Each of these is declared in gosource/standard.go.
-var standardFunctions = map[string]func(arguments []Expr) Expr{
-	"cmp.Compare":         compare,
-	"cmp.Less":            isBefore,
-	"strings.Compare":     compare,
-	"bytes.Compare":       compare,
-	"bytes.Equal":         isTied,
-	"math.IsNaN":          isNaN,
-	"(time.Time).Compare": compare,
-	"(time.Time).Before":  isBefore,
-	"(time.Time).After":   isAfter,
-	"(time.Time).Equal":   isTied,
-	"(time.Time).IsZero":  isZeroTime,
-}
-
 func (s *scope) call(node *ast.CallExpr) Expr {
 	if s.info.Types[node.Fun].IsType() && len(node.Args) == 1 {
 		return s.conversion(node)
 	}
 	callee := gosource.ObjectOf(s.info, node.Fun)
-	if standard, ok := standardFunctions[s.source.StandardName(callee)]; ok {
-		return standard(s.callArguments(node))
-	}
-	if s.source.StandardName(callee) == "cmp.Or" {
-		arguments := s.callArguments(node)
-		if gosource.IsBasic(s.info.TypeOf(node), types.IsInteger|types.IsBoolean) {
-			return ExprFirstNonzero{arguments}
-		}
-		return nil
-	}
-	refusal := s.refuse(node.Pos(), "it calls %s", types.ExprString(node.Fun))
-	if s.source.StandardName(callee) == "strings.ToLower" && len(node.Args) == 1 && s.info.Types[node.Args[0]].Value == nil {
-		return ExprLower{s.callArguments(node)[0], refusal.Reason}
+	if name := s.source.StandardName(callee); name != "" {
+		return s.standardCall(name, node)
 	}
 	helper := s.source.Declaration(callee)
 	if helper == nil || helper.Signature.Variadic() {
-		panic(refusal)
+		panic(s.refuseCall(node))
 	}
 	arguments := s.callArguments(node)
 	return ExprCall{s.addFunction(helper), arguments}
+}
+
+func (s *scope) refuseCall(node *ast.CallExpr) CodeUnsupported {
+	return s.refuse(node.Pos(), "it calls %s", types.ExprString(node.Fun))
+}
+
+// standardCall has a case for each function that's declared in gosource/standard.go.
+func (s *scope) standardCall(name string, node *ast.CallExpr) Expr {
+	switch name {
+	case "cmp.Compare", "strings.Compare", "bytes.Compare", "(time.Time).Compare":
+		return compare(s.callArguments(node))
+	case "cmp.Less", "(time.Time).Before":
+		return isBefore(s.callArguments(node))
+	case "(time.Time).After":
+		return isAfter(s.callArguments(node))
+	case "bytes.Equal", "(time.Time).Equal":
+		return isTied(s.callArguments(node))
+	case "(time.Time).IsZero":
+		return isZeroTime(s.callArguments(node))
+	case "math.IsNaN":
+		return isNaN(s.callArguments(node))
+	case "cmp.Or":
+		return s.firstNonzero(node)
+	case "strings.ToLower":
+		return s.lower(node)
+	}
+	panic(s.refuseCall(node))
+}
+
+func (s *scope) firstNonzero(node *ast.CallExpr) Expr {
+	arguments := s.callArguments(node)
+	if !gosource.IsBasic(s.info.TypeOf(node), types.IsInteger|types.IsBoolean) {
+		return nil
+	}
+	return ExprFirstNonzero{arguments}
+}
+
+// lower refuses a constant. Only the reduction can tell whether anything else is a field, so that's
+// given the reason to use if it isn't.
+func (s *scope) lower(node *ast.CallExpr) Expr {
+	if len(node.Args) != 1 || s.info.Types[node.Args[0]].Value != nil {
+		panic(s.refuseCall(node))
+	}
+	return ExprLower{s.callArguments(node)[0], s.refuseCall(node).Reason}
 }
 
 // callArguments returns any receiver, and then the arguments.
