@@ -40,41 +40,66 @@ func (all pointerAssignments) add(assignment *PointerAssignment) {
 }
 
 // PointerAssignments returns those that can change what a function reaches from these variables.
+// They're the assignments to one of the variables, to anything that those are given, and so on.
 func (p *Program) PointerAssignments(f *Function, variables []types.Object) (all []*PointerAssignment) {
-	var roots []token.Pos
-	for _, variable := range variables {
-		roots = append(roots, variable.Pos())
+	pending := queueOf(variables)
+	pending.add(p.assignedThrough(f, variables)...)
+	for variable := range pending.each {
+		for _, assignment := range p.assignmentsWith(f, variable) {
+			if assignment.Pointer.Variable.Pos() == variable {
+				all = append(all, assignment)
+				pending.add(assignment.Target.Variable.Pos())
+			}
+		}
 	}
-
-	// One that's made through some other pointer may change them too.
-	p.walkPointers(f, slices.Clone(roots), func(from token.Pos, assignment *PointerAssignment) bool {
-		if pointer := assignment.Pointer; pointer.Variable.Pos() == from && slices.Contains(pointer.Steps, pointeeStep) {
-			roots = append(roots, from)
-		}
-		return true
-	})
-	p.walkPointers(f, roots, func(from token.Pos, assignment *PointerAssignment) bool {
-		isAssigned := assignment.Pointer.Variable.Pos() == from
-		if isAssigned {
-			all = append(all, assignment)
-		}
-		return isAssigned
-	})
 	return all
 }
 
-// walkPointers goes from variable to variable, across each assignment that `follow` accepts.
-func (p *Program) walkPointers(f *Function, pending []token.Pos, follow func(from token.Pos, assignment *PointerAssignment) bool) {
-	for seen := map[token.Pos]bool{}; len(pending) > 0; pending = pending[1:] {
-		from := pending[0]
-		if seen[from] {
-			continue
-		}
-		seen[from] = true
-		for _, assignment := range slices.Concat(p.pointers[from], f.Package.pointers[from]) {
-			if follow(from, assignment) {
-				pending = append(pending, assignment.Pointer.Variable.Pos(), assignment.Target.Variable.Pos())
+// assignedThrough returns the other pointers by which these variables may be changed, as pp changes o
+// in `pp := &o; *pp = p`. Any that's linked to them by assignments, in either direction, may be one.
+func (p *Program) assignedThrough(f *Function, variables []types.Object) (all []token.Pos) {
+	linked := queueOf(variables)
+	for variable := range linked.each {
+		for _, assignment := range p.assignmentsWith(f, variable) {
+			pointer, target := assignment.Pointer, assignment.Target
+			linked.add(pointer.Variable.Pos(), target.Variable.Pos())
+			if pointer.Variable.Pos() == variable && slices.Contains(pointer.Steps, pointeeStep) {
+				all = append(all, variable)
 			}
 		}
+	}
+	return all
+}
+
+// assignmentsWith returns those in a function's build that have this variable on either side.
+func (p *Program) assignmentsWith(f *Function, variable token.Pos) []*PointerAssignment {
+	return slices.Concat(p.pointers[variable], f.Package.pointers[variable])
+}
+
+// A variableQueue holds each variable once, by where it's declared.
+type variableQueue struct {
+	inOrder []token.Pos
+	has     map[token.Pos]bool
+}
+
+func queueOf(variables []types.Object) *variableQueue {
+	q := &variableQueue{has: map[token.Pos]bool{}}
+	for _, variable := range variables {
+		q.add(variable.Pos())
+	}
+	return q
+}
+
+func (q *variableQueue) add(variables ...token.Pos) {
+	for _, variable := range variables {
+		if !q.has[variable] {
+			q.has[variable], q.inOrder = true, append(q.inOrder, variable)
+		}
+	}
+}
+
+// each also yields those that are added along the way.
+func (q *variableQueue) each(yield func(token.Pos) bool) {
+	for i := 0; i < len(q.inOrder) && yield(q.inOrder[i]); i++ {
 	}
 }
