@@ -3,7 +3,7 @@
 // A combination says only as much as the function has asked. When the function asks more, the
 // combination is split, and each part is tried afresh. So all the strings that a switch doesn't
 // name are tried as one, and a setting that isn't read on some path doesn't multiply it.
-import ./locations { Outside }
+import ./outsides { Outside }
 import ./samples { Sample, Scale, below }
 import ./settings { Setting, SettingValues }
 import ./syntax { Constant }

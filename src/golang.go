@@ -145,7 +145,7 @@ func translate(source *gosource.Program, comparison gosource.Candidate) (code Co
 	program.Variables, program.VariableTypes = t.describeVariables()
 	program.Sorts = t.describeSorts()
 	for _, each := range source.PointerAssignments(comparison.Function, t.outsideVariables) {
-		program.Pointers = append(program.Pointers, PointerAssignment{*describeAccess(each.Pointer), *describeAccess(each.Target)})
+		program.Pointers = append(program.Pointers, PointerAssignment{*describeOutside(each.Pointer), *describeOutside(each.Target)})
 	}
 	return CodeTranslated{program}
 }
@@ -219,7 +219,7 @@ func (t *translator) describeVariables() (all []Variable, variableTypes []Type) 
 func (t *translator) describeSorts() (all []Sort) {
 	for _, call := range t.comparison.Sorts() {
 		all = append(all, Sort{
-			Slice:    describeAccess(t.source.SliceOf(t.comparison.Package.Info, call.Args[0])),
+			Slice:    describeOutside(t.source.SliceOf(t.comparison.Package.Info, call.Args[0])),
 			Given:    validText(types.ExprString(call.Args[0])),
 			CalledAt: validText(t.fileAndLine(call.Pos())),
 		})
@@ -227,11 +227,29 @@ func (t *translator) describeSorts() (all []Sort) {
 	return all
 }
 
-func describeAccess(access *gosource.Access) *Access {
-	if access == nil {
+func describeOutside(outside *gosource.Outside) *Outside {
+	if outside == nil {
 		return nil
 	}
-	return &Access{int(access.Variable.Pos()), access.Steps}
+	described := &Outside{Variable: outside.Variable.Name(), ID: int(outside.Variable.Pos())}
+	for _, step := range outside.Steps {
+		described.Steps = append(described.Steps, describeStep(step))
+	}
+	return described
+}
+
+func describeStep(step gosource.Step) Step {
+	switch step := step.(type) {
+	case gosource.FieldStep:
+		return StepField{step.Name}
+	case gosource.PointeeStep:
+		return StepPointee{}
+	case gosource.ElementStep:
+		return StepElement{step.Index}
+	case gosource.AnyElementStep:
+		return StepAnyElement{}
+	}
+	panic("there are no other steps")
 }
 
 func (t *translator) addFunction(function *gosource.Function) int {

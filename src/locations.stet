@@ -1,5 +1,5 @@
-// Names the parts of a record, and of the variables that a comparison reaches outside it.
-import ./syntax { Access, Kind, Type, TypeId }
+// Names the parts of a record.
+import ./syntax { Kind, Type, TypeId }
 
 // The name of a pointer's one part.
 pub const pointee = "*"
@@ -10,33 +10,7 @@ pub type Route = whole | part(owner: Route, name: Text)
 // The record, or something inside it.
 pub data Location { route: Route, type_id: TypeId }
 
-// A global, a captured variable or a sorter's receiver, or something inside one.
-pub data Outside { variable: Text, id: Int, route: Route = :whole }
-
 pub fn Location.label(self) -> Text { @route.label() }
-pub fn Outside.label(self) -> Text { @variable + @route.selectors() }
-
-pub fn Outside.access(self) -> Access { Access { variable_id: @id, steps: @route.steps() } }
-
-fn Route.steps(self) -> List<Text> {
-  :part(owner, name) = self else return []
-  owner.steps() + [name]
-}
-
-// The part of a variable that this leads to, as Go code.
-pub fn Route.expression(self, variable: Str) -> Text {
-  :part(owner, name) = self else return variable
-  if name == pointee { return "*{owner.expression(variable)}" }
-
-  // A selector follows just one pointer by itself.
-  base = (owner.pointer() else owner).expression(variable)
-  if base.starts_with("*") { "({base}).{name}" } else { "{base}.{name}" }
-}
-
-// The pointer that this follows in its last step, if any.
-fn Route.pointer(self) -> Route? {
-  if self is :part(owner, name) and name == pointee { owner } else { none }
-}
 
 // A label is the same for a pointer and for what it points to. This tells them apart.
 pub fn Route.exact_label(self) -> Text {

@@ -1,7 +1,8 @@
 // What a translated function does when it's run on two real records. Only claims use this, so it's
 // as plain as it can be: it has no tree, cache or samples, and puts nothing off.
 import ./layout { scale_of }
-import ./locations { Location, Outside, pointee }
+import ./locations { Location, pointee }
+import ./outsides { Outside }
 import ./rows { can_hold }
 import ./samples { Sample, below }
 import ./settings { SettingValues }
@@ -190,13 +191,13 @@ pub spec fn Scene.field(self, base: GoValue, name: Text) -> GoValue fails Halt {
   match base {
     :place(side, location) =>
       :place(side, location.part(name, @program.types) else fail :unsupported)
-    :outside(outside) => :outside(Outside { ..outside, route: :part(outside.route, name) })
+    :outside(outside) => :outside(outside.then(:field(name)))
     else => fail :unsupported
   }
 }
 
 pub spec fn Scene.dereference(self, pointer: GoValue) -> GoValue fails Halt {
-  if pointer is :outside(_) { return @field(pointer, pointee) }
+  if pointer is :outside(outside) { return :outside(outside.then(:pointee)) }
   if @is_nil(pointer) { fail :panics }
   if pointer is :address(target) { target } else { @field(pointer, pointee) }
 }

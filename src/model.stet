@@ -5,7 +5,8 @@ import ./fields
 import ./ladders { Ladder, are_domains_of, are_ladders_of, is_ranked, stand_in, with_ranks }
 import ./laws { Style, answer_for, can_be_sorted, is_order }
 import ./layout { ColumnId, Layout, Unsupported, max_fields, too_many_fields }
-import ./locations { Outside, Route }
+import ./locations { Route }
+import ./outsides { Outside }
 import ./reduce
 import ./rows { Rows, is_row }
 import ./samples { Sample }
@@ -44,11 +45,9 @@ pub fn Model.new(program: Program, combination: Combination, may_be_nil: [Route]
 }
 
 fn refuse_other_slices(sorts: [Sort], indexed: Outside) {
-  claim if indexed.access() returns access {
-    succeeds == every sort in sorts { sort.slice == access }
-  }
+  claim succeeds == every sort in sorts { sort.slice == indexed }
 
-  other = sorts.first_where(sort => sort.slice != indexed.access()) else return
+  other = sorts.first_where(sort => sort.slice != indexed) else return
   fail Unsupported {
     reason: "it indexes {indexed.label()}, but the sort is given {other.given} ({other.called_at})",
   }
@@ -108,8 +107,8 @@ pub spec fn Model.is_of(self, program: Program) -> Bool {
 }
 
 pub spec fn Model.indexes_what_is_sorted(self, program: Program) -> Bool {
-  if @slice is some(indexed) and indexed.access() returns access {
-    every sort in program.sorts { sort.slice == access }
+  if @slice is some(indexed) {
+    every sort in program.sorts { sort.slice == indexed }
   }
 }
 

@@ -1,8 +1,9 @@
 // Go's operations, on the parts of two records whose values aren't known.
 import ./combinations { Combination, Order, Question }
 import ./layout { ColumnId, Layout, PlaceId, Unsupported, record_place, scale_of }
-import ./locations { Outside, pointee }
+import ./locations { pointee }
 import ./meaning { GoValue, lower }
+import ./outsides { Outside }
 import ./rows { cell, relates }
 import ./syntax { Arithmetic, Constant, Operator, Side, TypeId }
 import ./trees { Operand, Relation, Test }
@@ -100,7 +101,7 @@ pub fn Machine.field(edit self, base: Value, name: Str) -> Value {
 
   match base {
     :place(side, place) => :place(side, @layout.part(place, name))
-    :outside(outside) => :outside(Outside { ..outside, route: :part(outside.route, name) })
+    :outside(outside) => :outside(outside.then(:field(name)))
     else => panic("only a record or a variable from outside has fields")
   }
 }
@@ -121,7 +122,7 @@ pub fn Machine.dereference(edit self, run: Run, pointer: Value) -> Value {
   match pointer {
     :nil => fail NilDereference {}
     :address(target) => target
-    :outside(_) => @field(pointer, pointee)
+    :outside(outside) => :outside(outside.then(:pointee))
     :place(side, place) => {
       if @is_missing(run, side, place) { fail NilDereference {} }
       :place(side, @layout.part(place, pointee))

@@ -4,9 +4,10 @@
 // the function is run again from the start, once with each outcome taken as a fact.
 import ./combinations { Combination }
 import ./layout { Layout, Unsupported, record_place }
-import ./locations { Outside, Route }
+import ./locations { Route }
 import ./meaning { Casing, Contents, Flow, GoValue, Halt, Scene }
 import ./operations { Machine, NilDereference, Run, Undecided, Value, boolean, integer }
+import ./outsides { Outside }
 import ./samples
 import ./settings { SettingValues }
 import ./syntax { Expr, Function, Program, Statement }

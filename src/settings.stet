@@ -1,7 +1,7 @@
 // The bools, integers and strings that a comparison reads from outside its records.
 import system
 import ./layout { Unsupported, scale_of }
-import ./locations { Outside, Route, pointee }
+import ./outsides { Outside, Step }
 import ./samples { Sample, Scale }
 import ./syntax { Constant, Kind, Program, Type, TypeId }
 
@@ -36,10 +36,10 @@ pub fn find(program: Program, given: [Given], outside: Outside) -> Setting? {
 
   variable = program.variables.first_where(each => each.id == outside.id)
     else panic("golang.go lists each variable")
-  kind = try kind_at(outside.route, variable.type_id, program.variable_types)
+  kind = try kind_at(outside.steps, variable.type_id, program.variable_types)
   if kind is not (:bool | :integer(_, _) | :string) { return none }
   scale = scale_of(kind) else panic("those kinds have scales")
-  name = outside.route.expression(variable.name)
+  name = as_go(outside.steps, variable.name)
 
   var only = List<Constant>()
   for each in given {
@@ -67,13 +67,33 @@ fn parse(kind: Kind, text: Str) -> Constant? {
   }
 }
 
-fn kind_at(route: Route, whole: TypeId, types: [Type]) -> Kind? {
-  :part(owner, name) = route else return types.get(whole)?.kind
-  type_id = match try kind_at(owner, whole, types) {
-    :pointer(target) if name == pointee => target
-    :struct(fields) => (try fields.first_where(field => field.name == name)).type_id
-    else => return none
+fn kind_at(steps: [Step], whole: TypeId, types: [Type]) -> Kind? {
+  var type_id = whole
+  for step in steps {
+    type_id = match ((try types.get(type_id)).kind, step) {
+      (:pointer(target), :pointee) => target
+      (:struct(fields), :field(name)) =>
+        (try fields.first_where(field => field.name == name)).type_id
+      else => return none
+    }
   }
 
   types.get(type_id)?.kind
+}
+
+// The part of a variable that these steps lead to, as Go code.
+fn as_go(steps: [Step], variable: Str) -> Text {
+  var code = copy variable
+  for step in steps {
+    code = match step {
+      :pointee => "*{code}"
+      :field(name) => {
+        base = code.trim_prefix("*")  // A selector follows just one pointer by itself.
+        if base.starts_with("*") { "({base}).{name}" } else { "{base}.{name}" }
+      }
+      :element(_) | :any_element => panic("an element isn't a setting")
+    }
+  }
+
+  code
 }

@@ -10,9 +10,8 @@ fn setting_at(declared: Str, steps: Str, given: [Given] = []) -> Setting? {
     func less(a, b Row) bool \{ _ = v; return w.Next.Desc }
     """))
 
-  var route = Route.whole
-  for step in steps.words() { route = :part(route, step) }
-  find(program, given, Outside { variable: "v", id: program.variables[0].id, route })
+  path = steps.words().map(word => if word == "*" { Step.pointee } else { Step.field(word) })
+  find(program, given, Outside { variable: "v", id: program.variables[0].id, steps: path })
 }
 
 test "a setting is named as Go would assign to it" {

@@ -165,6 +165,13 @@ test "two settings are one only by assignments, wherever those are in this machi
     }
 }
 
+test "a pointer may be given something that's hundreds of steps into a variable" {
+  far = "q{".Next".repeat(300)}"
+  code = "package db; func f() \{ o = {far}; p = {far} }"
+  expect verdict_with("p.Desc", "o.Desc", [file("b.go", code)])
+    == "unchecked: o.Desc and p.Desc may be one variable"
+}
+
 test "another package's assignments count, and so do a tagged file's for its own functions" {
   config = `package config; var Desc bool; var Reverse = &Desc`
   less = `

@@ -2,9 +2,10 @@
 import ./combinations { Combination, Unsettled, any_allows }
 import ./laws { Counterexample, Style, is_genuine, is_order, is_order_apart_from_nans }
 import ./layout { Unsupported }
-import ./locations { Outside, Route }
+import ./locations { Route }
 import ./model { Model }
 import ./operations { dependence }
+import ./outsides { Outside }
 import ./search { Call, Domain, Records, are_linked, is_record }
 import ./settings { Given, Setting, SettingValues }
 import ./spellings { are_spelled }

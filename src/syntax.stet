@@ -1,5 +1,6 @@
 // The part of Go that can be checked, with names and types resolved. Nothing in it can change a
 // record, and every function returns.
+import ./outsides { Outside }
 import ./samples { Sample }
 
 // An index into a Program's types.
@@ -70,16 +71,12 @@ pub data Function { variable_count: Size, is_getter: Bool, body: List<Statement>
 // it, and its type is among the program's `variable_types`.
 pub data Variable { id: Int, name: Text, declared_at: Text, type_id: TypeId }
 
-// A variable, and the steps from it to one of its parts. Those are named as in a Route, or are
-// an element's index, as in [2]. An index that isn't a constant is [].
-pub data Access { variable_id: Int, steps: List<Text> }
-
 // `o := &q.Order` has the target q.Order, and `o := p` has the target *p.
-pub data PointerAssignment { pointer: Access, target: Access }
+pub data PointerAssignment { pointer: Outside, target: Outside }
 
 // A call of sort.Slice or the like. `given` is its first argument, as that's written. `slice` is
 // the variable or field that has the same records at the same positions, if there is one.
-pub data Sort { slice: Access?, given: Text, called_at: Text }
+pub data Sort { slice: Outside?, given: Text, called_at: Text }
 
 // The comparison is the first function, called with `arguments`.
 pub data Program {

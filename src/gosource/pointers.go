@@ -8,7 +8,7 @@ import (
 )
 
 // A PointerAssignment gives a pointer an address or another pointer, so that it points to Target.
-type PointerAssignment struct{ Pointer, Target *Access }
+type PointerAssignment struct{ Pointer, Target *Outside }
 
 // pointerAssignments lists each one under where the variables on its two sides are declared.
 type pointerAssignments map[token.Pos][]*PointerAssignment
@@ -24,7 +24,7 @@ func (p *Program) collectPointers(pkg *Package) {
 		for node := range ast.Preorder(file) {
 			for pointer, value := range assignmentsIn(node) {
 				if IsPointer(pkg.Info.TypeOf(pointer)) {
-					all.add(&PointerAssignment{p.accessOf(pkg.Info, pointer), p.targetOf(pkg.Info, value)})
+					all.add(&PointerAssignment{p.outsideOf(pkg.Info, pointer), p.targetOf(pkg.Info, value)})
 				}
 			}
 		}
@@ -63,7 +63,7 @@ func (p *Program) assignedThrough(f *Function, variables []types.Object) (all []
 		for _, assignment := range p.assignmentsWith(f, variable) {
 			pointer, target := assignment.Pointer, assignment.Target
 			linked.add(pointer.Variable.Pos(), target.Variable.Pos())
-			if pointer.Variable.Pos() == variable && slices.Contains(pointer.Steps, pointeeStep) {
+			if pointer.Variable.Pos() == variable && pointer.followsPointer() {
 				all = append(all, variable)
 			}
 		}

@@ -84,12 +84,12 @@ func isDotImportOfSort(spec *ast.ImportSpec) bool {
 func (f *Function) Sorts() []*ast.CallExpr { return f.Package.sortsOf[f.Node] }
 
 // SliceOf returns the variable or field whose positions are the same as this slice's, or nil.
-func (p *Program) SliceOf(info *types.Info, slice ast.Expr) *Access {
+func (p *Program) SliceOf(info *types.Info, slice ast.Expr) *Outside {
 	cut, ok := withoutConversions(info, slice).(*ast.SliceExpr)
 	if !ok {
-		return p.accessOf(info, slice)
+		return p.outsideOf(info, slice)
 	}
-	if cut.Low == nil || p.constantIndex(info, cut.Low) == "0" {
+	if cut.Low == nil || p.elementAt(info, cut.Low) == (ElementStep{"0"}) {
 		return p.SliceOf(info, cut.X)
 	}
 	return nil
