@@ -6,10 +6,14 @@ import ./outsides { Outside, Step }
 import ./settings { Setting }
 import ./syntax { PointerAssignment }
 
-// What each pointer that's been met is known to be given. A list's `n = n.Next` leads to places
-// without end, so a target is kept as it's written, and is followed only as far as a question
-// needs.
+// What each pointer that's tracked is known to be given. A list's `n = n.Next` leads to places
+// without end, so a target is kept as it's written, and a pointer is tracked only once a question
+// has led to it.
 type Pointers { targets: Map<Outside, Set<Outside>> }
+
+// Whether two paths can lead to one place, by what's known so far. A no may become a yes when more
+// is known of the pointers on the way, of which some may not be tracked yet.
+data Meeting { is_possible: Bool, untracked: List<Outside> }
 
 // The names of the first two settings that may be one variable, in the order of a report.
 pub fn first_shared(assignments: [PointerAssignment], all: [Setting]) -> (Text, Text)? {
@@ -18,8 +22,9 @@ pub fn first_shared(assignments: [PointerAssignment], all: [Setting]) -> (Text, 
   for at, one in listed {
     for other in listed[at + 1..] {
       loop {
-        if pointers.meet(one.outside, other.outside) { return (one.name, other.name) }
-
+        meeting = pointers.meeting(one.outside, other.outside)
+        if meeting.is_possible { return (one.name, other.name) }
+        pointers.track(meeting.untracked)
         if not pointers.learn(assignments) { break }
       }
     }
@@ -28,37 +33,50 @@ pub fn first_shared(assignments: [PointerAssignment], all: [Setting]) -> (Text, 
   none
 }
 
-// Whether the two can lead to one place, by what's known so far.
-fn Pointers.meet(edit self, one: Outside, other: Outside) -> Bool {
+fn Pointers.meeting(self, one: Outside, other: Outside) -> Meeting {
   var pending: List<(Outside, Outside)> = [(one, other)], seen = Set<(Outside, Outside)>()
+  var untracked = List<Outside>()
   while pending.pop() is some((x, y)) {
-    if x == y { return true }
+    if x == y { return Meeting { is_possible: true, untracked } }
     if not seen.add((x, y)) { continue }
-    for target in @places_for(x) { pending.push((target, y)) }
-    for target in @places_for(y) { pending.push((x, target)) }
+    if x.pointer() is some(pointer) {
+      match @targets.get(pointer) {
+        some(targets) => for target in targets { pending.push((target, y)) }
+        none => untracked.push(pointer)
+      }
+    }
+
+    if y.pointer() is some(pointer) {
+      match @targets.get(pointer) {
+        some(targets) => for target in targets { pending.push((x, target)) }
+        none => untracked.push(pointer)
+      }
+    }
+
     if owners_of(x, y) is some(owners) { pending.push(owners) }
   }
 
-  false
+  Meeting { is_possible: false, untracked }
 }
 
-// Where else this may be, if its last step follows a pointer. That pointer has then been met.
-fn Pointers.places_for(edit self, place: Outside) -> List<Outside> {
-  pointer = place.pointer() else return []
-  @targets.get_or_insert(pointer, Set()).keys()
+fn Pointers.track(edit self, pointers: [Outside]) {
+  for pointer in pointers { _ = @targets.get_or_insert(pointer, Set()) }
 }
 
-// Gives each pointer that's been met the targets of any that it may be. Returns whether one was
-// new.
+// Gives each pointer that's tracked the targets of any that it may be. Returns whether one was new.
 fn Pointers.learn(edit self, assignments: [PointerAssignment]) -> Bool {
   var is_new = false, done = 0
   while done < @targets.size {
     pointer = copy @targets.key_at(done)
     done += 1
     for assignment in assignments {
-      if @meet(pointer, assignment.pointer) and @targets[pointer].add(assignment.target) {
+      meeting = @meeting(pointer, assignment.pointer)
+      @track(meeting.untracked)
+      if meeting.is_possible and @targets[pointer].add(assignment.target) {
         is_new = true
-        _ = @places_for(assignment.target)  // This gets a chain of copies done in one round.
+
+        // This gets a chain of copies done in one round.
+        if assignment.target.pointer() is some(copied) { @track([copied]) }
       }
     }
   }
