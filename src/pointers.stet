@@ -38,15 +38,18 @@ fn Pointers.meeting(self, one: Outside, other: Outside) -> Meeting {
   var untracked = List<Outside>()
   while pending.pop() is some((x, y)) {
     if x == y { return Meeting { is_possible: true, untracked } }
-    if not seen.add((x, y)) { continue }
-    if x.pointer() is some(pointer) {
+
+    // Only a pointer's target can lead back to a pair that's been seen.
+    (x_pointer, y_pointer) = (x.pointer(), y.pointer())
+    if (x_pointer is not none or y_pointer is not none) and not seen.add((x, y)) { continue }
+    if x_pointer is some(pointer) {
       match @targets.get(pointer) {
         some(targets) => for target in targets { pending.push((target, y)) }
         none => untracked.push(pointer)
       }
     }
 
-    if y.pointer() is some(pointer) {
+    if y_pointer is some(pointer) {
       match @targets.get(pointer) {
         some(targets) => for target in targets { pending.push((x, target)) }
         none => untracked.push(pointer)
