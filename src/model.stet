@@ -12,7 +12,7 @@ import ./rows { Rows, is_row }
 import ./samples { Sample }
 import ./search { Domain, Records, Who }
 import ./spellings
-import ./syntax { Program, Sort }
+import ./syntax { Program }
 import ./trees { Tree, Value }
 import ./trials { is_layout_for }
 
@@ -29,7 +29,7 @@ pub type Model {
   claim are_ladders_of(@ladders, @layout.columns) and are_domains_of(@domains, @ladders)
   claim is_ranked(@tree, @unranked, @ladders)
   // A function with too many fields has no model, and so no verdict but unchecked. The limit is the
-  // one in NOTES.md.
+  // one in README.md.
   claim @fields.size <= 6 and fields.are_all_fields(@fields, @layout.columns, @tree)
 
 pub fn Model.new(program: Program, combination: Combination, may_be_nil: [Route]) -> Model {
@@ -39,18 +39,7 @@ pub fn Model.new(program: Program, combination: Combination, may_be_nil: [Route]
 
   reduce.Reduced { layout, tree, slice } = reduce.reduce(program, combination, may_be_nil)
   ladders = layout.columns.map(column => Ladder(column))
-  model = assemble(combination, layout, slice, tree, ladders)
-  if model.slice is some(indexed) { refuse_other_slices(program.sorts, indexed) }
-  model
-}
-
-fn refuse_other_slices(sorts: [Sort], indexed: Outside) {
-  claim succeeds == every sort in sorts { sort.slice == indexed }
-
-  other = sorts.first_where(sort => sort.slice != indexed) else return
-  fail Unsupported {
-    reason: "it indexes {indexed.label()}, but the sort is given {other.given} ({other.called_at})",
-  }
+  assemble(combination, layout, slice, tree, ladders)
 }
 
 fn assemble(
@@ -71,6 +60,7 @@ fn assemble(
 
 // The same model, with the samples that it takes to spell out a counterexample.
 pub fn Model.with_spellings(self) -> Model {
+  claim if succeeds { identical(result.slice, @slice) }
   claim every program: Program {
     if succeeds and @is_of(program) { result.is_of(program) }
   }
@@ -103,13 +93,6 @@ pub fn Model.has_nil(self, record: [Value]) -> Bool {
 pub spec fn Model.is_of(self, program: Program) -> Bool {
   is_layout_for(@layout, program)
     and reduce.is_tree_of(@unranked, program, @combination, @layout, @slice)
-    and @indexes_what_is_sorted(program)
-}
-
-pub spec fn Model.indexes_what_is_sorted(self, program: Program) -> Bool {
-  if @slice is some(indexed) {
-    every sort in program.sorts { sort.slice == indexed }
-  }
 }
 
 // A tree that orders the samples sorts any three rows of Go's values.

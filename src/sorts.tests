@@ -58,6 +58,20 @@ test "the wrong slice is unchecked under any one setting, or if the order is bro
   expect verdicts_on(source)[0].starts_with("unchecked: {verdict}")
 }
 
+test "the wrong slice is met after the fields are counted, and before the order is searched" {
+  (body, verdict) = each(
+    (`return ws[i].Key == ws[j].Key`, "it compares more than 6 fields"),
+    (`return strings.ToLower(ws[i].Name) == "É"`, "it indexes ws"),
+  )
+
+  source = """
+    package db; import ("sort"; "strings")
+    var ws []struct\{ Name string; Key struct\{ A, B, C, D, E, F, G int } }
+    func run() \{ sort.Slice(ys, func(i, j int) bool \{ {body} }) }
+    """
+  expect verdicts_on("", [file("b.go", source)])[0].starts_with("unchecked: {verdict}")
+}
+
 // Each of these gives a sort a function with the parameters and the body in F.
 const routes_to_positions: List<Text> = [
   `func run() { sort.Slice(xs, func F) }`,

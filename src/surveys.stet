@@ -8,6 +8,7 @@ import ./operations { dependence }
 import ./outsides { Outside }
 import ./search { Call, Domain, Records, are_linked, is_record }
 import ./settings { Given, Setting, SettingValues }
+import ./sorts { indexes_what_is_sorted, refuse_other_slices }
 import ./spellings { are_spelled }
 import ./syntax { Program }
 import ./trees { Record }
@@ -73,6 +74,7 @@ fn try_combinations(program: Program, style: Style, given: [Given], may_be_nil: 
       continue
     }
 
+    refuse_other_slices(program, model)
     survey.add(model)
   }
 
@@ -117,7 +119,7 @@ fn Survey.add(edit self, model: Model) {
   }
 
   claim every program: Program {
-    if succeeds and (old self).is_of(program) and model.is_of(program) { @is_of(program) }
+    if succeeds and (old self).is_of(program) and suits(program, model) { @is_of(program) }
   }
 
   Flaws { examples, needs_nan, spelled } = find_flaws(@style, model)
@@ -155,7 +157,9 @@ fn find_flaws(style: Style, model: Model) -> Flaws {
   }
 
   claim every program: Program {
-    if succeeds and model.is_of(program) and result.spelled is some(other) { other.is_of(program) }
+    if succeeds and suits(program, model) and result.spelled is some(other) {
+      suits(program, other)
+    }
   }
 
   examples = laws.find_counterexamples(style, model.tree, model.domains)
@@ -199,7 +203,7 @@ fn keep_new_flaws(
   }
 
   claim every program: Program {
-    if are_of(program, old kept) and model.is_of(program) { are_of(program, kept) }
+    if are_of(program, old kept) and suits(program, model) { are_of(program, kept) }
   }
 
   for found in examples {
@@ -257,11 +261,15 @@ spec fn Survey.has_model_for(self, values: SettingValues) -> Bool {
 }
 
 pub spec fn Survey.is_of(self, program: Program) -> Bool {
-  are_of(program, @examples) and every model in @models { model.is_of(program) }
+  are_of(program, @examples) and every model in @models { suits(program, model) }
+}
+
+spec fn suits(program: Program, model: Model) -> Bool {
+  model.is_of(program) and indexes_what_is_sorted(program, model)
 }
 
 spec fn are_of(program: Program, examples: [Example]) -> Bool {
-  every example in examples { example.model.is_of(program) }
+  every example in examples { suits(program, example.model) }
 }
 
 spec fn are_right(style: Style, examples: [Example]) -> Bool {

@@ -7,6 +7,7 @@ import ./layout { Unsupported }
 import ./pointers
 import ./promises { replays, sorts_any_three }
 import ./settings { Given }
+import ./sorts { indexes_what_is_sorted }
 import ./spellings { are_spelled }
 import ./surveys { Survey }
 
@@ -65,7 +66,7 @@ pub fn judge(comparison: Comparison, given: [Given] = []) -> Verdict {
   // Under any settings, the records that it compares are the ones that each of its sorts moves.
   claim if result is :passed(survey) | :broken(survey) {
     comparison.code is :translated(program)
-      and every model in survey.models { model.indexes_what_is_sorted(program) }
+      and every model in survey.models { indexes_what_is_sorted(program, model) }
   }
 
   // No value of a setting is left out, and nor is a nil.
