@@ -2,7 +2,7 @@
 // as plain as it can be: it has no tree, cache or samples, and puts nothing off.
 import ./layout { scale_of }
 import ./locations { Location, pointee }
-import ./outsides { Outside }
+import ./outsides { Outside, Step }
 import ./rows { can_hold }
 import ./samples { Sample, below }
 import ./settings { SettingValues }
@@ -191,15 +191,21 @@ pub spec fn Scene.field(self, base: GoValue, name: Text) -> GoValue fails Halt {
   match base {
     :place(side, location) =>
       :place(side, location.part(name, @program.types) else fail :unsupported)
-    :outside(outside) => :outside(outside.then(:field(name)))
+    :outside(outside) => part_of(outside, :field(name))
     else => fail :unsupported
   }
 }
 
 pub spec fn Scene.dereference(self, pointer: GoValue) -> GoValue fails Halt {
-  if pointer is :outside(outside) { return :outside(outside.then(:pointee)) }
+  if pointer is :outside(outside) { return part_of(outside, :pointee) }
   if @is_nil(pointer) { fail :panics }
   if pointer is :address(target) { target } else { @field(pointer, pointee) }
+}
+
+// A spec needs an answer even for a list that has no room for another item.
+spec fn part_of(outside: Outside, step: Step) -> GoValue fails Halt {
+  if outside.steps.size >= Size.max_items() { fail :unsupported }
+  :outside(Outside { ..outside, steps: outside.steps + [step] })
 }
 
 pub spec fn Scene.is_nil(self, value: GoValue) -> Bool fails Halt {

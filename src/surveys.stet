@@ -78,6 +78,7 @@ fn try_combinations(program: Program, style: Style, given: [Given], may_be_nil: 
     survey.add(model)
   }
 
+  survey.put_nils_first()
   survey
 }
 
@@ -113,109 +114,114 @@ fn Survey.setting_at(edit self, program: Program, given: [Given], outside: Outsi
   setting
 }
 
-fn Survey.add(edit self, model: Model) {
+fn Survey.add(edit self, take model: Model) {
   claim if succeeds {
-    identical(@models, old @models + [model]) and identical(@settings, old @settings)
+    identical(@models, old @models + [old model]) and identical(@settings, old @settings)
   }
 
   claim every program: Program {
-    if succeeds and (old self).is_of(program) and suits(program, model) { @is_of(program) }
+    if succeeds and (old self).is_of(program) and suits(program, old model) { @is_of(program) }
   }
 
-  Flaws { examples, needs_nan, spelled } = find_flaws(@style, model)
-  @models = proof_only(@models + [model])
   merge(edit @fields, model.field_names())
   merge(edit @assumed_set, model.layout.assumed_set())
   merge(edit @may_be_nil, model.layout.may_be_nil())
-  if examples.is_empty() { return }
+  spec models = @models + [model]
+  found = find_flaws(@style, model)
+  @models = proof_only(models)
+  flaws = found else return
 
-  shown = spelled else model
-  has_settings = not @settings.is_empty()
-  if not needs_nan {
-    if @is_order_without_nans { @examples.clear() }
+  // An example that needs no NaN is more likely to be met in real data, so it ousts those that do.
+  if flaws.needs_nan and not @is_order_without_nans { return }
+  if not flaws.needs_nan and @is_order_without_nans {
+    @examples.clear()
     @is_order_without_nans = false
-    keep_new_flaws(edit @examples, shown, examples, has_settings)
-  } else if @is_order_without_nans {
-    keep_new_flaws(edit @examples, shown, examples, has_settings)
   }
+
+  keep_new_flaws(edit @examples, flaws)
 }
 
-// A model's counterexamples. If it lower-cases a field, they're of `spelled` in its place.
-data Flaws { examples: List<Counterexample>, needs_nan: Bool, spelled: Model? = none }
+// Counterexamples, and the model whose samples their records hold.
+data Flaws { model: Model, examples: List<Counterexample>, needs_nan: Bool }
 
-fn find_flaws(style: Style, model: Model) -> Flaws {
+// Returns none if the model is an order.
+fn find_flaws(style: Style, take model: Model) -> Flaws? {
   claim if succeeds {
-    result.examples.is_empty() == is_order(style, model.tree, model.domains)
+    (result is none) == is_order(style, old model.tree, old model.domains)
   }
 
-  claim if succeeds {
-    result.needs_nan == is_order_apart_from_nans(style, model.tree, model.domains)
-  }
-
-  claim if succeeds {
-    every found in result.examples { is_right(style, result.spelled else model, found) }
+  claim if succeeds and result is some(flaws) {
+    flaws.are_right(style)
+      and flaws.needs_nan == is_order_apart_from_nans(style, old model.tree, old model.domains)
   }
 
   claim every program: Program {
-    if succeeds and suits(program, model) and result.spelled is some(other) {
-      suits(program, other)
+    if succeeds and result is some(flaws) and suits(program, old model) {
+      suits(program, flaws.model)
     }
   }
 
   examples = laws.find_counterexamples(style, model.tree, model.domains)
-  if examples.is_empty() { return Flaws { examples, needs_nan: true } }
+  if examples.is_empty() { return none }
 
-  // An example that needs no NaN is more likely to be met in real data.
   without_nan = laws.find_counterexamples(style, model.tree, without_nans(model.domains))
   needs_nan = without_nan.is_empty()
-  lowered = model.lowered_names()
-  if lowered.is_empty() {
-    return Flaws { examples: if needs_nan { examples } else { without_nan }, needs_nan }
+  if not model.lowered_names().is_empty() { return find_spelled_flaws(style, model, needs_nan) }
+  Flaws { model, examples: if needs_nan { examples } else { without_nan }, needs_nan }
+}
+
+// No real text may have the lower case that the first search gave it, so this searches again.
+fn find_spelled_flaws(style: Style, model: Model, needs_nan: Bool) -> Flaws {
+  claim if succeeds { result.are_right(style) and result.needs_nan == needs_nan }
+  claim every program: Program {
+    if succeeds and suits(program, model) { suits(program, result.model) }
   }
 
   spelled = model.with_spellings()
   real = spellings.real_only(spelled.domains, spelled.ladders)
-  found = laws.find_counterexamples(
+  examples = laws.find_counterexamples(
     style,
     spelled.tree,
     if needs_nan { real } else { without_nans(real) },
   )
-  if found.is_empty() {
-    fail Unsupported {
-      reason: "its order depends on just how {lowered.join(" or ")} is lower-cased",
-    }
+  if examples.is_empty() {
+    names = model.lowered_names().join(" or ")
+    fail Unsupported { reason: "its order depends on just how {names} is lower-cased" }
   }
 
-  Flaws { examples: found, needs_nan, spelled }
+  Flaws { model: spelled, examples, needs_nan }
 }
 
-fn keep_new_flaws(
-  edit kept: List<Example>,
-  model: Model,
-  examples: [Counterexample],
-  has_settings: Bool,
-) {
-  claim examples.is_empty() or not kept.is_empty()
+fn keep_new_flaws(edit kept: List<Example>, flaws: Flaws) {
+  claim flaws.examples.is_empty() or not kept.is_empty()
   claim every style: Style {
-    if are_right(style, old kept) and (every found in examples { is_right(style, model, found) }) {
-      are_right(style, kept)
-    }
+    if are_right(style, old kept) and flaws.are_right(style) { are_right(style, kept) }
   }
 
   claim every program: Program {
-    if are_of(program, old kept) and suits(program, model) { are_of(program, kept) }
+    if are_of(program, old kept) and suits(program, flaws.model) { are_of(program, kept) }
   }
 
-  for found in examples {
-    if kept.any(each => each.found.flaw == found.flaw) { continue }
-
-    // A function without settings is reported just as it always has been.
-    shown = if has_settings { with_nil_first(model, found) } else { found }
-    kept.push(Example { model, found: shown })
+  for found in flaws.examples {
+    if not kept.any(each => each.found.flaw == found.flaw) {
+      kept.push(Example { model: flaws.model, found })
+    }
   }
 }
 
-// The search puts a nil in whichever record is read first, which often depends on the direction.
+// The search puts a nil in whichever record is read first, and a setting such as a direction can
+// swap them. So if there are settings, the nil goes in `a`, provided that it panics there too.
+fn Survey.put_nils_first(edit self) {
+  claim identical(@models, old @models) and identical(@settings, old @settings)
+  claim every program: Program {
+    if (old self).is_of(program) { @is_of(program) }
+  }
+
+  if @settings.is_empty() { return }
+  @examples =
+    @examples.map(each => Example { ..each, found: with_nil_first(each.model, each.found) })
+}
+
 fn with_nil_first(model: Model, found: Counterexample) -> Counterexample {
   claim every style: Style {
     if is_right(style, model, found) { is_right(style, model, result) }
@@ -274,6 +280,10 @@ spec fn are_of(program: Program, examples: [Example]) -> Bool {
 
 spec fn are_right(style: Style, examples: [Example]) -> Bool {
   every example in examples { is_right(style, example.model, example.found) }
+}
+
+spec fn Flaws.are_right(self, style: Style) -> Bool {
+  not @examples.is_empty() and every found in @examples { is_right(style, @model, found) }
 }
 
 spec fn is_right(style: Style, model: Model, found: Counterexample) -> Bool {
