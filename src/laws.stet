@@ -224,6 +224,8 @@ proof fn flawless_is_order(style: Style, tree: Tree, domains: [Domain]) {
     prove is_flawless(style, tree, records.b, records.a, records.c)
     prove is_flawless(style, tree, records.b, records.c, records.a)
     prove is_flawless(style, tree, records.c, records.a, records.b)
+
+    // The prover finds the last one by itself, but a reader would miss it.
     prove is_flawless(style, tree, records.c, records.b, records.a)
   }
 }
