@@ -1,6 +1,9 @@
-// Go source for the tests to share.
+// What the tests share: Go source, and the ways to turn it into a report.
 import ./golang { Comparison, File, Go }
+import ./report
+import ./settings { Given }
 import ./syntax { Program }
+import ./verdicts
 
 const preamble = `
   package rows
@@ -24,12 +27,17 @@ const preamble = `
   }
   `
 
+pub fn file(name: Str, text: Str) -> File { File { name, contents: copy text.bytes } }
+
+pub fn comparisons_in(files: [File]) -> List<Comparison> {
+  findings = Go.find(files, false)
+  expect findings.errors == []
+  findings.comparisons
+}
+
 // The first comparison in some declarations, which may use Row.
 pub fn comparison_in(declarations: Str) -> Comparison {
-  file = File { name: "rows.go", contents: concat([preamble, "\n", declarations]) }
-  findings = Go.find([file], false)
-  expect findings.errors == []
-  findings.comparisons[0]
+  comparisons_in([file("rows.go", "{preamble}\n{declarations}")])[0]
 }
 
 pub fn program_of(comparison: Comparison) -> Program {
@@ -39,3 +47,24 @@ pub fn program_of(comparison: Comparison) -> Program {
 
 pub fn less(body: Str) -> Comparison { comparison_in("func less(a, b Row) bool \{ {body} }") }
 pub fn compare(body: Str) -> Comparison { comparison_in("func compare(a, b Row) int \{ {body} }") }
+
+fn heading_of(comparison: Comparison) -> Text {
+  "{comparison.file}:{comparison.line}: {comparison.name}: "
+}
+
+// The report from its verdict on, without the last newline.
+pub fn report_on(comparison: Comparison, given: [Given] = []) -> Text {
+  text = report.describe(comparison, verdicts.judge(comparison, given))
+  rest = text.strip_prefix(heading_of(comparison)) else panic("it has a heading")
+  rest.strip_suffix("\n") else panic("it has whole lines")
+}
+
+// The rest of the report's first line.
+pub fn verdict_on(comparison: Comparison) -> Text { copy report_on(comparison).lines()[0] }
+
+// The first line of each report on a file whose name starts with `prefix`.
+pub fn headings(files: [File], prefix: Str = "") -> List<Text> {
+  comparisons_in(files)
+    .filter(found => found.file.starts_with(prefix))
+    .map(found => heading_of(found) + verdict_on(found))
+}

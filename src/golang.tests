@@ -1,4 +1,4 @@
-fn file(name: Str, text: Str) -> File { File { name, contents: copy text.bytes } }
+import ./fixtures { file }
 
 fn names_in(source: Str) -> List<Text> {
   Go.find([file("rows.go", "package rows\n{source}")], false).comparisons.map(found => found.name)

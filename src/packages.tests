@@ -1,18 +1,7 @@
 // Tests which declaration a name is taken to mean, when a project has several files and packages.
+import ./fixtures { comparisons_in, file, headings, report_on, verdict_on }
 import ./golang { File, Go }
-import ./report
 import ./verdicts
-
-fn file(name: Str, text: Str) -> File { File { name, contents: copy text.bytes } }
-
-// The first line of each report on a file whose name starts with `prefix`.
-fn headings(files: [File], prefix: Str = "") -> List<Text> {
-  findings = Go.find(files, false)
-  expect findings.errors == []
-  findings.comparisons
-    .filter(found => found.file.starts_with(prefix))
-    .map(found => copy report.describe(found, verdicts.judge(found)).lines()[0])
-}
 
 const caller =
   `package db; import "example.com/db/ids"; func less(a, b int) bool { return ids.Ahead(a, b) }`
@@ -415,8 +404,7 @@ fn record_lines(types: Str, condition: Str) -> List<Text> {
   query = "package db; import \"db/store\"; func less(a, b store.Row) bool \{ return {condition} }"
   store = "package store; type meta struct\{ Seq int }; {types}"
   files = [file("go.mod", "module db"), file("query.go", query), file("store/store.go", store)]
-  found = Go.find(files, false).comparisons[0]
-  lines = report.describe(found, verdicts.judge(found)).lines().map(line => copy line.trim())
+  lines = report_on(comparisons_in(files)[0]).lines().map(line => copy line.trim())
   copy lines[2..lines.find("less(a, a) == true") else panic("it precedes itself")]
 }
 
@@ -458,8 +446,7 @@ test "a private struct of the function's own package stays in the literal" {
     package db; type meta struct{ Seq int }; type Row struct{ Meta meta }
     func less(a, b Row) bool { return a.Meta.Seq == 1 }
     `
-  found = Go.find([file("rows.go", source)], false).comparisons[0]
-  expect report.describe(found, verdicts.judge(found)).lines()[2]
+  expect report_on(comparisons_in([file("rows.go", source)])[0]).lines()[2]
     == "    a := Row\{Meta: meta\{Seq: 1}}"
 }
 
@@ -532,10 +519,11 @@ test "a syntax error refuses just the calls that naming only the files of its pa
     each(("package {folder}", true), ("pack", true), ("package {folder}_test", false))
   named =
     sources.map(source => File { ..source, is_named: is_own and source.name.starts_with(folder) })
-  expected = headings(named)[0]
+  expected = verdict_on(comparisons_in(named)[0])
     .replace("another file", "a file with a syntax error")
     .replace(", so name the whole folder", "")
 
   found = Go.find(sources + [file("{folder}/b.go", "{clause}\nfunc (")], false).comparisons[0]
-  expect report.describe(found, verdicts.judge(found)).lines()[0] == expected
+  expect found.file == "rows/a.go" and found.line == 1 and found.name == "less"
+  expect verdict_on(found) == expected
 }

@@ -1,16 +1,10 @@
-import ./fixtures { compare, comparison_in, less }
-
-// The report, from its verdict on.
-fn report_on(comparison: Comparison) -> Text {
-  text = describe(comparison, verdicts.judge(comparison))
-  text.strip_prefix("rows.go:{comparison.line}: {comparison.name}: ") else panic("it has a heading")
-}
+import ./fixtures { compare, comparison_in, less, report_on }
 
 test "a pass names the fields, and an unchecked function has its reason" {
   expect report_on(less(`return a.Table < b.Table || a.Table == b.Table && a.ID < b.ID`))
-    == "passed (Key.Table, ID)\n"
+    == "passed (Key.Table, ID)"
   expect report_on(less(`return a.ID < b.Age`))
-    == "unchecked: it compares ID with Age, a different field\n"
+    == "unchecked: it compares ID with Age, a different field"
 }
 
 test "each flaw has its records and the calls that show it" {
@@ -24,7 +18,6 @@ test "each flaw has its records and the calls that show it" {
         b := Row\{Name: "b", Done: true}
         compare(a, b) > 0
         compare(b, a) > 0
-
     """
 }
 
@@ -40,7 +33,6 @@ test "a NaN is written in its field's type" {
         less(b, c) == false
         less(c, b) == false
         less(a, c) == true
-
     """
 }
 
@@ -85,16 +77,16 @@ test "each integer type is tried up to its limits, and no further" {
     == "    a := {name}({limit})"
   expect report_on(
     comparison_in("func less(a, b {name}) bool \{ return int(a) < {low} || int(a) > {high} }")
-  ) == "passed (the record)\n"
+  ) == "passed (the record)"
 }
 
 test "a pass says which pointers were taken to be set, and counts a guard with its value" {
   expect report_on(
     comparison_in(`func less(a, b *Row) bool { return a.Owner.Name < b.Owner.Name }`)
-  ) == "passed (Owner.Name), if the record and Owner are never nil\n"
+  ) == "passed (Owner.Name), if the record and Owner are never nil"
   expect report_on(
     less(`return a.Count.Valid && (!b.Count.Valid || a.Count.Int64 < b.Count.Int64)`)
-  ) == "passed (Count.Int64)\n"
+  ) == "passed (Count.Int64)"
 }
 
 test "a record that only a getter tests for nil is tried as nil, or else the pass says so" {
@@ -102,7 +94,7 @@ test "a record that only a getter tests for nil is tried as nil, or else the pas
     func less(a, b *Row) bool { return a.hasNone() }
     func (r *Row) hasNone() bool { return r == nil }
     `))
-    == "passed (no fields), if the record is never nil\n"
+    == "passed (no fields), if the record is never nil"
   expect report_on(comparison_in(`
     type Blob []byte
     func less(a, b Blob) bool { return a.hasNone() }
@@ -119,7 +111,6 @@ test "pointers are written as nil, or with all that the function reaches through
         a := (*Row)(nil)
         b := &Row\{Rank: &[]int\{1}[0], Owner: new(Owner)}
         less(a, b) panics
-
     """
 }
 
@@ -128,7 +119,7 @@ test "a pass tells a pointer that was tested from the one behind it" {
     type Cell struct{ Ref **int }
     func less(a, b Cell) bool { return b.Ref != nil && (a.Ref == nil || **a.Ref < **b.Ref) }
     `
-  expect report_on(comparison_in(source)) == "passed (Ref), if what Ref points to is never nil\n"
+  expect report_on(comparison_in(source)) == "passed (Ref), if what Ref points to is never nil"
 }
 
 test "a pass names just the pointers that weren't tested, each in its own way" {
@@ -156,8 +147,7 @@ test "a pass names just the pointers that weren't tested, each in its own way" {
     """))
 
   named = report.cut_text(", if ").1 else ""
-  expect named.trim_suffix(" is never nil\n").trim_suffix(" are never nil\n")
-    == untested.join(" and ")
+  expect named.trim_suffix(" is never nil").trim_suffix(" are never nil") == untested.join(" and ")
 }
 
 test "a method's nil test counts as the comparison's own, unless the method is a getter" {
@@ -183,7 +173,7 @@ test "a method's nil test counts as the comparison's own, unless the method is a
   if returns_bool and others.words().has(name) {
     expect report == report_on(comparison_in(`func less(a, b *Row) bool { return a == nil }`))
   } else {
-    expect report == "passed (no fields), if the record is never nil\n"
+    expect report == "passed (no fields), if the record is never nil"
   }
 }
 

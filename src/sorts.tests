@@ -1,20 +1,15 @@
 // Tests what a verdict takes from the code around a comparison, such as the sort that it's handed
 // to.
+import ./fixtures { file, verdict_on }
 import ./golang { File, Go }
-import ./report
-import ./verdicts
 
 const preamble =
   `package db; import ("sort"; . "sort"); type Row struct{ ID int }; var xs, ys []Row`
 
-fn file(name: Str, text: Str) -> File { File { name, contents: copy text.bytes } }
-
-// The first line of each report, from its verdict on.
+// With --all, the verdict on each function in some source and in the files beside it.
 fn verdicts_on(source: Str, beside: [File] = []) -> List<Text> {
-  Go.find([file("a.go", "{preamble}\n{source}")] + beside, true).comparisons.map(found => {
-    heading = copy report.describe(found, verdicts.judge(found)).lines()[0]
-    copy heading.trim_prefix("{found.file}:{found.line}: {found.name}: ")
-  })
+  files = [file("a.go", "{preamble}\n{source}")] + beside
+  Go.find(files, true).comparisons.map(found => verdict_on(found))
 }
 
 const by_xs = `func(i, j int) bool { return xs[i].ID < xs[j].ID }`

@@ -1,6 +1,4 @@
-import ./fixtures { comparison_in }
-import ./report
-import ./verdicts
+import ./fixtures { comparison_in, report_on }
 
 const helpers = `
   var me string
@@ -9,20 +7,17 @@ const helpers = `
   func (o *Owner) GetName() string { if o != nil { return o.Name }; return "" }
   `
 
-// The report on `less`, from its verdict on. x and y are the records' lower-cased names.
-fn less(body: Str) -> Text {
-  comparison = comparison_in("""
+// The report on a function in which x and y are the records' lower-cased names.
+fn with_lowered(body: Str) -> Text {
+  report_on(comparison_in("""
     func less(a, b Row) bool \{ x, y := low(a.Name), low(b.Name); _, _ = x, y; {body} }
     {helpers}
-    """)
-
-  text = report.describe(comparison, verdicts.judge(comparison))
-  text.trim().cut_text(": less: ").1 else panic("it has a heading")
+    """))
 }
 
 // The records of each counterexample.
 fn records(body: Str) -> Text {
-  less(body).lines().filter_map(line => line.cut_text(":= Row").1).join(" ")
+  with_lowered(body).lines().filter_map(line => line.cut_text(":= Row").1).join(" ")
 }
 
 test "a lower-cased field may be used as the field may" {
@@ -36,21 +31,22 @@ test "a lower-cased field may be used as the field may" {
     (`return a.ID < b.ID`, "(ID)"),
   )
 
-  expect less(body) == "passed {expected}"
+  expect with_lowered(body) == "passed {expected}"
 }
 
 test "the empty text that stands in for a missing field may be lower-cased" {
-  expect less(`return low(a.Owner.GetName()) < low(b.Owner.GetName())`) == "passed (Owner.Name)"
+  expect with_lowered(`return low(a.Owner.GetName()) < low(b.Owner.GetName())`)
+    == "passed (Owner.Name)"
 }
 
 test "lower-casing a setting or a constant is unchecked" {
   text = each(`low(me)`, `strings.ToLower(me)`, `low("Open")`, `low("open")`, `strings.ToLower("")`)
-  expect less("return x == {text} && y != {text}")
+  expect with_lowered("return x == {text} && y != {text}")
     .starts_with("unchecked: it calls strings.ToLower (rows.go:")
 }
 
 test "a lower-cased field has no capitals" {
-  expect less(`return x == "Open" || x >= "A" && x <= "Z" || x < y`) == "passed (Name)"
+  expect with_lowered(`return x == "Open" || x >= "A" && x <= "Z" || x < y`) == "passed (Name)"
   expect records(`return x < "A" && y == "b"`).starts_with(`{Name: "1"} {Name: "a"} {Name: "b"}`)
 }
 
@@ -62,7 +58,7 @@ test "a field may be compared both lower-cased and as it's stored" {
     `if a.Name == b.Name || b.Name == "Top" { return false }; return a.Name == "Top" || x < y`,
   )
 
-  expect less(body) == "passed (Name)"
+  expect with_lowered(body) == "passed (Name)"
 }
 
 test "a name is empty in lower case just if it's stored empty" {
@@ -72,7 +68,7 @@ test "a name is empty in lower case just if it's stored empty" {
     `if a.Name == b.Name { return a.ID < b.ID }; return y == "" || x != "" && a.Name < b.Name`,
   )
 
-  expect less(body).starts_with("passed (Name")
+  expect with_lowered(body).starts_with("passed (Name")
 }
 
 test "a counterexample spells one name in as many ways as it needs" {
@@ -85,7 +81,7 @@ test "a counterexample spells one name in as many ways as it needs" {
 
 test "a lower-cased field can't be compared with one that isn't" {
   body = each(`return x < b.Name`, `return a.Name == x`)
-  expect less(body) == "unchecked: it lower-cases Name on just one side of a comparison"
+  expect with_lowered(body) == "unchecked: it lower-cases Name on just one side of a comparison"
 }
 
 test "a flaw that no real text shows is neither printed nor passed" {
@@ -96,11 +92,11 @@ test "a flaw that no real text shows is neither printed nor passed" {
     `return x == "é" && a.Name != "é"`,
   )
 
-  expect less(body) == "unchecked: its order depends on just how Name is lower-cased"
+  expect with_lowered(body) == "unchecked: its order depends on just how Name is lower-cased"
 }
 
 test "a NaN is blamed only if it's needed" {
-  expect less(`if x != y { return x < y }; return a.Score < b.Score`)
+  expect with_lowered(`if x != y { return x < y }; return a.Score < b.Score`)
     .starts_with("broken, but only by a NaN")
-  expect not less(`return x < y || a.Score < b.Score`).contains("NaN")
+  expect not with_lowered(`return x < y || a.Score < b.Score`).contains("NaN")
 }

@@ -1,6 +1,4 @@
-import ./fixtures { comparison_in }
-import ./report
-import ./verdicts
+import ./fixtures { comparison_in, report_on }
 
 const variables = `
   var desc, on bool
@@ -13,21 +11,20 @@ const variables = `
   func isOn() bool { return on }
   `
 
-// The report, from its verdict on. `sets` has a word for each use of --set.
-fn report_on(source: Str, sets: Str = "") -> Text {
+// The report on some source that may use the variables above. `sets` has a word for each use
+// of --set.
+fn with_variables(source: Str, sets: Str = "") -> Text {
   given = sets.words().map(word => {
     (name, value) = word.cut('=')
     Given { name, value: value else panic("it has an =") }
   })
 
-  comparison = comparison_in("{source}\n{variables}")
-  text = report.describe(comparison, verdicts.judge(comparison, given))
-  text.trim().strip_prefix("rows.go:{comparison.line}: {comparison.name}: ")
-    else panic("it has a heading")
+  report_on(comparison_in("{source}\n{variables}"), given)
 }
 
-fn less(body: Str, sets: Str = "") -> Text {
-  report_on("func less(a, b Row) bool \{ {body} }", sets)
+// The same, for just the body of a function `less`.
+fn with_body(body: Str, sets: Str = "") -> Text {
+  with_variables("func less(a, b Row) bool \{ {body} }", sets)
 }
 
 fn titles(text: Str) -> List<Text> {
@@ -47,12 +44,12 @@ test "a bool setting may be used like any bool" {
     (`return desc && !desc`, "(no fields), for any desc"),
   )
 
-  expect less(body) == "passed {expected}"
+  expect with_body(body) == "passed {expected}"
 }
 
 test "a setting whose value is never used isn't listed" {
   body = each(`return false && desc || a.ID < b.ID`, `d := desc; _ = d; return a.ID < b.ID`)
-  expect less(body) == "passed (ID)"
+  expect with_body(body) == "passed (ID)"
 }
 
 test "a function is unchecked if one combination is, even if another is broken" {
@@ -65,7 +62,7 @@ test "a function is unchecked if one combination is, even if another is broken" 
     ),
   )
 
-  expect less(body) == "unchecked: {reason}"
+  expect with_body(body) == "unchecked: {reason}"
 }
 
 test "a pass lists the fields of every combination, with a tiebreaker last" {
@@ -74,20 +71,20 @@ test "a pass lists the fields of every combination, with a tiebreaker last" {
     if !desc && a.Age != b.Age { return a.Age < b.Age }
     return a.ID < b.ID
     `
-  expect less(body) == "passed (Name, Age, ID), for any desc"
+  expect with_body(body) == "passed (Name, Age, ID), for any desc"
 }
 
 test "eight settings are checked, and nine aren't, even if no combination reads them all" {
   names = List.filled_by(9, at => "s{at}")
   declared = "var {names.join(", ")} bool; func less(a, b Row) bool"
-  expect report_on("{declared} \{ return {names[1..].join(" && ")} && a.ID < b.ID }")
+  expect with_variables("{declared} \{ return {names[1..].join(" && ")} && a.ID < b.ID }")
     == "passed (ID), for any {names[1..].join(" and any ")}"
-  expect report_on("{declared} \{ return s0 && s1 || !s0 && {names[2..].join(" && ")} }")
+  expect with_variables("{declared} \{ return s0 && s1 || !s0 && {names[2..].join(" && ")} }")
     == "unchecked: it has more than 8 settings"
 }
 
 test "each law has one counterexample, whichever combinations break it" {
-  expect less(
+  expect with_body(
     `if desc { return a.ID < b.ID && a.Age < b.Age }; return a.Name <= b.Name && (on || !on)`
   ) == `
     broken
@@ -119,15 +116,15 @@ test "each law has one counterexample, whichever combinations break it" {
 
 test "a function is broken only by a NaN if no combination breaks it without one" {
   by_score = "if {each("desc", "!desc")} \{ return a.Score < b.Score }"
-  expect less("{by_score}; return a.ID < b.ID").starts_with("broken, but only by a NaN\n")
+  expect with_body("{by_score}; return a.ID < b.ID").starts_with("broken, but only by a NaN\n")
 
-  text = less("{by_score}; return a.ID <= b.ID")
+  text = with_body("{by_score}; return a.ID <= b.ID")
   expect not text.contains("NaN")
   expect titles(text) == ["A record precedes itself:", "The order is circular:"]
 }
 
 test "two settings with one name vary apart, and a counterexample says which is which" {
-  lines = report_on(`
+  lines = with_variables(`
     func sorted(on bool) {
       sort.Slice(nil, func(i, j int) bool { return on && !isOn() })
     }
@@ -145,7 +142,7 @@ test "a pointer that's tested against nil may be nil in the combinations before 
     (`a.Owner.Boss == nil && b.Owner.Boss != nil`, `a.Owner.Boss.Name < b.Owner.Boss.Name`),
   )
 
-  text = less("if {tests_it} \{ return {test_of_nil} }; return {follows_it}")
+  text = with_body("if {tests_it} \{ return {test_of_nil} }; return {follows_it}")
   expect titles(text) == ["The comparison panics:"]
   expect text.lines()[2] == "    desc = {tests_it == "!desc"}"
 }
@@ -156,8 +153,8 @@ test "a nil test leaves other pointers set, and adds no field where its pointer 
     _ = a.Rank
     return a.Owner.Name <= b.Owner.Name
     `
-  expect less(body).lines()[3] == `    a := Row{Owner: &Owner{Name: "a"}}`
-  expect less(body.replace("<=", "<"))
+  expect with_body(body).lines()[3] == `    a := Row{Owner: &Owner{Name: "a"}}`
+  expect with_body(body.replace("<=", "<"))
     == "passed (Rank, Owner.Name), for any desc, if Owner is never nil"
 }
 
@@ -169,7 +166,7 @@ test "a getter meets a nil record if another combination tests for one" {
     }
     func (r *Row) GetID() int { if r == nil { return 0 }; return r.ID }
     `
-  expect report_on(source) == "passed (ID, the record), for any desc"
+  expect with_variables(source) == "passed (ID, the record), for any desc"
 }
 
 test "a panic is shown with the nil first, if it happens that way round and there are settings" {
@@ -179,7 +176,7 @@ test "a panic is shown with the nil first, if it happens that way round and ther
     (`return *a.Rank > *b.Rank || a.Rank == nil`, "&[]int\{1}[0]"),
   )
 
-  expect less(body).contains("a := Row\{Rank: {first_rank}}")
+  expect with_body(body).contains("a := Row\{Rank: {first_rank}}")
 }
 
 test "an integer or a string may be copied, passed on, switched on and compared with constants" {
@@ -193,7 +190,7 @@ test "an integer or a string may be copied, passed on, switched on and compared 
     (`x := int(kind); return x == 1 && n != 0 && a.ID < b.ID`, "(ID), for any kind and any n"),
   )
 
-  expect less(body) == "passed {expected}"
+  expect with_body(body) == "passed {expected}"
 }
 
 test "any other use of an integer or a string is unchecked, and names it" {
@@ -210,12 +207,12 @@ test "any other use of an integer or a string is unchecked, and names it" {
     (`return []byte(col) == nil && a.ID < b.ID`, "col"),
   )
 
-  expect less(body) == "unchecked: it depends on {name}, which isn't part of the records"
+  expect with_body(body) == "unchecked: it depends on {name}, which isn't part of the records"
 }
 
 test "a setting that's used with a position is unchecked, and names it" {
   body = each(`n == i || ids[i] < ids[j]`, `ids[n + i] < ids[n + j]`)
-  expect report_on("var ids []int; func less(i, j int) bool \{ return {body} }")
+  expect with_variables("var ids []int; func less(i, j int) bool \{ return {body} }")
     == "unchecked: it depends on n, which isn't part of the records"
 }
 
@@ -229,7 +226,7 @@ test "a mistake is found even if only one value of a setting leads to it" {
     (`col > "x" && col < "x\x00\x00"`, `col = "x\x00"`),
   )
 
-  expect less("return {condition}").lines()[2] == "    {line}"
+  expect with_body("return {condition}").lines()[2] == "    {line}"
 }
 
 test "a mistake that no value of a setting can lead to isn't one" {
@@ -241,12 +238,12 @@ test "a mistake that no value of a setting can lead to isn't one" {
     `col < "" || col > "x" && col < "x\x00"`,
   )
 
-  expect less("return {condition}").starts_with("passed (no fields), for any ")
+  expect with_body("return {condition}").starts_with("passed (no fields), for any ")
 }
 
 test "a setting that's returned may have either sign" {
   source = `func compare(a, b Row) int { if a.Done != b.Done { return n }; return 0 }`
-  expect titles(report_on(source)) == ["The order is circular:", "The ties are inconsistent:"]
+  expect titles(with_variables(source)) == ["The order is circular:", "The ties are inconsistent:"]
 }
 
 test "a choice among 40 columns, in either direction, passes" {
@@ -261,7 +258,7 @@ test "a choice among 40 columns, in either direction, passes" {
     }
     """
 
-  expect report_on(source) == "passed ({names.join(", ")}), for any col and any desc"
+  expect with_variables(source) == "passed ({names.join(", ")}), for any col and any desc"
 }
 
 test "a given value is used as a constant, even beside a setting that may be anything" {
@@ -273,22 +270,22 @@ test "a given value is used as a constant, even beside a setting that may be any
     (`return *reverse || a.ID < b.ID`, "*reverse=false", "(ID), for *reverse = false"),
   )
 
-  expect less(body, sets) == "passed {expected}"
+  expect with_body(body, sets) == "passed {expected}"
 }
 
 test "what only an untried combination does has no effect" {
   body = `if desc { return on || a.Rank == nil || a.ID < b.Age }; return *a.Rank < *b.Rank`
-  expect less(body, "desc=false on=maybe")
+  expect with_body(body, "desc=false on=maybe")
     == "passed (Rank), for desc = false, if Rank is never nil"
 }
 
 test "a counterexample has only given values, even where they make no difference" {
-  lines = less(`return col == "x" || n == 0 && a.ID < b.ID`, "col=y col=x n=7 n=8").lines()
+  lines = with_body(`return col == "x" || n == 0 && a.ID < b.ID`, "col=y col=x n=7 n=8").lines()
   expect lines[2] == `    col = "x"` and lines[3] == "    n = 7"
 }
 
 test "--set doesn't make a setting of a float" {
-  expect less(`return ratio < 1 && a.ID < b.ID`, "ratio=0")
+  expect with_body(`return ratio < 1 && a.ID < b.ID`, "ratio=0")
     == "unchecked: it depends on ratio, which isn't part of the records"
 }
 
@@ -311,7 +308,7 @@ test "a setting that a supported function works out is like one that's declared 
 
   order = each(`a.ID < b.ID`, `a.ID <= b.ID`, `strings.ToLower(a.Name) < strings.ToLower(b.Name)`)
   source = place.replace("BODY", "return {condition} && {order}")
-  declared = report_on(source.replace("DECLARED", go_type))
+  declared = with_variables(source.replace("DECLARED", go_type))
   expect declared.starts_with(if order.contains("<=") { "broken" } else { "passed" })
-  expect report_on(source.replace("DECLARED", "= {value}")) == declared
+  expect with_variables(source.replace("DECLARED", "= {value}")) == declared
 }
