@@ -1,5 +1,6 @@
 // These tests run the real main, and the real Go, on a simulated machine.
 import server/scenarios { CommandResult, run_command }
+import ./commands { expect_run }
 
 const good = "package db\nfunc lessInts(a, b int) bool \{ return a < b }\n"
 const bad = "package db\nfunc lessNames(a, b string) bool \{ return a <= b }\n"
@@ -80,98 +81,6 @@ test "a missing file, a syntax error or a wrong command line exits with 2" with 
     expect damaged.exit_code == 2 and damaged.stderr.starts_with("sortprover: damaged.go:2:")
     expect damaged.stdout.starts_with("db/good.go:2: lessInts: passed")
   })
-}
-
-fn expect_run(arguments: Str, files: [(Str, [u8])], exit_code: u8, printed: Str) {
-  scenarios.run(main, autostart: false, files: files, () => {
-    expect run_command(arguments) == CommandResult { exit_code, stdout: "{printed}\n" }
-  })
-}
-
-test "a nil record that IsNull puts first precedes itself" with scenarios {
-  cells = `
-    package rows
-
-    type Cell struct{ N int }
-
-    func (c *Cell) IsNull() bool { return c == nil }
-
-    func lessCells(a, b *Cell) bool {
-      if a.IsNull() {
-        return true
-      }
-      if b.IsNull() {
-        return false
-      }
-      return a.N < b.N
-    }
-    `
-  printed = `
-    rows/cells.go:7: lessCells: broken
-      A record precedes itself:
-        a := (*Cell)(nil)
-        less(a, a) == true
-      The order is circular:
-        a := (*Cell)(nil)
-        b := (*Cell)(nil)
-        less(a, b) == true
-        less(b, a) == true
-    1 comparison: 0 passed, 1 broken, 0 unchecked
-    `
-  expect_run("rows", [("rows/cells.go", cells)], 1, printed)
-}
-
-test "a getter's nil test is passed over, and another bool method's isn't" with scenarios {
-  cells = `
-    package rows
-
-    type Cell struct {
-      N      int
-      Pinned bool
-      Note   *string
-    }
-
-    func (c *Cell) present() bool   { return c != nil }
-    func (c *Cell) GetPinned() bool { return c != nil && c.Pinned }
-    func (c *Cell) HasNote() bool   { return c != nil && c.Note != nil }
-    func (c *Cell) Key() int {
-      if c == nil {
-        return 0
-      }
-      return c.N
-    }
-
-    func lessNullsFirst(a, b *Cell) bool {
-      if !a.present() || !b.present() {
-        return b.present()
-      }
-      return a.N < b.N
-    }
-
-    func lessPinnedFirst(a, b *Cell) bool {
-      if a.GetPinned() != b.GetPinned() {
-        return a.GetPinned()
-      }
-      return a.N < b.N
-    }
-
-    func lessNotesFirst(a, b *Cell) bool {
-      if a.HasNote() != b.HasNote() {
-        return a.HasNote()
-      }
-      return a.N < b.N
-    }
-
-    func lessByKey(a, b *Cell) bool { return a.Key() < b.Key() }
-    `
-  printed = `
-    rows/cells.go:19: lessNullsFirst: passed (N)
-    rows/cells.go:26: lessPinnedFirst: passed (Pinned, N), if the record is never nil
-    rows/cells.go:33: lessNotesFirst: passed (Note, N), if the record is never nil
-    rows/cells.go:40: lessByKey: passed (N), if the record is never nil
-    4 comparisons: 4 passed, 0 broken, 0 unchecked
-    `
-  expect_run("rows", [("rows/cells.go", cells)], 0, printed)
 }
 
 test "an embedded method is unchecked if only its file was named" with scenarios {

@@ -89,20 +89,6 @@ test "a pass says which pointers were taken to be set, and counts a guard with i
   ) == "passed (Count.Int64)"
 }
 
-test "a record that only a getter tests for nil is tried as nil, or else the pass says so" {
-  expect report_on(comparison_in(`
-    func less(a, b *Row) bool { return a.hasNone() }
-    func (r *Row) hasNone() bool { return r == nil }
-    `))
-    == "passed (no fields), if the record is never nil"
-  expect report_on(comparison_in(`
-    type Blob []byte
-    func less(a, b Blob) bool { return a.hasNone() }
-    func (b Blob) hasNone() bool { return b == nil }
-    `))
-    .starts_with("broken\n  A record precedes itself:\n    a := (Blob)(nil)\n")
-}
-
 test "pointers are written as nil, or with all that the function reaches through them" {
   source = `func less(a, b *Row) bool { _ = a.Owner.Name; return b != nil && *a.Rank < *b.Rank }`
   expect report_on(comparison_in(source)) == """
@@ -148,43 +134,6 @@ test "a pass names just the pointers that weren't tested, each in its own way" {
 
   named = report.cut_text(", if ").1 else ""
   expect named.trim_suffix(" is never nil").trim_suffix(" are never nil") == untested.join(" and ")
-}
-
-test "a method's nil test counts as the comparison's own, unless the method is a getter" {
-  getters = "Get get GET GetX getX GETNote GET_X get_x Get2 Has has HAS HasX hasID HASNote _hasX"
-  others = "IsNull null Hash hashed HASH HASHED Getaway Hasé Target forget IDHas isGet X_get 空Has"
-  names = getters.words().list() + others.words().list()
-  name = names[each(0..names.size)]
-
-  (result, body, use, returns_bool) = each(
-    ("bool", "return r == nil", "return a.$()", true),
-    ("(is bool)", "is = nil != r; return", "return !a.$()", true),
-    ("Truth", "switch r \{ case nil: return true }; return false", "return bool(a.$())", true),
-    ("int", "if r == nil \{ return 1 }; return 0", "return a.$() == 1", false),
-    ("(bool, int)", "return r == nil, 0", "is, _ := a.$(); return is", false),
-  )
-
-  report = report_on(comparison_in("""
-    func less(a, b *Row) bool \{ {use.replace("$", name)} }
-    func (r *Row) {name}() {result} \{ {body} }
-    type Truth bool
-    """))
-
-  if returns_bool and others.words().has(name) {
-    expect report == report_on(comparison_in(`func less(a, b *Row) bool { return a == nil }`))
-  } else {
-    expect report == "passed (no fields), if the record is never nil"
-  }
-}
-
-test "a nil test counts by the method that makes it, and not by the one that calls that" {
-  (outer, inner, verdict) = each(("HasNone", "isNull", "broken"), ("isNull", "HasNone", "passed"))
-  expect report_on(comparison_in("""
-    func less(a, b *Row) bool \{ return a.{outer}() }
-    func (r *Row) {outer}() bool \{ return r.{inner}() }
-    func (r *Row) {inner}() bool \{ return r == nil }
-    """))
-    .starts_with(verdict)
 }
 
 test "the types of variables from outside don't change what a record's are called" {
