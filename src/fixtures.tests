@@ -27,6 +27,10 @@ const preamble = `
   }
   `
 
+// How a file starts that isn't built here, and one that's built here but not always.
+pub const tagged = "//go:build integration\n\n"
+pub const default_only = "//go:build !integration\n\n"
+
 pub fn file(name: Str, text: Str) -> File { File { name, contents: copy text.bytes } }
 
 pub fn comparisons_in(files: [File]) -> List<Comparison> {

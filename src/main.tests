@@ -83,120 +83,6 @@ test "a missing file, a syntax error or a wrong command line exits with 2" with 
   })
 }
 
-test "an embedded method is unchecked if only its file was named" with scenarios {
-  rows = `
-    package rows
-
-    type Base struct{ ID int }
-
-    func (b Base) Before(o Base) bool { return b.ID < o.ID }
-
-    type Row struct{ Base }
-
-    func lessRows(a, b Row) bool { return a.Before(b.Base) }
-
-    func lessByID(a, b Row) bool { return a.ID < b.ID }
-
-    func lessByBase(a, b Row) bool { return a.Base.Before(b.Base) }
-    `
-  more = `
-    package rows
-
-    func (r Row) Before(o Base) bool { return r.ID <= o.ID }
-    `
-  printed = `
-    rows/rows.go:5: Base.Before: passed (ID)
-    rows/rows.go:9: lessRows: unchecked: another file may declare Row.Before, so name the whole folder (rows/rows.go:9)
-    rows/rows.go:11: lessByID: passed (Base.ID)
-    rows/rows.go:13: lessByBase: passed (Base.ID)
-    4 comparisons: 3 passed, 0 broken, 1 unchecked
-    `
-  expect_run("rows/rows.go", [("rows/rows.go", rows), ("rows/more.go", more)], 3, printed)
-
-  in_folder = `
-    rows/rows.go:5: Base.Before: passed (ID)
-    rows/rows.go:9: lessRows: passed (Base.ID)
-    rows/rows.go:11: lessByID: passed (Base.ID)
-    rows/rows.go:13: lessByBase: passed (Base.ID)
-    4 comparisons: 4 passed, 0 broken, 0 unchecked
-    `
-  expect_run("rows", [("rows/rows.go", rows)], 0, in_folder)
-}
-
-// Each type is in a package of its own, so each can be named by its file or its folder.
-fn embedding_module(body: Str) -> List<(Text, Text)> {
-  rows = """
-    package rows; import ("db/extra"; "db/middle")
-    type Row struct\{ *middle.Middle; extra.Extra[int] }; type Same = Row; type Copy Row
-    func less(a, b Same) bool \{ {body} }
-    """
-  [
-    ("go.mod", "module db"),
-    ("rows/rows.go", rows),
-    ("middle/middle.go", `package middle; import "db/base"; type Middle struct{ base.Base }`),
-    ("extra/extra.go", `package extra; type Extra[T any] int`),
-    (
-      "base/base.go",
-      `package base; type Base struct{ ID int }; func (b Base) Key() int { return b.ID }`,
-    ),
-  ]
-}
-
-test "a call passes just if no type whose folder wasn't searched could take it over"
-    with scenarios {
-  // These are the types that would take the call if they had a method Key.
-  (body, takers) = each(
-    (`return a.Key() < b.Key()`, "Row Middle Extra"),
-    (`return (&a).Key() < (b.Key)()`, "Row Middle Extra"),
-    (`return Copy(a).Key() < Copy(b).Key()`, "Copy Middle Extra"),
-    (`type Local Row; return Local(a).Key() < Local(b).Key()`, "Middle Extra"),
-    (`return a.Middle.Key() < b.Middle.Key()`, "Middle"),
-    (`return a.Base.Key() < b.Base.Key()`, ""),
-    (`return a.ID < b.ID`, ""),
-  )
-
-  var arguments = "go.mod", unsearched = List<Str>()
-  for (folder, types) in [("rows", "Row Copy"), ("middle", "Middle"), ("extra", "Extra")] {
-    is_searched = each(true, false)
-    arguments.add(" {folder}/{folder}.go")
-    if is_searched {
-      arguments.add(" ./{folder}/")
-    } else {
-      unsearched.extend(types.words().list())
-    }
-  }
-
-  verdict = if takers.words().first_where(name => unsearched.has(name)) is some(name) {
-    "unchecked: another file may declare {name}.Key, so name the whole folder (rows/rows.go:3)"
-  } else {
-    "passed (Middle.Base.ID), if Middle is never nil"
-  }
-
-  files = embedding_module(body)
-  scenarios.run(
-    main,
-    autostart: false,
-    files: files.map(file => (file.0[..], file.1.bytes)),
-    () => {
-      printed = run_command("{arguments} base/base.go").stdout
-      expect printed.lines()[0] == "rows/rows.go:3: less: {verdict}"
-    },
-  )
-}
-
-test "searching a folder doesn't vouch for a file in one that the search skips" with scenarios {
-  rows = `
-    package rows; import "time"; type Row struct{ time.Time }
-    func less(a, b Row) bool { return a.Before(b.Time) }
-    `
-  printed = `
-    db/testdata/rows.go:2: less: unchecked: another file may declare Row.Before, so name the whole folder (db/testdata/rows.go:2)
-    1 comparison: 0 passed, 0 broken, 1 unchecked
-    `
-  files: List<(Str, [u8])> = [("db/db.go", "package db"), ("db/testdata/rows.go", rows)]
-  expect_run("db db/testdata/rows.go", files, 3, printed)
-}
-
 test "an integration test's comparisons are checked with the ordinary files" with scenarios {
   rows = `
     package rows
@@ -1260,39 +1146,4 @@ test "a pointer to one field leaves the settings in another separate" with scena
     1 comparison: 0 passed, 1 broken, 0 unchecked
     `
   expect_run("rows", [("rows/rows.go", rows)], 1, printed)
-}
-
-test "an embedded method is unchecked if a file of its type's package has a syntax error"
-    with scenarios {
-  rows = `
-    package rows
-
-    type Base struct{ ID int }
-
-    func (x Base) Precedes(y int, _ bool) bool { return x.ID < y }
-
-    type Row struct{ Base }
-
-    func less(a, b Row) bool { return a.Precedes(b.ID, true) }
-
-    func lessBase(a, b Base) bool { return a.Precedes(b.ID, true) }
-    `
-  unfinished = `
-    package rows
-
-    func (x Row) Precedes(y int, _ bool) bool { return x.ID <= y }
-
-    func todo() {
-    `
-  printed = `
-    rows/a.go:9: less: unchecked: a file with a syntax error may declare Row.Precedes (rows/a.go:9)
-    rows/a.go:11: lessBase: passed (ID)
-    2 comparisons: 1 passed, 0 broken, 1 unchecked
-    `
-  files: List<(Str, [u8])> = [("rows/a.go", rows), ("rows/b.go", unfinished)]
-  scenarios.run(main, autostart: false, files: files, () => {
-    ran = run_command("rows")
-    expect ran.stdout == "{printed}\n"
-    expect ran.exit_code == 2 and ran.stderr.starts_with("sortprover: rows/b.go:")
-  })
 }

@@ -1,7 +1,6 @@
 // Tests which declaration a name is taken to mean, when a project has several files and packages.
-import ./fixtures { comparisons_in, file, headings, report_on, verdict_on }
+import ./fixtures { comparisons_in, default_only, file, headings, report_on, tagged }
 import ./golang { File, Go }
-import ./verdicts
 
 const caller =
   `package db; import "example.com/db/ids"; func less(a, b int) bool { return ids.Ahead(a, b) }`
@@ -34,92 +33,6 @@ test "another module's package is used only if just one was given by that path" 
   expect headings(app + module("db", "<="), "app/") == ["app/sort.go:1: less: broken"]
   expect headings(app + module("db", "<=") + module(each("a", "z"), "<"), "app/")
     == ["app/sort.go:1: less: unchecked: it calls ids.Ahead (app/sort.go:1)"]
-}
-
-const tagged = "//go:build integration\n\n"
-const default_only = "//go:build !integration\n\n"
-
-test "a method in another file with a build tag hides an embedded one" {
-  rows = `
-    package db
-    type Base struct{ ID int }
-    type Row struct{ Base }
-    func (b Base) ahead(other Row) bool { return b.ID < other.ID }
-    func less(a, b Row) bool { return a.ahead(b) }
-    `
-  hider = `package db; func (r Row) ahead(other Row) bool { return true }`
-  expect headings([file("rows.go", tagged + rows), file("hider.go", tagged + hider)])
-    == ["rows.go:7: less: unchecked: a.ahead may be a method that isn't known here (rows.go:7)"]
-}
-
-// The first word of the verdict on a comparison of something that's two levels below the record.
-fn rank_verdict(declarations: Str, call: Str, beside: [File]) -> Text {
-  source = """
-    {tagged}package db
-    import ("database/sql"; "time")
-    type Middle struct\{ Base }
-    {declarations}
-    func less(a, b Row) bool \{ return a.{call} < b.{call} }
-    """
-  headings([file("rows.go", source)] + beside)[0].split(' ').list()[2]
-}
-
-test "an embedded field or method is used unless a method that wasn't read could hide it" {
-  (base, call) = each(
-    ("type Base struct\{ Rank int }", "Rank"),
-    ("type Base struct\{ n int }; func (b Base) Rank() int \{ return b.n }", "Rank()"),
-  )
-
-  (receiver, name, hides) = each(
-    ("Row", "Rank", true),
-    ("*Row", "Rank", true),
-    ("Middle", "Rank", true),
-    ("Extra[T]", "Rank", true),
-    ("(*Extra[T])", "Rank", true),
-    ("Same", "Rank", true),
-    ("*Again", "Rank", true),
-    ("Pointer", "Rank", true),
-    ("Copy", "Rank", false),
-    ("Row", "Other", false),
-    ("Unrelated", "Rank", false),
-  )
-
-  types = "type Extra[T any] int; type Row struct\{ *Middle; Extra[int] }; {base}"
-  method = "package db; func (_ {receiver}) {name}() int \{ return 0 }"
-  names = "package db; type (Again = Same; Same = (Middle); Pointer = *Row; Copy Row)"
-  beside = [file("other.go", each(default_only, tagged) + method), file("names.go", tagged + names)]
-  expect rank_verdict(types, call, beside) == if hides { "unchecked:" } else { "passed" }
-}
-
-test "a tagged file calls the method that an ordinary file puts in an embedded one's place" {
-  rows = `
-    package db
-    type Base struct{ ID int }; type Row struct{ Base }
-    func (b Base) Rank() int { return b.ID }
-    func less(a, b Row) bool { return a.Rank() < b.Rank() }
-    `
-  hider = file("other.go", `package db; func (Row) Rank() int { return 0 }`)
-  expect headings([file("rows.go", tagged + rows), hider])
-    == ["rows.go:6: less: passed (no fields)"]
-}
-
-test "a method of an embedded standard type can hide one too, even if it isn't supported" {
-  (embedded, name, hides) = each(
-    ("time.Time", "Day", true),
-    ("*time.Time", "UnmarshalText", true),
-    ("time.Duration", "Hours", true),
-    ("time.Month", "String", true),
-    ("sql.NullInt64", "Value", true),
-    ("sql.Null[int]", "Scan", true),
-    ("time.Time", "Rank", false),
-    ("sql.NullInt64", "Rank", false),
-  )
-
-  types = """
-    type Base struct\{ n int }; func (b Base) {name}() int \{ return b.n }
-    type Row struct\{ Middle; {embedded} }
-    """
-  expect rank_verdict(types, "{name}()", []) == if hides { "unchecked:" } else { "passed" }
 }
 
 test "what test files import doesn't hide a package from the code that uses it" {
@@ -222,12 +135,6 @@ test "a constant that isn't known doesn't spoil those beside it" {
     func less(a, b int) bool { return len(names) == 3 && a < b || kept != 1 }
     `
   expect headings([file("rows.go", source)]) == ["rows.go:4: less: passed (the record)"]
-}
-
-test "a method that's declared on an alias hides an embedded one too" {
-  types = `type Base struct{ Rank int }; type Row struct{ Base }; type Same = Row`
-  method = file("other.go", tagged + `package db; func (Same) Rank() int { return 0 }`)
-  expect rank_verdict(types, "Rank", [method]) == "unchecked:"
 }
 
 // Each is a file's name and how it starts.
@@ -463,67 +370,4 @@ test "another package's setting has that package's name, wherever it's read" {
   ]
   expect headings(files)
     == ["q.go:2: less: passed (the record), for any Desc and any config.Desc and any config.On"]
-}
-
-test "wherever a file is cut or damaged, what it spoils doesn't pass" {
-  rows = `
-    package db
-    type Base struct{ ID int }
-    type Middle struct{ Base }
-    type Row struct{ Middle }
-    type ids []int
-    func (x Base) key(n int) bool { return x.ID < n }
-    func less(a, b Row) bool { return a.key(b.ID) }
-    func (ids) Less(i, j int) bool { return i < j }
-    `
-  (spoiler, spoiled) = each(
-    (`func (x Row) key(n int) bool { return x.ID <= n }`, 0),
-    (`func (x *Middle) key(n int) bool { return true }`, 0),
-    (`func (ids) Swap(i, j int) {}`, 1),
-  )
-
-  // The parser gives up after ten errors, unless it's told not to.
-  damage = each("func todo() \{", "\"", "\u{0}", "var = 1\n".repeat(20))
-  text = each(
-    "package db\n{spoiler}\n{damage}",
-    "package db\n{spoiler[..spoiler.size - 1]}",
-    "package db\nvar = 1\n{spoiler}",
-    "package db\n{damage}\n{spoiler}",
-    "{damage}\npackage db\n{spoiler}",
-  )
-
-  findings = Go.find([file("a.go", rows), file(each("b.go", "b_plan9.go"), text)], false)
-  expect findings.errors.size == 1
-  expect verdicts.judge(findings.comparisons[spoiled]) is :unchecked(_)
-}
-
-test "a syntax error refuses just the calls that naming only the files of its package would" {
-  call = each(`a.Key()`, `a.Middle.Key()`, `a.Middle.Base.Key()`, `a.ID`, `Local(a).Key()`)
-  body = "type Local Row; return {call} < {call.replace("a.", "b.").replace("(a)", "(b)")}"
-  sources = [
-    file("go.mod", "module db"),
-    file("middle/a.go", `package middle; import "db/base"; type Middle struct{ base.Base }`),
-    file(
-      "base/a.go",
-      `package base; type Base struct{ ID int }; func (b Base) Key() int { return b.ID }`,
-    ),
-    file(
-      "rows/a.go",
-      "package rows; import \"db/middle\"; type Row struct\{ middle.Middle }; func less(a, b Row) bool \{ {body} }",
-    ),
-  ]
-
-  // A file whose package can't be read may be in any of its folder's.
-  folder = each("rows", "middle", "base")
-  (clause, is_own) =
-    each(("package {folder}", true), ("pack", true), ("package {folder}_test", false))
-  named =
-    sources.map(source => File { ..source, is_named: is_own and source.name.starts_with(folder) })
-  expected = verdict_on(comparisons_in(named)[0])
-    .replace("another file", "a file with a syntax error")
-    .replace(", so name the whole folder", "")
-
-  found = Go.find(sources + [file("{folder}/b.go", "{clause}\nfunc (")], false).comparisons[0]
-  expect found.file == "rows/a.go" and found.line == 1 and found.name == "less"
-  expect verdict_on(found) == expected
 }

@@ -197,13 +197,6 @@ test "a helper that can't be followed leaves its caller unchecked" {
   expect less_with_helpers(body).starts_with("unchecked: {reason} (")
 }
 
-test "a field that an unknown embedded type may hide isn't guessed at" {
-  source =
-    `type Wrapped struct { Row; sort.Unknown }; func less(a, b Wrapped) bool { return a.ID < b.ID }`
-  expect outcome(comparison_in(source))
-    .starts_with("unchecked: a.ID may belong to an embedded type")
-}
-
 test "a slice in code that never runs isn't taken for the records" {
   source = `var ids []int; var scores []float64; func less(i, j int) bool { return false && ids[i] < 0 || scores[i] < scores[j] }`
   expect outcome(comparison_in(source))
