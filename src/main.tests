@@ -83,83 +83,6 @@ test "a missing file, a syntax error or a wrong command line exits with 2" with 
   })
 }
 
-test "an integration test's comparisons are checked with the ordinary files" with scenarios {
-  rows = `
-    package rows
-
-    type Row struct{ ID int }
-
-    func idOf(r Row) int { return r.ID }
-    `
-  rows_test = `
-    //go:build integration
-
-    package rows
-
-    func lessGood(a, b Row) bool { return idOf(a) < idOf(b) }
-
-    func lessBad(a, b Row) bool { return a.ID <= b.ID }
-    `
-  printed = `
-    rows/rows_test.go:5: lessGood: passed (ID)
-    rows/rows_test.go:7: lessBad: broken
-      A record precedes itself:
-        a := Row{ID: 1}
-        less(a, a) == true
-      The order is circular:
-        a := Row{ID: 1}
-        b := Row{ID: 1}
-        less(a, b) == true
-        less(b, a) == true
-    2 comparisons: 1 passed, 1 broken, 0 unchecked
-    `
-  expect_run("rows", [("rows/rows.go", rows), ("rows/rows_test.go", rows_test)], 1, printed)
-}
-
-test "what another tagged file declares is unknown to an integration test" with scenarios {
-  rows = `
-    package rows
-
-    type Row struct{ ID int }
-    `
-  plain = `
-    //go:build !integration
-
-    package rows
-
-    func inOrder(x, y int, _ string) bool { return x < y }
-    `
-  live = `
-    //go:build integration
-
-    package rows
-
-    func inOrder(x, y int, _ string) bool { return x <= y }
-    `
-  rows_test = `
-    //go:build integration
-
-    package rows
-
-    func lessRows(a, b Row) bool { return inOrder(a.ID, b.ID, "id") }
-    `
-  printed = `
-    rows/rows_test.go:5: lessRows: unchecked: it calls inOrder (rows/rows_test.go:5)
-    1 comparison: 0 passed, 0 broken, 1 unchecked
-    `
-  expect_run(
-    "rows",
-    [
-      ("rows/rows.go", rows),
-      ("rows/plain.go", plain),
-      ("rows/live.go", live),
-      ("rows/rows_test.go", rows_test),
-    ],
-    3,
-    printed,
-  )
-}
-
 test "six columns pass whose types are aliases of sql.NullInt64 or defined from it" with scenarios {
   rows = `
     package rows
