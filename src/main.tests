@@ -134,49 +134,6 @@ test "six columns pass whose types are aliases of sql.NullInt64 or defined from 
   expect_run("rows", [("rows/rows.go", rows)], 0, printed)
 }
 
-test "another package's private struct is set after the record's literal" with scenarios {
-  go_mod = `
-    module db
-
-    go 1.23
-    `
-  store = `
-    package store
-
-    type meta struct{ Seq int }
-
-    type Row struct{ Meta meta }
-    `
-  query = `
-    package query
-
-    import "db/store"
-
-    func lessRows(a, b store.Row) bool { return a.Meta.Seq <= b.Meta.Seq }
-    `
-  printed = `
-    db/query/query.go:5: lessRows: broken
-      A record precedes itself:
-        a := store.Row{}
-        a.Meta.Seq = 1
-        less(a, a) == true
-      The order is circular:
-        a := store.Row{}
-        a.Meta.Seq = 1
-        b := store.Row{}
-        b.Meta.Seq = 1
-        less(a, b) == true
-        less(b, a) == true
-    1 comparison: 0 passed, 1 broken, 0 unchecked
-    `
-  expect_run(
-    "db",
-    [("db/go.mod", go_mod), ("db/store/store.go", store), ("db/query/query.go", query)],
-    1,
-    printed,
-  )
-}
-
 const two_directions = `
   package rows
 

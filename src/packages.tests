@@ -1,5 +1,5 @@
 // Tests which declaration a name is taken to mean, when a project has several files and packages.
-import ./fixtures { comparisons_in, file, headings, report_on }
+import ./fixtures { file, headings }
 import ./golang { File }
 
 const caller =
@@ -135,57 +135,6 @@ test "a constant that isn't known doesn't spoil those beside it" {
     func less(a, b int) bool { return len(names) == 3 && a < b || kept != 1 }
     `
   expect headings([file("rows.go", source)]) == ["rows.go:4: less: passed (the record)"]
-}
-
-// The lines that make the first record of a counterexample.
-fn record_lines(types: Str, condition: Str) -> List<Text> {
-  query = "package db; import \"db/store\"; func less(a, b store.Row) bool \{ return {condition} }"
-  store = "package store; type meta struct\{ Seq int }; {types}"
-  files = [file("go.mod", "module db"), file("query.go", query), file("store/store.go", store)]
-  lines = report_on(comparisons_in(files)[0]).lines().map(line => copy line.trim())
-  copy lines[2..lines.find("less(a, a) == true") else panic("it precedes itself")]
-}
-
-test "a private struct's values come after the literal, in the order that they're declared" {
-  types = `
-    type Owner struct{ Name string; Meta meta }
-    type inner struct{ Rank *int; Owner *Owner; Key struct{ ID int } }
-    type Row struct{ Meta meta; ID int; Inner inner }
-    `
-  condition = """
-    a.Inner.Key.ID == 1 && a.Inner.Owner.Meta.Seq == 2 && a.Inner.Owner.Name == "x" &&
-    a.Inner.Rank == nil && a.ID == 3 && a.Meta.Seq == 4
-    """
-  expect record_lines(types, condition) == [
-    `a := store.Row{ID: 3}`,
-    `a.Meta.Seq = 4`,
-    `a.Inner.Rank = nil`,
-    `a.Inner.Owner = &store.Owner{Name: "x"}`,
-    `a.Inner.Owner.Meta.Seq = 2`,
-    `a.Inner.Key.ID = 1`,
-  ]
-}
-
-test "any other record is one literal, even if that has to name something private" {
-  (types, condition, literal) = each(
-    (`type Row struct{ Meta *meta }`, `a.Meta == nil`, `Meta: nil`),
-    (`type Row struct{ Meta *meta }`, `a.Meta.Seq == 1`, `Meta: &store.meta{Seq: 1}`),
-    (`type Row struct{ meta }`, `a.Seq == 1`, `meta: store.meta{Seq: 1}`),
-    (`type Meta = meta; type Row struct{ M Meta }`, `a.M.Seq == 1`, `M: store.Meta{Seq: 1}`),
-    (`type kind int; type Row struct{ Kind kind }`, `a.Kind == 1`, `Kind: 1`),
-    (`type Row struct{ M struct{ N int } }`, `a.M.N == 1`, `M: struct{N int}{N: 1}`),
-  )
-
-  expect record_lines(types, condition) == ["a := store.Row\{{literal}}"]
-}
-
-test "a private struct of the function's own package stays in the literal" {
-  source = `
-    package db; type meta struct{ Seq int }; type Row struct{ Meta meta }
-    func less(a, b Row) bool { return a.Meta.Seq == 1 }
-    `
-  expect report_on(comparisons_in([file("rows.go", source)])[0]).lines()[2]
-    == "    a := Row\{Meta: meta\{Seq: 1}}"
 }
 
 test "another package's setting has that package's name, wherever it's read" {

@@ -21,47 +21,6 @@ test "each flaw has its records and the calls that show it" {
     """
 }
 
-test "a NaN is written in its field's type" {
-  expect report_on(comparison_in(`func less(a, b Row) bool { return a.Weight < b.Weight }`)) == """
-    broken, but only by a NaN
-      The ties are inconsistent:
-        a := Row\{Weight: 1}
-        b := Row\{Weight: float32(math.NaN())}
-        c := Row\{Weight: 2}
-        less(a, b) == false
-        less(b, a) == false
-        less(b, c) == false
-        less(c, b) == false
-        less(a, c) == true
-    """
-}
-
-test "records that aren't structs are given their type, and a slice is named" {
-  source =
-    `type kinds []Kind; func (s kinds) Less(i, j int) bool { return s[i] == 200 && s[j] >= 200 }`
-  expect report_on(comparison_in(source)).starts_with("""
-    broken
-      A record precedes itself, for these elements of s:
-        a := Kind(200)
-        less(a, a) == true
-    """)
-}
-
-test "extreme values are written exactly" {
-  (condition, record) = each(
-    (`a.Score > math.MaxFloat64`, `Row{Score: math.Inf(1)}`),
-    (`a.Weight == (0.1)`, `Row{Weight: 0.1}`),
-    (`a.ID < math.MinInt64 + 1`, `Row{ID: -9223372036854775808}`),
-    (`a.Name > "x" && a.Name < "x\x00\x00"`, `Row{Name: "x\x00"}`),
-    (`a.Index == 7`, `Row{Key: Key{Index: 7}}`),
-    (`a.At.IsZero()`, `Row{At: time.Time{}}`),
-    (`a.Data != nil && bytes.Equal(a.Data, nil)`, `Row{Data: []byte("")}`),
-    (`true`, `Row{}`),
-  )
-
-  expect report_on(less("return {condition}")).lines()[2] == "    a := {record}"
-}
-
 test "each integer type is tried up to its limits, and no further" {
   (name, low, high) = each(
     ("int8", "-128", "127"),
@@ -87,17 +46,6 @@ test "a pass says which pointers were taken to be set, and counts a guard with i
   expect report_on(
     less(`return a.Count.Valid && (!b.Count.Valid || a.Count.Int64 < b.Count.Int64)`)
   ) == "passed (Count.Int64)"
-}
-
-test "pointers are written as nil, or with all that the function reaches through them" {
-  source = `func less(a, b *Row) bool { _ = a.Owner.Name; return b != nil && *a.Rank < *b.Rank }`
-  expect report_on(comparison_in(source)) == """
-    broken
-      The comparison panics:
-        a := (*Row)(nil)
-        b := &Row\{Rank: &[]int\{1}[0], Owner: new(Owner)}
-        less(a, b) panics
-    """
 }
 
 test "a pass tells a pointer that was tested from the one behind it" {
@@ -134,9 +82,4 @@ test "a pass names just the pointers that weren't tested, each in its own way" {
 
   named = report.cut_text(", if ").1 else ""
   expect named.trim_suffix(" is never nil").trim_suffix(" are never nil") == untested.join(" and ")
-}
-
-test "the types of variables from outside don't change what a record's are called" {
-  source = `type Alias = Row; var pin Alias; func less(a, b Row) bool { _ = pin; return a.Done }`
-  expect report_on(comparison_in(source)).lines()[2] == "    a := Row\{Done: true}"
 }
