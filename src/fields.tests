@@ -1,3 +1,6 @@
+// Tests which fields count towards the six.
+import server/scenarios
+import ./commands { expect_run }
 import ./fixtures { comparison_in }
 import ./verdicts
 
@@ -146,4 +149,160 @@ test "an sql.Null… is one field by any name, and a struct that only looks like
   expect fields_of(declared, step + by_ints("A B C D E"), names)
     == if base.starts_with("sql.") { "A B C D E X.{value}" } else { too_many }
   expect fields_of(declared, step + by_ints("A B C D E F"), names) == too_many
+}
+
+test "six columns pass whose types are aliases of sql.NullInt64 or defined from it" with scenarios {
+  rows = `
+    package rows
+
+    import (
+      "cmp"
+      "database/sql"
+    )
+
+    type Alias = sql.NullInt64
+    type Defined sql.NullInt64
+
+    type Row struct {
+      A, B, C Alias
+      D, E, F Defined
+    }
+
+    func compareRows(a, b Row) int {
+      return cmp.Or(
+        alias(a.A, b.A, 1), alias(a.B, b.B, 1), alias(a.C, b.C, 1),
+        defined(a.D, b.D, -1), defined(a.E, b.E, -1), defined(a.F, b.F, -1),
+      )
+    }
+
+    func alias(x, y Alias, sign int) int {
+      if x.Valid != y.Valid {
+        if x.Valid {
+          return sign
+        }
+        return -sign
+      }
+      return cmp.Compare(x.Int64, y.Int64)
+    }
+
+    func defined(x, y Defined, sign int) int {
+      if x.Valid != y.Valid {
+        if x.Valid {
+          return sign
+        }
+        return -sign
+      }
+      return cmp.Compare(x.Int64, y.Int64)
+    }
+    `
+  printed = `
+    rows/rows.go:16: compareRows: passed (A.Int64, B.Int64, C.Int64, D.Int64, E.Int64, F.Int64)
+    1 comparison: 1 passed, 0 broken, 0 unchecked
+    `
+  expect_run("rows", [("rows/rows.go", rows)], 0, printed)
+}
+
+test "a lower-cased field counts once towards the six" with scenarios {
+  rows = `
+    package rows
+
+    import (
+      "cmp"
+      "strings"
+    )
+
+    type Row struct {
+      A, B, C, D, E, F, G string
+    }
+
+    func folded(x, y string) int {
+      return cmp.Compare(strings.ToLower(x), strings.ToLower(y))
+    }
+
+    func compareSix(a, b Row) int {
+      return cmp.Or(
+        folded(a.A, b.A),
+        folded(a.B, b.B),
+        folded(a.C, b.C),
+        folded(a.D, b.D),
+        folded(a.E, b.E),
+        folded(a.F, b.F),
+      )
+    }
+
+    func compareSeven(a, b Row) int {
+      return cmp.Or(
+        folded(a.A, b.A),
+        folded(a.B, b.B),
+        folded(a.C, b.C),
+        folded(a.D, b.D),
+        folded(a.E, b.E),
+        folded(a.F, b.F),
+        folded(a.G, b.G),
+      )
+    }
+    `
+  printed = `
+    rows/rows.go:16: compareSix: passed (A, B, C, D, E, F)
+    rows/rows.go:27: compareSeven: unchecked: it compares more than 6 fields
+    2 comparisons: 1 passed, 0 broken, 1 unchecked
+    1 other function has a comparison's parameters and result. To check those too, add --all.
+    `
+  expect_run("rows", [("rows/rows.go", rows)], 3, printed)
+}
+
+test "each column that a setting chooses has its own six fields" with scenarios {
+  rows = `
+    package rows
+
+    import "cmp"
+
+    type Row struct{ Age, City, Email, ID, Name, Phone, Zip int }
+
+    type Order struct {
+      Col  string
+      Desc bool
+    }
+
+    func (o Order) Compare(a, b Row) int {
+      if o.Desc {
+        a, b = b, a
+      }
+      return column(o.Col, a, b)
+    }
+
+    func (o Order) CompareAll(a, b Row) int {
+      if o.Col != "all" {
+        return 0
+      }
+      return cmp.Or(column("age", a, b), column("city", a, b), column("email", a, b),
+        column("id", a, b), column("name", a, b), column("phone", a, b), column("zip", a, b))
+    }
+
+    func column(name string, a, b Row) int {
+      switch name {
+      case "age":
+        return cmp.Compare(a.Age, b.Age)
+      case "city":
+        return cmp.Compare(a.City, b.City)
+      case "email":
+        return cmp.Compare(a.Email, b.Email)
+      case "id":
+        return cmp.Compare(a.ID, b.ID)
+      case "name":
+        return cmp.Compare(a.Name, b.Name)
+      case "phone":
+        return cmp.Compare(a.Phone, b.Phone)
+      case "zip":
+        return cmp.Compare(a.Zip, b.Zip)
+      }
+      return 0
+    }
+    `
+  printed = `
+    rows/rows.go:12: Order.Compare: passed (Age, City, Email, ID, Name, Phone, Zip), for any o.Col and any o.Desc
+    rows/rows.go:19: Order.CompareAll: unchecked: it compares more than 6 fields
+    2 comparisons: 1 passed, 0 broken, 1 unchecked
+    `
+  expect_run("rows", [("rows/rows.go", rows)], 3, printed)
 }

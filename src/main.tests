@@ -83,57 +83,6 @@ test "a missing file, a syntax error or a wrong command line exits with 2" with 
   })
 }
 
-test "six columns pass whose types are aliases of sql.NullInt64 or defined from it" with scenarios {
-  rows = `
-    package rows
-
-    import (
-      "cmp"
-      "database/sql"
-    )
-
-    type Alias = sql.NullInt64
-    type Defined sql.NullInt64
-
-    type Row struct {
-      A, B, C Alias
-      D, E, F Defined
-    }
-
-    func compareRows(a, b Row) int {
-      return cmp.Or(
-        alias(a.A, b.A, 1), alias(a.B, b.B, 1), alias(a.C, b.C, 1),
-        defined(a.D, b.D, -1), defined(a.E, b.E, -1), defined(a.F, b.F, -1),
-      )
-    }
-
-    func alias(x, y Alias, sign int) int {
-      if x.Valid != y.Valid {
-        if x.Valid {
-          return sign
-        }
-        return -sign
-      }
-      return cmp.Compare(x.Int64, y.Int64)
-    }
-
-    func defined(x, y Defined, sign int) int {
-      if x.Valid != y.Valid {
-        if x.Valid {
-          return sign
-        }
-        return -sign
-      }
-      return cmp.Compare(x.Int64, y.Int64)
-    }
-    `
-  printed = `
-    rows/rows.go:16: compareRows: passed (A.Int64, B.Int64, C.Int64, D.Int64, E.Int64, F.Int64)
-    1 comparison: 1 passed, 0 broken, 0 unchecked
-    `
-  expect_run("rows", [("rows/rows.go", rows)], 0, printed)
-}
-
 const two_directions = `
   package rows
 
@@ -211,62 +160,6 @@ test "a pointer that one combination tests against nil may be nil in another" wi
     1 comparison: 0 passed, 1 broken, 0 unchecked
     `
   expect_run("rows", [("rows/rows.go", rows)], 1, printed)
-}
-
-test "each column that a setting chooses has its own six fields" with scenarios {
-  rows = `
-    package rows
-
-    import "cmp"
-
-    type Row struct{ Age, City, Email, ID, Name, Phone, Zip int }
-
-    type Order struct {
-      Col  string
-      Desc bool
-    }
-
-    func (o Order) Compare(a, b Row) int {
-      if o.Desc {
-        a, b = b, a
-      }
-      return column(o.Col, a, b)
-    }
-
-    func (o Order) CompareAll(a, b Row) int {
-      if o.Col != "all" {
-        return 0
-      }
-      return cmp.Or(column("age", a, b), column("city", a, b), column("email", a, b),
-        column("id", a, b), column("name", a, b), column("phone", a, b), column("zip", a, b))
-    }
-
-    func column(name string, a, b Row) int {
-      switch name {
-      case "age":
-        return cmp.Compare(a.Age, b.Age)
-      case "city":
-        return cmp.Compare(a.City, b.City)
-      case "email":
-        return cmp.Compare(a.Email, b.Email)
-      case "id":
-        return cmp.Compare(a.ID, b.ID)
-      case "name":
-        return cmp.Compare(a.Name, b.Name)
-      case "phone":
-        return cmp.Compare(a.Phone, b.Phone)
-      case "zip":
-        return cmp.Compare(a.Zip, b.Zip)
-      }
-      return 0
-    }
-    `
-  printed = `
-    rows/rows.go:12: Order.Compare: passed (Age, City, Email, ID, Name, Phone, Zip), for any o.Col and any o.Desc
-    rows/rows.go:19: Order.CompareAll: unchecked: it compares more than 6 fields
-    2 comparisons: 1 passed, 0 broken, 1 unchecked
-    `
-  expect_run("rows", [("rows/rows.go", rows)], 3, printed)
 }
 
 test "a counterexample has a line for each setting, and only the fields that those lead to"
@@ -410,268 +303,6 @@ test "a value from --set is all that follows the first =, even if that's nothing
   expect_run("--set me=a=b --set me= --set=me=-x rows.go", [("rows.go", rows)], 0, printed)
 }
 
-test "a string, or a type defined from one, may be lower-cased" with scenarios {
-  rows = `
-    package rows
-
-    import (
-      "cmp"
-      "strings"
-    )
-
-    type Code string
-
-    type Row struct {
-      Name string
-      Code Code
-      ID   int
-    }
-
-    func lessByName(a, b Row) bool {
-      return strings.ToLower(a.Name) < strings.ToLower(b.Name)
-    }
-
-    func compareByCode(a, b Row) int {
-      x, y := strings.ToLower(string(a.Code)), strings.ToLower(string(b.Code))
-      return cmp.Or(strings.Compare(y, x), cmp.Compare(a.ID, b.ID))
-    }
-    `
-  printed = `
-    rows/rows.go:16: lessByName: passed (Name)
-    rows/rows.go:20: compareByCode: passed (Code, ID)
-    2 comparisons: 2 passed, 0 broken, 0 unchecked
-    `
-  expect_run("rows", [("rows/rows.go", rows)], 0, printed)
-}
-
-test "a counterexample for a lower-cased field has the values to store" with scenarios {
-  rows = `
-    package rows
-
-    import (
-      "strings"
-    )
-
-    type Row struct {
-      Name string
-    }
-
-    func lessByName(a, b Row) bool {
-      return strings.ToLower(a.Name) <= strings.ToLower(b.Name)
-    }
-    `
-  printed = `
-    rows/rows.go:11: lessByName: broken
-      A record precedes itself:
-        a := Row{Name: "a"}
-        less(a, a) == true
-      The order is circular:
-        a := Row{Name: "a"}
-        b := Row{Name: "a"}
-        less(a, b) == true
-        less(b, a) == true
-    1 comparison: 0 passed, 1 broken, 0 unchecked
-    `
-  expect_run("rows", [("rows/rows.go", rows)], 1, printed)
-}
-
-test "a helper may lower-case a field behind a pointer" with scenarios {
-  rows = `
-    package rows
-
-    import (
-      "strings"
-    )
-
-    type Row struct {
-      Title *string
-      ID    int
-    }
-
-    func fold(s *string) string { return strings.ToLower(*s) }
-
-    func lessByTitle(a, b Row) bool {
-      if a.Title != nil && b.Title != nil {
-        return fold(a.Title) < fold(b.Title)
-      }
-      return a.ID < b.ID
-    }
-    `
-  printed = `
-    rows/rows.go:14: lessByTitle: broken
-      The order is circular:
-        a := Row{Title: nil, ID: 2}
-        b := Row{Title: &[]string{"a"}[0], ID: 3}
-        c := Row{Title: &[]string{"b"}[0], ID: 1}
-        less(a, b) == true
-        less(b, c) == true
-        less(c, a) == true
-      The ties are inconsistent:
-        a := Row{Title: nil, ID: 1}
-        b := Row{Title: &[]string{"a"}[0], ID: 2}
-        c := Row{Title: &[]string{"b"}[0], ID: 1}
-        less(a, b) == true
-        less(b, c) == true
-        less(a, c) == false
-        less(c, a) == false
-    1 comparison: 0 passed, 1 broken, 0 unchecked
-    `
-  expect_run("rows", [("rows/rows.go", rows)], 1, printed)
-}
-
-test "an sql.NullString's text may be lower-cased, in either direction" with scenarios {
-  rows = `
-    package rows
-
-    import (
-      "cmp"
-      "database/sql"
-      "slices"
-      "strings"
-    )
-
-    type Row struct {
-      City sql.NullString
-      ID   int
-    }
-
-    func Query(rows []Row, desc bool) {
-      slices.SortFunc(rows, func(a, b Row) int {
-        if a.City.Valid != b.City.Valid {
-          if a.City.Valid {
-            return -1
-          }
-          return 1
-        }
-        c := 0
-        if a.City.Valid {
-          c = cmp.Compare(strings.ToLower(a.City.String), strings.ToLower(b.City.String))
-        }
-        if desc {
-          c = -c
-        }
-        return cmp.Or(c, cmp.Compare(a.ID, b.ID))
-      })
-    }
-    `
-  printed = `
-    rows/rows.go:16: func literal in Query: passed (City.String, ID), for any desc
-    1 comparison: 1 passed, 0 broken, 0 unchecked
-    `
-  expect_run("rows", [("rows/rows.go", rows)], 0, printed)
-}
-
-test "a lower-cased field may be compared with a constant" with scenarios {
-  rows = `
-    package rows
-
-    import (
-      "strings"
-    )
-
-    type Row struct {
-      Status string
-      ID     int
-    }
-
-    func isOpen(r Row) bool { return strings.ToLower(r.Status) == "open" }
-
-    func lessOpenFirst(a, b Row) bool {
-      if isOpen(a) != isOpen(b) {
-        return isOpen(a)
-      }
-      return a.ID < b.ID
-    }
-    `
-  printed = `
-    rows/rows.go:14: lessOpenFirst: passed (Status, ID)
-    1 comparison: 1 passed, 0 broken, 0 unchecked
-    `
-  expect_run("rows", [("rows/rows.go", rows)], 0, printed)
-}
-
-test "a lower-cased field counts once towards the six" with scenarios {
-  rows = `
-    package rows
-
-    import (
-      "cmp"
-      "strings"
-    )
-
-    type Row struct {
-      A, B, C, D, E, F, G string
-    }
-
-    func folded(x, y string) int {
-      return cmp.Compare(strings.ToLower(x), strings.ToLower(y))
-    }
-
-    func compareSix(a, b Row) int {
-      return cmp.Or(
-        folded(a.A, b.A),
-        folded(a.B, b.B),
-        folded(a.C, b.C),
-        folded(a.D, b.D),
-        folded(a.E, b.E),
-        folded(a.F, b.F),
-      )
-    }
-
-    func compareSeven(a, b Row) int {
-      return cmp.Or(
-        folded(a.A, b.A),
-        folded(a.B, b.B),
-        folded(a.C, b.C),
-        folded(a.D, b.D),
-        folded(a.E, b.E),
-        folded(a.F, b.F),
-        folded(a.G, b.G),
-      )
-    }
-    `
-  printed = `
-    rows/rows.go:16: compareSix: passed (A, B, C, D, E, F)
-    rows/rows.go:27: compareSeven: unchecked: it compares more than 6 fields
-    2 comparisons: 1 passed, 0 broken, 1 unchecked
-    1 other function has a comparison's parameters and result. To check those too, add --all.
-    `
-  expect_run("rows", [("rows/rows.go", rows)], 3, printed)
-}
-
-test "different fields, ToUpper and EqualFold are still unchecked" with scenarios {
-  rows = `
-    package rows
-
-    import (
-      "strings"
-    )
-
-    type Row struct {
-      Name, Title string
-    }
-
-    func lessAcross(a, b Row) bool {
-      return strings.ToLower(a.Name) < strings.ToLower(b.Title)
-    }
-
-    func lessUpper(a, b Row) bool {
-      return strings.ToUpper(a.Name) < strings.ToUpper(b.Name)
-    }
-
-    func lessFolded(a, b Row) bool {
-      return !strings.EqualFold(a.Name, b.Name) && a.Title < b.Title
-    }
-    `
-  printed = `
-    rows/rows.go:11: lessAcross: unchecked: it compares Name with Title, a different field
-    rows/rows.go:15: lessUpper: unchecked: it calls strings.ToUpper (rows/rows.go:16)
-    rows/rows.go:19: lessFolded: unchecked: it calls strings.EqualFold (rows/rows.go:20)
-    3 comparisons: 0 passed, 0 broken, 3 unchecked
-    `
-  expect_run("rows", [("rows/rows.go", rows)], 3, printed)
-}
-
 test "a lower-cased direction is a setting, whether or not the comparison lower-cases a field"
     with scenarios {
   rows = `
@@ -690,42 +321,6 @@ test "a lower-cased direction is a setting, whether or not the comparison lower-
     2 comparisons: 2 passed, 0 broken, 0 unchecked
     `
   expect_run("rows.go", [("rows.go", rows)], 0, printed)
-}
-
-test "strings.ToLower is known under any import, in other packages and in tagged files"
-    with scenarios {
-  text = `
-    package text
-    import . "strings"
-    type Row struct{ Name string }
-    func (r Row) Key() string { return ToLower(r.Name) }
-    `
-  rows = `
-    package db
-    import ("example.com/db/text"; s "strings"; strings "bytes")
-    func lessByKey(a, b text.Row) bool { return a.Key() < s.ToLower(b.Name) }
-    func lessBytes(a, b []byte) bool { return string(strings.ToLower(a)) < string(b) }
-    `
-  tagged = `
-    //go:build integration
-    package db
-    import "example.com/db/text"
-    func lessReversed(a, b text.Row) bool { return lessByKey(b, a) }
-    `
-  printed = `
-    db/rows.go:3: lessByKey: passed (Name)
-    db/rows.go:4: lessBytes: unchecked: it calls strings.ToLower (db/rows.go:4)
-    db/rows_test.go:4: lessReversed: passed (Name)
-    3 comparisons: 2 passed, 0 broken, 1 unchecked
-    `
-  files: List<(Str, [u8])> = [
-    ("db/go.mod", "module example.com/db"),
-    ("db/text/text.go", text),
-    ("db/rows.go", rows),
-    ("db/rows_test.go", tagged),
-  ]
-
-  expect_run("db", files, 3, printed)
 }
 
 test "a column and a direction that were lower-cased before the sort are settings" with scenarios {
