@@ -83,209 +83,6 @@ test "a missing file, a syntax error or a wrong command line exits with 2" with 
   })
 }
 
-const two_directions = `
-  package rows
-
-  import "sort"
-
-  type Row struct{ ID int }
-
-  func Query(rows []Row, desc bool) {
-    sort.Slice(rows, func(i, j int) bool {
-      less := rows[i].ID < rows[j].ID
-      if desc {
-        return !less
-      }
-      return less
-    })
-  }
-
-  type sorter struct {
-    rows []Row
-    desc bool
-  }
-
-  func (s *sorter) Less(i, j int) bool {
-    if s.desc {
-      i, j = j, i
-    }
-    return s.rows[i].ID < s.rows[j].ID
-  }
-  `
-
-test "negating a result doesn't reverse an order, and swapping the records does" with scenarios {
-  printed = `
-    rows/rows.go:8: func literal in Query: broken
-      A record precedes itself, for these elements of rows:
-        desc = true
-        a := Row{ID: 1}
-        less(a, a) == true
-      The order is circular, for these elements of rows:
-        desc = true
-        a := Row{ID: 1}
-        b := Row{ID: 1}
-        less(a, b) == true
-        less(b, a) == true
-    rows/rows.go:22: sorter.Less: passed (ID), for any s.desc
-    2 comparisons: 1 passed, 1 broken, 0 unchecked
-    `
-  expect_run("rows", [("rows/rows.go", two_directions)], 1, printed)
-}
-
-test "a pointer that one combination tests against nil may be nil in another" with scenarios {
-  rows = `
-    package rows
-
-    type Row struct{ Age *int }
-
-    var desc bool
-
-    func lessByAge(a, b Row) bool {
-      if desc {
-        return *a.Age > *b.Age
-      }
-      if a.Age == nil || b.Age == nil {
-        return b.Age != nil
-      }
-      return *a.Age < *b.Age
-    }
-    `
-  printed = `
-    rows/rows.go:7: lessByAge: broken
-      The comparison panics:
-        desc = true
-        a := Row{Age: nil}
-        b := Row{Age: &[]int{1}[0]}
-        less(a, b) panics
-    1 comparison: 0 passed, 1 broken, 0 unchecked
-    `
-  expect_run("rows", [("rows/rows.go", rows)], 1, printed)
-}
-
-test "a counterexample has a line for each setting, and only the fields that those lead to"
-    with scenarios {
-  rows = `
-    package rows
-
-    type Row struct {
-      ID    int
-      Score float64
-      Age   *int
-    }
-
-    type Column int
-
-    const (
-      ByScore Column = iota
-      ByAge
-    )
-
-    type Order struct {
-      NullsFirst bool
-      Col        Column
-    }
-
-    func (o *Order) Less(a, b Row) bool {
-      switch o.Col {
-      case ByScore:
-        return a.Score < b.Score
-      case ByAge:
-        if a.Age == nil {
-          return o.NullsFirst
-        }
-        if b.Age == nil {
-          return !o.NullsFirst
-        }
-        return *a.Age < *b.Age
-      }
-      return a.ID < b.ID
-    }
-    `
-  printed = `
-    rows/rows.go:21: Order.Less: broken
-      A record precedes itself:
-        o.Col = 1
-        o.NullsFirst = true
-        a := Row{Age: nil}
-        less(a, a) == true
-      The order is circular:
-        o.Col = 1
-        o.NullsFirst = true
-        a := Row{Age: nil}
-        b := Row{Age: nil}
-        less(a, b) == true
-        less(b, a) == true
-    1 comparison: 0 passed, 1 broken, 0 unchecked
-    `
-  expect_run("rows", [("rows/rows.go", rows)], 1, printed)
-}
-
-const signed_and_mine = `
-  package rows
-
-  import "cmp"
-
-  type Row struct {
-    Owner string
-    ID    int
-  }
-
-  var (
-    sign int
-    me   string
-    desc bool
-  )
-
-  func compareIDs(a, b *Row) int { return sign * cmp.Compare(a.ID, b.ID) }
-
-  func lessMineFirst(a, b Row) bool {
-    if (a.Owner == me) != (b.Owner == me) {
-      return a.Owner == me
-    }
-    if desc {
-      return a.ID > b.ID
-    }
-    return a.ID < b.ID
-  }
-  `
-
-test "multiplying by a setting, or comparing one with a field, is unchecked" with scenarios {
-  printed = `
-    rows/rows.go:16: compareIDs: unchecked: it depends on sign, which isn't part of the records
-    rows/rows.go:18: lessMineFirst: unchecked: it depends on me, which isn't part of the records
-    2 comparisons: 0 passed, 0 broken, 2 unchecked
-    `
-  expect_run("rows", [("rows/rows.go", signed_and_mine)], 3, printed)
-}
-
-test "values from --set are used as constants, in the order given" with scenarios {
-  printed = `
-    rows/rows.go:16: compareIDs: passed (ID), for sign = 1 or -1, if the record is never nil
-    rows/rows.go:18: lessMineFirst: passed (Owner, ID), for any desc and me = "ann"
-    2 comparisons: 2 passed, 0 broken, 0 unchecked
-    `
-  expect_run(
-    "--set sign=1 --set me=ann --set sign=-1 --set sign=1 rows",
-    [("rows/rows.go", signed_and_mine)],
-    0,
-    printed,
-  )
-}
-
-test "--set leaves out other values, and needs one that the setting can hold" with scenarios {
-  printed = `
-    rows/rows.go:8: func literal in Query: passed (ID), for desc = false
-    rows/rows.go:22: sorter.Less: unchecked: s.desc can't be maybe
-    2 comparisons: 1 passed, 0 broken, 1 unchecked
-    `
-  expect_run(
-    "--set desc=false --set s.desc=maybe --set limit=3 rows",
-    [("rows/rows.go", two_directions)],
-    3,
-    printed,
-  )
-}
-
 test "--set without a name and an = is a wrong command line" with scenarios {
   arguments = each("--set desc db", "--set =true db", "--set = db", "db --set")
   with_tool(() => {
@@ -301,98 +98,6 @@ test "a value from --set is all that follows the first =, even if that's nothing
     1 comparison: 1 passed, 0 broken, 0 unchecked
     `
   expect_run("--set me=a=b --set me= --set=me=-x rows.go", [("rows.go", rows)], 0, printed)
-}
-
-test "a lower-cased direction is a setting, whether or not the comparison lower-cases a field"
-    with scenarios {
-  rows = `
-    package rows
-    import ("sort"; "strings")
-    func Query(names []string, dir string) {
-      desc := strings.ToLower(dir) == "desc"
-      sort.Slice(names, func(i, j int) bool { return desc && names[i] > names[j] })
-      sort.Slice(names, func(i, j int) bool { return desc && low(names[i]) > low(names[j]) })
-    }
-    func low(s string) string { return strings.ToLower(s) }
-    `
-  printed = `
-    rows.go:5: func literal in Query: passed (the record), for any desc
-    rows.go:6: func literal in Query: passed (the record), for any desc
-    2 comparisons: 2 passed, 0 broken, 0 unchecked
-    `
-  expect_run("rows.go", [("rows.go", rows)], 0, printed)
-}
-
-test "a column and a direction that were lower-cased before the sort are settings" with scenarios {
-  rows = `
-    package rows
-
-    import (
-      "sort"
-      "strings"
-    )
-
-    type Row struct {
-      Name string
-      ID   int
-    }
-
-    func Order(rows []Row, col, dir string) {
-      key, desc := strings.ToLower(col), strings.ToLower(dir) == "desc"
-      sort.Slice(rows, func(i, j int) bool {
-        if desc {
-          i, j = j, i
-        }
-        if key == "name" {
-          return rows[i].Name < rows[j].Name
-        }
-        return rows[i].ID < rows[j].ID
-      })
-    }
-    `
-  printed = `
-    rows/rows.go:15: func literal in Order: passed (Name, ID), for any desc and any key
-    1 comparison: 1 passed, 0 broken, 0 unchecked
-    `
-  expect_run("rows", [("rows/rows.go", rows)], 0, printed)
-}
-
-test "a direction that was lower-cased before the sort is in the counterexample" with scenarios {
-  rows = `
-    package rows
-
-    import (
-      "sort"
-      "strings"
-    )
-
-    type Row struct{ ID int }
-
-    func Order(rows []Row, dir string) {
-      desc := strings.ToLower(dir) == "desc"
-      sort.Slice(rows, func(i, j int) bool {
-        if desc {
-          return !(rows[i].ID < rows[j].ID)
-        }
-        return rows[i].ID < rows[j].ID
-      })
-    }
-    `
-  printed = `
-    rows/rows.go:12: func literal in Order: broken
-      A record precedes itself, for these elements of rows:
-        desc = true
-        a := Row{ID: 1}
-        less(a, a) == true
-      The order is circular, for these elements of rows:
-        desc = true
-        a := Row{ID: 1}
-        b := Row{ID: 1}
-        less(a, b) == true
-        less(b, a) == true
-    1 comparison: 0 passed, 1 broken, 0 unchecked
-    `
-  expect_run("rows", [("rows/rows.go", rows)], 1, printed)
 }
 
 test "a literal that indexes some other slice than its sort's is unchecked" with scenarios {

@@ -136,18 +136,3 @@ test "a constant that isn't known doesn't spoil those beside it" {
     `
   expect headings([file("rows.go", source)]) == ["rows.go:4: less: passed (the record)"]
 }
-
-test "another package's setting has that package's name, wherever it's read" {
-  config = `package config; var Desc, On bool; func IsOn() bool { return On }`
-  query = `
-    package db; import options "example.com/db/config"; var Desc bool
-    func less(a, b int) bool { return Desc == options.Desc && options.IsOn() && a < b }
-    `
-  files = [
-    file("go.mod", "module example.com/db"),
-    file("config/c.go", config),
-    file("q.go", query),
-  ]
-  expect headings(files)
-    == ["q.go:2: less: passed (the record), for any Desc and any config.Desc and any config.On"]
-}

@@ -1,4 +1,5 @@
-import ./fixtures { comparison_in, program_of }
+// Tests each setting's name, its type and the values that it's given.
+import ./fixtures { comparison_in, file, headings, program_of }
 
 // Follows some steps from a variable v, in a function that mentions Desc, Next and Order.
 fn setting_at(declared: Str, steps: Str, given: [Given] = []) -> Setting? {
@@ -27,6 +28,21 @@ test "a setting is named as Go would assign to it" {
   )
 
   expect setting_at(declared, steps)?.name == name
+}
+
+test "another package's setting has that package's name, wherever it's read" {
+  config = `package config; var Desc, On bool; func IsOn() bool { return On }`
+  query = `
+    package db; import options "example.com/db/config"; var Desc bool
+    func less(a, b int) bool { return Desc == options.Desc && options.IsOn() && a < b }
+    `
+  files = [
+    file("go.mod", "module example.com/db"),
+    file("config/c.go", config),
+    file("q.go", query),
+  ]
+  expect headings(files)
+    == ["q.go:2: less: passed (the record), for any Desc and any config.Desc and any config.On"]
 }
 
 test "a setting holds the values of its type" {
