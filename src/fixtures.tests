@@ -72,3 +72,8 @@ pub fn headings(files: [File], prefix: Str = "") -> List<Text> {
     .filter(found => found.file.starts_with(prefix))
     .map(found => heading_of(found) + verdict_on(found))
 }
+
+// The verdict on each function that --all would check, even if some files have syntax errors.
+pub fn all_verdicts(files: [File]) -> List<Text> {
+  Go.find(files, true).comparisons.map(found => verdict_on(found))
+}

@@ -1,3 +1,4 @@
+// Tests which functions are found, and what the Go reader translates or refuses.
 import ./fixtures { file }
 
 fn names_in(source: Str) -> List<Text> {

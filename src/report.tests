@@ -1,3 +1,4 @@
+// Tests the wording of the verdicts.
 import ./fixtures { compare, comparison_in, less, report_on }
 
 test "a pass names the fields, and an unchecked function has its reason" {

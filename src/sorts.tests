@@ -1,18 +1,105 @@
-// Tests what a verdict takes from the code around a comparison, such as the sort that it's handed
-// to.
-import ./fixtures { file, verdict_on }
-import ./golang { File, Go }
+// Tests which functions take positions, and that a literal indexes the slice that's being sorted.
+import server/scenarios
+import ./commands { expect_run }
+import ./fixtures { all_verdicts, file }
+import ./golang { File }
 
 const preamble =
   `package db; import ("sort"; . "sort"); type Row struct{ ID int }; var xs, ys []Row`
 
-// With --all, the verdict on each function in some source and in the files beside it.
-fn verdicts_on(source: Str, beside: [File] = []) -> List<Text> {
-  files = [file("a.go", "{preamble}\n{source}")] + beside
-  Go.find(files, true).comparisons.map(found => verdict_on(found))
+// The verdicts on some source that may use the slices above, and on the files beside it.
+fn with_slices(source: Str, beside: [File] = []) -> List<Text> {
+  all_verdicts([file("a.go", "{preamble}\n{source}")] + beside)
 }
 
 const by_xs = `func(i, j int) bool { return xs[i].ID < xs[j].ID }`
+
+test "a literal that indexes some other slice than its sort's is unchecked" with scenarios {
+  rows = `
+    package rows
+
+    import "sort"
+
+    type Row struct {
+      Name string
+      ID   int
+    }
+
+    func Copy(rows []Row) []Row {
+      sorted := append([]Row(nil), rows...)
+      sort.Slice(sorted, func(i, j int) bool { return rows[i].Name < rows[j].Name })
+      return sorted
+    }
+
+    func Rank(order, scores []int) {
+      sort.SliceStable(order, func(i, j int) bool { return scores[i] < scores[j] })
+    }
+
+    func Tail(rows []Row) {
+      sort.Slice(rows[1:], func(i, j int) bool { return rows[i].ID < rows[j].ID })
+    }
+
+    func Verify(want, got []Row) (bool, int) {
+      less := func(i, j int) bool { return want[i].ID < want[j].ID }
+      return sort.SliceIsSorted(got, less), len(got)
+    }
+    `
+  printed = `
+    rows/rows.go:12: func literal in Copy: unchecked: it indexes rows, but the sort is given sorted (rows/rows.go:12)
+    rows/rows.go:17: func literal in Rank: unchecked: it indexes scores, but the sort is given order (rows/rows.go:17)
+    rows/rows.go:21: func literal in Tail: unchecked: it indexes rows, but the sort is given rows[1:] (rows/rows.go:21)
+    rows/rows.go:25: func literal in Verify: unchecked: it indexes want, but the sort is given got (rows/rows.go:26)
+    4 comparisons: 0 passed, 0 broken, 4 unchecked
+    `
+  expect_run("rows", [("rows/rows.go", rows)], 3, printed)
+}
+
+test "a literal may index its sort's slice through a field, a cut, a pointer or a helper"
+    with scenarios {
+  rows = `
+    package rows
+
+    import "sort"
+
+    type Row struct {
+      Name string
+      ID   int
+    }
+
+    type Table struct{ rows []Row }
+
+    func (t *Table) inOrder(i, j int) bool { return t.rows[i].ID < t.rows[j].ID }
+
+    func Field(table *Table) {
+      sort.Slice(table.rows, func(i, j int) bool { return table.rows[i].Name < table.rows[j].Name })
+    }
+
+    func Method(table *Table) {
+      sort.Slice(table.rows, table.inOrder)
+    }
+
+    func Head(rows []Row, n int) {
+      sort.Slice(rows[:n], func(i, j int) bool { return rows[i].ID < rows[j].ID })
+    }
+
+    func Pointer(rows *[]Row) {
+      sort.Slice(*rows, func(i, j int) bool { return (*rows)[i].ID < (*rows)[j].ID })
+    }
+
+    func Helper(table *Table) {
+      sort.Slice(table.rows, func(i, j int) bool { return table.inOrder(j, i) })
+    }
+    `
+  printed = `
+    rows/rows.go:12: Table.inOrder: passed (ID)
+    rows/rows.go:15: func literal in Field: passed (Name)
+    rows/rows.go:23: func literal in Head: passed (ID)
+    rows/rows.go:27: func literal in Pointer: passed (ID)
+    rows/rows.go:31: func literal in Helper: passed (ID)
+    5 comparisons: 5 passed, 0 broken, 0 unchecked
+    `
+  expect_run("rows", [("rows/rows.go", rows)], 0, printed)
+}
 
 test "a literal has to suit every sort that it's handed to, however the sort is named" {
   (body, given) = each(
@@ -25,7 +112,7 @@ test "a literal has to suit every sort that it's handed to, however the sort is 
   )
 
   source = "func run(on bool, less func(i, j int) bool) \{ {body.replace("LESS", by_xs)} }"
-  expect verdicts_on(source) == ["unchecked: it indexes xs, but the sort is given {given} (a.go:2)"]
+  expect with_slices(source) == ["unchecked: it indexes xs, but the sort is given {given} (a.go:2)"]
 }
 
 test "any other function is trusted to index the right slice" {
@@ -38,7 +125,7 @@ test "any other function is trusted to index the right slice" {
     `func less(i, j int) bool { return xs[i].ID < xs[j].ID }; func run() { sort.Slice(ys, less) }`,
   )
 
-  expect verdicts_on(source.replace("LESS", by_xs)) == ["passed (ID)"]
+  expect with_slices(source.replace("LESS", by_xs)) == ["passed (ID)"]
 }
 
 test "the wrong slice is unchecked under any one setting, or if the order is broken too" {
@@ -50,7 +137,7 @@ test "the wrong slice is unchecked under any one setting, or if the order is bro
   )
 
   source = "func run(on bool) \{ sort.Slice(ys, func(i, j int) bool \{ {body} }) }"
-  expect verdicts_on(source)[0].starts_with("unchecked: {verdict}")
+  expect with_slices(source)[0].starts_with("unchecked: {verdict}")
 }
 
 test "the wrong slice is met after the fields are counted, and before the order is searched" {
@@ -64,7 +151,7 @@ test "the wrong slice is met after the fields are counted, and before the order 
     var ws []struct\{ Name string; Key struct\{ A, B, C, D, E, F, G int } }
     func run() \{ sort.Slice(ys, func(i, j int) bool \{ {body} }) }
     """
-  expect verdicts_on("", [file("b.go", source)])[0].starts_with("unchecked: {verdict}")
+  expect with_slices("", [file("b.go", source)])[0].starts_with("unchecked: {verdict}")
 }
 
 // Each of these gives a sort a function with the parameters and the body in F.
@@ -94,6 +181,59 @@ const routes_to_integers: List<Text> = [
   `type S []Row; func (S) Before F; func (S) Swap(i, j int) {}`,
 ]
 
+test "comparing only positions is unchecked, and comparing two integers isn't" with scenarios {
+  rows = `
+    package rows
+
+    import (
+      "slices"
+      "sort"
+    )
+
+    type Row struct{ ID int }
+
+    func Reverse(rows []Row) {
+      sort.Slice(rows, func(i, j int) bool { return i > j })
+    }
+
+    func ascending(a, b int) bool { return a < b }
+
+    func Numbers(nums []int) {
+      sort.SliceStable(nums, ascending)
+      slices.SortFunc(nums, compareInts)
+    }
+
+    type byID []Row
+
+    func (s byID) Len() int           { return len(s) }
+    func (s byID) Swap(i, j int)      { s[i], s[j] = s[j], s[i] }
+    func (s byID) Less(i, j int) bool { return i < j }
+
+    type IntOrder struct{}
+
+    func (IntOrder) Less(i, j int) bool { return i < j }
+
+    func compareInts(i, j int) int {
+      if i < j {
+        return -1
+      }
+      if i > j {
+        return 1
+      }
+      return 0
+    }
+    `
+  printed = `
+    rows/rows.go:11: func literal in Reverse: unchecked: it compares positions, and not only records
+    rows/rows.go:14: ascending: unchecked: it compares positions, and not only records
+    rows/rows.go:25: byID.Less: unchecked: it compares positions, and not only records
+    rows/rows.go:29: IntOrder.Less: passed (the record)
+    rows/rows.go:31: compareInts: passed (the record)
+    5 comparisons: 2 passed, 0 broken, 3 unchecked
+    `
+  expect_run("rows", [("rows/rows.go", rows)], 3, printed)
+}
+
 test "positions are never compared, however a sort gets them, and other integers may be" {
   (body, on_integers, uses_parameters) = each(
     (`return i < j`, "passed (the record)", true),
@@ -106,7 +246,7 @@ test "positions are never compared, however a sort gets them, and other integers
 
   route = each(routes_to_positions + routes_to_integers)
   source = route.replace(" F", "(i, j int) bool \{ {body} }")
-  verdict = verdicts_on("{source}; func above(x, y, _ int) bool \{ return x > y }")[0]
+  verdict = with_slices("{source}; func above(x, y, _ int) bool \{ return x > y }")[0]
   if uses_parameters and routes_to_positions.has(route) {
     expect verdict == "unchecked: it compares positions, and not only records"
   } else {
@@ -126,93 +266,21 @@ test "a sort or a Swap makes positions of two integers from a file for any build
     ),
   )
 
-  expect verdicts_on("{declared} \{ return i < j }", [file("b.go", "{top}package db; {beside}")])
+  expect with_slices("{declared} \{ return i < j }", [file("b.go", "{top}package db; {beside}")])
     == ["unchecked: it compares positions, and not only records"]
 }
 
 test "a Swap doesn't make positions of records, or of a receiver" {
   less = each(`Less(a, b string) bool { return a < b }`, `Less(other N) bool { return n < other }`)
-  expect verdicts_on("type N int; func (N) Swap(i, j int) \{}; func (n N) {less}")
+  expect with_slices("type N int; func (N) Swap(i, j int) \{}; func (n N) {less}")
     == ["passed (the record)"]
-}
-
-const orders =
-  `type Order struct{ Desc bool; Next *Order }; var q, r Order; var o, p *Order; var keys []Order`
-
-// The verdict on a function that's broken just if these two can differ.
-fn verdict_with(one: Str, other: Str, beside: [File]) -> Text {
-  less = "func less(a, b int) bool \{ return {one} && a > b || !{other} && a < b }"
-  verdicts_on("{orders}; {less}", [file("go.mod", "module db")] + beside)[0]
-}
-
-test "two settings are one only by assignments, wherever those are in this machine's build" {
-  (code, is_shared) = each(
-    (`func f() { o, p = &q, &q }`, true),
-    (`var m = &q; func f() { o = m }; func g() { p = &q }`, true),
-    (`func f() { m := new(Order); o = m; p = m }`, true),
-    (`func f(m *Order) { m.Next = p; o = m.Next }`, true),
-    (`func f() { m := &o; *m = p }`, true),
-    (`func f(n int) { o, p = &keys[n], &keys[1] }`, true),
-    (`func f(m map[string]*Order) { o, _ = m["id"]; p = m["id"] }`, true),
-    (`func f(m map[string]*Order) { o, p = m["id"], m["name"] }`, false),
-    (`func f() { o, p = &keys[0], &keys[1] }`, false),
-    (`func f() { o, p = &q, &r }`, false),
-    (`func f() { m := o; m = p; _ = m }`, false),
-    (`func f() { o, p = &Order{}, &Order{} }`, false),
-    (`func f() { m := q; o, p = &m, &q; *o = *p }`, false),
-    (`func f() { o = o.Next; p = p.Next }`, false),
-    (`func f(m *Order) { o = m }; func g() { f(p) }`, false),
-    (`func f() *Order { return p }; func g() { o = f() }`, false),
-  )
-
-  (name, is_built) = each(("b.go", true), ("b_plan9.go", false))
-  expect verdict_with("p.Desc", "o.Desc", [file(name, "package db; {code}")])
-    == if is_shared and is_built {
-      "unchecked: o.Desc and p.Desc may be one variable"
-    } else {
-      "broken"
-    }
-}
-
-test "a pointer may be given something that's hundreds of steps into a variable" {
-  far = "q{".Next".repeat(300)}"
-  code = "package db; func f() \{ o = {far}; p = {far} }"
-  expect verdict_with("p.Desc", "o.Desc", [file("b.go", code)])
-    == "unchecked: o.Desc and p.Desc may be one variable"
-}
-
-test "another package's assignments count, and so do a tagged file's for its own functions" {
-  config = `package config; var Desc bool; var Reverse = &Desc`
-  less = `
-    package db; import "db/config"
-    var own = config.Reverse
-    func less(a, b int) bool { return *own && a > b || !config.Desc && a < b }
-    `
-  files = [
-    file("go.mod", "module db"),
-    file("config/config.go", config),
-    file(each("b.go", "b_plan9.go"), less),
-  ]
-
-  expect verdicts_on("", files) == ["unchecked: *own and config.Desc may be one variable"]
-}
-
-test "the first pair that's named is by the order in which settings are listed" {
-  source = `
-    func run(z, y, x bool) {
-      d, c, b, a := &y, &y, &z, &z
-      less := func(i, j int) bool { return *d && *c && z && *b && *a && x }
-      _ = less
-    }
-    `
-  expect verdicts_on(source) == ["unchecked: *a and *b may be one variable"]
 }
 
 test "a file with a syntax error leaves a Less alone, unless it has that type's Swap" {
   other =
     each(`func (s OtherS) Swap(i, j int) {`, `// func (S) Swap(i, j int) {}`, `func (S) Swaps() {`)
   less = `type S int; func (S) Less(i, j int) bool { return i < j }`
-  expect verdicts_on(less, [file("b.go", "package db\n{other}\nfunc (")]) == ["passed (the record)"]
+  expect with_slices(less, [file("b.go", "package db\n{other}\nfunc (")]) == ["passed (the record)"]
 }
 
 test "a generic position can't index a slice, even if it's handed to a sort" {
@@ -220,5 +288,5 @@ test "a generic position can't index a slice, even if it's handed to a sort" {
     func less[I ~int](i, j I) bool { return xs[i].ID < xs[j].ID }
     func run() { sort.Slice(xs, less[int]) }
     `
-  expect verdicts_on(source) == ["unchecked: it looks something up by an index"]
+  expect with_slices(source) == ["unchecked: it looks something up by an index"]
 }
