@@ -6,14 +6,12 @@ function is broken only if every field holds a certain value, so the replay show
 Takes a seed as an optional argument.
 """
 import itertools
-import os
-import random
 import re
-import subprocess
-import sys
+
+from running import expect_run, run_go, seeded_random, write
 
 RECORD_COUNT = 400
-rng = random.Random(int(sys.argv[1]) if len(sys.argv) > 1 else 1)
+rng = seeded_random()
 
 STORE = """package store
 import ("database/sql"; "time"; "db/store/internal/parts")
@@ -76,12 +74,6 @@ def field(path, size, depth):
     return wrap(body), conditions
 
 
-def write(name, text):
-    os.makedirs(os.path.dirname(name), exist_ok=True)
-    with open(name, "w") as file:
-        file.write(text)
-
-
 functions, orders = [], []
 for at in range(RECORD_COUNT):
     stars = rng.choice(["", "", "*", "**"])
@@ -95,11 +87,10 @@ write("db/store/internal/parts/parts.go", "package parts\ntype Part struct{ N in
 write("db/store/store.go", STORE + "\n".join(declarations) + "\n")
 write("db/query/query.go", 'package main\nimport "db/store"\n' + "\n".join(functions) + "\n")
 
-run = subprocess.run([os.environ["PROGRAM"], "db"], capture_output=True, text=True)
-assert run.returncode == 1 and f"0 passed, {RECORD_COUNT} broken, 0 unchecked" in run.stdout, run.stdout + run.stderr
+printed = expect_run("db", 1, f"0 passed, {RECORD_COUNT} broken, 0 unchecked")
 
 replays = []
-for at, details in re.findall(r"less(\d+): broken.*\n((?:  .*\n)+)", run.stdout):
+for at, details in re.findall(r"less(\d+): broken.*\n((?:  .*\n)+)", printed):
     for example in re.findall(r"(?:    .*\n)+", details):
         replays.append(re.sub(r"less(\(.*)", rf'check({at}, less{at}\1)', example))
         for record in "abc":
@@ -113,6 +104,5 @@ func check(at int, holds bool) { if !holds { panic(at) } }
 func main() {}
 """ + "".join(f"func init() {{\n{each}}}\n" for each in replays))
 
-environment = dict(os.environ, GOCACHE=os.path.abspath("go-cache"), GOFLAGS="", CGO_ENABLED="0")
-subprocess.run(["go", "run", "./query"], cwd="db", env=environment, check=True)
+run_go("./query", folder="db")
 print(len(replays), "counterexamples replayed")

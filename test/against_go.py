@@ -10,18 +10,17 @@ Takes a seed as an optional argument.
 """
 import calendar
 import itertools
-import os
-import random
 import re
-import subprocess
 import sys
 from typing import NamedTuple
+
+from running import run_go, run_program, seeded_random, write
 
 FUNCTION_COUNT = 2000
 COUNT_WITH_SETTINGS = 600
 COUNT_LOWER_CASED = 600
 IS_LOWER = "--lower" in sys.argv
-rng = random.Random(int(sys.argv[-1]) if sys.argv[-1].isdigit() else 1)
+rng = seeded_random()
 
 PREAMBLE = """package main
 import ("bytes"; "cmp"; "database/sql"; "math"; "strings"; "time")
@@ -553,10 +552,9 @@ else:
     functions = {f"byCase{at}": generate(f"byCase{at}") for at in range(FUNCTION_COUNT)}
     functions |= {f"byCase{at}": generate_with_settings(f"byCase{at}") for at in range(FUNCTION_COUNT, FUNCTION_COUNT + COUNT_WITH_SETTINGS)}
     titles = ["only by a NaN", "(*Row)(nil)", "of s.rows", "sign = 1 or -1", *(f"    {setting} = " for setting in SETTINGS)]
-with open("rows.go", "w") as file:
-    file.write(PREAMBLE + "\n".join(case.source for case in functions.values()) + "\n")
+write("rows.go", PREAMBLE + "\n".join(case.source for case in functions.values()) + "\n")
 
-run = subprocess.run([os.environ["PROGRAM"], "--all", *GIVEN, "."], capture_output=True, text=True)
+run = run_program("--all", *GIVEN, ".")
 assert run.returncode == 1 and run.stderr == "", run.stderr
 reports = re.findall(r"^rows.go:\d+: (?:\w+\.|func literal in )?(byCase\d+): (.*)\n((?:  .*\n)*)", run.stdout, re.MULTILINE)
 assert [name for name, _, _ in reports] == list(functions)
@@ -579,9 +577,7 @@ for name, heading, details in reports:
 for title in ("panics", "itself", "circular", "inconsistent", *titles):
     assert title in run.stdout, f"no function was generated for: {title}"
 
-with open("harness.go", "w") as file:
-    file.write(HARNESS + "".join(f"func init() {{\n{each}\n}}\n" for each in checks) + "func main() {}\n")
+write("harness.go", HARNESS + "".join(f"func init() {{\n{each}\n}}\n" for each in checks) + "func main() {}\n")
 
-environment = dict(os.environ, GOCACHE=os.path.abspath("go-cache"), GOFLAGS="", CGO_ENABLED="0")
-subprocess.run(["go", "run", "rows.go", "harness.go"], env=environment, check=True)
+run_go("rows.go", "harness.go")
 print(re.search(r"^[\d,]+ comparisons.*", run.stdout, re.MULTILINE)[0])

@@ -5,9 +5,9 @@ Each literal's order is right, so it has to pass if its sort leaves the slice in
 unchecked if it doesn't. No two names hold one slice.
 """
 import itertools
-import os
 import re
-import subprocess
+
+from running import judge_cases
 
 PREAMBLE = """package main
 import ("fmt"; "math/rand"; "slices"; "sort"; order "sort")
@@ -76,15 +76,7 @@ cases = [
     declare(at, sorted_slice, route).replace("LESS", f"func(i, j int) bool {{ return {read.replace('$', 'i')} < {read.replace('$', 'j')} }}")
     for at, (sorted_slice, read, route) in enumerate(choices)
 ]
-with open("sorts.go", "w") as file:
-    file.write(PREAMBLE + "".join(cases))
-
-run = subprocess.run([os.environ["PROGRAM"], "."], capture_output=True, text=True)
-verdicts = dict(re.findall(r"func literal in (case\d+): (.*)", run.stdout))
-
-environment = dict(os.environ, GOCACHE=os.path.abspath("go-cache"), GOFLAGS="", CGO_ENABLED="0")
-printed = subprocess.run(["go", "run", "sorts.go"], env=environment, check=True, stdout=subprocess.PIPE, text=True).stdout
-worked = dict(line.split() for line in printed.splitlines())
+verdicts, worked = judge_cases("sorts.go", PREAMBLE + "".join(cases))
 
 for at, source in enumerate(cases):
     verdict, is_sorted = verdicts[f"case{at}"], worked[f"case{at}"]

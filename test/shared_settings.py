@@ -5,14 +5,10 @@ Each function is broken just if its two settings can differ. So it mustn't be ca
 finds them at one address. If each pointer is assigned only once, before it's used, then it has to
 be called broken whenever Go doesn't. Takes a seed as an optional argument.
 """
-import os
-import random
-import re
-import subprocess
-import sys
+from running import judge_cases, seeded_random
 
 CASE_COUNT = 1000
-rng = random.Random(int(sys.argv[1]) if len(sys.argv) > 1 else 1)
+rng = seeded_random()
 
 PREAMBLE = """package main
 import "fmt"
@@ -64,15 +60,7 @@ def generate(at):
 
 
 cases = [generate(at) for at in range(CASE_COUNT)]
-with open("settings.go", "w") as file:
-    file.write(PREAMBLE + "".join(source for source, _, _ in cases))
-
-run = subprocess.run([os.environ["PROGRAM"], "settings.go"], capture_output=True, text=True)
-verdicts = dict(re.findall(r"func literal in (case\d+): (.*)", run.stdout))
-
-environment = dict(os.environ, GOCACHE=os.path.abspath("go-cache"), GOFLAGS="", CGO_ENABLED="0")
-printed = subprocess.run(["go", "run", "settings.go"], env=environment, check=True, stdout=subprocess.PIPE, text=True).stdout
-are_one = dict(line.split() for line in printed.splitlines())
+verdicts, are_one = judge_cases("settings.go", PREAMBLE + "".join(source for source, _, _ in cases))
 
 for at, (source, is_exact, names) in enumerate(cases):
     verdict, is_one = verdicts[f"case{at}"], are_one[f"case{at}"]
