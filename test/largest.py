@@ -1,21 +1,9 @@
 #!/usr/bin/env python3
 """Runs the built program on the largest correct comparisons that its limits allow, and one that's larger."""
-import os
-import subprocess
+from largest_parts import FIELDS, NAMES, cases, each_field
+from running import expect_run, write
 
-FIELDS = [f"F{at}" for at in range(6)]
-
-
-def each_field(call):
-    return "cmp.Or(" + ", ".join(call.replace("$", field) for field in FIELDS) + ")"
-
-
-def cases(constants):
-    return "; ".join(f"case {constant}: return {rank}" for rank, constant in enumerate(constants))
-
-
-with open("largest.go", "w") as file:
-    file.write(f"""package rows
+write("largest.go", f"""package rows
 import ("cmp"; "math")
 type Row struct {{ {", ".join(FIELDS)} *float64; Kind int; Name string }}
 
@@ -32,22 +20,19 @@ func missingLast(x, y *float64) int {{
 }}
 func orZero(x *float64) float64 {{ if x == nil {{ return 0 }}; return *x }}
 func kindRank(kind int) int {{ switch kind {{ {cases(range(58))} }}; return -1 }}
-func nameRank(name string) int {{ switch name {{ {cases(f'"name {at}."' for at in range(15))} }}; return -1 }}
+func nameRank(name string) int {{ switch name {{ {cases(NAMES)} }}; return -1 }}
 
 func byMissingLast(a, b Row) int {{ return {each_field("missingLast(a.$, b.$)")} }}
 func byNilAsZero(a, b Row) int {{ return {each_field("cmp.Compare(orZero(a.$), orZero(b.$))")} }}
 func byKind(a, b Row) int {{ return cmp.Or(kindRank(a.Kind) - kindRank(b.Kind), missingLast(a.F0, b.F0)) }}
 func byName(a, b Row) int {{ return cmp.Or(nameRank(a.Name) - nameRank(b.Name), cmp.Compare(a.Name, b.Name)) }}
 """)
-
-run = subprocess.run([os.environ["PROGRAM"], "largest.go"], capture_output=True, text=True)
-assert run.returncode == 0 and "4 comparisons: 4 passed" in run.stdout, run.stdout + run.stderr
+expect_run("largest.go", 0, "4 comparisons: 4 passed")
 
 # A choice among 40 columns, with a second one for ties, and the most settings.
 columns = [f"C{at}" for at in range(40)]
 flags = [f"skip{at}" for at in range(6)]
-with open("settings.go", "w") as file:
-    file.write(f"""package rows
+write("settings.go", f"""package rows
 import "cmp"
 type Row struct {{ {", ".join(columns)} *int }}
 type Key struct {{ Column string; Desc bool }}
@@ -75,18 +60,12 @@ func byFlags(a, b Row) int {{
     return 0
 }}
 """)
-
-run = subprocess.run([os.environ["PROGRAM"], "settings.go"], capture_output=True, text=True)
-assert run.returncode == 0 and "2 comparisons: 2 passed" in run.stdout, run.stdout + run.stderr
-assert f"byTwoKeys: passed ({', '.join(columns)})" in run.stdout, run.stdout
+expect_run("settings.go", 0, "2 comparisons: 2 passed", f"byTwoKeys: passed ({', '.join(columns)})")
 
 # This is correct too, but its tree would have 2^36 paths.
 flips = "; ".join(f"if {side}.{field} < {n} {{ {side}Odd = !{side}Odd }}" for side in "ab" for field in FIELDS for n in range(3))
-with open("larger.go", "w") as file:
-    file.write(f"""package rows
+write("larger.go", f"""package rows
 type Row struct {{ {", ".join(FIELDS)} int }}
 func less(a, b Row) bool {{ var aOdd, bOdd bool; {flips}; return aOdd && !bOdd }}
 """)
-
-run = subprocess.run([os.environ["PROGRAM"], "larger.go"], capture_output=True, text=True)
-assert run.returncode == 3 and "unchecked: its decision tree is too large" in run.stdout, run.stdout + run.stderr
+expect_run("larger.go", 3, "unchecked: its decision tree is too large")
