@@ -60,7 +60,7 @@ def with_mistake(body):
 
 def condition(fields, depth):
     if depth == 0:
-        test = rng.choice(FIELDS[rng.choice(fields)][1])
+        test = rng.choice(FIELDS[rng.choice(fields)].conditions)
         sides = iter(rng.choice(["ab", "ab", "ba", "ba", "aa"]))
         return rng.choice(["", "", "!"]) + "(" + re.sub(r"\$", lambda _: next(sides), test) + ")"
     return f"({condition(fields, depth - 1)} {rng.choice(['&&', '||'])} {condition(fields, rng.randrange(depth))})"
@@ -135,7 +135,7 @@ def generate(name, lower_cased=None):
     kind = rng.choice(["correct", "mistaken", "mistaken", "random", "variables"] * 3 + ["unsupported"] * 4 + ["wide"])
     form = rng.choice(FORMS)
     counts = dict(random=(1, 2), variables=(1, 2), wide=(7, 9)).get(kind, (1, 3))
-    fields = rng.sample(PLAIN_FIELDS, rng.randint(*counts))
+    fields = rng.sample(list(PLAIN_FIELDS), rng.randint(*counts))
     if lower_cased:
         fields[rng.randrange(len(fields))] = lower_cased
     helper = ""
@@ -144,7 +144,7 @@ def generate(name, lower_cased=None):
     elif kind == "variables":
         result, body = "bool", f"p, q := {condition(fields, 0)}, false; {statements(fields, 2)}; return !p == q"
     else:
-        steps = [rng.choice(FIELDS[field][0]) for field in fields]
+        steps = [rng.choice(FIELDS[field].steps) for field in fields]
         if form.can_swap_records(steps) and rng.random() < 0.5:
             steps = [rng.choice(REBINDINGS).replace("STEP", step) for step in steps]
         if kind == "unsupported":
@@ -184,18 +184,18 @@ FORMS_WITH_SETTINGS = [
 
 def generate_with_settings(name):
     kind = rng.choice(["correct", "mistaken", "mistaken", "mixed"])
-    form, fields, settings = rng.choice(FORMS_WITH_SETTINGS), rng.sample(PLAIN_FIELDS, 2), rng.sample(list(SETTINGS), 2)
+    form, fields, settings = rng.choice(FORMS_WITH_SETTINGS), rng.sample(list(PLAIN_FIELDS), 2), rng.sample(list(SETTINGS), 2)
 
     def test(_):
         one, other = (f"{rng.choice(['', '!'])}({rng.choice(SETTINGS[rng.choice(settings)][0])})" for _ in range(2))
         return rng.choice([one, one, f"{one} && {other}", f"{one} || {other}", f"({one}) != ({other})"])
 
     def step(field):
-        chosen = rng.choice(FIELDS[field][0])
+        chosen = rng.choice(FIELDS[field].steps)
         guards = ["if TEST { STEP }", "switch { case TEST: ; default: STEP }", "if TEST { a, b := b, a; _, _ = a, b; STEP } else { STEP }"]
         guarded = rng.choice(guards).replace("STEP", chosen)
         if kind == "mixed":  # One way may test a pointer that the other just follows.
-            guarded = f"if TEST {{ {guarded} }} else {{ {rng.choice(FIELDS[field][0])}; if {condition([field], 0)} {{ return 0 }} }}"
+            guarded = f"if TEST {{ {guarded} }} else {{ {rng.choice(FIELDS[field].steps)}; if {condition([field], 0)} {{ return 0 }} }}"
         return re.sub("TEST", test, guarded)
 
     body = "\n".join(step(field) for field in fields) + "\nreturn 0"

@@ -59,10 +59,6 @@ func with[T any](rows []Row, set func(*Row, T), values ...T) (all []Row) {
     return all
 }
 """
-TYPES = dict(ID="int", Kind="Kind", Name="string", Done="bool", Score="float64", Weight="float32",
-             Data="[]byte", At="time.Time", Rank="*int", Owner="*Owner", Count="sql.NullInt64",
-             Key="Key", Meta="*Meta", Due="*time.Time", Made="Stamp", Span="Span", Day="time.Weekday", Month="time.Month",
-             Title="string", Code="Code", Alias="*string", City="sql.NullString")
 
 
 def declare(name, case):
@@ -75,8 +71,8 @@ def check_pass(name, case, heading):
     lines = ["rows := []Row{{}}"]
     assumed = heading.partition(", if ")[2]
     for field in case.fields:
-        values = [value for value in FIELDS[field][2] if value != "nil" or field not in assumed]
-        lines.append(f"rows = with(rows, func(r *Row, v {TYPES[field]}) {{ r.{field} = v }}, {', '.join(values)})")
+        values = [value for value in FIELDS[field].values if value != "nil" or field not in assumed]
+        lines.append(f"rows = with(rows, func(r *Row, v {FIELDS[field].go_type}) {{ r.{field} = v }}, {', '.join(values)})")
     rows = "rows"
     if case.form.record_type == "*Row":
         rows = "pointersTo(rows)" if "the record" in assumed else "append(pointersTo(rows), nil)"
