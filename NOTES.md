@@ -11,9 +11,9 @@
 
 ### Files and packages
 - Folders named vendor or testdata, and names that start with `.` or `_`, are skipped unless they're named on the command line. Test files are read. A link to a folder is followed only if it's named.
-- After a syntax error, the other files are still checked. A file that can't be read stops the run, and so does a link that leads out of the folder being searched.
+- After a syntax error, the other files are still checked, but that file's sorts and assignments aren't seen. A file that can't be read stops the run, and so does a link that leads out of the folder being searched.
 - The files of a package that are built on this machine are type-checked together, or each alone if two of them declare the same name. Their verdicts are for this machine's build.
-- A file that isn't built on this machine knows only itself and the always-built files: those with no build tag, and no system or processor in their names. That holds for the packages that it imports too. It's checked alone if it declares a name or a method that an always-built file of its package declares, or if two of those declare the same name. Its assignments to pointers count only for its own functions. Its sorts don't mark a function in its package's built files as a comparison, so that may need `--all`, but they do make positions of that function's integers.
+- A file that isn't built on this machine knows only itself and the always-built files: those with no build tag, and no system or processor in their names. That holds for the packages that it imports too. It's checked alone if it declares a name or a method that an always-built file of its package declares, or if two of those declare the same name. Its assignments to pointers count only for its own functions. Its sorts don't mark a function in its package's built files as a comparison, so that may need `--all`, but they do make positions of that function's integers, if the file has a sort or a comparison of its own.
 - An import means a package of the importer's own module, and never one from another copy of that module. Failing that, it means the one other package that was given with that path. If there are several, it's unknown. Where test files import each other's packages in a ring, one test file's import is unknown.
 - Of the standard library, only the functions in README.md, `time`'s Duration, Month and Weekday with their constants, and `math`'s limits are known. Any other imported type is unknown, unless its package was given.
 - An embedded type's field or method is unsupported if a method of the same name could hide it, in any file of its package that was given. A call is unchecked too if such a method could be in a file that wasn't read. That is so for each package-level type on the way to the embedded one, or embedded beside it, if its folder wasn't searched, even though all of its files were named, or if its package has a syntax error. The syntax error is the reason given if both apply, and a file whose package clause can't be read counts for every package in its folder.

@@ -42,6 +42,10 @@ cp "$project/example/rows.go" example
 expect_exit 1 "$PROGRAM" example
 sed -n '/^```text$/,/^```$/p' "$project/README.md" | grep -v '^```' | diff - out
 
+# The function that it shows is the example's own.
+sed -n '/^```go$/,/^```$/p' "$project/README.md" | grep -v '^```' > shown.go
+sed -n '/^func lessByAge/,/^}$/p' example/rows.go | diff - shown.go
+
 # Go rejects a generic type that grows without end, but that mustn't hold up the run.
 grows() {
   echo "package p; type T[P any] struct { Next $1; N int }
