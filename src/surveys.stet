@@ -151,9 +151,10 @@ fn find_flaws(style: Style, take model: Model) -> Flaws? {
   }
 
   claim if succeeds and result is some(flaws) {
-    flaws.are_right(style)
-      and flaws.needs_nan == is_order_apart_from_nans(style, old model.tree, old model.domains)
+    flaws.needs_nan == is_order_apart_from_nans(style, old model.tree, old model.domains)
   }
+
+  claim if succeeds and result is some(flaws) { flaws.are_right(style) }
 
   claim every program: Program {
     if succeeds and result is some(flaws) and suits(program, old model) {
@@ -170,7 +171,7 @@ fn find_flaws(style: Style, take model: Model) -> Flaws? {
   Flaws { model, examples: if needs_nan { examples } else { without_nan }, needs_nan }
 }
 
-// No real text may have the lower case that the first search gave it, so this searches again.
+// The first search may pair a text with a lower case that it doesn't have, so this searches again.
 fn find_spelled_flaws(style: Style, model: Model, needs_nan: Bool) -> Flaws {
   claim if succeeds { result.are_right(style) and result.needs_nan == needs_nan }
   claim every program: Program {
