@@ -248,7 +248,10 @@ fn Machine.scalar_or_setting(edit self, run: Run, value: Value) -> Value {
   }
 
   match value {
-    :constant(_) | :cell(_, _) | :setting(_) => value
+    // Building these two again is quicker than copying a Value of any case.
+    :constant(constant) => :constant(constant)
+    :cell(side, column) => :cell(side, column)
+    :setting(_) => value
     // Only a byte slice can be nil here, and then it reads as empty.
     :nil => :constant(:text([]))
     :place(side, place) => {
